@@ -1,0 +1,39 @@
+// The frequent sets of one size, with their counts.
+import ./receipts { Product }
+
+pub type SetSize = Size where it >= 1
+
+// A set lists its rarest product first, and so its numbers decrease. The sets are in dictionary
+// order, which puts those that differ only in their last product next to each other.
+pub type Level {
+  pub readonly set_size: SetSize,
+  pub readonly counts: List<Size> = [],
+  products: List<Product> = [],
+}
+
+pub fn Level.new(set_size: SetSize) -> Level { Level { set_size } }
+
+pub fn Level.size(self) -> Size { @counts.size }
+
+pub fn Level.set(self, index: Int) -> [Product] {
+  @products[index * @set_size..(index + 1) * @set_size]
+}
+
+pub fn Level.last_product(self, index: Int) -> Product { @set(index)[@set_size - 1] }
+
+// Adds the set of `start` and `last`, which has to come after all the others.
+pub fn Level.push(edit self, start: [Product], last: Product, count: Size) {
+  require start.size + 1 == @set_size
+
+  @products.extend(start)
+  @products.push(last)
+  @counts.push(count)
+}
+
+// Adds the first `count` sets of `later`, which have to come after all the others.
+pub fn Level.append(edit self, later: Level, count: Size) {
+  require later.set_size == @set_size, count <= later.size()
+
+  @products.extend(later.products[..count * @set_size])
+  @counts.extend(later.counts[..count])
+}

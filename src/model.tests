@@ -1,0 +1,62 @@
+// A slow and obvious version of the spec. It calls nothing of the program's, and has no bit rows.
+import random
+
+pub type Basket = List<Text>
+
+// Each key is a set's names, sorted.
+pub type SetCounts = Map<List<Text>, Int>
+
+pub fn count_of(baskets: [Basket], set: [Text]) -> Int {
+  baskets.count(basket => set.all(name => basket.has(name)))
+}
+
+// Returns every choice of up to `max_size` of the names, including the empty one.
+pub fn subsets(names: [Text], max_size: Int) -> List<List<Text>> {
+  var all: List<List<Text>> = [[]]
+  for name in names {
+    for i in 0..all.size {
+      if all[i].size < max_size { all.push(all[i] + [copy name]) }
+    }
+  }
+
+  all
+}
+
+// Tallies every subset of every basket.
+pub fn frequent_sets(baskets: [Basket], min_count: Int, max_size: Int) -> SetCounts {
+  var counts = SetCounts()
+  for basket in baskets {
+    for set in subsets(Set.of(basket).keys().sorted(), max_size) { counts.increment(set) }
+  }
+
+  counts.retain((set, count) => set.size >= 1 and count >= min_count)
+  counts
+}
+
+pub fn as_input(baskets: [Basket]) -> Text { baskets.map(basket => basket.join(",")).join("\n") }
+
+// Each byte is a basket, with a product for each of its bits. Empty ones are left out.
+pub fn small_shop(choices: [u8]) -> List<Basket> {
+  var baskets = List<Basket>()
+  for choice in choices {
+    var basket = Basket()
+    for bit in 0..8 {
+      if (choice >> bit) & 1 == 1 { basket.push("p{bit}") }
+    }
+
+    if not basket.is_empty() { baskets.push(basket) }
+  }
+
+  baskets
+}
+
+// Every basket has the staples, and then `picks` random products, which may repeat.
+pub fn large_shop(
+  receipts: Size,
+  products: Size,
+  picks: Size,
+  staples: Basket = [],
+) -> List<Basket> {
+  var rng = random.new(3)
+  List.filled_by(receipts, _ => staples + List.filled_by(picks, _ => "p{rng.below(products)}"))
+}
