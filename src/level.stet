@@ -19,6 +19,9 @@ pub fn Level.set(self, index: Int) -> [Product] {
   @products[index * @set_size..(index + 1) * @set_size]
 }
 
+// Returns all of a set's products but the last.
+pub fn Level.start_of(self, index: Int) -> [Product] { @set(index)[..@set_size - 1] }
+
 pub fn Level.last_product(self, index: Int) -> Product { @set(index)[@set_size - 1] }
 
 // Adds the set of `start` and `last`, which has to come after all the others.
