@@ -4,6 +4,7 @@
 // the union of two sets in one group, since leaving out either of its last two products gives a
 // frequent set. So it's enough to pair each set with those before it in its group.
 import ./level { Level }
+import ./receipts { Product }
 
 // How many sets are paired with those before them in one pass over the bits. It has to be a
 // multiple of a tile's side.
@@ -36,8 +37,10 @@ pub fn jobs_for(sets: Level) -> List<Job> {
   jobs
 }
 
+pub fn Job.rarest_product(self, sets: Level) -> Product { sets.set(@bands[0].first)[0] }
+
 fn can_join(sets: Level, job: Job, band: Band) -> Bool {
-  sets.set(job.bands[0].first)[0] == sets.set(band.first)[0]
+  job.rarest_product(sets) == sets.set(band.first)[0]
 }
 
 fn bands_of(sets: Level) -> List<Band> {

@@ -1,5 +1,7 @@
 import ./model { Basket, SetCounts }
 
+const unlimited = Int.max_value()
+
 fn receipts_of(baskets: [Basket]) -> Receipts { receipts.parse(model.as_input(baskets), ',') }
 
 fn Found.named(self, pile: Receipts) -> SetCounts {
@@ -18,6 +20,7 @@ fn Found.named(self, pile: Receipts) -> SetCounts {
 fn expect_model_sets(baskets: [Basket], limits: Limits, width: VectorWidth) {
   pile = receipts_of(baskets)
   found = find_sets(pile, limits, width)
+  expect found.is_complete
   expect found.named(pile) == model.frequent_sets(baskets, limits.min_count, limits.max_size)
 }
 
@@ -27,13 +30,17 @@ test "a small shop's sets match the model" (
   most: u8,
   width: VectorWidth,
 ) {
-  limits = Limits { min_count: least % 4 + 1, max_size: most % 9 + 1 }
+  limits = Limits { min_count: least % 4 + 1, max_size: most % 9 + 1, max_work: unlimited }
   expect_model_sets(model.small_shop(choices), limits, width)
 }
 
 test "pairs are found across several bands of products" {
   baskets = model.large_shop(receipts: 600, products: 150, picks: 6)
-  expect_model_sets(baskets, Limits { min_count: 2, max_size: 2 }, each(VectorWidth.all))
+  expect_model_sets(
+    baskets,
+    Limits { min_count: 2, max_size: 2, max_work: unlimited },
+    each(VectorWidth.all),
+  )
 }
 
 test "larger sets are found across several bands of one group" {
@@ -41,14 +48,67 @@ test "larger sets are found across several bands of one group" {
   everything = List.filled_by(70, i => "p{i}")
   baskets: List<Basket> = [everything + ["anchor"], everything[3..] + ["anchor"], everything]
   pile = receipts_of(baskets + [everything])
-  found = find_sets(pile, Limits { min_count: 2, max_size: 3 }, :bytes64)
+  found = find_sets(pile, Limits { min_count: 2, max_size: 3, max_work: unlimited }, :bytes64)
   expect found.levels.map(sets => sets.size()) == [71, 2415 + 67, 54_740 + 2211]
 }
 
 test "larger sets are counted across several stripes of receipts" {
   baskets = model.large_shop(receipts: 33_000, products: 3, picks: 1, staples: ["a", "b", "c"])
   pile = receipts_of(baskets)
-  found = find_sets(pile, Limits { min_count: 1, max_size: 9 }, :bytes32).named(pile)
+  found =
+    find_sets(pile, Limits { min_count: 1, max_size: 9, max_work: unlimited }, :bytes32).named(pile)
   expect found.size == 7 + 3 * 8
   for set, count in found { expect count == model.count_of(baskets, set) }
+}
+
+// Whatever the limit, what's found is true, and only the last size can have sets missing.
+fn expect_honest(found: Found, pile: Receipts, all: SetCounts) {
+  named = found.named(pile)
+  for set, count in named { expect all.get(set) == count }
+  for set, _ in all {
+    if found.is_complete or set.size < found.levels.size { expect named.has(set) }
+  }
+}
+
+test "a search that may be cut short is honest" (choices: List<u8>, least: u8, work: u16) {
+  baskets = model.small_shop(choices)
+  pile = receipts_of(baskets)
+  limits = Limits { min_count: least % 3 + 1, max_size: 5, max_work: Int(work) * 100 }
+  all = model.frequent_sets(baskets, limits.min_count, 5)
+  expect_honest(find_sets(pile, limits, :bytes64), pile, all)
+}
+
+test "more work finds more, until the search is complete" {
+  baskets = model.small_shop([0b11111, 0b11111, 0b00111, 0b01011])
+  pile = receipts_of(baskets)
+  all = model.frequent_sets(baskets, 2, 5)
+  var sizes = List<Int>(), is_complete = false
+  for max_work in 0..1_000_000 by 5000 {
+    found = find_sets(pile, Limits { min_count: 2, max_size: 5, max_work }, :bytes64)
+    expect_honest(found, pile, all)
+    expect found.is_complete or not is_complete
+    is_complete = found.is_complete
+    sizes.push(found.named(pile).size)
+  }
+
+  sizes.dedup()
+  expect is_complete and sizes == List.filled_by(27, i => 5 + i)
+}
+
+test "a limit that stops among the pairs leaves those of the commonest products" {
+  baskets = model.large_shop(receipts: 600, products: 150, picks: 3)
+  pile = receipts_of(baskets)
+  all = model.frequent_sets(baskets, 2, 2)
+  max_work = each(0, 50_000, 150_000, 500_000, 2_000_000)
+  found = find_sets(pile, Limits { min_count: 2, max_size: 2, max_work }, :bytes64)
+  expect not found.is_complete
+  expect_honest(found, pile, all)
+
+  whole = find_sets(pile, Limits { min_count: 2, max_size: 2, max_work: unlimited }, :bytes64)
+  for i in 0..found.levels[1].size() { expect found.levels[1].set(i) == whole.levels[1].set(i) }
+}
+
+test "with nothing to pair, even no work is enough" {
+  limits = Limits { min_count: 2, max_size: 4, max_work: 0 }
+  expect find_sets(receipts_of([["a", "b"], ["a"]]), limits, :bytes64).is_complete
 }

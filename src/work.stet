@@ -1,0 +1,71 @@
+// The work limit. Work is counted in steps and not in seconds, so that a search stops at the same
+// place on every machine. A step is about the time that it takes to intersect and count one block
+// of 512 receipts, and everything else is priced against that.
+import ./level { Level }
+import ./plan { Band, Job }
+import ./receipts { Receipts }
+import ./tile { block_bits }
+
+pub type Steps = Int where it >= 0
+
+pub type Budget { pub readonly left: Steps, pub readonly has_refused: Bool = false }
+
+pub fn Budget.new(steps: Steps) -> Budget { Budget { left: steps } }
+
+// Pays for as many of `count` items as it can, and returns how many that is.
+pub fn Budget.buy(edit self, count: Size, price: Steps) -> Size {
+  require price > 0
+  claim result <= count and @left == old @left - result * price
+
+  // Work is only refused when it can't be paid for, and a refusal is never forgotten.
+  claim result == count or @left < price
+  claim @has_refused == (old @has_refused or result < count)
+
+  bought = min(count, @left / price)
+  @left -= bought * price
+  if bought < count { @has_refused = true }
+  bought
+}
+
+// Keeping a set is priced far above the time that it takes, so that the limit also bounds the
+// memory for sets and rules, and the length of the report.
+const steps_per_kept_product = 10_000
+
+const steps_per_band = 1000
+const steps_per_pair = 8
+const steps_per_bit_set = 8
+
+pub fn price_of_keeping(set_size: Size) -> Steps { steps_per_kept_product * set_size }
+
+pub type Prices {
+  receipts: read Receipts,
+  bits_visited: List<Int>,  // for each product, the bits that making its short rows looks at
+}
+
+pub fn Prices.new(receipts: Receipts) -> Prices {
+  var bits_visited = List.filled(receipts.names.size, 0)
+  for receipt in 0..receipts.total() {
+    for position, product in receipts.products_on(receipt) { bits_visited[product] += position + 1 }
+  }
+
+  Prices { receipts, bits_visited }
+}
+
+// Returns the price of counting all of a job's pairs, without keeping any.
+pub fn Prices.of_job(self, job: Job, sets: Level) -> Steps {
+  all_blocks = @receipts.total().ceil_div(block_bits)
+  if sets.set_size == 1 {
+    return job.bands.sum(band => price_of_band(band, 1, all_blocks))
+  }
+
+  rarest = job.rarest_product(sets)
+  short_rows = Int(rarest) + all_blocks + steps_per_bit_set * @bits_visited[rarest]
+  blocks = @receipts.counts[rarest].ceil_div(block_bits)
+  short_rows + job.bands.sum(band => price_of_band(band, sets.set_size, blocks))
+}
+
+fn price_of_band(band: Band, set_size: Size, blocks: Size) -> Steps {
+  members = band.end - band.group
+  pairs = (band.end - band.first).round_up(tile.side) * members.round_up(tile.side)
+  steps_per_band + (members + set_size) * (blocks + set_size) + pairs * (blocks + steps_per_pair)
+}
