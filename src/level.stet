@@ -40,3 +40,17 @@ pub fn Level.append(edit self, later: Level, count: Size) {
   @products.extend(later.products[..count * @set_size])
   @counts.extend(later.counts[..count])
 }
+
+// Returns the index of the set that's left when `larger` loses its product at `position`.
+pub fn Level.find_without(self, larger: [Product], position: Size) -> Size? {
+  require larger.size == @set_size + 1, position < larger.size
+
+  wanted = larger[..position] + larger[position + 1..]
+  var low: Size = 0, high = @size()
+  while low < high {
+    middle = low + (high - low) / 2
+    if @set(middle) < wanted { low = middle + 1 } else { high = middle }
+  }
+
+  if low < @size() and @set(low) == wanted { low } else { none }
+}

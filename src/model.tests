@@ -33,6 +33,26 @@ pub fn frequent_sets(baskets: [Basket], min_count: Int, max_size: Int) -> SetCou
   counts
 }
 
+// Returns each (premise, product) that predicts better than every part of its premise does, down to
+// the empty part. The sets have to come from these baskets.
+pub fn useful_rules(baskets: [Basket], sets: SetCounts) -> List<(List<Text>, Text)> {
+  var rules = List<(List<Text>, Text)>()
+  for set, together in sets {
+    for product in set {
+      premise = set.filter(name => name != product)
+      if premise.is_empty() { continue }
+      out_of = count_of(baskets, premise)
+      is_useful = subsets(premise, premise.size - 1).all(part => {
+        together * count_of(baskets, part) > count_of(baskets, part + [copy product]) * out_of
+      })
+
+      if is_useful { rules.push((premise, product)) }
+    }
+  }
+
+  rules
+}
+
 pub fn as_input(baskets: [Basket]) -> Text { baskets.map(basket => basket.join(",")).join("\n") }
 
 // Each byte is a basket, with a product for each of its bits. Empty ones are left out.
