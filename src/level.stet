@@ -1,7 +1,7 @@
 // The frequent sets of one size, with their counts.
 import ./receipts { Product }
 
-pub type SetSize = Size where it >= 1
+pub type SetSize = Int where it >= 1, "must be at least 1"
 
 // A set lists its rarest product first, and so its numbers decrease. The sets are in dictionary
 // order, which puts those that differ only in their last product next to each other.

@@ -1,17 +1,35 @@
 // The command: it reads the options and the receipts, and prints the report.
+import chip
 import cli
 import csv
 import io
-import ./receipts
+import ./level { SetSize }
+import ./receipts { Receipts }
+import ./report
+import ./rules
+import ./search { Found, Limits }
 
 // Finds products that are often bought together. Each line of FILE, or of standard input, is a
-// receipt.
+// receipt. The exit code is 1 if the work limit left the report incomplete.
 data Options {
   file: cli.FileOrDash?,
+  min_count: search.MinCount,     // the fewest receipts that a set has to be on
+  max_size: SetSize = 4,          // the most products in a set or a rule
+  max_work: Millions = 100_000,   // the work limit, in millions of steps
   separator: Separator = :comma,  // what stands between a receipt's products
+  sets: Bool,                     // list the frequent sets in place of the rules
 }
 
-Options is cli.Cli { file as "FILE", separator as "--separator" }
+Options is cli.Cli {
+  file as "FILE",
+  min_count as "-m --min-count",
+  max_size as "-s --max-size",
+  separator as "--separator"
+}
+
+const million = 1_000_000
+
+type Millions = Int where 0 <= it <= Int.max_value() / million
 
 table Separator | character: csv.Separator {
   comma         | ','
@@ -20,12 +38,24 @@ table Separator | character: csv.Separator {
   space         | ' '
 }
 
+const exit_incomplete: u8 = 1
 const exit_bad_input: u8 = 2
 const exit_output_lost: u8 = 3
 
-fn read_receipts(options: Options) -> receipts.Receipts {
+fn read_receipts(options: Options) -> Receipts {
   input = io.reader_or_stdin(options.file?.path()).read_all()
   receipts.parse(input, options.separator.character)
+}
+
+fn print_report(pile: Receipts, found: Found, limits: Limits, lists_sets: Bool) {
+  io.with_stdout(add => {
+    add(report.summary(pile, found, limits))
+    if lists_sets {
+      report.write_sets(pile, found.levels, add)
+    } else {
+      report.write_rules(pile, found.levels, rules.find(found.levels, pile.total()), add)
+    }
+  })
 }
 
 fn main() -> u8 {
@@ -38,9 +68,17 @@ fn main() -> u8 {
     }
   }
 
-  io.with_stdout(add => add("{pile.total()} receipts, {pile.names.size} products\n")) catch e {
+  limits = Limits {
+    min_count: options.min_count,
+    max_size: options.max_size,
+    max_work: options.max_work * million,
+  }
+
+  found = search.find_sets(pile, limits, Chip.vector_width())
+  print_report(pile, found, limits, options.sets) catch e {
     return io.report(exit_output_lost, "together: output was lost: {e}")
   }
 
-  0
+  if found.is_complete { return 0 }
+  io.report(exit_incomplete, "together: the report is incomplete; raise --max-work or --min-count")
 }

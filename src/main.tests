@@ -1,24 +1,146 @@
 // These tests run the real main on a simulated machine.
-import server/scenarios { CommandResult, run_command }
+import server/scenarios { CommandResult, run_command, start_command }
+import ./model { Basket }
+
+const bakery: [u8] = embed "../examples/bakery.csv"
 
 fn with_tool(scene: fn()) {
   scenarios.run(main, autostart: false, files: [("in", "tea,jam\ntea\n")], scene)
 }
 
-test "receipts come from a file or from standard input" with scenarios {
+test "flour and eggs suggest sugar" with scenarios {
+  expected = """
+    Read 12 receipts with 7 products.
+    Found 9 sets of up to 4 products on at least 4 receipts.
+    Kept 7 rules.
+
+    lift  together    out of   share   overall  rule
+    2.40         4         4  100.0%         5  eggs and flour suggest sugar
+    1.71         4         4  100.0%         7  eggs and sugar suggest flour
+    1.71         4         4  100.0%         7  flour and sugar suggest eggs
+    1.37         4         7   57.1%         5  eggs suggests sugar
+    1.37         4         5   80.0%         7  sugar suggests eggs
+    1.37         4         7   57.1%         5  flour suggests sugar
+    1.37         4         5   80.0%         7  sugar suggests flour
+
+    """
   with_tool(() => {
-    expected = CommandResult { stdout: "2 receipts, 2 products\n" }
-    expect run_command("in") == expected
-    expect run_command("-", input: "tea,jam\ntea\n") == expected
-    expect run_command("--separator tab", input: "tea\tjam\ntea\n") == expected
+    expect run_command("-m 4", input: bakery) == CommandResult { stdout: expected }
+  })
+}
+
+test "receipts come from a file or from standard input" with scenarios {
+  stdout = """
+    Read 2 receipts with 2 products.
+    Found 3 sets of up to 4 products on at least 1 receipt.
+
+    receipts  set
+           2  tea
+           1  jam
+           1  tea and jam
+
+    """
+  with_tool(() => {
+    expected = CommandResult { stdout }
+    expect run_command("-m 1 --sets in") == expected
+    expect run_command("-m 1 --sets -", input: "tea,jam\ntea\n") == expected
+    expect run_command("-m 1 --sets --separator tab", input: "tea\tjam\ntea\n") == expected
+    expect run_command("-m 1 --sets --separator space", input: "tea  jam \ntea\n") == expected
+    expect run_command("-m 1 --sets --separator semicolon", input: "tea;jam\ntea\n") == expected
+  })
+}
+
+test "an empty pile has an empty report" with scenarios {
+  stdout = """
+    Read 0 receipts with 0 products.
+    Found 0 sets of up to 4 products on at least 1 receipt.
+    Kept 0 rules.
+
+    """
+  with_tool(() => {
+    expect run_command("-m 1", input: "") == CommandResult { stdout }
+  })
+}
+
+test "a report that the work limit cut short says so, and so does the exit code" with scenarios {
+  with_tool(() => {
+    result = run_command("-m 1 --max-work 1 {each("", "--sets")}", input: "a,b,c,d,e,f,g,h\n")
+    expect result.exit_code == 1
+    expect result.stdout.lines()[0]
+      == "INCOMPLETE: the work limit was reached. Sets of 3 or more products may be missing."
+    expect result.stderr == "together: the report is incomplete; raise --max-work or --min-count\n"
   })
 }
 
 test "input that can't be read is refused, and nothing is printed" with scenarios {
   with_tool(() => {
-    expect run_command("x")
+    expect run_command("-m 1 x")
       == CommandResult { exit_code: 2, stderr: "together: \"x\": no such file or folder\n" }
-    expect run_command("", input: "tea\n\"jam\n")
+    expect run_command("-m 1", input: "tea\n\"jam\n")
       == CommandResult { exit_code: 2, stderr: "together: line 2: a quote isn't closed\n" }
+  })
+}
+
+test "numbers that are out of range are refused, and the largest are accepted" with scenarios {
+  with_tool(() => {
+    for options in [
+      "",
+      "-m 0",
+      "-m 1 -s 0",
+      "-m 1 --max-work -1",
+      "-m 1 --max-work 9223372036855",
+    ] {
+      result = run_command("in {options}")
+      expect result.exit_code == 2 and result.stdout == ""
+    }
+
+    largest = Int.max_value()
+    expect run_command("in -m 1 -s {largest} --max-work 9223372036854").exit_code == 0
+    expect run_command("in -m {largest}").exit_code == 0
+  })
+}
+
+test "a reader that goes away ends the tool with 141" with scenarios {
+  with_tool(() => {
+    process = start_command("-m 1 in")
+    process.close_output()
+    expect process.wait_for_exit(1m) == 141
+  })
+}
+
+fn listed(baskets: [Basket], names: [Text]) -> Text {
+  ordered = names.sorted_by(name => (-model.count_of(baskets, [copy name]), name[..]))
+  if ordered.size == 1 { return ordered[0] }
+  "{ordered[..ordered.size - 1].join(", ")} and {ordered[ordered.size - 1]}"
+}
+
+// Returns a rule's line, with one space between columns.
+fn expected_line(baskets: [Basket], premise: [Text], product: Text) -> Text {
+  together = model.count_of(baskets, premise + [copy product])
+  out_of = model.count_of(baskets, premise)
+  overall = model.count_of(baskets, [copy product])
+  lift = (F64(100 * together * baskets.size) / F64(out_of * overall)).round() / 100.0
+  share = (F64(1000 * together) / F64(out_of)).round() / 10.0
+  numbers = "{lift.to_fixed(2)} {together} {out_of} {share.to_fixed(1)}% {overall}"
+  verb = if premise.size == 1 { "suggests" } else { "suggest" }
+  "{numbers} {listed(baskets, premise)} {verb} {product}"
+}
+
+test "the printed rules match the model" (choices: List<u8>, least: u8, most: u8) with scenarios {
+  baskets = model.small_shop(choices.map(choice => choice % 32))
+  (min_count, max_size) = (Int(least % 3) + 1, Int(most % 4) + 2)
+  sets = model.frequent_sets(baskets, min_count, max_size)
+  expected = model.useful_rules(baskets, sets).map(rule => expected_line(baskets, rule.0, rule.1))
+  with_tool(() => {
+    result = run_command("-m {min_count} -s {max_size}", input: model.as_input(baskets))
+    expect result.exit_code == 0
+
+    lines = result.stdout.lines()
+    rows = lines[min(5, lines.size)..].map(line => line.words().list())
+    expect rows.map(row => row.join(" ")).sorted() == expected.sorted()
+    expect rows
+      .map(row => (row[0].to_float() else 0.0, row[1].to_int() else 0))
+      .reversed()
+      .is_sorted()
   })
 }

@@ -18,13 +18,20 @@ expect_text() {
   grep -qF -- "$2" "$1" || { echo "expected '$2' in $1, but got: $(cat "$1")"; exit 1; }
 }
 
-printf 'a\nb\n' > in
-printf '2 receipts, 2 products\n' > expected
-expect_exit 0 "$PROGRAM" in
-diff expected out
+printf 'tea,jam\ntea,jam,tea\nmilk\n' > in
+expect_exit 0 "$PROGRAM" -m 2 in
+expect_text out '1.50         2         2  100.0%         2  jam suggests tea'
 
-expect_exit 2 "$PROGRAM" missing
+expect_exit 1 "$PROGRAM" -m 2 --max-work 0 in
+expect_text out INCOMPLETE
+
+expect_exit 2 "$PROGRAM" -m 2 missing
 expect_text err 'no such file or folder'
+
+if [ -w /dev/full ]; then
+  expect_exit 3 sh -c '"$0" -m 2 in > /dev/full' "$PROGRAM"
+  expect_text err 'output was lost'
+fi
 
 expect_exit 0 "$PROGRAM" --help
 expect_text out usage
