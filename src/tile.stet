@@ -48,11 +48,17 @@ simd fn count_by_words(left: [Slab], right: [Slab]) -> Counts {
   simd512.enable()
   var sums = [[u64(0); 8]; side * side]
   for at in 0..left.size {
+    // Loading the eight blocks first keeps them in registers.
+    var lefts = [[u64(0); 8]; side], rights = [[u64(0); 8]; side]
+    for i in 0..side {
+      for lane in 0..8 { lefts[i][lane] = left[at][i].load_le64(8 * lane) }
+      for lane in 0..8 { rights[i][lane] = right[at][i].load_le64(8 * lane) }
+    }
+
     for i in 0..side {
       for j in 0..side {
         for lane in 0..8 {
-          both = left[at][i].load_le64(8 * lane) & right[at][j].load_le64(8 * lane)
-          sums[i * side + j][lane] +%= u64(both.count_ones())
+          sums[i * side + j][lane] +%= u64((lefts[i][lane] & rights[j][lane]).count_ones())
         }
       }
     }
