@@ -2,11 +2,14 @@ import random
 
 // Each column is a word, whose bit r stands for row r.
 fn matrix_of(columns: [u16]) -> BitRows {
-  BitRows.of(16, columns.size, (column, edit stripe) => {
+  var rows = BitRows(16, columns.size)
+  for column, bits in columns {
     for row in 0..16 {
-      if (columns[column] >> row) & 1 == 1 { stripe.set(u32(row), column) }
+      if (bits >> row) & 1 == 1 { rows.set(u32(row), column) }
     }
-  })
+  }
+
+  rows
 }
 
 fn has_rows(column: u16, rows: [Row]) -> Bool { rows.all(row => (column >> Int(row)) & 1 == 1) }
@@ -26,10 +29,9 @@ fn expect_plain_counts(
     }
   }
 
-  matrix_of(columns).count_pairs(common, members, first, width, (later, earlier, count) => {
-    found.push((later, earlier, count))
-  })
-
+  var counts = PairCounts(copy common, copy members, first)
+  for stripe in columns.chunks(stripe_columns) { counts.add(matrix_of(stripe), width) }
+  counts.each((later, earlier, count) => { found.push((later, earlier, count)) })
   expect found == expected
 }
 
@@ -58,7 +60,4 @@ test "no column is lost at the edge of a block or a stripe" {
   var columns = List.filled_by(size, _ => u16(rng.below(1 << 16)))
   columns[size - 1] = 0xffff
   expect_plain_counts(columns, [15], [3, 1, 4, 0, 5, 9], 4, each(VectorWidth.all))
-
-  expected = List.filled_by(size, at => Size(at)).filter(at => has_rows(columns[at], [2]))
-  expect matrix_of(columns).columns_of(2) == expected
 }

@@ -37,10 +37,13 @@ pub fn jobs_for(sets: Level) -> List<Job> {
   jobs
 }
 
-pub fn Job.rarest_product(self, sets: Level) -> Product { sets.set(@bands[0].first)[0] }
+// Returns the first and the last of the products that are the rarest in one of the job's sets.
+pub fn Job.rarest_products(self, sets: Level) -> (Product, Product) {
+  (sets.set(@bands[0].first)[0], sets.set(@bands[@bands.size - 1].end - 1)[0])
+}
 
 fn can_join(sets: Level, job: Job, band: Band) -> Bool {
-  job.rarest_product(sets) == sets.set(band.first)[0]
+  sets.set(job.bands[0].first)[0] == sets.set(band.first)[0]
 }
 
 fn bands_of(sets: Level) -> List<Band> {

@@ -23,6 +23,14 @@ pub fn Receipts.products_on(self, receipt: Int) -> [Product] {
   @products[@bounds[receipt]..@bounds[receipt + 1]]
 }
 
+// Starts loading two of the receipts that will be read next: where one is, and a nearer one's
+// products.
+pub inline fn Receipts.prefetch(self, upcoming: [Size]) {
+  if upcoming.size <= 16 { return }
+  @bounds.prefetch(upcoming[16])
+  @products.prefetch(@bounds[upcoming[8]])
+}
+
 // The input is read on all cores, in chunks of about `chunk_size` bytes.
 pub fn parse(input: [u8], separator: csv.Separator, chunk_size: Size = 4 << 20) -> Receipts {
   require chunk_size > 0

@@ -1,11 +1,12 @@
 // Finds the frequent sets, one size after another.
 import chip { VectorWidth }
 import parallel
-import ./bit_rows { BitRows, Row }
+import ./bit_rows { BitRows, PairCounts, Row }
 import ./level { Level, SetSize }
-import ./plan { Job }
+import ./plan { Band, Job }
+import ./postings { Postings }
 import ./receipts { Product, Receipts }
-import ./work { Budget, Prices, Steps }
+import ./work { Budget, Steps }
 
 pub type MinCount = Int where it >= 1, "must be at least 1"
 
@@ -16,14 +17,8 @@ pub data Limits { min_count: MinCount, max_size: SetSize, max_work: Steps }
 // too.
 pub data Found { levels: List<Level>, is_complete: Bool }
 
-// What every job reads. `rows` has a row for each frequent product, and a bit for each receipt.
-type Search {
-  receipts: read Receipts,
-  rows: BitRows,
-  prices: Prices,
-  min_count: MinCount,
-  width: VectorWidth,
-}
+// What every job reads.
+type Search { receipts: read Receipts, postings: Postings, min_count: MinCount, width: VectorWidth }
 
 // How many jobs run before their results are paid for. It doesn't affect what's found.
 const jobs_per_wave = 64
@@ -32,9 +27,8 @@ pub fn find_sets(receipts: Receipts, limits: Limits, width: VectorWidth) -> Foun
   var levels: List<Level> = [singles(receipts, limits.min_count)], budget = Budget(limits.max_work)
   if limits.max_size == 1 { return Found { levels, is_complete: true } }
 
-  prices = Prices(receipts)
-  rows = product_rows(receipts, products_within_reach(levels[0], prices, budget))
-  search = Search { receipts, rows, prices, min_count: limits.min_count, width }
+  postings = Postings(receipts, levels[0].size())
+  search = Search { receipts, postings, min_count: limits.min_count, width }
   while levels.size < limits.max_size and not budget.has_refused {
     next = search.extend(levels[levels.size - 1], edit budget)
     if next.size() == 0 and not budget.has_refused { break }
@@ -53,32 +47,6 @@ fn singles(receipts: Receipts, min_count: MinCount) -> Level {
   level
 }
 
-// The search never pairs more products than this, so the others aren't given memory for a row.
-fn products_within_reach(singles: Level, prices: Prices, budget: Budget) -> Size {
-  jobs = plan.jobs_for(singles)
-  affordable(jobs, singles, prices, budget).sum(job => job.bands.sum(band => band.end - band.first))
-}
-
-// Returns as many of the first jobs as the budget could pay for, if they found nothing to keep.
-fn affordable(jobs: [Job], sets: Level, prices: Prices, budget: Budget) -> [Job] {
-  var trial = copy budget
-  for at, job in jobs {
-    if trial.buy(1, prices.of_job(job, sets)) == 0 { return jobs[..at] }
-  }
-
-  jobs
-}
-
-// Gives each of the commonest products a row, with a bit for each receipt.
-fn product_rows(receipts: Receipts, products: Size) -> BitRows {
-  BitRows.of(products, receipts.total(), (receipt, edit stripe) => {
-    for product in receipts.products_on(receipt) {
-      if product >= products { break }
-      stripe.set(product, receipt)
-    }
-  })
-}
-
 // Returns the frequent sets that have one more product than these, or as many of the first as the
 // budget pays for.
 fn Search.extend(self, sets: Level, edit budget: Budget) -> Level {
@@ -86,9 +54,9 @@ fn Search.extend(self, sets: Level, edit budget: Budget) -> Level {
   jobs = plan.jobs_for(sets)
   for wave in jobs.chunks(jobs_per_wave) {
     // Keeping sets only leaves less to spend, so every job that's paid for below is among these.
-    parts = parallel.map(affordable(wave, sets, @prices, budget), job => @run(job, sets))
+    parts = parallel.map(@affordable(wave, sets, budget), job => @run(job, sets))
     for at, job in wave {
-      if budget.buy(1, @prices.of_job(job, sets)) == 0 { return next }
+      if budget.buy(1, work.price_of_job(job, sets, @postings)) == 0 { return next }
       next.append(parts[at], budget.buy(parts[at].size(), work.price_of_keeping(next.set_size)))
       if budget.has_refused { return next }
     }
@@ -97,47 +65,29 @@ fn Search.extend(self, sets: Level, edit budget: Budget) -> Level {
   next
 }
 
-// Beyond pairs, only the receipts that have the job's rarest product can count. That's usually a
-// small part of the pile, so the job makes shorter rows of its own for just those.
-fn Search.run(self, job: Job, sets: Level) -> Level {
-  if sets.set_size == 1 { return @count_bands(job, sets, @rows, product => product) }
-
-  rarest = job.rarest_product(sets)
-  var row_of: List<Row?> = List.filled(Int(rarest) + 1, none), rows: Size = 0
-  for band in job.bands {
-    for index in band.group..band.end {
-      for product in sets.set(index) {
-        if row_of[product] is none {
-          row_of[product] = u32(rows)
-          rows += 1
-        }
-      }
-    }
+// Returns as many of the first jobs as the budget could pay for, if they found nothing to keep.
+fn Search.affordable(self, jobs: [Job], sets: Level, budget: Budget) -> [Job] {
+  var trial = copy budget
+  for at, job in jobs {
+    if trial.buy(1, work.price_of_job(job, sets, @postings)) == 0 { return jobs[..at] }
   }
 
-  chosen = @rows.columns_of(rarest)
-  short_rows = BitRows.of(rows, chosen.size, (column, edit stripe) => {
-    for product in @receipts.products_on(chosen[column]) {
-      if product > rarest { break }
-      if row_of[product] is some(row) { stripe.set(row, column) }
-    }
-  })
-
-  @count_bands(job, sets, short_rows, product => row_of[product] else panic("it was given a row"))
+  jobs
 }
 
-fn Search.count_bands(
-  self,
-  job: Job,
-  sets: Level,
-  rows: BitRows,
-  row_of: fn(Product) -> Row,
-) -> Level {
+// Returns the frequent sets among the unions of the job's pairs.
+fn Search.run(self, job: Job, sets: Level) -> Level {
+  (first, last) = job.rarest_products(sets)
+  numbering = Numbering(job, sets, last)
+  var band_counts = job.bands.map(band => numbering.pair_counts(band, sets))
+  for stripe in @postings.with_any(first, last).chunks(bit_rows.stripe_columns) {
+    rows = numbering.bit_rows(@receipts, stripe)
+    for edit counts in band_counts { counts.add(rows, @width) }
+  }
+
   var found = Level(sets.set_size + 1)
-  for band in job.bands {
-    common = sets.start_of(band.group).map(row_of)
-    members = List.filled_by(band.end - band.group, i => row_of(sets.last_product(band.group + i)))
-    rows.count_pairs(common, members, band.first - band.group, @width, (later, earlier, count) => {
+  for at, band in job.bands {
+    band_counts[at].each((later, earlier, count) => {
       if count >= @min_count {
         found.push(sets.set(band.group + later), sets.last_product(band.group + earlier), count)
       }
@@ -145,4 +95,46 @@ fn Search.count_bands(
   }
 
   found
+}
+
+// Gives a row to each product in a job's sets.
+type Numbering { row_of: List<Row?>, rows: Size }
+
+fn Numbering.new(job: Job, sets: Level, rarest: Product) -> Numbering {
+  var row_of: List<Row?> = List.filled(Int(rarest) + 1, none), rows: Size = 0
+  for band in job.bands {
+    for index in band.group..band.end {
+      for product in sets.set(index) {
+        if row_of[product] is not none { continue }
+        row_of[product] = u32(rows)
+        rows += 1
+      }
+    }
+  }
+
+  Numbering { row_of, rows }
+}
+
+fn Numbering.row(self, product: Product) -> Row {
+  @row_of[product] else panic("each of the job's products has a row")
+}
+
+fn Numbering.pair_counts(self, band: Band, sets: Level) -> PairCounts {
+  common = sets.start_of(band.group).map(product => @row(product))
+  members = List.filled_by(band.end - band.group, i => @row(sets.last_product(band.group + i)))
+  PairCounts(common, members, band.first - band.group)
+}
+
+// Returns the rows with one bit for each of the chosen receipts.
+fn Numbering.bit_rows(self, receipts: Receipts, chosen: [Size]) -> BitRows {
+  var bits = BitRows(@rows, chosen.size)
+  for column, receipt in chosen {
+    receipts.prefetch(chosen[column..])
+    for product in receipts.products_on(receipt) {
+      if product >= @row_of.size { break }
+      if @row_of[product] is some(row) { bits.set(row, column) }
+    }
+  }
+
+  bits
 }

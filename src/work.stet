@@ -3,7 +3,7 @@
 // of 512 receipts, and everything else is priced against that.
 import ./level { Level }
 import ./plan { Band, Job }
-import ./receipts { Receipts }
+import ./postings { Postings }
 import ./tile { block_bits }
 
 pub type Steps = Int where it >= 0
@@ -37,31 +37,12 @@ const steps_per_bit_set = 8
 
 pub fn price_of_keeping(set_size: Size) -> Steps { steps_per_kept_product * set_size }
 
-pub type Prices {
-  receipts: read Receipts,
-  bits_visited: List<Int>,  // for each product, the bits that making its short rows looks at
-}
-
-pub fn Prices.new(receipts: Receipts) -> Prices {
-  var bits_visited = List.filled(receipts.names.size, 0)
-  for receipt in 0..receipts.total() {
-    for position, product in receipts.products_on(receipt) { bits_visited[product] += position + 1 }
-  }
-
-  Prices { receipts, bits_visited }
-}
-
-// Returns the price of counting all of a job's pairs, without keeping any.
-pub fn Prices.of_job(self, job: Job, sets: Level) -> Steps {
-  all_blocks = @receipts.total().ceil_div(block_bits)
-  if sets.set_size == 1 {
-    return job.bands.sum(band => price_of_band(band, 1, all_blocks))
-  }
-
-  rarest = job.rarest_product(sets)
-  short_rows = Int(rarest) + all_blocks + steps_per_bit_set * @bits_visited[rarest]
-  blocks = @receipts.counts[rarest].ceil_div(block_bits)
-  short_rows + job.bands.sum(band => price_of_band(band, sets.set_size, blocks))
+// Returns the price of making a job's bit rows and counting all of its pairs, without keeping any.
+pub fn price_of_job(job: Job, sets: Level, postings: Postings) -> Steps {
+  (first, last) = job.rarest_products(sets)
+  blocks = postings.most_receipts(first, last).ceil_div(block_bits)
+  rows = Int(last) + steps_per_bit_set * postings.most_bits(first, last)
+  rows + job.bands.sum(band => price_of_band(band, sets.set_size, blocks))
 }
 
 fn price_of_band(band: Band, set_size: Size, blocks: Size) -> Steps {
