@@ -67,7 +67,7 @@ test "a report that the work limit cut short says so, and so does the exit code"
     result = run_command("-m 1 --max-work 1 {each("", "--sets")}", input: "a,b,c,d,e,f,g,h\n")
     expect result.exit_code == 1
     expect result.stdout.lines()[0]
-      == "INCOMPLETE: the work limit was reached. Sets of 3 or more products may be missing."
+      == "INCOMPLETE: the work limit was reached. Sets and rules of 3 or more products may be missing."
     expect result.stderr == "together: the report is incomplete; raise --max-work or --min-count\n"
   })
 }

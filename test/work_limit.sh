@@ -6,5 +6,5 @@ seq -s , 60 > in
 code=0
 "$PROGRAM" -m 1 -s 60 in > out 2> err || code=$?
 test "$code" = 1
-head -n 1 out | grep -q '^INCOMPLETE: .* Sets of 5 or more products may be missing'
+head -n 1 out | grep -q '^INCOMPLETE: .* Sets and rules of 5 or more products may be missing'
 grep -q incomplete err
