@@ -1,10 +1,9 @@
 // A matrix of bits, with a row for each product and a column for each receipt.
-import chip { VectorWidth }
 import ./tile { Block, Slab, block_bits, side }
 
 // A long run of receipts should be counted in stripes of this many, so that the rows being compared
 // stay in the cache. With an odd number of blocks, the rows don't compete for the same cache sets.
-pub const stripe_columns = 63 * block_bits
+pub const stripe_columns = 61 * block_bits
 
 pub type Row = u32
 
@@ -40,7 +39,7 @@ pub fn PairCounts.new(take common: List<Row>, take members: List<Row>, first: Si
 
 // The later rows are packed once, and stay in the second-level cache. The earlier ones are packed
 // four at a time, and stay in the first-level cache while they meet all of those.
-pub fn PairCounts.add(edit self, rows: BitRows, width: VectorWidth) {
+pub fn PairCounts.add(edit self, rows: BitRows) {
   size = rows.size
   tiles_across = @members.size.ceil_div(side)
   skipped = @first / side
@@ -59,7 +58,7 @@ pub fn PairCounts.add(edit self, rows: BitRows, width: VectorWidth) {
 
     earlier = packed[slot * size..(slot + 1) * size]
     for down in max(across - skipped, 0)..tiles_down {
-      counts = tile.count(packed[down * size..(down + 1) * size], earlier, width)
+      counts = tile.count(packed[down * size..(down + 1) * size], earlier)
       edit total = @tiles[down * tiles_across + across]
       for i in 0..side {
         for j in 0..side { total[i][j] += counts[i][j] }

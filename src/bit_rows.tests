@@ -14,13 +14,7 @@ fn matrix_of(columns: [u16]) -> BitRows {
 
 fn has_rows(column: u16, rows: [Row]) -> Bool { rows.all(row => (column >> Int(row)) & 1 == 1) }
 
-fn expect_plain_counts(
-  columns: [u16],
-  common: [Row],
-  members: [Row],
-  first: Size,
-  width: VectorWidth,
-) {
+fn expect_plain_counts(columns: [u16], common: [Row], members: [Row], first: Size) {
   var expected = List<(Int, Int, Int)>(), found = List<(Int, Int, Int)>()
   for later in first..members.size {
     for earlier in 0..later {
@@ -30,7 +24,7 @@ fn expect_plain_counts(
   }
 
   var counts = PairCounts(copy common, copy members, first)
-  for stripe in columns.chunks(stripe_columns) { counts.add(matrix_of(stripe), width) }
+  for stripe in columns.chunks(stripe_columns) { counts.add(matrix_of(stripe)) }
   counts.each((later, earlier, count) => { found.push((later, earlier, count)) })
   expect found == expected
 }
@@ -42,7 +36,6 @@ test "pair counts match a plain pass" (
   common: List<TestRow>,
   members: List<TestRow>,
   skipped: u8,
-  width: VectorWidth,
 ) {
   first = Int(skipped) % (members.size / side + 1) * side
   expect_plain_counts(
@@ -50,7 +43,6 @@ test "pair counts match a plain pass" (
     common.first_items(2).map(row => u32(row)),
     members.map(row => u32(row)),
     first,
-    width,
   )
 }
 
@@ -59,5 +51,5 @@ test "no column is lost at the edge of a block or a stripe" {
   var rng = random.new(7)
   var columns = List.filled_by(size, _ => u16(rng.below(1 << 16)))
   columns[size - 1] = 0xffff
-  expect_plain_counts(columns, [15], [3, 1, 4, 0, 5, 9], 4, each(VectorWidth.all))
+  expect_plain_counts(columns, [15], [3, 1, 4, 0, 5, 9], 4)
 }

@@ -1,5 +1,4 @@
 // The command: it reads the options and the receipts, and prints the report.
-import chip
 import cli
 import csv
 import io
@@ -74,7 +73,7 @@ fn main() -> u8 {
     max_work: options.max_work * million,
   }
 
-  found = search.find_sets(pile, limits, Chip.vector_width())
+  found = search.find_sets(pile, limits)
   print_report(pile, found, limits, options.sets) catch e {
     return io.report(exit_output_lost, "together: output was lost: {e}")
   }

@@ -6,7 +6,7 @@ import ./search { Limits }
 fn named_rules(baskets: [Basket], min_count: Int = 1) -> List<(List<Text>, Text)> {
   pile = receipts.parse(model.as_input(baskets), ',')
   limits = Limits { min_count, max_size: 8, max_work: Int.max_value() }
-  levels = search.find_sets(pile, limits, :bytes64).levels
+  levels = search.find_sets(pile, limits).levels
   var named = List<(List<Text>, Text)>()
   for rule in find(levels, pile.total()) {
     var names = levels[rule.set_size - 1].set(rule.index).map(product => copy pile.names[product])

@@ -1,5 +1,4 @@
 // Finds the frequent sets, one size after another.
-import chip { VectorWidth }
 import parallel
 import ./bit_rows { BitRows, PairCounts, Row }
 import ./level { Level, SetSize }
@@ -18,17 +17,17 @@ pub data Limits { min_count: MinCount, max_size: SetSize, max_work: Steps }
 pub data Found { levels: List<Level>, is_complete: Bool }
 
 // What every job reads.
-type Search { receipts: read Receipts, postings: Postings, min_count: MinCount, width: VectorWidth }
+type Search { receipts: read Receipts, postings: Postings, min_count: MinCount }
 
 // How many jobs run before their results are paid for. It doesn't affect what's found.
 const jobs_per_wave = 64
 
-pub fn find_sets(receipts: Receipts, limits: Limits, width: VectorWidth) -> Found {
+pub fn find_sets(receipts: Receipts, limits: Limits) -> Found {
   var levels: List<Level> = [singles(receipts, limits.min_count)], budget = Budget(limits.max_work)
   if limits.max_size == 1 { return Found { levels, is_complete: true } }
 
   postings = Postings(receipts, levels[0].size())
-  search = Search { receipts, postings, min_count: limits.min_count, width }
+  search = Search { receipts, postings, min_count: limits.min_count }
   while levels.size < limits.max_size and not budget.has_refused {
     next = search.extend(levels[levels.size - 1], edit budget)
     if next.size() == 0 and not budget.has_refused { break }
@@ -82,7 +81,7 @@ fn Search.run(self, job: Job, sets: Level) -> Level {
   var band_counts = job.bands.map(band => numbering.pair_counts(band, sets))
   for stripe in @postings.with_any(first, last).chunks(bit_rows.stripe_columns) {
     rows = numbering.bit_rows(@receipts, stripe)
-    for edit counts in band_counts { counts.add(rows, @width) }
+    for edit counts in band_counts { counts.add(rows) }
   }
 
   var found = Level(sets.set_size + 1)

@@ -17,30 +17,21 @@ fn Found.named(self, pile: Receipts) -> SetCounts {
   counts
 }
 
-fn expect_model_sets(baskets: [Basket], limits: Limits, width: VectorWidth) {
+fn expect_model_sets(baskets: [Basket], limits: Limits) {
   pile = receipts_of(baskets)
-  found = find_sets(pile, limits, width)
+  found = find_sets(pile, limits)
   expect found.is_complete
   expect found.named(pile) == model.frequent_sets(baskets, limits.min_count, limits.max_size)
 }
 
-test "a small shop's sets match the model" (
-  choices: List<u8>,
-  least: u8,
-  most: u8,
-  width: VectorWidth,
-) {
+test "a small shop's sets match the model" (choices: List<u8>, least: u8, most: u8) {
   limits = Limits { min_count: least % 4 + 1, max_size: most % 9 + 1, max_work: unlimited }
-  expect_model_sets(model.small_shop(choices), limits, width)
+  expect_model_sets(model.small_shop(choices), limits)
 }
 
 test "pairs are found across several bands of products" {
   baskets = model.large_shop(receipts: 600, products: 150, picks: 6)
-  expect_model_sets(
-    baskets,
-    Limits { min_count: 2, max_size: 2, max_work: unlimited },
-    each(VectorWidth.all),
-  )
+  expect_model_sets(baskets, Limits { min_count: 2, max_size: 2, max_work: unlimited })
 }
 
 test "larger sets are found across several bands of one group" {
@@ -48,15 +39,14 @@ test "larger sets are found across several bands of one group" {
   everything = List.filled_by(70, i => "p{i}")
   baskets: List<Basket> = [everything + ["anchor"], everything[3..] + ["anchor"], everything]
   pile = receipts_of(baskets + [everything])
-  found = find_sets(pile, Limits { min_count: 2, max_size: 3, max_work: unlimited }, :bytes64)
+  found = find_sets(pile, Limits { min_count: 2, max_size: 3, max_work: unlimited })
   expect found.levels.map(sets => sets.size()) == [71, 2415 + 67, 54_740 + 2211]
 }
 
 test "larger sets are counted across several stripes of receipts" {
   baskets = model.large_shop(receipts: 33_000, products: 3, picks: 1, staples: ["a", "b", "c"])
   pile = receipts_of(baskets)
-  found =
-    find_sets(pile, Limits { min_count: 1, max_size: 9, max_work: unlimited }, :bytes32).named(pile)
+  found = find_sets(pile, Limits { min_count: 1, max_size: 9, max_work: unlimited }).named(pile)
   expect found.size == 7 + 3 * 8
   for set, count in found { expect count == model.count_of(baskets, set) }
 }
@@ -75,7 +65,7 @@ test "a search that may be cut short is honest" (choices: List<u8>, least: u8, w
   pile = receipts_of(baskets)
   limits = Limits { min_count: least % 3 + 1, max_size: 5, max_work: Int(work) * 100 }
   all = model.frequent_sets(baskets, limits.min_count, 5)
-  expect_honest(find_sets(pile, limits, :bytes64), pile, all)
+  expect_honest(find_sets(pile, limits), pile, all)
 }
 
 test "more work finds more, until the search is complete" {
@@ -84,7 +74,7 @@ test "more work finds more, until the search is complete" {
   all = model.frequent_sets(baskets, 2, 5)
   var sizes = List<Int>(), is_complete = false
   for max_work in 0..1_000_000 by 5000 {
-    found = find_sets(pile, Limits { min_count: 2, max_size: 5, max_work }, :bytes64)
+    found = find_sets(pile, Limits { min_count: 2, max_size: 5, max_work })
     expect_honest(found, pile, all)
     expect found.is_complete or not is_complete
     is_complete = found.is_complete
@@ -100,15 +90,15 @@ test "a limit that stops among the pairs leaves those of the commonest products"
   pile = receipts_of(baskets)
   all = model.frequent_sets(baskets, 2, 2)
   max_work = each(0, 50_000, 150_000, 500_000, 2_000_000)
-  found = find_sets(pile, Limits { min_count: 2, max_size: 2, max_work }, :bytes64)
+  found = find_sets(pile, Limits { min_count: 2, max_size: 2, max_work })
   expect not found.is_complete
   expect_honest(found, pile, all)
 
-  whole = find_sets(pile, Limits { min_count: 2, max_size: 2, max_work: unlimited }, :bytes64)
+  whole = find_sets(pile, Limits { min_count: 2, max_size: 2, max_work: unlimited })
   for i in 0..found.levels[1].size() { expect found.levels[1].set(i) == whole.levels[1].set(i) }
 }
 
 test "with nothing to pair, even no work is enough" {
   limits = Limits { min_count: 2, max_size: 4, max_work: 0 }
-  expect find_sets(receipts_of([["a", "b"], ["a"]]), limits, :bytes64).is_complete
+  expect find_sets(receipts_of([["a", "b"], ["a"]]), limits).is_complete
 }
