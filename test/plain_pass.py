@@ -1,11 +1,12 @@
 #!/usr/bin/env python3
-"""Compares the built program, $PROGRAM, with a plain pass over piles too large for the unit tests."""
+"""Compares the built program, $PROGRAM, with a plain pass over some large piles."""
 import os
 import random
 import re
 import subprocess
 from collections import Counter
 from fractions import Fraction
+from functools import cache
 from itertools import accumulate, combinations
 
 
@@ -50,6 +51,7 @@ def plain_sets(receipts, min_count, max_size, copies):
 def plain_rules(sets, total):
     counts = {(): total, **sets}
 
+    @cache
     def share(premise, product):
         return Fraction(counts[tuple(sorted(premise + (product,)))], counts[premise])
 
@@ -58,7 +60,8 @@ def plain_rules(sets, total):
         for product in names:
             premise = tuple(name for name in names if name != product)
             shorter = [part for size in range(len(premise)) for part in combinations(premise, size)]
-            if premise and share(premise, product) > max(share(part, product) for part in shorter):
+            own = share(premise, product)
+            if premise and all(own > share(part, product) for part in shorter):
                 rules[premise, product] = (together, counts[premise], counts[(product,)])
     return rules
 
