@@ -17,7 +17,8 @@ pub fn summary(receipts: Receipts, found: Found, limits: Limits) -> Text {
     "Read {pile} with {products}.\nFound {sets} of up to {max_size} on at least {min_count}.\n"
   if found.is_complete { return totals }
 
-  "INCOMPLETE: the work limit was reached. Sets and rules of {found.levels.size} or more products may be missing.\n{totals}"
+  missing = "Sets and rules of {found.levels.size} or more products may be missing."
+  "INCOMPLETE: the work limit was reached. {missing}\n{totals}"
 }
 
 pub fn write_rules<E>(receipts: Receipts, levels: [Level], rules: [Rule], add: fn([u8]) fails E) {

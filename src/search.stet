@@ -11,9 +11,8 @@ pub type MinCount = Int where it >= 1, "must be at least 1"
 
 pub data Limits { min_count: MinCount, max_size: SetSize, max_work: Steps }
 
-// `levels[i]` has the sets of i + 1 products. If the search isn't complete, the last level lacks
-// some of its sets, or may. The others never do, so every subset of a set that was found was found
-// too.
+// `levels[i]` has the sets of i + 1 products. Even if the search is incomplete, only the last level
+// can have sets missing, so every subset of a set that was found was found too.
 pub data Found { levels: List<Level>, is_complete: Bool }
 
 // What every job reads.
