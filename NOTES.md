@@ -17,3 +17,20 @@
 4. I'm never shown a rule that predicts no better than one of its shorter forms, or than chance.
    Every other rule from the sets that were found is shown.
 5. Input that can't be read is refused, and never counted in part.
+
+## Other rules
+- Names are compared exactly, so `Tea` isn't `tea`. Spaces around a name, and a byte-order mark before
+  it, are dropped.
+- Empty cells are ignored. A row with no products isn't a receipt, and so doesn't affect any lift.
+- Bad quoting, a lone CR or bytes that aren't UTF-8 are refused with their line number. A name with a
+  quote in it has to be quoted, as in `"12"" pizza"`.
+- Rules are listed by their printed lift, and then by how many receipts have the whole set. Sets are
+  listed by size, and then by count. The order of the receipts makes no difference.
+- Within a set or a rule's left side, the commonest product comes first, and ties go by name.
+- Lifts and shares are rounded half up, so a rule that barely beats chance can show a lift of 1.00.
+- A name is printed in quotes if it has a comma, a quote, a control character, or the word "and",
+  "suggest" or "suggests". Control characters are escaped.
+- Work is counted in steps, so a search stops at the same place on any machine. It finishes each size
+  before the next, and within a size it begins with the sets of the commonest products.
+- Reading the input and counting single products cost no work. Keeping a larger set costs 10,000 steps
+  for each of its products, so the default limit allows at most ten million rules.

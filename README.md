@@ -1,3 +1,77 @@
 # Often Bought Together
 
-A command that mines receipts for products that are bought together. SPEC.md describes it.
+Mines receipts for products that are bought together, and prints the rules that add something to
+simpler ones.
+
+    $ stet release -o out/together
+    $ out/together --min-count 4 examples/bakery.csv
+    Read 12 receipts with 7 products.
+    Found 9 sets of up to 4 products on at least 4 receipts.
+    Kept 7 rules.
+
+    lift  together    out of   share   overall  rule
+    2.40         4         4  100.0%         5  eggs and flour suggest sugar
+    1.71         4         4  100.0%         7  eggs and sugar suggest flour
+    1.71         4         4  100.0%         7  flour and sugar suggest eggs
+    1.37         4         7   57.1%         5  eggs suggests sugar
+    1.37         4         5   80.0%         7  sugar suggests eggs
+    1.37         4         7   57.1%         5  flour suggests sugar
+    1.37         4         5   80.0%         7  sugar suggests flour
+
+The first rule says that sugar is on 4 **out of** the 4 receipts with eggs and flour, and on 5
+**overall**. A **share** of 100% is 2.40 times the 5 in 12 that chance would give, and that's the
+**lift**. A rule is kept only if its share beats chance, and beats every rule that suggests the same
+product from part of its left side.
+
+The input is a file or standard input, in UTF-8 CSV with no header. Each row is a receipt, and each
+cell is a product.
+
+| Option | Meaning |
+|-|-|
+| `-m`, `--min-count N` | The fewest receipts that a set has to be on. Required. |
+| `-s`, `--max-size N` | The most products in a set, or on both sides of a rule. 4 by default. |
+| `--max-work N` | The work limit, in millions of steps. The default of 100000 is at most about half a minute on four cores with AVX-512. |
+| `--separator NAME` | `comma` (the default), `semicolon`, `tab` or `space`. |
+| `--sets` | Lists the frequent sets and their counts in place of the rules. |
+
+The exit code is 0 for a complete report, 2 for bad options or input, and 3 if output was lost. If
+the work limit is reached, it's 1, and the report begins with `INCOMPLETE` and the size from which
+sets may be missing. The counts and rules that it does print are still exact.
+
+## How it works
+
+Each product gets a row with one bit per receipt. A SIMD kernel intersects four rows with four others
+and counts all sixteen pairs (src/tile.stet). Frequent sets that differ only in their last product
+are then paired in the same way, under a mask of the products that they share, to find the next size
+(src/search.stet). A job's rows skip the receipts that have none of its rarest products, since those
+can't add to a count.
+
+These times are for generated receipts of about 12 products each, from a range of 20,000, on four
+2.1 GHz cores with AVX-512. With only AVX2, the first takes 1.7 s.
+
+| Receipts | Input | `--min-count` | Sets | Time | Memory |
+|-:|-:|-:|-:|-:|-:|
+| 1,000,000 | 148 MB | 200 | 54,325 | 1.2 s | 0.4 GB |
+| 1,000,000 | 148 MB | 20 | 1,417,801 | 4.1 s | 0.4 GB |
+| 10,000,000 | 1.5 GB | 1,000 | 151,086 | 13 s | 3.3 GB |
+
+The input has to fit in memory. Receipts and products are numbered in 32 bits, so more than four
+billion of either would stop the program with a panic.
+
+## What's proved, and what's tested
+
+Proved:
+- Two shares are compared exactly, with no rounding. Choosing which to compare is only tested.
+- A lift is its exact value to the nearest hundredth, given the counts. Printing it is only tested.
+- The work budget never pays for more than it has, refuses only what it can't pay for, and remembers
+  a refusal. That the search asks it before all of its work, and passes a refusal on, is only tested.
+- The summary begins with `INCOMPLETE` exactly when the search reports that it's incomplete.
+
+Only tested, against plain versions that use no bit rows, on generated piles and on up to a million
+receipts (test/plain_pass.py):
+- Every count equals a plain pass, with a repeated product counted once.
+- No frequent set is missed, and exactly the rules that beat their shorter forms are kept.
+- A report that's cut short says so, and has only true counts and rules.
+
+The SIMD kernel is tested against a count of one bit at a time, and the refusal of bad input by
+examples. Indexes and arithmetic that the compiler couldn't prove safe are checked at run time.
