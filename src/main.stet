@@ -2,6 +2,7 @@
 import cli
 import csv
 import io
+import ./input
 import ./level { SetSize }
 import ./receipts { Receipts }
 import ./report
@@ -41,11 +42,6 @@ const exit_incomplete: u8 = 1
 const exit_bad_input: u8 = 2
 const exit_output_lost: u8 = 3
 
-fn read_receipts(options: Options) -> Receipts {
-  input = io.reader_or_stdin(options.file?.path()).read_all()
-  receipts.parse(input, options.separator.character)
-}
-
 fn print_report(pile: Receipts, found: Found, limits: Limits, lists_sets: Bool) {
   io.with_stdout(add => {
     add(report.summary(pile, found, limits))
@@ -59,10 +55,10 @@ fn print_report(pile: Receipts, found: Found, limits: Limits, lists_sets: Bool) 
 
 fn main() -> u8 {
   options = cli.read<Options>("together") catch e { return cli.report(e) }
-  pile = read_receipts(options) catch e {
+  pile = input.read(options.file?.path(), options.separator.character) catch e {
     return match e {
       io.Error(error) => io.report(exit_bad_input, "together: {error}")
-      receipts.BadInput(bad) =>
+      input.BadInput(bad) =>
         io.report(exit_bad_input, "together: line {bad.line}: {bad.reason.message()}")
     }
   }

@@ -1,10 +1,10 @@
 import ./model { Basket }
-import ./receipts
+import ./piles
 import ./search { Limits }
 
 // Returns each rule's sorted premise and its product, in the order that they were found.
 fn named_rules(baskets: [Basket], min_count: Int = 1) -> List<(List<Text>, Text)> {
-  pile = receipts.parse(model.as_input(baskets), ',')
+  pile = piles.of(baskets)
   limits = Limits { min_count, max_size: 8, max_work: Int.max_value() }
   levels = search.find_sets(pile, limits).levels
   var named = List<(List<Text>, Text)>()

@@ -1,8 +1,7 @@
 import ./model { Basket, SetCounts }
+import ./piles
 
 const unlimited = Int.max_value()
-
-fn receipts_of(baskets: [Basket]) -> Receipts { receipts.parse(model.as_input(baskets), ',') }
 
 fn Found.named(self, pile: Receipts) -> SetCounts {
   var counts = SetCounts()
@@ -18,7 +17,7 @@ fn Found.named(self, pile: Receipts) -> SetCounts {
 }
 
 fn expect_model_sets(baskets: [Basket], limits: Limits) {
-  pile = receipts_of(baskets)
+  pile = piles.of(baskets)
   found = find_sets(pile, limits)
   expect found.is_complete
   expect found.named(pile) == model.frequent_sets(baskets, limits.min_count, limits.max_size)
@@ -38,14 +37,14 @@ test "larger sets are found across several bands of one group" {
   // The anchor is the rarest product, so all of its 70 partners are in one group.
   everything = List.filled_by(70, i => "p{i}")
   baskets: List<Basket> = [everything + ["anchor"], everything[3..] + ["anchor"], everything]
-  pile = receipts_of(baskets + [everything])
+  pile = piles.of(baskets + [everything])
   found = find_sets(pile, Limits { min_count: 2, max_size: 3, max_work: unlimited })
   expect found.levels.map(sets => sets.size()) == [71, 2415 + 67, 54_740 + 2211]
 }
 
 test "larger sets are counted across several stripes of receipts" {
   baskets = model.large_shop(receipts: 33_000, products: 3, picks: 1, staples: ["a", "b", "c"])
-  pile = receipts_of(baskets)
+  pile = piles.of(baskets)
   found = find_sets(pile, Limits { min_count: 1, max_size: 9, max_work: unlimited }).named(pile)
   expect found.size == 7 + 3 * 8
   for set, count in found { expect count == model.count_of(baskets, set) }
@@ -62,7 +61,7 @@ fn expect_honest(found: Found, pile: Receipts, all: SetCounts) {
 
 test "a search that may be cut short is honest" (choices: List<u8>, least: u8, work: u16) {
   baskets = model.small_shop(choices)
-  pile = receipts_of(baskets)
+  pile = piles.of(baskets)
   limits = Limits { min_count: least % 3 + 1, max_size: 5, max_work: Int(work) * 100 }
   all = model.frequent_sets(baskets, limits.min_count, 5)
   expect_honest(find_sets(pile, limits), pile, all)
@@ -70,7 +69,7 @@ test "a search that may be cut short is honest" (choices: List<u8>, least: u8, w
 
 test "more work finds more, until the search is complete" {
   baskets = model.small_shop([0b11111, 0b11111, 0b00111, 0b01011])
-  pile = receipts_of(baskets)
+  pile = piles.of(baskets)
   all = model.frequent_sets(baskets, 2, 5)
   var sizes = List<Int>(), is_complete = false
   for max_work in 0..1_000_000 by 5000 {
@@ -87,7 +86,7 @@ test "more work finds more, until the search is complete" {
 
 test "a limit that stops among the pairs leaves those of the commonest products" {
   baskets = model.large_shop(receipts: 600, products: 150, picks: 3)
-  pile = receipts_of(baskets)
+  pile = piles.of(baskets)
   all = model.frequent_sets(baskets, 2, 2)
   max_work = each(0, 50_000, 150_000, 500_000, 2_000_000)
   found = find_sets(pile, Limits { min_count: 2, max_size: 2, max_work })
@@ -100,5 +99,5 @@ test "a limit that stops among the pairs leaves those of the commonest products"
 
 test "with nothing to pair, even no work is enough" {
   limits = Limits { min_count: 2, max_size: 4, max_work: 0 }
-  expect find_sets(receipts_of([["a", "b"], ["a"]]), limits).is_complete
+  expect find_sets(piles.of([["a", "b"], ["a"]]), limits).is_complete
 }

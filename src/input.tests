@@ -1,0 +1,151 @@
+import system { FakeDisk }
+import unicode
+import ./model { Basket }
+import ./piles { named, parse }
+
+test "products are numbered from the commonest, and then by name" {
+  pile = parse("tea,milk\nmilk,jam\nmilk\n")
+  expect pile.names == ["milk", "jam", "tea"] and pile.counts == [3, 1, 1]
+  expect named(pile) == [["jam", "milk"], ["milk"], ["milk", "tea"]]
+}
+
+test "a product that's repeated on a receipt counts once" {
+  pile = parse("tea,jam, tea ,\"tea\"\ntea")
+  expect pile.counts == [2, 1] and named(pile) == [["jam", "tea"], ["tea"]]
+}
+
+test "a line with no products isn't a receipt" {
+  expect parse("").total() == 0
+  expect named(parse("\n,,\r\n  \ntea,,\r\n")) == [["tea"]]
+}
+
+test "names are kept as they're written, apart from spaces and byte-order marks" {
+  pile = parse("\u{feff}Tea,\"nuts, salted\"\n\u{feff}tea\u{a0},\"12\"\" pizza\"")
+  expect pile.names == ["12\" pizza", "Tea", "nuts, salted", "tea"]
+}
+
+test "bad input is refused with its line, wherever the chunks are cut" {
+  size = each(1, 5, 100)
+  expect parse("a\n\"b\nc\"\nd\"\ne\"", size) fails BadInput { line: 4, reason: :bare_quote }
+  expect parse("a\n\nb,\"c\nd\n", size) fails BadInput { line: 3, reason: :unclosed_quote }
+  expect parse(['a', '\n', 'b', '\n', 0xff], size) fails BadInput { line: 3, reason: :invalid_utf8 }
+  expect parse("a\r\nb\r", size) fails BadInput { line: 2, reason: :bare_cr }
+}
+
+table Cell | written: Str | product: Str {
+  tea      | "tea"        | "tea"
+  padded   | " tea "      | "tea"
+  quoted   | "\"tea\""    | "tea"
+  jam      | "jam"        | "jam"
+  broken   | "\"a,\nb\""  | "a,\nb"
+  empty    | ""           | ""
+}
+
+test "reading in chunks matches a plain pass" (rows: List<List<Cell>>, chunk_size: u8) {
+  text = rows.map(row => row.map(cell => cell.written).join(",")).join("\n")
+  var expected = List<List<Text>>()
+  for row in rows {
+    names = ["a,\nb", "jam", "tea"].filter(name => row.any(cell => cell.product == name))
+    if not names.is_empty() { expected.push(names.map(name => "{name}")) }
+  }
+
+  pile = parse(text, Int(chunk_size) + 1)
+  expect named(pile) == expected.sorted()
+  for product, name in pile.names {
+    expect pile.counts[product] == expected.count(names => names.has(name))
+  }
+
+  for receipt in 0..pile.total() { expect pile.products_on(receipt).is_sorted() }
+}
+
+test "any bytes are read or refused, with no panic" (input: List<u8>, chunk_size: u8) {
+  _ = parse(input, Int(chunk_size) + 1) catch bad {
+    expect 1 <= bad.line <= input.count(byte => byte == '\n') + 1
+  }
+}
+
+// The plain version, which gives every cell to the CSV library.
+fn read_plainly(text: Str) -> List<Basket> {
+  rows = csv.rows(text, ',') catch e { fail BadInput { line: e.line, reason: e.kind } }
+  baskets = rows.map(row => {
+    names = row.map(cell => "{unicode.trim(cell.trim_prefix("\u{feff}"))}")
+    Set.of(names.filter(name => not name.is_empty())).keys().sorted()
+  })
+
+  baskets.filter(basket => not basket.is_empty()).sorted()
+}
+
+table Scrap | text: Str {
+  comma     | ","
+  lf        | "\n"
+  crlf      | "\r\n"
+  cr        | "\r"
+  quote     | "\""
+  quoted    | ",\"é,\"\"\r\n\","
+  space     | " "
+  letter    | "a"
+  zero      | "\u{0}"
+  long      | "a name that has thirty letters"
+}
+
+test "a stream is read or refused just as it is plainly" (
+  scraps: List<Scrap>,
+  piece_bytes: u8,
+  step: u8,
+) {
+  text = scraps.map(scrap => "{scrap.text}").join("")
+  var stream = Stream(',', 2, Int(piece_bytes) + 1), used: Size = 0
+  {
+    for end in 0..text.size by Int(step) + 1 { used += stream.add(text.bytes[used..end], false) }
+    _ = stream.add(text.bytes[used..], true)
+  } catch bad {
+    expect read_plainly(text) fails BadInput { .. }
+    _ = read_plainly(text) catch plain { expect bad == plain }
+    return
+  }
+
+  expect named(stream.finish()) == read_plainly(text)
+}
+
+test "quotes and CR LF are followed across the edge of a block or a window" {
+  edge = each(64, 8192)
+  text = "{"x".repeat(edge - each(0..12))},\"a,\n\"\"b\"\r\n{"c,".repeat(40)}d"
+  expect named(parse(text)) == read_plainly(text)
+}
+
+test "names too many to cache, or to number in 16 bits, are told apart" {
+  set_time_limit(120s)
+  names = List.filled_by(66_000, i => "{i}").join(",")
+  pile = parse("{names},{names}\n65999,0,32766,32765\n", 1 << 20)
+  expect pile.names.size == 66_000 and pile.names[..4] == ["0", "32765", "32766", "65999"]
+  expect pile.counts[3..5] == [2, 1] and named(pile).map(basket => basket.size) == [66_000, 4]
+}
+
+fn read_file(bytes: [u8], piece_bytes: Size) -> Receipts? {
+  io.save("in", bytes)
+  read_in_any_order(io.open("in"), bytes.size, ',', piece_bytes)
+}
+
+with Fs, Disk, FileInfo, FileControl = FakeDisk.new()
+
+test "cores that share a file read each row once, or give up on a quoted LF" (
+  rows: List<List<Cell>>,
+  piece_bytes: u8,
+) {
+  text = rows.map(row => row.map(cell => cell.written).join(",")).join("\n")
+  match read_file(text, Int(piece_bytes % 32) + 1) {
+    some(pile) => expect named(pile) == read_plainly(text)
+    none => expect rows.any(row => row.has(:broken))
+  }
+}
+
+test "a file's row can be longer than many pieces" {
+  text = "a\n{"bc,".repeat(3000)}d\ne"
+  expect read_file(text, 100).map(pile => named(pile)) == [["a"], ["bc", "d"], ["e"]]
+}
+
+test "cores give up on a file that's bad, or has become shorter" {
+  expect read_file("a\nb\nc\"\nd\n", 2) is none
+  io.save("in", "a\nb\n")
+  expect read_in_any_order(io.open("in"), 6, ',', 2) is none
+}

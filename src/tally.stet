@@ -1,0 +1,138 @@
+// One core's share of the reading. It turns rows of CSV into numbers, and counts each product.
+import csv
+import hint
+import ./cells { Scanner, room_for_ends, window_bytes }
+import ./names { Names, Number }
+
+// Some receipts, whose products have one tally's numbers.
+pub type Batch {
+  pub readonly receipts: Size = 0,
+  pub readonly counts: List<u32> = [],  // how many of the receipts each number is on
+
+  // An entry is twice a number, plus 1 if it begins a receipt. A number that doesn't fit is in
+  // `large`, and `escape` stands in its place.
+  entries: List<u16> = [],
+  large: List<Number> = [],
+}
+
+const escape = 0x7fff
+
+// Calls `visit(number, begins_receipt)` for each product of each receipt.
+pub inline fn Batch.each_entry(self, visit: fn(Number, Bool)) {
+  var escapes: Size = 0
+  for entry in @entries {
+    var number = u32(entry / 2)
+    if number == escape {
+      hint.cold_path()
+      number = @large[escapes]
+      escapes += 1
+    }
+
+    visit(number, entry % 2 == 1)
+  }
+}
+
+simd fn Batch.extend(edit self, entries: [u16]) {
+  @receipts += entries.count(entry => entry % 2 == 1)
+  @entries.extend(entries)
+}
+
+// A receipt is known by its start, which is the position of its first entry in the batch. A number
+// is new to a receipt that starts at `new_from` or later.
+data Seen { count: u32 = 0, new_from: u32 = 0 }
+
+pub type Tally {
+  pub readonly names: Names = Names(),
+  batches: List<Batch> = [],
+  batch: Batch = Batch {},
+  batch_entries: Size,
+  seen: List<Seen> = [],
+  receipt_start: Size = 0,
+  scanner: Scanner,
+
+  // Scratch space, for one window.
+  ends: List<u16> = List.filled(room_for_ends, 0),
+  cells: List<Number> = List.filled(window_bytes, 0),
+  kept: List<u16> = List.filled(window_bytes, 0),
+}
+
+// A batch is closed once it has about `batch_entries` entries.
+pub fn Tally.new(separator: csv.Separator, batch_entries: Size = 2 << 20) -> Tally {
+  Tally { scanner: Scanner(separator), batch_entries }
+}
+
+// Adds whole rows, of which the last needs no LF. After a failure the tally is of no use.
+pub fn Tally.add(edit self, rows: [u8]) {
+  var start: Size = 0
+  for window in 0..rows.size by window_bytes {
+    count = @scanner.scan(rows, window, edit @ends)
+    if count == 0 { continue }
+    @names.number_cells(rows, start, window, @ends[..count], edit @cells)
+    @add_cells(rows[window..], count)
+    start = window + @ends[count - 1] + 1
+  }
+
+  @cells[0] = @names.number_of(rows[start..])
+  @ends[0] = 0
+  @add_cells("\n", 1)
+
+  // Each batch has a count for every name, so with many names the batches have to be larger.
+  if @batch.entries.size >= max(@batch_entries, min(8 * @seen.size, 1 << 30)) { @close_batch() }
+}
+
+pub fn Tally.finish(take self) -> (List<Text>, List<Batch>) {
+  var tally = self
+  if tally.batch.receipts > 0 { tally.close_batch() }
+  (tally.names.numbers.keys(), tally.batches)
+}
+
+// Adds the cells' numbers to the batch, leaving out those that are empty or already on the receipt.
+fn Tally.add_cells(edit self, text: [u8], count: Size) {
+  @seen.grow_to(@names.numbers.size, Seen {})
+  @seen[0].new_from = u32.max_value()
+  kept = @keep_new(text, count)
+  @batch.extend(@kept[..kept])
+}
+
+// Writes the new entries in `kept`, and returns how many they are. It has no branch for the end of
+// a receipt, since that comes at random.
+simd fn Tally.keep_new(edit self, text: [u8], count: Size) -> Size {
+  require count <= window_bytes, @batch.entries.size < u32.max_value() - window_bytes
+
+  hint.no_inline()
+
+  first = @batch.entries.size
+  ends = @ends[..count]
+  cells = @cells[..count]
+  edit kept = @kept[..count]
+  edit seen = @seen[..]
+  var next = first, start = @receipt_start
+  for i, number in cells {
+    edit product = seen[number]
+    is_new = product.new_from <= start
+    product.new_from = max(product.new_from, u32(start + 1))
+    product.count += u32(is_new)
+    var short = number
+    if number >= escape {
+      hint.cold_path()
+      if is_new { @batch.large.push(number) }
+      short = escape
+    }
+
+    kept[next - first] = 2 * u16(short) + u16(next == start)
+    next += Int(is_new)
+    start = if text[ends[i]] == '\n' { next } else { start }
+  }
+
+  @receipt_start = start
+  next - first
+}
+
+fn Tally.close_batch(edit self) {
+  @batch.counts = @seen.map(product => product.count)
+  @seen.fill(Seen {})
+  @receipt_start = 0
+  size = @batch.entries.size
+  @batches.push(replace(edit @batch, Batch {}))
+  @batch.entries.reserve(size + size / 32)
+}

@@ -1,0 +1,32 @@
+#!/bin/sh
+# A large file is read on all cores, and a pipe in order. Both have to give the same answer.
+set -eu
+
+# Reads the file "in" by its name, from a redirection and from a pipe, and looks for the text.
+expect_each_way() {
+  "$PROGRAM" -m 2 in > named 2>&1 || echo "exit $?" >> named
+  "$PROGRAM" -m 2 < in > redirected 2>&1 || echo "exit $?" >> redirected
+  cat in | "$PROGRAM" -m 2 > piped 2>&1 || echo "exit $?" >> piped
+  cmp named redirected
+  cmp named piped
+  grep -qF -- "$1" named || { echo "expected '$1', but got: $(head named)"; exit 1; }
+}
+
+repeat() {
+  awk -v times="$1" -v row="$2" 'BEGIN { for (i = 0; i < times; i++) printf "%s", row }'
+}
+
+repeat 1000000 'tea,"jam, red"\r\nmilk\n' > in
+expect_each_way 'Read 2,000,000 receipts with 3 products.'
+
+printf 'a"b\n' >> in
+expect_each_way "line 2000001: an unquoted cell contains a quote"
+expect_each_way 'exit 2'
+
+# Most of these LFs are in quotes, so the cores' guess at where a row begins is wrong.
+repeat 1000000 'tea,"a\nb,c\nd\ne"\n' > in
+expect_each_way 'Read 1,000,000 receipts with 2 products.'
+
+# One row is longer than all that's read from a pipe at once.
+repeat 5000000 'tea,jam,' > in
+expect_each_way 'Read 1 receipt with 2 products.'
