@@ -23,9 +23,11 @@ fn expect_plain_counts(columns: [u16], common: [Row], members: [Row], first: Siz
     }
   }
 
-  var counts = PairCounts(copy common, copy members, first)
-  for stripe in columns.chunks(stripe_columns) { counts.add(matrix_of(stripe)) }
-  counts.each((later, earlier, count) => { found.push((later, earlier, count)) })
+  counts = matrix_of(columns).count_pairs(common, members, first)
+  for later in first..members.size {
+    for earlier, count in counts.of(later) { found.push((later, earlier, count)) }
+  }
+
   expect found == expected
 }
 
@@ -37,7 +39,7 @@ test "pair counts match a plain pass" (
   members: List<TestRow>,
   skipped: u8,
 ) {
-  first = Int(skipped) % (members.size / side + 1) * side
+  first = Int(skipped) % (members.size + 1)
   expect_plain_counts(
     columns,
     common.first_items(2).map(row => u32(row)),
@@ -47,9 +49,49 @@ test "pair counts match a plain pass" (
 }
 
 test "no column is lost at the edge of a block or a stripe" {
+  stripe_columns = tile.most_blocks * block_bits
   size = each(511, 512, 513, stripe_columns, stripe_columns + 1)
   var rng = random.new(7)
   var columns = List.filled_by(size, _ => u16(rng.below(1 << 16)))
   columns[size - 1] = 0xffff
   expect_plain_counts(columns, [15], [3, 1, 4, 0, 5, 9], 4)
+}
+
+// The plain version, which sets one bit at a time.
+fn set_one_by_one(rows: Size, columns: [Column]) -> BitRows {
+  var matrix = BitRows(rows, columns.size)
+  for column, bits in columns {
+    for row in 0..rows {
+      if (bits >> row) & 1 == 1 { matrix.set(u32(row), column) }
+    }
+  }
+
+  matrix
+}
+
+fn random_columns(size: Size) -> List<Column> {
+  var rng = random.new(size)
+  List.filled_by(size, _ => (u64(rng.below(1 << 32)) << 32) | u64(rng.below(1 << 32)))
+}
+
+test "transposing columns sets the same bits as going one by one" {
+  columns = random_columns(each(0, 1, 512, 1100))
+  rows = each(1, 9, 64)
+  var matrix = BitRows(rows, columns.size)
+  matrix.set_columns(rows, 0, columns)
+  expect matrix == set_one_by_one(rows, columns)
+}
+
+test "dropping the columns that lack a row, and joining matrices, keep the counts under it" {
+  columns = random_columns(each(512, 2560))
+  rows = each(1, 10)
+  whole = set_one_by_one(rows, columns)
+  count = columns.count(column => (column >> (rows - 1)) & 1 == 1)
+  kept = whole.under_last(rows, count, columns)
+  members = List.filled_by(rows, row => u32(row))
+  expected = whole.count_pairs([u32(rows - 1)], members, 0)
+  twice = BitRows.joined(rows, [kept, BitRows(rows, 0), kept]).count_pairs([], members, 0)
+  for later in 0..rows {
+    expect twice.of(later) == expected.of(later).map(once => 2 * once)
+  }
 }

@@ -2,7 +2,7 @@
 import cores
 import csv
 import io
-import ./receipts { Receipts }
+import ./receipts { Pile }
 import ./tally { Tally }
 
 pub data BadInput { line: Int, reason: csv.ErrorKind }
@@ -12,7 +12,7 @@ const file_piece_bytes = 256 << 10
 const stream_piece_bytes = 4 << 20
 
 // Reads standard input if there's no path.
-pub fn read(path: Path?, separator: csv.Separator) -> Receipts {
+pub fn read(path: Path?, separator: csv.Separator) -> Pile {
   opened = if path is some(named) { io.open(named) } else { io.open_stdin() }
   file = take opened else return read_in_order(io.stdin(), separator)
   stat = file.stat()
@@ -23,7 +23,7 @@ pub fn read(path: Path?, separator: csv.Separator) -> Receipts {
   read_in_order(file.into_reader(), separator)
 }
 
-fn read_in_order(take reader: io.Reader, separator: csv.Separator) -> Receipts {
+fn read_in_order(take reader: io.Reader, separator: csv.Separator) -> Pile {
   var stream = Stream(separator, cores.count()), wanted = stream_piece_bytes * cores.count()
   loop {
     is_last = reader.fill(wanted + 4096) < wanted + 4096
@@ -81,7 +81,7 @@ pub fn Stream.add(edit self, bytes: [u8], is_last: Bool) -> Size {
   used
 }
 
-pub fn Stream.finish(take self) -> Receipts { receipts.merge(take @tallies) }
+pub fn Stream.finish(take self) -> Pile { receipts.merge(take @tallies) }
 
 // Returns the position after the first LF, from `least` on, that isn't in quotes.
 fn end_of_row(bytes: [u8], least: Size) -> Size? {
@@ -144,7 +144,7 @@ fn read_in_any_order(
   size: Size,
   separator: csv.Separator,
   piece_bytes: Size = file_piece_bytes,
-) -> Receipts? {
+) -> Pile? {
   require piece_bytes > 0
 
   pieces = size.ceil_div(piece_bytes)

@@ -5,23 +5,23 @@ import ./piles { named, parse }
 
 test "products are numbered from the commonest, and then by name" {
   pile = parse("tea,milk\nmilk,jam\nmilk\n")
-  expect pile.names == ["milk", "jam", "tea"] and pile.counts == [3, 1, 1]
+  expect pile.receipts.names == ["milk", "jam", "tea"] and pile.receipts.counts == [3, 1, 1]
   expect named(pile) == [["jam", "milk"], ["milk"], ["milk", "tea"]]
 }
 
 test "a product that's repeated on a receipt counts once" {
   pile = parse("tea,jam, tea ,\"tea\"\ntea")
-  expect pile.counts == [2, 1] and named(pile) == [["jam", "tea"], ["tea"]]
+  expect pile.receipts.counts == [2, 1] and named(pile) == [["jam", "tea"], ["tea"]]
 }
 
 test "a line with no products isn't a receipt" {
-  expect parse("").total() == 0
+  expect parse("").receipts.total == 0
   expect named(parse("\n,,\r\n  \ntea,,\r\n")) == [["tea"]]
 }
 
 test "names are kept as they're written, apart from spaces and byte-order marks" {
   pile = parse("\u{feff}Tea,\"nuts, salted\"\n\u{feff}tea\u{a0},\"12\"\" pizza\"")
-  expect pile.names == ["12\" pizza", "Tea", "nuts, salted", "tea"]
+  expect pile.receipts.names == ["12\" pizza", "Tea", "nuts, salted", "tea"]
 }
 
 test "bad input is refused with its line, wherever the chunks are cut" {
@@ -51,11 +51,9 @@ test "reading in chunks matches a plain pass" (rows: List<List<Cell>>, chunk_siz
 
   pile = parse(text, Int(chunk_size) + 1)
   expect named(pile) == expected.sorted()
-  for product, name in pile.names {
-    expect pile.counts[product] == expected.count(names => names.has(name))
+  for product, name in pile.receipts.names {
+    expect pile.receipts.counts[product] == expected.count(names => names.has(name))
   }
-
-  for receipt in 0..pile.total() { expect pile.products_on(receipt).is_sorted() }
 }
 
 test "any bytes are read or refused, with no panic" (input: List<u8>, chunk_size: u8) {
@@ -117,11 +115,13 @@ test "names too many to cache, or to number in 16 bits, are told apart" {
   set_time_limit(120s)
   names = List.filled_by(66_000, i => "{i}").join(",")
   pile = parse("{names},{names}\n65999,0,32766,32765\n", 1 << 20)
-  expect pile.names.size == 66_000 and pile.names[..4] == ["0", "32765", "32766", "65999"]
-  expect pile.counts[3..5] == [2, 1] and named(pile).map(basket => basket.size) == [66_000, 4]
+  expect pile.receipts.names.size == 66_000
+    and pile.receipts.names[..4] == ["0", "32765", "32766", "65999"]
+  expect pile.receipts.counts[3..5] == [2, 1]
+    and named(pile).map(basket => basket.size) == [66_000, 4]
 }
 
-fn read_file(bytes: [u8], piece_bytes: Size) -> Receipts? {
+fn read_file(bytes: [u8], piece_bytes: Size) -> Pile? {
   io.save("in", bytes)
   read_in_any_order(io.open("in"), bytes.size, ',', piece_bytes)
 }

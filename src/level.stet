@@ -33,12 +33,23 @@ pub fn Level.push(edit self, start: [Product], last: Product, count: Size) {
   @counts.push(count)
 }
 
-// Adds the first `count` sets of `later`, which have to come after all the others.
-pub fn Level.append(edit self, later: Level, count: Size) {
-  require later.set_size == @set_size, count <= later.size()
+// Adds the sets `from..to` of `later`, which have to come after all the others.
+pub fn Level.append(edit self, later: Level, from: Size, to: Size) {
+  require later.set_size == @set_size, from <= to <= later.size()
 
-  @products.extend(later.products[..count * @set_size])
-  @counts.extend(later.counts[..count])
+  @products.extend(later.products[from * @set_size..to * @set_size])
+  @counts.extend(later.counts[from..to])
+}
+
+// Returns how many sets have a start that's no later than this one.
+pub fn Level.count_up_to(self, start: [Product]) -> Size {
+  var low: Size = 0, high = @size()
+  while low < high {
+    middle = low + (high - low) / 2
+    if @start_of(middle) <= start { low = middle + 1 } else { high = middle }
+  }
+
+  low
 }
 
 // Returns the index of the set that's left when `larger` loses its product at `position`.

@@ -4,7 +4,7 @@ import csv
 import io
 import ./input
 import ./level { SetSize }
-import ./receipts { Receipts }
+import ./receipts { Pile, Receipts }
 import ./report
 import ./rules
 import ./search { Found, Limits }
@@ -48,14 +48,17 @@ fn print_report(pile: Receipts, found: Found, limits: Limits, lists_sets: Bool) 
     if lists_sets {
       report.write_sets(pile, found.levels, add)
     } else {
-      report.write_rules(pile, found.levels, rules.find(found.levels, pile.total()), add)
+      report.write_rules(pile, found.levels, rules.find(found.levels, pile.total), add)
     }
   })
 }
 
 fn main() -> u8 {
   options = cli.read<Options>("together") catch e { return cli.report(e) }
-  pile = input.read(options.file?.path(), options.separator.character) catch e {
+  Pile { receipts: pile, shares } = input.read(
+    options.file?.path(),
+    options.separator.character,
+  ) catch e {
     return match e {
       io.Error(error) => io.report(exit_bad_input, "together: {error}")
       input.BadInput(bad) =>
@@ -69,7 +72,7 @@ fn main() -> u8 {
     max_work: options.max_work * million,
   }
 
-  found = search.find_sets(pile, limits)
+  found = search.find_sets(pile, shares, limits)
   print_report(pile, found, limits, options.sets) catch e {
     return io.report(exit_output_lost, "together: output was lost: {e}")
   }

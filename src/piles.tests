@@ -1,21 +1,35 @@
 // Makes piles for the other tests, with the program's own reader.
 import ./input { Stream }
 import ./model { Basket }
-import ./receipts { Receipts }
+import ./receipts { Pile, Product }
 
-pub fn parse(bytes: [u8], piece_bytes: Size = 1 << 16) -> Receipts {
+pub fn parse(bytes: [u8], piece_bytes: Size = 1 << 16) -> Pile {
   var stream = Stream(',', 3, piece_bytes)
   _ = stream.add(bytes, true)
   stream.finish()
 }
 
-pub fn of(baskets: [Basket]) -> Receipts { parse(model.as_input(baskets)) }
+pub fn of(baskets: [Basket]) -> Pile { parse(model.as_input(baskets)) }
+
+// Returns each receipt's products, in increasing order.
+pub fn numbered(pile: Pile) -> List<List<Product>> {
+  var all = List<List<Product>>()
+  for share in pile.shares {
+    for batch in share.batches {
+      batch.each_entry((number, begins_receipt) => {
+        if begins_receipt { all.push([]) }
+        all[all.size - 1].push(share.products[number])
+      })
+    }
+  }
+
+  expect all.size == pile.receipts.total
+  all.map(products => products.sorted())
+}
 
 // Returns each receipt's names in order, and the receipts in order too, since a pile has none.
-pub fn named(pile: Receipts) -> List<Basket> {
-  List
-    .filled_by(pile.total(), receipt => {
-      pile.products_on(receipt).map(product => copy pile.names[product]).sorted()
-    })
+pub fn named(pile: Pile) -> List<Basket> {
+  numbered(pile)
+    .map(products => products.map(product => copy pile.receipts.names[product]).sorted())
     .sorted()
 }

@@ -6,8 +6,8 @@
 import ./level { Level }
 import ./receipts { Product }
 
-// How many sets are paired with those before them in one pass over the bits. It has to be a
-// multiple of a tile's side.
+// How many sets are paired with those before them in one pass over the bits. The prices
+// depend on this and on `job_pairs`, so changing either moves where the work limit stops a search.
 const band_sets = 64
 
 // A job takes no more bands once it has this many pairs, which bounds the memory for its results.
@@ -37,13 +37,19 @@ pub fn jobs_for(sets: Level) -> List<Job> {
   jobs
 }
 
+// Returns the index of the job's first set, and of the one after its last.
+pub fn Job.sets(self) -> (Size, Size) { (@bands[0].first, @bands[@bands.size - 1].end) }
+
+// Returns the rarest product in the job's first set.
+pub fn Job.anchor(self, sets: Level) -> Product { sets.set(@bands[0].first)[0] }
+
 // Returns the first and the last of the products that are the rarest in one of the job's sets.
 pub fn Job.rarest_products(self, sets: Level) -> (Product, Product) {
-  (sets.set(@bands[0].first)[0], sets.set(@bands[@bands.size - 1].end - 1)[0])
+  (@anchor(sets), sets.set(@sets().1 - 1)[0])
 }
 
 fn can_join(sets: Level, job: Job, band: Band) -> Bool {
-  sets.set(job.bands[0].first)[0] == sets.set(band.first)[0]
+  job.anchor(sets) == sets.set(band.first)[0]
 }
 
 fn bands_of(sets: Level) -> List<Band> {

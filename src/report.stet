@@ -9,7 +9,7 @@ pub fn summary(receipts: Receipts, found: Found, limits: Limits) -> Text {
   claim result.starts_with("INCOMPLETE") == not found.is_complete
 
   sets = found.levels.sum(sets => sets.size()).with_noun("set", "sets")
-  pile = receipts.total().with_noun("receipt", "receipts")
+  pile = receipts.total.with_noun("receipt", "receipts")
   products = receipts.names.size.with_noun("product", "products")
   max_size = limits.max_size.with_noun("product", "products")
   min_count = limits.min_count.with_noun("receipt", "receipts")
@@ -27,7 +27,7 @@ pub fn write_rules<E>(receipts: Receipts, levels: [Level], rules: [Rule], add: f
 
   labels = labels_for(receipts, levels[0])
   lift_width = max("lift".size, "{rules[0].lift}".size + 1)
-  width = max("together".size, "{receipts.total()}".size)
+  width = max("together".size, "{receipts.total}".size)
   widths = [lift_width, width, width, "100.0%".size, width]
   var line = "\n"
   for i, title in ["lift", "together", "out of", "share", "overall"] {
@@ -58,7 +58,7 @@ pub fn write_sets<E>(receipts: Receipts, levels: [Level], add: fn([u8]) fails E)
   if levels[0].size() == 0 { return }
 
   labels = labels_for(receipts, levels[0])
-  width = max("receipts".size, "{receipts.total()}".size)
+  width = max("receipts".size, "{receipts.total}".size)
   var line = "\n"
   add_cell(edit line, "receipts", width)
   add("{line}set\n")

@@ -6,10 +6,11 @@ import ./search { Limits }
 fn named_rules(baskets: [Basket], min_count: Int = 1) -> List<(List<Text>, Text)> {
   pile = piles.of(baskets)
   limits = Limits { min_count, max_size: 8, max_work: Int.max_value() }
-  levels = search.find_sets(pile, limits).levels
+  levels = search.find_sets(pile.receipts, pile.shares, limits).levels
   var named = List<(List<Text>, Text)>()
-  for rule in find(levels, pile.total()) {
-    var names = levels[rule.set_size - 1].set(rule.index).map(product => copy pile.names[product])
+  for rule in find(levels, pile.receipts.total) {
+    var names =
+      levels[rule.set_size - 1].set(rule.index).map(product => copy pile.receipts.names[product])
     product = names.remove(rule.position)
     expect rule.premise_count == model.count_of(baskets, names)
     named.push((names.sorted(), product))

@@ -1,10 +1,12 @@
-// Finds the frequent sets, one size after another.
+// Finds the frequent sets. They're paid for one size after another, which decides where the work
+// limit stops the search. But making an anchor's bit rows is most of the cost, so while they're at
+// hand for its pairs, its larger sets are counted too.
 import parallel
-import ./bit_rows { BitRows, PairCounts, Row }
+import ./index { Index, Projection }
 import ./level { Level, SetSize }
-import ./plan { Band, Job }
-import ./postings { Postings }
-import ./receipts { Product, Receipts }
+import ./part { Layout, staples }
+import ./plan { Job }
+import ./receipts { Product, Receipts, Share }
 import ./work { Budget, Steps }
 
 pub type MinCount = Int where it >= 1, "must be at least 1"
@@ -16,19 +18,29 @@ pub data Limits { min_count: MinCount, max_size: SetSize, max_work: Steps }
 pub data Found { levels: List<Level>, is_complete: Bool }
 
 // What every job reads.
-type Search { receipts: read Receipts, postings: Postings, min_count: MinCount }
+type Search { index: Index, limits: Limits }
+
+// All of one anchor's sets, of as many sizes as have been counted. `levels[0]` has its pairs.
+data Family { levels: List<Level> }
 
 // How many jobs run before their results are paid for. It doesn't affect what's found.
 const jobs_per_wave = 64
 
-pub fn find_sets(receipts: Receipts, limits: Limits) -> Found {
+pub fn find_sets(receipts: Receipts, take shares: List<Share>, limits: Limits) -> Found {
   var levels: List<Level> = [singles(receipts, limits.min_count)], budget = Budget(limits.max_work)
-  if limits.max_size == 1 { return Found { levels, is_complete: true } }
+  products = levels[0].size()
+  if limits.max_size == 1 or products < 2 { return Found { levels, is_complete: true } }
 
-  postings = Postings(receipts, levels[0].size())
-  search = Search { receipts, postings, min_count: limits.min_count }
+  layout = Layout { products, is_wide: products > 1 << 16, has_staple_rows: limits.max_size > 2 }
+  search = Search { index: Index(receipts, shares, layout), limits }
+  var families = List<Family>()
   while levels.size < limits.max_size and not budget.has_refused {
-    next = search.extend(levels[levels.size - 1], edit budget)
+    next = if levels.size == 1 {
+      search.find_pairs(levels[0], edit families, edit budget)
+    } else {
+      search.extend(levels[levels.size - 1], families, edit budget)
+    }
+
     if next.size() == 0 and not budget.has_refused { break }
     levels.push(next)
   }
@@ -45,17 +57,116 @@ fn singles(receipts: Receipts, min_count: MinCount) -> Level {
   level
 }
 
+// Returns the frequent pairs, or as many of the first as the budget pays for, and adds a family for
+// each of their anchors.
+fn Search.find_pairs(
+  self,
+  singles: Level,
+  edit families: List<Family>,
+  edit budget: Budget,
+) -> Level {
+  var pairs = Level(2)
+  all_bits = singles.counts.sum()
+  jobs = plan.jobs_for(singles)
+  for wave in jobs.chunks(jobs_per_wave) {
+    // Keeping sets only leaves less to spend, so every job that's paid for below is among these.
+    if @affordable(wave, singles, budget).last() is some(last) {
+      first = families.size
+      families.append(parallel.filled_by(last.sets().1 - first, at => {
+        // The anchors share one more budget for looking ahead, which bounds the work that's wasted.
+        allowance = @limits.max_work.mul_div(singles.counts[first + at], all_bits, :half_up)
+        @family_of(u32(first + at), Budget(allowance else panic("a share is at most the whole")))
+      }))
+    }
+
+    for job in wave {
+      if budget.buy(1, work.price_of_job(job, singles, @index)) == 0 { return pairs }
+      (first, end) = job.sets()
+      for family in families[first..end] {
+        found = family.levels[0]
+        pairs.append(found, 0, budget.buy(found.size(), work.price_of_keeping(2)))
+        if budget.has_refused { return pairs }
+      }
+    }
+  }
+
+  pairs
+}
+
+// Counts the anchor's pairs, and then as many larger sizes as the allowance covers.
+fn Search.family_of(self, anchor: Product, allowance: Budget) -> Family {
+  if anchor < staples {
+    pairs = @frequent_pairs(anchor, @index.staple_pairs[anchor], staple => u32(staple))
+    if @limits.max_size == 2 { return Family { levels: [pairs] } }
+    return @look_ahead(pairs, @index.project(anchor, @limits.min_count), allowance)
+  }
+
+  projection = @index.project(anchor, @limits.min_count)
+  last = projection.products.size - 1
+  counts = projection.rows.count_pairs([], List.filled_by(last + 1, row => u32(row)), last)
+  pairs = @frequent_pairs(anchor, counts.of(last), row => projection.products[row])
+  @look_ahead(pairs, projection, allowance)
+}
+
+fn Search.frequent_pairs(
+  self,
+  anchor: Product,
+  counts: [Size],
+  partner: fn(Int) -> Product,
+) -> Level {
+  var pairs = Level(2)
+  for at, count in counts {
+    if count >= @limits.min_count { pairs.push([anchor], partner(at), count) }
+  }
+
+  pairs
+}
+
+fn Search.look_ahead(self, take pairs: Level, projection: Projection, allowance: Budget) -> Family {
+  var levels: List<Level> = [pairs], left = copy allowance
+  while levels.size + 1 < @limits.max_size and levels[levels.size - 1].size() > 1 {
+    sets = levels[levels.size - 1]
+    var next = Level(sets.set_size + 1)
+    for job in plan.jobs_for(sets) {
+      if left.buy(1, work.price_of_job(job, sets, @index)) == 0 { return Family { levels } }
+      before = next.size()
+      @run(job, sets, projection, edit next)
+      _ = left.buy(next.size() - before, work.price_of_holding(next.set_size))
+      if left.has_refused { return Family { levels } }
+    }
+
+    levels.push(next)
+  }
+
+  Family { levels }
+}
+
 // Returns the frequent sets that have one more product than these, or as many of the first as the
 // budget pays for.
-fn Search.extend(self, sets: Level, edit budget: Budget) -> Level {
+fn Search.extend(self, sets: Level, families: [Family], edit budget: Budget) -> Level {
   var next = Level(sets.set_size + 1)
   jobs = plan.jobs_for(sets)
   for wave in jobs.chunks(jobs_per_wave) {
-    // Keeping sets only leaves less to spend, so every job that's paid for below is among these.
-    parts = parallel.map(@affordable(wave, sets, budget), job => @run(job, sets))
-    for at, job in wave {
-      if budget.buy(1, work.price_of_job(job, sets, @postings)) == 0 { return next }
-      next.append(parts[at], budget.buy(parts[at].size(), work.price_of_keeping(next.set_size)))
+    uncounted = @affordable(wave, sets, budget).filter(job => counted(job, sets, families) is none)
+    fresh = parallel.map(uncounted, job => {
+      var found = Level(next.set_size)
+      @run(job, sets, @index.project(job.anchor(sets), @limits.min_count), edit found)
+      found
+    })
+
+    var used: Size = 0
+    for job in wave {
+      if budget.buy(1, work.price_of_job(job, sets, @index)) == 0 { return next }
+      found = counted(job, sets, families) else {
+        used += 1
+        fresh[used - 1]
+      }
+
+      // A family's sets may have come from several jobs.
+      (first, end) = job.sets()
+      from = if first == 0 { 0 } else { found.count_up_to(sets.set(first - 1)) }
+      count = found.count_up_to(sets.set(end - 1)) - from
+      next.append(found, from, from + budget.buy(count, work.price_of_keeping(next.set_size)))
       if budget.has_refused { return next }
     }
   }
@@ -63,76 +174,37 @@ fn Search.extend(self, sets: Level, edit budget: Budget) -> Level {
   next
 }
 
+// Returns the sets of the next size that have the job's anchor, if they've been counted already.
+fn counted(job: Job, sets: Level, families: [Family]) -> read Level? {
+  families[job.anchor(sets)].levels.get(sets.set_size - 1)
+}
+
 // Returns as many of the first jobs as the budget could pay for, if they found nothing to keep.
 fn Search.affordable(self, jobs: [Job], sets: Level, budget: Budget) -> [Job] {
   var trial = copy budget
   for at, job in jobs {
-    if trial.buy(1, work.price_of_job(job, sets, @postings)) == 0 { return jobs[..at] }
+    if trial.buy(1, work.price_of_job(job, sets, @index)) == 0 { return jobs[..at] }
   }
 
   jobs
 }
 
-// Returns the frequent sets among the unions of the job's pairs.
-fn Search.run(self, job: Job, sets: Level) -> Level {
-  (first, last) = job.rarest_products(sets)
-  numbering = Numbering(job, sets, last)
-  var band_counts = job.bands.map(band => numbering.pair_counts(band, sets))
-  for stripe in @postings.with_any(first, last).chunks(bit_rows.stripe_columns) {
-    rows = numbering.bit_rows(@receipts, stripe)
-    for edit counts in band_counts { counts.add(rows) }
-  }
-
-  var found = Level(sets.set_size + 1)
-  for at, band in job.bands {
-    band_counts[at].each((later, earlier, count) => {
-      if count >= @min_count {
-        found.push(sets.set(band.group + later), sets.last_product(band.group + earlier), count)
-      }
-    })
-  }
-
-  found
-}
-
-// Gives a row to each product in a job's sets.
-type Numbering { row_of: List<Row?>, rows: Size }
-
-fn Numbering.new(job: Job, sets: Level, rarest: Product) -> Numbering {
-  var row_of: List<Row?> = List.filled(Int(rarest) + 1, none), rows: Size = 0
+// Adds the frequent sets among the unions of the job's pairs.
+fn Search.run(self, job: Job, sets: Level, projection: Projection, edit found: Level) {
   for band in job.bands {
-    for index in band.group..band.end {
-      for product in sets.set(index) {
-        if row_of[product] is not none { continue }
-        row_of[product] = u32(rows)
-        rows += 1
+    // The anchor is on every column.
+    common = sets.start_of(band.group)[1..].map(product => projection.row_of(product))
+    members = List.filled_by(band.end - band.group, i => {
+      projection.row_of(sets.last_product(band.group + i))
+    })
+
+    counts = projection.rows.count_pairs(common, members, band.first - band.group)
+    for later in band.first..band.end {
+      for earlier, count in counts.of(later - band.group) {
+        if count >= @limits.min_count {
+          found.push(sets.set(later), sets.last_product(band.group + earlier), count)
+        }
       }
     }
   }
-
-  Numbering { row_of, rows }
-}
-
-fn Numbering.row(self, product: Product) -> Row {
-  @row_of[product] else panic("each of the job's products has a row")
-}
-
-fn Numbering.pair_counts(self, band: Band, sets: Level) -> PairCounts {
-  common = sets.start_of(band.group).map(product => @row(product))
-  members = List.filled_by(band.end - band.group, i => @row(sets.last_product(band.group + i)))
-  PairCounts(common, members, band.first - band.group)
-}
-
-// Returns the rows with one bit for each of the chosen receipts.
-fn Numbering.bit_rows(self, receipts: Receipts, chosen: [Size]) -> BitRows {
-  var bits = BitRows(@rows, chosen.size)
-  for column, receipt in chosen {
-    receipts.prefetch(chosen[column..])
-    for product in receipts.products_on(receipt) {
-      if product >= @row_of.size { break }
-      if @row_of[product] is some(row) { bits.set(row, column) }
-    }
-  }
-
-  bits
 }

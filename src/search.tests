@@ -1,13 +1,16 @@
 import ./model { Basket, SetCounts }
 import ./piles
+import ./receipts { Pile }
 
 const unlimited = Int.max_value()
 
-fn Found.named(self, pile: Receipts) -> SetCounts {
+fn search(pile: Pile, limits: Limits) -> Found { find_sets(pile.receipts, pile.shares, limits) }
+
+fn Found.named(self, pile: Pile) -> SetCounts {
   var counts = SetCounts()
   for sets in @levels {
     for index, count in sets.counts {
-      names = sets.set(index).map(product => copy pile.names[product]).sorted()
+      names = sets.set(index).map(product => copy pile.receipts.names[product]).sorted()
       expect not counts.has(names)
       counts[names] = count
     }
@@ -18,7 +21,7 @@ fn Found.named(self, pile: Receipts) -> SetCounts {
 
 fn expect_model_sets(baskets: [Basket], limits: Limits) {
   pile = piles.of(baskets)
-  found = find_sets(pile, limits)
+  found = search(pile, limits)
   expect found.is_complete
   expect found.named(pile) == model.frequent_sets(baskets, limits.min_count, limits.max_size)
 }
@@ -38,20 +41,20 @@ test "larger sets are found across several bands of one group" {
   everything = List.filled_by(70, i => "p{i}")
   baskets: List<Basket> = [everything + ["anchor"], everything[3..] + ["anchor"], everything]
   pile = piles.of(baskets + [everything])
-  found = find_sets(pile, Limits { min_count: 2, max_size: 3, max_work: unlimited })
+  found = search(pile, Limits { min_count: 2, max_size: 3, max_work: unlimited })
   expect found.levels.map(sets => sets.size()) == [71, 2415 + 67, 54_740 + 2211]
 }
 
 test "larger sets are counted across several stripes of receipts" {
-  baskets = model.large_shop(receipts: 33_000, products: 3, picks: 1, staples: ["a", "b", "c"])
+  baskets = model.large_shop(receipts: 66_000, products: 3, picks: 1, staples: ["a", "b", "c"])
   pile = piles.of(baskets)
-  found = find_sets(pile, Limits { min_count: 1, max_size: 9, max_work: unlimited }).named(pile)
+  found = search(pile, Limits { min_count: 1, max_size: 9, max_work: unlimited }).named(pile)
   expect found.size == 7 + 3 * 8
   for set, count in found { expect count == model.count_of(baskets, set) }
 }
 
 // Whatever the limit, what's found is true, and only the last size can have sets missing.
-fn expect_honest(found: Found, pile: Receipts, all: SetCounts) {
+fn expect_honest(found: Found, pile: Pile, all: SetCounts) {
   named = found.named(pile)
   for set, count in named { expect all.get(set) == count }
   for set, _ in all {
@@ -64,7 +67,7 @@ test "a search that may be cut short is honest" (choices: List<u8>, least: u8, w
   pile = piles.of(baskets)
   limits = Limits { min_count: least % 3 + 1, max_size: 5, max_work: Int(work) * 100 }
   all = model.frequent_sets(baskets, limits.min_count, 5)
-  expect_honest(find_sets(pile, limits), pile, all)
+  expect_honest(search(pile, limits), pile, all)
 }
 
 test "more work finds more, until the search is complete" {
@@ -73,7 +76,7 @@ test "more work finds more, until the search is complete" {
   all = model.frequent_sets(baskets, 2, 5)
   var sizes = List<Int>(), is_complete = false
   for max_work in 0..1_000_000 by 5000 {
-    found = find_sets(pile, Limits { min_count: 2, max_size: 5, max_work })
+    found = search(pile, Limits { min_count: 2, max_size: 5, max_work })
     expect_honest(found, pile, all)
     expect found.is_complete or not is_complete
     is_complete = found.is_complete
@@ -89,15 +92,38 @@ test "a limit that stops among the pairs leaves those of the commonest products"
   pile = piles.of(baskets)
   all = model.frequent_sets(baskets, 2, 2)
   max_work = each(0, 50_000, 150_000, 500_000, 2_000_000)
-  found = find_sets(pile, Limits { min_count: 2, max_size: 2, max_work })
+  found = search(pile, Limits { min_count: 2, max_size: 2, max_work })
   expect not found.is_complete
   expect_honest(found, pile, all)
 
-  whole = find_sets(pile, Limits { min_count: 2, max_size: 2, max_work: unlimited })
+  whole = search(pile, Limits { min_count: 2, max_size: 2, max_work: unlimited })
   for i in 0..found.levels[1].size() { expect found.levels[1].set(i) == whole.levels[1].set(i) }
 }
 
 test "with nothing to pair, even no work is enough" {
   limits = Limits { min_count: 2, max_size: 4, max_work: 0 }
-  expect find_sets(piles.of([["a", "b"], ["a"]]), limits).is_complete
+  expect search(piles.of([["a", "b"], ["a"]]), limits).is_complete
+}
+
+test "sets of products that aren't staples match the model" (seed: u8, least: u8) {
+  baskets = model.large_shop(receipts: 100 + Int(seed), products: 90, picks: 4)
+  bundles = baskets[..20].flat_map(basket => List.filled(3, copy basket))
+  limits = Limits { min_count: least % 4 + 1, max_size: 4, max_work: unlimited }
+  expect_model_sets(baskets + bundles, limits)
+}
+
+test "sets that weren't counted ahead of their turn come out the same" {
+  pile = piles.of(model.large_shop(receipts: 150, products: 90, picks: 5))
+  limits = Limits { min_count: 1, max_size: 4, max_work: unlimited }
+  expected = search(pile, limits).levels
+
+  layout = Layout { products: 90, is_wide: false, has_staple_rows: true }
+  index = Index(pile.receipts, pile.shares, layout)
+  unhurried = Search { index, limits }
+  allowance = Budget(each(0, 100_000))
+  families = List.filled_by(90, anchor => unhurried.family_of(u32(anchor), allowance))
+  var budget = Budget(unlimited)
+  for size in 2..4 {
+    expect unhurried.extend(expected[size - 1], families, edit budget) == expected[size]
+  }
 }

@@ -17,6 +17,8 @@ pub type Batch {
 
 const escape = 0x7fff
 
+pub fn Batch.new() -> Batch { Batch {} }
+
 // Calls `visit(number, begins_receipt)` for each product of each receipt.
 pub inline fn Batch.each_entry(self, visit: fn(Number, Bool)) {
   var escapes: Size = 0
@@ -57,7 +59,7 @@ pub type Tally {
 }
 
 // A batch is closed once it has about `batch_entries` entries.
-pub fn Tally.new(separator: csv.Separator, batch_entries: Size = 2 << 20) -> Tally {
+pub fn Tally.new(separator: csv.Separator, batch_entries: Size = 1 << 20) -> Tally {
   Tally { scanner: Scanner(separator), batch_entries }
 }
 
@@ -77,13 +79,12 @@ pub fn Tally.add(edit self, rows: [u8]) {
   @add_cells("\n", 1)
 
   // Each batch has a count for every name, so with many names the batches have to be larger.
-  if @batch.entries.size >= max(@batch_entries, min(8 * @seen.size, 1 << 30)) { @close_batch() }
+  if @batch.entries.size >= max(@batch_entries, min(8 * @seen.size, 1 << 27)) { @close_batch() }
 }
 
-pub fn Tally.finish(take self) -> (List<Text>, List<Batch>) {
-  var tally = self
-  if tally.batch.receipts > 0 { tally.close_batch() }
-  (tally.names.numbers.keys(), tally.batches)
+pub fn Tally.take_batches(edit self) -> List<Batch> {
+  if @batch.receipts > 0 { @close_batch() }
+  @batches.take()
 }
 
 // Adds the cells' numbers to the batch, leaving out those that are empty or already on the receipt.

@@ -1,9 +1,9 @@
 // The work limit. Work is counted in steps and not in seconds, so that a search stops at the same
 // place on every machine. A step is about the time that it takes to intersect and count one block
 // of 512 receipts, and everything else is priced against that.
+import ./index { Index }
 import ./level { Level }
 import ./plan { Band, Job }
-import ./postings { Postings }
 import ./tile { block_bits }
 
 pub type Steps = Int where it >= 0
@@ -37,11 +37,14 @@ const steps_per_bit_set = 8
 
 pub fn price_of_keeping(set_size: Size) -> Steps { steps_per_kept_product * set_size }
 
+// A set that's counted ahead of its turn has no rules or lines of the report yet, so it's cheaper.
+pub fn price_of_holding(set_size: Size) -> Steps { price_of_keeping(set_size) / 4 }
+
 // Returns the price of making a job's bit rows and counting all of its pairs, without keeping any.
-pub fn price_of_job(job: Job, sets: Level, postings: Postings) -> Steps {
+pub fn price_of_job(job: Job, sets: Level, index: Index) -> Steps {
   (first, last) = job.rarest_products(sets)
-  blocks = postings.most_receipts(first, last).ceil_div(block_bits)
-  rows = Int(last) + steps_per_bit_set * postings.most_bits(first, last)
+  blocks = index.most_receipts(first, last).ceil_div(block_bits)
+  rows = Int(last) + steps_per_bit_set * index.most_bits(first, last)
   rows + job.bands.sum(band => price_of_band(band, sets.set_size, blocks))
 }
 

@@ -1,0 +1,58 @@
+import ./model
+import ./piles
+import ./receipts { Pile }
+
+fn index_of(pile: Pile, products: Size, is_wide: Bool = false) -> Index {
+  Index(pile.receipts, pile.shares, Layout { products, is_wide, has_staple_rows: true })
+}
+
+test "the estimates cover a plain pass" (choices: List<u8>, a: u8, b: u8) {
+  pile = piles.of(model.small_shop(choices + [255]))
+  (first, last) = (u32(min(a % 6, b % 6)), u32(max(a % 6, b % 6)))
+  chosen = piles.numbered(pile).filter(on => on.any(product => first <= product <= last))
+  index = index_of(pile, 6)
+  expect index.most_receipts(first, last) >= chosen.size
+  expect index.most_bits(first, last) >= chosen.sum(on => on.count(product => product <= last))
+}
+
+// The receipts are in several parts, some have more products than are read at once, and the rarest
+// products are left out.
+test "an anchor's rows have just its receipts, and leave out no frequent partner" {
+  baskets = model.large_shop(receipts: 300, products: 130, picks: 4)
+    + model.large_shop(receipts: 12, products: 130, picks: 150)
+  pile = piles.parse(model.as_input(baskets), 1000)
+  index = index_of(pile, 120, is_wide: each(false, true))
+  min_count = each(1, 7)
+  for anchor in [u32(0), 9, 63, 64, 65, 100, 119] {
+    chosen = piles.numbered(pile).filter(on => on.has(anchor))
+    expect index.most_bits(anchor, anchor) == chosen.sum(on => on.count(other => other <= anchor))
+
+    projection = index.project(anchor, min_count)
+    rows = projection.products.map(product => projection.row_of(product))
+    counts = projection.rows.count_pairs([], rows, 0)
+    for later in 0..rows.size by 7 {
+      for earlier, count in counts.of(later) {
+        (a, b) = (projection.products[later], projection.products[earlier])
+        expect count == chosen.count(on => on.has(a) and on.has(b))
+      }
+    }
+
+    for other in 0..anchor {
+      if chosen.count(on => on.has(u32(other))) >= min_count {
+        expect projection.products.has(u32(other))
+      }
+    }
+  }
+}
+
+test "the sieve keeps every product that reaches the minimum" (listed: List<u8>, least: u8) {
+  others = listed.map(byte => u32(staples + 37 * Int(byte % 8)))
+  min_count = Int(least % 4) + 1
+  kept = sieve(others, 400, min_count)
+  expect kept.is_sorted()
+  for product in others {
+    if others.count(other => other == product) >= min_count { expect kept.has(product) }
+  }
+}
+
+expect sieve([70, 99, 70, 80, 80, 70], 100, 3) == [70]
