@@ -51,17 +51,3 @@ pub fn Level.count_up_to(self, start: [Product]) -> Size {
 
   low
 }
-
-// Returns the index of the set that's left when `larger` loses its product at `position`.
-pub fn Level.find_without(self, larger: [Product], position: Size) -> Size? {
-  require larger.size == @set_size + 1, position < larger.size
-
-  wanted = larger[..position] + larger[position + 1..]
-  var low: Size = 0, high = @size()
-  while low < high {
-    middle = low + (high - low) / 2
-    if @set(middle) < wanted { low = middle + 1 } else { high = middle }
-  }
-
-  if low < @size() and @set(low) == wanted { low } else { none }
-}

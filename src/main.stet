@@ -1,5 +1,6 @@
 // The command: it reads the options and the receipts, and prints the report.
 import cli
+import cores
 import csv
 import io
 import ./input
@@ -41,16 +42,24 @@ table Separator | character: csv.Separator {
 const exit_incomplete: u8 = 1
 const exit_bad_input: u8 = 2
 const exit_output_lost: u8 = 3
+const exit_reader_gone: u8 = 141  // as if by SIGPIPE
 
+// One core writes a piece while the others word the next ones.
 fn print_report(pile: Receipts, found: Found, limits: Limits, lists_sets: Bool) {
-  io.with_stdout(add => {
-    add(report.summary(pile, found, limits))
-    if lists_sets {
-      report.write_sets(pile, found.levels, add)
-    } else {
-      report.write_rules(pile, found.levels, rules.find(found.levels, pile.total), add)
-    }
-  })
+  table = if lists_sets {
+    report.set_table(pile, found.levels)
+  } else {
+    report.rule_table(pile, found.levels, rules.find(found.levels, pile.total))
+  }
+
+  io.write_stdout(report.summary(pile, found, limits) + table.heading)
+  _ = cores.fold(
+    List.filled_by(table.pieces(), number => Size(number)),
+    :in_order,
+    0,
+    number => table.piece(number),
+    (edit _, take lines) => io.write_stdout(lines),
+  )
 }
 
 fn main() -> u8 {
@@ -74,6 +83,7 @@ fn main() -> u8 {
 
   found = search.find_sets(pile, shares, limits)
   print_report(pile, found, limits, options.sets) catch e {
+    if e.reason is :closed { return exit_reader_gone }
     return io.report(exit_output_lost, "together: output was lost: {e}")
   }
 

@@ -1,4 +1,5 @@
-// Words the results. A report can have millions of lines, so it's passed on a piece at a time.
+// Words the results. A report can have millions of lines, so it's made a piece at a time.
+import parallel
 import ./level { Level }
 import ./receipts { Product, Receipts }
 import ./rules { Rule }
@@ -21,76 +22,217 @@ pub fn summary(receipts: Receipts, found: Found, limits: Limits) -> Text {
   "INCOMPLETE: the work limit was reached. {missing}\n{totals}"
 }
 
-pub fn write_rules<E>(receipts: Receipts, levels: [Level], rules: [Rule], add: fn([u8]) fails E) {
-  add("Kept {rules.size.with_noun("rule", "rules")}.\n")
-  if rules.is_empty() { return }
+// A table of rules or sets, which can be worded a piece at a time and in any order.
+pub type Table {
+  pub readonly heading: Text,
+  levels: [Level],
+  rows: Rows,
+  labels: Labels,
+  count_width: Size,
+  lift_width: Size = 0,
+}
 
-  labels = labels_for(receipts, levels[0])
-  lift_width = max("lift".size, "{rules[0].lift}".size + 1)
+type Rows = rules(List<Rule>) | sets(List<SetRow>)
+
+data SetRow { set_size: Size, index: Size }
+
+// A piece of this many lines stays in the cache until it's written.
+const piece_lines = 4096
+
+pub fn rule_table(receipts: Receipts, levels: [Level], take rules: List<Rule>) -> Table {
+  var heading = "Kept {rules.size.with_noun("rule", "rules")}.\n"
+  lift_width = max("lift".size, "{rules.first()?.lift else 0}".size + 1)
   width = max("together".size, "{receipts.total}".size)
-  widths = [lift_width, width, width, "100.0%".size, width]
-  var line = "\n"
-  for i, title in ["lift", "together", "out of", "share", "overall"] {
-    add_cell(edit line, title, widths[i])
+  if not rules.is_empty() {
+    widths = [lift_width, width, width, "100.0%".size, width]
+    heading.push('\n')
+    for i, title in ["lift", "together", "out of", "share", "overall"] {
+      heading.add("{title.pad_start(widths[i])}  ")
+    }
+
+    heading.add("rule\n")
   }
 
-  add("{line}rule\n")
-  for rule in rules {
-    sets = levels[rule.set_size - 1]
-    set = sets.set(rule.index)
-    together = sets.counts[rule.index]
-    tenths = together.mul_div(1000, rule.premise_count, :half_up) else panic("a share is at most 1")
-    line.clear()
-    add_cell(edit line, "{rule.lift / 100}.{(rule.lift % 100).zero_pad(2)}", widths[0])
-    add_cell(edit line, "{together}", widths[1])
-    add_cell(edit line, "{rule.premise_count}", widths[2])
-    add_cell(edit line, "{tenths / 10}.{tenths % 10}%", widths[3])
-    add_cell(edit line, "{receipts.counts[set[rule.position]]}", widths[4])
-    add_names(edit line, set[..rule.position] + set[rule.position + 1..], labels)
-    verb = if set.size == 2 { "suggests" } else { "suggest" }
-    line.add(" {verb} {labels[set[rule.position]]}\n")
-    add(line)
-  }
+  labels = Labels(receipts, levels[0])
+  Table { heading, levels, rows: :rules(rules), labels, count_width: width, lift_width }
 }
 
 // Lists the smallest sets first, and those of one size from the commonest.
-pub fn write_sets<E>(receipts: Receipts, levels: [Level], add: fn([u8]) fails E) {
-  if levels[0].size() == 0 { return }
-
-  labels = labels_for(receipts, levels[0])
-  width = max("receipts".size, "{receipts.total}".size)
-  var line = "\n"
-  add_cell(edit line, "receipts", width)
-  add("{line}set\n")
+pub fn set_table(receipts: Receipts, levels: [Level]) -> Table {
+  var rows = List<SetRow>()
   for sets in levels {
-    var order = List.filled_by(sets.size(), index => index)
-    order.sort_by_int(index => -sets.counts[index])
-    for index in order {
-      line.clear()
-      add_cell(edit line, "{sets.counts[index]}", width)
-      add_names(edit line, sets.set(index), labels)
-      line.push('\n')
-      add(line)
-    }
+    first = rows.size
+    for index in 0..sets.size() { rows.push(SetRow { set_size: sets.set_size, index }) }
+    parallel.sort_by_int(edit rows[first..], row => -sets.counts[row.index])
+  }
+
+  width = max("receipts".size, "{receipts.total}".size)
+  heading = if rows.is_empty() { "" } else { "\n{"receipts".pad_start(width)}  set\n" }
+  Table {
+    heading,
+    levels,
+    rows: :sets(rows),
+    labels: Labels(receipts, levels[0]),
+    count_width: width,
   }
 }
 
-fn add_cell(edit line: Text, cell: Str, width: Int) {
-  for _ in cell.size..width { line.push(' ') }
-  line.add("{cell}  ")
+pub fn Table.pieces(self) -> Size {
+  match @rows {
+    :rules(rules) => rules.size.ceil_div(piece_lines)
+    :sets(sets) => sets.size.ceil_div(piece_lines)
+  }
+}
+
+pub fn Table.piece(self, number: Size) -> List<u8> {
+  match @rows {
+    :rules(rules) => @rule_lines(rules.chunk_up_to(number, piece_lines))
+    :sets(sets) => @set_lines(sets.chunk_up_to(number, piece_lines))
+  }
+}
+
+fn Table.rule_lines(self, rules: [Rule]) -> List<u8> {
+  // The sets are all over memory, and a short loop loads many of them at once.
+  var products = List<Product>()
+  for rule in rules { products.extend(@levels[rule.set_size - 1].set(rule.index)) }
+
+  columns = @lift_width + 3 * @count_width + "100.0%".size + 5 * gap
+  var page = Page(rules.size * (columns + " suggests ".size) + @labels.room_for(products))
+  var at: Size = 0
+  for rule in rules {
+    set = products[at..at + rule.set_size]
+    at += set.size
+    (together, out_of) = (Int(rule.count), Int(rule.premise_count))
+    page.add_decimal<2>(rule.lift, @lift_width)
+    page.skip(gap)
+    page.add_count(together, @count_width)
+    page.add_count(out_of, @count_width)
+    page.add_decimal<1>((2000 * together + out_of) / (2 * out_of), "100.0".size)
+    page.add("%  ")
+    page.add_count(@levels[0].counts[set[rule.position]], @count_width)
+    page.add_names(set, Int(rule.position), @labels)
+    if set.size == 2 { page.add(" suggests ") } else { page.add(" suggest ") }
+    page.add_label(set[rule.position], @labels)
+    page.add("\n")
+  }
+
+  page.finish()
+}
+
+fn Table.set_lines(self, rows: [SetRow]) -> List<u8> {
+  var products = List<Product>()
+  for row in rows { products.extend(@levels[row.set_size - 1].set(row.index)) }
+
+  var page = Page(rows.size * (@count_width + gap) + @labels.room_for(products)), at: Size = 0
+  for row in rows {
+    page.add_count(@levels[row.set_size - 1].counts[row.index], @count_width)
+    page.add_names(products[at..at + row.set_size], none, @labels)
+    page.add("\n")
+    at += row.set_size
+  }
+
+  page.finish()
+}
+
+// The spaces between columns.
+const gap = 2
+
+// Labels are copied this many bytes at a time, and what follows one is written over the excess.
+const copy_bytes = 32
+
+// The printed names of the frequent products, which are the first ones, end to end.
+type Labels { bytes: List<u8>, bounds: List<Size> }
+
+fn Labels.new(receipts: Receipts, singles: Level) -> Labels {
+  Labels.of(parallel.map(receipts.names[..singles.size()], name => label(name)))
+}
+
+fn Labels.of(labels: [Text]) -> Labels {
+  var bytes = List<u8>(), bounds: List<Size> = [0]
+  for text in labels {
+    bytes.extend(text)
+    bounds.push(bytes.size)
+  }
+
+  bytes.grow_by(copy_bytes, 0)
+  Labels { bytes, bounds }
+}
+
+// Returns enough bytes for each product's label and the word or LF after it.
+fn Labels.room_for(self, products: [Product]) -> Size {
+  products.sum(product => @bounds[Int(product) + 1] - @bounds[product] + " and ".size)
+}
+
+// Text that's written into room made beforehand.
+type Page { bytes: List<u8>, size: Size = 0 }
+
+fn Page.new(room: Size) -> Page { Page { bytes: List.filled(room + copy_bytes, u8(0)) } }
+
+fn Page.finish(take self) -> List<u8> {
+  var bytes = take @bytes
+  bytes.truncate(@size)
+  bytes
+}
+
+inline fn Page.add(edit self, text: [u8]) {
+  @bytes[@size..@size + text.size].copy_from(text)
+  @size += text.size
+}
+
+const eight_spaces: u64 = 0x2020_2020_2020_2020
+
+inline fn Page.skip(edit self, spaces: Size) {
+  for at in 0..spaces by 8 { @bytes.store_le64(@size + at, eight_spaces) }
+  @size += spaces
+}
+
+// Writes a number's digits so that they end just before `end`.
+inline fn Page.put_digits(edit self, number: Int, end: Size) {
+  var rest = u64(number), at = end
+  loop {
+    at -= 1
+    @bytes[at] = '0' + u8(rest % 10)
+    rest /= 10
+    if rest == 0 { return }
+  }
+}
+
+inline fn Page.add_count(edit self, count: Size, width: Size) {
+  @skip(width + gap)
+  @put_digits(count, @size - gap)
+}
+
+// The number is in tenths, or hundredths and so on.
+inline fn Page.add_decimal<places>(edit self, number: Int, width: Size) {
+  @skip(width)
+  var rest = u64(number)
+  for place in 1..=places {
+    @bytes[@size - place] = '0' + u8(rest % 10)
+    rest /= 10
+  }
+
+  @bytes[@size - places - 1] = '.'
+  @put_digits(Int(rest), @size - places - 1)
+}
+
+inline fn Page.add_label(edit self, product: Product, labels: Labels) {
+  (start, end) = (labels.bounds[product], labels.bounds[Int(product) + 1])
+  for at in 0..end - start by copy_bytes {
+    @bytes[@size + at..@size + at + copy_bytes].copy_from(
+      labels.bytes[start + at..start + at + copy_bytes]
+    )
+  }
+
+  @size += end - start
 }
 
 // Writes "a, b and c", with the commonest product first.
-fn add_names(edit line: Text, set: [Product], labels: [Text]) {
-  for position, product in reverse set {
-    line.add(labels[product])
-    if position > 1 { line.add(", ") } else if position == 1 { line.add(" and ") }
+inline fn Page.add_names(edit self, set: [Product], left_out: Int?, labels: Labels) {
+  count = set.size - Int(left_out is not none)
+  for place in reverse 0..count {
+    @add_label(set[place + Int(place >= (left_out else count))], labels)
+    if place > 1 { @add(", ") } else if place == 1 { @add(" and ") }
   }
-}
-
-// The frequent products are the first ones.
-fn labels_for(receipts: Receipts, singles: Level) -> List<Text> {
-  receipts.names[..singles.size()].map(name => label(name))
 }
 
 // Quotes a name that could be read as two products, or could break a line or control a terminal.

@@ -1,6 +1,7 @@
 // Turns frequent sets into rules, and keeps those that add something to their shorter forms.
 import parallel
 import ./level { Level }
+import ./subsets { Subsets }
 
 // A share of some receipts, kept as a fraction so that ties are exact.
 data Share { part: Size, whole: Size }
@@ -12,14 +13,18 @@ fn Share.beats(self, other: Share) -> Bool {
 }
 
 // The product at `position` in a set is suggested by the set's other products, which are the
-// premise.
+// premise. Every subset of a set is held in memory too, so its size is far below 256.
 pub data Rule {
-  set_size: Size,
-  index: Size,  // the set's place in its level
-  position: Size,
-  premise_count: Size,
-  lift: Int,  // in hundredths
+  lift: Int,   // in hundredths
+  index: u32,  // the set's place in its level
+  count: u32,
+  premise_count: u32,
+  set_size: u8,
+  position: u8,
 }
+
+// Each core takes this many sets at a time.
+const run_sets = 4096
 
 // Returns the rules with the highest lift first, and then those with the most receipts.
 //
@@ -27,52 +32,82 @@ pub data Rule {
 // premise at all, and so predicts by chance. There are exponentially many, but each set remembers
 // the best share of any of its forms, so a rule only looks at those with one product fewer.
 pub fn find(levels: [Level], receipts: Size) -> List<Rule> {
-  var rules = List<Rule>()
+  var runs = List<List<Rule>>(), subsets = Subsets.of_singles(levels[0])
   var best = levels[0].counts.map(count => Share { part: count, whole: receipts })
-  for size in 2..=levels.size { best = add_rules(levels[..size], best, receipts, edit rules) }
-
-  rules.sort_by_int(rule => -levels[rule.set_size - 1].counts[rule.index])
-  rules.sort_by_int(rule => -rule.lift)
-  rules
-}
-
-// Adds the last level's rules. `shorter` is for the level before, and the result is for this one.
-// Each has the best share for each product of each set.
-fn add_rules(
-  levels: [Level],
-  shorter: [Share],
-  receipts: Size,
-  edit rules: List<Rule>,
-) -> List<Share> {
-  sets = levels[levels.size - 1]
-  smaller = levels[levels.size - 2]
-  size = sets.set_size
-  all_subsets = parallel.filled_by(sets.size() * size, at => {
-    smaller.find_without(sets.set(at / size), at % size) else panic("every subset was found too")
-  })
-
-  var best = List<Share>()
-  for index, count in sets.counts {
-    subsets = all_subsets[index * size..(index + 1) * size]
-    for position, product in sets.set(index) {
-      share = Share { part: count, whole: smaller.counts[subsets[position]] }
-      to_beat = best_shorter(subsets, position, shorter)
-      if not share.beats(to_beat) {
-        best.push(to_beat)
-        continue
-      }
-
-      best.push(share)
-      lift = lift_in_hundredths(share, Share { part: levels[0].counts[product], whole: receipts })
-      rules.push(Rule { set_size: size, index, position, premise_count: share.whole, lift })
+  for size in 2..=levels.size {
+    sets = levels[size - 1]
+    subsets = subsets.next(levels[size - 2], sets)
+    judge = Judge { levels: levels[..size], subsets, shorter: best, receipts }
+    if size == levels.size {
+      runs.append(parallel.filled_by(sets.size().ceil_div(run_sets), run => {
+        var unused = List.filled(run_sets * size, Share { part: 0, whole: 1 })
+        judge.rules_from(
+          run * run_sets,
+          edit unused[..min(run_sets, sets.size() - run * run_sets) * size],
+        )
+      }))
+    } else {
+      var next = List.filled(sets.size() * size, Share { part: 0, whole: 0 })
+      bounds = List.filled_by(
+        sets.size().ceil_div(run_sets) + 1,
+        run => min(run * run_sets * size, next.size),
+      )
+      runs.append(
+        parallel.map_parts(
+          edit next,
+          bounds,
+          (run, edit shares) => judge.rules_from(run * run_sets, edit shares),
+        )
+      )
+      best = next
     }
   }
 
-  best
+  var rules = runs.flatten()
+  parallel.sort_by_int(edit rules, rule => -Int(rule.count))
+  parallel.sort_by_int(edit rules, rule => -rule.lift)
+  rules
+}
+
+// Judges the last level's rules. `shorter` has the best share for each product of each set in the
+// level before.
+type Judge { levels: [Level], subsets: read Subsets, shorter: [Share], receipts: Size }
+
+// Returns the rules of as many sets as `best` has room for, and writes their best shares there.
+fn Judge.rules_from(self, first: Size, edit best: [Share]) -> List<Rule> {
+  sets = @levels[@levels.size - 1]
+  premise_counts = @levels[@levels.size - 2].counts[..]
+  size = sets.set_size
+  var rules = List<Rule>()
+  rules.reserve_exact(best.size)
+  for index in first..first + best.size / size {
+    subsets = @subsets.of(index)
+    for position, product in sets.set(index) {
+      share = Share { part: sets.counts[index], whole: premise_counts[subsets[position]] }
+      to_beat = best_shorter(subsets, position, @shorter)
+      is_kept = share.beats(to_beat)
+      best[(index - first) * size + position] = if is_kept { share } else { to_beat }
+      if not is_kept { continue }
+
+      rules.push(Rule {
+        lift: lift_in_hundredths(share, Share {
+          part: @levels[0].counts[product],
+          whole: @receipts,
+        }),
+        index: u32(index),
+        count: u32(share.part),
+        premise_count: u32(share.whole),
+        set_size: u8(size),
+        position: u8(position),
+      })
+    }
+  }
+
+  rules
 }
 
 // `subsets[i]` is the index of the set without its product i.
-fn best_shorter(subsets: [Size], position: Size, shorter: [Share]) -> Share {
+inline fn best_shorter(subsets: [Size], position: Size, shorter: [Share]) -> Share {
   var best = Share { part: 0, whole: 1 }
   for left_out, subset in subsets {
     if left_out == position { continue }
