@@ -3,8 +3,10 @@
 // Such a set can only be on a receipt that has its anchor. That's usually a small part of the pile,
 // so the rows leave out the other receipts, whose bits would add nothing to any count.
 import hint
-import ./bit_rows { BitRows, Row }
-import ./part { Gathered, Layout, Part, Totals, staples }
+import parallel
+import ./bit_rows { BitRows, Column, PairCounts, Row }
+import ./extract { Extract }
+import ./part { Layout, Part, product_at, staples }
 import ./receipts { Product, Receipts, Share }
 import ./tally { Batch }
 
@@ -12,6 +14,7 @@ pub type Index {
   total: Size,
   counts: List<Size>,
   parts: List<Part>,
+  is_wide: Bool,
 
   // For each staple, how many receipts it shares with each one before it.
   pub readonly staple_pairs: List<List<Size>>,
@@ -19,9 +22,10 @@ pub type Index {
   // For each product, how many products its receipts have, up to and including it.
   bits_with: List<Size>,
   all_bits: Size,
+  listed: List<Size>,  // how many of those aren't staples
 }
 
-type Making { batch: Batch, share: Size, made: (Part, Totals)? = none }
+type Making { batch: Batch, share: Size, made: (Part, PairCounts)? = none }
 
 pub fn Index.new(receipts: Receipts, take shares: List<Share>, layout: Layout) -> Index {
   var makings = List<Making>(), numberings = List<List<Product>>()
@@ -37,14 +41,20 @@ pub fn Index.new(receipts: Receipts, take shares: List<Share>, layout: Layout) -
   })
 
   counts = copy receipts.counts[..layout.products]
-  var bits_with: List<Size> = List.filled(layout.products, 0), parts = List<Part>()
+  var bits_with: List<Size> = List.filled(layout.products, 0)
+  var listed = copy bits_with
+  var parts = List<Part>()
   var staple_pairs =
     List.filled_by(min(staples, layout.products), staple => List.filled(staple, Size(0)))
   for making in take makings {
-    (made, totals) = take making.made else panic("each batch has been made into a part")
-    for product, bits in totals.bits_with { bits_with[product] += bits }
+    (made, pairs) = take making.made else panic("each batch has been made into a part")
+    for product, load in made.loads {
+      bits_with[product] += Int(load.staples) + load.listed
+      listed[product] += load.listed
+    }
+
     for staple, edit sums in staple_pairs {
-      for other, count in totals.staple_pairs.of(staple) { sums[other] += count }
+      for other, count in pairs.of(staple) { sums[other] += count }
     }
 
     parts.push(made)
@@ -52,7 +62,16 @@ pub fn Index.new(receipts: Receipts, take shares: List<Share>, layout: Layout) -
 
   for staple, sums in staple_pairs { bits_with[staple] = counts[staple] + sums.sum() }
   all_bits = counts.sum()
-  Index { total: receipts.total, counts, parts, staple_pairs, bits_with, all_bits }
+  Index {
+    total: receipts.total,
+    counts,
+    parts,
+    is_wide: layout.is_wide,
+    staple_pairs,
+    bits_with,
+    all_bits,
+    listed,
+  }
 }
 
 // Returns at least the number of receipts that have any of the products `first..=last`.
@@ -77,9 +96,44 @@ pub fn Projection.row_of(self, product: Product) -> Row {
   u32(row)
 }
 
+// The receipts of the anchors `first..end`. A staple's are always at hand, so it has no extracts.
+pub type Anchors { first: Size = 0, pub readonly end: Size = staples, extracts: List<Extract> = [] }
+
+pub fn Anchors.new() -> Anchors { Anchors {} }
+
+// Makes sure that they include this anchor. It costs least if they're asked for in order.
+pub fn Anchors.reach(edit self, index: Index, anchor: Product) {
+  if anchor < staples or @first <= anchor < @end { return }
+
+  @extracts.clear()
+  @first = anchor
+  end = index.end_of_range(anchor)
+  @end = end
+  @extracts = parallel.map(index.parts, part => {
+    if index.is_wide {
+      extract.make<4>(part, anchor, end)
+    } else {
+      extract.make<2>(part, anchor, end)
+    }
+  })
+}
+
+// A range takes about as much memory as the parts, which are read once for each. With less, reading
+// them would take most of the time.
+fn Index.end_of_range(self, first: Product) -> Size {
+  width = if @is_wide { 4 } else { 2 }
+  var room = @parts.sum(part => 8 * part.columns.size + part.lists.size) * 3 / 4
+  for anchor in Int(first)..@counts.size {
+    if room < 0 { return anchor }
+    room -= 8 * @counts[anchor] + width * (@listed[anchor] + part.run_products * @parts.size)
+  }
+
+  @counts.size
+}
+
 // Gives a row to every product that may share `min_count` receipts with the anchor.
-pub fn Index.project(self, anchor: Product, min_count: Int) -> Projection {
-  require min_count >= 1
+pub fn Index.project(self, anchors: Anchors, anchor: Product, min_count: Int) -> Projection {
+  require min_count >= 1, anchor < staples or anchors.first <= anchor < anchors.end
 
   if anchor < staples {
     products = List.filled_by(Int(anchor) + 1, staple => u32(staple))
@@ -88,14 +142,49 @@ pub fn Index.project(self, anchor: Product, min_count: Int) -> Projection {
     return Projection { products, rows: BitRows.joined(products.size, parts) }
   }
 
-  gathered = part.gather(@parts, anchor, @counts[anchor], @bits_with[anchor] - @counts[anchor])
+  var columns = List<Column>(), lists = List<[u8]>()
+  columns.reserve_exact(@counts[anchor])
+  for extract in anchors.extracts {
+    (some_columns, some_lists) = extract.of(anchor)
+
+    // The next anchor's columns follow these.
+    for at in some_columns.size..some_columns.size + min(some_columns.size, 64) by 8 {
+      some_columns.prefetch(at)
+    }
+
+    columns.extend(some_columns)
+    lists.push(some_lists)
+  }
+
+  if @is_wide {
+    projection_of<4>(columns, lists, anchor, min_count)
+  } else {
+    projection_of<2>(columns, lists, anchor, min_count)
+  }
+}
+
+// So few products come before such an anchor that it's quicker to give each of them a row.
+const most_unsieved = 192
+
+// There's a list for each column, and it ends with the anchor.
+fn projection_of<width>(
+  columns: [Column],
+  lists: [[u8]],
+  anchor: Product,
+  min_count: Int,
+) -> Projection {
   var products = List.filled_by(staples, staple => u32(staple))
-  products.append(sieve(gathered.others, anchor, min_count))
+  if anchor <= most_unsieved {
+    for product in staples..Int(anchor) { products.push(u32(product)) }
+  } else {
+    products.append(sieve<width>(lists, anchor, columns.size, min_count))
+  }
+
   products.push(anchor)
 
-  var rows = BitRows(products.size, gathered.columns.size)
-  rows.set_columns(staples, 0, gathered.columns)
-  if products.size > staples + 1 { set_others(gathered, products, edit rows) }
+  var rows = BitRows(products.size, columns.size)
+  rows.set_columns(staples, 0, columns)
+  if products.size > staples + 1 { set_others<width>(lists, products, edit rows) }
   rows.fill(u32(products.size - 1))
   Projection { products, rows }
 }
@@ -103,29 +192,77 @@ pub fn Index.project(self, anchor: Product, min_count: Int) -> Projection {
 // Returns the products below the anchor, apart from staples, that may be listed `min_count` times.
 // Most pairs of products are hardly ever bought together, and this saves making rows for them. It
 // tallies products in shared buckets, and a bucket that falls short rules out all that it holds.
-simd fn sieve(others: [Product], anchor: Product, min_count: Int) -> List<Product> {
+simd fn sieve<width>(
+  lists: [[u8]],
+  anchor: Product,
+  receipts: Size,
+  min_count: Int,
+) -> List<Product> {
   require min_count >= 1
 
-  size = 1 << min(32 * others.size / min_count, Int(anchor)).bit_width()
+  listed = lists.sum(list => list.size) / width
+  size = 1 << min(32 * listed / min_count, Int(anchor)).bit_width()
   var buckets = List.filled(size, u32(0))
-  for product in others { buckets[Int(product) & (size - 1)] += 1 }
-
-  var kept = List<Product>()
-  if (buckets.max() else 0) < min_count { return kept }
-  for product in staples..Int(anchor) {
-    if buckets[product & (size - 1)] >= min_count { kept.push(u32(product)) }
+  for at, list in lists {
+    add_to_buckets<width>(list, lists[min(at + 1, lists.size - 1)], edit buckets)
   }
 
-  kept
+  buckets[Int(anchor) & (size - 1)] -= u32(receipts)
+
+  var kept = List<Product>()
+  for bucket, tally in buckets {
+    if tally < min_count { continue }
+    for product in bucket..Int(anchor) by size {
+      if product >= staples { kept.push(u32(product)) }
+    }
+  }
+
+  kept.sorted()
 }
 
-// The products that have no row of their own write in the anchor's, which saves a branch.
-simd fn set_others(gathered: Gathered, products: [Product], edit rows: BitRows) {
+// The next list is somewhere else in memory, so it's loaded meanwhile.
+inline fn add_to_buckets<width>(list: [u8], next: [u8], edit buckets: [u32]) {
+  require buckets.size.is_power_of_two()
+
+  var rest = list
+  while rest.size >= 8 * width {
+    next.prefetch(list.size - rest.size)
+    for at in 0..8 {
+      buckets[Int(product_at<width>(rest, at)) & (buckets.size - 1)] += 1
+    }
+
+    rest = rest[8 * width..]
+  }
+
+  for at in 0..rest.size / width {
+    buckets[Int(product_at<width>(rest, at)) & (buckets.size - 1)] += 1
+  }
+}
+
+data Bit { row: Row, column: u32 }
+
+// Sets the bits of the products that are neither staples nor the anchor. Whether a listed product
+// is one of them can't be predicted, so their bits are picked out first, with no branch.
+simd fn set_others<width>(lists: [[u8]], products: [Product], edit rows: BitRows) {
   hint.no_inline()
 
-  anchor_row = products.size - 1
-  var row_of = List.filled(Int(products[anchor_row]), u32(anchor_row))
-  for row in staples..anchor_row { row_of[products[row]] = u32(row) }
-  receipts = gathered.receipts[..gathered.others.size]
-  for i, product in gathered.others { rows.set(row_of[product], receipts[i]) }
+  anchor = products[products.size - 1]
+  var row_of = List.filled(Int(anchor) + 1, u32(0)), column = u32(0)
+  for row in staples..products.size - 1 { row_of[products[row]] = u32(row) }
+
+  var bits = [Bit { row: 0, column: 0 }; 256]
+  for list in lists {
+    for run in list.chunks(width * 256) {
+      var count: Size = 0
+      for at in 0..run.size / width {
+        product = product_at<width>(run, at)
+        row = row_of[product]
+        bits[count] = Bit { row, column }
+        count += Int(row != 0)
+        column += u32(product == anchor)
+      }
+
+      for bit in bits[..count] { rows.set(bit.row, bit.column) }
+    }
+  }
 }

@@ -18,19 +18,22 @@ test "the estimates cover a plain pass" (choices: List<u8>, a: u8, b: u8) {
 // The receipts are in several parts, some have more products than are read at once, and the rarest
 // products are left out.
 test "an anchor's rows have just its receipts, and leave out no frequent partner" {
-  baskets = model.large_shop(receipts: 300, products: 130, picks: 4)
-    + model.large_shop(receipts: 12, products: 130, picks: 150)
+  baskets = model.large_shop(receipts: 300, products: 330, picks: 6)
+    + model.large_shop(receipts: 12, products: 330, picks: 100)
+    + model.large_shop(receipts: 1, products: 330, picks: 3000)
   pile = piles.parse(model.as_input(baskets), 1000)
-  index = index_of(pile, 120, is_wide: each(false, true))
+  index = index_of(pile, 325, is_wide: each(false, true))
   min_count = each(1, 7)
-  for anchor in [u32(0), 9, 63, 64, 65, 100, 119] {
+  var anchors = Anchors()
+  for anchor in [u32(0), 9, 63, 64, 65, 100, 119, 324, 200, 201] {
     chosen = piles.numbered(pile).filter(on => on.has(anchor))
     expect index.most_bits(anchor, anchor) == chosen.sum(on => on.count(other => other <= anchor))
 
-    projection = index.project(anchor, min_count)
+    anchors.reach(index, anchor)
+    projection = index.project(anchors, anchor, min_count)
     rows = projection.products.map(product => projection.row_of(product))
     counts = projection.rows.count_pairs([], rows, 0)
-    for later in 0..rows.size by 7 {
+    for later in 0..rows.size by 37 {
       for earlier, count in counts.of(later) {
         (a, b) = (projection.products[later], projection.products[earlier])
         expect count == chosen.count(on => on.has(a) and on.has(b))
@@ -45,14 +48,20 @@ test "an anchor's rows have just its receipts, and leave out no frequent partner
   }
 }
 
+// Each product is on a receipt of its own, with the anchor.
+fn sieved(others: [u16], anchor: u16, min_count: Int) -> List<Product> {
+  list = others.flat_map(other => other.le_bytes().list() + anchor.le_bytes().list())
+  sieve<2>([list, []], anchor, others.size, min_count)
+}
+
 test "the sieve keeps every product that reaches the minimum" (listed: List<u8>, least: u8) {
-  others = listed.map(byte => u32(staples + 37 * Int(byte % 8)))
+  others = listed.map(byte => u16(staples + 37 * Int(byte % 8)))
   min_count = Int(least % 4) + 1
-  kept = sieve(others, 400, min_count)
+  kept = sieved(others, 400, min_count)
   expect kept.is_sorted()
   for product in others {
     if others.count(other => other == product) >= min_count { expect kept.has(product) }
   }
 }
 
-expect sieve([70, 99, 70, 80, 80, 70], 100, 3) == [70]
+expect sieved([70, 99, 70, 80, 80, 70], 100, 3) == [70]

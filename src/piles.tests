@@ -16,8 +16,8 @@ pub fn numbered(pile: Pile) -> List<List<Product>> {
   var all = List<List<Product>>()
   for share in pile.shares {
     for batch in share.batches {
-      batch.each_entry((number, begins_receipt) => {
-        if begins_receipt { all.push([]) }
+      batch.each_entry((number, receipts_begun) => {
+        if receipts_begun == 1 { all.push([]) }
         all[all.size - 1].push(share.products[number])
       })
     }

@@ -2,7 +2,7 @@
 // limit stops the search. But making an anchor's bit rows is most of the cost, so while they're at
 // hand for its pairs, its larger sets are counted too.
 import parallel
-import ./index { Index, Projection }
+import ./index { Anchors, Index, Projection }
 import ./level { Level, SetSize }
 import ./part { Layout, staples }
 import ./plan { Job }
@@ -65,18 +65,26 @@ fn Search.find_pairs(
   edit families: List<Family>,
   edit budget: Budget,
 ) -> Level {
-  var pairs = Level(2)
+  var pairs = Level(2), anchors = Anchors()
   all_bits = singles.counts.sum()
   jobs = plan.jobs_for(singles)
   for wave in jobs.chunks(jobs_per_wave) {
     // Keeping sets only leaves less to spend, so every job that's paid for below is among these.
     if @affordable(wave, singles, budget).last() is some(last) {
-      first = families.size
-      families.append(parallel.filled_by(last.sets().1 - first, at => {
-        // The anchors share one more budget for looking ahead, which bounds the work that's wasted.
-        allowance = @limits.max_work.mul_div(singles.counts[first + at], all_bits, :half_up)
-        @family_of(u32(first + at), Budget(allowance else panic("a share is at most the whole")))
-      }))
+      while families.size < last.sets().1 {
+        first = families.size
+        anchors.reach(@index, u32(first))
+        families.append(parallel.filled_by(min(last.sets().1, anchors.end) - first, at => {
+          // The anchors share one more budget for looking ahead, which bounds the work that's
+          // wasted.
+          allowance = @limits.max_work.mul_div(singles.counts[first + at], all_bits, :half_up)
+          @family_of(
+            anchors,
+            u32(first + at),
+            Budget(allowance else panic("a share is at most the whole")),
+          )
+        }))
+      }
     }
 
     for job in wave {
@@ -94,14 +102,14 @@ fn Search.find_pairs(
 }
 
 // Counts the anchor's pairs, and then as many larger sizes as the allowance covers.
-fn Search.family_of(self, anchor: Product, allowance: Budget) -> Family {
+fn Search.family_of(self, anchors: Anchors, anchor: Product, allowance: Budget) -> Family {
   if anchor < staples {
     pairs = @frequent_pairs(anchor, @index.staple_pairs[anchor], staple => u32(staple))
     if @limits.max_size == 2 { return Family { levels: [pairs] } }
-    return @look_ahead(pairs, @index.project(anchor, @limits.min_count), allowance)
+    return @look_ahead(pairs, @index.project(anchors, anchor, @limits.min_count), allowance)
   }
 
-  projection = @index.project(anchor, @limits.min_count)
+  projection = @index.project(anchors, anchor, @limits.min_count)
   last = projection.products.size - 1
   counts = projection.rows.count_pairs([], List.filled_by(last + 1, row => u32(row)), last)
   pairs = @frequent_pairs(anchor, counts.of(last), row => projection.products[row])
@@ -144,16 +152,11 @@ fn Search.look_ahead(self, take pairs: Level, projection: Projection, allowance:
 // Returns the frequent sets that have one more product than these, or as many of the first as the
 // budget pays for.
 fn Search.extend(self, sets: Level, families: [Family], edit budget: Budget) -> Level {
-  var next = Level(sets.set_size + 1)
+  var next = Level(sets.set_size + 1), anchors = Anchors()
   jobs = plan.jobs_for(sets)
   for wave in jobs.chunks(jobs_per_wave) {
     uncounted = @affordable(wave, sets, budget).filter(job => counted(job, sets, families) is none)
-    fresh = parallel.map(uncounted, job => {
-      var found = Level(next.set_size)
-      @run(job, sets, @index.project(job.anchor(sets), @limits.min_count), edit found)
-      found
-    })
-
+    fresh = @run_all(uncounted, sets, edit anchors)
     var used: Size = 0
     for job in wave {
       if budget.buy(1, work.price_of_job(job, sets, @index)) == 0 { return next }
@@ -187,6 +190,23 @@ fn Search.affordable(self, jobs: [Job], sets: Level, budget: Budget) -> [Job] {
   }
 
   jobs
+}
+
+// Returns what each job finds.
+fn Search.run_all(self, jobs: [Job], sets: Level, edit anchors: Anchors) -> List<Level> {
+  var all = List<Level>()
+  while all.size < jobs.size {
+    rest = jobs[all.size..]
+    anchors.reach(@index, rest[0].anchor(sets))
+    ready = rest[..rest.partition_point(job => job.anchor(sets) < anchors.end)]
+    all.append(parallel.map(ready, job => {
+      var found = Level(sets.set_size + 1)
+      @run(job, sets, @index.project(anchors, job.anchor(sets), @limits.min_count), edit found)
+      found
+    }))
+  }
+
+  all
 }
 
 // Adds the frequent sets among the unions of the job's pairs.

@@ -121,7 +121,12 @@ test "sets that weren't counted ahead of their turn come out the same" {
   index = Index(pile.receipts, pile.shares, layout)
   unhurried = Search { index, limits }
   allowance = Budget(each(0, 100_000))
-  families = List.filled_by(90, anchor => unhurried.family_of(u32(anchor), allowance))
+  var families = List<Family>(), anchors = Anchors()
+  for anchor in 0..90 {
+    anchors.reach(unhurried.index, u32(anchor))
+    families.push(unhurried.family_of(anchors, u32(anchor), allowance))
+  }
+
   var budget = Budget(unlimited)
   for size in 2..4 {
     expect unhurried.extend(expected[size - 1], families, edit budget) == expected[size]

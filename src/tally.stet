@@ -19,8 +19,8 @@ const escape = 0x7fff
 
 pub fn Batch.new() -> Batch { Batch {} }
 
-// Calls `visit(number, begins_receipt)` for each product of each receipt.
-pub inline fn Batch.each_entry(self, visit: fn(Number, Bool)) {
+// Calls `visit(number, 1)` for the first product of each receipt, and with 0 for the others.
+pub inline fn Batch.each_entry(self, visit: fn(Number, Int)) {
   var escapes: Size = 0
   for entry in @entries {
     var number = u32(entry / 2)
@@ -30,7 +30,7 @@ pub inline fn Batch.each_entry(self, visit: fn(Number, Bool)) {
       escapes += 1
     }
 
-    visit(number, entry % 2 == 1)
+    visit(number, Int(entry % 2))
   }
 }
 

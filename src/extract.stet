@@ -1,0 +1,142 @@
+// One part's receipts, copied out under each of some anchors that they have.
+//
+// Fetching an anchor's receipts from all over the pile would wait for memory at every one. So the
+// pile is read in order, for a range of anchors at a time, and each anchor then has its own to
+// read.
+import hint
+import masks
+import ./bit_rows { Column }
+import ./part { Part, product_at, run_products }
+import ./receipts { Product }
+
+pub type Extract {
+  first: Product,
+  ends: List<Place>,  // for each anchor
+  columns: List<Column>,
+
+  // A receipt's list is copied up to the anchor, which so marks its end. It's copied in whole runs,
+  // so there's a spare one after each anchor's lists.
+  lists: List<u8>,
+  spare_bytes: Size,
+}
+
+data Place { column: Size, byte: Size }
+
+// The anchors are `first..end`, and none is a staple.
+pub fn make<width>(part: Part, first: Product, end: Size) -> Extract {
+  var places = List<Place>(), next = Place { column: 0, byte: 0 }
+  for load in part.loads[first..end] {
+    places.push(next)
+    next.column += load.receipts
+    next.byte += width * (Int(load.listed) + run_products)
+  }
+
+  var columns = List.filled(next.column, u64(0)), lists = List.filled(next.byte, u8(0))
+  var hits = List.filled(window_words * 64, Hit { receipt: 0, start: 0, end: 0 }), scan = Scan {}
+  while scan.word < part.firsts.size {
+    count = scan.find_hits<width>(part, first, u32(end - 1), edit hits)
+    deliver<width>(part, hits[..count], first, edit places, edit columns, edit lists)
+  }
+
+  Extract { first, ends: places, columns, lists, spare_bytes: width * run_products }
+}
+
+// Returns the columns of the anchor's receipts, and their lists.
+pub inline fn Extract.of(self, anchor: Product) -> ([Column], [u8]) {
+  end = @ends[anchor - @first]
+  if anchor == @first { return (@columns[..end.column], @lists[..end.byte]) }
+  before = @ends[anchor - @first - 1]
+  (@columns[before.column..end.column], @lists[before.byte + @spare_bytes..end.byte])
+}
+
+// A receipt's products from `start` to `end`, the last of which is an anchor.
+data Hit { receipt: u32, start: u32, end: u32 }
+
+// The lists are scanned this many words of `firsts` at a time.
+const window_words = 16
+
+// `receipts` have begun before this word, the last of them at `start`.
+data Scan { word: Size = 0, receipts: Size = 0, start: Size = 0 }
+
+// Finds the products `first..=last` in the next window, and returns how many there are.
+simd fn Scan.find_hits<width>(
+  edit self,
+  part: Part,
+  first: Product,
+  last: Product,
+  edit hits: [Hit],
+) -> Size {
+  hint.no_inline()
+
+  var count: Size = 0, receipts = @receipts, start = @start
+  end = min(@word + window_words, part.firsts.size)
+  for word in @word..end {
+    at = 64 * word
+    firsts = part.firsts[word]
+    for line in 0..width {
+      part.lists.prefetch(width * (at + 64 * window_words) + 64 * line)
+    }
+
+    for line in 0..2 { part.columns.prefetch(receipts + 8 * line) }
+    var found = within<width>(part.lists[width * at..width * (at + 64)], first, last)
+    while found != 0 {
+      begun = firsts & (found ^ (found - 1))
+      hits[count] = Hit {
+        receipt: u32(receipts + begun.count_ones() - 1),
+        start: u32(if begun == 0 { start } else { at + 63 - begun.leading_zeros() }),
+        end: u32(at + masks.first_set_bit(found)),
+      }
+
+      count += 1
+      found = masks.clear_first_set_bit(found)
+    }
+
+    receipts += firsts.count_ones()
+    if firsts != 0 { start = at + 63 - firsts.leading_zeros() }
+  }
+
+  self = Scan { word: end, receipts, start }
+  count
+}
+
+inline fn within<width>(list: [u8], first: Product, last: Product) -> u64 {
+  require list.size == 64 * width
+
+  if width == 2 {
+    var products = [u16(0); 64]
+    for k in 0..64 { products[k] = list.load_le16(2 * k) }
+    (low, span) = (u16(first), u16(last - first))
+    masks.bitmask_x64(k => products[k] -% low <= span)
+  } else {
+    span = last - first
+    masks.bitmask_x64(k => list.load_le32(4 * k) -% first <= span)
+  }
+}
+
+simd fn deliver<width>(
+  part: Part,
+  hits: [Hit],
+  first: Product,
+  edit places: [Place],
+  edit columns: [Column],
+  edit lists: [u8],
+) {
+  hint.no_inline()
+
+  run = width * run_products
+  from = part.lists[..]
+  for hit in hits {
+    edit place = places[Int(product_at<width>(from, hit.end)) - first]
+    columns[place.column] = part.columns[hit.receipt]
+    place.column += 1
+    var at = width * Int(hit.start), to = place.byte
+    end = width * (Int(hit.end) + 1)
+    place.byte += end - at
+    loop {
+      lists[to..to + run].copy_from(from[at..at + run])
+      at += run
+      to += run
+      if at >= end { break }
+    }
+  }
+}
