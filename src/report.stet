@@ -1,8 +1,9 @@
 // Words the results. A report can have millions of lines, so it's made a piece at a time.
+import hint
 import parallel
 import ./level { Level }
+import ./ranking { Ranking, Rule }
 import ./receipts { Product, Receipts }
-import ./rules { Rule }
 import ./search { Found, Limits }
 
 // This goes at the top, where it's seen even if the reader stops early.
@@ -32,18 +33,18 @@ pub type Table {
   lift_width: Size = 0,
 }
 
-type Rows = rules(List<Rule>) | sets(List<SetRow>)
+type Rows = rules(Ranking) | sets(List<SetRow>)
 
 data SetRow { set_size: Size, index: Size }
 
-// A piece of this many lines stays in the cache until it's written.
+// A piece of this many sets stays in the cache until it's written.
 const piece_lines = 4096
 
-pub fn rule_table(receipts: Receipts, levels: [Level], take rules: List<Rule>) -> Table {
+pub fn rule_table(receipts: Receipts, levels: [Level], take rules: Ranking) -> Table {
   var heading = "Kept {rules.size.with_noun("rule", "rules")}.\n"
-  lift_width = max("lift".size, "{rules.first()?.lift else 0}".size + 1)
+  lift_width = max("lift".size, "{rules.highest_lift() else 0}".size + 1)
   width = max("together".size, "{receipts.total}".size)
-  if not rules.is_empty() {
+  if rules.size > 0 {
     widths = [lift_width, width, width, "100.0%".size, width]
     heading.push('\n')
     for i, title in ["lift", "together", "out of", "share", "overall"] {
@@ -79,14 +80,14 @@ pub fn set_table(receipts: Receipts, levels: [Level]) -> Table {
 
 pub fn Table.pieces(self) -> Size {
   match @rows {
-    :rules(rules) => rules.size.ceil_div(piece_lines)
+    :rules(rules) => rules.pieces()
     :sets(sets) => sets.size.ceil_div(piece_lines)
   }
 }
 
 pub fn Table.piece(self, number: Size) -> List<u8> {
   match @rows {
-    :rules(rules) => @rule_lines(rules.chunk_up_to(number, piece_lines))
+    :rules(rules) => @rule_lines(rules.piece(number))
     :sets(sets) => @set_lines(sets.chunk_up_to(number, piece_lines))
   }
 }
@@ -102,15 +103,15 @@ fn Table.rule_lines(self, rules: [Rule]) -> List<u8> {
   for rule in rules {
     set = products[at..at + rule.set_size]
     at += set.size
-    (together, out_of) = (Int(rule.count), Int(rule.premise_count))
+    (together, out_of) = (rule.count, rule.premise_count)
     page.add_decimal<2>(rule.lift, @lift_width)
-    page.skip(gap)
+    page.add("  ")
     page.add_count(together, @count_width)
     page.add_count(out_of, @count_width)
     page.add_decimal<1>((2000 * together + out_of) / (2 * out_of), "100.0".size)
     page.add("%  ")
     page.add_count(@levels[0].counts[set[rule.position]], @count_width)
-    page.add_names(set, Int(rule.position), @labels)
+    page.add_names(set, rule.position, @labels)
     if set.size == 2 { page.add(" suggests ") } else { page.add(" suggest ") }
     page.add_label(set[rule.position], @labels)
     page.add("\n")
@@ -186,33 +187,50 @@ inline fn Page.skip(edit self, spaces: Size) {
   @size += spaces
 }
 
-// Writes a number's digits so that they end just before `end`.
-inline fn Page.put_digits(edit self, number: Int, end: Size) {
-  var rest = u64(number), at = end
-  loop {
-    at -= 1
-    @bytes[at] = '0' + u8(rest % 10)
-    rest /= 10
-    if rest == 0 { return }
+// Writes a number at the right of a column, which has to be wide enough.
+inline fn Page.add_number(edit self, number: Size, width: Size) {
+  if number >= 100_000_000 {
+    hint.cold_path()
+    @add("{number}".pad_start(width))
+    return
   }
+
+  @skip(max(width - 8, 0))
+  shown = min(width, 8)
+  @bytes.store_le64(@size, eight_digits(u64(number)) >> (8 * (8 - shown)))
+  @size += shown
+}
+
+// Returns the number's text, with spaces before it. Each step halves every lane, dividing by a
+// multiplication and a shift.
+inline fn eight_digits(number: u64) -> u64 {
+  require number < 100_000_000
+
+  fours = (number / 10_000) | ((number % 10_000) << 32)
+  hundreds = ((fours * 10_486) >> 20) & 0x0000_007f_0000_007f
+  twos = hundreds | ((fours - 100 * hundreds) << 16)
+  tens = ((twos * 103) >> 10) & 0x000f_000f_000f_000f
+  digits = tens | ((twos - 10 * tens) << 8)
+
+  // A digit's byte has one more bit than a space's.
+  blank_bits = (digits | (1 << 56)).trailing_zeros() / 8 * 8
+  digits | eight_spaces | ((eight_spaces >> 1) <<% blank_bits)
 }
 
 inline fn Page.add_count(edit self, count: Size, width: Size) {
-  @skip(width + gap)
-  @put_digits(count, @size - gap)
+  @add_number(count, width)
+  @add("  ")
 }
 
-// The number is in tenths, or hundredths and so on.
+// The number is in tenths if there's one place, and hundredths if there are two.
 inline fn Page.add_decimal<places>(edit self, number: Int, width: Size) {
-  @skip(width)
-  var rest = u64(number)
-  for place in 1..=places {
-    @bytes[@size - place] = '0' + u8(rest % 10)
-    rest /= 10
-  }
-
-  @bytes[@size - places - 1] = '.'
-  @put_digits(Int(rest), @size - places - 1)
+  unit = if places == 1 { 10 } else { 100 }
+  @add_number(number / unit, width - places - 1)
+  edit fraction = @bytes[@size..@size + 1 + places]
+  fraction[0] = '.'
+  fraction[1] = '0' + u8(number % unit / (unit / 10))
+  fraction[places] = '0' + u8(number % 10)
+  @size += fraction.size
 }
 
 inline fn Page.add_label(edit self, product: Product, labels: Labels) {

@@ -1,6 +1,7 @@
 // Turns frequent sets into rules, and keeps those that add something to their shorter forms.
 import parallel
 import ./level { Level }
+import ./ranking { Entry, Ranking, Run, run_sets }
 import ./subsets { Subsets }
 
 // A share of some receipts, kept as a fraction so that ties are exact.
@@ -12,98 +13,71 @@ fn Share.beats(self, other: Share) -> Bool {
   i128(@part) * other.whole > i128(other.part) * @whole
 }
 
-// The product at `position` in a set is suggested by the set's other products, which are the
-// premise. Every subset of a set is held in memory too, so its size is far below 256.
-pub data Rule {
-  lift: Int,   // in hundredths
-  index: u32,  // the set's place in its level
-  count: u32,
-  premise_count: u32,
-  set_size: u8,
-  position: u8,
-}
-
-// Each core takes this many sets at a time.
-const run_sets = 4096
-
-// Returns the rules with the highest lift first, and then those with the most receipts.
-//
 // A rule's shorter forms suggest the same product from any part of its premise. The shortest has no
 // premise at all, and so predicts by chance. There are exponentially many, but each set remembers
 // the best share of any of its forms, so a rule only looks at those with one product fewer.
-pub fn find(levels: [Level], receipts: Size) -> List<Rule> {
-  var runs = List<List<Rule>>(), subsets = Subsets.of_singles(levels[0])
+pub fn find(levels: [Level], receipts: Size) -> Ranking {
+  var runs = List<Run>(), subsets = Subsets.of_singles(levels[0])
   var best = levels[0].counts.map(count => Share { part: count, whole: receipts })
   for size in 2..=levels.size {
-    sets = levels[size - 1]
-    subsets = subsets.next(levels[size - 2], sets)
+    subsets = subsets.next(levels[size - 2], levels[size - 1])
     judge = Judge { levels: levels[..size], subsets, shorter: best, receipts }
-    if size == levels.size {
-      runs.append(parallel.filled_by(sets.size().ceil_div(run_sets), run => {
-        var unused = List.filled(run_sets * size, Share { part: 0, whole: 1 })
-        judge.rules_from(
-          run * run_sets,
-          edit unused[..min(run_sets, sets.size() - run * run_sets) * size],
-        )
-      }))
-    } else {
-      var next = List.filled(sets.size() * size, Share { part: 0, whole: 0 })
-      bounds = List.filled_by(
-        sets.size().ceil_div(run_sets) + 1,
-        run => min(run * run_sets * size, next.size),
+    sets = levels[size - 1].size()
+
+    // Nothing reads the last level's shares, so they aren't kept.
+    var next =
+      List.filled(if size < levels.size { sets * size } else { 0 }, Share { part: 0, whole: 0 })
+    bounds =
+      List.filled_by(sets.ceil_div(run_sets) + 1, run => min(run * run_sets * size, next.size))
+    runs.append(
+      parallel.map_parts(
+        edit next,
+        bounds,
+        (run, edit shares) => judge.run_from(run * run_sets, edit shares),
       )
-      runs.append(
-        parallel.map_parts(
-          edit next,
-          bounds,
-          (run, edit shares) => judge.rules_from(run * run_sets, edit shares),
-        )
-      )
-      best = next
-    }
+    )
+    best = next
   }
 
-  var rules = runs.flatten()
-  parallel.sort_by_int(edit rules, rule => -Int(rule.count))
-  parallel.sort_by_int(edit rules, rule => -rule.lift)
-  rules
+  Ranking(runs)
 }
 
 // Judges the last level's rules. `shorter` has the best share for each product of each set in the
 // level before.
 type Judge { levels: [Level], subsets: read Subsets, shorter: [Share], receipts: Size }
 
-// Returns the rules of as many sets as `best` has room for, and writes their best shares there.
-fn Judge.rules_from(self, first: Size, edit best: [Share]) -> List<Rule> {
+// Returns the rules of a run of sets, and writes their best shares unless `best` is empty.
+fn Judge.run_from(self, first: Size, edit best: [Share]) -> Run {
   sets = @levels[@levels.size - 1]
   premise_counts = @levels[@levels.size - 2].counts[..]
   size = sets.set_size
-  var rules = List<Rule>()
-  rules.reserve_exact(best.size)
-  for index in first..first + best.size / size {
+  end = min(first + run_sets, sets.size())
+  var entries = List<Entry>()
+  entries.reserve_exact((end - first) * size)
+  for index in first..end {
     subsets = @subsets.of(index)
     for position, product in sets.set(index) {
       share = Share { part: sets.counts[index], whole: premise_counts[subsets[position]] }
       to_beat = best_shorter(subsets, position, @shorter)
       is_kept = share.beats(to_beat)
-      best[(index - first) * size + position] = if is_kept { share } else { to_beat }
+      if not best.is_empty() {
+        best[(index - first) * size + position] = if is_kept { share } else { to_beat }
+      }
+
       if not is_kept { continue }
 
-      rules.push(Rule {
-        lift: lift_in_hundredths(share, Share {
-          part: @levels[0].counts[product],
-          whole: @receipts,
-        }),
-        index: u32(index),
+      chance = Share { part: @levels[0].counts[product], whole: @receipts }
+      entries.push(Entry {
+        lift: lift_in_hundredths(share, chance),
         count: u32(share.part),
         premise_count: u32(share.whole),
-        set_size: u8(size),
+        offset: u16(index - first),
         position: u8(position),
       })
     }
   }
 
-  rules
+  Run(size, first, entries)
 }
 
 // `subsets[i]` is the index of the set without its product i.
