@@ -152,35 +152,101 @@ pub simd fn BitRows.under_last(self, rows: Size, count: Size, columns: [Column])
 // A count for each pair of one of `members[first..]` with a member before it.
 pub type PairCounts { members: Size, first: Size, counts: List<Size> }
 
-// Counts the columns that have a bit in both of a pair, and in all of the `common` rows. It goes a
-// stripe of columns at a time, so that the rows being compared stay in the cache.
-pub fn BitRows.count_pairs(self, common: [Row], members: [Row], first: Size) -> PairCounts {
+// What lets a count be given up: a pair is only wanted if it reaches `least`, and `totals` has each
+// member's own count, from `first` on.
+pub data Wanted { least: Size, totals: [Size] }
+
+// Counts the columns that have a bit in both of a pair, and in all of the `common` rows. If only
+// some pairs are wanted, the count for any other may be too low.
+pub fn BitRows.count_pairs(
+  self,
+  common: [Row],
+  members: [Row],
+  first: Size,
+  wanted: Wanted? = none,
+) -> PairCounts {
   require first <= members.size
 
+  mask = @intersection(common)
   var counts: List<Size> = List.filled((members.size - first) * members.size, 0)
-  var mask = List<Block>()
-  for stripe in 0..@size by tile.most_blocks {
-    @intersect(common, stripe, min(stripe + tile.most_blocks, @size), edit mask)
 
-    // The tiles are cut from the end, so that the one with spare rows has the fewest to meet.
-    var end = members.size
-    while end > max(first, 1) {
-      down = max(end - side, first)
-      later = @starts(members[down..end], stripe)
-      for across in 0..end - 1 by side {
-        earlier = members[across..min(across + side, end - 1)]
-        found = tile.count(@blocks, later, @starts(earlier, stripe), mask)
-        for i in 0..end - down {
-          edit sums = counts[(down + i - first) * members.size + across..]
-          for j in 0..earlier.size { sums[j] += found[i][j] }
-        }
-      }
-
-      end = down
+  // The tiles are cut from the end, so that the one with spare rows has the fewest to meet.
+  var end = members.size
+  while end > max(first, 1) {
+    down = max(end - side, first)
+    later = members[down..end]
+    edit sums = counts[(down - first) * members.size..(end - first) * members.size]
+    (least, totals) = if wanted is some(only) {
+      (only.least, only.totals[down - first..end - first])
+    } else {
+      (0, [])
     }
+
+    // The first columns are counted for every pair, and for each later member with itself.
+    head = head_size(@size, least, totals.max() else 0)
+    met = if head < @size { end } else { end - 1 }
+    for across in 0..met by side {
+      @add_tile(later, members[across..min(across + side, met)], mask, 0, head, edit sums, across)
+    }
+
+    // A pair can gain no more than the bits that its later member has left.
+    if head < @size {
+      var left: [Int; side] = [0; side]
+      for i, total in totals { left[i] = total - sums[i * members.size + down + i] }
+      for across in 0..end - 1 by side {
+        var most = 0
+        for i in 0..later.size {
+          for j in across..min(across + side, down + i) {
+            most = max(most, sums[i * members.size + j] + left[i])
+          }
+        }
+
+        if most < least { continue }
+        @add_tile(
+          later,
+          members[across..min(across + side, end - 1)],
+          mask,
+          head,
+          @size,
+          edit sums,
+          across,
+        )
+      }
+    }
+
+    end = down
   }
 
   PairCounts { members: members.size, first, counts }
+}
+
+// Returns after how many blocks a row with `total` bits will have too few left for most pairs to
+// reach `least`. It's all of them if stopping there would save too little.
+fn head_size(blocks: Size, least: Size, total: Size) -> Size {
+  saved = if total == 0 { 0 } else { blocks * min(least, total) * 3 / (4 * total) }
+  if saved < 4 { blocks } else { blocks - saved }
+}
+
+// Adds the counts in the blocks `from..to` to `sums`, which has a row for each of `later`. Those
+// for `earlier` begin at `across`.
+inline fn BitRows.add_tile(
+  self,
+  later: [Row],
+  earlier: [Row],
+  mask: [Block],
+  from: Size,
+  to: Size,
+  edit sums: [Size],
+  across: Size,
+) {
+  width = sums.size / later.size
+  for start in from..to by tile.most_blocks {
+    some_mask = mask[start..min(start + tile.most_blocks, to)]
+    found = tile.count(@blocks, @starts(later, start), @starts(earlier, start), some_mask)
+    for i in 0..later.size {
+      for j in 0..earlier.size { sums[i * width + across + j] += found[i][j] }
+    }
+  }
 }
 
 // Returns the count for each of the members before this one.
@@ -199,12 +265,13 @@ inline fn BitRows.starts(self, rows: [Row], block: Size) -> Starts {
   starts
 }
 
-simd fn BitRows.intersect(self, rows: [Row], from: Size, to: Size, edit mask: List<Block>) {
-  mask.clear()
-  mask.grow_to(to - from, [u8(255); 64])
-  for row in rows {
-    for at, block in @row(row)[from..to] {
+simd fn BitRows.intersection(self, rows: [Row]) -> List<Block> {
+  var mask = if rows.is_empty() { List.filled(@size, [u8(255); 64]) } else { copy @row(rows[0]) }
+  for row in rows[min(1, rows.size)..] {
+    for at, block in @row(row) {
       for lane in 0..64 { mask[at][lane] &= block[lane] }
     }
   }
+
+  mask
 }

@@ -95,3 +95,28 @@ test "dropping the columns that lack a row, and joining matrices, keep the count
     expect twice.of(later) == expected.of(later).map(once => 2 * once)
   }
 }
+
+// The rows have from a half to a sixteenth of the bits, and they thin out or not along the way.
+test "a count is only given up if it can't reach the least that's wanted" (seed: u8, least: u16) {
+  var rng = random.new(seed)
+  columns = List.filled_by(5000, column => {
+    sparse = rng.below(1 << 16) | 0xf
+    bits =
+      u16(rng.below(1 << 16) & sparse & (rng.below(1 << 16) | 0x3f) & (rng.below(1 << 16) | 0x1ff))
+    if column >= 4000 and seed % 2 == 0 { bits | 0x0c03 } else { bits }
+  })
+
+  matrix = matrix_of(columns)
+  members = List.filled_by(14, row => u32(row + 1))
+  first = Int(seed % 5)
+  totals = members[first..].map(row => Size(columns.count(column => has_rows(column, [0, row]))))
+  wanted = Wanted { least: Int(least) % 700, totals }
+  (all, found) =
+    (matrix.count_pairs([0], members, first), matrix.count_pairs([0], members, first, wanted))
+  for later in first..members.size {
+    for earlier, count in all.of(later) {
+      given = found.of(later)[earlier]
+      expect given == count or given < count < wanted.least
+    }
+  }
+}

@@ -2,6 +2,7 @@
 // limit stops the search. But making an anchor's bit rows is most of the cost, so while they're at
 // hand for its pairs, its larger sets are counted too.
 import parallel
+import ./bit_rows { Wanted }
 import ./index { Anchors, Index, Projection }
 import ./level { Level, SetSize }
 import ./part { Layout, staples }
@@ -218,7 +219,8 @@ fn Search.run(self, job: Job, sets: Level, projection: Projection, edit found: L
       projection.row_of(sets.last_product(band.group + i))
     })
 
-    counts = projection.rows.count_pairs(common, members, band.first - band.group)
+    wanted = Wanted { least: @limits.min_count, totals: sets.counts[band.first..band.end] }
+    counts = projection.rows.count_pairs(common, members, band.first - band.group, wanted)
     for later in band.first..band.end {
       for earlier, count in counts.of(later - band.group) {
         if count >= @limits.min_count {
