@@ -5,48 +5,52 @@
 // read.
 import hint
 import masks
-import ./bit_rows { Column }
 import ./part { Part, product_at, run_products }
 import ./receipts { Product }
 
 pub type Extract {
-  first: Product,
-  ends: List<Place>,  // for each anchor
-  columns: List<Column>,
+  first: Product = 0,
+  ends: List<Place> = [],  // for each anchor
 
-  // A receipt's list is copied up to the anchor, which so marks its end. It's copied in whole runs,
-  // so there's a spare one after each anchor's lists.
-  lists: List<u8>,
-  spare_bytes: Size,
+  // For each anchor, its receipts' columns and then their lists. A list is copied up to the anchor,
+  // which so marks its end. It's copied in whole runs, so a spare one follows each anchor's.
+  bytes: List<u8> = [],
+  spare_bytes: Size = 0,
 }
 
-data Place { column: Size, byte: Size }
+data Place { column: Size, list: Size }
 
-// The anchors are `first..end`, and none is a staple.
-pub fn make<width>(part: Part, first: Product, end: Size) -> Extract {
-  var places = List<Place>(), next = Place { column: 0, byte: 0 }
+pub fn Extract.new() -> Extract { Extract {} }
+
+// Replaces what it holds. The anchors are `first..end`, and none is a staple.
+pub fn Extract.refill<width>(edit self, part: Part, first: Product, end: Size) {
+  @first = first
+  @spare_bytes = width * run_products
+  @ends.clear()
+  var size: Size = 0
   for load in part.loads[first..end] {
-    places.push(next)
-    next.column += load.receipts
-    next.byte += width * (Int(load.listed) + run_products)
+    list = size + 8 * Int(load.receipts)
+    @ends.push(Place { column: size, list })
+    size = list + width * Int(load.listed) + @spare_bytes
   }
 
-  var columns = List.filled(next.column, u64(0)), lists = List.filled(next.byte, u8(0))
+  // Clearing them in order brings the bytes into the cache, before they're written in no order.
+  @bytes.clear()
+  @bytes.reserve_exact(size)
+  @bytes.grow_to(size, 0)
+
   var hits = List.filled(window_words * 64, Hit { receipt: 0, start: 0, end: 0 }), scan = Scan {}
   while scan.word < part.firsts.size {
     count = scan.find_hits<width>(part, first, u32(end - 1), edit hits)
-    deliver<width>(part, hits[..count], first, edit places, edit columns, edit lists)
+    deliver<width>(part, hits[..count], first, edit @ends, edit @bytes)
   }
-
-  Extract { first, ends: places, columns, lists, spare_bytes: width * run_products }
 }
 
 // Returns the columns of the anchor's receipts, and their lists.
-pub inline fn Extract.of(self, anchor: Product) -> ([Column], [u8]) {
+pub inline fn Extract.of(self, anchor: Product) -> ([u8], [u8]) {
   end = @ends[anchor - @first]
-  if anchor == @first { return (@columns[..end.column], @lists[..end.byte]) }
-  before = @ends[anchor - @first - 1]
-  (@columns[before.column..end.column], @lists[before.byte + @spare_bytes..end.byte])
+  start = if anchor == @first { 0 } else { @ends[anchor - @first - 1].list + @spare_bytes }
+  (@bytes[start..end.column], @bytes[end.column..end.list])
 }
 
 // A receipt's products from `start` to `end`, the last of which is an anchor.
@@ -118,8 +122,7 @@ simd fn deliver<width>(
   hits: [Hit],
   first: Product,
   edit places: [Place],
-  edit columns: [Column],
-  edit lists: [u8],
+  edit bytes: [u8],
 ) {
   hint.no_inline()
 
@@ -127,13 +130,13 @@ simd fn deliver<width>(
   from = part.lists[..]
   for hit in hits {
     edit place = places[Int(product_at<width>(from, hit.end)) - first]
-    columns[place.column] = part.columns[hit.receipt]
-    place.column += 1
-    var at = width * Int(hit.start), to = place.byte
+    bytes.store_le64(place.column, part.columns[hit.receipt])
+    place.column += 8
+    var at = width * Int(hit.start), to = place.list
     end = width * (Int(hit.end) + 1)
-    place.byte += end - at
+    place.list += end - at
     loop {
-      lists[to..to + run].copy_from(from[at..at + run])
+      bytes[to..to + run].copy_from(from[at..at + run])
       at += run
       to += run
       if at >= end { break }

@@ -3,7 +3,6 @@
 // Such a set can only be on a receipt that has its anchor. That's usually a small part of the pile,
 // so the rows leave out the other receipts, whose bits would add nothing to any count.
 import hint
-import parallel
 import ./bit_rows { BitRows, Column, PairCounts, Row }
 import ./extract { Extract }
 import ./part { Layout, Part, product_at, staples }
@@ -74,6 +73,11 @@ pub fn Index.new(receipts: Receipts, take shares: List<Share>, layout: Layout) -
   }
 }
 
+// After this, no staple can be projected.
+pub fn Index.drop_staple_rows(edit self) {
+  for edit part in @parts { part.drop_staple_rows() }
+}
+
 // Returns at least the number of receipts that have any of the products `first..=last`.
 pub fn Index.most_receipts(self, first: Product, last: Product) -> Int {
   min(@counts[first..Int(last) + 1].sum(), @total)
@@ -105,15 +109,14 @@ pub fn Anchors.new() -> Anchors { Anchors {} }
 pub fn Anchors.reach(edit self, index: Index, anchor: Product) {
   if anchor < staples or @first <= anchor < @end { return }
 
-  @extracts.clear()
-  @first = anchor
   end = index.end_of_range(anchor)
-  @end = end
-  @extracts = parallel.map(index.parts, part => {
+  (@first, @end) = (anchor, end)
+  @extracts.grow_to(index.parts.size, Extract())
+  @extracts.parallel_each((at, edit extract) => {
     if index.is_wide {
-      extract.make<4>(part, anchor, end)
+      extract.refill<4>(index.parts[at], anchor, end)
     } else {
-      extract.make<2>(part, anchor, end)
+      extract.refill<2>(index.parts[at], anchor, end)
     }
   })
 }
@@ -142,25 +145,29 @@ pub fn Index.project(self, anchors: Anchors, anchor: Product, min_count: Int) ->
     return Projection { products, rows: BitRows.joined(products.size, parts) }
   }
 
-  var columns = List<Column>(), lists = List<[u8]>()
-  columns.reserve_exact(@counts[anchor])
-  for extract in anchors.extracts {
-    (some_columns, some_lists) = extract.of(anchor)
-
-    // The next anchor's columns follow these.
-    for at in some_columns.size..some_columns.size + min(some_columns.size, 64) by 8 {
-      some_columns.prefetch(at)
-    }
-
-    columns.extend(some_columns)
-    lists.push(some_lists)
-  }
-
+  (columns, lists) = collect(anchors.extracts, anchor, @counts[anchor])
   if @is_wide {
     projection_of<4>(columns, lists, anchor, min_count)
   } else {
     projection_of<2>(columns, lists, anchor, min_count)
   }
+}
+
+// Returns the anchor's columns in one list, and each extract's lists.
+simd fn collect(extracts: [Extract], anchor: Product, count: Size) -> (List<Column>, List<[u8]>) {
+  pieces = extracts.map(extract => extract.of(anchor))
+  var columns = List<Column>()
+  columns.reserve_exact(count)
+  for at, (bytes, _) in pieces {
+    // Each extract is somewhere else in memory, so a later one starts to load.
+    if pieces.get(at + 3) is some((later, _)) {
+      for line in 0..min(later.size + 64, 512) by 64 { later.prefetch(line) }
+    }
+
+    for i in 0..bytes.size / 8 { columns.push(bytes.load_le64(8 * i)) }
+  }
+
+  (columns, pieces.map(piece => piece.1))
 }
 
 // So few products come before such an anchor that it's quicker to give each of them a row.

@@ -19,6 +19,8 @@ pub fn Level.set(self, index: Int) -> [Product] {
   @products[index * @set_size..(index + 1) * @set_size]
 }
 
+pub inline fn Level.prefetch(self, index: Size) { @products.prefetch(index * @set_size) }
+
 // Returns all of a set's products but the last.
 pub fn Level.start_of(self, index: Int) -> [Product] { @set(index)[..@set_size - 1] }
 

@@ -70,6 +70,8 @@ pub fn make(take batch: Batch, product_of: [Product], layout: Layout) -> (Part, 
   (part, pairs)
 }
 
+pub fn Part.drop_staple_rows(edit self) { @staple_rows = [] }
+
 // Writes each receipt's column, lists its other frequent products, and writes where those end.
 simd fn split(
   batch: Batch,

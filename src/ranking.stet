@@ -24,9 +24,11 @@ pub data Entry { lift: Int, count: u32, premise_count: u32, offset: u16, positio
 
 pub type Run { set_size: Size, first_set: Size, entries: List<Entry> }
 
+// Those with the most receipts have to come first.
 pub fn Run.new(set_size: Size, first_set: Size, take entries: List<Entry>) -> Run {
+  require entries.is_sorted_by(entry => -Int(entry.count))
+
   var sorted = entries
-  sorted.sort_by_int(entry => -Int(entry.count))
   sorted.sort_by_int(entry => -entry.lift)
   Run { set_size, first_set, entries: sorted }
 }

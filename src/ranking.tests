@@ -10,7 +10,7 @@ test "the pieces make up a plain stable sort" (choices: List<List<u8>>, spacing:
       expected.push(Rule { set_size: 2, index, position: 1, count, premise_count: byte, lift })
     }
 
-    runs.push(Run(2, number * run_sets, entries))
+    runs.push(Run(2, number * run_sets, entries.sorted_by(entry => -Int(entry.count))))
   }
 
   expected.sort_by(rule => (-rule.lift, -rule.count))

@@ -93,9 +93,12 @@ pub fn Table.piece(self, number: Size) -> List<u8> {
 }
 
 fn Table.rule_lines(self, rules: [Rule]) -> List<u8> {
-  // The sets are all over memory, and a short loop loads many of them at once.
+  // The sets are all over memory, so each starts to load well before it's copied.
   var products = List<Product>()
-  for rule in rules { products.extend(@levels[rule.set_size - 1].set(rule.index)) }
+  for at, rule in rules {
+    if rules.get(at + 16) is some(later) { @levels[later.set_size - 1].prefetch(later.index) }
+    for product in @levels[rule.set_size - 1].set(rule.index) { products.push(product) }
+  }
 
   columns = @lift_width + 3 * @count_width + "100.0%".size + 5 * gap
   var page = Page(rules.size * (columns + " suggests ".size) + @labels.room_for(products))

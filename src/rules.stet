@@ -54,7 +54,11 @@ fn Judge.run_from(self, first: Size, edit best: [Share]) -> Run {
   end = min(first + run_sets, sets.size())
   var entries = List<Entry>()
   entries.reserve_exact((end - first) * size)
-  for index in first..end {
+
+  // A run wants its rules in order of count, and there are fewer sets than rules to sort.
+  var order = List.filled_by(end - first, offset => first + offset)
+  order.sort_by_int(index => -sets.counts[index])
+  for index in order {
     subsets = @subsets.of(index)
     for position, product in sets.set(index) {
       share = Share { part: sets.counts[index], whole: premise_counts[subsets[position]] }

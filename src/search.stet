@@ -22,7 +22,8 @@ pub data Found { levels: List<Level>, is_complete: Bool }
 type Search { index: Index, limits: Limits }
 
 // All of one anchor's sets, of as many sizes as have been counted. `levels[0]` has its pairs.
-data Family { levels: List<Level> }
+// It's whole if there's no larger size left to count.
+data Family { levels: List<Level>, is_whole: Bool = true }
 
 // How many jobs run before their results are paid for. It doesn't affect what's found.
 const jobs_per_wave = 64
@@ -33,7 +34,7 @@ pub fn find_sets(receipts: Receipts, take shares: List<Share>, limits: Limits) -
   if limits.max_size == 1 or products < 2 { return Found { levels, is_complete: true } }
 
   layout = Layout { products, is_wide: products > 1 << 16, has_staple_rows: limits.max_size > 2 }
-  search = Search { index: Index(receipts, shares, layout), limits }
+  var search = Search { index: Index(receipts, shares, layout), limits }
   var families = List<Family>()
   while levels.size < limits.max_size and not budget.has_refused {
     next = if levels.size == 1 {
@@ -61,7 +62,7 @@ fn singles(receipts: Receipts, min_count: MinCount) -> Level {
 // Returns the frequent pairs, or as many of the first as the budget pays for, and adds a family for
 // each of their anchors.
 fn Search.find_pairs(
-  self,
+  edit self,
   singles: Level,
   edit families: List<Family>,
   edit budget: Budget,
@@ -71,21 +72,17 @@ fn Search.find_pairs(
   jobs = plan.jobs_for(singles)
   for wave in jobs.chunks(jobs_per_wave) {
     // Keeping sets only leaves less to spend, so every job that's paid for below is among these.
-    if @affordable(wave, singles, budget).last() is some(last) {
-      while families.size < last.sets().1 {
-        first = families.size
-        anchors.reach(@index, u32(first))
-        families.append(parallel.filled_by(min(last.sets().1, anchors.end) - first, at => {
-          // The anchors share one more budget for looking ahead, which bounds the work that's
-          // wasted.
-          allowance = @limits.max_work.mul_div(singles.counts[first + at], all_bits, :half_up)
-          @family_of(
-            anchors,
-            u32(first + at),
-            Budget(allowance else panic("a share is at most the whole")),
-          )
-        }))
-      }
+    wanted = @affordable(wave, singles, budget).last().map(job => job.sets().1) else 0
+    while families.size < wanted {
+      first = families.size
+      if first == staples and families.all(family => family.is_whole) { @index.drop_staple_rows() }
+      anchors.reach(@index, u32(first))
+      families.append(parallel.filled_by(min(wanted, anchors.end) - first, at => {
+        // The anchors share one more budget for looking ahead, which bounds the work that's wasted.
+        allowance = @limits.max_work.mul_div(singles.counts[first + at], all_bits, :half_up)
+          else panic("a share is at most the whole")
+        @family_of(anchors, u32(first + at), Budget(allowance))
+      }))
     }
 
     for job in wave {
@@ -137,11 +134,14 @@ fn Search.look_ahead(self, take pairs: Level, projection: Projection, allowance:
     sets = levels[levels.size - 1]
     var next = Level(sets.set_size + 1)
     for job in plan.jobs_for(sets) {
-      if left.buy(1, work.price_of_job(job, sets, @index)) == 0 { return Family { levels } }
+      if left.buy(1, work.price_of_job(job, sets, @index)) == 0 {
+        return Family { levels, is_whole: false }
+      }
+
       before = next.size()
       @run(job, sets, projection, edit next)
       _ = left.buy(next.size() - before, work.price_of_holding(next.set_size))
-      if left.has_refused { return Family { levels } }
+      if left.has_refused { return Family { levels, is_whole: false } }
     }
 
     levels.push(next)
