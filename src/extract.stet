@@ -3,7 +3,6 @@
 // Fetching an anchor's receipts from all over the pile would wait for memory at every one. So the
 // pile is read in order, for a range of anchors at a time, and each anchor then has its own to
 // read.
-import hint
 import masks
 import ./part { Part, product_at, run_products }
 import ./receipts { Product }
@@ -70,8 +69,6 @@ simd fn Scan.find_hits<width>(
   last: Product,
   edit hits: [Hit],
 ) -> Size {
-  hint.no_inline()
-
   var count: Size = 0, receipts = @receipts, start = @start
   end = min(@word + window_words, part.firsts.size)
   for word in @word..end {
@@ -124,8 +121,6 @@ simd fn deliver<width>(
   edit places: [Place],
   edit bytes: [u8],
 ) {
-  hint.no_inline()
-
   run = width * run_products
   from = part.lists[..]
   for hit in hits {

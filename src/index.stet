@@ -2,7 +2,6 @@
 //
 // Such a set can only be on a receipt that has its anchor. That's usually a small part of the pile,
 // so the rows leave out the other receipts, whose bits would add nothing to any count.
-import hint
 import ./bit_rows { BitRows, Column, PairCounts, Row }
 import ./extract { Extract }
 import ./part { Layout, Part, product_at, staples }
@@ -251,8 +250,6 @@ data Bit { row: Row, column: u32 }
 // Sets the bits of the products that are neither staples nor the anchor. Whether a listed product
 // is one of them can't be predicted, so their bits are picked out first, with no branch.
 simd fn set_others<width>(lists: [[u8]], products: [Product], edit rows: BitRows) {
-  hint.no_inline()
-
   anchor = products[products.size - 1]
   var row_of = List.filled(Int(anchor) + 1, u32(0)), column = u32(0)
   for row in staples..products.size - 1 { row_of[products[row]] = u32(row) }

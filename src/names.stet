@@ -2,7 +2,6 @@
 //
 // A pile has millions of cells, but few ways of writing them. So a cell's bytes are checked,
 // unquoted and trimmed only the first time, and after that they're just looked up.
-import hint
 import unicode
 
 // A product's position in `Names.numbers`. An empty cell has the number 0.
@@ -72,15 +71,12 @@ pub simd fn Names.number_cells(
 simd fn make_keys(text: [u8], start: Int, ends: [u16], edit keys: [Key]) {
   require keys.size == ends.size
 
-  hint.no_inline()
-
   var from = start
   for i, end in ends {
     size = end - from
     if 0 <= size <= key_bytes and 0 <= from <= text.size - 32 {
       keys[i] = key_of(text[from..from + 32], size)
     } else {
-      hint.cold_path()
       keys[i] = [u64.max_value(); 4]
     }
 
@@ -90,8 +86,6 @@ simd fn make_keys(text: [u8], start: Int, ends: [u16], edit keys: [Key]) {
 
 simd fn Names.find_positions(self, keys: [Key], edit places: [u32]) {
   require places.size == keys.size
-
-  hint.no_inline()
 
   slots = @slots[..1 << slot_bits]
   for i, key in keys {
@@ -116,8 +110,6 @@ simd fn Names.check_positions(
   edit numbers: [Number],
 ) -> Size {
   require places.size == keys.size, numbers.size == keys.size, keys.size <= run_cells
-
-  hint.no_inline()
 
   cached = @keys[..]
   cached_numbers = @key_numbers[..cached.size]

@@ -2,7 +2,6 @@
 //
 // The 64 commonest products are the staples. A receipt's staples fit in one word, which is its
 // column in their bit rows. Its other products are listed, in `width` bytes each.
-import hint
 import masks
 import ./bit_rows { BitRows, Column, PairCounts }
 import ./receipts { Product }
@@ -83,8 +82,6 @@ simd fn split(
 ) {
   require ends.size == columns.size, others.size <= u32.max_value()
 
-  hint.no_inline()
-
   other_products = u32(max(frequent - staples, 0))
   var receipt = -1, column = u64(0), size: Size = 0
   batch.each_entry((number, receipts_begun) => {
@@ -101,8 +98,6 @@ simd fn split(
 
 // Sorts each receipt's products into `lists`, and drops the columns of those that have none.
 simd fn Part.write_lists<width>(edit self, edit others: [Product], ends: [u32]) {
-  hint.no_inline()
-
   var lists = List.filled(width * (64 * @firsts.size + run_products), u8(0))
   var first: Size = 0, kept: Size = 0
   for receipt, end in ends {
@@ -153,8 +148,6 @@ simd fn write_long<width>(
   edit list: [u8],
   edit loads: [Load],
 ) {
-  hint.no_inline()
-
   size = others.size - run_products
   if size > most_unsorted {
     others[..size].sort()

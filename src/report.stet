@@ -1,5 +1,4 @@
 // Words the results. A report can have millions of lines, so it's made a piece at a time.
-import hint
 import parallel
 import ./level { Level }
 import ./ranking { Ranking, Rule }
@@ -193,7 +192,6 @@ inline fn Page.skip(edit self, spaces: Size) {
 // Writes a number at the right of a column, which has to be wide enough.
 inline fn Page.add_number(edit self, number: Size, width: Size) {
   if number >= 100_000_000 {
-    hint.cold_path()
     @add("{number}".pad_start(width))
     return
   }

@@ -1,6 +1,5 @@
 // One core's share of the reading. It turns rows of CSV into numbers, and counts each product.
 import csv
-import hint
 import ./cells { Scanner, room_for_ends, window_bytes }
 import ./names { Names, Number }
 
@@ -25,7 +24,6 @@ pub inline fn Batch.each_entry(self, visit: fn(Number, Int)) {
   for entry in @entries {
     var number = u32(entry / 2)
     if number == escape {
-      hint.cold_path()
       number = @large[escapes]
       escapes += 1
     }
@@ -100,8 +98,6 @@ fn Tally.add_cells(edit self, text: [u8], count: Size) {
 simd fn Tally.keep_new(edit self, text: [u8], count: Size) -> Size {
   require count <= window_bytes, @batch.entries.size < u32.max_value() - window_bytes
 
-  hint.no_inline()
-
   first = @batch.entries.size
   ends = @ends[..count]
   cells = @cells[..count]
@@ -115,7 +111,6 @@ simd fn Tally.keep_new(edit self, text: [u8], count: Size) -> Size {
     product.count += u32(is_new)
     var short = number
     if number >= escape {
-      hint.cold_path()
       if is_new { @batch.large.push(number) }
       short = escape
     }
