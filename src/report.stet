@@ -91,31 +91,26 @@ pub fn Table.piece(self, number: Size) -> List<u8> {
   }
 }
 
-fn Table.rule_lines(self, rules: [Rule]) -> List<u8> {
-  // The sets are all over memory, so each starts to load well before it's copied.
-  var products = List<Product>()
+simd fn Table.rule_lines(self, rules: [Rule]) -> List<u8> {
+  (lift_width, count_width) = (@lift_width, @count_width)
+  columns = lift_width + 3 * count_width + "100.0%".size + 5 * gap
+  line_room = columns + " suggests ".size + room_for_names(@levels.size)
+  overall = @levels[0].counts[..]
+  var page = Page(rules.size * line_room)
   for at, rule in rules {
+    // The sets are all over memory, so each starts to load well before it's printed.
     if rules.get(at + 16) is some(later) { @levels[later.set_size - 1].prefetch(later.index) }
-    for product in @levels[rule.set_size - 1].set(rule.index) { products.push(product) }
-  }
-
-  columns = @lift_width + 3 * @count_width + "100.0%".size + 5 * gap
-  var page = Page(rules.size * (columns + " suggests ".size) + @labels.room_for(products))
-  var at: Size = 0
-  for rule in rules {
-    set = products[at..at + rule.set_size]
-    at += set.size
-    (together, out_of) = (rule.count, rule.premise_count)
-    page.add_decimal<2>(rule.lift, @lift_width)
-    page.add("  ")
-    page.add_count(together, @count_width)
-    page.add_count(out_of, @count_width)
-    page.add_decimal<1>((2000 * together + out_of) / (2 * out_of), "100.0".size)
-    page.add("%  ")
-    page.add_count(@levels[0].counts[set[rule.position]], @count_width)
+    set = @levels[rule.set_size - 1].set(rule.index)
+    (together, out_of, product) = (rule.count, rule.premise_count, set[rule.position])
+    page.make_room(line_room)
+    page.add_lift(rule.lift, lift_width)
+    page.add_count(together, count_width)
+    page.add_count(out_of, count_width)
+    page.add(share_columns[(2000 * together + out_of) / (2 * out_of)])
+    page.add_count(overall[product], count_width)
     page.add_names(set, rule.position, @labels)
     if set.size == 2 { page.add(" suggests ") } else { page.add(" suggest ") }
-    page.add_label(set[rule.position], @labels)
+    page.add_label(product, @labels)
     page.add("\n")
   }
 
@@ -123,53 +118,73 @@ fn Table.rule_lines(self, rules: [Rule]) -> List<u8> {
 }
 
 fn Table.set_lines(self, rows: [SetRow]) -> List<u8> {
-  var products = List<Product>()
-  for row in rows { products.extend(@levels[row.set_size - 1].set(row.index)) }
-
-  var page = Page(rows.size * (@count_width + gap) + @labels.room_for(products)), at: Size = 0
-  for row in rows {
-    page.add_count(@levels[row.set_size - 1].counts[row.index], @count_width)
-    page.add_names(products[at..at + row.set_size], none, @labels)
+  line_room = @count_width + gap + room_for_names(@levels.size)
+  var page = Page(rows.size * line_room)
+  for at, row in rows {
+    if rows.get(at + 16) is some(later) { @levels[later.set_size - 1].prefetch(later.index) }
+    sets = @levels[row.set_size - 1]
+    page.make_room(line_room)
+    page.add_count(sets.counts[row.index], @count_width)
+    page.add_names(sets.set(row.index), none, @labels)
     page.add("\n")
-    at += row.set_size
   }
 
   page.finish()
 }
 
+// The column for each share, in tenths of a percent.
+const share_columns: List<[u8; 8]> = List.filled_by(1001, tenths => {
+  var column = [u8(0); 8]
+  column.copy_from("{tenths / 10}.{tenths % 10}%  ".pad_start(8))
+  column
+})
+
 // The spaces between columns.
 const gap = 2
 
-// Labels are copied this many bytes at a time, and what follows one is written over the excess.
-const copy_bytes = 32
+// A short label is copied with its whole cell, and what follows it is written over the excess.
+const cell_bytes = 32
 
-// The printed names of the frequent products, which are the first ones, end to end.
-type Labels { bytes: List<u8>, bounds: List<Size> }
+// The printed names of the frequent products, which are the first ones. A cell has a label and, in
+// its last byte, the label's size. That's 0 if the label is too long for it.
+type Labels { cells: List<[u8; cell_bytes]>, texts: List<Text> }
 
 fn Labels.new(receipts: Receipts, singles: Level) -> Labels {
   Labels.of(parallel.map(receipts.names[..singles.size()], name => label(name)))
 }
 
-fn Labels.of(labels: [Text]) -> Labels {
-  var bytes = List<u8>(), bounds: List<Size> = [0]
-  for text in labels {
-    bytes.extend(text)
-    bounds.push(bytes.size)
-  }
+fn Labels.of(take texts: List<Text>) -> Labels {
+  cells = texts.map(text => {
+    var cell = [u8(0); cell_bytes]
+    if text.size < cell_bytes {
+      cell[..text.size].copy_from(text)
+      cell[cell_bytes - 1] = u8(text.size)
+    }
 
-  bytes.grow_by(copy_bytes, 0)
-  Labels { bytes, bounds }
+    cell
+  })
+
+  Labels { cells, texts }
 }
 
-// Returns enough bytes for each product's label and the word or LF after it.
-fn Labels.room_for(self, products: [Product]) -> Size {
-  products.sum(product => @bounds[Int(product) + 1] - @bounds[product] + " and ".size)
-}
+// Returns enough bytes for so many labels, and the word or LF after each. A long one makes its own.
+fn room_for_names(count: Size) -> Size { count * (cell_bytes + " and ".size) }
 
 // Text that's written into room made beforehand.
 type Page { bytes: List<u8>, size: Size = 0 }
 
-fn Page.new(room: Size) -> Page { Page { bytes: List.filled(room + copy_bytes, u8(0)) } }
+// Room is made this much ahead, so it's still in the cache when it's used.
+const spare_room = 4096
+
+fn Page.new(likely_room: Size) -> Page {
+  var bytes = List<u8>()
+  bytes.reserve_exact(likely_room + spare_room)
+  Page { bytes }
+}
+
+inline fn Page.make_room(edit self, room: Size) {
+  if @bytes.size - @size < room { @bytes.grow_to(@size + room + spare_room, 0) }
+}
 
 fn Page.finish(take self) -> List<u8> {
   var bytes = take @bytes
@@ -184,34 +199,32 @@ inline fn Page.add(edit self, text: [u8]) {
 
 const eight_spaces: u64 = 0x2020_2020_2020_2020
 
-inline fn Page.skip(edit self, spaces: Size) {
-  for at in 0..spaces by 8 { @bytes.store_le64(@size + at, eight_spaces) }
-  @size += spaces
-}
-
 // Writes a number at the right of a column, which has to be wide enough.
 inline fn Page.add_number(edit self, number: Size, width: Size) {
   if number >= 100_000_000 {
     @add("{number}".pad_start(width))
-    return
+  } else if width > 8 {
+    @bytes[@size..@size + width - 8].fill(' ')
+    @bytes.store_le64(@size + width - 8, eight_digits(number))
+    @size += width
+  } else {
+    @bytes.store_le64(@size, eight_digits(number) >> (8 * (8 - width)))
+    @size += width
   }
-
-  @skip(max(width - 8, 0))
-  shown = min(width, 8)
-  @bytes.store_le64(@size, eight_digits(u64(number)) >> (8 * (8 - shown)))
-  @size += shown
 }
 
-// Returns the number's text, with spaces before it. Each step halves every lane, dividing by a
-// multiplication and a shift.
-inline fn eight_digits(number: u64) -> u64 {
+// The digits of each number below 10,000, one in each byte, with the first in the lowest.
+const four_digits: List<u32> = List.filled_by(10_000, number => {
+  u32(
+    number / 1000 + ((number / 100 % 10) << 8) + ((number / 10 % 10) << 16) + ((number % 10) << 24)
+  )
+})
+
+// Returns the number's text, with spaces before it.
+inline fn eight_digits(number: Size) -> u64 {
   require number < 100_000_000
 
-  fours = (number / 10_000) | ((number % 10_000) << 32)
-  hundreds = ((fours * 10_486) >> 20) & 0x0000_007f_0000_007f
-  twos = hundreds | ((fours - 100 * hundreds) << 16)
-  tens = ((twos * 103) >> 10) & 0x000f_000f_000f_000f
-  digits = tens | ((twos - 10 * tens) << 8)
+  digits = u64(four_digits[number / 10_000]) | (u64(four_digits[number % 10_000]) << 32)
 
   // A digit's byte has one more bit than a space's.
   blank_bits = (digits | (1 << 56)).trailing_zeros() / 8 * 8
@@ -223,26 +236,20 @@ inline fn Page.add_count(edit self, count: Size, width: Size) {
   @add("  ")
 }
 
-// The number is in tenths if there's one place, and hundredths if there are two.
-inline fn Page.add_decimal<places>(edit self, number: Int, width: Size) {
-  unit = if places == 1 { 10 } else { 100 }
-  @add_number(number / unit, width - places - 1)
-  edit fraction = @bytes[@size..@size + 1 + places]
-  fraction[0] = '.'
-  fraction[1] = '0' + u8(number % unit / (unit / 10))
-  fraction[places] = '0' + u8(number % 10)
-  @size += fraction.size
+inline fn Page.add_lift(edit self, hundredths: Size, width: Size) {
+  @add_number(hundredths / 100, width - ".00".size)
+  @add(['.', '0' + u8(hundredths % 100 / 10), '0' + u8(hundredths % 10), ' ', ' '])
 }
 
 inline fn Page.add_label(edit self, product: Product, labels: Labels) {
-  (start, end) = (labels.bounds[product], labels.bounds[Int(product) + 1])
-  for at in 0..end - start by copy_bytes {
-    @bytes[@size + at..@size + at + copy_bytes].copy_from(
-      labels.bytes[start + at..start + at + copy_bytes]
-    )
+  cell = labels.cells[product]
+  if cell[cell_bytes - 1] == 0 {
+    @bytes.grow_by(labels.texts[product].size, 0)
+    @add(labels.texts[product])
+  } else {
+    @bytes[@size..@size + cell_bytes].copy_from(cell)
+    @size += cell[cell_bytes - 1]
   }
-
-  @size += end - start
 }
 
 // Writes "a, b and c", with the commonest product first.

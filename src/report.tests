@@ -11,26 +11,38 @@ test "labels are safe to print, and different names stay different" (a: Text, b:
   expect (label(a) == label(b)) == (a == b)
 }
 
+// It has no spare room, which could hide a write past what was asked for.
+fn page_with(room: Size) -> Page { Page { bytes: List.filled(room, u8(0)) } }
+
 test "a list of names reads as English" {
   labels = Labels.of(["a", "b", "c"])
-  var page = Page(labels.room_for([2, 1, 0]))
+  var page = page_with(room_for_names(3))
   page.add_names([2, 1, 0], none, labels)
   expect page.finish() == "a, b and c".bytes
 }
 
 test "numbers are printed as the library prints them" (number: u32, extra: u8) {
   width = "{number}".size + Int(extra % 20)
-  var page = Page(3 * width + 20)
+  var page = page_with(3 * width + 20)
   page.add_count(number, width)
-  page.add_decimal<2>(number, width + 3)
+  page.add_lift(number, width + 3)
   decimal = "{number / 100}.{(number % 100).zero_pad(2)}"
-  expect page.finish() == "{"{number}".pad_start(width)}  {decimal.pad_start(width + 3)}".bytes
+  expect page.finish() == "{"{number}".pad_start(width)}  {decimal.pad_start(width + 3)}  ".bytes
 }
 
 test "a label of any length is copied whole" (a: Text, times: u8) {
   long = "0123456789".repeat(Int(times % 10)) + a
   labels = Labels.of([long, "b", a])
-  var page = Page(labels.room_for([2, 1, 0]))
+  var page = page_with(room_for_names(3))
   page.add_names([2, 1, 0], 1, labels)
   expect page.finish() == "{long} and {a}".bytes
 }
+
+test "a label on either side of a cell's size is copied whole" {
+  name = "x".repeat(each(30..=33))
+  var page = page_with(room_for_names(3))
+  page.add_names([0, 0, 0], none, Labels.of([name]))
+  expect page.finish() == "{name}, {name} and {name}".bytes
+}
+
+expect share_columns[0] == "  0.0%  ".bytes and share_columns[571] == " 57.1%  ".bytes
