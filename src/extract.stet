@@ -33,9 +33,8 @@ pub fn Extract.refill<width>(edit self, part: Part, first: Product, end: Size) {
     size = list + width * Int(load.listed) + @spare_bytes
   }
 
-  // Clearing them in order brings the bytes into the cache, before they're written in no order.
-  @bytes.clear()
-  @bytes.reserve_exact(size)
+  // What's left from the last range is written over, or else never read.
+  @bytes.reserve_exact(max(size - @bytes.size, 0))
   @bytes.grow_to(size, 0)
 
   var hits = List.filled(window_words * 64, Hit { receipt: 0, start: 0, end: 0 }), scan = Scan {}
@@ -130,6 +129,10 @@ simd fn deliver<width>(
     var at = width * Int(hit.start), to = place.list
     end = width * (Int(hit.end) + 1)
     place.list += end - at
+
+    // There are too many anchors for the processor to follow, so each loads its own next lines.
+    bytes.prefetch(place.column + 64)
+    bytes.prefetch(place.list + run + 64)
     loop {
       bytes[to..to + run].copy_from(from[at..at + run])
       at += run
