@@ -4,7 +4,7 @@
 // pile is read in order, for a range of anchors at a time, and each anchor then has its own to
 // read.
 import masks
-import ./part { Part, product_at, run_products }
+import ./part { Part, product_at, run_products, within }
 import ./receipts { Product }
 
 pub type Extract {
@@ -97,20 +97,6 @@ simd fn Scan.find_hits<width>(
 
   self = Scan { word: end, receipts, start }
   count
-}
-
-inline fn within<width>(list: [u8], first: Product, last: Product) -> u64 {
-  require list.size == 64 * width
-
-  if width == 2 {
-    var products = [u16(0); 64]
-    for k in 0..64 { products[k] = list.load_le16(2 * k) }
-    (low, span) = (u16(first), u16(last - first))
-    masks.bitmask_x64(k => products[k] -% low <= span)
-  } else {
-    span = last - first
-    masks.bitmask_x64(k => list.load_le32(4 * k) -% first <= span)
-  }
 }
 
 simd fn deliver<width>(

@@ -2,9 +2,10 @@
 //
 // Such a set can only be on a receipt that has its anchor. That's usually a small part of the pile,
 // so the rows leave out the other receipts, whose bits would add nothing to any count.
+import masks
 import ./bit_rows { BitRows, Column, PairCounts, Row }
 import ./extract { Extract }
-import ./part { Layout, Part, product_at, staples }
+import ./part { Layout, Part, product_at, staples, within }
 import ./receipts { Product, Receipts, Share }
 import ./tally { Batch }
 
@@ -245,28 +246,43 @@ inline fn add_to_buckets<width>(list: [u8], next: [u8], edit buckets: [u32]) {
   }
 }
 
-data Bit { row: Row, column: u32 }
+// Past the commonest products, an anchor seldom has more partners than this.
+const few_partners = 4
 
-// Sets the bits of the products that are neither staples nor the anchor. Whether a listed product
-// is one of them can't be predicted, so their bits are picked out first, with no branch.
+// Sets the bits of the products that are neither staples nor the anchor. Most listed products have
+// no row, so vectors first pick out the last few that do, and all that come before those.
 simd fn set_others<width>(lists: [[u8]], products: [Product], edit rows: BitRows) {
+  require products.size > staples + 1
+
   anchor = products[products.size - 1]
-  var row_of = List.filled(Int(anchor) + 1, u32(0)), column = u32(0)
+  var row_of = List.filled(Int(products[products.size - 2]) + 1, u32(0))
   for row in staples..products.size - 1 { row_of[products[row]] = u32(row) }
 
-  var bits = [Bit { row: 0, column: 0 }; 256]
+  var last_few = [u32(0); few_partners]
+  for k in 0..few_partners { last_few[k] = products[products.size - 2 - k] }
+  last_before = products[products.size - 2 - few_partners]
+
+  var column: Size = 0, padded = [u8(0); 256]
   for list in lists {
-    for run in list.chunks(width * 256) {
-      var count: Size = 0
-      for at in 0..run.size / width {
-        product = product_at<width>(run, at)
-        row = row_of[product]
-        bits[count] = Bit { row, column }
-        count += Int(row != 0)
-        column += u32(product == anchor)
+    for at in 0..list.size by 64 * width {
+      size = min(list.size - at, 64 * width)
+      if size < 64 * width { padded[..size].copy_from(list[at..]) }
+      run = if size < 64 * width { padded[..64 * width] } else { list[at..at + 64 * width] }
+      in_list = u64.max_value() >> (64 - size / width)
+      ends = within<width>(run, anchor, anchor) & in_list
+      var found = within<width>(run, 0, last_before)
+      for product in last_few { found |= within<width>(run, product, product) }
+      found &= in_list
+      while found != 0 {
+        row = row_of[product_at<width>(run, masks.first_set_bit(found))]
+        if row != 0 {
+          rows.set(row, column + (ends & (found ^ (found - 1))).count_ones())
+        }
+
+        found = masks.clear_first_set_bit(found)
       }
 
-      for bit in bits[..count] { rows.set(bit.row, bit.column) }
+      column += ends.count_ones()
     }
   }
 }

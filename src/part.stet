@@ -195,3 +195,18 @@ inline fn put<width>(
 pub inline fn product_at<width>(list: [u8], place: Size) -> Product {
   if width == 2 { u32(list.load_le16(2 * place)) } else { list.load_le32(4 * place) }
 }
+
+// Returns a bit for each of a list's 64 products that's in `first..=last`.
+pub inline fn within<width>(list: [u8], first: Product, last: Product) -> u64 {
+  require list.size == 64 * width
+
+  if width == 2 {
+    var products = [u16(0); 64]
+    for k in 0..64 { products[k] = list.load_le16(2 * k) }
+    (low, span) = (u16(first), u16(last - first))
+    masks.bitmask_x64(k => products[k] -% low <= span)
+  } else {
+    span = last - first
+    masks.bitmask_x64(k => list.load_le32(4 * k) -% first <= span)
+  }
+}
