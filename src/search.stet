@@ -6,7 +6,7 @@ import ./bit_rows { Wanted }
 import ./index { Anchors, Index, Projection }
 import ./level { Level, SetSize }
 import ./part { Layout, staples }
-import ./plan { Job }
+import ./plan { Band, Job }
 import ./receipts { Product, Receipts, Share }
 import ./work { Budget, Steps }
 
@@ -138,10 +138,12 @@ fn Search.look_ahead(self, take pairs: Level, projection: Projection, allowance:
         return Family { levels, is_whole: false }
       }
 
-      before = next.size()
-      @run(job, sets, projection, edit next)
-      _ = left.buy(next.size() - before, work.price_of_holding(next.set_size))
-      if left.has_refused { return Family { levels, is_whole: false } }
+      for band in job.bands {
+        before = next.size()
+        @run(band, sets, projection, edit next)
+        _ = left.buy(next.size() - before, work.price_of_holding(next.set_size))
+        if left.has_refused { return Family { levels, is_whole: false } }
+      }
     }
 
     levels.push(next)
@@ -202,7 +204,8 @@ fn Search.run_all(self, jobs: [Job], sets: Level, edit anchors: Anchors) -> List
     ready = rest[..rest.partition_point(job => job.anchor(sets) < anchors.end)]
     all.append(parallel.map(ready, job => {
       var found = Level(sets.set_size + 1)
-      @run(job, sets, @index.project(anchors, job.anchor(sets), @limits.min_count), edit found)
+      projection = @index.project(anchors, job.anchor(sets), @limits.min_count)
+      for band in job.bands { @run(band, sets, projection, edit found) }
       found
     }))
   }
@@ -210,22 +213,20 @@ fn Search.run_all(self, jobs: [Job], sets: Level, edit anchors: Anchors) -> List
   all
 }
 
-// Adds the frequent sets among the unions of the job's pairs.
-fn Search.run(self, job: Job, sets: Level, projection: Projection, edit found: Level) {
-  for band in job.bands {
-    // The anchor is on every column.
-    common = sets.start_of(band.group)[1..].map(product => projection.row_of(product))
-    members = List.filled_by(band.end - band.group, i => {
-      projection.row_of(sets.last_product(band.group + i))
-    })
+// Adds the frequent sets among the unions of the band's pairs.
+fn Search.run(self, band: Band, sets: Level, projection: Projection, edit found: Level) {
+  // The anchor is on every column.
+  common = sets.start_of(band.group)[1..].map(product => projection.row_of(product))
+  members = List.filled_by(band.end - band.group, i => {
+    projection.row_of(sets.last_product(band.group + i))
+  })
 
-    wanted = Wanted { least: @limits.min_count, totals: sets.counts[band.first..band.end] }
-    counts = projection.rows.count_pairs(common, members, band.first - band.group, wanted)
-    for later in band.first..band.end {
-      for earlier, count in counts.of(later - band.group) {
-        if count >= @limits.min_count {
-          found.push(sets.set(later), sets.last_product(band.group + earlier), count)
-        }
+  wanted = Wanted { least: @limits.min_count, totals: sets.counts[band.first..band.end] }
+  counts = projection.rows.count_pairs(common, members, band.first - band.group, wanted)
+  for later in band.first..band.end {
+    for earlier, count in counts.of(later - band.group) {
+      if count >= @limits.min_count {
+        found.push(sets.set(later), sets.last_product(band.group + earlier), count)
       }
     }
   }
