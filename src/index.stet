@@ -4,6 +4,7 @@
 // so the rows leave out the other receipts, whose bits would add nothing to any count.
 import masks
 import ./bit_rows { BitRows, Column, PairCounts, Row }
+import ./crowd
 import ./extract { Extract }
 import ./part { Layout, Part, product_at, staples, within }
 import ./receipts { Product, Receipts, Share }
@@ -86,6 +87,22 @@ pub fn Index.most_receipts(self, first: Product, last: Product) -> Int {
 // Returns at least the number of times that those receipts have a product up to `last`.
 pub fn Index.most_bits(self, first: Product, last: Product) -> Int {
   min(@bits_with[first..Int(last) + 1].sum(), @all_bits)
+}
+
+// Whether the anchors `first..=last` have so many receipts in common that they should share rows.
+// Timing shows that their own are quicker until their lists would be about six times the pile.
+pub fn Index.is_crowd(self, first: Product, last: Product) -> Bool {
+  first >= staples and @listed[first..Int(last) + 1].sum() > 6 * @all_bits
+}
+
+// For each of the anchors `first..end`, returns how many receipts it shares with each product
+// before it.
+pub fn Index.count_crowd(self, first: Size, end: Size) -> List<List<Size>> {
+  if @is_wide {
+    crowd.count_pairs<4>(@parts, first, end)
+  } else {
+    crowd.count_pairs<2>(@parts, first, end)
+  }
 }
 
 // Bit rows for an anchor and some commoner products, with a column for each of the anchor's

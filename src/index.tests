@@ -90,3 +90,18 @@ test "the partners' bits are those that a plain pass sets" (lists: List<List<u8>
   set_others<2>(bytes.map(list => list[..]), products, edit found)
   expect found == expected
 }
+
+test "a crowd's counts match a plain pass" {
+  baskets = model.large_shop(receipts: 150, products: 150, picks: 3)
+    + model.large_shop(receipts: 12, products: 150, picks: 200)
+  pile = piles.parse(model.as_input(baskets), 1000)
+  index = index_of(pile, 145, is_wide: each(false, true))
+  (first, end) = each((64, 70), (100, 101), (139, 145))
+  receipts = piles.numbered(pile)
+  counts = index.count_crowd(first, end)
+  expect counts.size == end - first
+  for at, found in counts {
+    chosen = receipts.filter(on => on.has(u32(first + at)))
+    expect found == List.filled_by(first + at, other => chosen.count(on => on.has(u32(other))))
+  }
+}

@@ -69,6 +69,21 @@ pub fn make(take batch: Batch, product_of: [Product], layout: Layout) -> (Part, 
   (part, pairs)
 }
 
+// Returns the place where each receipt's list begins, and where the last one ends.
+pub fn Part.list_bounds(self) -> List<Size> {
+  var bounds = List<Size>()
+  for word, firsts in @firsts {
+    var left = firsts
+    while left != 0 {
+      bounds.push(64 * word + masks.first_set_bit(left))
+      left = masks.clear_first_set_bit(left)
+    }
+  }
+
+  bounds.push(@loads[min(staples, @loads.size)..].sum(load => Int(load.receipts)))
+  bounds
+}
+
 pub fn Part.drop_staple_rows(edit self) { @staple_rows = [] }
 
 // Writes each receipt's column, lists its other frequent products, and writes where those end.

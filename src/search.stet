@@ -68,21 +68,18 @@ fn Search.find_pairs(
   edit budget: Budget,
 ) -> Level {
   var pairs = Level(2), anchors = Anchors()
-  all_bits = singles.counts.sum()
   jobs = plan.jobs_for(singles)
   for wave in jobs.chunks(jobs_per_wave) {
     // Keeping sets only leaves less to spend, so every job that's paid for below is among these.
-    wanted = @affordable(wave, singles, budget).last().map(job => job.sets().1) else 0
-    while families.size < wanted {
-      first = families.size
-      if first == staples and families.all(family => family.is_whole) { @index.drop_staple_rows() }
-      anchors.reach(@index, u32(first))
-      families.append(parallel.filled_by(min(wanted, anchors.end) - first, at => {
-        // The anchors share one more budget for looking ahead, which bounds the work that's wasted.
-        allowance = @limits.max_work.mul_div(singles.counts[first + at], all_bits, :half_up)
-          else panic("a share is at most the whole")
-        @family_of(anchors, u32(first + at), Budget(allowance))
-      }))
+    wanted = @affordable(wave, singles, budget).size
+    for alike in wave[..wanted].chunks_by(job => @is_crowd(job, singles)) {
+      if @is_crowd(alike[0], singles) {
+        for found in take parallel.map(alike, job => @families_of_crowd(job)) {
+          families.append(found)
+        }
+      } else {
+        @add_families(singles, alike[alike.size - 1].sets().1, edit anchors, edit families)
+      }
     }
 
     for job in wave {
@@ -97,6 +94,43 @@ fn Search.find_pairs(
   }
 
   pairs
+}
+
+fn Search.is_crowd(self, job: Job, singles: Level) -> Bool {
+  (first, last) = job.rarest_products(singles)
+  @index.is_crowd(first, last)
+}
+
+// They have only their pairs, since a crowd's rows aren't kept.
+fn Search.families_of_crowd(self, job: Job) -> List<Family> {
+  (first, end) = job.sets()
+  counts = @index.count_crowd(first, end)
+  List.filled_by(end - first, at => {
+    pairs = @frequent_pairs(u32(first + at), counts[at], product => u32(product))
+    Family { levels: [pairs], is_whole: @limits.max_size == 2 }
+  })
+}
+
+// Adds the families of the anchors before `end`.
+fn Search.add_families(
+  edit self,
+  singles: Level,
+  end: Size,
+  edit anchors: Anchors,
+  edit families: List<Family>,
+) {
+  all_bits = singles.counts.sum()
+  while families.size < end {
+    first = families.size
+    if first == staples and families.all(family => family.is_whole) { @index.drop_staple_rows() }
+    anchors.reach(@index, u32(first))
+    families.append(parallel.filled_by(min(end, anchors.end) - first, at => {
+      // The anchors share one more budget for looking ahead, which bounds the work that's wasted.
+      allowance = @limits.max_work.mul_div(singles.counts[first + at], all_bits, :half_up)
+        else panic("a share is at most the whole")
+      @family_of(anchors, u32(first + at), Budget(allowance))
+    }))
+  }
 }
 
 // Counts the anchor's pairs, and then as many larger sizes as the allowance covers.

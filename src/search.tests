@@ -132,3 +132,13 @@ test "sets that weren't counted ahead of their turn come out the same" {
     expect unhurried.extend(expected[size - 1], families, edit budget) == expected[size]
   }
 }
+
+test "sets on long receipts, whose anchors share rows, match the model" {
+  set_time_limit(120s)
+  baskets = model.large_shop(receipts: 7, products: 160, picks: 300)
+  pile = piles.of(baskets)
+  products = pile.receipts.counts.count(count => count >= 5)
+  layout = Layout { products, is_wide: false, has_staple_rows: false }
+  expect Index(pile.receipts, pile.shares, layout).is_crowd(64, 127)
+  expect_model_sets(baskets, Limits { min_count: 5, max_size: 2, max_work: unlimited })
+}
