@@ -57,7 +57,7 @@ pub type Tally {
 }
 
 // A batch is closed once it has about `batch_entries` entries.
-pub fn Tally.new(separator: csv.Separator, batch_entries: Size = 1 << 20) -> Tally {
+pub fn Tally.new(separator: csv.Separator, batch_entries: Size = 1 << 21) -> Tally {
   Tally { scanner: Scanner(separator), batch_entries }
 }
 
