@@ -30,7 +30,7 @@
 - Lifts and shares are rounded half up, so a rule that barely beats chance can show a lift of 1.00.
 - A name is printed in quotes if it has a comma, a quote, a control character, or the word "and",
   "suggest" or "suggests". Control characters are escaped.
-- Work is counted in steps, so a search stops at the same place on any machine. It finishes each size
+- Work is counted in steps, so a search stops at the same place on any machine. It pays for each size
   before the next, and within a size it begins with the sets of the commonest products.
 - Reading the input and counting single products cost no work. Keeping a larger set costs 10,000 steps
   for each of its products, so the default limit allows at most ten million rules.

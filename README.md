@@ -40,23 +40,33 @@ sets may be missing. The counts and rules that it does print are still exact.
 
 ## How it works
 
-Each product gets a row with one bit per receipt. A SIMD kernel intersects four rows with four others
-and counts all sixteen pairs (src/tile.stet). Frequent sets that differ only in their last product
-are then paired in the same way, under a mask of the products that they share, to find the next size
-(src/search.stet). A job's rows skip the receipts that have none of its rarest products, since those
-can't add to a count.
+1. All cores read pieces of the input, and turn names into numbers (src/input.stet). Products are
+   then ranked from the commonest.
+2. A set is counted under its rarest product, its *anchor*. Each product that may be frequent with
+   the anchor gets a row, with one bit for each of the anchor's receipts (src/index.stet). If
+   receipts are very long, several anchors share their rows (src/crowd.stet).
+3. A SIMD kernel intersects four rows with four others, and counts all sixteen pairs
+   (src/tile.stet).
+4. Frequent sets that differ only in their last product are paired in the same way, under a mask of
+   the products that they share, to find the next size (src/search.stet). That's done ahead of its
+   turn while an anchor's rows are at hand. It has an allowance of its own, as large as the work
+   limit, and doesn't change where a search stops.
+5. The rules are judged, sorted and worded in pieces, while earlier pieces are written
+   (src/rules.stet, src/ranking.stet and src/report.stet).
 
 These times are for generated receipts of about 12 products each, from a range of 20,000, on four
-2.1 GHz cores with AVX-512. With only AVX2, the first takes 1.7 s.
+2.1 GHz cores with AVX-512. The input is a cached file, and the report is written to a file. With
+only AVX2, the first takes 1.7 s, and from a pipe it takes 2.8 s.
 
-| Receipts | Input | `--min-count` | Sets | Time | Memory |
-|-:|-:|-:|-:|-:|-:|
-| 1,000,000 | 148 MB | 200 | 54,325 | 1.2 s | 0.4 GB |
-| 1,000,000 | 148 MB | 20 | 1,417,801 | 4.1 s | 0.4 GB |
-| 10,000,000 | 1.5 GB | 1,000 | 151,086 | 13 s | 3.3 GB |
+| Receipts | Input | `--min-count` | Sets | Rules | Time | Memory |
+|-:|-:|-:|-:|-:|-:|-:|
+| 5,000,000 | 902 MB | 500 | 862,217 | 2,935,932 | 1.4 s | 235 MB |
+| 5,000,000, with flatter staples | 905 MB | 500 | 360,803 | 1,019,763 | 1.5 s | 262 MB |
+| 1,000,000 | 180 MB | 200 | 303,300 | 995,746 | 0.4 s | 86 MB |
 
-The input has to fit in memory. Receipts and products are numbered in 32 bits, so more than four
-billion of either would stop the program with a panic.
+The input's text isn't kept, but the receipts have to fit in memory as numbers. Receipts and
+products are numbered in 32 bits, so more than four billion of either would stop the program with a
+panic.
 
 ## What's proved, and what's tested
 
@@ -73,5 +83,6 @@ receipts (test/plain_pass.py):
 - No frequent set is missed, and exactly the rules that beat their shorter forms are kept.
 - A report that's cut short says so, and has only true counts and rules.
 
-The SIMD kernel is tested against a count of one bit at a time, and the refusal of bad input by
-examples. Indexes and arithmetic that the compiler couldn't prove safe are checked at run time.
+The SIMD kernel is tested against a count of one bit at a time, and the reading and refusal of input
+against the CSV library. Indexes and arithmetic that the compiler couldn't prove safe are checked at
+run time.
