@@ -9,6 +9,28 @@ fn random_blocks(edit rng: random.Rng, size: Size) -> List<Block> {
   blocks
 }
 
+// The plain version.
+fn count_bit_by_bit(blocks: [Block], left: Starts, right: Starts, mask: [Block]) -> Counts {
+  require mask.size <= most_blocks
+  require last_of(left) + mask.size <= blocks.size, last_of(right) + mask.size <= blocks.size
+
+  var counts = [[u16(0); side]; side]
+  for i in 0..side {
+    for j in 0..side {
+      for at, kept in mask {
+        (a, b) = (blocks[left[i] + at], blocks[right[j] + at])
+        for bit in 0..block_bits {
+          if has_bit(kept, bit) and has_bit(a, bit) and has_bit(b, bit) { counts[i][j] += 1 }
+        }
+      }
+    }
+  }
+
+  counts
+}
+
+fn has_bit(block: Block, bit: Int) -> Bool { (block[bit / 8] >> (bit % 8)) & 1 == 1 }
+
 const ones = [u8(255); 64]
 
 test "a tile's rows and columns aren't mixed up" {
@@ -25,8 +47,8 @@ test "full rows don't overflow the narrow sums" {
   expect count(full, [0; side], [0; side], full) == [[u16(512 * size); side]; side]
 }
 
-test "random rows are counted as they are bit by bit" {
-  var rng = random.new(1)
+test "random rows are counted as they are bit by bit" (seed: u8) {
+  var rng = random.new(seed)
   size = each(1, 2, 17, 33)
   blocks = random_blocks(edit rng, size + 9)
   mask = random_blocks(edit rng, size)
