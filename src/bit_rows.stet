@@ -2,14 +2,36 @@
 //
 // Within a block, column c is bit c / 8 of the 64-bit word c % 8. That's where it lands when eight
 // squares of bits are transposed side by side.
+part proofs/counting
+
 import masks
-import ./tile { Block, Starts, block_bits, side }
+import ./tile { Block, Starts, block_bits, is_set, side }
 
 pub type Row = u32
 
 // It holds one row after another, each `size` blocks long. With an odd stride, the rows don't
 // compete for the same cache sets.
 pub type BitRows { pub readonly size: Size, stride: Size, blocks: List<Block> }
+
+spec fn BitRows.block(self, row: Int, at: Int) -> Block {
+  @blocks.get(row * @stride + at) else [u8(0); 64]
+}
+
+// Whether a bit of the block `at` is set in all of the rows.
+pub spec fn BitRows.has_all(self, rows: [Row], at: Int, bit: Int) -> Bool {
+  every row in rows { is_set(@block(row, at), bit) }
+}
+
+// How many columns have a bit in all of the rows, counted one at a time.
+pub spec fn BitRows.count(self, rows: [Row]) -> Int { @count_before(rows, @size) }
+
+spec fn BitRows.count_before(self, rows: [Row], end: Int) -> Int {
+  decreases end
+
+  if end <= 0 { return 0 }
+  @count_before(rows, end - 1)
+    + range_list(0, block_bits).count(bit => @has_all(rows, end - 1, bit))
+}
 
 pub fn BitRows.new(rows: Size, columns: Size) -> BitRows {
   size = columns.ceil_div(block_bits)
@@ -40,6 +62,8 @@ pub fn BitRows.fill(edit self, row: Row) {
 }
 
 fn BitRows.row(self, row: Row) -> [Block] {
+  claim result.size == @size, every at, block in result { block == @block(row, at) }
+
   @blocks[Int(row) * @stride..Int(row) * @stride + @size]
 }
 
@@ -156,6 +180,10 @@ pub type PairCounts { members: Size, first: Size, counts: List<Size> }
 // member's own count, from `first` on.
 pub data Wanted { least: Size, totals: [Size] }
 
+pub spec fn PairCounts.get(self, later: Int, earlier: Int) -> Int {
+  cell(@counts, @members, later - @first, earlier)
+}
+
 // Counts the columns that have a bit in both of a pair, and in all of the `common` rows. If only
 // some pairs are wanted, the count for any other may be too low.
 pub fn BitRows.count_pairs(
@@ -166,6 +194,20 @@ pub fn BitRows.count_pairs(
   wanted: Wanted? = none,
 ) -> PairCounts {
   require first <= members.size
+  claim every later in first..members.size {
+    every earlier in 0..later {
+      given = result.get(later, earlier)
+      exact = @count(common + [members[later], members[earlier]])
+      if wanted is some(only) {
+        // No wanted pair is given up, unless its member's total was understated.
+        if (only.totals.get(later - first) else 0) >= @count(common + [members[later]]) {
+          given == exact or given < exact < only.least
+        }
+      } else {
+        given == exact
+      }
+    }
+  }
 
   mask = @intersection(common)
   var counts: List<Size> = List.filled((members.size - first) * members.size, 0)
@@ -173,90 +215,289 @@ pub fn BitRows.count_pairs(
   // The tiles are cut from the end, so that the one with spare rows has the fewest to meet.
   var end = members.size
   while end > max(first, 1) {
+    invariant first <= end <= members.size and counts.size == (members.size - first) * members.size
+    invariant every at in 0..(end - first) * members.size { counts[at] == 0 }
+    invariant every later in end..members.size {
+      every earlier in 0..later {
+        @is_enough(
+          cell(counts, members.size, later - first, earlier),
+          members[later],
+          members[earlier],
+          mask,
+          least_of(wanted),
+          total_of(wanted, later - first),
+        )
+      }
+    }
+
     down = max(end - side, first)
-    later = members[down..end]
-    edit sums = counts[(down - first) * members.size..(end - first) * members.size]
     (least, totals) = if wanted is some(only) {
       (only.least, only.totals[down - first..end - first])
     } else {
       (0, [])
     }
 
-    // The first columns are counted for every pair, and for each later member with itself.
-    head = head_size(@size, least, totals.max() else 0)
-    met = if head < @size { end } else { end - 1 }
-    for across in 0..met by side {
-      @add_tile(later, members[across..min(across + side, met)], mask, 0, head, edit sums, across)
-    }
-
-    // A pair can gain no more than the bits that its later member has left.
-    if head < @size {
-      var left: [Int; side] = [0; side]
-      for i, total in totals { left[i] = total - sums[i * members.size + down + i] }
-      for across in 0..end - 1 by side {
-        var most = 0
-        for i in 0..later.size {
-          for j in across..min(across + side, down + i) {
-            most = max(most, sums[i * members.size + j] + left[i])
+    spec before = counts
+    edit sums = counts[(down - first) * members.size..(end - first) * members.size]
+    @count_strip(members, down, end, mask, Wanted { least, totals }, edit sums)
+    spec strip = sums
+    prove every later in down..members.size {
+      every earlier in 0..later {
+        cell(counts, members.size, later - first, earlier)
+          == if later < end {
+            cell(strip, members.size, later - down, earlier)
+          } else {
+            cell(before, members.size, later - first, earlier)
           }
-        }
-
-        if most < least { continue }
-        @add_tile(
-          later,
-          members[across..min(across + side, end - 1)],
-          mask,
-          head,
-          @size,
-          edit sums,
-          across,
-        )
       }
     }
 
     end = down
   }
 
+  prove every later in first..members.size {
+    every earlier in 0..later {
+      @shared(members[later], members[earlier], mask, @size)
+        == @count(common + [members[later], members[earlier]])
+    }
+  } by {
+    shared_is_count(
+      self,
+      common,
+      mask,
+      members[later],
+      members[earlier],
+      common + [members[later], members[earlier]],
+      @size,
+    )
+  }
+
+  prove every later in first..members.size {
+    @shared(members[later], members[later], mask, @size) == @count(common + [members[later]])
+  } by {
+    shared_is_count(
+      self,
+      common,
+      mask,
+      members[later],
+      members[later],
+      common + [members[later]],
+      @size,
+    )
+  }
+
   PairCounts { members: members.size, first, counts }
+}
+
+// Counts the pairs whose later member is one of `down..end`. `sums` has a row for each of those.
+inline fn BitRows.count_strip(
+  self,
+  members: [Row],
+  down: Size,
+  end: Size,
+  mask: [Block],
+  wanted: Wanted,
+  edit sums: [Size],
+) {
+  proved require down < end <= members.size, end - down <= side, mask.size == @size
+  proved require sums.size == (end - down) * members.size, every sum in sums { sum == 0 }
+  proved require wanted.totals.size == end - down or wanted.totals.is_empty()
+  claim every i in 0..end - down {
+    every j in 0..down + i {
+      @is_enough(
+        cell(sums, members.size, i, j),
+        members[down + i],
+        members[j],
+        mask,
+        wanted.least,
+        wanted.totals.get(i),
+      )
+    }
+  }
+
+  later = members[down..end]
+  width = members.size
+
+  // The first columns are counted for every pair, and for each later member with itself.
+  head = head_size(@size, wanted.least, wanted.totals.max() else 0)
+  met = if head < @size { end } else { end - 1 }
+  for across in 0..met by side {
+    invariant every i in 0..later.size {
+      every j in 0..width {
+        cell(sums, width, i, j)
+          == if j < min(across, met) { @shared(later[i], members[j], mask, head) } else { 0 }
+      }
+    }
+
+    @add_tile(later, members, across, min(across + side, met), mask, 0, head, edit sums)
+  }
+
+  prove every i in 0..later.size {
+    every j in 0..met {
+      cell(sums, width, i, j) == @shared(later[i], members[j], mask, head)
+    }
+  }
+
+  if head == @size { return }
+
+  // A pair can gain no more than the bits that its later member has left.
+  var left: [Int; side] = [0; side]
+  for i, total in wanted.totals {
+    invariant every k in 0..i {
+      left[k] == wanted.totals[k] - @shared(later[k], later[k], mask, head)
+    }
+
+    prove cell(sums, width, i, down + i) == @shared(later[i], later[i], mask, head)
+    left[i] = total - sums[i * width + down + i]
+  }
+
+  prove every i in 0..later.size {
+    every j in 0..end {
+      0
+        <= @shared(later[i], members[j], mask, @size) - @shared(later[i], members[j], mask, head)
+        <= @shared(later[i], later[i], mask, @size) - @shared(later[i], later[i], mask, head)
+    }
+  } by {
+    gain_is_bounded(self, later[i], members[j], mask, head, @size)
+  }
+
+  for across in 0..end - 1 by side {
+    invariant every i in 0..later.size {
+      every j in 0..down + i {
+        if j < across {
+          @is_enough(
+            cell(sums, width, i, j),
+            later[i],
+            members[j],
+            mask,
+            wanted.least,
+            wanted.totals.get(i),
+          )
+        } else {
+          cell(sums, width, i, j) == @shared(later[i], members[j], mask, head)
+        }
+      }
+    }
+
+    if most_in_tile(sums, width, left, down, later.size, across) < wanted.least { continue }
+    @add_tile(later, members, across, min(across + side, end - 1), mask, head, @size, edit sums)
+  }
+}
+
+// Returns the most that any of a tile's pairs could reach.
+inline fn most_in_tile(
+  sums: [Size],
+  width: Size,
+  left: [Int; side],
+  down: Size,
+  rows: Size,
+  across: Size,
+) -> Int {
+  require rows <= side
+  claim every i in 0..rows {
+    every j in across..min(across + side, down + i) { cell(sums, width, i, j) + left[i] <= result }
+  }
+
+  var most = 0
+  for i in 0..rows {
+    invariant every k in 0..i {
+      every j in across..min(across + side, down + k) { cell(sums, width, k, j) + left[k] <= most }
+    }
+
+    spec before = most
+    for j in across..min(across + side, down + i) {
+      invariant most >= before
+      invariant every k in across..j { cell(sums, width, i, k) + left[i] <= most }
+
+      most = max(most, sums[i * width + j] + left[i])
+    }
+  }
+
+  most
 }
 
 // Returns after how many blocks a row with `total` bits will have too few left for most pairs to
 // reach `least`. It's all of them if stopping there would save too little.
 fn head_size(blocks: Size, least: Size, total: Size) -> Size {
+  claim result <= blocks, total > 0 or result == blocks
+
   saved = if total == 0 { 0 } else { blocks * min(least, total) * 3 / (4 * total) }
   if saved < 4 { blocks } else { blocks - saved }
 }
 
-// Adds the counts in the blocks `from..to` to `sums`, which has a row for each of `later`. Those
-// for `earlier` begin at `across`.
+// Adds the counts in the blocks `from..to`, for each of `later` with the members `across..end`.
+// `sums` has a row for each of `later`.
 inline fn BitRows.add_tile(
   self,
   later: [Row],
-  earlier: [Row],
+  members: [Row],
+  across: Size,
+  end: Size,
   mask: [Block],
   from: Size,
   to: Size,
   edit sums: [Size],
-  across: Size,
 ) {
-  width = sums.size / later.size
+  proved require 1 <= later.size <= side, across < end <= members.size, end - across <= side
+  proved require from <= to <= mask.size, sums.size == later.size * members.size
+  claim @has_added(later, members, across, end, mask, from, to, old sums, sums)
+
+  earlier = members[across..end]
   for start in from..to by tile.most_blocks {
-    some_mask = mask[start..min(start + tile.most_blocks, to)]
-    found = tile.count(@blocks, @starts(later, start), @starts(earlier, start), some_mask)
-    for i in 0..later.size {
-      for j in 0..earlier.size { sums[i * width + across + j] += found[i][j] }
+    invariant @has_added(later, members, across, end, mask, from, min(start, to), old sums, sums)
+
+    stop = min(start + tile.most_blocks, to)
+    (left, right) = (@starts(later, start), @starts(earlier, start))
+    found = tile.count(@blocks, left, right, mask[start..stop])
+    prove every i in 0..later.size {
+      every j in across..end {
+        found[i][j - across]
+          == @shared(later[i], members[j], mask, stop) - @shared(later[i], members[j], mask, start)
+      }
+    } by {
+      prove left[i] == later[i] * @stride + start
+        and right[j - across] == members[j] * @stride + start
+      stripe_is_shared(self, later[i], members[j], mask, start, stop, stop - start)
+    }
+
+    add_found(found, later.size, across, end, members.size, edit sums)
+  }
+}
+
+inline fn add_found(
+  found: tile.Counts,
+  rows: Size,
+  across: Size,
+  end: Size,
+  width: Size,
+  edit sums: [Size],
+) {
+  proved require rows <= side, across <= end <= width, end - across <= side
+  claim has_found(found, across, end, width, old sums, sums, rows, 0)
+
+  for i in 0..rows {
+    invariant has_found(found, across, end, width, old sums, sums, i, 0)
+
+    for j in across..end {
+      invariant has_found(found, across, end, width, old sums, sums, i, j)
+
+      sums[i * width + j] += found[i][j - across]
     }
   }
 }
 
 // Returns the count for each of the members before this one.
 pub fn PairCounts.of(self, later: Size) -> [Size] {
+  claim result.size == later, every earlier, count in result { count == @get(later, earlier) }
+
   start = (later - @first) * @members
   @counts[start..start + later]
 }
 
 // If there are fewer than four rows, the last fills the spare places.
 inline fn BitRows.starts(self, rows: [Row], block: Size) -> Starts {
+  claim every i in 0..min(side, rows.size) { result[i] == rows[i] * @stride + block }
+
   var starts: Starts = [0; side]
   for i in 0..side {
     starts[i] = Int(rows[min(i, rows.size - 1)]) * @stride + block
@@ -266,12 +507,33 @@ inline fn BitRows.starts(self, rows: [Row], block: Size) -> Starts {
 }
 
 simd fn BitRows.intersection(self, rows: [Row]) -> List<Block> {
+  claim @is_intersection(rows, result)
+
   var mask = if rows.is_empty() { List.filled(@size, [u8(255); 64]) } else { copy @row(rows[0]) }
-  for row in rows[min(1, rows.size)..] {
-    for at, block in @row(row) {
-      for lane in 0..64 { mask[at][lane] &= block[lane] }
+  for next in min(1, rows.size)..rows.size {
+    invariant @is_intersection(rows[..next], mask)
+
+    spec before = mask
+    for at, block in @row(rows[next]) {
+      invariant mask.size == @size
+      invariant every k in at..@size { mask[k] == before[k] }
+      invariant every k in 0..at {
+        every bit in 0..block_bits {
+          is_set(mask[k], bit) == (is_set(before[k], bit) and is_set(@block(rows[next], k), bit))
+        }
+      }
+
+      keep_shared(edit mask[at], block)
     }
   }
 
   mask
+}
+
+inline fn keep_shared(edit kept: Block, block: Block) {
+  claim every bit in 0..block_bits {
+    is_set(kept, bit) == (is_set(old kept, bit) and is_set(block, bit))
+  }
+
+  for lane in 0..64 { kept[lane] &= block[lane] }
 }
