@@ -2,7 +2,7 @@
 //
 // Within a block, column c is bit c / 8 of the 64-bit word c % 8. That's where it lands when eight
 // squares of bits are transposed side by side.
-part proofs/counting
+part proofs/counting, proofs/order, proofs/transposing
 
 import masks
 import ./tile { Block, Starts, block_bits, is_set, side }
@@ -12,28 +12,35 @@ pub type Row = u32
 // It holds one row after another, each `size` blocks long. With an odd stride, the rows don't
 // compete for the same cache sets.
 pub type BitRows { pub readonly size: Size, stride: Size, blocks: List<Block> }
+  claim @size <= @stride
 
 spec fn BitRows.block(self, row: Int, at: Int) -> Block {
   @blocks.get(row * @stride + at) else [u8(0); 64]
 }
 
-// Whether a bit of the block `at` is set in all of the rows.
-pub spec fn BitRows.has_all(self, rows: [Row], at: Int, bit: Int) -> Bool {
-  every row in rows { is_set(@block(row, at), bit) }
+pub spec fn BitRows.has(self, row: Int, column: Int) -> Bool {
+  has_column(@block(row, column / block_bits), column % block_bits)
+}
+
+spec fn has_column(block: Block, column: Int) -> Bool {
+  is_set(block, column % 8 * 64 + column / 8)
+}
+
+pub spec fn BitRows.has_all(self, rows: [Row], column: Int) -> Bool {
+  every row in rows { @has(row, column) }
 }
 
 // How many columns have a bit in all of the rows, counted one at a time.
-pub spec fn BitRows.count(self, rows: [Row]) -> Int { @count_before(rows, @size) }
-
-spec fn BitRows.count_before(self, rows: [Row], end: Int) -> Int {
-  decreases end
-
-  if end <= 0 { return 0 }
-  @count_before(rows, end - 1)
-    + range_list(0, block_bits).count(bit => @has_all(rows, end - 1, bit))
+pub spec fn BitRows.count(self, rows: [Row]) -> Int {
+  range_list(0, @size * block_bits).count(column => @has_all(rows, column))
 }
 
 pub fn BitRows.new(rows: Size, columns: Size) -> BitRows {
+  claim result.size == columns.ceil_div(block_bits)
+  claim every row: Row {
+    every column in 0..result.size * block_bits { not result.has(row, column) }
+  }
+
   size = columns.ceil_div(block_bits)
   BitRows { size, stride: size | 1, blocks: List.filled(rows * (size | 1), [u8(0); 64]) }
 }
@@ -52,12 +59,35 @@ pub fn BitRows.joined(rows: Size, parts: [read BitRows]) -> BitRows {
 }
 
 pub inline fn BitRows.set(edit self, row: Row, column: Size) {
-  edit block = @blocks[Int(row) * @stride + column / block_bits]
+  claim @size == old @size
+  claim if column < @size * block_bits {
+    every other: Row {
+      every at in 0..@size * block_bits {
+        @has(other, at) == ((other == row and at == column) or (old self).has(other, at))
+      }
+    }
+  }
+
+  set_column(edit @blocks[Int(row) * @stride + column / block_bits], column)
+}
+
+inline fn set_column(edit block: Block, column: Size) {
+  claim every at in 0..block_bits {
+    has_column(block, at) == (at == column % block_bits or has_column(old block, at))
+  }
+
   block[column % 8 * 8 + column / 64 % 8] |= u8(1) << (column / 8 % 8)
 }
 
 // Sets all of a row's bits, including those past the last column.
 pub fn BitRows.fill(edit self, row: Row) {
+  claim @size == old @size
+  claim every other: Row {
+    every at in 0..@size * block_bits {
+      @has(other, at) == (other == row or (old self).has(other, at))
+    }
+  }
+
   @blocks[Int(row) * @stride..Int(row) * @stride + @size].fill([u8(255); 64])
 }
 
@@ -72,47 +102,127 @@ pub type Column = u64
 
 // Writes the first `rows` rows from their columns, beginning at a block.
 pub fn BitRows.set_columns(edit self, rows: Size, first_block: Size, columns: [Column]) {
-  for i, run in columns.chunks(block_bits).list() {
+  require first_block + columns.size.ceil_div(block_bits) <= @size
+  claim @size == old @size
+  claim every row: Row {
+    every column in 0..@size * block_bits {
+      at = column - first_block * block_bits
+      @has(row, column)
+        == if row < rows and 0 <= at < columns.size.round_up(block_bits) {
+          has_bit(columns.get(at) else 0, row)
+        } else {
+          (old self).has(row, column)
+        }
+    }
+  }
+
+  for i in 0..columns.size.ceil_div(block_bits) {
+    invariant @size == old @size and @has_written(old self, rows, first_block, i, columns)
+
+    run = columns[i * block_bits..min((i + 1) * block_bits, columns.size)]
     if run.size == block_bits {
-      transpose(run, rows, @stride, edit @blocks[first_block + i..])
+      @transpose(run, rows, first_block + i)
     } else {
       var padded = [u64(0); block_bits]
       padded[..run.size].copy_from(run)
-      transpose(padded, rows, @stride, edit @blocks[first_block + i..])
+      @transpose(padded, rows, first_block + i)
     }
   }
 }
 
 // Eight words that are 8 apart trade their corners, and then eight that are neighbors.
-simd fn transpose(columns: [Column], rows: Size, stride: Size, edit blocks: [Block]) {
-  require columns.size == block_bits, rows <= 64
+simd fn BitRows.transpose(edit self, columns: [Column], rows: Size, at: Size) {
+  require columns.size == block_bits, rows <= 64, at < @size
+  claim @size == old @size
+  claim every row: Row {
+    every k in 0..@size {
+      if row < rows and k == at {
+        is_row_of(@block(row, k), columns, row)
+      } else {
+        @block(row, k) == (old self).block(row, k)
+      }
+    }
+  }
 
   var halfway = [[u64(0); 8]; 64]
   for group in 0..8 {
+    invariant every k in 0..64 {
+      if k % 8 < group { is_halfway(halfway[k], columns, k) }
+    }
+
     var words = [[u64(0); 8]; 8]
     for i in 0..8 {
       for lane in 0..8 { words[i][lane] = columns[(i * 8 + group) * 8 + lane] }
     }
 
+    prove every i in 0..8 {
+      every lane in 0..8 { words[i][lane] == columns[(i * 8 + group) * 8 + lane] }
+    }
+
     trade_corners(edit words, 3)
+    prove every i in 0..8 { is_halfway(words[i], columns, i * 8 + group) }
+    spec before = halfway
     for i in 0..8 {
-      for lane in 0..8 { halfway[i * 8 + group][lane] = words[i][lane] }
+      invariant every k in 0..64 {
+        halfway[k] == if k % 8 == group and k / 8 < i { words[k / 8] } else { before[k] }
+      }
+
+      copy_lanes(words[i], edit halfway[i * 8 + group])
     }
   }
 
+  stride = @stride
+  edit blocks = @blocks[..]
   for first in 0..rows by 8 {
+    invariant has_rows(blocks, old @blocks, stride, at, columns, min(first, rows))
+
     var words = [[u64(0); 8]; 8]
-    for i in 0..8 {
-      for lane in 0..8 { words[i][lane] = halfway[first + i][lane] }
-    }
+    for i in 0..8 { copy_lanes(halfway[first + i], edit words[i]) }
+    prove every i in 0..8 { words[i] == halfway[first + i] }
 
     trade_corners(edit words, 0)
+    prove every i in 0..8 {
+      every lane in 0..8 {
+        every k in 0..64 {
+          has_bit(words[i][lane], k) == has_bit(columns[k * 8 + lane], first + i)
+        }
+      }
+    } by {
+      prove has_bit(words[i][lane], k) == has_bit(halfway[first + k % 8][lane], k / 8 * 8 + i)
+      other_half(halfway[first + k % 8], columns, first, i, lane, k)
+    }
+
     for i in 0..8 {
+      invariant has_rows(blocks, old @blocks, stride, at, columns, min(first + i, rows))
+
       if first + i < rows {
-        edit block = blocks[(first + i) * stride]
-        for lane in 0..8 { block.store_le64(8 * lane, words[i][lane]) }
+        store_lanes(words[i], edit blocks[(first + i) * stride + at])
       }
     }
+  }
+}
+
+inline fn copy_lanes(from: [u64; 8], edit to: [u64; 8]) {
+  claim to == from
+
+  for lane in 0..8 { to[lane] = from[lane] }
+}
+
+inline fn store_lanes(words: [u64; 8], edit block: Block) {
+  claim every column in 0..block_bits {
+    has_column(block, column) == has_bit(words[column % 8], column / 8)
+  }
+
+  for lane in 0..8 {
+    invariant every k in 0..lane { block.load_le64(8 * k) == words[k] }
+
+    block.store_le64(8 * lane, words[lane])
+  }
+
+  prove every column in 0..block_bits {
+    has_column(block, column) == has_bit(block.load_le64(8 * (column % 8)), column / 8)
+  } by {
+    column_in_word(block, column % 8, column / 8)
   }
 }
 
@@ -128,17 +238,83 @@ const low_halves: [u64; 6] = [
 
 // Does three of a transposition's six stages, in each lane.
 inline fn trade_corners(edit words: [[u64; 8]; 8], first_stage: Int) {
-  for stage in 0..3 {
-    shift = 1 << (first_stage + stage)
-    low = low_halves[first_stage + stage]
-    for i in 0..8 {
-      if (i >> stage) & 1 == 0 {
-        j = i | (1 << stage)
-        for lane in 0..8 {
-          traded = ((words[i][lane] >> shift) ^ words[j][lane]) & low
-          words[j][lane] ^= traded
-          words[i][lane] ^= traded <<% shift
-        }
+  proved require first_stage == 0 or first_stage == 3
+  claim every i in 0..8 {
+    every lane in 0..8 {
+      every bit in 0..64 {
+        has_bit(words[i][lane], bit)
+          == if first_stage == 0 {
+            has_bit((old words)[bit % 8][lane], bit / 8 * 8 + i)
+          } else {
+            has_bit((old words)[bit / 8][lane], i * 8 + bit % 8)
+          }
+      }
+    }
+  }
+
+  trade(edit words, 1, first_stage)
+  trade(edit words, 2, first_stage + 1)
+  trade(edit words, 4, first_stage + 2)
+  prove every i in 0..8 {
+    every lane in 0..8 {
+      every bit in 0..64 {
+        has_bit(words[i][lane], bit)
+          == if first_stage == 0 {
+            has_bit((old words)[bit % 8][lane], bit / 8 * 8 + i)
+          } else {
+            has_bit((old words)[bit / 8][lane], i * 8 + bit % 8)
+          }
+      }
+    }
+  } by {
+    w = old words
+    prove words[i][lane] == thrice(
+      w[0][lane],
+      w[1][lane],
+      w[2][lane],
+      w[3][lane],
+      w[4][lane],
+      w[5][lane],
+      w[6][lane],
+      w[7][lane],
+      i,
+      first_stage,
+    ) by {
+      cases i
+    }
+
+    three_trades(
+      w[0][lane],
+      w[1][lane],
+      w[2][lane],
+      w[3][lane],
+      w[4][lane],
+      w[5][lane],
+      w[6][lane],
+      w[7][lane],
+      i,
+      bit,
+    )
+  }
+}
+
+// Words that are `apart` trade the halves of their groups of bits.
+inline fn trade(edit words: [[u64; 8]; 8], apart: Int, stage: Int) {
+  proved require apart == 1 or apart == 2 or apart == 4, 0 <= stage < 6
+  claim has_traded(words, old words, apart, stage, 8, 0)
+
+  (shift, low) = (1 << stage, low_halves[stage])
+  for i in 0..8 {
+    invariant has_traded(words, old words, apart, stage, i, 0)
+
+    if i / apart % 2 == 0 {
+      j = i + apart
+      for lane in 0..8 {
+        invariant has_traded(words, old words, apart, stage, i, lane)
+
+        traded = ((words[i][lane] >> shift) ^ words[j][lane]) & low
+        words[j][lane] ^= traded
+        words[i][lane] ^= traded <<% shift
       }
     }
   }
@@ -261,29 +437,20 @@ pub fn BitRows.count_pairs(
         == @count(common + [members[later], members[earlier]])
     }
   } by {
-    shared_is_count(
+    shared_columns(
       self,
       common,
       mask,
       members[later],
       members[earlier],
       common + [members[later], members[earlier]],
-      @size,
     )
   }
 
   prove every later in first..members.size {
     @shared(members[later], members[later], mask, @size) == @count(common + [members[later]])
   } by {
-    shared_is_count(
-      self,
-      common,
-      mask,
-      members[later],
-      members[later],
-      common + [members[later]],
-      @size,
-    )
+    shared_columns(self, common, mask, members[later], members[later], common + [members[later]])
   }
 
   PairCounts { members: members.size, first, counts }

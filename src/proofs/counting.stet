@@ -6,6 +6,19 @@ spec fn cell(sums: [Size], width: Int, row: Int, column: Int) -> Int {
   sums.get(row * width + column) else 0
 }
 
+// Whether a bit of the block `at` is set in all of the rows.
+spec fn BitRows.has_slot(self, rows: [Row], at: Int, bit: Int) -> Bool {
+  every row in rows { is_set(@block(row, at), bit) }
+}
+
+spec fn BitRows.count_before(self, rows: [Row], end: Int) -> Int {
+  decreases end
+
+  if end <= 0 { return 0 }
+  @count_before(rows, end - 1)
+    + range_list(0, block_bits).count(bit => @has_slot(rows, end - 1, bit))
+}
+
 // How many of the mask's bits two rows share, in the blocks before `end`.
 spec fn BitRows.shared(self, a: Int, b: Int, mask: [Block], end: Int) -> Int {
   decreases end
@@ -17,7 +30,7 @@ spec fn BitRows.shared(self, a: Int, b: Int, mask: [Block], end: Int) -> Int {
 
 spec fn BitRows.is_intersection(self, rows: [Row], mask: [Block]) -> Bool {
   mask.size == @size and every at in 0..@size {
-    every bit in 0..block_bits { is_set(mask[at], bit) == @has_all(rows, at, bit) }
+    every bit in 0..block_bits { is_set(mask[at], bit) == @has_slot(rows, at, bit) }
   }
 }
 
@@ -139,10 +152,40 @@ proof fn shared_is_count(
     at = end - 1
     shared_is_count(rows, common, mask, a, b, all, at)
     prove every bit in 0..block_bits {
-      rows.has_all(all, at, bit)
+      rows.has_slot(all, at, bit)
         == (is_set(rows.block(a, at), bit)
           and is_set(rows.block(b, at), bit)
           and is_set(mask[at], bit))
     }
+  }
+}
+
+proof fn shared_columns(rows: BitRows, common: [Row], mask: [Block], a: Row, b: Row, all: [Row]) {
+  require rows.is_intersection(common, mask)
+  require all == common + [a, b] or (a == b and all == common + [a])
+  claim rows.shared(a, b, mask, rows.size) == rows.count(all)
+
+  shared_is_count(rows, common, mask, a, b, all, rows.size)
+  blocks_add_up(rows, all, rows.size)
+  count_in_either_order(
+    rows.size,
+    slot => rows.has_slot(all, slot / block_bits, slot % block_bits),
+    column => rows.has_all(all, column),
+  )
+}
+
+proof fn blocks_add_up(rows: BitRows, all: [Row], end: Int) {
+  require end >= 0
+  claim rows.count_before(all, end) == range_list(0, end * block_bits)
+    .count(slot => rows.has_slot(all, slot / block_bits, slot % block_bits))
+
+  if end > 0 {
+    blocks_add_up(rows, all, end - 1)
+    count_on(
+      (end - 1) * block_bits,
+      block_bits,
+      slot => rows.has_slot(all, slot / block_bits, slot % block_bits),
+      bit => rows.has_slot(all, end - 1, bit),
+    )
   }
 }
