@@ -2,7 +2,7 @@
 //
 // Within a block, column c is bit c / 8 of the 64-bit word c % 8. That's where it lands when eight
 // squares of bits are transposed side by side.
-part proofs/counting, proofs/order, proofs/transposing
+part proofs/counting, proofs/dropping, proofs/order, proofs/transposing
 
 import masks
 import ./tile { Block, Starts, block_bits, is_set, side }
@@ -47,15 +47,41 @@ pub fn BitRows.new(rows: Size, columns: Size) -> BitRows {
 
 // Returns a matrix with the parts' columns, one part after another.
 pub fn BitRows.joined(rows: Size, parts: [read BitRows]) -> BitRows {
-  size = parts.sum(part => Int(part.size))
-  var blocks = List<Block>()
-  blocks.reserve_exact(rows * (size | 1))
-  for row in 0..rows {
-    for part in parts { blocks.extend(part.row(u32(row))) }
-    blocks.grow_to((row + 1) * (size | 1), [u8(0); 64])
+  claim every set: List<Row> {
+    if is_below(set, rows) { result.count(set) == parts.sum(part => part.count(set)) }
   }
 
-  BitRows { size, stride: size | 1, blocks }
+  size = parts.sum(part => Int(part.size))
+  stride = size | 1
+  var blocks = List<Block>()
+  blocks.reserve_exact(rows * stride)
+  for row in 0..rows {
+    invariant blocks.size == row * stride
+    invariant every r in 0..row { has_row(blocks, r * stride, parts, r, parts.size) }
+
+    spec before = blocks
+    for at, part in parts {
+      invariant before.is_prefix_of(blocks)
+      invariant blocks.size == row * stride + blocks_in(parts, at)
+        and has_row(blocks, row * stride, parts, row, at)
+
+      blocks.extend(part.row(u32(row)))
+    }
+
+    prove blocks_in(parts, parts.size) == size
+    blocks.grow_to((row + 1) * stride, [u8(0); 64])
+    prove every r in 0..row { r * stride + size <= before.size }
+  }
+
+  whole = BitRows { size, stride, blocks }
+  prove every set: List<Row> {
+    if is_below(set, rows) { whole.count(set) == parts.sum(part => part.count(set)) }
+  } by {
+    parts_add_up(whole, parts, set, parts.size)
+    count_by_blocks(whole, set)
+  }
+
+  whole
 }
 
 pub inline fn BitRows.set(edit self, row: Row, column: Size) {
@@ -99,6 +125,21 @@ fn BitRows.row(self, row: Row) -> [Block] {
 
 // A column of the first 64 rows, whose bit r is row r's.
 pub type Column = u64
+
+pub spec fn has_bits(column: Column, rows: [Row]) -> Bool {
+  every row in rows { has_bit(column, row) }
+}
+
+// Whether these are one or more of the first `end` rows.
+pub spec fn is_below(rows: [Row], end: Int) -> Bool {
+  rows.size > 0 and every row in rows { row < end }
+}
+
+// Whether the row is as these columns say, and they're all of the matrix's.
+pub spec fn BitRows.is_row(self, row: Int, columns: [Column]) -> Bool {
+  columns.size == @size * block_bits
+    and every at, column in columns { @has(row, at) == has_bit(column, row) }
+}
 
 // Writes the first `rows` rows from their columns, beginning at a block.
 pub fn BitRows.set_columns(edit self, rows: Size, first_block: Size, columns: [Column]) {
@@ -325,18 +366,28 @@ inline fn trade(edit words: [[u64; 8]; 8], apart: Int, stage: Int) {
 pub simd fn BitRows.under_last(self, rows: Size, count: Size, columns: [Column]) -> BitRows {
   require 1 <= rows <= 64
 
-  var kept = BitRows(rows, count), chosen = [u64(0); 2 * block_bits], size: Size = 0, done: Size = 0
-  for at, block in @row(u32(rows - 1)) {
-    from = columns[at * block_bits..(at + 1) * block_bits]
-    for lane in 0..8 {
-      var bits = block.load_le64(8 * lane)
-      while bits != 0 {
-        chosen[size] = from[bits.trailing_zeros() * 8 + lane]
-        size += 1
-        bits = masks.clear_first_set_bit(bits)
+  // No column that has the last row is lost or repeated, and no other is kept.
+  claim if @is_row(rows - 1, columns) {
+    every set: List<Row> {
+      if is_below(set, rows) {
+        result.count(set)
+          == columns.count(column => has_bit(column, rows - 1) and has_bits(column, set))
       }
     }
+  }
 
+  var kept = BitRows(rows, count), chosen = [u64(0); 2 * block_bits], size: Size = 0, done: Size = 0
+  for at, block in @row(u32(rows - 1)) {
+    invariant size < block_bits and done <= kept.size
+    invariant kept.is_filling(rows, done, chosen, size, @picked(rows - 1, columns, at * block_bits))
+
+    from = columns[at * block_bits..(at + 1) * block_bits]
+    spec (before, had) = (chosen, size)
+    pick(block, from, edit chosen, edit size)
+    proof picked_by_blocks(self, rows - 1, columns, at, block_bits)
+    spec all = @picked(rows - 1, columns, (at + 1) * block_bits)
+    prove all == @picked(rows - 1, columns, at * block_bits) + picked_in(block, from, block_bits)
+    prove kept.is_filling(rows, done, chosen, size, all)
     if size >= block_bits {
       kept.set_columns(rows, done, chosen[..block_bits])
       size -= block_bits
@@ -346,7 +397,83 @@ pub simd fn BitRows.under_last(self, rows: Size, count: Size, columns: [Column])
   }
 
   kept.set_columns(rows, done, chosen[..size])
+  spec picked = @picked(rows - 1, columns, @size * block_bits)
+  prove kept.has_columns(rows, picked)
+  prove if @is_row(rows - 1, columns) {
+    every set: List<Row> {
+      if is_below(set, rows) {
+        kept.count(set)
+          == columns.count(column => has_bit(column, rows - 1) and has_bits(column, set))
+      }
+    }
+  } by {
+    prove every set: List<Row> {
+      if is_below(set, rows) {
+        kept.count(set)
+          == columns.count(column => has_bit(column, rows - 1) and has_bits(column, set))
+      }
+    } by {
+      count_of_columns(kept, rows, picked, set)
+      picked_count(self, rows - 1, columns, set)
+    }
+  }
+
   kept
+}
+
+// Adds the columns that have a bit in the block to the first `size` of `chosen`.
+inline fn pick(
+  block: Block,
+  columns: [Column],
+  edit chosen: [Column; 2 * block_bits],
+  edit size: Size,
+) {
+  claim has_picked(old chosen, old size, chosen, size, picked_in(block, columns, block_bits))
+
+  for lane in 0..8 {
+    invariant has_picked(old chosen, old size, chosen, size, picked_in(block, columns, 64 * lane))
+
+    var bits = block.load_le64(8 * lane)
+    prove every k in 0..64 { has_bit(bits, k) == is_set(block, 64 * lane + k) } by {
+      column_in_word(block, lane, k)
+    }
+
+    spec var next = 0
+    while bits != 0 {
+      invariant 0 <= next <= 64
+      invariant every k in 0..64 {
+        has_bit(bits, k) == (k >= next and is_set(block, 64 * lane + k))
+      }
+
+      invariant has_picked(
+        old chosen,
+        old size,
+        chosen,
+        size,
+        picked_in(block, columns, 64 * lane + next),
+      )
+
+      bit = masks.first_set_bit(bits)
+      prove next <= bit < 64 and is_set(block, 64 * lane + bit)
+      prove every k in 64 * lane + next..64 * lane + bit { not is_set(block, k) } by {
+        prove not has_bit(bits, k - 64 * lane)
+      }
+
+      proof none_picked(block, columns, 64 * lane + next, 64 * lane + bit)
+      chosen[size] = columns[bit * 8 + lane]
+      prove picked_in(block, columns, 64 * lane + bit + 1)
+        == picked_in(block, columns, 64 * lane + next) + [chosen[size]]
+      size += 1
+      bits = masks.clear_first_set_bit(bits)
+      spec next = bit + 1
+    }
+
+    prove every k in 64 * lane + next..64 * lane + 64 { not is_set(block, k) } by {
+      prove not has_bit(bits, k - 64 * lane)
+    }
+
+    proof none_picked(block, columns, 64 * lane + next, 64 * lane + 64)
+  }
 }
 
 // A count for each pair of one of `members[first..]` with a member before it.

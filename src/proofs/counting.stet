@@ -166,6 +166,12 @@ proof fn shared_columns(rows: BitRows, common: [Row], mask: [Block], a: Row, b: 
   claim rows.shared(a, b, mask, rows.size) == rows.count(all)
 
   shared_is_count(rows, common, mask, a, b, all, rows.size)
+  count_by_blocks(rows, all)
+}
+
+proof fn count_by_blocks(rows: BitRows, all: [Row]) {
+  claim rows.count(all) == rows.count_before(all, rows.size)
+
   blocks_add_up(rows, all, rows.size)
   count_in_either_order(
     rows.size,
