@@ -20,7 +20,8 @@
 
 ## Other rules
 - Names are compared exactly, so `Tea` isn't `tea`. Spaces around a name, and a byte-order mark before
-  it, are dropped.
+  it, are dropped. But a quote has to begin its cell, so a mark can only come before one at the
+  very start of the input.
 - Empty cells are ignored. A row with no products isn't a receipt, and so doesn't affect any lift.
 - Bad quoting, a lone CR or bytes that aren't UTF-8 are refused with their line number. A name with a
   quote in it has to be quoted, as in `"12"" pizza"`.

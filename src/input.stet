@@ -61,7 +61,8 @@ pub fn Stream.add(edit self, bytes: [u8], is_last: Bool) -> Size {
   while used < bytes.size {
     least = @piece_bytes - (@position + used) % @piece_bytes
     size = end_of_row(bytes[used..], least) else if is_last { bytes.size - used } else { break }
-    pieces.push(bytes[used..used + size])
+    piece = bytes[used..used + size]
+    pieces.push(if @position + used == 0 { without_mark(piece) } else { piece })
     used += size
   }
 
@@ -71,7 +72,7 @@ pub fn Stream.add(edit self, bytes: [u8], is_last: Bool) -> Size {
     for i, piece in round { lines.push(lines[i] + count_of(piece, '\n')) }
     separator = @separator
     @tallies[..round.size].parallel_each((i, edit tally) => {
-      tally.add(without_mark(round[i])) catch _ { fail fault_in(round[i], lines[i], separator) }
+      tally.add(round[i]) catch _ { fail fault_in(round[i], lines[i], separator) }
     })
 
     @lines = lines[round.size]
@@ -106,9 +107,11 @@ fn fault_in(rows: [u8], lines_before: Size, separator: csv.Separator) -> BadInpu
     return BadInput { line: lines_before + count_of(rows[..at], '\n') + 1, reason: :invalid_utf8 }
   }
 
-  var reader = csv.reader(rows.utf8() else panic("the rows are UTF-8"), separator)
+  // The reader would skip a byte-order mark at its start, so it gets a blank line first.
+  text = "\n{rows.utf8() else panic("the rows are UTF-8")}"
+  var reader = csv.reader(text, separator)
   while (reader.next() catch e {
-    return BadInput { line: lines_before + e.line, reason: e.kind }
+    return BadInput { line: lines_before + e.line - 1, reason: e.kind }
   }) {}
 
   panic("a tally only refuses what isn't CSV")

@@ -32,6 +32,13 @@ test "bad input is refused with its line, wherever the chunks are cut" {
   expect parse("a\r\nb\r", size) fails BadInput { line: 2, reason: :bare_cr }
 }
 
+test "a byte-order mark is read the same way wherever the chunks are cut" {
+  size = each(1, 100)
+  expect named(parse("\u{feff}\"a\"\n\u{feff}a", size)) == [["a"], ["a"]]
+  expect parse("ab\n\u{feff}\"a\"\n", size) fails BadInput { line: 2, reason: :bare_quote }
+  expect named(parse("ab\n\u{feff}\u{feff}a\n", size)) == [["ab"], ["\u{feff}a"]]
+}
+
 table Cell | written: Str | product: Str {
   tea      | "tea"        | "tea"
   padded   | " tea "      | "tea"
@@ -83,6 +90,7 @@ table Scrap | text: Str {
   space     | " "
   letter    | "a"
   zero      | "\u{0}"
+  mark      | "\u{feff}"
   long      | "a name that has thirty letters"
 }
 
