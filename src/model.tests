@@ -76,7 +76,8 @@ pub fn large_shop(
   products: Size,
   picks: Size,
   staples: Basket = [],
+  seed: Int = 3,
 ) -> List<Basket> {
-  var rng = random.new(3)
+  var rng = random.new(seed)
   List.filled_by(receipts, _ => staples + List.filled_by(picks, _ => "p{rng.below(products)}"))
 }

@@ -3,8 +3,8 @@ import ./input { Stream }
 import ./model { Basket }
 import ./receipts { Pile, Product }
 
-pub fn parse(bytes: [u8], piece_bytes: Size = 1 << 16) -> Pile {
-  var stream = Stream(',', 3, piece_bytes)
+pub fn parse(bytes: [u8], piece_bytes: Size = 1 << 16, cores: Size = 3) -> Pile {
+  var stream = Stream(',', cores, piece_bytes)
   _ = stream.add(bytes, true)
   stream.finish()
 }

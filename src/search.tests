@@ -142,3 +142,43 @@ test "sets on long receipts, whose anchors share rows, match the model" {
   expect Index(pile.receipts, pile.shares, layout).is_crowd(64, 127)
   expect_model_sets(baskets, Limits { min_count: 5, max_size: 2, max_work: unlimited })
 }
+
+// The same baskets, backward, in other pieces and on other cores.
+fn reshuffled(baskets: [Basket], cores: Size) -> Pile {
+  piles.parse(model.as_input(baskets.reversed().map(basket => basket.reversed())), 100, cores)
+}
+
+test "a search stops at the same place on any cores, and in any order" (
+  seed: u8,
+  cores: u8,
+  work: u16,
+) {
+  baskets = model.large_shop(receipts: 60, products: 80, picks: 4, seed: seed)
+  limits = Limits { min_count: seed % 2 + 1, max_size: 4, max_work: Int(work) * 300 }
+  pile = piles.of(baskets)
+  found = search(pile, limits)
+  expect_honest(found, pile, model.frequent_sets(baskets, limits.min_count, 4))
+  expect search(reshuffled(baskets, cores % 5 + 1), limits) == found
+}
+
+test "a search whose anchors share rows is honest when it's cut short, and stops at one place" {
+  set_time_limit(120s)
+
+  // All 128 products are on the long receipts, so only the short ones make a set frequent.
+  everything = List.filled_by(128, i => "p{i}")
+  short = model.large_shop(receipts: 60, products: 128, picks: 4)
+  singles = everything.map(name => List.filled(1, copy name))
+  pile = piles.of(List.filled(9, everything) + short + singles)
+  layout = Layout { products: 128, is_wide: false, has_staple_rows: true }
+  expect Index(pile.receipts, pile.shares, layout).is_crowd(64, 127)
+
+  var all = model.frequent_sets(short + singles, 1, 3)
+  for _, edit count in all { count += 9 }
+  (max_work, sizes) = each((6_000_000, 2), (9_000_000, 3), (12_000_000, 3), (unlimited, 3))
+  limits = Limits { min_count: 10, max_size: 3, max_work }
+  found = search(pile, limits)
+  expect found.is_complete == (max_work == unlimited) and found.levels.size == sizes
+  expect found.levels[1].set(found.levels[1].size() - 1)[0] >= 64
+  expect_honest(found, pile, all)
+  expect search(reshuffled(List.filled(9, everything) + short + singles, 2), limits) == found
+}
