@@ -2,11 +2,13 @@
 //
 // Such a set can only be on a receipt that has its anchor. That's usually a small part of the pile,
 // so the rows leave out the other receipts, whose bits would add nothing to any count.
+part proofs/sieve
+
 import masks
 import ./bit_rows { BitRows, Column, PairCounts, Row }
 import ./crowd
 import ./extract { Extract }
-import ./part { Layout, Part, product_at, staples, within }
+import ./part { Layout, Part, product_at, products_in, staples, within }
 import ./receipts { Product, Receipts, Share }
 import ./tally { Batch }
 
@@ -213,6 +215,21 @@ fn projection_of<width>(
   Projection { products, rows }
 }
 
+// The products of the first `end` lists, one list after another.
+spec fn all_listed(lists: [[u8]], width: Int, end: Int) -> List<Product> {
+  require 0 <= end <= lists.size, width > 0
+
+  if end == 0 { return [] }
+  all_listed(lists, width, end - 1)
+    + products_in(lists[end - 1], width, lists[end - 1].size / width)
+}
+
+pub spec fn is_increasing(products: [Product]) -> Bool {
+  every j in 0..products.size {
+    every i in 0..j { products[i] < products[j] }
+  }
+}
+
 // Returns the products below the anchor, apart from staples, that may be listed `min_count` times.
 // Most pairs of products are hardly ever bought together, and this saves making rows for them. It
 // tallies products in shared buckets, and a bucket that falls short rules out all that it holds.
@@ -223,21 +240,66 @@ simd fn sieve<width>(
   min_count: Int,
 ) -> List<Product> {
   require min_count >= 1
+  claim is_increasing(result), every product in result { staples <= product < anchor }
+
+  // No product that's listed often enough is ruled out, as long as each receipt lists the anchor.
+  spec all = all_listed(lists, width, lists.size)
+  claim if all.count_of(anchor) >= receipts {
+    every product in staples..Int(anchor) {
+      if all.count_of(u32(product)) >= min_count { result.has(u32(product)) }
+    }
+  }
 
   listed = lists.sum(list => list.size) / width
   size = 1 << min(32 * listed / min_count, Int(anchor)).bit_width()
   var buckets = List.filled(size, u32(0))
   for at, list in lists {
-    add_to_buckets<width>(list, lists[min(at + 1, lists.size - 1)], edit buckets)
+    invariant buckets.size == size and has_tallied(buckets, all_listed(lists, width, at))
+
+    add_to_buckets<width>(
+      list,
+      lists[min(at + 1, lists.size - 1)],
+      edit buckets,
+      proof_only(all_listed(lists, width, at)),
+    )
   }
 
   buckets[Int(anchor) & (size - 1)] -= u32(receipts)
+  prove every product in 0..Int(anchor) {
+    all.count_of(anchor) < receipts or buckets[product % size] >= all.count_of(u32(product))
+  } by {
+    bucket_covers(all, size, u32(product), anchor)
+  }
 
+  full_buckets(buckets, anchor, min_count)
+}
+
+// Returns the products below the anchor, apart from staples, whose buckets reach the minimum.
+inline fn full_buckets(buckets: [u32], anchor: Product, min_count: Int) -> List<Product> {
+  require buckets.size > 0
+  claim is_increasing(result), every product in result { staples <= product < anchor }
+  claim every product in staples..Int(anchor) {
+    if buckets[product % buckets.size] >= min_count { result.has(u32(product)) }
+  }
+
+  size = buckets.size
   var kept = List<Product>()
   for bucket, tally in buckets {
+    invariant has_kept(kept, buckets, anchor, min_count, bucket, 0)
+
     if tally < min_count { continue }
-    for product in bucket..Int(anchor) by size {
+    var product = bucket
+    while product < anchor {
+      invariant product >= 0 and product % size == bucket
+      invariant has_kept(kept, buckets, anchor, min_count, bucket, product)
+
+      prove every other in product + 1..product + size { other % size != bucket } by {
+        next_in_bucket(product, other, size)
+      }
+
+      proof next_in_bucket(product, product + size, size)
       if product >= staples { kept.push(u32(product)) }
+      product += size
     }
   }
 
@@ -245,20 +307,38 @@ simd fn sieve<width>(
 }
 
 // The next list is somewhere else in memory, so it's loaded meanwhile.
-inline fn add_to_buckets<width>(list: [u8], next: [u8], edit buckets: [u32]) {
+inline fn add_to_buckets<width>(
+  list: [u8],
+  next: [u8],
+  edit buckets: [u32],
+  earlier: ProofOnly<List<Product>>,
+) {
   require buckets.size.is_power_of_two()
+  proved require has_tallied(buckets, earlier)
+  claim has_tallied(buckets, earlier + products_in(list, width, list.size / width))
 
   var rest = list
+  spec var done = 0
   while rest.size >= 8 * width {
+    invariant 0 <= done * width <= list.size and rest == list[done * width..]
+    invariant has_tallied(buckets, earlier + products_in(list, width, done))
+
     next.prefetch(list.size - rest.size)
     for at in 0..8 {
+      invariant has_tallied(buckets, earlier + products_in(list, width, done + at))
+
+      prove part.listed_at(rest, width, at) == part.listed_at(list, width, done + at)
       buckets[Int(product_at<width>(rest, at)) & (buckets.size - 1)] += 1
     }
 
     rest = rest[8 * width..]
+    spec done += 8
   }
 
   for at in 0..rest.size / width {
+    invariant has_tallied(buckets, earlier + products_in(list, width, done + at))
+
+    prove part.listed_at(rest, width, at) == part.listed_at(list, width, done + at)
     buckets[Int(product_at<width>(rest, at)) & (buckets.size - 1)] += 1
   }
 }

@@ -207,7 +207,30 @@ inline fn put<width>(
   load.listed += u32(place + 1)
 }
 
+pub spec fn listed_at(list: [u8], width: Int, place: Int) -> Product {
+  if width == 2 {
+    if 0 <= place < list.size / 2 { u32(list.load_le16(2 * place)) } else { 0 }
+  } else {
+    if 0 <= place < list.size / 4 { list.load_le32(4 * place) } else { 0 }
+  }
+}
+
+// The first `end` products of a list.
+pub spec fn products_in(list: [u8], width: Int, end: Int) -> List<Product> {
+  decreases end
+  claim result.size == max(end, 0),
+    every at, product in result { product == listed_at(list, width, at) }
+
+  if end <= 0 {
+    []
+  } else {
+    products_in(list, width, end - 1) + [listed_at(list, width, end - 1)]
+  }
+}
+
 pub inline fn product_at<width>(list: [u8], place: Size) -> Product {
+  claim result == listed_at(list, width, place)
+
   if width == 2 { u32(list.load_le16(2 * place)) } else { list.load_le32(4 * place) }
 }
 
