@@ -1,4 +1,5 @@
 // The frequent sets of one size, with their counts.
+import ./by_hand { Receipt }
 import ./receipts { Product }
 
 pub type SetSize = Int where it >= 1, "must be at least 1"
@@ -24,6 +25,15 @@ pub spec fn Level.sets(self) -> List<List<Product>> {
 pub spec fn Level.is_sorted(self) -> Bool {
   every j in 0..@counts.size {
     every i in 0..j { @sets()[i] < @sets()[j] }
+  }
+}
+
+// The sets are in order, so none is repeated. Each has its true count, which reaches the minimum.
+pub spec fn Level.is_true(self, pile: [Receipt], min_count: Int) -> Bool {
+  @is_sorted() and every index, set in @sets() {
+    by_hand.is_set(set)
+      and @counts[index] == by_hand.count(pile, set)
+      and @counts[index] >= min_count
   }
 }
 

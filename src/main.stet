@@ -49,7 +49,7 @@ fn print_report(pile: Receipts, found: Found, limits: Limits, lists_sets: Bool) 
   table = if lists_sets {
     report.set_table(pile, found.levels)
   } else {
-    report.rule_table(pile, found.levels, rules.find(found.levels, pile.total))
+    report.rule_table(pile, found.levels, rules.find(found.levels, pile.total, proof_only([])))
   }
 
   io.write_stdout(report.summary(pile, found, limits) + table.heading)

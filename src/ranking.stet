@@ -22,11 +22,18 @@ pub const run_sets = 1 << 14
 // A rule in a run. Every subset of a set is held in memory, so its size is far below 256.
 pub data Entry { lift: Int, count: u32, premise_count: u32, offset: u16, position: u8 }
 
-pub type Run { set_size: Size, first_set: Size, entries: List<Entry> }
+pub type Run {
+  pub readonly set_size: Size,
+  pub readonly first_set: Size,
+  pub readonly entries: List<Entry>,
+}
 
 // Those with the most receipts have to come first.
 pub fn Run.new(set_size: Size, first_set: Size, take entries: List<Entry>) -> Run {
   require entries.is_sorted_by(entry => -Int(entry.count))
+  claim result.set_size == set_size,
+    result.first_set == first_set,
+    is_permutation(result.entries, entries)
 
   var sorted = entries
   sorted.sort_by_int(entry => -entry.lift)
@@ -40,7 +47,7 @@ inline fn place_of(entry: Entry, run: Int) -> Place { (-entry.lift, -Int(entry.c
 
 pub type Ranking {
   pub readonly size: Size,
-  runs: List<Run>,
+  pub readonly runs: List<Run>,
   starts: List<Place>,  // where each piece begins
 }
 
@@ -48,6 +55,7 @@ pub type Ranking {
 // written.
 pub fn Ranking.new(take runs: List<Run>, spacing: Size = 80) -> Ranking {
   require spacing > 0
+  claim result.runs == runs
 
   var samples = List<Place>()
   for number, run in runs {
