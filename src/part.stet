@@ -2,8 +2,11 @@
 //
 // The 64 commonest products are the staples. A receipt's staples fit in one word, which is its
 // column in their bit rows. Its other products are listed, in `width` bytes each.
+part proofs/splitting
+
 import masks
-import ./bit_rows { BitRows, Column, PairCounts }
+import ./by_hand { Products, Receipt }
+import ./bit_rows { BitRows, Column, PairCounts, Row }
 import ./receipts { Product }
 import ./tally { Batch }
 import ./tile { block_bits }
@@ -86,6 +89,11 @@ pub fn Part.list_bounds(self) -> List<Size> {
 
 pub fn Part.drop_staple_rows(edit self) { @staple_rows = [] }
 
+// A batch's receipts, which a part is made from.
+pub spec fn receipts_of(batch: Batch, product_of: [Product]) -> List<Receipt> {
+  batch.read(product_of, batch.size())
+}
+
 // Writes each receipt's column, lists its other frequent products, and writes where those end.
 simd fn split(
   batch: Batch,
@@ -95,20 +103,36 @@ simd fn split(
   edit others: [Product],
   edit ends: [u32],
 ) {
-  require ends.size == columns.size, others.size <= u32.max_value()
+  require ends.size == columns.size, others.size <= u32.max_value(), frequent <= u32.max_value()
+  claim is_split(receipts_of(batch, product_of), frequent, columns, others, ends, 0)
+  claim every at in batch.receipts..columns.size { columns[at] == (old columns)[at] }
 
   other_products = u32(max(frequent - staples, 0))
   var receipt = -1, column = u64(0), size: Size = 0
-  batch.each_entry((number, receipts_begun) => {
+  batch.each_entry((at, number, receipts_begun) => {
+    spec done = batch.read(product_of, at)
+
+    invariant receipt == done.size - 1 and is_split(done, frequent, columns, others, ends, 0)
+    invariant size == start_in(ends, done.size) and (receipt < 0 or column == columns[receipt])
+    invariant every later in done.size..columns.size { columns[later] == (old columns)[later] }
+
+    prove number == batch.number_at(at) and (receipts_begun == 1) == batch.begins_at(at)
     product = product_of[number]
     receipt += receipts_begun
-    column &= u64(receipts_begun) -% 1
-    column |= u64(product < staples) << Int(product % staples)
+    column = with_staple(column & (u64(receipts_begun) -% 1), product)
     columns[receipt] = column
     others[size] = product
     size += Int(product -% staples < other_products)
     ends[receipt] = u32(size)
   })
+}
+
+inline fn with_staple(column: Column, product: Product) -> Column {
+  claim every staple in 0..staples {
+    has_bit(result, staple) == (has_bit(column, staple) or staple == product)
+  }
+
+  column | (u64(product < staples) << Int(product % staples))
 }
 
 // Sorts each receipt's products into `lists`, and drops the columns of those that have none.

@@ -16,7 +16,7 @@ pub fn numbered(pile: Pile) -> List<List<Product>> {
   var all = List<List<Product>>()
   for share in pile.shares {
     for batch in share.batches {
-      batch.each_entry((number, receipts_begun) => {
+      batch.each_entry((_, number, receipts_begun) => {
         if receipts_begun == 1 { all.push([]) }
         all[all.size - 1].push(share.products[number])
       })

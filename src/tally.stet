@@ -13,22 +13,50 @@ pub type Batch {
   entries: List<u16> = [],
   large: List<Number> = [],
 }
+  claim @receipts == @entries.count(entry => entry % 2 == 1)
+
+pub spec fn Batch.size(self) -> Int { @entries.size }
+
+pub spec fn Batch.number_at(self, at: Int) -> Number {
+  entry = @entries.get(at) else return 0
+  if entry / 2 != escape { return u32(entry / 2) }
+  @large.get(@entries[..at].count(earlier => earlier / 2 == escape)) else 0
+}
+
+pub spec fn Batch.begins_at(self, at: Int) -> Bool {
+  @entries.get(at) is some(entry) and entry % 2 == 1
+}
+
+// The receipts in the first `end` entries, with each number replaced by its product.
+pub spec fn Batch.read(self, product_of: [u32], end: Int) -> List<List<u32>> {
+  require 0 <= end <= @size()
+  claim result.size == @entries[..end].count(entry => entry % 2 == 1)
+
+  if end == 0 { return [] }
+  earlier = @read(product_of, end - 1)
+  product = product_of.get(@number_at(end - 1)) else 0
+  if @begins_at(end - 1) { return earlier + [[product]] }
+  last = earlier.last() else return []
+  earlier.with_item_at(earlier.size - 1, last + [product])
+}
 
 const escape = 0x7fff
 
 pub fn Batch.new() -> Batch { Batch {} }
 
-// Calls `visit(number, 1)` for the first product of each receipt, and with 0 for the others.
-pub inline fn Batch.each_entry(self, visit: fn(Number, Int)) {
+// Calls `visit(at, number, 1)` for the first product of each receipt, and with 0 for the others.
+pub inline fn Batch.each_entry(self, visit: fn(Int, Number, Int)) {
   var escapes: Size = 0
-  for entry in @entries {
+  for at, entry in @entries {
+    invariant escapes == @entries[..at].count(earlier => earlier / 2 == escape)
+
     var number = u32(entry / 2)
     if number == escape {
       number = @large[escapes]
       escapes += 1
     }
 
-    visit(number, Int(entry % 2))
+    visit(at, number, Int(entry % 2))
   }
 }
 
