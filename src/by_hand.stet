@@ -11,6 +11,12 @@ pub spec fn is_within(set: [Product], receipt: [Product]) -> Bool {
   every product in set { receipt.has(product) }
 }
 
+pub spec fn has_no_repeat(receipt: [Product]) -> Bool {
+  every j in 0..receipt.size {
+    every i in 0..j { receipt[i] != receipt[j] }
+  }
+}
+
 // How many receipts have all of the set.
 pub spec fn count(pile: [Receipt], set: [Product]) -> Int {
   pile.count(receipt => is_within(set, receipt))

@@ -8,7 +8,7 @@ import masks
 import ./bit_rows { BitRows, Column, PairCounts, Row }
 import ./crowd
 import ./extract { Extract }
-import ./part { Layout, Part, product_at, products_in, staples, within }
+import ./part { Layout, Part, is_increasing, product_at, products_in, staples, within }
 import ./receipts { Product, Receipts, Share }
 import ./tally { Batch }
 
@@ -222,12 +222,6 @@ spec fn all_listed(lists: [[u8]], width: Int, end: Int) -> List<Product> {
   if end == 0 { return [] }
   all_listed(lists, width, end - 1)
     + products_in(lists[end - 1], width, lists[end - 1].size / width)
-}
-
-pub spec fn is_increasing(products: [Product]) -> Bool {
-  every j in 0..products.size {
-    every i in 0..j { products[i] < products[j] }
-  }
 }
 
 // Returns the products below the anchor, apart from staples, that may be listed `min_count` times.

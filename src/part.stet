@@ -2,9 +2,10 @@
 //
 // The 64 commonest products are the staples. A receipt's staples fit in one word, which is its
 // column in their bit rows. Its other products are listed, in `width` bytes each.
-part proofs/splitting
+part proofs/listing, proofs/splitting
 
 import masks
+import ./bits
 import ./by_hand { Products, Receipt }
 import ./bit_rows { BitRows, Column, PairCounts, Row }
 import ./receipts { Product }
@@ -29,7 +30,102 @@ pub type Part {
   pub readonly columns: List<Column>,
   pub readonly lists: List<u8>,
   pub readonly firsts: List<u64>,
+  pub readonly listed: Size,       // how many products the lists have
   pub readonly loads: List<Load>,  // for each product
+
+  // What the columns and the lists stand for.
+  pub readonly kept: ProofOnly<List<Kept>> = proof_only([]),
+}
+
+// A receipt's staples, and its other products.
+pub spec data Kept { column: Column, list: List<Product> }
+
+pub spec fn Kept.has(self, product: Product) -> Bool {
+  if product < staples { has_bit(@column, product) } else { @list.has(product) }
+}
+
+// How many of the receipts have all of the set.
+pub spec fn count_in(receipts: [Kept], set: [Product]) -> Int {
+  receipts.count(receipt => every product in set { receipt.has(product) })
+}
+
+// Where a receipt's list begins, among all of them.
+pub spec fn start_of(receipts: [Kept], at: Int) -> Int {
+  require 0 <= at <= receipts.size
+  claim result >= 0,
+    every earlier in 0..at {
+      start_of(receipts, earlier) + receipts[earlier].list.size <= result
+    }
+
+  if at == 0 { 0 } else { start_of(receipts, at - 1) + receipts[at - 1].list.size }
+}
+
+pub spec fn is_increasing(products: [Product]) -> Bool {
+  every j in 0..products.size {
+    every i in 0..j { products[i] < products[j] }
+  }
+}
+
+pub spec fn is_first(firsts: [u64], place: Int) -> Bool {
+  has_bit(firsts.get(place / 64) else 0, place % 64)
+}
+
+// The lists have these receipts' products, one receipt after another, and then zeros.
+pub spec fn are_listed(receipts: [Kept], lists: [u8], firsts: [u64], width: Int) -> Bool {
+  (every at, receipt in receipts {
+    receipt.list.size > 0 and is_increasing(receipt.list) and every k, product in receipt.list {
+      place = start_of(receipts, at) + k
+      product >= staples
+        and listed_at(lists, width, place) == product
+        and is_first(firsts, place) == (k == 0)
+    }
+  })
+    and every place in start_of(receipts, receipts.size)..64 * firsts.size {
+      listed_at(lists, width, place) == 0 and not is_first(firsts, place)
+    }
+}
+
+// Its columns and its lists are those of `kept`.
+pub spec fn Part.is_sound(self, width: Int) -> Bool {
+  are_listed(@kept, @lists, @firsts, width)
+    and @listed == start_of(@kept, @kept.size)
+    and @listed <= 64 * @firsts.size
+    and @columns.size == @kept.size
+    and every at, column in @columns { column == @kept[at].column }
+}
+
+// For a set of the first `products` that isn't all staples, they give the same count as `receipts`.
+pub spec fn stand_for(kept: [Kept], receipts: [Receipt], products: Int) -> Bool {
+  every set: Products {
+    if (every product in set.all { product < products })
+        and (any product in set.all { product >= staples }) {
+      count_in(kept, set.all) == by_hand.count(receipts, set.all)
+    }
+  }
+}
+
+// The rows count each set of commoner products on the receipts that have the anchor.
+pub spec fn are_under(rows: BitRows, anchor: Product, receipts: [Receipt]) -> Bool {
+  every set: List<Row> {
+    if bit_rows.is_below(set, anchor + 1) {
+      rows.count(set) == by_hand.count(receipts, [anchor] + set)
+    }
+  }
+}
+
+pub spec fn Part.holds(self, receipts: [Receipt], layout: Layout) -> Bool {
+  @is_sound(layout.width())
+    and stand_for(@kept, receipts, layout.products)
+    and @staple_rows.size <= staples
+    and every staple, rows in @staple_rows { are_under(rows, u32(staple), receipts) }
+}
+
+pub spec fn Layout.width(self) -> Int {
+  if @is_wide { 4 } else { 2 }
+}
+
+pub spec fn have_no_repeats(receipts: [Receipt]) -> Bool {
+  every receipt in receipts { by_hand.has_no_repeat(receipt) }
 }
 
 // How many receipts have a product, and how many staples and listed products they have, up to and
@@ -41,35 +137,97 @@ pub const run_products = 16
 
 // Returns the part, and the counts of its pairs of staples.
 pub fn make(take batch: Batch, product_of: [Product], layout: Layout) -> (Part, PairCounts) {
+  spec receipts = receipts_of(old batch, product_of)
+  claim if have_no_repeats(receipts) { result.0.holds(receipts, layout) }
+  claim every later in 0..min(staples, layout.products) {
+    every earlier in 0..later {
+      result.1.get(later, earlier) == by_hand.count(receipts, [u32(later), u32(earlier)])
+    }
+  }
+
   var loads = List.filled(layout.products, Load {})
   for number, count in batch.counts {
     if edit loads.get(product_of[number]) is some(load) { load.receipts = count }
   }
 
   present = min(staples, layout.products)
-  size = loads[present..].sum(load => Int(load.receipts))
+  listed = loads[present..].sum(load => Int(load.receipts))
   var columns = List.filled(batch.receipts.round_up(block_bits), u64(0))
-  var others = List.filled(size + run_products, u32(0)), ends = List.filled(columns.size, u32(0))
+  var others = List.filled(listed + run_products, u32(0)), ends = List.filled(columns.size, u32(0))
   split(batch, product_of, layout.products, edit columns, edit others, edit ends)
+  prove receipts.size == batch.receipts
+  (staple_rows, pairs) =
+    count_staples(columns, loads[..present], layout.has_staple_rows, proof_only(receipts))
 
-  var rows = BitRows(present, columns.size), staple_rows = List<BitRows>()
-  rows.set_columns(present, 0, columns)
-  pairs = rows.count_pairs([], List.filled_by(present, staple => u32(staple)), 0)
-  if layout.has_staple_rows {
-    for staple in 0..present {
-      staple_rows.push(rows.under_last(staple + 1, loads[staple].receipts, columns))
-    }
-  }
-
-  firsts = List.filled(size.ceil_div(64), u64(0))
-  var part = Part { staple_rows, columns, lists: [], firsts, loads }
+  firsts = List.filled(listed.ceil_div(64), u64(0))
+  var part = Part { staple_rows, columns, lists: [], firsts, listed, loads }
   if layout.is_wide {
-    part.write_lists<4>(edit others, ends[..batch.receipts])
+    part.write_lists<4>(edit others, ends[..batch.receipts], proof_only(receipts))
   } else {
-    part.write_lists<2>(edit others, ends[..batch.receipts])
+    part.write_lists<2>(edit others, ends[..batch.receipts], proof_only(receipts))
   }
 
   (part, pairs)
+}
+
+// Returns each staple's rows, if they're wanted, and the counts of the staples' pairs.
+fn count_staples(
+  columns: [Column],
+  loads: [Load],
+  wants_rows: Bool,
+  receipts: ProofOnly<List<Receipt>>,
+) -> (List<BitRows>, PairCounts) {
+  proved require are_columns_of(columns, receipts),
+    columns.size % block_bits == 0,
+    loads.size <= staples
+  claim result.0.size <= staples,
+    every staple, rows in result.0 { are_under(rows, u32(staple), receipts) }
+  claim every later in 0..loads.size {
+    every earlier in 0..later {
+      result.1.get(later, earlier) == by_hand.count(receipts, [u32(later), u32(earlier)])
+    }
+  }
+
+  present = loads.size
+  var rows = BitRows(present, columns.size), staple_rows = List<BitRows>()
+  rows.set_columns(present, 0, columns)
+  prove every staple in 0..present { rows.is_row(staple, columns) }
+  pairs = rows.count_pairs([], List.filled_by(present, staple => u32(staple)), 0)
+  prove every later in 0..present {
+    every earlier in 0..later {
+      pairs.get(later, earlier) == by_hand.count(receipts, [u32(later), u32(earlier)])
+    }
+  } by {
+    pair = [u32(later), u32(earlier)]
+    prove pairs.get(later, earlier) == rows.count(pair)
+    rows_are_columns(rows, columns, pair)
+    columns_are_receipts(columns, receipts, pair)
+  }
+
+  if wants_rows {
+    for staple in 0..present {
+      invariant staple_rows.size == staple
+      invariant every earlier, under in staple_rows { are_under(under, u32(earlier), receipts) }
+
+      kept = rows.under_last(staple + 1, loads[staple].receipts, columns)
+      prove every set: List<Row> {
+        if bit_rows.is_below(set, staple + 1) {
+          kept.count(set) == by_hand.count(receipts, [u32(staple)] + set)
+        }
+      } by {
+        columns_are_receipts(columns, receipts, [u32(staple)] + set)
+        count_same(
+          columns,
+          column => has_bit(column, staple) and bit_rows.has_bits(column, set),
+          column => bit_rows.has_bits(column, [u32(staple)] + set),
+        )
+      }
+
+      staple_rows.push(kept)
+    }
+  }
+
+  (staple_rows, pairs)
 }
 
 // Returns the place where each receipt's list begins, and where the last one ends.
@@ -83,7 +241,7 @@ pub fn Part.list_bounds(self) -> List<Size> {
     }
   }
 
-  bounds.push(@loads[min(staples, @loads.size)..].sum(load => Int(load.receipts)))
+  bounds.push(@listed)
   bounds
 }
 
@@ -136,15 +294,46 @@ inline fn with_staple(column: Column, product: Product) -> Column {
 }
 
 // Sorts each receipt's products into `lists`, and drops the columns of those that have none.
-simd fn Part.write_lists<width>(edit self, edit others: [Product], ends: [u32]) {
+simd fn Part.write_lists<width>(
+  edit self,
+  edit others: [Product],
+  ends: [u32],
+  receipts: ProofOnly<List<Receipt>>,
+) {
+  proved require receipts.size == ends.size,
+    is_split(receipts, @loads.size, @columns, others, ends, 0)
+  proved require @kept.size == 0, @listed <= 64 * @firsts.size, every word in @firsts { word == 0 }
+  spec is_valid = have_no_repeats(receipts)
+  claim if is_valid {
+    @is_sound(width) and stand_for(@kept, receipts, old @loads.size)
+  }
+
   var lists = List.filled(width * (64 * @firsts.size + run_products), u8(0))
   var first: Size = 0, kept: Size = 0
+  spec frequent = @loads.size
   for receipt, end in ends {
-    if end == first { continue }
+    invariant first == start_in(ends, receipt)
+      and kept == @kept.size
+      and kept <= receipt
+      and @firsts.size == old @firsts.size
+    invariant is_split(receipts, frequent, @columns, others, ends, receipt)
+    invariant first == start_of(@kept, kept)
+      and every at in 0..kept { @columns[at] == @kept[at].column }
+    invariant if is_valid { are_listed(@kept, lists, @firsts, width) }
+    invariant if is_valid { stand_for(@kept, receipts[..receipt], frequent) }
+
+    spec own = others_of(receipts[receipt], frequent)
+    prove own == others[first..end] and is_column_of(@columns[receipt], receipts[receipt])
+    if end == first {
+      proof if is_valid { one_dropped(@kept, receipts, receipt, frequent) }
+      continue
+    }
+
+    spec (had_kept, had_lists, had_firsts) = (@kept, lists, @firsts)
     column = @columns[receipt]
     @columns[kept] = column
     kept += 1
-    @firsts[first / 64] |= u64(1) << (first % 64)
+    mark_first(first, edit @firsts)
     edit list = lists[width * first..width * Int(end)]
     if end - first <= run_products {
       write_short<width>(others[first..first + run_products], column, edit list, edit @loads)
@@ -152,11 +341,32 @@ simd fn Part.write_lists<width>(edit self, edit others: [Product], ends: [u32]) 
       write_long<width>(edit others[first..Int(end) + run_products], column, edit list, edit @loads)
     }
 
+    spec written = Kept { column, list: products_in(list, width, own.size) }
+    @kept = proof_only(@kept + [written])
+    proof starts_stay(had_kept, written)
+    proof if is_valid {
+      prove by_hand.has_no_repeat(own)
+      placed_in_order(own, written.list)
+      one_kept(had_kept, written, receipts, receipt, frequent)
+      one_listed(had_kept, written, had_lists, lists, had_firsts, @firsts, width)
+    }
+
     first = end
   }
 
+  if first != @listed { panic("a batch's counts add up to its entries") }
   @lists = lists
   @columns.truncate(kept)
+}
+
+inline fn mark_first(place: Size, edit firsts: [u64]) {
+  claim every other in 0..64 * firsts.size {
+    is_first(firsts, other) == (other == place or is_first(old firsts, other))
+  }
+
+  claim place < 64 * firsts.size
+
+  firsts[place / 64] |= u64(1) << (place % 64)
 }
 
 // A product's place in a list is the number of products that are below it.
@@ -167,14 +377,20 @@ inline fn write_short<width>(
   edit loads: [Load],
 ) {
   require others.size == run_products, list.size <= width * run_products
+  spec own = others[..list.size / width]
+  claim are_placed(own, own.size, list, width)
 
   var run = [u32(0); run_products]
   for k in 0..run_products { run[k] = others[k] }
   size = list.size / width
   in_list = u16((1 << size) - 1)
-  for product in others[..size] {
-    place = (masks.bitmask_x16(k => run[k] < product) & in_list).count_ones()
-    put<width>(product, place, column, edit list, edit loads)
+  for at, product in others[..size] {
+    invariant are_placed(own, at, list, width)
+
+    below = masks.bitmask_x16(k => run[k] < product)
+    proof ones_are_rank(own, product, below, in_list)
+    proof ranks_differ(own, product)
+    put<width>(product, (below & in_list).count_ones(), column, edit list, edit loads)
   }
 }
 
@@ -187,30 +403,65 @@ simd fn write_long<width>(
   edit list: [u8],
   edit loads: [Load],
 ) {
+  require others.size >= run_products
+  spec own = (old others)[..others.size - run_products]
+  claim if by_hand.has_no_repeat(own) { are_placed(own, own.size, list, width) }
+  claim others[own.size..] == (old others)[own.size..]
+
   size = others.size - run_products
   if size > most_unsorted {
     others[..size].sort()
     for place, product in others[..size] {
+      invariant every k in 0..place { listed_at(list, width, k) == others[k] }
+
       put<width>(product, place, column, edit list, edit loads)
     }
 
+    proof if by_hand.has_no_repeat(own) { sorted_by_rank(own, others[..size]) }
     return
   }
 
   var places = [u32(0); most_unsorted]
   for first in 0..size by run_products {
-    var run = [u32(0); run_products], below = [u32(0); run_products]
-    for k in 0..run_products { run[k] = others[first + k] }
-    for other in others[..size] {
-      for k in 0..run_products { below[k] +%= u32(other < run[k]) }
-    }
+    invariant every k in 0..min(first, size) { places[k] == rank(own, own[k]) }
 
-    for k in 0..run_products { places[first + k] = below[k] }
+    below = count_below(others[..size], others[first..first + run_products])
+    spec before = places
+    for k in 0..run_products {
+      invariant every at in 0..first + k {
+        places[at] == if at < first { before[at] } else { below[at - first] }
+      }
+
+      places[first + k] = below[k]
+    }
   }
 
   for at, product in others[..size] {
+    invariant are_placed(own, at, list, width)
+
+    proof ranks_differ(own, product)
     put<width>(product, places[at], column, edit list, edit loads)
   }
+}
+
+// For each of the products, returns how many of `all` are below it.
+inline fn count_below(all: [Product], products: [Product]) -> [u32; run_products] {
+  require all.size <= most_unsorted, products.size == run_products
+  claim every k, product in products { result[k] == rank(all, product) }
+
+  var run = [u32(0); run_products], below = [u32(0); run_products]
+  for k in 0..run_products { run[k] = products[k] }
+  for at, other in all {
+    invariant every k in 0..run_products { below[k] == rank(all[..at], products[k]) }
+
+    for k in 0..run_products {
+      invariant every i in 0..run_products { below[i] == rank(all[..at + Int(i < k)], products[i]) }
+
+      below[k] +%= u32(other < run[k])
+    }
+  }
+
+  below
 }
 
 inline fn put<width>(
@@ -220,6 +471,11 @@ inline fn put<width>(
   edit list: [u8],
   edit loads: [Load],
 ) {
+  claim listed_at(list, width, place) == product
+  claim every other in 0..list.size {
+    other == place or listed_at(list, width, other) == listed_at(old list, width, other)
+  }
+
   if width == 2 {
     list.store_le16(2 * place, u16(product))
   } else {

@@ -30,3 +30,44 @@ spec fn is_split(
         and others.slice(start_in(ends, at), ends[at]) == others_of(receipts[at], frequent)
     }
 }
+
+// Each receipt has its column, and any after those are empty.
+spec fn are_columns_of(columns: [Column], receipts: [Receipt]) -> Bool {
+  receipts.size <= columns.size and every at, column in columns {
+    if at < receipts.size { is_column_of(column, receipts[at]) } else { column == 0 }
+  }
+}
+
+proof fn rows_are_columns(rows: BitRows, columns: [Column], set: [Row]) {
+  require set.size > 0, every row in set { rows.is_row(row, columns) }
+  claim rows.count(set) == columns.count(column => bit_rows.has_bits(column, set))
+
+  prove rows.is_row(set[0], columns)
+
+  bit_rows.count_by_position(
+    columns,
+    columns.size,
+    column => bit_rows.has_bits(column, set),
+    at => rows.has_all(set, at),
+  )
+}
+
+proof fn columns_are_receipts(columns: [Column], receipts: [Receipt], set: [Row]) {
+  require are_columns_of(columns, receipts), bit_rows.is_below(set, staples)
+  claim columns.count(column => bit_rows.has_bits(column, set)) == by_hand.count(receipts, set)
+
+  prove every at in receipts.size..columns.size { not has_bit(columns[at], set[0]) }
+
+  bit_rows.count_by_position(
+    columns,
+    columns.size,
+    column => bit_rows.has_bits(column, set),
+    at => at < receipts.size and by_hand.is_within(set, receipts.get(at) else []),
+  )
+  bit_rows.count_by_position(
+    receipts,
+    columns.size,
+    receipt => by_hand.is_within(set, receipt),
+    at => at < receipts.size and by_hand.is_within(set, receipts.get(at) else []),
+  )
+}
