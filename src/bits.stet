@@ -19,3 +19,20 @@ pub proof fn first_ones(word: u64, part: u64, end: Int) {
   all_ones(part)
   prove every k in 0..65 { ones_below(part, k) == ones_below(word, min(k, end)) }
 }
+
+// The usual trick for the bits up to and including the lowest that's set.
+pub proof fn up_to_lowest(word: u64, found: u64, lowest: Int) {
+  require has_bit(found, lowest), every k in 0..lowest { not has_bit(found, k) }
+
+  spec begun = word & (found ^ (found - 1))
+  claim every k in 0..64 { has_bit(begun, k) == (k <= lowest and has_bit(word, k)) }
+  claim begun.count_ones() == ones_below(word, lowest + 1)
+
+  prove every k in 0..64 { has_bit(found ^ (found - 1), k) == (k <= lowest) } by bits
+  first_ones(word, begun, lowest + 1)
+}
+
+pub proof fn highest_bit(word: u64) {
+  claim if word != 0 { has_bit(word, 63 - word.leading_zeros()) } by bits
+  claim every k in 0..64 { k <= 63 - word.leading_zeros() or not has_bit(word, k) } by bits
+}

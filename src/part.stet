@@ -517,11 +517,14 @@ pub inline fn product_at<width>(list: [u8], place: Size) -> Product {
 // Returns a bit for each of a list's 64 products that's in `first..=last`.
 pub inline fn within<width>(list: [u8], first: Product, last: Product) -> u64 {
   require list.size == 64 * width
+  claim every k in 0..64 {
+    has_bit(result, k) == (first <= listed_at(list, width, k) <= last)
+  }
 
   if width == 2 {
     var products = [u16(0); 64]
     for k in 0..64 { products[k] = list.load_le16(2 * k) }
-    (low, span) = (u16(first), u16(last - first))
+    (low, span) = (u16(first), u16(last) - u16(first))
     masks.bitmask_x64(k => products[k] -% low <= span)
   } else {
     span = last - first
