@@ -85,12 +85,11 @@ pub fn BitRows.joined(rows: Size, parts: [read BitRows]) -> BitRows {
 }
 
 pub inline fn BitRows.set(edit self, row: Row, column: Size) {
+  require column < @size * block_bits
   claim @size == old @size
-  claim if column < @size * block_bits {
-    every other: Row {
-      every at in 0..@size * block_bits {
-        @has(other, at) == ((other == row and at == column) or (old self).has(other, at))
-      }
+  claim every other: Row {
+    every at in 0..@size * block_bits {
+      @has(other, at) == ((other == row and at == column) or (old self).has(other, at))
     }
   }
 

@@ -2,15 +2,19 @@
 //
 // Such a set can only be on a receipt that has its anchor. That's usually a small part of the pile,
 // so the rows leave out the other receipts, whose bits would add nothing to any count.
-part proofs/sieve
+part proofs/partners, proofs/sieve
 
 import masks
 import ./bit_rows { BitRows, Column, PairCounts, Row }
+import ./bits
 import ./crowd
-import ./extract { Extract }
-import ./part { Layout, Part, is_increasing, product_at, products_in, staples, within }
+import ./extract { Extract, joined_lists }
+import ./part {
+  Kept, Layout, Part, count_in, is_increasing, listed_at, product_at, products_in, staples, within,
+}
 import ./receipts { Product, Receipts, Share }
 import ./tally { Batch }
+import ./tile
 
 pub type Index {
   total: Size,
@@ -112,6 +116,22 @@ pub fn Index.count_crowd(self, first: Size, end: Size) -> List<List<Size>> {
 // anchor.
 pub data Projection { products: List<Product>, rows: BitRows }
 
+pub spec fn Projection.products_at(self, rows: [Row]) -> List<Product> {
+  rows.map(row => @products.get(row) else 0)
+}
+
+pub spec fn Projection.ends_with(self, anchor: Product) -> Bool {
+  is_increasing(@products)
+    and @products.last() == anchor
+    and every row, product in @products { row >= staples or product == row }
+}
+
+// Whether these are some of its rows. The anchor's may go past the last column, so it won't do
+// alone.
+pub spec fn Projection.can_count(self, rows: [Row]) -> Bool {
+  bit_rows.is_below(rows, @products.size) and any row in rows { row < @products.size - 1 }
+}
+
 pub fn Projection.row_of(self, product: Product) -> Row {
   if product < staples { return product }
   row = @products.partition_point(other => other < product)
@@ -166,9 +186,9 @@ pub fn Index.project(self, anchors: Anchors, anchor: Product, min_count: Int) ->
 
   (columns, lists) = collect(anchors.extracts, anchor, @counts[anchor])
   if @is_wide {
-    projection_of<4>(columns, lists, anchor, min_count)
+    projection_of<4>(columns, lists, anchor, min_count, proof_only([]))
   } else {
-    projection_of<2>(columns, lists, anchor, min_count)
+    projection_of<2>(columns, lists, anchor, min_count, proof_only([]))
   }
 }
 
@@ -198,20 +218,65 @@ fn projection_of<width>(
   lists: [[u8]],
   anchor: Product,
   min_count: Int,
+  receipts: ProofOnly<List<Kept>>,
 ) -> Projection {
+  proved require anchor >= staples
+  spec is_valid = are_collected(columns, lists, width, receipts) and are_cut(receipts, anchor)
+  claim result.ends_with(anchor)
+  claim if is_valid {
+    result.has_partners(receipts, anchor, min_count) and result.counts(receipts)
+  }
+
   var products = List.filled_by(staples, staple => u32(staple))
   if anchor <= most_unsieved {
-    for product in staples..Int(anchor) { products.push(u32(product)) }
+    for product in staples..Int(anchor) {
+      invariant products.size == product and every row, other in products { other == row }
+
+      products.push(u32(product))
+    }
   } else {
     products.append(sieve<width>(lists, anchor, columns.size, min_count))
   }
 
   products.push(anchor)
+  prove is_increasing(products)
+  prove every row in 0..staples { products[row] == row }
+  prove if is_valid {
+    every product in staples..Int(anchor) {
+      if count_in(receipts, [u32(product)]) >= min_count { products.has(u32(product)) }
+    }
+  } by {
+    listed_once(receipts, anchor, anchor)
+    prove every product in staples..Int(anchor) {
+      joined_lists(receipts).count_of(u32(product)) >= count_in(receipts, [u32(product)])
+    } by {
+      listed_once(receipts, anchor, u32(product))
+    }
+  }
 
   var rows = BitRows(products.size, columns.size)
   rows.set_columns(staples, 0, columns)
   if products.size > staples + 1 { set_others<width>(lists, products, edit rows) }
   rows.fill(u32(products.size - 1))
+
+  proof if is_valid {
+    prove every row in 0..products.size - 1 {
+      every column in 0..rows.size * tile.block_bits {
+        rows.has(row, column) == (column < receipts.size and receipts[column].has(products[row]))
+      }
+    } by {
+      on_its_receipt(receipts, anchor, products[row], column)
+      prove rows.has(u32(row), column)
+        == if row < staples {
+          has_bit(columns.get(column) else 0, row)
+        } else {
+          is_on(joined_lists(receipts), anchor, products[row], column)
+        }
+    }
+
+    rows_count(Projection { products, rows }, receipts, anchor)
+  }
+
   Projection { products, rows }
 }
 
@@ -321,7 +386,7 @@ inline fn add_to_buckets<width>(
     for at in 0..8 {
       invariant has_tallied(buckets, earlier + products_in(list, width, done + at))
 
-      prove part.listed_at(rest, width, at) == part.listed_at(list, width, done + at)
+      prove listed_at(rest, width, at) == listed_at(list, width, done + at)
       buckets[Int(product_at<width>(rest, at)) & (buckets.size - 1)] += 1
     }
 
@@ -332,7 +397,7 @@ inline fn add_to_buckets<width>(
   for at in 0..rest.size / width {
     invariant has_tallied(buckets, earlier + products_in(list, width, done + at))
 
-    prove part.listed_at(rest, width, at) == part.listed_at(list, width, done + at)
+    prove listed_at(rest, width, at) == listed_at(list, width, done + at)
     buckets[Int(product_at<width>(rest, at)) & (buckets.size - 1)] += 1
   }
 }
@@ -344,36 +409,167 @@ const few_partners = 4
 // no row, so vectors first pick out the last few that do, and all that come before those.
 simd fn set_others<width>(lists: [[u8]], products: [Product], edit rows: BitRows) {
   require products.size > staples + 1
+  proved require is_increasing(products)
+  claim rows.size == old rows.size
+    and has_set(rows, old rows, products, all_listed(lists, width, lists.size))
 
-  anchor = products[products.size - 1]
+  partners = Partners(products)
+  var column: Size = 0, padded = [u8(0); 256]
+  for number, list in lists {
+    spec earlier = all_listed(lists, width, number)
+
+    invariant rows.size == old rows.size
+      and has_set(rows, old rows, products, earlier)
+      and column == earlier.count_of(partners.anchor)
+
+    for at in 0..list.size by 64 * width {
+      spec seen =
+        all_listed(lists, width, number) + products_in(list, width, min(at, list.size) / width)
+
+      invariant rows.size == old rows.size
+        and has_set(rows, old rows, products, seen)
+        and column == seen.count_of(partners.anchor)
+
+      size = min(list.size - at, 64 * width)
+      if size < 64 * width { padded[..size].copy_from(list[at..]) }
+      run = if size < 64 * width { padded[..64 * width] } else { list[at..at + 64 * width] }
+      prove every k in 0..size / width {
+        listed_at(run, width, k) == listed_at(list, width, at / width + k)
+      }
+
+      prove seen + products_in(run, width, size / width)
+        == all_listed(lists, width, number) + products_in(list, width, (at + size) / width)
+      partners.set_run<width>(
+        run,
+        size / width,
+        edit column,
+        edit rows,
+        proof_only(Progress { products, before: old rows, seen }),
+      )
+    }
+  }
+}
+
+// The products that have rows between the staples' and the anchor's. `row_of` is 0 for any other.
+type Partners {
+  anchor: Product,
+  row_of: List<Row>,
+  last_few: [Product; few_partners],
+  last_before: Product,
+}
+
+inline fn Partners.new(products: [Product]) -> Partners {
+  require products.size > staples + 1
+  proved require is_increasing(products)
+  claim result.are(products)
+
   var row_of = List.filled(Int(products[products.size - 2]) + 1, u32(0))
-  for row in staples..products.size - 1 { row_of[products[row]] = u32(row) }
+  for row in staples..products.size - 1 {
+    invariant has_rows(row_of, products, row)
+
+    row_of[products[row]] = u32(row)
+  }
 
   var last_few = [u32(0); few_partners]
   for k in 0..few_partners { last_few[k] = products[products.size - 2 - k] }
   last_before = products[products.size - 2 - few_partners]
+  Partners { anchor: products[products.size - 1], row_of, last_few, last_before }
+}
 
-  var column: Size = 0, padded = [u8(0); 256]
-  for list in lists {
-    for at in 0..list.size by 64 * width {
-      size = min(list.size - at, 64 * width)
-      if size < 64 * width { padded[..size].copy_from(list[at..]) }
-      run = if size < 64 * width { padded[..64 * width] } else { list[at..at + 64 * width] }
-      in_list = u64.max_value() >> (64 - size / width)
-      ends = within<width>(run, anchor, anchor) & in_list
-      var found = within<width>(run, 0, last_before)
-      for product in last_few { found |= within<width>(run, product, product) }
-      found &= in_list
-      while found != 0 {
-        row = row_of[product_at<width>(run, masks.first_set_bit(found))]
-        if row != 0 {
-          rows.set(row, column + (ends & (found ^ (found - 1))).count_ones())
-        }
+// Sets the bits for the first `size` of the run's 64 products, and moves on a column at each
+// anchor.
+inline fn Partners.set_run<width>(
+  self,
+  run: [u8],
+  size: Size,
+  edit column: Size,
+  edit rows: BitRows,
+  progress: ProofOnly<Progress>,
+) {
+  proved require size <= 64, @are(progress.products), column == progress.seen.count_of(@anchor)
+  proved require has_set(rows, progress.before, progress.products, progress.seen)
+  spec all = progress.seen + products_in(run, width, size)
+  claim rows.size == old rows.size
+    and has_set(rows, progress.before, progress.products, all)
+    and column == all.count_of(@anchor)
 
-        found = masks.clear_first_set_bit(found)
-      }
-
-      column += ends.count_ones()
-    }
+  in_list = u64.max_value() >> (64 - size)
+  prove every k in 0..64 { has_bit(in_list, k) == (k < size) }
+  ends = within<width>(run, @anchor, @anchor) & in_list
+  var found = @pick_out<width>(run) & in_list
+  spec picked = found
+  prove every k in 0..64 {
+    has_bit(ends, k) == (k < size and listed_at(run, width, k) == @anchor)
   }
+
+  prove every k in 0..64 {
+    has_bit(picked, k) == (k < size and @may_have(listed_at(run, width, k)))
+  }
+
+  spec var next = 0
+  while found != 0 {
+    invariant 0 <= next <= size
+      and every k in 0..64 { has_bit(found, k) == (k >= next and has_bit(picked, k)) }
+    invariant rows.size == old rows.size
+      and has_set(
+        rows,
+        progress.before,
+        progress.products,
+        progress.seen + products_in(run, width, next),
+      )
+
+    bit = masks.first_set_bit(found)
+    proof {
+      prove every k in next..bit { not has_bit(picked, k) }
+      none_to_set(self, rows, progress, run, width, next, bit)
+      bits.up_to_lowest(ends, found, bit)
+      anchors_in_run(progress.seen, run, width, @anchor, ends, bit)
+    }
+
+    spec had = rows
+    row = @row_of[product_at<width>(run, bit)]
+    if row != 0 {
+      rows.set(row, column + (ends & (found ^ (found - 1))).count_ones())
+    }
+
+    proof one_set(
+      self,
+      had,
+      rows,
+      progress.before,
+      progress.products,
+      progress.seen + products_in(run, width, bit),
+      listed_at(run, width, bit),
+    )
+    prove progress.seen + products_in(run, width, bit + 1)
+      == progress.seen + products_in(run, width, bit) + [listed_at(run, width, bit)]
+    found = masks.clear_first_set_bit(found)
+    spec next = bit + 1
+  }
+
+  proof {
+    prove every k in next..size { not has_bit(found, k) and not has_bit(picked, k) }
+    none_to_set(self, rows, progress, run, width, next, size)
+    bits.first_ones(ends, ends, size)
+    anchors_in_run(progress.seen, run, width, @anchor, ends, size)
+  }
+
+  column += ends.count_ones()
+}
+
+inline fn Partners.pick_out<width>(self, run: [u8]) -> u64 {
+  claim every k in 0..64 { has_bit(result, k) == @may_have(listed_at(run, width, k)) }
+
+  var found = within<width>(run, 0, @last_before)
+  for at, product in @last_few {
+    invariant every k in 0..64 {
+      has_bit(found, k)
+        == (listed_at(run, width, k) <= @last_before
+          or @last_few[..at].has(listed_at(run, width, k)))
+    }
+
+    found |= within<width>(run, product, product)
+  }
+
+  found
 }
