@@ -787,6 +787,35 @@ pub fn PairCounts.of(self, later: Size) -> [Size] {
   @counts[start..start + later]
 }
 
+// Adds the counts to `sums`, which has a list for each member from `first` on.
+pub fn PairCounts.add_to(self, first: Size, edit sums: [List<Size>]) {
+  claim every at, own in sums { @is_added(first + at, (old sums)[at], own, first + at) }
+
+  for at in 0..sums.size {
+    invariant every i, own in sums {
+      if i < at {
+        @is_added(first + i, (old sums)[i], own, first + i)
+      } else {
+        own == (old sums)[i]
+      }
+    }
+
+    edit own = sums[at]
+    for other, count in @of(first + at) {
+      invariant @is_added(first + at, (old sums)[at], own, other)
+
+      own[other] += count
+    }
+  }
+}
+
+// A member's first `end` counts have been added to its sums.
+pub spec fn PairCounts.is_added(self, later: Int, before: [Size], sums: [Size], end: Int) -> Bool {
+  sums.size == before.size and every other, sum in sums {
+    sum == before[other] + if other < end { @get(later, other) } else { 0 }
+  }
+}
+
 // If there are fewer than four rows, the last fills the spare places.
 inline fn BitRows.starts(self, rows: [Row], block: Size) -> Starts {
   claim every i in 0..min(side, rows.size) { result[i] == rows[i] * @stride + block }

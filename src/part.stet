@@ -49,6 +49,13 @@ pub spec fn count_in(receipts: [Kept], set: [Product]) -> Int {
   receipts.count(receipt => every product in set { receipt.has(product) })
 }
 
+// The receipts of the first `end` parts.
+pub spec fn kept_in(parts: [Part], end: Int) -> List<Kept> {
+  require 0 <= end <= parts.size
+
+  if end == 0 { [] } else { kept_in(parts, end - 1) + parts[end - 1].kept }
+}
+
 // Where a receipt's list begins, among all of them.
 pub spec fn start_of(receipts: [Kept], at: Int) -> Int {
   require 0 <= at <= receipts.size
@@ -232,13 +239,48 @@ fn count_staples(
 
 // Returns the place where each receipt's list begins, and where the last one ends.
 pub fn Part.list_bounds(self) -> List<Size> {
+  claim every width in 2..5 {
+    if @is_sound(width) {
+      result.size == @kept.size + 1 and every at, bound in result { bound == start_of(@kept, at) }
+    }
+  }
+
   var bounds = List<Size>()
   for word, firsts in @firsts {
+    invariant bounds == firsts_before(@firsts, 64 * word)
+
     var left = firsts
+    spec var next = 0
     while left != 0 {
-      bounds.push(64 * word + masks.first_set_bit(left))
+      invariant 0 <= next <= 64
+        and every k in 0..64 { has_bit(left, k) == (k >= next and has_bit(firsts, k)) }
+      invariant bounds == firsts_before(@firsts, 64 * word + next)
+
+      bit = masks.first_set_bit(left)
+      prove every place in 64 * word + next..64 * word + bit {
+        not has_bit(left, place - 64 * word) and not is_first(@firsts, place)
+      }
+
+      proof no_firsts(@firsts, 64 * word + next, 64 * word + bit)
+      bounds.push(64 * word + bit)
       left = masks.clear_first_set_bit(left)
+      spec next = bit + 1
     }
+
+    prove every place in 64 * word + next..64 * word + 64 {
+      not has_bit(left, place - 64 * word) and not is_first(@firsts, place)
+    }
+
+    proof no_firsts(@firsts, 64 * word + next, 64 * word + 64)
+  }
+
+  prove every width in 2..5 {
+    if @is_sound(width) {
+      bounds.size == @kept.size and every at, bound in bounds { bound == start_of(@kept, at) }
+    }
+  } by {
+    firsts_are_starts(self, width, @kept.size)
+    no_firsts(@firsts, @listed, 64 * @firsts.size)
   }
 
   bounds.push(@listed)

@@ -144,3 +144,36 @@ proof fn one_listed(
     cases width == 2
   }
 }
+
+spec fn firsts_before(firsts: [u64], end: Int) -> List<Int> {
+  decreases end
+
+  if end <= 0 { return [] }
+  firsts_before(firsts, end - 1) + if is_first(firsts, end - 1) { [end - 1] } else { [] }
+}
+
+proof fn no_firsts(firsts: [u64], from: Int, to: Int) {
+  require 0 <= from <= to, every place in from..to { not is_first(firsts, place) }
+  decreases to
+  claim firsts_before(firsts, to) == firsts_before(firsts, from)
+
+  if from < to { no_firsts(firsts, from, to - 1) }
+}
+
+proof fn firsts_are_starts(part: Part, width: Int, end: Int) {
+  require part.is_sound(width), 0 <= end <= part.kept.size
+
+  spec found = firsts_before(part.firsts, start_of(part.kept, end))
+  claim found.size == end, every at, place in found { place == start_of(part.kept, at) }
+
+  if end > 0 {
+    (start, list) = (start_of(part.kept, end - 1), part.kept[end - 1].list)
+    firsts_are_starts(part, width, end - 1)
+    prove list[0] >= staples and is_first(part.firsts, start)
+    prove every place in start + 1..start + list.size {
+      list[place - start] >= staples and not is_first(part.firsts, place)
+    }
+
+    no_firsts(part.firsts, start + 1, start + list.size)
+  }
+}
