@@ -2,15 +2,17 @@
 //
 // Such a set can only be on a receipt that has its anchor. That's usually a small part of the pile,
 // so the rows leave out the other receipts, whose bits would add nothing to any count.
-part proofs/partners, proofs/sieve
+part proofs/index, proofs/partners, proofs/sieve
 
 import masks
 import ./bit_rows { BitRows, Column, PairCounts, Row }
 import ./bits
+import ./by_hand { Products, Receipt }
 import ./crowd
-import ./extract { Extract, joined_lists }
+import ./extract { Extract, cuts, joined_lists }
 import ./part {
-  Kept, Layout, Part, count_in, is_increasing, listed_at, product_at, products_in, staples, within,
+  Kept, Layout, Part, count_in, is_increasing, kept_in, listed_at, product_at, products_in, staples,
+  within,
 }
 import ./receipts { Product, Receipts, Share }
 import ./tally { Batch }
@@ -20,7 +22,7 @@ pub type Index {
   total: Size,
   counts: List<Size>,
   parts: List<Part>,
-  is_wide: Bool,
+  pub readonly layout: Layout,
 
   // For each staple, how many receipts it shares with each one before it.
   pub readonly staple_pairs: List<List<Size>>,
@@ -29,60 +31,157 @@ pub type Index {
   bits_with: List<Size>,
   all_bits: Size,
   listed: List<Size>,  // how many of those aren't staples
+
+  // The receipts that each part was made from.
+  piles: ProofOnly<List<List<Receipt>>>,
+}
+
+pub spec fn Index.pile(self) -> List<Receipt> { joined(@piles, @piles.size) }
+
+// Its parts and its staples' pairs are true of its pile.
+pub spec fn Index.is_sound(self) -> Bool {
+  @parts.size == @piles.size
+    and (every at, part in @parts { part.holds(@piles[at], @layout) })
+    and @staple_pairs.size == min(staples, @layout.products)
+    and are_staple_pairs(@staple_pairs, @pile())
+}
+
+pub spec fn are_staple_pairs(sums: [List<Size>], pile: [Receipt]) -> Bool {
+  every staple in 0..min(sums.size, staples) { are_pairs_of(u32(staple), sums[staple], pile) }
+}
+
+// There's a count for each product before the anchor, of the receipts that the two share.
+pub spec fn are_pairs_of(anchor: Product, counts: [Size], pile: [Receipt]) -> Bool {
+  counts.size == anchor
+    and every other, count in counts { count == by_hand.count(pile, [anchor, u32(other)]) }
+}
+
+// All of the receipts that were read.
+pub spec fn pile_of(shares: [Share]) -> List<Receipt> {
+  shares.flat_map(share => share.batches.flat_map(batch => part.receipts_of(batch, share.products)))
 }
 
 type Making { batch: Batch, share: Size, made: (Part, PairCounts)? = none }
 
 pub fn Index.new(receipts: Receipts, take shares: List<Share>, layout: Layout) -> Index {
-  var makings = List<Making>(), numberings = List<List<Product>>()
-  for at, share in take shares {
-    for batch in take share.batches { makings.push(Making { batch, share: at }) }
-    numberings.push(take share.products)
-  }
+  spec pile = pile_of(old shares)
+  claim result.pile() == pile and result.layout == layout
+  claim if part.have_no_repeats(pile) { result.is_sound() }
 
-  // Each batch is freed as its part is made.
-  makings.parallel_each((_, edit making) => {
-    making.made =
-      part.make(replace(edit making.batch, Batch.new()), numberings[making.share], layout)
-  })
-
+  (made, piles) = make_parts(shares, layout)
   counts = copy receipts.counts[..layout.products]
   var bits_with: List<Size> = List.filled(layout.products, 0)
   var listed = copy bits_with
-  var parts = List<Part>()
   var staple_pairs =
     List.filled_by(min(staples, layout.products), staple => List.filled(staple, Size(0)))
-  for making in take makings {
-    (made, pairs) = take making.made else panic("each batch has been made into a part")
-    for product, load in made.loads {
+  for at, (one, pairs) in made {
+    invariant staple_pairs.size == min(staples, layout.products)
+      and are_staple_pairs(staple_pairs, joined(piles, at))
+
+    for product, load in one.loads {
       bits_with[product] += Int(load.staples) + load.listed
       listed[product] += load.listed
     }
 
-    for staple, edit sums in staple_pairs {
-      for other, count in pairs.of(staple) { sums[other] += count }
-    }
+    spec had = staple_pairs
+    pairs.add_to(0, edit staple_pairs)
+    proof one_more_part(had, staple_pairs, pairs, joined(piles, at), piles[at])
+  }
 
-    parts.push(made)
+  spec all = made
+  var parts = List<Part>()
+  for at, pair in take made {
+    invariant parts.size == at and every i, one in parts { identical(one, all[i].0) }
+
+    parts.push(take pair.0)
   }
 
   for staple, sums in staple_pairs { bits_with[staple] = counts[staple] + sums.sum() }
   all_bits = counts.sum()
+  proof if part.have_no_repeats(pile) { no_repeats_in_each(piles, piles.size) }
   Index {
     total: receipts.total,
     counts,
     parts,
-    is_wide: layout.is_wide,
+    layout,
     staple_pairs,
     bits_with,
     all_bits,
     listed,
+    piles,
   }
+}
+
+// Returns a part for each batch, with the counts of its staples' pairs.
+fn make_parts(
+  take shares: List<Share>,
+  layout: Layout,
+) -> (List<(Part, PairCounts)>, ProofOnly<List<List<Receipt>>>) {
+  claim joined(result.1, result.1.size) == pile_of(old shares) and result.0.size == result.1.size
+  claim every at, made in result.0 { is_made(made, result.1[at], layout) }
+
+  spec all = shares
+  var makings = List<Making>(), numberings = List<List<Product>>()
+  for at, share in take shares {
+    invariant numberings.size == at and every making in makings { making.share < at }
+    invariant to_make(makings, numberings) == pile_of(all[..at])
+
+    spec (batches, had, had_numberings) = (share.batches, makings, numberings)
+    proof more_numberings(makings, numberings, share.products)
+    numberings.push(take share.products)
+    for done, batch in take share.batches {
+      invariant every making in makings { making.share <= at }
+      invariant to_make(makings, numberings)
+        == pile_of(all[..at])
+          + batches[..done].flat_map(one => part.receipts_of(one, numberings[at]))
+
+      makings.push(Making { batch, share: at })
+    }
+  }
+
+  // Each batch is freed as its part is made.
+  spec waiting = makings
+  spec piles = makings.map(making => making.receipts(numberings))
+  makings.parallel_each((at, edit making) => {
+    invariant every i in at..makings.size { identical(makings[i], waiting[i]) }
+    invariant every i in 0..at {
+      makings[i].made is some(made) and is_made(made, piles[i], layout)
+    }
+
+    making.made =
+      part.make(replace(edit making.batch, Batch.new()), numberings[making.share], layout)
+  })
+
+  spec finished = makings
+  var parts = List<(Part, PairCounts)>()
+  for at, making in take makings {
+    invariant parts.size == at and every i, made in parts { is_made(made, piles[i], layout) }
+
+    prove finished[at].made is some(made) and is_made(made, piles[at], layout)
+    parts.push(take making.made else panic("each batch has been made into a part"))
+  }
+
+  proof piles_are_made(waiting, numberings, piles, piles.size)
+  (parts, proof_only(piles))
 }
 
 // After this, no staple can be projected.
 pub fn Index.drop_staple_rows(edit self) {
-  for edit part in @parts { part.drop_staple_rows() }
+  claim @pile() == (old self).pile() and @layout == old @layout
+  claim if (old self).is_sound() { @is_sound() }
+  claim every anchors: Anchors {
+    if anchors.are_from(old self) { anchors.are_from(self) }
+  }
+
+  for at in 0..@parts.size {
+    invariant @parts.size == old @parts.size
+    invariant every i, part in @parts { part.kept == (old @parts)[i].kept }
+    invariant if (old self).is_sound() {
+      every i, part in @parts { part.holds(@piles[i], @layout) }
+    }
+
+    @parts[at].drop_staple_rows()
+  }
 }
 
 // Returns at least the number of receipts that have any of the products `first..=last`.
@@ -104,11 +203,36 @@ pub fn Index.is_crowd(self, first: Product, last: Product) -> Bool {
 // For each of the anchors `first..end`, returns how many receipts it shares with each product
 // before it.
 pub fn Index.count_crowd(self, first: Size, end: Size) -> List<List<Size>> {
-  if @is_wide {
+  claim result.size == end - first, end <= u32.max_value()
+  claim if @is_sound() and end <= @layout.products {
+    every at, counts in result { are_pairs_of(u32(first + at), counts, @pile()) }
+  }
+
+  proof if @is_sound() { kept_stand_for(self, @parts.size) }
+  sums = if @layout.is_wide {
     crowd.count_pairs<4>(@parts, first, end)
   } else {
     crowd.count_pairs<2>(@parts, first, end)
   }
+
+  prove if @is_sound() and end <= @layout.products {
+    every at, counts in sums {
+      every other, count in counts {
+        count == by_hand.count(@pile(), [u32(first + at), u32(other)])
+      }
+    }
+  } by {
+    prove every at, counts in sums {
+      every other, count in counts {
+        count == by_hand.count(@pile(), [u32(first + at), u32(other)])
+      }
+    } by {
+      pair = Products { all: [u32(first + at), u32(other)] }
+      prove count_in(kept_in(@parts, @parts.size), pair.all) == by_hand.count(@pile(), pair.all)
+    }
+  }
+
+  sums
 }
 
 // Bit rows for an anchor and some commoner products, with a column for each of the anchor's
@@ -132,7 +256,25 @@ pub spec fn Projection.can_count(self, rows: [Row]) -> Bool {
   bit_rows.is_below(rows, @products.size) and any row in rows { row < @products.size - 1 }
 }
 
+// It has a row for each of the anchor's frequent partners, and counts as a plain pass does.
+pub spec fn Projection.is_for(self, anchor: Product, pile: [Receipt], min_count: Int) -> Bool {
+  @ends_with(anchor)
+    and (every product: Product {
+      if product < anchor and by_hand.count(pile, [anchor, product]) >= min_count {
+        @products.has(product)
+      }
+    })
+    and every rows: List<Row> {
+      if @can_count(rows) {
+        @rows.count(rows) == by_hand.count(pile, [anchor] + @products_at(rows))
+      }
+    }
+}
+
 pub fn Projection.row_of(self, product: Product) -> Row {
+  claim product < staples and result == product
+    or @products.get(result) == product and product >= staples
+
   if product < staples { return product }
   row = @products.partition_point(other => other < product)
   if @products[row] != product { panic("each product that's asked for has a row") }
@@ -142,17 +284,40 @@ pub fn Projection.row_of(self, product: Product) -> Row {
 // The receipts of the anchors `first..end`. A staple's are always at hand, so it has no extracts.
 pub type Anchors { first: Size = 0, pub readonly end: Size = staples, extracts: List<Extract> = [] }
 
-pub fn Anchors.new() -> Anchors { Anchors {} }
+pub spec fn Anchors.are_from(self, index: Index) -> Bool {
+  @extracts.size <= index.parts.size and every anchor: Product {
+    if @first <= anchor < @end and anchor >= staples { index.are_extracts(@extracts, anchor) }
+  }
+}
+
+pub fn Anchors.new() -> Anchors {
+  claim every index: Index { result.are_from(index) }
+
+  Anchors {}
+}
 
 // Makes sure that they include this anchor. It costs least if they're asked for in order.
 pub fn Anchors.reach(edit self, index: Index, anchor: Product) {
+  claim if index.is_sound() and (old self).are_from(index) { @are_from(index) }
+
   if anchor < staples or @first <= anchor < @end { return }
 
   end = index.end_of_range(anchor)
   (@first, @end) = (anchor, end)
   @extracts.grow_to(index.parts.size, Extract())
   @extracts.parallel_each((at, edit extract) => {
-    if index.is_wide {
+    invariant if index.is_sound() {
+      every i in 0..at {
+        every other: Product {
+          if anchor <= other < end {
+            i < index.parts.size
+              and @extracts[i].holds(other, index.parts[i].kept, index.layout.width())
+          }
+        }
+      }
+    }
+
+    if index.layout.is_wide {
       extract.refill<4>(index.parts[at], anchor, end)
     } else {
       extract.refill<2>(index.parts[at], anchor, end)
@@ -163,7 +328,7 @@ pub fn Anchors.reach(edit self, index: Index, anchor: Product) {
 // A range takes about as much memory as the parts, which are read once for each. With less, reading
 // them would take most of the time.
 fn Index.end_of_range(self, first: Product) -> Size {
-  width = if @is_wide { 4 } else { 2 }
+  width = if @layout.is_wide { 4 } else { 2 }
   var room = @parts.sum(part => 8 * part.columns.size + part.lists.size) * 3 / 4
   for anchor in Int(first)..@counts.size {
     if room < 0 { return anchor }
@@ -176,37 +341,130 @@ fn Index.end_of_range(self, first: Product) -> Size {
 // Gives a row to every product that may share `min_count` receipts with the anchor.
 pub fn Index.project(self, anchors: Anchors, anchor: Product, min_count: Int) -> Projection {
   require min_count >= 1, anchor < staples or anchors.first <= anchor < anchors.end
+  spec is_valid = @is_sound() and anchors.are_from(self) and anchor < @layout.products
+  claim if is_valid { result.is_for(anchor, @pile(), min_count) }
 
-  if anchor < staples {
-    products = List.filled_by(Int(anchor) + 1, staple => u32(staple))
-    var parts = List<read BitRows>()
-    for part in @parts { parts.push(part.staple_rows[anchor]) }
-    return Projection { products, rows: BitRows.joined(products.size, parts) }
+  if anchor < staples { return @project_staple(anchor) }
+
+  spec receipts = cuts(kept_in(@parts, @parts.size), anchor)
+  (columns, lists) = @collect(anchors.extracts, anchor)
+  proof if is_valid {
+    kept_stand_for(self, @parts.size)
+    cuts_end(kept_in(@parts, @parts.size), anchor)
   }
 
-  (columns, lists) = collect(anchors.extracts, anchor, @counts[anchor])
-  if @is_wide {
-    projection_of<4>(columns, lists, anchor, min_count, proof_only([]))
+  projection = if @layout.is_wide {
+    projection_of<4>(columns, lists, anchor, min_count, proof_only(receipts))
   } else {
-    projection_of<2>(columns, lists, anchor, min_count, proof_only([]))
+    projection_of<2>(columns, lists, anchor, min_count, proof_only(receipts))
   }
+
+  proof if is_valid {
+    counts_the_pile(
+      projection,
+      kept_in(@parts, @parts.size),
+      @pile(),
+      @layout.products,
+      anchor,
+      min_count,
+    )
+  }
+
+  projection
+}
+
+fn Index.project_staple(self, anchor: Product) -> Projection {
+  require anchor < staples
+  claim if @is_sound() {
+    every min_count: Int { result.is_for(anchor, @pile(), min_count) }
+  }
+
+  products = List.filled_by(Int(anchor) + 1, staple => u32(staple))
+  var parts = List<read BitRows>()
+  for at, one in @parts {
+    invariant parts.size == at
+    invariant if @is_sound() {
+      every i, rows in parts { part.are_under(rows, anchor, @piles[i]) }
+    }
+
+    parts.push(one.staple_rows[anchor])
+  }
+
+  projection = Projection { rows: BitRows.joined(products.size, parts), products }
+  prove every product: Product { product >= anchor or projection.products[product] == product }
+  prove if @is_sound() {
+    every rows: List<Row> {
+      if projection.can_count(rows) {
+        projection.rows.count(rows)
+          == by_hand.count(@pile(), [anchor] + projection.products_at(rows))
+      }
+    }
+  } by {
+    prove every rows: List<Row> {
+      if projection.can_count(rows) {
+        projection.rows.count(rows)
+          == by_hand.count(@pile(), [anchor] + projection.products_at(rows))
+      }
+    } by {
+      prove projection.products_at(rows) == rows
+      prove every i, under in parts {
+        under.count(rows) == by_hand.count(@piles[i], [anchor] + rows)
+      }
+
+      piles_add_up(parts, @piles, rows, [anchor] + rows, parts.size)
+    }
+  }
+
+  projection
 }
 
 // Returns the anchor's columns in one list, and each extract's lists.
-simd fn collect(extracts: [Extract], anchor: Product, count: Size) -> (List<Column>, List<[u8]>) {
+simd fn Index.collect(self, extracts: [Extract], anchor: Product) -> (List<Column>, List<[u8]>) {
+  from extracts
+  spec is_valid = @are_extracts(extracts, anchor)
+  claim if is_valid {
+    are_collected(result.0, result.1, @layout.width(), cuts(kept_in(@parts, @parts.size), anchor))
+  }
+
   pieces = extracts.map(extract => extract.of(anchor))
+  lists = pieces.map(piece => piece.1)
   var columns = List<Column>()
-  columns.reserve_exact(count)
+  columns.reserve_exact(@counts[anchor])
   for at, (bytes, _) in pieces {
+    invariant if is_valid {
+      are_collected(columns, lists[..at], @layout.width(), cuts(kept_in(@parts, at), anchor))
+    }
+
     // Each extract is somewhere else in memory, so a later one starts to load.
     if pieces.get(at + 3) is some((later, _)) {
       for line in 0..min(later.size + 64, 512) by 64 { later.prefetch(line) }
     }
 
-    for i in 0..bytes.size / 8 { columns.push(bytes.load_le64(8 * i)) }
+    spec had = columns
+    for i in 0..bytes.size / 8 {
+      invariant columns.size == had.size + i and had.is_prefix_of(columns)
+      invariant every k in 0..i { columns[had.size + k] == bytes.load_le64(8 * k) }
+
+      columns.push(bytes.load_le64(8 * i))
+    }
+
+    proof if is_valid {
+      prove extract.are_copies(bytes, lists[at], cuts(@parts[at].kept, anchor), @layout.width())
+      cuts_join(kept_in(@parts, at), @parts[at].kept, anchor)
+      one_collected(
+        had,
+        columns,
+        bytes,
+        lists[..at + 1],
+        @layout.width(),
+        cuts(kept_in(@parts, at), anchor),
+        cuts(@parts[at].kept, anchor),
+      )
+      prove lists[..at + 1][..at] == lists[..at]
+    }
   }
 
-  (columns, pieces.map(piece => piece.1))
+  (columns, lists)
 }
 
 // So few products come before such an anchor that it's quicker to give each of them a row.

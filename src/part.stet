@@ -287,7 +287,11 @@ pub fn Part.list_bounds(self) -> List<Size> {
   bounds
 }
 
-pub fn Part.drop_staple_rows(edit self) { @staple_rows = [] }
+pub fn Part.drop_staple_rows(edit self) {
+  claim identical(self, Part { ..old self, staple_rows: [] })
+
+  @staple_rows = []
+}
 
 // A batch's receipts, which a part is made from.
 pub spec fn receipts_of(batch: Batch, product_of: [Product]) -> List<Receipt> {
