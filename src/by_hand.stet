@@ -29,6 +29,10 @@ pub spec fn is_set(set: [Product]) -> Bool {
   }
 }
 
+pub spec fn is_frequent(pile: [Receipt], set: [Product], min_count: Int) -> Bool {
+  set.size > 0 and is_set(set) and count(pile, set) >= min_count
+}
+
 // A shorter form has part of the premise, or none of it, and then it predicts by chance.
 pub spec fn is_shorter(form: [Product], premise: [Product]) -> Bool {
   is_within(form, premise) and not is_within(premise, form)
