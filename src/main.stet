@@ -3,6 +3,8 @@ import cli
 import cores
 import csv
 import io
+import ./by_hand { Receipt }
+import ./index
 import ./input
 import ./level { SetSize }
 import ./receipts { Pile, Receipts }
@@ -45,11 +47,17 @@ const exit_output_lost: u8 = 3
 const exit_reader_gone: u8 = 141  // as if by SIGPIPE
 
 // One core writes a piece while the others word the next ones.
-fn print_report(pile: Receipts, found: Found, limits: Limits, lists_sets: Bool) {
+fn print_report(
+  pile: Receipts,
+  found: Found,
+  limits: Limits,
+  lists_sets: Bool,
+  read: ProofOnly<List<Receipt>>,
+) {
   table = if lists_sets {
     report.set_table(pile, found.levels)
   } else {
-    report.rule_table(pile, found.levels, rules.find(found.levels, pile.total, proof_only([])))
+    report.rule_table(pile, found.levels, rules.find(found.levels, pile.total, read))
   }
 
   io.write_stdout(report.summary(pile, found, limits) + table.heading)
@@ -81,8 +89,9 @@ fn main() -> u8 {
     max_work: options.max_work * million,
   }
 
+  spec read = index.pile_of(shares)
   found = search.find_sets(pile, shares, limits)
-  print_report(pile, found, limits, options.sets) catch e {
+  print_report(pile, found, limits, options.sets, proof_only(read)) catch e {
     if e.reason is :closed { return exit_reader_gone }
     return io.report(exit_output_lost, "together: output was lost: {e}")
   }

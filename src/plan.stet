@@ -144,7 +144,7 @@ fn bands_of(sets: Level) -> List<Band> {
 // A job's sets all have its anchor, unless they're single products.
 pub proof fn job_has_one_anchor(job: Job, sets: Level) {
   require job.is_in(sets), sets.is_sorted(), sets.set_size >= 2
-  claim job.first() < job.end() <= sets.counts.size
+  claim job.end() <= sets.counts.size
   claim every index in job.first()..job.end() {
     sets.sets()[index][0] == sets.sets()[job.first()][0]
   }
@@ -156,4 +156,11 @@ pub proof fn job_has_one_anchor(job: Job, sets: Level) {
   prove every index in job.first()..job.end() {
     sets.sets()[job.first()] <= sets.sets()[index] <= sets.sets()[last.end - 1]
   }
+}
+
+pub proof fn job_goes_forward(job: Job, sets: Level) {
+  require job.is_in(sets)
+  claim job.first() < job.end() <= sets.counts.size
+
+  prove every at in 0..job.bands.size { job.first() <= job.bands[at].first }
 }

@@ -1,7 +1,7 @@
 // Finds the frequent sets. They're paid for one size after another, which decides where the work
 // limit stops the search. But making an anchor's bit rows is most of the cost, so while they're at
 // hand for its pairs, its larger sets are counted too.
-part proofs/extending
+part proofs/extending, proofs/search
 
 import parallel
 import ./bit_rows { Row, Wanted }
@@ -11,6 +11,7 @@ import ./level { Level, SetSize, parent_of }
 import ./part { Layout, staples }
 import ./plan { Band, Job }
 import ./receipts { Product, Receipts, Share }
+import ./rules
 import ./work { Budget, Steps }
 
 pub type MinCount = Int where it >= 1, "must be at least 1"
@@ -31,31 +32,112 @@ data Family { levels: List<Level>, is_whole: Bool = true }
 // How many jobs run before their results are paid for. It doesn't affect what's found.
 const jobs_per_wave = 64
 
+// Whether the reader's totals and its ranking are true of the receipts that it kept.
+pub spec fn is_read(receipts: Receipts, pile: [Receipt]) -> Bool {
+  part.have_no_repeats(pile)
+    and receipts.total == pile.size
+    and (every product: Product {
+      by_hand.count(pile, [product]) == (receipts.counts.get(product) else 0)
+    })
+    and is_ranked(receipts.counts)
+}
+
+spec fn is_ranked(counts: [Size]) -> Bool {
+  every j in 0..counts.size {
+    every i in 0..j { counts[i] >= counts[j] }
+  }
+}
+
+// Each level has sets of its own size, once each, whose counts are exact and reach the minimum.
+pub spec fn Found.is_true(self, pile: [Receipt], limits: Limits) -> Bool {
+  1 <= @levels.size <= limits.max_size and every at, sets in @levels {
+    sets.set_size == at + 1 and sets.is_true(pile, limits.min_count)
+  }
+}
+
+// It has every set of up to `size` products that reaches the minimum.
+pub spec fn Found.has_all(self, pile: [Receipt], limits: Limits, size: Int) -> Bool {
+  every set: Products {
+    if set.all.size <= size and by_hand.is_frequent(pile, set.all, limits.min_count) {
+      @levels.get(set.all.size - 1) is some(sets) and sets.sets().has(set.all)
+    }
+  }
+}
+
 pub fn find_sets(receipts: Receipts, take shares: List<Share>, limits: Limits) -> Found {
+  spec pile = index.pile_of(old shares)
+  spec is_valid = is_read(receipts, pile)
+
+  // Every count is that of a plain pass, whether or not the search is cut short.
+  claim if is_valid { result.is_true(pile, limits) }
+
+  // No frequent set is missed, except of the last size in a search that says it's incomplete.
+  claim if is_valid {
+    result.has_all(
+      pile,
+      limits,
+      if result.is_complete { limits.max_size } else { result.levels.size - 1 },
+    )
+  }
+
+  // So the rules can be judged from them.
+  claim if is_valid { rules.are_true(result.levels, pile) }
+
+  spec goal = Goal { pile, min_count: limits.min_count }
   var levels: List<Level> = [singles(receipts, limits.min_count)], budget = Budget(limits.max_work)
   products = levels[0].size()
-  if limits.max_size == 1 or products < 2 { return Found { levels, is_complete: true } }
+  proof if is_valid { singles_are_exact(goal, receipts, levels[0]) }
+  if limits.max_size == 1 or products < 2 {
+    found = Found { levels, is_complete: true }
+    proof if is_valid { levels_are_found(goal, found, limits) }
+    return found
+  }
 
   layout = Layout { products, is_wide: products > 1 << 16, has_staple_rows: limits.max_size > 2 }
   var search = Search { index: Index(receipts, shares, layout), limits }
   var families = List<Family>()
+  spec var is_last = false
   while levels.size < limits.max_size and not budget.has_refused {
+    invariant 1 <= levels.size <= limits.max_size and not is_last and search.limits == limits
+    invariant search.index.pile() == pile
+      and search.index.layout == layout
+      and levels[0].size() == products
+    invariant if is_valid { search.is_valid() and goal.are_families(families) }
+
+    invariant if is_valid { goal.are_levels(levels, not budget.has_refused) }
+
     next = if levels.size == 1 {
       search.find_pairs(levels[0], edit families, edit budget)
     } else {
       search.extend(levels[levels.size - 1], families, edit budget)
     }
 
-    if next.size() == 0 and not budget.has_refused { break }
+    if next.size() == 0 and not budget.has_refused {
+      proof if is_valid { none_is_larger(goal, next) }
+      spec is_last = true
+      break
+    }
+
     levels.push(next)
   }
 
-  Found { levels, is_complete: not budget.has_refused }
+  found = Found { levels, is_complete: not budget.has_refused }
+  proof if is_valid { levels_are_found(goal, found, limits) }
+  found
 }
 
 fn singles(receipts: Receipts, min_count: MinCount) -> Level {
+  claim result.set_size == 1
+  claim if is_ranked(receipts.counts) {
+    are_singles(result, receipts.counts, receipts.counts.size, min_count)
+  }
+
   var level = Level(1)
   for product, count in receipts.counts {
+    invariant if is_ranked(receipts.counts) {
+      are_singles(level, receipts.counts, product, min_count)
+    }
+
     if count >= min_count { level.push([], u32(product), count) }
   }
 
@@ -70,33 +152,110 @@ fn Search.find_pairs(
   edit families: List<Family>,
   edit budget: Budget,
 ) -> Level {
+  spec goal = (old self).goal()
+  spec is_valid = (old self).is_valid()
+    and goal.are_families(old families)
+    and singles.set_size == 1
+    and singles.size() == (old self).index.layout.products
+  claim result.set_size == 2 and @is_like(old self)
+  claim if is_valid {
+    @is_valid() and goal.are_families(families) and goal.is_true(result)
+  }
+
+  claim if is_valid and not budget.has_refused { goal.is_whole(result) }
+
   var pairs = Level(2), anchors = Anchors()
   jobs = plan.jobs_for(singles)
-  for wave in jobs.chunks(jobs_per_wave) {
-    // Keeping sets only leaves less to spend, so every job that's paid for below is among these.
-    wanted = @affordable(wave, singles, budget).size
-    for alike in wave[..wanted].chunks_by(job => @is_crowd(job, singles)) {
-      if @is_crowd(alike[0], singles) {
-        for found in take parallel.map(alike, job => @families_of_crowd(job)) {
-          families.append(found)
-        }
-      } else {
-        @add_families(singles, alike[alike.size - 1].sets().1, edit anchors, edit families)
-      }
+  for start in 0..jobs.size by jobs_per_wave {
+    invariant @is_like(old self)
+    invariant if is_valid {
+      @is_valid() and anchors.are_from(@index) and goal.are_families(families)
     }
 
-    for job in wave {
+    invariant if is_valid {
+      goal.has_pairs_before(pairs, plan.end_of(jobs, min(start, jobs.size)))
+    }
+
+    // Keeping sets only leaves less to spend, so every job that's paid for below is among these.
+    end = min(start + jobs_per_wave, jobs.size)
+    @count_pairs(
+      @affordable(jobs[start..end], singles, budget),
+      singles,
+      edit anchors,
+      edit families,
+    )
+    for number in start..end {
+      invariant if is_valid { goal.has_pairs_before(pairs, plan.end_of(jobs, number)) }
+
+      job = jobs[number]
       if budget.buy(1, work.price_of_job(job, singles, @index)) == 0 { return pairs }
-      (first, end) = job.sets()
-      for family in families[first..end] {
-        found = family.levels[0]
-        pairs.append(found, 0, budget.buy(found.size(), work.price_of_keeping(2)))
+      proof if is_valid {
+        over_a_single(goal, pairs, singles, plan.end_of(jobs, number), job.first())
+        plan.job_goes_forward(job, singles)
+      }
+
+      for anchor in job.sets().0..job.sets().1 {
+        invariant if is_valid { goal.has_pairs_before(pairs, anchor) }
+
+        spec had = pairs
+        found = families[anchor].levels[0]
+        bought = budget.buy(found.size(), work.price_of_keeping(2))
+        pairs.append(found, 0, bought)
+        proof if is_valid {
+          prove families[anchor].is_for(u32(anchor), goal)
+          one_more_anchor(goal, had, pairs, found, u32(anchor), bought)
+        }
+
         if budget.has_refused { return pairs }
       }
     }
   }
 
+  proof if is_valid {
+    over_a_single(goal, pairs, singles, plan.end_of(jobs, jobs.size), singles.size())
+    no_rarer_anchor(goal, pairs, singles.size())
+  }
+
   pairs
+}
+
+// Adds the families of the jobs' anchors.
+fn Search.count_pairs(
+  edit self,
+  jobs: [Job],
+  singles: Level,
+  edit anchors: Anchors,
+  edit families: List<Family>,
+) {
+  spec goal = (old self).goal()
+  spec is_valid = (old self).is_valid()
+    and (old anchors).are_from((old self).index)
+    and goal.are_families(old families)
+  claim @is_like(old self)
+  claim if is_valid {
+    @is_valid() and anchors.are_from(@index) and goal.are_families(families)
+  }
+
+  for alike in jobs.chunks_by(job => @is_crowd(job, singles)) {
+    invariant @is_like(old self)
+    invariant if is_valid {
+      @is_valid() and anchors.are_from(@index) and goal.are_families(families)
+    }
+
+    if @is_crowd(alike[0], singles) {
+      crowds = parallel.map(alike, job => @families_of_crowd(job))
+      spec all = crowds
+      for at, found in take crowds {
+        invariant if is_valid { goal.are_families(families) }
+
+        if families.size != alike[at].sets().0 { panic("a family's place is its anchor") }
+        prove if is_valid { goal.are_families_from(all[at], alike[at].first()) }
+        families.append(found)
+      }
+    } else {
+      @add_families(singles, alike[alike.size - 1].sets().1, edit anchors, edit families)
+    }
+  }
 }
 
 fn Search.is_crowd(self, job: Job, singles: Level) -> Bool {
@@ -106,6 +265,9 @@ fn Search.is_crowd(self, job: Job, singles: Level) -> Bool {
 
 // They have only their pairs, since a crowd's rows aren't kept.
 fn Search.families_of_crowd(self, job: Job) -> List<Family> {
+  require job.sets().1 <= @index.layout.products
+  claim if @is_valid() { @goal().are_families_from(result, job.first()) }
+
   (first, end) = job.sets()
   counts = @index.count_crowd(first, end)
   List.filled_by(end - first, at => {
@@ -122,8 +284,23 @@ fn Search.add_families(
   edit anchors: Anchors,
   edit families: List<Family>,
 ) {
+  require end <= @index.layout.products
+  spec goal = (old self).goal()
+  spec is_valid = (old self).is_valid()
+    and (old anchors).are_from((old self).index)
+    and goal.are_families(old families)
+  claim @is_like(old self)
+  claim if is_valid {
+    @is_valid() and anchors.are_from(@index) and goal.are_families(families)
+  }
+
   all_bits = singles.counts.sum()
   while families.size < end {
+    invariant @is_like(old self)
+    invariant if is_valid {
+      @is_valid() and anchors.are_from(@index) and goal.are_families(families)
+    }
+
     first = families.size
     if first == staples and families.all(family => family.is_whole) { @index.drop_staple_rows() }
     anchors.reach(@index, u32(first))
@@ -288,29 +465,94 @@ inline fn Search.next_ahead(
 // Returns the frequent sets that have one more product than these, or as many of the first as the
 // budget pays for.
 fn Search.extend(self, sets: Level, families: [Family], edit budget: Budget) -> Level {
+  spec goal = @goal()
+  spec is_valid =
+    @is_valid() and goal.are_families(families) and sets.set_size >= 2 and goal.is_whole(sets)
+  claim result.set_size == sets.set_size + 1
+  claim if is_valid { goal.is_true(result) }
+  claim if is_valid and not budget.has_refused { goal.is_whole(result) }
+
+  proof if is_valid { whole_is_closed(goal, sets) }
   var next = Level(sets.set_size + 1), anchors = Anchors()
   jobs = plan.jobs_for(sets)
-  for wave in jobs.chunks(jobs_per_wave) {
-    uncounted = @affordable(wave, sets, budget).filter(job => counted(job, sets, families) is none)
+  for start in 0..jobs.size by jobs_per_wave {
+    invariant if is_valid {
+      anchors.are_from(@index)
+        and goal.are_children(next, sets, 0, plan.end_of(jobs, min(start, jobs.size)))
+    }
+
+    wave = jobs[start..min(start + jobs_per_wave, jobs.size)]
+    affordable = @affordable(wave, sets, budget)
+    uncounted = affordable.filter(job => counted(job, sets, families) is none)
+    prove uncounted == wave[..affordable.size].filter(other => is_uncounted(other, sets, families))
+    prove every job in uncounted { job.is_in(sets) }
     fresh = @run_all(uncounted, sets, edit anchors)
     var used: Size = 0
-    for job in wave {
+    for at, job in wave {
+      invariant used == wave[..at].count(other => is_uncounted(other, sets, families))
+      invariant if is_valid {
+        goal.are_children(next, sets, 0, plan.end_of(jobs, start + at))
+      }
+
       if budget.buy(1, work.price_of_job(job, sets, @index)) == 0 { return next }
+      proof place_among_kept(
+        wave,
+        affordable.size,
+        at,
+        other => is_uncounted(other, sets, families),
+      )
       found = counted(job, sets, families) else {
         used += 1
         fresh[used - 1]
       }
 
-      // A family's sets may have come from several jobs.
-      (first, end) = job.sets()
-      from = if first == 0 { 0 } else { found.count_up_to(sets.set(first - 1)) }
-      count = found.count_up_to(sets.set(end - 1)) - from
-      next.append(found, from, from + budget.buy(count, work.price_of_keeping(next.set_size)))
+      prove job == jobs[start + at] and job.is_in(sets)
+      proof if is_valid {
+        over_a_gap(goal, next, sets, 0, plan.end_of(jobs, start + at), job.first())
+        if not is_uncounted(job, sets, families) { family_covers(goal, found, sets, job) }
+        plan.job_goes_forward(job, sets)
+        prove goal.covers(found, sets, job.first(), job.end())
+      }
+
+      keep(job, sets, found, edit next, edit budget, proof_only(goal))
       if budget.has_refused { return next }
     }
   }
 
+  proof if is_valid {
+    over_a_gap(goal, next, sets, 0, plan.end_of(jobs, jobs.size), sets.size())
+    children_are_all(goal, next, sets, 0, all_products)
+  }
+
   next
+}
+
+// Adds the job's own sets from among those that were found, as far as the budget goes.
+inline fn keep(
+  job: Job,
+  sets: Level,
+  found: Level,
+  edit next: Level,
+  edit budget: Budget,
+  goal: ProofOnly<Goal>,
+) {
+  spec is_valid = sets.is_sorted()
+    and job.first() < job.end()
+    and goal.are_children(old next, sets, 0, job.first())
+    and goal.covers(found, sets, job.first(), job.end())
+  claim next.set_size == old next.set_size
+  claim if is_valid { goal.is_true(next) }
+  claim if is_valid and not budget.has_refused { goal.are_children(next, sets, 0, job.end()) }
+
+  // A family's sets may have come from several jobs.
+  (first, end) = job.sets()
+  from = if first == 0 { 0 } else { found.count_up_to(sets.set(first - 1)) }
+  to = found.count_up_to(sets.set(end - 1))
+  bought = budget.buy(to - from, work.price_of_keeping(next.set_size))
+  next.append(found, from, from + bought)
+  proof if is_valid {
+    one_more_job(goal, old next, next, found, sets, first, end, from, from + bought, to)
+  }
 }
 
 // Returns the sets of the next size that have the job's anchor, if they've been counted already.
@@ -320,6 +562,9 @@ fn counted(job: Job, sets: Level, families: [Family]) -> read Level? {
 
 // Returns as many of the first jobs as the budget could pay for, if they found nothing to keep.
 fn Search.affordable(self, jobs: [Job], sets: Level, budget: Budget) -> [Job] {
+  from jobs
+  claim result.is_prefix_of(jobs)
+
   var trial = copy budget
   for at, job in jobs {
     if trial.buy(1, work.price_of_job(job, sets, @index)) == 0 { return jobs[..at] }
@@ -330,8 +575,25 @@ fn Search.affordable(self, jobs: [Job], sets: Level, budget: Budget) -> [Job] {
 
 // Returns what each job finds.
 fn Search.run_all(self, jobs: [Job], sets: Level, edit anchors: Anchors) -> List<Level> {
+  spec goal = @goal()
+  spec is_valid = @is_valid()
+    and (old anchors).are_from(@index)
+    and goal.is_closed(sets)
+    and every job in jobs { job.is_in(sets) }
+  claim result.size == jobs.size
+  claim if is_valid { anchors.are_from(@index) }
+  claim if is_valid {
+    every at, found in result { goal.covers(found, sets, jobs[at].first(), jobs[at].end()) }
+  }
+
   var all = List<Level>()
   while all.size < jobs.size {
+    invariant all.size <= jobs.size
+    invariant if is_valid { anchors.are_from(@index) }
+    invariant if is_valid {
+      every at, found in all { goal.covers(found, sets, jobs[at].first(), jobs[at].end()) }
+    }
+
     rest = jobs[all.size..]
     anchors.reach(@index, rest[0].anchor(sets))
     ready = rest[..rest.partition_point(job => job.anchor(sets) < anchors.end)]
