@@ -64,6 +64,11 @@ pub spec fn Found.has_all(self, pile: [Receipt], limits: Limits, size: Int) -> B
   }
 }
 
+spec fn was_refused() -> Bool {
+  (any Search.find_pairs(budget: left) returned _ { left.has_refused })
+    or any Search.extend(budget: left) returned _ { left.has_refused }
+}
+
 pub fn find_sets(receipts: Receipts, take shares: List<Share>, limits: Limits) -> Found {
   spec pile = index.pile_of(old shares)
   spec is_valid = is_read(receipts, pile)
@@ -79,6 +84,9 @@ pub fn find_sets(receipts: Receipts, take shares: List<Share>, limits: Limits) -
       if result.is_complete { limits.max_size } else { result.levels.size - 1 },
     )
   }
+
+  // It's complete just if its budget refused nothing.
+  claim result.is_complete == not was_refused()
 
   // So the rules can be judged from them.
   claim if is_valid { rules.are_true(result.levels, pile) }
@@ -96,14 +104,15 @@ pub fn find_sets(receipts: Receipts, take shares: List<Share>, limits: Limits) -
   layout = Layout { products, is_wide: products > 1 << 16, has_staple_rows: limits.max_size > 2 }
   var search = Search { index: Index(receipts, shares, layout), limits }
   var families = List<Family>()
-  spec var is_last = false
+
   while levels.size < limits.max_size and not budget.has_refused {
-    invariant 1 <= levels.size <= limits.max_size and not is_last and search.limits == limits
+    invariant 1 <= levels.size <= limits.max_size and search.limits == limits
     invariant search.index.pile() == pile
       and search.index.layout == layout
       and levels[0].size() == products
     invariant if is_valid { search.is_valid() and goal.are_families(families) }
 
+    invariant budget.has_refused == was_refused()
     invariant if is_valid { goal.are_levels(levels, not budget.has_refused) }
 
     next = if levels.size == 1 {
@@ -114,7 +123,7 @@ pub fn find_sets(receipts: Receipts, take shares: List<Share>, limits: Limits) -
 
     if next.size() == 0 and not budget.has_refused {
       proof if is_valid { none_is_larger(goal, next) }
-      spec is_last = true
+
       break
     }
 
