@@ -1,5 +1,8 @@
 // One core's share of the reading. It turns rows of CSV into numbers, and counts each product.
+part proofs/tally
+
 import csv
+import ./by_hand
 import ./cells { Scanner, room_for_ends, window_bytes }
 import ./names { Names, Number }
 
@@ -40,6 +43,9 @@ pub spec fn Batch.read(self, product_of: [u32], end: Int) -> List<List<u32>> {
   earlier.with_item_at(earlier.size - 1, last + [product])
 }
 
+// No receipt has a number twice, and the counts are those of a plain pass.
+pub spec fn Batch.is_counted(self) -> Bool { are_counts(@counts, decoded(@entries, @large)) }
+
 const escape = 0x7fff
 
 pub fn Batch.new() -> Batch { Batch {} }
@@ -61,6 +67,8 @@ pub inline fn Batch.each_entry(self, visit: fn(Int, Number, Int)) {
 }
 
 simd fn Batch.extend(edit self, entries: [u16]) {
+  claim @entries == old @entries + entries and @large == old @large
+
   @receipts += entries.count(entry => entry % 2 == 1)
   @entries.extend(entries)
 }
@@ -82,6 +90,37 @@ pub type Tally {
   ends: List<u16> = List.filled(room_for_ends, 0),
   cells: List<Number> = List.filled(window_bytes, 0),
   kept: List<u16> = List.filled(window_bytes, 0),
+
+  // What a plain pass would have made of the open batch's cells.
+  plain: ProofOnly<Reading> = proof_only(Reading { done: [], open: [] }),
+}
+  claim every closed in @batches { closed.is_counted() }
+  claim @plain.is_in(@batch.entries, @batch.large, @receipt_start)
+    and @plain.is_seen(@seen, @receipt_start)
+
+// The receipts that have ended, and the one that hasn't yet.
+spec data Reading { done: List<List<Number>>, open: List<Number> }
+
+spec fn Reading.receipts(self) -> List<List<Number>> {
+  if @open.size == 0 { @done } else { @done + [@open] }
+}
+
+// An empty cell is ignored, and so is a product that's already on the receipt.
+spec fn Reading.with_cell(self, number: Number, ends_row: Bool) -> Reading {
+  open = if number == 0 or @open.has(number) { @open } else { @open + [number] }
+  if ends_row and open.size > 0 {
+    Reading { done: @done + [open], open: [] }
+  } else {
+    Reading { done: @done, open }
+  }
+}
+
+spec fn Reading.with_cells(self, cells: [Number], ends: [u16], text: [u8], count: Int) -> Reading {
+  require 0 <= count <= cells.size, count <= ends.size
+
+  if count == 0 { return self }
+  @with_cells(cells, ends, text, count - 1)
+    .with_cell(cells[count - 1], text.get(ends[count - 1]) == '\n')
 }
 
 // A batch is closed once it has about `batch_entries` entries.
@@ -109,22 +148,23 @@ pub fn Tally.add(edit self, rows: [u8]) {
 }
 
 pub fn Tally.take_batches(edit self) -> List<Batch> {
+  claim every batch in result { batch.is_counted() }
+
   if @batch.receipts > 0 { @close_batch() }
   @batches.take()
 }
 
 // Adds the cells' numbers to the batch, leaving out those that are empty or already on the receipt.
-fn Tally.add_cells(edit self, text: [u8], count: Size) {
+// It has no branch for the end of a receipt, since that comes at random.
+simd fn Tally.add_cells(edit self, text: [u8], count: Size) {
+  require count <= window_bytes, @batch.entries.size < u32.max_value() - window_bytes
+  require count <= @cells.size, count <= @ends.size
+  claim @plain == (old @plain).with_cells(old @cells, old @ends, text, count)
+
+  spec (had, had_seen) = (@plain, @seen)
   @seen.grow_to(@names.numbers.size, Seen {})
   @seen[0].new_from = u32.max_value()
-  kept = @keep_new(text, count)
-  @batch.extend(@kept[..kept])
-}
-
-// Writes the new entries in `kept`, and returns how many they are. It has no branch for the end of
-// a receipt, since that comes at random.
-simd fn Tally.keep_new(edit self, text: [u8], count: Size) -> Size {
-  require count <= window_bytes, @batch.entries.size < u32.max_value() - window_bytes
+  proof more_names(had, had_seen, @seen, @receipt_start)
 
   first = @batch.entries.size
   ends = @ends[..count]
@@ -133,6 +173,14 @@ simd fn Tally.keep_new(edit self, text: [u8], count: Size) -> Size {
   edit seen = @seen[..]
   var next = first, start = @receipt_start
   for i, number in cells {
+    spec reading = had.with_cells(@cells, @ends, text, i)
+
+    invariant first <= next <= first + i and seen.size > 0 and seen[0].new_from == u32.max_value()
+    invariant reading.is_in(@batch.entries + kept[..next - first], @batch.large, start)
+    invariant reading.is_seen(seen, start)
+
+    spec (entries, large, before, had_start) =
+      (@batch.entries + kept[..next - first], @batch.large, seen, start)
     edit product = seen[number]
     is_new = product.new_from <= start
     product.new_from = max(product.new_from, u32(start + 1))
@@ -143,19 +191,31 @@ simd fn Tally.keep_new(edit self, text: [u8], count: Size) -> Size {
       short = escape
     }
 
-    kept[next - first] = 2 * u16(short) + u16(next == start)
+    entry = 2 * u16(short) + u16(next == start)
+    kept[next - first] = entry
     next += Int(is_new)
-    start = if text[ends[i]] == '\n' { next } else { start }
+    ends_row = text[ends[i]] == '\n'
+    start = if ends_row { next } else { start }
+    proof {
+      prove is_new == (number != 0 and not reading.open.has(number))
+      prove @batch.entries + kept[..next - first]
+        == if is_new { entries + [entry] } else { entries }
+      if is_new { one_more_entry(entries, large, entry, number) }
+      one_more_seen(reading, before, seen, had_start, start, number, ends_row)
+    }
   }
 
   @receipt_start = start
-  next - first
+  @batch.extend(kept[..next - first])
+  @plain = proof_only(had.with_cells(@cells, @ends, text, count))
 }
 
 fn Tally.close_batch(edit self) {
   @batch.counts = @seen.map(product => product.count)
+  prove @batch.is_counted()
   @seen.fill(Seen {})
   @receipt_start = 0
+  @plain = proof_only(Reading { done: [], open: [] })
   size = @batch.entries.size
   @batches.push(replace(edit @batch, Batch {}))
   @batch.entries.reserve(size + size / 32)

@@ -1,0 +1,118 @@
+// Why a batch has each of a receipt's products once, and counts them as a plain pass would.
+part of tally
+
+spec fn escapes_in(entries: [u16]) -> Int { entries.count(entry => entry / 2 == escape) }
+
+spec fn decoded(entries: [u16], large: [Number]) -> List<List<Number>> {
+  entry = entries.last() else return []
+  before = entries[..entries.size - 1]
+  earlier = decoded(before, large)
+  number = if entry / 2 == escape { large.get(escapes_in(before)) else 0 } else { u32(entry / 2) }
+  if entry % 2 == 1 { return earlier + [[number]] }
+  last = earlier.last() else return []
+  earlier.with_item_at(earlier.size - 1, last + [number])
+}
+
+spec fn are_distinct_below(receipts: [List<Number>], end: Int) -> Bool {
+  every receipt in receipts {
+    by_hand.has_no_repeat(receipt) and every number in receipt { number < end }
+  }
+}
+
+spec fn times_on(receipts: [List<Number>], number: Int) -> Int {
+  receipts.count(receipt => any own in receipt { own == number })
+}
+
+spec fn are_counts(counts: [u32], receipts: [List<Number>]) -> Bool {
+  are_distinct_below(receipts, counts.size)
+    and every number, count in counts { count == times_on(receipts, number) }
+}
+
+// The entries are these receipts, and the open one's begin at `start`.
+spec fn Reading.is_in(self, entries: [u16], large: [Number], start: Int) -> Bool {
+  large.size == escapes_in(entries)
+    and decoded(entries, large) == @receipts()
+    and start + @open.size == entries.size
+}
+
+spec fn Reading.is_seen(self, seen: [Seen], start: Int) -> Bool {
+  are_distinct_below(@receipts(), seen.size) and every number, product in seen {
+    product.count == times_on(@receipts(), number)
+      and (number == 0
+        or product.new_from <= start + 1
+          and (product.new_from > start) == any own in @open { own == number })
+  }
+}
+
+proof fn more_names(reading: Reading, had: [Seen], seen: [Seen], start: Size) {
+  require reading.is_seen(had, start), had.size <= seen.size
+  require every number, product in seen {
+    earlier = had.get(number) else Seen {}
+    product.count == earlier.count and (number == 0 or product.new_from == earlier.new_from)
+  }
+
+  claim reading.is_seen(seen, start)
+
+  prove every number in had.size..seen.size { times_on(reading.receipts(), number) == 0 }
+  prove reading.open.size == 0 or reading.receipts()[reading.done.size] == reading.open
+}
+
+proof fn later_escapes(entries: [u16], large: [Number], number: Number) {
+  require escapes_in(entries) <= large.size
+  claim decoded(entries, large + [number]) == decoded(entries, large)
+
+  if entries.size > 0 { later_escapes(entries[..entries.size - 1], large, number) }
+}
+
+proof fn one_more_entry(entries: [u16], large: [Number], entry: u16, number: Number) {
+  require large.size == escapes_in(entries), entry / 2 == min(number, escape)
+
+  spec now_large = if number >= escape { large + [number] } else { large }
+  spec earlier = decoded(entries, large)
+  claim now_large.size == escapes_in(entries + [entry])
+  claim decoded(entries + [entry], now_large)
+    == if entry % 2 == 1 {
+      earlier + [[number]]
+    } else if earlier.last() is some(last) {
+      earlier.with_item_at(earlier.size - 1, last + [number])
+    } else {
+      []
+    }
+
+  later_escapes(entries, large, number)
+  prove (entries + [entry])[..entries.size] == entries
+}
+
+proof fn one_more_seen(
+  reading: Reading,
+  had: [Seen],
+  seen: [Seen],
+  had_start: Int,
+  start: Int,
+  number: Number,
+  ends_row: Bool,
+) {
+  spec is_new = number != 0 and not reading.open.has(number)
+  spec size = reading.open.size + Int(is_new)
+
+  require reading.is_seen(had, had_start),
+    number < had.size,
+    seen.size == had.size,
+    start == had_start + if ends_row { size } else { 0 }
+  require every other, product in seen { other == number or product == had[other] }
+  require seen[number].count == had[number].count + Int(is_new),
+    seen[number].new_from == max(had[number].new_from, had_start + 1)
+
+  claim reading.with_cell(number, ends_row).is_seen(seen, start)
+
+  after = reading.with_cell(number, ends_row)
+  prove after.receipts()
+    == if is_new { reading.done + [reading.open + [number]] } else { reading.receipts() }
+  prove reading.open.size == 0 or reading.receipts()[reading.done.size] == reading.open
+  prove every at, receipt in reading.done { reading.receipts()[at] == receipt }
+  prove are_distinct_below(after.receipts(), seen.size)
+  prove every other in 0..seen.size {
+    times_on(after.receipts(), other)
+      == times_on(reading.receipts(), other) + Int(is_new and other == number)
+  }
+}
