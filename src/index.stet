@@ -14,7 +14,7 @@ import ./part {
   Kept, Layout, Part, count_in, is_increasing, kept_in, listed_at, product_at, products_in, staples,
   within,
 }
-import ./receipts { Product, Receipts, Share }
+import ./receipts { Product, Receipts, Share, pile_of }
 import ./tally { Batch }
 import ./tile
 
@@ -54,11 +54,6 @@ pub spec fn are_staple_pairs(sums: [List<Size>], pile: [Receipt]) -> Bool {
 pub spec fn are_pairs_of(anchor: Product, counts: [Size], pile: [Receipt]) -> Bool {
   counts.size == anchor
     and every other, count in counts { count == by_hand.count(pile, [anchor, u32(other)]) }
-}
-
-// All of the receipts that were read.
-pub spec fn pile_of(shares: [Share]) -> List<Receipt> {
-  shares.flat_map(share => share.batches.flat_map(batch => part.receipts_of(batch, share.products)))
 }
 
 type Making { batch: Batch, share: Size, made: (Part, PairCounts)? = none }

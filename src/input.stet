@@ -13,6 +13,8 @@ const stream_piece_bytes = 4 << 20
 
 // Reads standard input if there's no path.
 pub fn read(path: Path?, separator: csv.Separator) -> Pile {
+  claim if succeeds { result.is_read() }
+
   opened = if path is some(named) { io.open(named) } else { io.open_stdin() }
   file = take opened else return read_in_order(io.stdin(), separator)
   stat = file.stat()

@@ -4,10 +4,9 @@ import cores
 import csv
 import io
 import ./by_hand { Receipt }
-import ./index
 import ./input
 import ./level { SetSize }
-import ./receipts { Pile, Receipts }
+import ./receipts { Pile, Receipts, is_read, pile_of }
 import ./report
 import ./rules
 import ./search { Found, Limits }
@@ -71,6 +70,12 @@ fn print_report(
 }
 
 fn main() -> u8 {
+  // What's searched and judged meets the conditions of the search's claims, and of the rules'.
+  claim before search.find_sets(read, shares, _) { is_read(read, pile_of(shares)) }
+  claim before rules.find(levels, total, read) {
+    rules.are_true(levels, read) and total == read.size
+  }
+
   options = cli.read<Options>("together") catch e { return cli.report(e) }
   Pile { receipts: pile, shares } = input.read(
     options.file?.path(),
@@ -89,7 +94,7 @@ fn main() -> u8 {
     max_work: options.max_work * million,
   }
 
-  spec read = index.pile_of(shares)
+  spec read = pile_of(shares)
   found = search.find_sets(pile, shares, limits)
   print_report(pile, found, limits, options.sets, proof_only(read)) catch e {
     if e.reason is :closed { return exit_reader_gone }

@@ -1,5 +1,7 @@
 // A pile of receipts, with its products numbered from the commonest.
 import parallel
+import ./by_hand { Receipt }
+import ./part
 import ./tally { Batch, Tally }
 
 // A product's position in `Receipts.names`. The commonest product is 0, and ties go by name.
@@ -18,26 +20,58 @@ pub data Share { products: List<Product>, batches: List<Batch> }
 
 pub data Pile { receipts: Receipts, shares: List<Share> }
 
+// All of the receipts that were read.
+pub spec fn pile_of(shares: [Share]) -> List<Receipt> {
+  shares.flat_map(share => share.batches.flat_map(batch => part.receipts_of(batch, share.products)))
+}
+
+// No receipt has a product twice, the totals are those of a plain pass, and the commonest is first.
+pub spec fn is_read(receipts: Receipts, pile: [Receipt]) -> Bool {
+  are_totals(receipts.total, receipts.counts, pile) and is_ranked(receipts.counts)
+}
+
+spec fn are_totals(total: Int, counts: [Size], pile: [Receipt]) -> Bool {
+  part.have_no_repeats(pile) and total == pile.size and every product: Product {
+    by_hand.count(pile, [product]) == (counts.get(product) else 0)
+  }
+}
+
+pub spec fn is_ranked(counts: [Size]) -> Bool {
+  every j in 0..counts.size {
+    every i in 0..j { counts[i] >= counts[j] }
+  }
+}
+
+pub spec fn Pile.is_read(self) -> Bool { is_read(@receipts, pile_of(@shares)) }
+
+spec fn are_counted(batches: [Batch]) -> Bool {
+  every batch in batches { batch.is_counted() }
+}
+
 pub fn merge(take tallies: List<Tally>) -> Pile {
+  claim result.is_read()
+
   // Until they're ranked, the products are numbered in the order that they're met here.
-  var met = Map<Str, Product>(), counts = List<Size>(), shares = List<Share>(), total: Size = 0
-  var all_batches = List<List<Batch>>()
-  for edit tally in tallies { all_batches.push(tally.take_batches()) }
-  for at, batches in take all_batches {
+  var met = Map<Str, Product>(), shares = List<Share>()
+  for edit tally in tallies {
+    invariant every share in shares { are_counted(share.batches) }
+
+    shares.push(Share { products: [], batches: tally.take_batches() })
+  }
+
+  for at in 0..shares.size {
+    invariant every share in shares { are_counted(share.batches) }
+
     var products = List<Product>()
     for name, _ in tallies[at].names.numbers {
       unseen = u32(met.size)
       products.push(met.get_or_insert(name, unseen))
     }
 
-    counts.grow_to(met.size, 0)
-    for batch in batches {
-      total += batch.receipts
-      for number, count in batch.counts { counts[products[number]] += count }
-    }
-
-    shares.push(Share { products, batches })
+    shares[at].products = products
   }
+
+  counts = totals(shares, met.size).1
 
   // The empty name is on no receipt, so it's ranked last, and then left out.
   names = met.keys()
@@ -45,16 +79,86 @@ pub fn merge(take tallies: List<Tally>) -> Pile {
   parallel.sort_by(edit ranking, product => (-counts[product], names[product]))
   var ranks = List.filled(ranking.size, u32(0))
   for rank, product in ranking { ranks[product] = u32(rank) }
-  for edit share in shares {
-    for edit product in share.products { product = ranks[product] }
+  for at in 0..shares.size {
+    invariant every share in shares { are_counted(share.batches) }
+
+    shares[at].products = shares[at].products.map(product => ranks[product])
+  }
+
+  // Counting again is quick, and so nothing has to be proved about the ranking.
+  (total, all_counts) = totals(shares, ranks.size)
+  var ranked = all_counts
+  if (ranked.pop() else 0) != 0 or not ranked.is_sorted_by(count => -count) {
+    panic("the products are ranked by their counts")
   }
 
   ranking.pop()
-  receipts = Receipts {
-    total,
-    names: ranking.map(product => "{names[product]}"),
-    counts: ranking.map(product => counts[product]),
+  Pile {
+    receipts: Receipts { total, names: ranking.map(product => "{names[product]}"), counts: ranked },
+    shares,
+  }
+}
+
+// Returns how many receipts there are, and how many each product is on.
+fn totals(shares: [Share], products: Size) -> (Size, List<Size>) {
+  proved require every share in shares { are_counted(share.batches) }
+  claim are_totals(result.0, result.1, pile_of(shares))
+
+  var total: Size = 0, counts: List<Size> = List.filled(products, 0)
+  for at, share in shares {
+    invariant are_totals(total, counts, pile_of(shares[..at]))
+
+    check_no_repeat(share.products, products)
+    for done, batch in share.batches {
+      spec earlier = pile_of(shares[..at])
+        + share.batches[..done].flat_map(one => part.receipts_of(one, share.products))
+
+      invariant are_totals(total, counts, earlier)
+
+      spec own = part.receipts_of(batch, share.products)
+      add_counts(batch, share.products, edit counts, proof_only(earlier))
+      total += batch.receipts
+      prove are_totals(total, counts, earlier + own)
+    }
   }
 
-  Pile { receipts, shares }
+  (total, counts)
+}
+
+fn add_counts(
+  batch: Batch,
+  product_of: [Product],
+  edit counts: [Size],
+  earlier: ProofOnly<List<Receipt>>,
+) {
+  require batch.counts.size <= product_of.size
+  proved require batch.is_counted(),
+    by_hand.has_no_repeat(product_of),
+    are_totals(earlier.size, counts, earlier)
+  spec own = part.receipts_of(batch, product_of)
+  claim are_totals(earlier.size + batch.receipts, counts, earlier + own)
+
+  proof tally.products_are_counted(batch, product_of)
+  for number, count in batch.counts {
+    invariant every product: Product {
+      (counts.get(product) else 0)
+        == by_hand.count(earlier, [product])
+          + if product_of[..number].has(product) { by_hand.count(own, [product]) } else { 0 }
+    }
+
+    counts[product_of[number]] += count
+  }
+}
+
+fn check_no_repeat(products: [Product], end: Size) {
+  claim by_hand.has_no_repeat(products)
+
+  var is_seen = List.filled(end, false)
+  for at, product in products {
+    invariant by_hand.has_no_repeat(products[..at])
+      and every earlier in products[..at] { is_seen.get(earlier) == true }
+
+    if is_seen[product] { panic("two names have different products") }
+    is_seen[product] = true
+  }
 }

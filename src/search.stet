@@ -10,7 +10,7 @@ import ./index { Anchors, Index, Projection }
 import ./level { Level, SetSize, parent_of }
 import ./part { Layout, staples }
 import ./plan { Band, Job }
-import ./receipts { Product, Receipts, Share }
+import ./receipts { Product, Receipts, Share, is_ranked, is_read, pile_of }
 import ./rules
 import ./work { Budget, Steps }
 
@@ -31,22 +31,6 @@ data Family { levels: List<Level>, is_whole: Bool = true }
 
 // How many jobs run before their results are paid for. It doesn't affect what's found.
 const jobs_per_wave = 64
-
-// Whether the reader's totals and its ranking are true of the receipts that it kept.
-pub spec fn is_read(receipts: Receipts, pile: [Receipt]) -> Bool {
-  part.have_no_repeats(pile)
-    and receipts.total == pile.size
-    and (every product: Product {
-      by_hand.count(pile, [product]) == (receipts.counts.get(product) else 0)
-    })
-    and is_ranked(receipts.counts)
-}
-
-spec fn is_ranked(counts: [Size]) -> Bool {
-  every j in 0..counts.size {
-    every i in 0..j { counts[i] >= counts[j] }
-  }
-}
 
 // Each level has sets of its own size, once each, whose counts are exact and reach the minimum.
 pub spec fn Found.is_true(self, pile: [Receipt], limits: Limits) -> Bool {
@@ -70,7 +54,7 @@ spec fn was_refused() -> Bool {
 }
 
 pub fn find_sets(receipts: Receipts, take shares: List<Share>, limits: Limits) -> Found {
-  spec pile = index.pile_of(old shares)
+  spec pile = pile_of(old shares)
   spec is_valid = is_read(receipts, pile)
 
   // Every count is that of a plain pass, whether or not the search is cut short.

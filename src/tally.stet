@@ -46,6 +46,40 @@ pub spec fn Batch.read(self, product_of: [u32], end: Int) -> List<List<u32>> {
 // No receipt has a number twice, and the counts are those of a plain pass.
 pub spec fn Batch.is_counted(self) -> Bool { are_counts(@counts, decoded(@entries, @large)) }
 
+// Giving each number its own product changes none of that.
+pub proof fn products_are_counted(batch: Batch, product_of: [u32]) {
+  require batch.is_counted(),
+    batch.counts.size <= product_of.size,
+    by_hand.has_no_repeat(product_of)
+
+  spec receipts = batch.read(product_of, batch.size())
+  claim receipts.size == batch.receipts,
+    every receipt in receipts { by_hand.has_no_repeat(receipt) }
+  claim every number, count in batch.counts {
+    by_hand.count(receipts, [product_of[number]]) == count
+  }
+
+  claim every product: u32 {
+    product_of[..batch.counts.size].has(product) or by_hand.count(receipts, [product]) == 0
+  }
+
+  numbers = decoded(batch.entries, batch.large)
+  read_is_decoded(batch, product_of, batch.size())
+  prove every at, receipt in receipts {
+    by_hand.has_no_repeat(numbers[at]) and by_hand.has_no_repeat(receipt)
+  }
+
+  prove every number, count in batch.counts {
+    by_hand.count(receipts, [product_of[number]]) == count
+  } by {
+    renamed_count(numbers, receipts, product_of, number)
+  }
+
+  prove every receipt in receipts {
+    every product in receipt { product_of[..batch.counts.size].has(product) }
+  }
+}
+
 const escape = 0x7fff
 
 pub fn Batch.new() -> Batch { Batch {} }

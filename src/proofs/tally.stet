@@ -116,3 +116,46 @@ proof fn one_more_seen(
       == times_on(reading.receipts(), other) + Int(is_new and other == number)
   }
 }
+
+spec fn are_renamed(numbers: [List<Number>], receipts: [List<u32>], product_of: [u32]) -> Bool {
+  receipts.size == numbers.size and every at, receipt in receipts {
+    receipt.size == numbers[at].size
+      and every k, product in receipt { product == (product_of.get(numbers[at][k]) else 0) }
+  }
+}
+
+proof fn read_is_decoded(batch: Batch, product_of: [u32], end: Int) {
+  require 0 <= end <= batch.size()
+  claim are_renamed(
+    decoded(batch.entries[..end], batch.large),
+    batch.read(product_of, end),
+    product_of,
+  )
+
+  if end > 0 {
+    read_is_decoded(batch, product_of, end - 1)
+    prove batch.entries[..end][..end - 1] == batch.entries[..end - 1]
+  }
+}
+
+proof fn renamed_count(
+  numbers: [List<Number>],
+  receipts: [List<u32>],
+  product_of: [u32],
+  number: Int,
+) {
+  require are_renamed(numbers, receipts, product_of), are_distinct_below(numbers, product_of.size)
+  require by_hand.has_no_repeat(product_of), 0 <= number < product_of.size
+  claim by_hand.count(receipts, [product_of[number]]) == times_on(numbers, number)
+
+  if numbers.size > 0 {
+    last = numbers.size - 1
+    renamed_count(numbers[..last], receipts[..last], product_of, number)
+    prove every k, own in numbers[last] {
+      (receipts[last][k] == product_of[number]) == (own == number)
+    }
+
+    prove by_hand.is_within([product_of[number]], receipts[last])
+      == any own in numbers[last] { own == number }
+  }
+}
