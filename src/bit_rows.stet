@@ -68,9 +68,7 @@ pub fn BitRows.joined(rows: Size, parts: [read BitRows]) -> BitRows {
       blocks.extend(part.row(u32(row)))
     }
 
-    prove blocks_in(parts, parts.size) == size
     blocks.grow_to((row + 1) * stride, [u8(0); 64])
-    prove every r in 0..row { r * stride + size <= before.size }
   }
 
   whole = BitRows { size, stride, blocks }
@@ -200,7 +198,6 @@ simd fn BitRows.transpose(edit self, columns: [Column], rows: Size, at: Size) {
     }
 
     trade_corners(edit words, 3)
-    prove every i in 0..8 { is_halfway(words[i], columns, i * 8 + group) }
     spec before = halfway
     for i in 0..8 {
       invariant every k in 0..64 {
@@ -214,11 +211,8 @@ simd fn BitRows.transpose(edit self, columns: [Column], rows: Size, at: Size) {
   stride = @stride
   edit blocks = @blocks[..]
   for first in 0..rows by 8 {
-    invariant has_rows(blocks, old @blocks, stride, at, columns, min(first, rows))
-
     var words = [[u64(0); 8]; 8]
     for i in 0..8 { copy_lanes(halfway[first + i], edit words[i]) }
-    prove every i in 0..8 { words[i] == halfway[first + i] }
 
     trade_corners(edit words, 0)
     prove every i in 0..8 {
@@ -229,7 +223,6 @@ simd fn BitRows.transpose(edit self, columns: [Column], rows: Size, at: Size) {
       }
     } by {
       prove has_bit(words[i][lane], k) == has_bit(halfway[first + k % 8][lane], k / 8 * 8 + i)
-      other_half(halfway[first + k % 8], columns, first, i, lane, k)
     }
 
     for i in 0..8 {
@@ -319,9 +312,7 @@ inline fn trade_corners(edit words: [[u64; 8]; 8], first_stage: Int) {
       w[7][lane],
       i,
       first_stage,
-    ) by {
-      cases i
-    }
+    )
 
     three_trades(
       w[0][lane],
@@ -377,7 +368,6 @@ pub simd fn BitRows.under_last(self, rows: Size, count: Size, columns: [Column])
 
   var kept = BitRows(rows, count), chosen = [u64(0); 2 * block_bits], size: Size = 0, done: Size = 0
   for at, block in @row(u32(rows - 1)) {
-    invariant size < block_bits and done <= kept.size
     invariant kept.is_filling(rows, done, chosen, size, @picked(rows - 1, columns, at * block_bits))
 
     from = columns[at * block_bits..(at + 1) * block_bits]
@@ -385,7 +375,6 @@ pub simd fn BitRows.under_last(self, rows: Size, count: Size, columns: [Column])
     pick(block, from, edit chosen, edit size)
     proof picked_by_blocks(self, rows - 1, columns, at, block_bits)
     spec all = @picked(rows - 1, columns, (at + 1) * block_bits)
-    prove all == @picked(rows - 1, columns, at * block_bits) + picked_in(block, from, block_bits)
     prove kept.is_filling(rows, done, chosen, size, all)
     if size >= block_bits {
       kept.set_columns(rows, done, chosen[..block_bits])
@@ -398,14 +387,7 @@ pub simd fn BitRows.under_last(self, rows: Size, count: Size, columns: [Column])
   kept.set_columns(rows, done, chosen[..size])
   spec picked = @picked(rows - 1, columns, @size * block_bits)
   prove kept.has_columns(rows, picked)
-  prove if @is_row(rows - 1, columns) {
-    every set: List<Row> {
-      if is_below(set, rows) {
-        kept.count(set)
-          == columns.count(column => has_bit(column, rows - 1) and has_bits(column, set))
-      }
-    }
-  } by {
+  proof if @is_row(rows - 1, columns) {
     prove every set: List<Row> {
       if is_below(set, rows) {
         kept.count(set)
@@ -430,16 +412,10 @@ inline fn pick(
   claim has_picked(old chosen, old size, chosen, size, picked_in(block, columns, block_bits))
 
   for lane in 0..8 {
-    invariant has_picked(old chosen, old size, chosen, size, picked_in(block, columns, 64 * lane))
-
     var bits = block.load_le64(8 * lane)
-    prove every k in 0..64 { has_bit(bits, k) == is_set(block, 64 * lane + k) } by {
-      column_in_word(block, lane, k)
-    }
 
     spec var next = 0
     while bits != 0 {
-      invariant 0 <= next <= 64
       invariant every k in 0..64 {
         has_bit(bits, k) == (k >= next and is_set(block, 64 * lane + k))
       }
@@ -453,22 +429,12 @@ inline fn pick(
       )
 
       bit = masks.first_set_bit(bits)
-      prove next <= bit < 64 and is_set(block, 64 * lane + bit)
-      prove every k in 64 * lane + next..64 * lane + bit { not is_set(block, k) } by {
-        prove not has_bit(bits, k - 64 * lane)
-      }
 
       proof none_picked(block, columns, 64 * lane + next, 64 * lane + bit)
       chosen[size] = columns[bit * 8 + lane]
-      prove picked_in(block, columns, 64 * lane + bit + 1)
-        == picked_in(block, columns, 64 * lane + next) + [chosen[size]]
       size += 1
       bits = masks.clear_first_set_bit(bits)
       spec next = bit + 1
-    }
-
-    prove every k in 64 * lane + next..64 * lane + 64 { not is_set(block, k) } by {
-      prove not has_bit(bits, k - 64 * lane)
     }
 
     proof none_picked(block, columns, 64 * lane + next, 64 * lane + 64)
@@ -539,20 +505,8 @@ pub fn BitRows.count_pairs(
       (0, [])
     }
 
-    spec before = counts
     edit sums = counts[(down - first) * members.size..(end - first) * members.size]
     @count_strip(members, down, end, mask, Wanted { least, totals }, edit sums)
-    spec strip = sums
-    prove every later in down..members.size {
-      every earlier in 0..later {
-        cell(counts, members.size, later - first, earlier)
-          == if later < end {
-            cell(strip, members.size, later - down, earlier)
-          } else {
-            cell(before, members.size, later - first, earlier)
-          }
-      }
-    }
 
     end = down
   }
@@ -640,7 +594,6 @@ inline fn BitRows.count_strip(
       left[k] == wanted.totals[k] - @shared(later[k], later[k], mask, head)
     }
 
-    prove cell(sums, width, i, down + i) == @shared(later[i], later[i], mask, head)
     left[i] = total - sums[i * width + down + i]
   }
 
@@ -693,14 +646,9 @@ inline fn most_in_tile(
 
   var most = 0
   for i in 0..rows {
-    invariant every k in 0..i {
-      every j in across..min(across + side, down + k) { cell(sums, width, k, j) + left[k] <= most }
-    }
-
     spec before = most
     for j in across..min(across + side, down + i) {
       invariant most >= before
-      invariant every k in across..j { cell(sums, width, i, k) + left[i] <= most }
 
       most = max(most, sums[i * width + j] + left[i])
     }
@@ -750,7 +698,6 @@ inline fn BitRows.add_tile(
     } by {
       prove left[i] == later[i] * @stride + start
         and right[j - across] == members[j] * @stride + start
-      stripe_is_shared(self, later[i], members[j], mask, start, stop, stop - start)
     }
 
     add_found(found, later.size, across, end, members.size, edit sums)
@@ -771,11 +718,7 @@ inline fn add_found(
   for i in 0..rows {
     invariant has_found(found, across, end, width, old sums, sums, i, 0)
 
-    for j in across..end {
-      invariant has_found(found, across, end, width, old sums, sums, i, j)
-
-      sums[i * width + j] += found[i][j - across]
-    }
+    for j in across..end { sums[i * width + j] += found[i][j - across] }
   }
 }
 
@@ -792,14 +735,6 @@ pub fn PairCounts.add_to(self, first: Size, edit sums: [List<Size>]) {
   claim every at, own in sums { @is_added(first + at, (old sums)[at], own, first + at) }
 
   for at in 0..sums.size {
-    invariant every i, own in sums {
-      if i < at {
-        @is_added(first + i, (old sums)[i], own, first + i)
-      } else {
-        own == (old sums)[i]
-      }
-    }
-
     edit own = sums[at]
     for other, count in @of(first + at) {
       invariant @is_added(first + at, (old sums)[at], own, other)
@@ -837,8 +772,6 @@ simd fn BitRows.intersection(self, rows: [Row]) -> List<Block> {
 
     spec before = mask
     for at, block in @row(rows[next]) {
-      invariant mask.size == @size
-      invariant every k in at..@size { mask[k] == before[k] }
       invariant every k in 0..at {
         every bit in 0..block_bits {
           is_set(mask[k], bit) == (is_set(before[k], bit) and is_set(@block(rows[next], k), bit))

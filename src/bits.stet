@@ -7,9 +7,7 @@ pub spec fn ones_below(word: u64, end: Int) -> Int {
   if end <= 0 { 0 } else { ones_below(word, end - 1) + Int(has_bit(word, end - 1)) }
 }
 
-pub proof fn all_ones(word: u64) {
-  claim word.count_ones() == ones_below(word, 64) by { unfold ones_below(word, 64) 65 }
-}
+pub proof fn all_ones(word: u64) { claim word.count_ones() == ones_below(word, 64) }
 
 // `part` has the word's first `end` bits, and no others.
 pub proof fn first_ones(word: u64, part: u64, end: Int) {

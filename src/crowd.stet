@@ -36,13 +36,11 @@ pub fn count_pairs<width>(parts: [Part], first: Size, end: Size) -> List<List<Si
   var sums = List.filled_by(end - first, at => List.filled(first + at, Size(0)))
   members = List.filled_by(end, row => u32(row))
   for number, part in parts {
-    invariant sums.size == end - first
     invariant if is_valid { are_pair_counts(sums, first, kept_in(parts, number)) }
 
     receipts = with_any<width>(part, first, end)
     spec (earlier, cut) = (kept_in(parts, number), as_kept(receipts, width))
     for start in 0..receipts.size by stripe_receipts {
-      invariant sums.size == end - first
       invariant if is_valid {
         are_pair_counts(sums, first, earlier + cut[..min(start, cut.size)])
       }
@@ -51,19 +49,12 @@ pub fn count_pairs<width>(parts: [Part], first: Size, end: Size) -> List<List<Si
       rows = rows_of<width>(receipts[start..stop], end)
       counts = rows.count_pairs([], members, first)
       prove as_kept(receipts[start..stop], width) == cut[start..stop]
-      prove if is_valid {
-        every later in first..end {
-          every other in 0..later {
-            counts.get(later, other) == count_in(cut[start..stop], [u32(later), u32(other)])
-          }
-        }
-      } by {
+      proof if is_valid {
         prove every later in first..end {
           every other in 0..later {
             counts.get(later, other) == count_in(cut[start..stop], [u32(later), u32(other)])
           }
         } by {
-          prove counts.get(later, other) == rows.count([u32(later), u32(other)])
           pair_in_rows(rows, cut[start..stop], u32(later), u32(other))
         }
       }
@@ -73,8 +64,6 @@ pub fn count_pairs<width>(parts: [Part], first: Size, end: Size) -> List<List<Si
       proof if is_valid {
         one_more_stripe(had, sums, counts, first, earlier + cut[..start], cut[start..stop])
       }
-
-      prove earlier + cut[..stop] == earlier + cut[..start] + cut[start..stop]
     }
 
     proof if is_valid { same_pairs(sums, first, earlier, cut, part.kept) }

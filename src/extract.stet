@@ -90,7 +90,7 @@ pub fn Extract.refill<width>(edit self, part: Part, first: Product, end: Size) {
   while scan.word < part.firsts.size {
     spec done = places_of(part, width, first, end - 1, 0, 64 * scan.word)
 
-    invariant scan.is_right(part.firsts) and scan.word <= part.firsts.size
+    // Each anchor has its receipts from the windows so far, unless one has outgrown its room.
     invariant are_delivered(part, width, first, loads, done, @ends, @bytes)
 
     spec from = 64 * scan.word
@@ -108,11 +108,7 @@ pub fn Extract.refill<width>(edit self, part: Part, first: Product, end: Size) {
   }
 
   check_ends<width>(loads, @ends)
-  prove if part.is_sound(width) {
-    every anchor: Product {
-      if first <= anchor < end { @holds(anchor, part.kept, width) }
-    }
-  } by {
+  proof if part.is_sound(width) {
     prove every anchor: Product {
       if first <= anchor < end { @holds(anchor, part.kept, width) }
     } by {
@@ -137,11 +133,6 @@ inline fn check_ends<width>(loads: [Load], ends: [Place]) {
 
   var size: Size = 0
   for at, load in loads {
-    invariant size == column_start(loads, width, at)
-    invariant every i in 0..at {
-      ends.get(i) is some(place) and is_full(place, loads, width, i)
-    }
-
     column = size + 8 * Int(load.receipts)
     list = column + width * Int(load.listed)
     if ends[at] != (Place { column, list }) { panic("a product's load is what its receipts have") }
@@ -190,12 +181,6 @@ simd fn Scan.find_hits<width>(
   for word in @word..end {
     invariant receipts == begun_before(part.firsts, 64 * word)
       and start == start_before(part.firsts, 64 * word)
-    invariant are_hits(
-      hits,
-      count,
-      part.firsts,
-      places_of(part, width, first, last, from, 64 * word),
-    )
 
     at = 64 * word
     firsts = part.firsts[word]
@@ -228,8 +213,6 @@ simd fn Scan.find_hits<width>(
         within_word(part.firsts, word, begun, bit + 1)
         prove every place in at + next..at + bit { not has_bit(found, place - at) }
         no_places(part, width, first, last, from, at + next, at + bit)
-        prove places_of(part, width, first, last, from, at + bit + 1)
-          == places_of(part, width, first, last, from, at + next) + [at + bit]
       }
 
       hits[count] = Hit {
@@ -244,7 +227,6 @@ simd fn Scan.find_hits<width>(
     }
 
     proof {
-      prove every place in at + next..at + 64 { not has_bit(found, place - at) }
       no_places(part, width, first, last, from, at + next, at + 64)
       within_word(part.firsts, word, firsts, 64)
     }
@@ -286,7 +268,6 @@ simd fn deliver<width>(
     spec (had_places, had_bytes) = (places, bytes)
     slot = Int(product_at<width>(from, hit.end)) - first
     list = (width * Int(hit.start), width * (Int(hit.end) + 1))
-    prove is_hit(hit, part.firsts, delivery.found[at])
     copy_receipt<width>(
       part.columns[hit.receipt],
       from,
@@ -298,7 +279,6 @@ simd fn deliver<width>(
     proof one_delivered(
       part, width, first, delivery.loads, done, hit.end, had_places, had_bytes, places, bytes,
     )
-    prove delivery.done + delivery.found[..at + 1] == done + [Int(hit.end)]
   }
 }
 
@@ -326,7 +306,6 @@ inline fn copy_receipt<width>(
   bytes.prefetch(place.list + run + 64)
   spec stored = bytes
   loop {
-    invariant start <= at < end and to - old place.list == at - start
     invariant every k in 0..bytes.size {
       bytes.get(k) == if old place.list <= k < to { from.get(k - to + at) } else { stored.get(k) }
     }

@@ -70,9 +70,6 @@ pub fn Index.new(receipts: Receipts, take shares: List<Share>, layout: Layout) -
   var staple_pairs =
     List.filled_by(min(staples, layout.products), staple => List.filled(staple, Size(0)))
   for at, (one, pairs) in made {
-    invariant staple_pairs.size == min(staples, layout.products)
-      and are_staple_pairs(staple_pairs, joined(piles, at))
-
     for product, load in one.loads {
       bits_with[product] += Int(load.staples) + load.listed
       listed[product] += load.listed
@@ -122,10 +119,8 @@ fn make_parts(
     invariant to_make(makings, numberings) == pile_of(all[..at])
 
     spec (batches, had, had_numberings) = (share.batches, makings, numberings)
-    proof more_numberings(makings, numberings, share.products)
     numberings.push(take share.products)
     for done, batch in take share.batches {
-      invariant every making in makings { making.share <= at }
       invariant to_make(makings, numberings)
         == pile_of(all[..at])
           + batches[..done].flat_map(one => part.receipts_of(one, numberings[at]))
@@ -147,12 +142,10 @@ fn make_parts(
       part.make(replace(edit making.batch, Batch.new()), numberings[making.share], layout)
   })
 
-  spec finished = makings
   var parts = List<(Part, PairCounts)>()
   for at, making in take makings {
     invariant parts.size == at and every i, made in parts { is_made(made, piles[i], layout) }
 
-    prove finished[at].made is some(made) and is_made(made, piles[at], layout)
     parts.push(take making.made else panic("each batch has been made into a part"))
   }
 
@@ -168,15 +161,7 @@ pub fn Index.drop_staple_rows(edit self) {
     if anchors.are_from(old self) { anchors.are_from(self) }
   }
 
-  for at in 0..@parts.size {
-    invariant @parts.size == old @parts.size
-    invariant every i, part in @parts { part.kept == (old @parts)[i].kept }
-    invariant if (old self).is_sound() {
-      every i, part in @parts { part.holds(@piles[i], @layout) }
-    }
-
-    @parts[at].drop_staple_rows()
-  }
+  for at in 0..@parts.size { @parts[at].drop_staple_rows() }
 }
 
 // Returns at least the number of receipts that have any of the products `first..=last`.
@@ -208,23 +193,6 @@ pub fn Index.count_crowd(self, first: Size, end: Size) -> List<List<Size>> {
     crowd.count_pairs<4>(@parts, first, end)
   } else {
     crowd.count_pairs<2>(@parts, first, end)
-  }
-
-  prove if @is_sound() and end <= @layout.products {
-    every at, counts in sums {
-      every other, count in counts {
-        count == by_hand.count(@pile(), [u32(first + at), u32(other)])
-      }
-    }
-  } by {
-    prove every at, counts in sums {
-      every other, count in counts {
-        count == by_hand.count(@pile(), [u32(first + at), u32(other)])
-      }
-    } by {
-      pair = Products { all: [u32(first + at), u32(other)] }
-      prove count_in(kept_in(@parts, @parts.size), pair.all) == by_hand.count(@pile(), pair.all)
-    }
   }
 
   sums
@@ -386,26 +354,13 @@ fn Index.project_staple(self, anchor: Product) -> Projection {
   }
 
   projection = Projection { rows: BitRows.joined(products.size, parts), products }
-  prove every product: Product { product >= anchor or projection.products[product] == product }
-  prove if @is_sound() {
-    every rows: List<Row> {
-      if projection.can_count(rows) {
-        projection.rows.count(rows)
-          == by_hand.count(@pile(), [anchor] + projection.products_at(rows))
-      }
-    }
-  } by {
+  proof if @is_sound() {
     prove every rows: List<Row> {
       if projection.can_count(rows) {
         projection.rows.count(rows)
           == by_hand.count(@pile(), [anchor] + projection.products_at(rows))
       }
     } by {
-      prove projection.products_at(rows) == rows
-      prove every i, under in parts {
-        under.count(rows) == by_hand.count(@piles[i], [anchor] + rows)
-      }
-
       piles_add_up(parts, @piles, rows, [anchor] + rows, parts.size)
     }
   }
@@ -426,10 +381,6 @@ simd fn Index.collect(self, extracts: [Extract], anchor: Product) -> (List<Colum
   var columns = List<Column>()
   columns.reserve_exact(@counts[anchor])
   for at, (bytes, _) in pieces {
-    invariant if is_valid {
-      are_collected(columns, lists[..at], @layout.width(), cuts(kept_in(@parts, at), anchor))
-    }
-
     // Each extract is somewhere else in memory, so a later one starts to load.
     if pieces.get(at + 3) is some((later, _)) {
       for line in 0..min(later.size + 64, 512) by 64 { later.prefetch(line) }
@@ -438,13 +389,11 @@ simd fn Index.collect(self, extracts: [Extract], anchor: Product) -> (List<Colum
     spec had = columns
     for i in 0..bytes.size / 8 {
       invariant columns.size == had.size + i and had.is_prefix_of(columns)
-      invariant every k in 0..i { columns[had.size + k] == bytes.load_le64(8 * k) }
 
       columns.push(bytes.load_le64(8 * i))
     }
 
     proof if is_valid {
-      prove extract.are_copies(bytes, lists[at], cuts(@parts[at].kept, anchor), @layout.width())
       cuts_join(kept_in(@parts, at), @parts[at].kept, anchor)
       one_collected(
         had,
@@ -455,7 +404,6 @@ simd fn Index.collect(self, extracts: [Extract], anchor: Product) -> (List<Colum
         cuts(kept_in(@parts, at), anchor),
         cuts(@parts[at].kept, anchor),
       )
-      prove lists[..at + 1][..at] == lists[..at]
     }
   }
 
@@ -492,13 +440,7 @@ fn projection_of<width>(
   }
 
   products.push(anchor)
-  prove is_increasing(products)
-  prove every row in 0..staples { products[row] == row }
-  prove if is_valid {
-    every product in staples..Int(anchor) {
-      if count_in(receipts, [u32(product)]) >= min_count { products.has(u32(product)) }
-    }
-  } by {
+  proof if is_valid {
     listed_once(receipts, anchor, anchor)
     prove every product in staples..Int(anchor) {
       joined_lists(receipts).count_of(u32(product)) >= count_in(receipts, [u32(product)])
@@ -597,6 +539,7 @@ inline fn full_buckets(buckets: [u32], anchor: Product, min_count: Int) -> List<
   size = buckets.size
   var kept = List<Product>()
   for bucket, tally in buckets {
+    // It has the products of the full buckets so far, once each.
     invariant has_kept(kept, buckets, anchor, min_count, bucket, 0)
 
     if tally < min_count { continue }
@@ -605,11 +548,6 @@ inline fn full_buckets(buckets: [u32], anchor: Product, min_count: Int) -> List<
       invariant product >= 0 and product % size == bucket
       invariant has_kept(kept, buckets, anchor, min_count, bucket, product)
 
-      prove every other in product + 1..product + size { other % size != bucket } by {
-        next_in_bucket(product, other, size)
-      }
-
-      proof next_in_bucket(product, product + size, size)
       if product >= staples { kept.push(u32(product)) }
       product += size
     }
@@ -678,10 +616,6 @@ simd fn set_others<width>(lists: [[u8]], products: [Product], edit rows: BitRows
     for at in 0..list.size by 64 * width {
       spec seen =
         all_listed(lists, width, number) + products_in(list, width, min(at, list.size) / width)
-
-      invariant rows.size == old rows.size
-        and has_set(rows, old rows, products, seen)
-        and column == seen.count_of(partners.anchor)
 
       size = min(list.size - at, 64 * width)
       if size < 64 * width { padded[..size].copy_from(list[at..]) }
@@ -763,17 +697,9 @@ inline fn Partners.set_run<width>(
   while found != 0 {
     invariant 0 <= next <= size
       and every k in 0..64 { has_bit(found, k) == (k >= next and has_bit(picked, k)) }
-    invariant rows.size == old rows.size
-      and has_set(
-        rows,
-        progress.before,
-        progress.products,
-        progress.seen + products_in(run, width, next),
-      )
 
     bit = masks.first_set_bit(found)
     proof {
-      prove every k in next..bit { not has_bit(picked, k) }
       none_to_set(self, rows, progress, run, width, next, bit)
       bits.up_to_lowest(ends, found, bit)
       anchors_in_run(progress.seen, run, width, @anchor, ends, bit)
@@ -794,14 +720,11 @@ inline fn Partners.set_run<width>(
       progress.seen + products_in(run, width, bit),
       listed_at(run, width, bit),
     )
-    prove progress.seen + products_in(run, width, bit + 1)
-      == progress.seen + products_in(run, width, bit) + [listed_at(run, width, bit)]
     found = masks.clear_first_set_bit(found)
     spec next = bit + 1
   }
 
   proof {
-    prove every k in next..size { not has_bit(found, k) and not has_bit(picked, k) }
     none_to_set(self, rows, progress, run, width, next, size)
     bits.first_ones(ends, ends, size)
     anchors_in_run(progress.seen, run, width, @anchor, ends, size)

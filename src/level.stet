@@ -46,16 +46,12 @@ pub proof fn order_by_parent(a: [Product], b: [Product]) {
   claim (a < b)
     == (parent_of(a) < parent_of(b)
       or (parent_of(a) == parent_of(b) and a[a.size - 1] < b[b.size - 1]))
-
-  prove a == parent_of(a) + [a[a.size - 1]] and b == parent_of(b) + [b[b.size - 1]]
 }
 
 pub proof fn parents_are_sorted(level: Level) {
   require level.is_sorted()
   claim every j in 0..level.counts.size {
     every i in 0..j { parent_of(level.sets()[i]) <= parent_of(level.sets()[j]) }
-  } by {
-    order_by_parent(level.sets()[i], level.sets()[j])
   }
 }
 
@@ -92,7 +88,6 @@ pub fn Level.push(edit self, start: [Product], last: Product, count: Size) {
   @products.extend(start)
   @products.push(last)
   @counts.push(count)
-  proof sets_are_joined(old self, self, start + [last], 1)
 }
 
 // Adds the sets `from..to` of `later`, which have to come after all the others.
@@ -104,9 +99,6 @@ pub fn Level.append(edit self, later: Level, from: Size, to: Size) {
   @products.extend(later.products[from * @set_size..to * @set_size])
   @counts.extend(later.counts[from..to])
   proof sets_are_joined(old self, self, later.products[from * @set_size..to * @set_size], to - from)
-  prove every i in 0..to - from { @sets()[old @size() + i] == later.sets()[from + i] } by {
-    set_is_slice(later, from + i)
-  }
 }
 
 // Returns how many sets have a start that's no later than this one.
@@ -119,7 +111,6 @@ pub fn Level.count_up_to(self, start: [Product]) -> Size {
   proof if @is_sorted() { parents_are_sorted(self) }
   var low: Size = 0, high = @size()
   while low < high {
-    invariant low <= high <= @size()
     invariant if @is_sorted() {
       every index, set in @sets() {
         if parent_of(set) <= start { index < high } else { index >= low }
@@ -133,23 +124,12 @@ pub fn Level.count_up_to(self, start: [Product]) -> Size {
   low
 }
 
-proof fn set_is_slice(level: Level, index: Int) {
-  require 0 <= index < level.counts.size
-  claim (index + 1) * level.set_size <= level.products.size
-  claim level.sets()[index] == level.products[index * level.set_size..(index + 1) * level.set_size]
-}
-
 proof fn sets_are_joined(before: Level, after: Level, added: [Product], count: Int) {
   require after.set_size == before.set_size, after.products == before.products + added
   require count >= 0, after.counts.size == before.counts.size + count
-  claim every i in 0..before.counts.size { after.sets()[i] == before.sets()[i] } by {
-    set_is_slice(before, i)
-    set_is_slice(after, i)
-  }
+  claim every i in 0..before.counts.size { after.sets()[i] == before.sets()[i] }
 
   claim every i in 0..count {
     after.sets()[before.counts.size + i] == added[i * before.set_size..(i + 1) * before.set_size]
-  } by {
-    set_is_slice(after, before.counts.size + i)
   }
 }

@@ -162,7 +162,6 @@ pub fn make(take batch: Batch, product_of: [Product], layout: Layout) -> (Part, 
   var columns = List.filled(batch.receipts.round_up(block_bits), u64(0))
   var others = List.filled(listed + run_products, u32(0)), ends = List.filled(columns.size, u32(0))
   split(batch, product_of, layout.products, edit columns, edit others, edit ends)
-  prove receipts.size == batch.receipts
   (staple_rows, pairs) =
     count_staples(columns, loads[..present], layout.has_staple_rows, proof_only(receipts))
 
@@ -198,7 +197,6 @@ fn count_staples(
   present = loads.size
   var rows = BitRows(present, columns.size), staple_rows = List<BitRows>()
   rows.set_columns(present, 0, columns)
-  prove every staple in 0..present { rows.is_row(staple, columns) }
   pairs = rows.count_pairs([], List.filled_by(present, staple => u32(staple)), 0)
   prove every later in 0..present {
     every earlier in 0..later {
@@ -389,7 +387,6 @@ simd fn Part.write_lists<width>(
 
     spec written = Kept { column, list: products_in(list, width, own.size) }
     @kept = proof_only(@kept + [written])
-    proof starts_stay(had_kept, written)
     proof if is_valid {
       prove by_hand.has_no_repeat(own)
       placed_in_order(own, written.list)
@@ -472,20 +469,12 @@ simd fn write_long<width>(
     invariant every k in 0..min(first, size) { places[k] == rank(own, own[k]) }
 
     below = count_below(others[..size], others[first..first + run_products])
-    spec before = places
-    for k in 0..run_products {
-      invariant every at in 0..first + k {
-        places[at] == if at < first { before[at] } else { below[at - first] }
-      }
-
-      places[first + k] = below[k]
-    }
+    for k in 0..run_products { places[first + k] = below[k] }
   }
 
   for at, product in others[..size] {
     invariant are_placed(own, at, list, width)
 
-    proof ranks_differ(own, product)
     put<width>(product, places[at], column, edit list, edit loads)
   }
 }
@@ -500,11 +489,7 @@ inline fn count_below(all: [Product], products: [Product]) -> [u32; run_products
   for at, other in all {
     invariant every k in 0..run_products { below[k] == rank(all[..at], products[k]) }
 
-    for k in 0..run_products {
-      invariant every i in 0..run_products { below[i] == rank(all[..at + Int(i < k)], products[i]) }
-
-      below[k] +%= u32(other < run[k])
-    }
+    for k in 0..run_products { below[k] +%= u32(other < run[k]) }
   }
 
   below

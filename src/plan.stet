@@ -150,17 +150,11 @@ pub proof fn job_has_one_anchor(job: Job, sets: Level) {
   }
 
   last = job.bands[job.bands.size - 1]
-  prove every at in 0..job.bands.size { job.first() <= job.bands[at].first }
   prove last.is_in(sets)
     and parent_of(sets.sets()[last.end - 1])[0] == parent_of(sets.sets()[last.first])[0]
-  prove every index in job.first()..job.end() {
-    sets.sets()[job.first()] <= sets.sets()[index] <= sets.sets()[last.end - 1]
-  }
 }
 
 pub proof fn job_goes_forward(job: Job, sets: Level) {
   require job.is_in(sets)
   claim job.first() < job.end() <= sets.counts.size
-
-  prove every at in 0..job.bands.size { job.first() <= job.bands[at].first }
 }

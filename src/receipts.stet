@@ -115,10 +115,8 @@ fn totals(shares: [Share], products: Size) -> (Size, List<Size>) {
 
       invariant are_totals(total, counts, earlier)
 
-      spec own = part.receipts_of(batch, share.products)
       add_counts(batch, share.products, edit counts, proof_only(earlier))
       total += batch.receipts
-      prove are_totals(total, counts, earlier + own)
     }
   }
 
@@ -154,10 +152,7 @@ fn check_no_repeat(products: [Product], end: Size) {
   claim by_hand.has_no_repeat(products)
 
   var is_seen = List.filled(end, false)
-  for at, product in products {
-    invariant by_hand.has_no_repeat(products[..at])
-      and every earlier in products[..at] { is_seen.get(earlier) == true }
-
+  for product in products {
     if is_seen[product] { panic("two names have different products") }
     is_seen[product] = true
   }

@@ -93,11 +93,8 @@ pub fn find(levels: [Level], receipts: Size, pile: ProofOnly<List<Receipt>>) -> 
         )
     }
 
-    invariant if is_valid { are_the_rules(runs, levels[..size - 1], pile) }
-
     subsets = subsets.next(levels[size - 2], levels[size - 1])
     judge = Judge { levels: levels[..size], subsets, shorter: best, receipts, pile }
-    prove if is_valid { judge.is_valid() }
 
     // Nothing reads the last level's shares, so they aren't kept.
     shares = if size < levels.size { levels[size - 1].size() * size } else { 0 }
@@ -173,10 +170,6 @@ fn Judge.run_from(self, first: Size, edit best: [Share]) -> Run {
 
     for position in 0..size {
       invariant if @is_valid() {
-        every entry in entries { is_right(entry, first, sets, @pile) }
-      }
-
-      invariant if @is_valid() {
         every k in 0..done { @is_judged(order[k], size, first, entries, best) }
       }
 
@@ -242,13 +235,9 @@ inline fn best_shorter(subsets: [Size], position: Size, shorter: [Share]) -> Sha
 
   var best = Share { part: 0, whole: 1 }
   for left_out, subset in subsets {
-    invariant is_greatest(best, subsets, position, shorter, left_out)
-
     if left_out == position { continue }
     moved_to = if left_out < position { position - 1 } else { position }
     share = shorter[subset * (subsets.size - 1) + moved_to]
-    prove share == shorter_share(subsets, position, shorter, left_out)
-    proof if share.whole > 0 and best.whole > 0 { greater_of(share, best) }
     if share.beats(best) { best = share }
   }
 

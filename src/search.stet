@@ -81,7 +81,6 @@ pub fn find_sets(receipts: Receipts, take shares: List<Share>, limits: Limits) -
   proof if is_valid { singles_are_exact(goal, receipts, levels[0]) }
   if limits.max_size == 1 or products < 2 {
     found = Found { levels, is_complete: true }
-    proof if is_valid { levels_are_found(goal, found, limits) }
     return found
   }
 
@@ -90,15 +89,6 @@ pub fn find_sets(receipts: Receipts, take shares: List<Share>, limits: Limits) -
   var families = List<Family>()
 
   while levels.size < limits.max_size and not budget.has_refused {
-    invariant 1 <= levels.size <= limits.max_size and search.limits == limits
-    invariant search.index.pile() == pile
-      and search.index.layout == layout
-      and levels[0].size() == products
-    invariant if is_valid { search.is_valid() and goal.are_families(families) }
-
-    invariant budget.has_refused == was_refused()
-    invariant if is_valid { goal.are_levels(levels, not budget.has_refused) }
-
     next = if levels.size == 1 {
       search.find_pairs(levels[0], edit families, edit budget)
     } else {
@@ -127,10 +117,6 @@ fn singles(receipts: Receipts, min_count: MinCount) -> Level {
 
   var level = Level(1)
   for product, count in receipts.counts {
-    invariant if is_ranked(receipts.counts) {
-      are_singles(level, receipts.counts, product, min_count)
-    }
-
     if count >= min_count { level.push([], u32(product), count) }
   }
 
@@ -160,7 +146,6 @@ fn Search.find_pairs(
   var pairs = Level(2), anchors = Anchors()
   jobs = plan.jobs_for(singles)
   for start in 0..jobs.size by jobs_per_wave {
-    invariant @is_like(old self)
     invariant if is_valid {
       @is_valid() and anchors.are_from(@index) and goal.are_families(families)
     }
@@ -195,7 +180,6 @@ fn Search.find_pairs(
         bought = budget.buy(found.size(), work.price_of_keeping(2))
         pairs.append(found, 0, bought)
         proof if is_valid {
-          prove families[anchor].is_for(u32(anchor), goal)
           one_more_anchor(goal, had, pairs, found, u32(anchor), bought)
         }
 
@@ -204,10 +188,7 @@ fn Search.find_pairs(
     }
   }
 
-  proof if is_valid {
-    over_a_single(goal, pairs, singles, plan.end_of(jobs, jobs.size), singles.size())
-    no_rarer_anchor(goal, pairs, singles.size())
-  }
+  proof if is_valid { no_rarer_anchor(goal, pairs, singles.size()) }
 
   pairs
 }
@@ -230,19 +211,14 @@ fn Search.count_pairs(
   }
 
   for alike in jobs.chunks_by(job => @is_crowd(job, singles)) {
-    invariant @is_like(old self)
     invariant if is_valid {
       @is_valid() and anchors.are_from(@index) and goal.are_families(families)
     }
 
     if @is_crowd(alike[0], singles) {
       crowds = parallel.map(alike, job => @families_of_crowd(job))
-      spec all = crowds
       for at, found in take crowds {
-        invariant if is_valid { goal.are_families(families) }
-
         if families.size != alike[at].sets().0 { panic("a family's place is its anchor") }
-        prove if is_valid { goal.are_families_from(all[at], alike[at].first()) }
         families.append(found)
       }
     } else {
@@ -289,11 +265,6 @@ fn Search.add_families(
 
   all_bits = singles.counts.sum()
   while families.size < end {
-    invariant @is_like(old self)
-    invariant if is_valid {
-      @is_valid() and anchors.are_from(@index) and goal.are_families(families)
-    }
-
     first = families.size
     if first == staples and families.all(family => family.is_whole) { @index.drop_staple_rows() }
     anchors.reach(@index, u32(first))
@@ -331,15 +302,10 @@ fn Search.pairs_in(self, projection: Projection, anchor: Product) -> Level {
 
   last = projection.products.size - 1
   counts = projection.rows.count_pairs([], List.filled_by(last + 1, row => u32(row)), last)
-  prove if projection.is_for(anchor, @index.pile(), @limits.min_count) {
-    every row in 0..last {
-      counts.get(last, row) == by_hand.count(@index.pile(), [anchor, projection.products[row]])
-    }
-  } by {
+  proof if projection.is_for(anchor, @index.pile(), @limits.min_count) {
     prove every row in 0..last {
       counts.get(last, row) == by_hand.count(@index.pile(), [anchor, projection.products[row]])
     } by {
-      prove counts.get(last, row) == projection.rows.count([u32(last), u32(row)])
       pair_in_rows(projection, anchor, @goal(), u32(last), u32(row))
     }
   }
@@ -360,10 +326,7 @@ fn Search.frequent_pairs(self, anchor: Product, counts: [Size], partners: [Produ
   claim if is_valid { goal.is_family(result, anchor) }
 
   spec all = partners else range_list(0, counts.size).map(at => u32.wrap(at))
-  prove if is_valid { goal.are_partners(anchor, counts, all) } by {
-    prove partners is not none
-      or every product: Product { product >= anchor or all[product] == product }
-  }
+  prove if is_valid { goal.are_partners(anchor, counts, all) }
 
   var pairs = Level(2)
   for at, count in counts {
@@ -396,9 +359,6 @@ fn Search.look_ahead(
 
   var levels: List<Level> = [pairs], left = copy allowance
   while levels.size + 1 < @limits.max_size and levels[levels.size - 1].size() > 1 {
-    invariant levels.size > 0
-    invariant if is_valid { goal.are_family(levels, anchor) }
-
     next = @next_ahead(levels[levels.size - 1], projection, anchor, edit left)
       else return Family { levels, is_whole: false }
     levels.push(next)
@@ -423,7 +383,6 @@ inline fn Search.next_ahead(
     next.set_size == sets.set_size + 1 and (not is_valid or goal.is_family(next, anchor))
   }
 
-  proof if is_valid { family_is_closed(goal, sets, anchor) }
   jobs = plan.jobs_for(sets)
   var next = Level(sets.set_size + 1)
   for number, job in jobs {
@@ -503,8 +462,6 @@ fn Search.extend(self, sets: Level, families: [Family], edit budget: Budget) -> 
       proof if is_valid {
         over_a_gap(goal, next, sets, 0, plan.end_of(jobs, start + at), job.first())
         if not is_uncounted(job, sets, families) { family_covers(goal, found, sets, job) }
-        plan.job_goes_forward(job, sets)
-        prove goal.covers(found, sets, job.first(), job.end())
       }
 
       keep(job, sets, found, edit next, edit budget, proof_only(goal))
@@ -581,12 +538,6 @@ fn Search.run_all(self, jobs: [Job], sets: Level, edit anchors: Anchors) -> List
 
   var all = List<Level>()
   while all.size < jobs.size {
-    invariant all.size <= jobs.size
-    invariant if is_valid { anchors.are_from(@index) }
-    invariant if is_valid {
-      every at, found in all { goal.covers(found, sets, jobs[at].first(), jobs[at].end()) }
-    }
-
     rest = jobs[all.size..]
     anchors.reach(@index, rest[0].anchor(sets))
     ready = rest[..rest.partition_point(job => job.anchor(sets) < anchors.end)]
@@ -610,10 +561,7 @@ fn Search.run_job(self, job: Job, sets: Level, anchors: Anchors) -> Level {
   for at, band in job.bands {
     spec done = if at == 0 { job.first() } else { Int(job.bands[at - 1].end) }
 
-    invariant if is_valid { goal.are_children(found, sets, job.first(), done) }
-
     proof if is_valid { over_a_gap(goal, found, sets, job.first(), done, band.first) }
-    prove if is_valid { band.is_in(sets) and anchor_at(sets, band.first) == anchor }
     @run(band, sets, projection, edit found, proof_only(job.first()))
   }
 
@@ -647,24 +595,15 @@ fn Search.run(
 
   wanted = Wanted { least: @limits.min_count, totals: sets.counts[band.first..band.end] }
   counts = projection.rows.count_pairs(common, members, band.first - band.group, wanted)
-  prove if is_valid { are_rows_of(band, sets, projection, common, members) }
   for later in band.first..band.end {
     invariant if is_valid { goal.are_children(found, sets, first, later) }
-    invariant if is_valid and is_under(old found, anchor) { is_under(found, anchor) }
 
     own = counts.of(later - band.group)
-    prove if is_valid {
-      every earlier, count in own {
-        goal.is_count_of(count, union_of(sets, later, band.group + earlier))
-      }
-    } by {
+    proof if is_valid {
       prove every earlier, count in own {
         goal.is_count_of(count, union_of(sets, later, band.group + earlier))
       } by {
         union_in_rows(goal, band, sets, projection, common, members, later, band.group + earlier)
-        prove wanted.totals.get(later - band.group - (band.first - band.group))
-          == sets.counts[later]
-        prove count == counts.get(later - band.group, earlier)
       }
     }
 
@@ -698,14 +637,6 @@ inline fn Search.add_unions(
 
   proof if is_valid { no_unions_yet(goal, found, sets, group, later, first) }
   for earlier, count in counts {
-    invariant if is_valid {
-      goal.has_unions(found, sets, first, group, later, group + earlier)
-    }
-
-    invariant if is_valid and is_under(old found, anchor_at(sets, later)) {
-      is_under(found, anchor_at(sets, later))
-    }
-
     spec had = found
     if count >= @limits.min_count {
       found.push(sets.set(later), sets.last_product(group + earlier), count)

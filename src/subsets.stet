@@ -101,12 +101,6 @@ fn child_bounds_of(parents: Level, sets: Level) -> List<Size> {
 
   var child_bounds: List<Size> = List.filled(parents.size(), 0)
   child_bounds.parallel_chunks(run_parents, (first, edit bounds) => {
-    invariant if is_valid {
-      every i in 0..min(first, parents.size()) {
-        is_bound(child_bounds[i], parents.sets()[i], sets)
-      }
-    }
-
     find_bounds(parents, sets, first, edit bounds)
   })
 
@@ -126,7 +120,6 @@ inline fn find_bounds(parents: Level, sets: Level, first: Size, edit bounds: [Si
   proof if is_valid { level.parents_are_sorted(sets) }
   var child = if first == 0 { 0 } else { sets.count_up_to(parents.set(first - 1)) }
   for i in 0..bounds.size {
-    invariant child <= sets.size()
     invariant if is_valid { is_past(child, parents, first + i, sets) }
     invariant if is_valid {
       every k in 0..i { is_bound(bounds[k], parents.sets()[first + k], sets) }
@@ -134,14 +127,7 @@ inline fn find_bounds(parents: Level, sets: Level, first: Size, edit bounds: [Si
 
     proof if is_valid { past_is_bound(child, parents, first + i, sets) }
     bounds[i] = child
-    while child < sets.size() and sets.start_of(child) == parents.set(first + i) {
-      invariant bounds[i] <= child <= sets.size()
-      invariant every k in bounds[i]..child {
-        parent_of(sets.sets()[k]) == parents.sets()[first + i]
-      }
-
-      child += 1
-    }
+    while child < sets.size() and sets.start_of(child) == parents.set(first + i) { child += 1 }
   }
 }
 
@@ -187,7 +173,6 @@ inline fn Subsets.write_children(
         found[at + i] = @child_of(subset, last, parents)
       }
 
-      prove if is_valid { set.without(size - 1) == parents.sets()[parent] }
       found[at + size - 1] = parent
     }
   }

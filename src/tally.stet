@@ -198,7 +198,6 @@ simd fn Tally.add_cells(edit self, text: [u8], count: Size) {
   spec (had, had_seen) = (@plain, @seen)
   @seen.grow_to(@names.numbers.size, Seen {})
   @seen[0].new_from = u32.max_value()
-  proof more_names(had, had_seen, @seen, @receipt_start)
 
   first = @batch.entries.size
   ends = @ends[..count]
@@ -211,7 +210,6 @@ simd fn Tally.add_cells(edit self, text: [u8], count: Size) {
 
     invariant first <= next <= first + i and seen.size > 0 and seen[0].new_from == u32.max_value()
     invariant reading.is_in(@batch.entries + kept[..next - first], @batch.large, start)
-    invariant reading.is_seen(seen, start)
 
     spec (entries, large, before, had_start) =
       (@batch.entries + kept[..next - first], @batch.large, seen, start)
@@ -231,9 +229,6 @@ simd fn Tally.add_cells(edit self, text: [u8], count: Size) {
     ends_row = text[ends[i]] == '\n'
     start = if ends_row { next } else { start }
     proof {
-      prove is_new == (number != 0 and not reading.open.has(number))
-      prove @batch.entries + kept[..next - first]
-        == if is_new { entries + [entry] } else { entries }
       if is_new { one_more_entry(entries, large, entry, number) }
       one_more_seen(reading, before, seen, had_start, start, number, ends_row)
     }
@@ -246,7 +241,6 @@ simd fn Tally.add_cells(edit self, text: [u8], count: Size) {
 
 fn Tally.close_batch(edit self) {
   @batch.counts = @seen.map(product => product.count)
-  prove @batch.is_counted()
   @seen.fill(Seen {})
   @receipt_start = 0
   @plain = proof_only(Reading { done: [], open: [] })

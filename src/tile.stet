@@ -106,11 +106,7 @@ inline fn add_shared(lefts: [Lanes; side], rights: [Lanes; side], edit sums: [La
   claim has_added(lefts, rights, old sums, sums, side * side, 0)
 
   for i in 0..side {
-    invariant has_added(lefts, rights, old sums, sums, i * side, 0)
-
     for j in 0..side {
-      invariant has_added(lefts, rights, old sums, sums, i * side + j, 0)
-
       for lane in 0..32 {
         invariant has_added(lefts, rights, old sums, sums, i * side + j, lane)
 

@@ -98,29 +98,6 @@ spec fn has_found(
   }
 }
 
-proof fn stripe_is_shared(
-  rows: BitRows,
-  a: Int,
-  b: Int,
-  mask: [Block],
-  start: Int,
-  stop: Int,
-  size: Int,
-) {
-  require 0 <= start <= stop <= mask.size, 0 <= size <= stop - start
-  require 0 <= a * rows.stride + start <= rows.blocks.size - size
-  require 0 <= b * rows.stride + start <= rows.blocks.size - size
-  claim tile.shared(
-    rows.blocks,
-    a * rows.stride + start,
-    b * rows.stride + start,
-    mask[start..stop],
-    size,
-  ) == rows.shared(a, b, mask, start + size) - rows.shared(a, b, mask, start)
-
-  if size > 0 { stripe_is_shared(rows, a, b, mask, start, stop, size - 1) }
-}
-
 // In any stretch of blocks, a row shares no more bits with another than it has itself.
 proof fn gain_is_bounded(rows: BitRows, a: Int, b: Int, mask: [Block], from: Int, to: Int) {
   require 0 <= from <= to <= mask.size
@@ -128,11 +105,7 @@ proof fn gain_is_bounded(rows: BitRows, a: Int, b: Int, mask: [Block], from: Int
     <= rows.shared(a, b, mask, to) - rows.shared(a, b, mask, from)
     <= rows.shared(a, a, mask, to) - rows.shared(a, a, mask, from)
 
-  if from < to {
-    gain_is_bounded(rows, a, b, mask, from, to - 1)
-    (x, y) = (rows.block(a, to - 1), rows.block(b, to - 1))
-    prove 0 <= tile.shared_bits(x, y, mask[to - 1]) <= tile.shared_bits(x, x, mask[to - 1])
-  }
+  if from < to { gain_is_bounded(rows, a, b, mask, from, to - 1) }
 }
 
 proof fn shared_is_count(

@@ -80,10 +80,6 @@ proof fn one_more_stripe(
   claim are_pair_counts(sums, first, earlier + stripe)
 }
 
-proof fn counts_join(a: [Kept], b: [Kept], set: [Product]) {
-  claim count_in(a + b, set) == count_in(a, set) + count_in(b, set)
-}
-
 proof fn same_pair(
   earlier: [Kept],
   cut: [Kept],
@@ -97,11 +93,6 @@ proof fn same_pair(
   claim count_in(earlier + cut, [anchor, other]) == count_in(earlier + all, [anchor, other])
 
   prove with_both(cut, anchor, other) == with_both(all, anchor, other)
-  prove count_in(cut, [anchor, other]) == with_both(cut, anchor, other)
-  prove count_in(all, [anchor, other]) == with_both(all, anchor, other)
-
-  counts_join(earlier, cut, [anchor, other])
-  counts_join(earlier, all, [anchor, other])
 }
 
 proof fn same_pairs(sums: [List<Size>], first: Int, earlier: [Kept], cut: [Kept], all: [Kept]) {
@@ -116,8 +107,6 @@ proof fn same_pairs(sums: [List<Size>], first: Int, earlier: [Kept], cut: [Kept]
       count == count_in(earlier + all, [u32(first + at), u32(other)])
     }
   } by {
-    pair = [u32(first + at), u32(other)]
-    prove sums[at][other] == count_in(earlier + cut, pair)
     same_pair(earlier, cut, all, first, first + sums.size, u32(first + at), u32(other))
   }
 }
@@ -155,16 +144,4 @@ proof fn one_receipt(
     first,
     end,
   )
-
-  prove every k, product in receipt.list {
-    product >= staples and product == listed_at(part.lists, width, start + k)
-  }
-
-  prove size == receipt.list.size or receipt.list[size] >= end
-  prove size == 0 or has_any == (receipt.list[size - 1] >= first)
-  prove every product: Product {
-    product >= end or receipt.list.has(product) == receipt.list[..size].has(product)
-  }
-
-  prove part.kept[..at + 1] == part.kept[..at] + [receipt]
 }

@@ -84,12 +84,7 @@ proof fn picked_by_blocks(rows: BitRows, row: Int, columns: [Column], at: Int, e
     == rows.picked(row, columns, at * block_bits)
       + picked_in(rows.block(row, at), columns[at * block_bits..(at + 1) * block_bits], end)
 
-  if end > 0 {
-    picked_by_blocks(rows, row, columns, at, end - 1)
-    slot = at * block_bits + end - 1
-    prove slot / block_bits == at and slot % block_bits == end - 1
-    prove column_of(slot) == at * block_bits + (end - 1) % 64 * 8 + (end - 1) / 64
-  }
+  if end > 0 { picked_by_blocks(rows, row, columns, at, end - 1) }
 }
 
 // Counting a list's items is counting the positions that have such an item.
@@ -112,12 +107,6 @@ pub proof fn count_by_position<T: Exact>(
 proof fn count_of_columns(matrix: BitRows, rows: Int, columns: [Column], set: [Row]) {
   require matrix.has_columns(rows, columns), is_below(set, rows)
   claim matrix.count(set) == columns.count(column => has_bits(column, set))
-
-  prove every at in 0..matrix.size * block_bits {
-    matrix.has_all(set, at) == (at < columns.size and has_bits(columns[at], set))
-  } by {
-    prove matrix.has(set[0], at) == (at < columns.size and has_bit(columns[at], set[0]))
-  }
 
   count_by_position(
     columns,
@@ -149,19 +138,11 @@ proof fn picked_count(rows: BitRows, row: Int, columns: [Column], set: [Row]) {
   prove every at in 0..columns.size {
     rows.is_picked(row, columns, set, slot_of(at))
       == (rows.has(row, at) and has_bits(columns[at], set))
-  } by {
-    round_trip(at)
   }
 
   count_in_either_order(
     rows.size,
     slot => rows.is_picked(row, columns, set, slot),
-    at => rows.has(row, at) and has_bits(columns.get(at) else 0, set),
-  )
-  count_by_position(
-    columns,
-    columns.size,
-    column => has_bit(column, row) and has_bits(column, set),
     at => rows.has(row, at) and has_bits(columns.get(at) else 0, set),
   )
 }

@@ -76,39 +76,11 @@ spec fn Goal.are_children(self, next: Level, sets: Level, first: Int, end: Int) 
 proof fn member_is_frequent(goal: Goal, set: [Product], product: Product) {
   require goal.wants(set), set.has(product)
   claim goal.wants([product])
-
-  by_hand.subset_is_as_common(goal.pile, [product], set)
 }
 
 proof fn start_is_frequent(goal: Goal, set: [Product], size: Int) {
   require goal.wants(set), 0 < size <= set.size
   claim goal.wants(set[..size])
-
-  by_hand.subset_is_as_common(goal.pile, set[..size], set)
-}
-
-proof fn closed_group(goal: Goal, sets: Level, first: Int, end: Int, set: [Product]) {
-  require sets.set_size >= 2,
-    goal.is_exact(sets, first, end),
-    set.size == sets.set_size,
-    first <= set[0] < end
-  claim goal.has_children(sets, parent_of(set))
-
-  prove every product: Product {
-    if goal.wants(parent_of(set) + [product]) { sets.sets().has(parent_of(set) + [product]) }
-  } by {
-    sibling = Products { all: parent_of(set) + [product] }
-    prove sibling.all[0] == set[0] and sets.sets().has(sibling.all)
-  }
-}
-
-proof fn family_is_closed(goal: Goal, sets: Level, anchor: Product) {
-  require sets.set_size >= 2, goal.is_family(sets, anchor)
-  claim goal.is_closed(sets)
-
-  prove every set in sets.sets() { goal.has_children(sets, parent_of(set)) } by {
-    closed_group(goal, sets, anchor, anchor + 1, set)
-  }
 }
 
 // Leaving out a frequent set's last product but one gives a set that's earlier in the same group.
@@ -134,7 +106,6 @@ proof fn has_a_sibling(goal: Goal, sets: Level, group: Int, later: Int, product:
   if sets.sets().find(sibling) is some(earlier) {
     prove earlier < later and parent_of(sets.sets()[earlier]) == parent_of(sets.sets()[group])
     prove earlier >= group
-    prove union_of(sets, later, earlier) == set + [product]
   }
 }
 
@@ -178,10 +149,7 @@ proof fn children_are_all(goal: Goal, next: Level, sets: Level, first: Int, end:
     }
   } by {
     parent = Products { all: set.all[..sets.set_size] }
-    start_is_frequent(goal, set.all, sets.set_size)
-    prove sets.sets().has(parent.all) and goal.has_children(next, parent.all)
     product = set.all[sets.set_size]
-    prove set.all == parent.all + [product]
     child_is_there(goal, next, parent.all, product, set.all)
   }
 }
@@ -304,11 +272,6 @@ proof fn all_unions(goal: Goal, found: Level, sets: Level, first: Int, group: In
   } by {
     has_a_sibling(goal, sets, group, later, product)
   }
-
-  prove every set in found.sets() { parent_of(set) <= sets.sets()[later] } by {
-    prove parent_of(union_of(sets, later, later)) == sets.sets()[later]
-    level.order_by_parent(set, union_of(sets, later, later))
-  }
 }
 
 spec fn is_row_for(projection: Projection, row: Row, product: Product) -> Bool {
@@ -330,16 +293,6 @@ spec fn are_rows_of(
     and every at, row in members { is_row_for(projection, row, last_at(sets, band.group + at)) }
 }
 
-proof fn row_is_before_the_last(
-  projection: Projection,
-  anchor: Product,
-  row: Row,
-  product: Product,
-) {
-  require projection.ends_with(anchor), product < anchor, is_row_for(projection, row, product)
-  claim row < projection.products.size - 1 and projection.products[row] == product
-}
-
 // The rows stand for the set's products after its anchor.
 proof fn set_in_rows(goal: Goal, projection: Projection, set: [Product], rows: [Row]) {
   require set.size == rows.size + 1,
@@ -352,14 +305,7 @@ proof fn set_in_rows(goal: Goal, projection: Projection, set: [Product], rows: [
 
   claim projection.rows.count(rows) == by_hand.count(goal.pile, set)
 
-  prove every at, row in rows {
-    row < projection.products.size - 1 and projection.products[row] == set[at + 1]
-  } by {
-    row_is_before_the_last(projection, set[0], row, set[at + 1])
-  }
-
   prove rows[0] < projection.products.size - 1 and projection.can_count(rows)
-  prove [set[0]] + projection.products_at(rows) == set
 }
 
 proof fn union_in_rows(
@@ -384,17 +330,7 @@ proof fn union_in_rows(
     == by_hand.count(goal.pile, union_of(sets, later, earlier))
 
   (set, other, leader) = (sets.sets()[later], sets.sets()[earlier], sets.sets()[band.group])
-  prove parent_of(set) == parent_of(leader)
-    and parent_of(other) == parent_of(leader)
-    and parent_of(sets.sets()[band.first]) == parent_of(leader)
-  prove every at in 0..set.size - 1 {
-    set[at] == parent_of(set)[at] and leader[at] == parent_of(leader)[at]
-  }
 
-  prove set[0] == anchor_at(sets, band.first)
-    and other[0] == parent_of(other)[0]
-    and by_hand.is_set(set)
-    and by_hand.is_set(other)
   set_in_rows(goal, projection, set, common + [own])
   set_in_rows(
     goal,
@@ -413,9 +349,7 @@ proof fn pair_in_rows(projection: Projection, anchor: Product, goal: Goal, last:
 
   rows: List<Row> = [last, row]
   (pair, counted) = ([anchor, projection.products[row]], [anchor] + projection.products_at(rows))
-  prove projection.can_count(rows) and counted == [anchor, anchor, projection.products[row]]
   by_hand.subset_is_as_common(goal.pile, pair, counted)
-  by_hand.subset_is_as_common(goal.pile, counted, pair)
 }
 
 // The partners are in order, have these counts with the anchor, and include all that are frequent.
@@ -455,12 +389,6 @@ proof fn one_more_pair(
     goal.has_pairs(had, anchor, partners[..at])
   require goal.has_weighed(had, pairs, [anchor, partners[at]], counts[at])
   claim goal.has_pairs(pairs, anchor, partners[..at + 1])
-
-  prove every set in had.sets() { set < [anchor, partners[at]] } by {
-    level.order_by_parent(set, [anchor, partners[at]])
-  }
-
-  one_more_set(goal, had, pairs, [anchor, partners[at]], counts[at])
 }
 
 proof fn all_pairs(goal: Goal, pairs: Level, anchor: Product, counts: [Size], partners: [Product]) {
@@ -472,7 +400,6 @@ proof fn all_pairs(goal: Goal, pairs: Level, anchor: Product, counts: [Size], pa
       pairs.sets().has(set.all)
     }
   } by {
-    prove set.all == [anchor, set.all[1]] and set.all[1] < anchor
     prove partners.has(set.all[1])
   }
 }

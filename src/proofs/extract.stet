@@ -42,7 +42,6 @@ proof fn within_word(firsts: [u64], word: Int, begun: u64, end: Int) {
 
   bits.first_ones(firsts[word], begun, end)
   bits.highest_bit(begun)
-  prove every k in 0..64 { is_first(firsts, at + k) == has_bit(firsts[word], k) }
   prove every k in 0..end + 1 {
     begun_before(firsts, at + k) == begun_before(firsts, at) + bits.ones_below(firsts[word], k)
   }
@@ -154,14 +153,7 @@ proof fn through_one(part: Part, width: Int, anchor: Product, at: Int, end: Int)
         []
       }
 
-  if end > 0 {
-    through_one(part, width, anchor, at, end - 1)
-    prove listed_at(part.lists, width, start + end - 1) == receipt.list[end - 1]
-      and is_first(part.firsts, start + end - 1) == (end == 1)
-    prove begun_before(part.firsts, start + end) == at + 1
-      and start_before(part.firsts, start + end) == start
-    prove cut_at(part, width, start + end - 1).list == receipt.list[..end]
-  }
+  if end > 0 { through_one(part, width, anchor, at, end - 1) }
 }
 
 proof fn through_all(part: Part, width: Int, anchor: Product, end: Int) {
@@ -305,17 +297,7 @@ proof fn copies_grow(
   claim are_copies(columns + column, lists + list, receipts + [next], width)
 
   had = joined_lists(receipts)
-  prove joined_lists(receipts + [next]) == had + next.list
-  prove every k, product in had + next.list { listed_at(lists + list, width, k) == product } by {
-    prove listed_at(lists + list, width, k)
-        == if k < had.size {
-          listed_at(lists, width, k)
-        } else {
-          listed_at(list, width, k - had.size)
-        } by {
-      cases width == 2
-    }
-  }
+  prove every k, product in had + next.list { listed_at(lists + list, width, k) == product }
 }
 
 proof fn one_delivered(
@@ -349,10 +331,6 @@ proof fn one_delivered(
   claim are_delivered(part, width, first, loads, done + [end], places, bytes)
 
   if every at, place in places { fits(place, loads, width, at) } {
-    prove every at, place in had_places { fits(place, loads, width, at) } by {
-      prove fits(places[at], loads, width, at)
-    }
-
     (had, now) = (had_places[slot], places[slot])
     prove fits(now, loads, width, slot)
     prove every at, place in had_places {
@@ -364,12 +342,11 @@ proof fn one_delivered(
       prove fits(places[at], loads, width, at)
     }
 
-    prove products_in(list, width, cut.list.size) == cut.list by { cases width == 2 }
+    prove products_in(list, width, cut.list.size) == cut.list
     (columns, lists) = (
       bytes[column_start(loads, width, slot)..had.column],
       bytes[list_start(loads, width, slot)..had.list],
     )
-    prove has_copies(had_bytes, had, loads, width, slot, cuts_at(part, width, first + slot, done))
     copies_grow(
       columns,
       lists,
@@ -379,14 +356,7 @@ proof fn one_delivered(
       list,
       cut,
     )
-    prove bytes[column_start(loads, width, slot)..now.column]
-      == columns + bytes[had.column..now.column]
     prove bytes[list_start(loads, width, slot)..now.list] == lists + list
-    prove every at, place in places {
-      has_copies(bytes, place, loads, width, at, cuts_at(part, width, first + at, done + [end]))
-    } by {
-      cases at == slot
-    }
   }
 }
 
@@ -408,15 +378,4 @@ proof fn delivered_are_copies(
     cuts_at(part, width, anchor, done),
     width,
   )
-
-  at = anchor - extract.first
-  prove has_copies(
-    extract.bytes,
-    extract.ends[at],
-    loads,
-    width,
-    at,
-    cuts_at(part, width, anchor, done),
-  )
-  prove if at > 0 { is_full(extract.ends[at - 1], loads, width, at - 1) }
 }

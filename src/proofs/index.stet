@@ -28,15 +28,6 @@ spec fn is_made(made: (Part, PairCounts), receipts: [Receipt], layout: Layout) -
     and (not part.have_no_repeats(receipts) or made.0.holds(receipts, layout))
 }
 
-proof fn more_numberings(makings: [Making], numberings: [List<Product>], next: [Product]) {
-  require every making in makings { making.share < numberings.size }
-  claim to_make(makings, numberings + [next]) == to_make(makings, numberings)
-
-  if makings.size > 0 {
-    more_numberings(makings[..makings.size - 1], numberings, next)
-  }
-}
-
 proof fn piles_are_made(
   makings: [Making],
   numberings: [List<Product>],
@@ -95,17 +86,7 @@ spec fn Index.are_extracts(self, extracts: [Extract], anchor: Product) -> Bool {
 proof fn cuts_join(a: [Kept], b: [Kept], anchor: Product) {
   claim cuts(a + b, anchor) == cuts(a, anchor) + cuts(b, anchor)
 
-  if b.size > 0 {
-    cuts_join(a, b[..b.size - 1], anchor)
-    prove (a + b)[..a.size + b.size - 1] == a + b[..b.size - 1]
-  }
-}
-
-proof fn first_lists(lists: [[u8]], size: Int, width: Int, end: Int) {
-  require 0 <= end <= size <= lists.size, width > 0
-  claim all_listed(lists[..size], width, end) == all_listed(lists, width, end)
-
-  if end > 0 { first_lists(lists, size, width, end - 1) }
+  if b.size > 0 { cuts_join(a, b[..b.size - 1], anchor) }
 }
 
 proof fn one_collected(
@@ -124,12 +105,6 @@ proof fn one_collected(
   require columns.size == had.size + bytes.size / 8, had.is_prefix_of(columns)
   require every k in 0..bytes.size / 8 { columns[had.size + k] == bytes.load_le64(8 * k) }
   claim are_collected(columns, lists, width, earlier + more)
-
-  first_lists(lists, lists.size - 1, width, lists.size - 1)
-  prove joined_lists(earlier + more) == joined_lists(earlier) + joined_lists(more)
-  prove every at in had.size..columns.size {
-    columns[had.size + (at - had.size)] == more[at - had.size].column
-  }
 }
 
 proof fn cuts_end(receipts: [Kept], anchor: Product) {
@@ -146,8 +121,6 @@ proof fn cuts_count(receipts: [Kept], anchor: Product, set: [Product]) {
 
   if receipts.last() is some(last) {
     cuts_count(receipts[..receipts.size - 1], anchor, set)
-    prove (every product in [anchor] + set { last.has(product) })
-      == (last.list.has(anchor) and every product in set { last.has(product) })
     if last.list.find(anchor) is some(at) {
       cut = Kept { column: last.column, list: last.list[..at + 1] }
       prove every product in set { cut.has(product) == last.has(product) }
@@ -174,9 +147,7 @@ proof fn counts_the_pile(
       by_hand.count(pile, [anchor, product]) == count_in(cuts(kept, anchor), [product])
     }
   } by {
-    set = Products { all: [anchor] + [product] }
     cuts_count(kept, anchor, [product])
-    prove count_in(kept, set.all) == by_hand.count(pile, set.all)
   }
 
   prove every rows: List<Row> {
@@ -184,11 +155,7 @@ proof fn counts_the_pile(
       projection.rows.count(rows) == by_hand.count(pile, [anchor] + projection.products_at(rows))
     }
   } by {
-    set = Products { all: [anchor] + projection.products_at(rows) }
     prove every product in projection.products_at(rows) { product <= anchor }
-    cuts_count(kept, anchor, projection.products_at(rows))
-    prove set.all[0] >= staples
-    prove count_in(kept, set.all) == by_hand.count(pile, set.all)
   }
 }
 

@@ -12,18 +12,10 @@ spec fn are_placed(products: [Product], end: Int, list: [u8], width: Int) -> Boo
   }
 }
 
-proof fn rank_grows(products: [Product], low: Product, high: Product) {
-  require low < high
-  claim rank(products, low) + Int(products.has(low)) <= rank(products, high)
-}
-
 proof fn ranks_differ(products: [Product], product: Product) {
   require products.has(product)
   claim every other in products {
     other == product or rank(products, other) != rank(products, product)
-  } by {
-    if other < product { rank_grows(products, other, product) }
-    if product < other { rank_grows(products, product, other) }
   }
 }
 
@@ -42,8 +34,6 @@ proof fn first_of_sixteen(word: u16, mask: u16, size: Int) {
   require 0 <= size <= 16, mask == (1 << size) - 1
   claim (word & mask).count_ones() == bits.ones_below(u64(word), size)
 
-  prove (word & mask).count_ones() == u64(word & mask).count_ones()
-
   bits.first_ones(u64(word), u64(word & mask), size)
 }
 
@@ -60,7 +50,6 @@ proof fn sorted_by_rank(products: [Product], ordered: [Product]) {
   prove every k, product in ordered { rank(products, product) == k } by {
     prove rank(products, product) == rank(ordered, product)
     count_join(ordered[..k], ordered[k..], other => other < product)
-    prove rank(ordered[..k], product) == k and rank(ordered[k..], product) == 0
   }
 }
 
@@ -71,11 +60,6 @@ proof fn placed_in_order(products: [Product], list: [Product]) {
 
   ordered = products.sorted()
   sorted_by_rank(products, ordered)
-  prove list == ordered
-}
-
-proof fn starts_stay(kept: [Kept], next: Kept) {
-  claim every at in 0..kept.size + 1 { start_of(kept + [next], at) == start_of(kept, at) }
 }
 
 proof fn one_dropped(kept: [Kept], receipts: [Receipt], at: Int, frequent: Int) {
@@ -132,7 +116,6 @@ proof fn one_listed(
 
   claim are_listed(kept + [next], lists, firsts, width)
 
-  starts_stay(kept, next)
   prove every place in 0..max(64 * firsts.size, end) {
     listed_at(lists, width, place)
       == if first <= place < end {
@@ -140,8 +123,6 @@ proof fn one_listed(
       } else {
         listed_at(had_lists, width, place)
       }
-  } by {
-    cases width == 2
   }
 }
 
@@ -169,10 +150,6 @@ proof fn firsts_are_starts(part: Part, width: Int, end: Int) {
   if end > 0 {
     (start, list) = (start_of(part.kept, end - 1), part.kept[end - 1].list)
     firsts_are_starts(part, width, end - 1)
-    prove list[0] >= staples and is_first(part.firsts, start)
-    prove every place in start + 1..start + list.size {
-      list[place - start] >= staples and not is_first(part.firsts, place)
-    }
 
     no_firsts(part.firsts, start + 1, start + list.size)
   }

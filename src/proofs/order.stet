@@ -26,7 +26,7 @@ proof fn count_in_either_order(blocks: Int, by_slot: fn(Int) -> Bool, by_column:
 
   size = blocks * block_bits
   first_columns(blocks, size, by_slot, by_column)
-  prove every slot in 0..size { column_of(slot) < size } by { round_trip(slot) }
+  prove every slot in 0..size { column_of(slot) < size }
   count_same(range_list(0, size), slot => column_of(slot) < size and by_slot(slot), by_slot)
 }
 
@@ -46,9 +46,6 @@ proof fn first_columns(
     last = end - 1
     first_columns(blocks, last, by_slot, by_column)
     round_trip(last)
-    prove every slot in 0..slots.size { column_of(slot) != last or slot == slot_of(last) } by {
-      round_trip(slot)
-    }
 
     count_differs_at(
       slots,
@@ -56,8 +53,6 @@ proof fn first_columns(
       slot => column_of(slot) < end and by_slot(slot),
       slot => column_of(slot) < last and by_slot(slot),
     )
-  } else {
-    count_range(slots, slot => column_of(slot) < end and by_slot(slot))
   }
 }
 

@@ -36,8 +36,6 @@ proof fn listed_once(receipts: [Kept], anchor: Product, product: Product) {
   if receipts.last() is some(last) {
     earlier = receipts[..receipts.size - 1]
     listed_once(earlier, anchor, product)
-    prove joined_lists(receipts) == joined_lists(earlier) + last.list
-    count_of_positive(last.list, product)
     count_of_positive(last.list, anchor)
   }
 }
@@ -65,7 +63,6 @@ proof fn on_one_more(
 
   if list.last() is some(last) {
     on_one_more(earlier, list[..list.size - 1], anchor, product, column)
-    prove earlier + list == earlier + list[..list.size - 1] + [last]
   }
 }
 
@@ -79,7 +76,6 @@ proof fn on_its_receipt(receipts: [Kept], anchor: Product, product: Product, col
     (earlier, others) = (receipts[..receipts.size - 1], last.list[..last.list.size - 1])
     on_its_receipt(earlier, anchor, product, column)
     on_one_more(joined_lists(earlier), others, anchor, product, column)
-    prove joined_lists(receipts) == joined_lists(earlier) + others + [anchor]
   }
 }
 
@@ -108,7 +104,6 @@ proof fn rows_count(projection: Projection, receipts: [Kept], anchor: Product) {
     }
   } by {
     set = projection.products_at(rows)
-    prove every receipt in receipts { receipt.has(anchor) }
     prove every column in 0..size {
       projection.rows.has_all(rows, column)
         == (column < receipts.size and every product in set { receipts[column].has(product) })
@@ -186,8 +181,6 @@ proof fn one_set(
   }
 
   claim has_set(rows, before, products, seen + [product])
-
-  prove (seen + [product])[..seen.size] == seen
 }
 
 proof fn none_to_set(
@@ -218,10 +211,6 @@ proof fn none_to_set(
 
   if from < to {
     none_to_set(partners, rows, progress, run, width, from, to - 1)
-    (seen, product) =
-      (progress.seen + products_in(run, width, to - 1), listed_at(run, width, to - 1))
-    one_set(partners, rows, rows, progress.before, progress.products, seen, product)
-    prove progress.seen + products_in(run, width, to) == seen + [product]
   }
 }
 

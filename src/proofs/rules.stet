@@ -3,16 +3,6 @@ part of rules
 
 spec fn is_above(a: Share, b: Share) -> Bool { a.part * b.whole > b.part * a.whole }
 
-proof fn greater_of(a: Share, b: Share) {
-  require a.whole > 0, b.whole > 0
-  claim every other: Share {
-    if other.whole > 0 {
-      is_above(other, if is_above(a, b) { a } else { b })
-        == (is_above(other, a) and is_above(other, b))
-    }
-  }
-}
-
 spec fn beats_form(share: Share, pile: [Receipt], form: [Product], product: Product) -> Bool {
   share.part * by_hand.count(pile, form) > by_hand.count(pile, form + [product]) * share.whole
 }
@@ -60,36 +50,18 @@ spec fn are_best(best: [Share], sets: Level, pile: [Receipt], first: Int, end: I
 proof fn same_members(pile: [Receipt], a: [Product], b: [Product]) {
   require by_hand.is_within(a, b), by_hand.is_within(b, a)
   claim by_hand.count(pile, a) == by_hand.count(pile, b)
-
-  by_hand.subset_is_as_common(pile, a, b)
-  by_hand.subset_is_as_common(pile, b, a)
 }
 
 proof fn own_form_and_shorter(share: Share, pile: [Receipt], premise: [Product], product: Product) {
   claim beats_all(share, pile, premise, product)
     == (beats_form(share, pile, premise, product) and beats_shorter(share, pile, premise, product))
 
-  own = Products { all: premise }
-  prove by_hand.is_within(own.all, premise)
   prove every form: Products {
     if by_hand.is_within(form.all, premise) and by_hand.is_within(premise, form.all) {
       beats_form(share, pile, form.all, product) == beats_form(share, pile, premise, product)
     }
   } by {
-    same_members(pile, form.all, premise)
     same_members(pile, form.all + [product], premise + [product])
-  }
-}
-
-// A shorter form lacks one of the premise's products.
-proof fn lacks_one(form: [Product], premise: [Product]) {
-  require by_hand.is_set(premise)
-  claim by_hand.is_shorter(form, premise)
-    == any i in 0..premise.size { by_hand.is_within(form, premise.without(i)) }
-
-  prove every i in 0..premise.size {
-    by_hand.is_within(form, premise.without(i))
-      == (by_hand.is_within(form, premise) and not form.has(premise[i]))
   }
 }
 
@@ -97,13 +69,6 @@ proof fn one_product_fewer(share: Share, pile: [Receipt], premise: [Product], pr
   require by_hand.is_set(premise)
   claim beats_shorter(share, pile, premise, product)
     == every i in 0..premise.size { beats_all(share, pile, premise.without(i), product) }
-
-  prove every form: Products {
-    by_hand.is_shorter(form.all, premise)
-      == any i in 0..premise.size { by_hand.is_within(form.all, premise.without(i)) }
-  } by {
-    lacks_one(form.all, premise)
-  }
 }
 
 proof fn chance_is_best(best: [Share], singles: Level, pile: [Receipt]) {
@@ -113,7 +78,6 @@ proof fn chance_is_best(best: [Share], singles: Level, pile: [Receipt]) {
 
   prove by_hand.count(pile, []) == pile.size
   prove every i, set in singles.sets() { is_best(best[i], pile, [], set[0]) } by {
-    prove set == [] + [set[0]]
     prove every other: Share {
       beats_all(other, pile, [], set[0]) == is_above(other, best[i])
     } by {
@@ -183,10 +147,7 @@ proof fn shorter_is_best(judge: Judge, index: Int, position: Int, subsets: [Size
 
   moved_to = if left_out < position { position - 1 } else { position }
   subset = set.without(left_out)
-  prove judge.levels[judge.levels.size - 2].sets().get(subsets[left_out]) == subset
   prove has_best(judge.shorter, subsets[left_out], judge.pile, subset, moved_to)
-  prove subset.without(moved_to) == set.without(position).without(i)
-    and subset[moved_to] == set[position]
 }
 
 proof fn beats_the_greatest(
@@ -233,14 +194,6 @@ proof fn beats_the_greatest(
       product,
     )
   }
-
-  prove every i in 0..premise.size {
-    is_above(other, shorter_share(subsets, position, shorter, if i < position { i } else { i + 1 }))
-      == beats_all(other, pile, premise.without(i), product)
-  }
-
-  prove beats_all(other, pile, premise.without(0), product)
-    == is_above(other, shorter_share(subsets, position, shorter, if 0 < position { 0 } else { 1 }))
 }
 
 proof fn verdict(
@@ -268,7 +221,6 @@ proof fn verdict(
   claim is_above(share, to_beat) == by_hand.is_useful(pile, premise, product)
   claim is_best(if is_above(share, to_beat) { share } else { to_beat }, pile, premise, product)
 
-  prove smaller.sets().get(subsets[position]) == premise
   prove share.whole == by_hand.count(pile, premise) and share.whole > 0 and by_hand.is_set(premise)
   same_members(pile, premise + [product], set)
   prove every i in 0..premise.size {
@@ -283,7 +235,6 @@ proof fn verdict(
   }
 
   beats_the_greatest(share, to_beat, subsets, position, judge.shorter, pile, premise, product)
-  greater_of(share, to_beat)
   prove every other: Share {
     if other.whole > 0 {
       beats_all(other, pile, premise, product)
@@ -344,10 +295,5 @@ proof fn one_more_level(runs: [Run], found: [Run], levels: [Level], size: Int, p
         run.set_size == set.size and has_entry(run.entries, index - run.first_set, position)
       }
     }
-  }
-
-  prove has_useful(runs + found, levels[size - 1], pile)
-  prove every at in 1..size - 1 { has_useful(runs + found, levels[at], pile) } by {
-    prove has_useful(runs, levels[at], pile)
   }
 }

@@ -55,22 +55,14 @@ proof fn singles_are_exact(goal: Goal, receipts: Receipts, level: Level) {
   claim every product: Product { product < level.counts.size or not goal.wants([product]) }
   claim if level.counts.size < 2 { goal.has_none_from(2) }
 
-  prove every set in level.sets() {
-    set == [set[0]] and by_hand.count(goal.pile, [set[0]]) == (receipts.counts.get(set[0]) else 0)
-  }
-
-  prove goal.is_true(level)
   prove every set: Products {
     if goal.wants(set.all) { set.all[0] < level.counts.size }
-  } by {
-    member_is_frequent(goal, set.all, set.all[0])
   }
 
   prove every set: Products {
     if set.all.size == 1 and goal.wants(set.all) { level.sets()[set.all[0]] == set.all }
   }
 
-  prove goal.is_whole(level)
   prove every set: Products {
     if set.all.size >= 2 and goal.wants(set.all) { set.all[0] > set.all[1] }
   }
@@ -85,7 +77,6 @@ proof fn none_is_larger(goal: Goal, sets: Level) {
   } by {
     start = Products { all: set.all[..sets.set_size] }
     prove not goal.wants(start.all)
-    if goal.wants(set.all) { start_is_frequent(goal, set.all, sets.set_size) }
   }
 }
 
@@ -109,18 +100,7 @@ proof fn levels_are_found(goal: Goal, found: Found, limits: Limits) {
   prove every at in 1..levels.size {
     every set in levels[at].sets() { levels[at - 1].sets().has(parent_of(set)) }
   } by {
-    parent = Products { all: parent_of(set) }
-    prove goal.is_true(levels[at]) and goal.is_whole(levels[at - 1]) and goal.wants(set)
     start_is_frequent(goal, set, at)
-    prove levels[at - 1].sets().has(parent.all)
-  }
-
-  prove every set: Products {
-    if goal.wants(set.all) and set.all.size < levels.size + Int(found.is_complete) {
-      levels[set.all.size - 1].sets().has(set.all)
-    }
-  } by {
-    prove goal.is_whole(levels[set.all.size - 1])
   }
 }
 
@@ -133,11 +113,6 @@ spec fn Goal.has_pairs_before(self, pairs: Level, end: Int) -> Bool {
 proof fn over_a_single(goal: Goal, pairs: Level, singles: Level, from: Int, to: Int) {
   require singles.set_size == 1, goal.has_pairs_before(pairs, from), plan.is_gap(singles, from, to)
   claim goal.has_pairs_before(pairs, to)
-
-  prove from == to or (plan.leads(singles, to - 1) and to == 1)
-  prove every set: Products {
-    if set.all.size == 2 and goal.wants(set.all) { set.all[0] > set.all[1] }
-  }
 }
 
 // `joined` is `had`, and then the sets `from..to` of `later`.
@@ -155,9 +130,7 @@ proof fn joined_is_true(goal: Goal, had: Level, joined: Level, later: Level, fro
   }
 
   claim goal.is_true(joined), every set in had.sets() { joined.sets().has(set) }
-  claim every at in from..to { joined.sets().has(later.sets()[at]) } by {
-    prove joined.sets()[had.counts.size + at - from] == later.sets()[at]
-  }
+  claim every at in from..to { joined.sets().has(later.sets()[at]) }
 }
 
 proof fn one_more_anchor(
@@ -174,8 +147,6 @@ proof fn one_more_anchor(
     is_joined(had, pairs, found, 0, bought)
   claim goal.is_true(pairs)
   claim if bought == found.counts.size { goal.has_pairs_before(pairs, anchor + 1) }
-
-  joined_is_true(goal, had, pairs, found, 0, bought)
 }
 
 proof fn no_rarer_anchor(goal: Goal, pairs: Level, products: Int) {
@@ -193,10 +164,6 @@ proof fn no_rarer_anchor(goal: Goal, pairs: Level, products: Int) {
 proof fn whole_is_closed(goal: Goal, sets: Level) {
   require sets.set_size >= 2, goal.is_whole(sets)
   claim goal.is_closed(sets)
-
-  prove every set in sets.sets() { goal.has_children(sets, parent_of(set)) } by {
-    closed_group(goal, sets, 0, all_products, set)
-  }
 }
 
 spec fn is_uncounted(job: Job, sets: Level, families: [Family]) -> Bool {
@@ -228,14 +195,7 @@ proof fn family_covers(goal: Goal, found: Level, sets: Level, job: Job) {
     goal.is_family(found, anchor_at(sets, job.first()))
   claim goal.covers(found, sets, job.first(), job.end())
 
-  plan.job_goes_forward(job, sets)
   plan.job_has_one_anchor(job, sets)
-  anchor = anchor_at(sets, job.first())
-  prove every index in job.first()..job.end() { goal.has_children(found, sets.sets()[index]) } by {
-    child = sets.sets()[index] + [0]
-    prove parent_of(child) == sets.sets()[index]
-    closed_group(goal, found, anchor, anchor + 1, child)
-  }
 }
 
 // The sets `from..to` of `found` are the children of `first..end`, and those before `stop` are

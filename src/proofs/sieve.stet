@@ -13,16 +13,7 @@ proof fn bucket_covers(all: [Product], size: Int, product: Product, anchor: Prod
     >= all.count_of(product)
       + if Int(anchor) % size == Int(product) % size { all.count_of(anchor) } else { 0 }
 
-  if all.size > 0 {
-    bucket_covers(all[..all.size - 1], size, product, anchor)
-    count_of_last(all, product)
-    count_of_last(all, anchor)
-  }
-}
-
-proof fn next_in_bucket(product: Int, other: Int, size: Int) {
-  require 0 <= product < other <= product + size
-  claim (other % size == product % size) == (other == product + size)
+  if all.size > 0 { bucket_covers(all[..all.size - 1], size, product, anchor) }
 }
 
 // It has each product of the full buckets before `bucket` once, and that one's before `end`.

@@ -42,8 +42,6 @@ proof fn rows_are_columns(rows: BitRows, columns: [Column], set: [Row]) {
   require set.size > 0, every row in set { rows.is_row(row, columns) }
   claim rows.count(set) == columns.count(column => bit_rows.has_bits(column, set))
 
-  prove rows.is_row(set[0], columns)
-
   bit_rows.count_by_position(
     columns,
     columns.size,
@@ -55,8 +53,6 @@ proof fn rows_are_columns(rows: BitRows, columns: [Column], set: [Row]) {
 proof fn columns_are_receipts(columns: [Column], receipts: [Receipt], set: [Row]) {
   require are_columns_of(columns, receipts), bit_rows.is_below(set, staples)
   claim columns.count(column => bit_rows.has_bits(column, set)) == by_hand.count(receipts, set)
-
-  prove every at in receipts.size..columns.size { not has_bit(columns[at], set[0]) }
 
   bit_rows.count_by_position(
     columns,

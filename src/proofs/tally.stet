@@ -44,19 +44,6 @@ spec fn Reading.is_seen(self, seen: [Seen], start: Int) -> Bool {
   }
 }
 
-proof fn more_names(reading: Reading, had: [Seen], seen: [Seen], start: Size) {
-  require reading.is_seen(had, start), had.size <= seen.size
-  require every number, product in seen {
-    earlier = had.get(number) else Seen {}
-    product.count == earlier.count and (number == 0 or product.new_from == earlier.new_from)
-  }
-
-  claim reading.is_seen(seen, start)
-
-  prove every number in had.size..seen.size { times_on(reading.receipts(), number) == 0 }
-  prove reading.open.size == 0 or reading.receipts()[reading.done.size] == reading.open
-}
-
 proof fn later_escapes(entries: [u16], large: [Number], number: Number) {
   require escapes_in(entries) <= large.size
   claim decoded(entries, large + [number]) == decoded(entries, large)
@@ -80,7 +67,6 @@ proof fn one_more_entry(entries: [u16], large: [Number], entry: u16, number: Num
     }
 
   later_escapes(entries, large, number)
-  prove (entries + [entry])[..entries.size] == entries
 }
 
 proof fn one_more_seen(
@@ -106,11 +92,6 @@ proof fn one_more_seen(
   claim reading.with_cell(number, ends_row).is_seen(seen, start)
 
   after = reading.with_cell(number, ends_row)
-  prove after.receipts()
-    == if is_new { reading.done + [reading.open + [number]] } else { reading.receipts() }
-  prove reading.open.size == 0 or reading.receipts()[reading.done.size] == reading.open
-  prove every at, receipt in reading.done { reading.receipts()[at] == receipt }
-  prove are_distinct_below(after.receipts(), seen.size)
   prove every other in 0..seen.size {
     times_on(after.receipts(), other)
       == times_on(reading.receipts(), other) + Int(is_new and other == number)
@@ -132,10 +113,7 @@ proof fn read_is_decoded(batch: Batch, product_of: [u32], end: Int) {
     product_of,
   )
 
-  if end > 0 {
-    read_is_decoded(batch, product_of, end - 1)
-    prove batch.entries[..end][..end - 1] == batch.entries[..end - 1]
-  }
+  if end > 0 { read_is_decoded(batch, product_of, end - 1) }
 }
 
 proof fn renamed_count(
@@ -154,8 +132,5 @@ proof fn renamed_count(
     prove every k, own in numbers[last] {
       (receipts[last][k] == product_of[number]) == (own == number)
     }
-
-    prove by_hand.is_within([product_of[number]], receipts[last])
-      == any own in numbers[last] { own == number }
   }
 }

@@ -39,9 +39,7 @@ spec fn ones_below(word: u16, end: Int) -> Int {
   if end == 0 { 0 } else { ones_below(word, end - 1) + Int((word >> (end - 1)) & 1) }
 }
 
-proof fn ones_of_word(word: u16) {
-  claim word.count_ones() == ones_below(word, 16) by { unfold ones_below(word, 16) 17 }
-}
+proof fn ones_of_word(word: u16) { claim word.count_ones() == ones_below(word, 16) }
 
 proof fn bit_of_lane(block: Block, lane: Int, k: Int) {
   require 0 <= lane < 32, 0 <= k < 16
@@ -87,8 +85,6 @@ proof fn lanes_add_up(blocks: [Block], a: Int, b: Int, mask: [Block], size: Int)
   if size > 0 {
     lanes_add_up(blocks, a, b, mask, size - 1)
     one_more_block(blocks, a, b, mask, size - 1, 32)
-  } else {
-    prove every lanes in 0..33 { in_lanes(blocks, a, b, mask, 0, lanes) == 0 }
   }
 }
 

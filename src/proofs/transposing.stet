@@ -61,20 +61,6 @@ spec fn is_halfway(words: [u64; 8], columns: [Column], k: Int) -> Bool {
   }
 }
 
-proof fn other_half(words: [u64; 8], columns: [Column], first: Int, i: Int, lane: Int, k: Int) {
-  require columns.size == block_bits,
-    0 <= first < 64,
-    first % 8 == 0,
-    0 <= i < 8,
-    0 <= lane < 8,
-    0 <= k < 64
-  require is_halfway(words, columns, first + k % 8)
-  claim has_bit(words[lane], k / 8 * 8 + i) == has_bit(columns[k * 8 + lane], first + i)
-
-  (bit, at) = (k / 8 * 8 + i, first + k % 8)
-  prove bit / 8 == k / 8 and bit % 8 == i and at % 8 == k % 8 and at / 8 * 8 == first
-}
-
 proof fn column_in_word(block: Block, lane: Int, bit: Int) {
   require 0 <= lane < 8, 0 <= bit < 64
   claim has_column(block, bit * 8 + lane) == has_bit(block.load_le64(8 * lane), bit)
