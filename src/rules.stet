@@ -30,7 +30,8 @@ pub spec fn is_right(entry: Entry, first_set: Int, sets: Level, pile: [Receipt])
   set = sets.sets().get(first_set + entry.offset) else return false
   product = set.get(entry.position) else return false
   premise = set.without(entry.position)
-  by_hand.is_useful(pile, premise, product)
+  premise.size > 0
+    and by_hand.is_useful(pile, premise, product)
     and entry.count == by_hand.count(pile, set)
     and entry.premise_count == by_hand.count(pile, premise)
     and is_rounded(
