@@ -70,19 +70,44 @@ panic.
 
 ## What's proved, and what's tested
 
-Proved:
-- Two shares are compared exactly, with no rounding. Choosing which to compare is only tested.
-- A lift is its exact value to the nearest hundredth, given the counts. Printing it is only tested.
-- The work budget never pays for more than it has, refuses only what it can't pay for, and remembers
-  a refusal. That the search asks it before all of its work, and passes a refusal on, is only tested.
-- The summary begins with `INCOMPLETE` exactly when the search reports that it's incomplete.
+The proofs begin with the receipts that the reader has kept, as numbers, and end with the sets and
+rules that are handed to the report. They say what's true if a run finishes, and not that it won't
+panic. src/by_hand.stet has the plain pass that they compare with, the main claims are on
+`search.find_sets` and `rules.find`, and the lemmas are in src/proofs/ and src/bits.stet.
 
-Only tested, against plain versions that use no bit rows, on generated piles and on up to a million
-receipts (test/plain_pass.py):
-- Every count equals a plain pass, with a repeated product counted once.
-- No frequent set is missed, and exactly the rules that beat their shorter forms are kept.
-- A report that's cut short says so, and has only true counts and rules.
+Proved, for any pile and any limits:
+- **Every count is exact.** Each set that's found is found once, reaches the minimum, is within the
+  size limit, and has the count that a plain pass gives. That holds even if the search is cut short.
+- **No frequent set is missed.** A search that calls itself complete has them all. One that doesn't
+  has all but those of its last size and larger. So nothing is lost by the sieve of partners, by
+  giving up on a tile, by dropping columns, by sharing rows or by counting ahead, whether a product
+  takes two bytes or four, and the kernel's 16-bit sums never wrap.
+- **Just the right rules are kept.** A rule from those sets is kept if and only if it beats chance
+  and every other shorter form, compared exactly. Its count and its premise's are those of a plain
+  pass, and its lift is right to the nearest hundredth.
+- **A repeated product counts once.** As cells join a receipt, only an empty one or a repeat is left
+  out, and no receipt that's searched has a product twice.
+- **A search is complete just if its budget refused no work,** and the summary begins with
+  `INCOMPLETE` just if it isn't. The budget never pays for more than it has, and refuses only what
+  it can't pay for.
 
-The SIMD kernel is tested against a count of one bit at a time, and the reading and refusal of input
-against the CSV library. Indexes and arithmetic that the compiler couldn't prove safe are checked at
-run time.
+Checked on every run, with a panic if it's false, so that the proofs above can rely on it:
+- The products are ranked by their counts, and no two of a core's names become one product.
+- The room that's set aside for a batch's lists, and for each anchor's receipts, is just what they
+  fill.
+- Each subset of a set was found too, each product that's asked for has a bit row, and each anchor's
+  sets are filed in its own place.
+- Indexes and arithmetic that the compiler couldn't prove safe are in range.
+
+Only tested:
+- **Reading.** That's cutting the input into cells, giving each name its number, bringing every
+  core's receipts together, and refusing bad input. It's compared with the CSV library.
+- **Reporting.** That's listing each set or kept rule once and in order, printing its names and
+  numbers, naming the size from which sets may be missing, and the exit code. Whole reports are
+  compared with plain versions that use no bit rows, on generated piles and on up to a million
+  receipts (test/plain_pass.py), and on both sides of 65,536 frequent products
+  (test/many_products.py).
+- **The work limit's prices,** and that the search asks the budget before all of its work. A search
+  that's cut short stops at the same place on one to eight cores, from a file or a pipe, and with
+  the receipts in any order, even if its anchors share rows (test/same_everywhere.py). The tests
+  only use the vector instructions of the machine that they run on.
