@@ -39,6 +39,11 @@ test "a byte-order mark is read the same way wherever the chunks are cut" {
   expect named(parse("ab\n\u{feff}\u{feff}a\n", size)) == [["ab"], ["\u{feff}a"]]
 }
 
+test "a product is the same after any spaces and byte-order marks" {
+  expect parse("tea\n \u{feff}tea\n").receipts.counts == [2]
+  expect parse("\u{feff}\u{feff}tea\n".repeat(2)).receipts.counts == [2]
+}
+
 table Cell | written: Str | product: Str {
   tea      | "tea"        | "tea"
   padded   | " tea "      | "tea"
