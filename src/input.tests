@@ -44,6 +44,24 @@ test "a product is the same after any spaces and byte-order marks" {
   expect parse("\u{feff}\u{feff}tea\n".repeat(2)).receipts.counts == [2]
 }
 
+table Padding | text: Str {
+  space       | " "
+  tab         | "\t"
+  no_break    | "\u{a0}"
+  mark        | "\u{feff}"
+}
+
+test "no padding before a name makes another product" (paddings: List<List<Padding>>) {
+  var text = "tea\n"
+  for padding in paddings {
+    blank = padding.map(one => one.text).join("")
+    text.add("{blank}tea,{blank},\"{blank}tea\"\n")
+  }
+
+  pile = parse(text)
+  expect pile.receipts.names == ["tea"] and pile.receipts.counts == [paddings.size + 1]
+}
+
 table Cell | written: Str | product: Str {
   tea      | "tea"        | "tea"
   padded   | " tea "      | "tea"
