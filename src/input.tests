@@ -36,7 +36,7 @@ test "a byte-order mark is read the same way wherever the chunks are cut" {
   size = each(1, 100)
   expect named(parse("\u{feff}\"a\"\n\u{feff}a", size)) == [["a"], ["a"]]
   expect parse("ab\n\u{feff}\"a\"\n", size) fails BadInput { line: 2, reason: :bare_quote }
-  expect named(parse("ab\n\u{feff}\u{feff}a\n", size)) == [["ab"], ["\u{feff}a"]]
+  expect named(parse("ab\n\u{feff}\u{feff}a\n", size)) == [["a"], ["ab"]]
 }
 
 test "a product is the same after any spaces and byte-order marks" {
@@ -92,11 +92,16 @@ test "any bytes are read or refused, with no panic" (input: List<u8>, chunk_size
   }
 }
 
+fn name_in(cell: Str) -> Text {
+  trimmed = unicode.trim(cell)
+  name_in(trimmed.strip_prefix("\u{feff}") else return trimmed)
+}
+
 // The plain version, which gives every cell to the CSV library.
 fn read_plainly(text: Str) -> List<Basket> {
   rows = csv.rows(text, ',') catch e { fail BadInput { line: e.line, reason: e.kind } }
   baskets = rows.map(row => {
-    names = row.map(cell => "{unicode.trim(cell.trim_prefix("\u{feff}"))}")
+    names = row.map(cell => name_in(cell))
     Set.of(names.filter(name => not name.is_empty())).keys().sorted()
   })
 

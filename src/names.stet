@@ -153,7 +153,8 @@ fn Names.read(edit self, cell: [u8]) -> Number {
   unseen = u32(@numbers.size)
 
   // Files that were joined together can have a byte-order mark at the start of any line.
-  @numbers.get_or_insert(unicode.trim(text.trim_prefix("\u{feff}")), unseen)
+  (_, name) = unicode.split_prefix_where(text, char => char.is_space() or char == '\u{feff}')
+  @numbers.get_or_insert(unicode.trim(name), unseen)
 }
 
 fn unquoted(cell: Str) -> Text {
