@@ -1,6 +1,7 @@
 test "a name is quoted only if it could mislead" {
   expect label("crème brûlée") == "crème brûlée" and label("sandwich") == "sandwich"
   expect label("salt and pepper") == `"salt and pepper"`
+  expect label("salt\u{a0}and\u{a0}pepper") == "\"salt\u{a0}and\u{a0}pepper\""
   expect label("nuts, salted") == `"nuts, salted"`
   expect label(`12" a\b`) == `"12\" a\\b"`
   expect label("a\nb\u{1b}") == `"a\u{a}b\u{1b}"`
