@@ -1,5 +1,6 @@
 // Words the results. A report can have millions of lines, so it's made a piece at a time.
 import parallel
+import unicode
 import ./level { Level }
 import ./ranking { Ranking, Rule }
 import ./receipts { Product, Receipts }
@@ -263,7 +264,7 @@ inline fn Page.add_names(edit self, set: [Product], left_out: Int?, labels: Labe
 
 // Quotes a name that could be read as two products, or could break a line or control a terminal.
 fn label(name: Str) -> Text {
-  has_joining_word = name.words().any(word => word is "and" | "suggest" | "suggests")
+  has_joining_word = unicode.words(name).any(word => word is "and" | "suggest" | "suggests")
   has_odd_char = name.char_list().any(char => char is ',' | '"' or char.is_unsafe_to_print())
   if not has_joining_word and not has_odd_char { return name }
 
