@@ -32,6 +32,11 @@ test "bad input is refused with its line, wherever the chunks are cut" {
   expect parse("a\r\nb\r", size) fails BadInput { line: 2, reason: :bare_cr }
 }
 
+test "of two faults, the first is named" {
+  size = each(1, 100)
+  expect parse(concat(["a\rb\nc\n", [u8(0xff)]]), size) fails BadInput { line: 1, reason: :bare_cr }
+}
+
 test "a byte-order mark is read the same way wherever the chunks are cut" {
   size = each(1, 100)
   expect named(parse("\u{feff}\"a\"\n\u{feff}a", size)) == [["a"], ["a"]]
