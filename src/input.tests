@@ -127,12 +127,14 @@ table Scrap | text: Str {
   long      | "a name that has thirty letters"
 }
 
+fn joined(scraps: [Scrap]) -> Text { scraps.map(scrap => scrap.text).join("") }
+
 test "a stream is read or refused just as it is plainly" (
   scraps: List<Scrap>,
   piece_bytes: u8,
   step: u8,
 ) {
-  text = scraps.map(scrap => "{scrap.text}").join("")
+  text = joined(scraps)
   var stream = Stream(',', 2, Int(piece_bytes) + 1), used: Size = 0
   {
     for end in 0..text.size by Int(step) + 1 { used += stream.add(text.bytes[used..end], false) }
@@ -144,6 +146,30 @@ test "a stream is read or refused just as it is plainly" (
   }
 
   expect named(stream.finish()) == read_plainly(text)
+}
+
+// Returns the fault that's there whatever follows the text.
+fn sure_fault(text: Str) -> BadInput? {
+  _ = read_plainly(text) catch bad {
+    if bad.reason is not :unclosed_quote { return bad }
+  }
+
+  none
+}
+
+test "a byte that isn't UTF-8 is named just if no fault comes before it" (
+  before: List<Scrap>,
+  after: List<Scrap>,
+  piece_bytes: u8,
+) {
+  text = joined(before)
+  expected = sure_fault(text) else BadInput { line: text.count("\n") + 1, reason: :invalid_utf8 }
+  _ = parse(concat([text, [u8(0xff)], joined(after)]), Int(piece_bytes) + 1) catch bad {
+    expect bad == expected
+    return
+  }
+
+  panic("it was accepted")
 }
 
 test "quotes and CR LF are followed across the edge of a block or a window" {
