@@ -74,7 +74,10 @@ pub fn Stream.add(edit self, bytes: [u8], is_last: Bool) -> Size {
     for i, piece in round { lines.push(lines[i] + count_of(piece, '\n')) }
     separator = @separator
     @tallies[..round.size].parallel_each((i, edit tally) => {
-      tally.add(round[i]) catch _ { fail fault_in(round[i], lines[i], separator) }
+      tally.add(round[i]) catch _ {
+        fail first_fault(round[i], lines[i], separator)
+          else panic("a tally only refuses what isn't CSV")
+      }
     })
 
     @lines = lines[round.size]
@@ -103,20 +106,35 @@ simd fn count_of(bytes: [u8], wanted: u8) -> Size { bytes.count(byte => byte == 
 
 fn without_mark(bytes: [u8]) -> [u8] { bytes.strip_prefix("\u{feff}") else bytes }
 
-// Says what's wrong with rows that a tally has refused.
-fn fault_in(rows: [u8], lines_before: Size, separator: csv.Separator) -> BadInput {
-  if rows.find_invalid_utf8() is some(at) {
-    return BadInput { line: lines_before + count_of(rows[..at], '\n') + 1, reason: :invalid_utf8 }
+// How far a cell has got. A quote after `closed` is the second of a pair, and so opens it again.
+type Quoting = at_start | unquoted | open | closed
+
+// Returns the first thing that's wrong with the rows. The CSV library would need a copy of them,
+// and memory for every cell of a row.
+fn first_fault(rows: [u8], lines_before: Size, separator: csv.Separator) -> BadInput? {
+  invalid = rows.find_invalid_utf8()
+  var quoting = Quoting.at_start, line = lines_before + 1, opened_on = line
+  for at, byte in rows[..invalid else rows.size] {
+    if byte == '"' {
+      if quoting is :unquoted { return BadInput { line, reason: :bare_quote } }
+      if quoting is :at_start { opened_on = line }
+      quoting = if quoting is :open { :closed } else { :open }
+    } else if quoting is not :open {
+      if byte == '\r' and rows.get(at + 1) != '\n' { return BadInput { line, reason: :bare_cr } }
+      ends_cell = byte == u8(separator) or byte is '\r' | '\n'
+      if quoting is :closed and not ends_cell {
+        return BadInput { line, reason: :text_after_quote }
+      }
+
+      quoting = if ends_cell { :at_start } else { :unquoted }
+    }
+
+    if byte == '\n' { line += 1 }
   }
 
-  // The reader would skip a byte-order mark at its start, so it gets a blank line first.
-  text = "\n{rows.utf8() else panic("the rows are UTF-8")}"
-  var reader = csv.reader(text, separator)
-  while (reader.next() catch e {
-    return BadInput { line: lines_before + e.line - 1, reason: e.kind }
-  }) {}
-
-  panic("a tally only refuses what isn't CSV")
+  if invalid is not none { return BadInput { line, reason: :invalid_utf8 } }
+  if quoting is :open { return BadInput { line: opened_on, reason: :unclosed_quote } }
+  none
 }
 
 // What the cores share as they read a file.
