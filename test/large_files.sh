@@ -30,3 +30,14 @@ expect_each_way 'Read 1,000,000 receipts with 2 products.'
 # One row is longer than all that's read from a pipe at once.
 repeat 5000000 'tea,jam,' > in
 expect_each_way 'Read 1 receipt with 2 products.'
+
+# A bad row is refused without waiting for the rest of the input, even if it seems never to end.
+expect_early_refusal() {
+  { printf "$1"; yes tea,jam | tr '\n' "$2" | head -c 200000000 && touch all_read; } 2> /dev/null |
+    STET_CORES=2 "$PROGRAM" -m 2 > out 2>&1 || echo "exit $?" >> out
+  printf 'together: %s\nexit 2\n' "$3" | cmp - out
+  test ! -e all_read || { echo "all of the input was read before: $3"; exit 1; }
+}
+
+expect_early_refusal 'tea\n12" pizza\n' '\n' 'line 2: an unquoted cell contains a quote'
+expect_early_refusal 'tea\n' '\r' "line 2: a CR isn't followed by an LF"
