@@ -172,6 +172,31 @@ test "a byte that isn't UTF-8 is named just if no fault comes before it" (
   panic("it was accepted")
 }
 
+test "a stream only asks for more if what it has could still be right" (
+  scraps: List<Scrap>,
+  piece_bytes: u8,
+) {
+  text = joined(scraps) + "a"  // A CR at the very end could still get its LF.
+  var stream = Stream(',', 2, Int(piece_bytes) + 1), used: Size = 0
+  loop {
+    more = stream.add(text.bytes[used..], false) catch bad {
+      expect sure_fault(text) == bad
+      return
+    }
+
+    if more == 0 { break }
+    used += more
+  }
+
+  expect sure_fault(text) is none
+}
+
+test "a stream isn't refused for stopping inside a character, a quote or a CR LF" {
+  text = "\u{feff}\"é\"\"\",€\r\n"
+  var stream = Stream(',', 1)
+  expect stream.add(text.bytes[..each(0..=text.size)], false) == 0
+}
+
 test "quotes and CR LF are followed across the edge of a block or a window" {
   edge = each(64, 8192)
   text = "{"x".repeat(edge - each(0..12))},\"a,\n\"\"b\"\r\n{"c,".repeat(40)}d"
