@@ -83,8 +83,21 @@ pub fn Stream.add(edit self, bytes: [u8], is_last: Bool) -> Size {
     @lines = lines[round.size]
   }
 
+  if used == 0 {
+    @check_unfinished(if @position == 0 { without_mark(bytes) } else { bytes })
+  }
+
   @position += used
   used
+}
+
+// A stray quote or CR can hide the end of every later row. So before more is asked for, what's here
+// is refused if nothing that follows could make it right.
+fn Stream.check_unfinished(self, rows: [u8]) {
+  settled = rows.strip_suffix("\r") else rows.trim_partial_char()
+  if first_fault(settled, @lines, @separator) is some(bad) and bad.reason is not :unclosed_quote {
+    fail bad
+  }
 }
 
 pub fn Stream.finish(take self) -> Pile { receipts.merge(take @tallies) }
