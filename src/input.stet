@@ -172,6 +172,9 @@ fn Progress.collect(edit self) -> List<Tally>? {
 // The file has become shorter since its size was taken.
 data CutShort {}
 
+// A row with no end in sight is left to a Stream, which checks it as it grows.
+data LongRow {}
+
 // Each core reads pieces of the file for itself, on the guess that the LFs at which it cuts aren't
 // in quotes. The first wrong guess leaves a piece with an open quote, which is refused like any
 // other bad input. Then this returns none, and the file has to be read in order.
@@ -227,6 +230,7 @@ fn read_rows(
     start = if from == 0 { 0 } else { (buffer[..to - from].find('\n') else return (0, 0)) + 1 }
     if buffer[to - from..filled].find('\n') is some(at) { return (start, to - from + at + 1) }
     if from + filled == size { return (start, filled) }
+    if filled > stream_piece_bytes { fail LongRow {} }
     wanted = min(2 * filled, size - from)
   }
 }

@@ -241,3 +241,12 @@ test "cores give up on a file that's bad, or has become shorter" {
   io.save("in", "a\nb\n")
   expect read_in_any_order(io.open("in"), 6, ',', 2) is none
 }
+
+test "cores give up on a row with no end in sight" {
+  set_time_limit(120s)
+  size = 2 * stream_piece_bytes
+  io.save("in", "x".repeat(size))
+  var buffer = List<u8>()
+  expect read_rows(io.open("in"), size, 0, file_piece_bytes, edit buffer) fails LongRow {}
+  expect buffer.size < size
+}
