@@ -7,6 +7,13 @@
 - **How much better is "better"?** Any amount, compared exactly. There's no test of significance, so
   on a large pile some rules owe their place to luck.
 - **May a rule suggest several products?** No, as in the spec's example. Each suggests one.
+- **Should joined exports with quoted cells be accepted?** If each file begins with a byte-order mark
+  and a quote, `cat a.csv b.csv` is refused at b's first line, though each is read by itself. So is
+  `tea, "jam"`, for its space. The alternative is to allow marks and spaces before an opening quote.
+- **Should the work limit follow time more closely?** Every pair of frequent products is paid for,
+  even if it's ruled out without being counted. So the default stops any search of more than about
+  150,000 frequent products, though it may have taken only seconds. Other prices would move where
+  every search stops.
 
 ## Rules that must always hold
 1. Every count is what I'd get by going through the receipts by hand. A product that's on a receipt
@@ -19,12 +26,12 @@
 5. Input that can't be read is refused, and never counted in part.
 
 ## Other rules
-- Names are compared exactly, so `Tea` isn't `tea`. Spaces around a name, and a byte-order mark before
+- Names are compared exactly, so `Tea` isn't `tea`. Spaces around a name, and byte-order marks before
   it, are dropped. But a quote has to begin its cell, so a mark can only come before one at the
   very start of the input.
 - Empty cells are ignored. A row with no products isn't a receipt, and so doesn't affect any lift.
-- Bad quoting, a lone CR or bytes that aren't UTF-8 are refused with their line number. A name with a
-  quote in it has to be quoted, as in `"12"" pizza"`.
+- Bad quoting, a lone CR or bytes that aren't UTF-8 are refused, with the line of the first fault. A
+  name with a quote in it has to be quoted, as in `"12"" pizza"`.
 - Rules are listed by their printed lift, and then by how many receipts have the whole set. Sets are
   listed by size, and then by count. The order of the receipts makes no difference.
 - Within a set or a rule's left side, the commonest product comes first, and ties go by name.

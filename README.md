@@ -30,7 +30,7 @@ cell is a product.
 |-|-|
 | `-m`, `--min-count N` | The fewest receipts that a set has to be on. Required. |
 | `-s`, `--max-size N` | The most products in a set, or on both sides of a rule. 4 by default. |
-| `--max-work N` | The work limit, in millions of steps. The default of 100000 is at most about half a minute on four cores with AVX-512. |
+| `--max-work N` | The work limit, in millions of steps. The default of 100000 is usually under half a minute on four cores with AVX-512, but receipts of many thousands of products each can take a minute or more. |
 | `--separator NAME` | `comma` (the default), `semicolon`, `tab` or `space`. |
 | `--sets` | Lists the frequent sets and their counts in place of the rules. |
 
@@ -64,7 +64,8 @@ only AVX2, the first takes 1.7 s, and from a pipe it takes 2.8 s.
 | 5,000,000, with flatter staples | 905 MB | 500 | 360,803 | 1,019,763 | 1.5 s | 262 MB |
 | 1,000,000 | 180 MB | 200 | 303,300 | 995,746 | 0.4 s | 86 MB |
 
-The input's text isn't kept, but the receipts have to fit in memory as numbers. Receipts and
+The input's text isn't kept, but the receipts have to fit in memory as numbers. A row is held
+whole, so a quote that's never closed holds the rest of the input before it's refused. Receipts and
 products are numbered in 32 bits, so more than four billion of either would stop the program with a
 panic.
 
@@ -102,12 +103,15 @@ Checked on every run, with a panic if it's false, so that the proofs above can r
 Only tested:
 - **Reading.** That's cutting the input into cells, giving each name its number, bringing every
   core's receipts together, and refusing bad input. It's compared with the CSV library.
+- **Passing things on.** That's giving the search the limits that were asked for, and giving all that
+  it found to the rules and the report.
 - **Reporting.** That's listing each set or kept rule once and in order, printing its names and
-  numbers, naming the size from which sets may be missing, and the exit code. Whole reports are
-  compared with plain versions that use no bit rows, on generated piles and on up to a million
-  receipts (test/plain_pass.py), and on both sides of 65,536 frequent products
-  (test/many_products.py).
-- **The work limit's prices,** and that the search asks the budget before all of its work. A search
+  numbers, naming the size from which sets may be missing, and the exit code. The rules' lines and
+  order are compared with a plain version that uses no bit rows, on small generated piles. The sets,
+  rules and counts are also compared on up to a million receipts (test/plain_pass.py), and on both
+  sides of 65,536 frequent products (test/many_products.py).
+- **The work limit's prices,** and that the search asks the budget before its work. Indexing the
+  receipts, which counts the pairs of the 64 commonest products, is done without asking. A search
   that's cut short stops at the same place on one to eight cores, from a file or a pipe, and with
   the receipts in any order, even if its anchors share rows (test/same_everywhere.py). The tests
   only use the vector instructions of the machine that they run on.
