@@ -1,19 +1,9 @@
 # Notes
 
 ## Open questions
-- **Is chance a "shorter form"?** Taken as yes, since it's the rule with nothing on its left. So a
-  rule is dropped if its product is no likelier with the others than on any receipt, and products
-  that repel each other aren't reported.
-- **How much better is "better"?** Any amount, compared exactly. There's no test of significance, so
-  on a large pile some rules owe their place to luck.
-- **May a rule suggest several products?** No, as in the spec's example. Each suggests one.
 - **Should joined exports with quoted cells be accepted?** If each file begins with a byte-order mark
   and a quote, `cat a.csv b.csv` is refused at b's first line, though each is read by itself. So is
   `tea, "jam"`, for its space. The alternative is to allow marks and spaces before an opening quote.
-- **Should the work limit follow time more closely?** Every pair of frequent products is paid for,
-  even if it's ruled out without being counted. So the default stops any search of more than about
-  150,000 frequent products, though it may have taken only seconds. Other prices would move where
-  every search stops.
 
 ## Rules that must always hold
 1. Every count is what I'd get by going through the receipts by hand. A product that's on a receipt
@@ -32,6 +22,11 @@
 - Empty cells are ignored. A row with no products isn't a receipt, and so doesn't affect any lift.
 - Bad quoting, a lone CR or bytes that aren't UTF-8 are refused, with the line of the first fault. A
   name with a quote in it has to be quoted, as in `"12"" pizza"`.
+- Chance is a shorter form: the rule with nothing on its left. So a rule is dropped if its product is
+  no likelier with the others than on any receipt, and products that repel each other aren't reported.
+- "Better" means by any amount, compared exactly. There's no test of significance, so on a large pile
+  some rules owe their place to luck.
+- A rule suggests one product.
 - Rules are listed by their printed lift, and then by how many receipts have the whole set. Sets are
   listed by size, and then by count. The order of the receipts makes no difference.
 - Within a set or a rule's left side, the commonest product comes first, and ties go by name.
@@ -40,5 +35,7 @@
   "suggest" or "suggests". Control characters are escaped.
 - Work is counted in steps, so a search stops at the same place on any machine. It pays for each size
   before the next, and within a size it begins with the sets of the commonest products.
+- The work's prices are fixed, and don't follow time closely. Every pair of frequent products is paid
+  for, even if it's ruled out without being counted.
 - Reading the input and counting single products cost no work. Keeping a larger set costs 10,000 steps
   for each of its products, so the default limit allows at most ten million rules.

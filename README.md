@@ -38,6 +38,9 @@ The exit code is 0 for a complete report, 2 for bad options or input, and 3 if o
 the work limit is reached, it's 1, and the report begins with `INCOMPLETE` and the size from which
 sets may be missing. The counts and rules that it does print are still exact.
 
+A search of more than about 150,000 frequent products needs a higher `--max-work`, however quick it
+is, since every pair of them is paid for.
+
 ## How it works
 
 1. All cores read pieces of the input, and turn names into numbers (src/input.stet). Products are
