@@ -50,6 +50,80 @@ test "receipts come from a file or from standard input" with scenarios {
   })
 }
 
+test "exports that each begin with a byte-order mark and a quote can be joined" with scenarios {
+  first = "\u{feff}\"tea\",\"jam, red\"\r\n\"milk\"\r\n"
+  second = "\u{feff}\"tea\",\"jam, red\"\r\n\"bread\",\"milk\"\r\n"
+  stdout = """
+    Read 4 receipts with 4 products.
+    Found 4 sets of up to 4 products on at least 2 receipts.
+    Kept 2 rules.
+
+    lift  together    out of   share   overall  rule
+    2.00         2         2  100.0%         2  "jam, red" suggests tea
+    2.00         2         2  100.0%         2  tea suggests "jam, red"
+
+    """
+  with_tool(() => {
+    expect run_command("-m 2", input: first + second) == CommandResult { stdout }
+  })
+}
+
+test "spaces around a cell's quotes are dropped" with scenarios {
+  input = "tea, \"jam, red\" ,\"12\"\" pizza\"\t\n"
+    + " \u{feff}\u{a0}\"tea\"\u{a0},\"jam, red\", \"\" \n"
+    + " \"12\"\" pizza\" , tea,\"tea\" "
+  stdout = """
+    Read 3 receipts with 3 products.
+    Found 5 sets of up to 4 products on at least 2 receipts.
+
+    receipts  set
+           3  tea
+           2  "12\\" pizza"
+           2  "jam, red"
+           2  tea and "12\\" pizza"
+           2  tea and "jam, red"
+
+    """
+  with_tool(() => {
+    expect run_command("-m 2 --sets", input: input) == CommandResult { stdout }
+  })
+}
+
+test "a separator beside a quote still separates, even if it's a space" with scenarios {
+  input = " \"tea\" \t \"jam, red\" \n\"tea\"\t\t\"milk\" \r\n \"\" \n"
+  stdout = """
+    Read 2 receipts with 3 products.
+    Found 5 sets of up to 4 products on at least 1 receipt.
+
+    receipts  set
+           2  tea
+           1  "jam, red"
+           1  milk
+           1  tea and "jam, red"
+           1  tea and milk
+
+    """
+  with_tool(() => {
+    expect run_command("-m 1 --sets --separator tab", input: input) == CommandResult { stdout }
+  })
+}
+
+test "any other text beside a quote is refused, and so is a mark after one" with scenarios {
+  with_tool(() => {
+    expect run_command("-m 1", input: "tea, \"jam\"\n\u{feff}\"milk\"\ntea, 12\" pizza\n")
+      == CommandResult {
+        exit_code: 2,
+        stderr: "together: line 3: an unquoted cell contains a quote\n",
+      }
+
+    unended = "\u{feff}\"tea\" ,\"jam\"\n\"tea\",\"milk\""
+    expect run_command("-m 1", input: unended + "\u{feff}\"tea\",\"jam\"\n") == CommandResult {
+      exit_code: 2,
+      stderr: "together: line 2: there's text after a cell's closing quote\n",
+    }
+  })
+}
+
 test "an empty pile has an empty report" with scenarios {
   stdout = """
     Read 0 receipts with 0 products.
