@@ -40,7 +40,8 @@ test "of two faults, the first is named" {
 test "a byte-order mark is read the same way wherever the chunks are cut" {
   size = each(1, 100)
   expect named(parse("\u{feff}\"a\"\n\u{feff}a", size)) == [["a"], ["a"]]
-  expect parse("ab\n\u{feff}\"a\"\n", size) fails BadInput { line: 2, reason: :bare_quote }
+  expect named(parse("ab\n\u{feff}\"a\"\n", size)) == [["a"], ["ab"]]
+  expect parse("ab\n\"a\"\u{feff}\n", size) fails BadInput { line: 2, reason: :text_after_quote }
   expect named(parse("ab\n\u{feff}\u{feff}a\n", size)) == [["a"], ["ab"]]
 }
 
@@ -53,6 +54,7 @@ table Padding | text: Str {
   space       | " "
   tab         | "\t"
   no_break    | "\u{a0}"
+  wide        | "\u{3000}"
   mark        | "\u{feff}"
 }
 
@@ -102,9 +104,39 @@ fn name_in(cell: Str) -> Text {
   name_in(trimmed.strip_prefix("\u{feff}") else return trimmed)
 }
 
+// Drops the spaces and marks before each opening quote, and the spaces after each closing one.
+fn without_padding(text: Str, separator: csv.Separator) -> Text {
+  var pieces = text.split('"').map(piece => piece.char_list())
+  for at in 0..pieces.size by 2 {
+    (follows_quote, precedes_quote) = (at > 0, at < pieces.size - 1)
+    var outside = copy pieces[at]
+    while follows_quote and outside.first() is some(char) and pads(char, separator) {
+      _ = outside.remove(0)
+    }
+
+    while precedes_quote
+        and outside.last() is some(char)
+        and (pads(char, separator) or char == '\u{feff}') {
+      _ = outside.pop()
+    }
+
+    // Two quotes that were apart mustn't become a pair.
+    if not (follows_quote and precedes_quote and outside.is_empty()) { pieces[at] = outside }
+  }
+
+  pieces.map(chars => chars.map(char => "{char}").join("")).join("\"")
+}
+
+fn pads(char: Char, separator: csv.Separator) -> Bool {
+  char.is_space() and char != Char(u8(separator)) and char is not '\r' | '\n'
+}
+
 // The plain version, which gives every cell to the CSV library.
-fn read_plainly(text: Str) -> List<Basket> {
-  rows = csv.rows(text, ',') catch e { fail BadInput { line: e.line, reason: e.kind } }
+fn read_plainly(text: Str, separator: csv.Separator = ',') -> List<Basket> {
+  rows = csv.rows(without_padding(text, separator), separator) catch e {
+    fail BadInput { line: e.line, reason: e.kind }
+  }
+
   baskets = rows.map(row => {
     names = row.map(cell => name_in(cell))
     Set.of(names.filter(name => not name.is_empty())).keys().sorted()
@@ -120,7 +152,10 @@ table Scrap | text: Str {
   cr        | "\r"
   quote     | "\""
   quoted    | ",\"é,\"\"\r\n\","
+  word      | "\"a\""
   space     | " "
+  tab       | "\t"
+  wide      | "\u{3000}"
   letter    | "a"
   zero      | "\u{0}"
   mark      | "\u{feff}"
@@ -135,17 +170,18 @@ test "a stream is read or refused just as it is plainly" (
   step: u8,
 ) {
   text = joined(scraps)
-  var stream = Stream(',', 2, Int(piece_bytes) + 1), used: Size = 0
+  separator: csv.Separator = each(',', ' ', '\t')
+  var stream = Stream(separator, 2, Int(piece_bytes) + 1), used: Size = 0
   {
     for end in 0..text.size by Int(step) + 1 { used += stream.add(text.bytes[used..end], false) }
     _ = stream.add(text.bytes[used..], true)
   } catch bad {
-    expect read_plainly(text) fails BadInput { .. }
-    _ = read_plainly(text) catch plain { expect bad == plain }
+    expect read_plainly(text, separator) fails BadInput { .. }
+    _ = read_plainly(text, separator) catch plain { expect bad == plain }
     return
   }
 
-  expect named(stream.finish()) == read_plainly(text)
+  expect named(stream.finish()) == read_plainly(text, separator)
 }
 
 // Returns the fault that's there whatever follows the text.
@@ -191,8 +227,8 @@ test "a stream only asks for more if what it has could still be right" (
   expect sure_fault(text) is none
 }
 
-test "a stream isn't refused for stopping inside a character, a quote or a CR LF" {
-  text = "\u{feff}\"é\"\"\",€\r\n"
+test "a stream isn't refused for stopping inside a character, a quote, its padding or a CR LF" {
+  text = "\u{feff}\"é\"\"\",€,\u{3000}\u{feff}\"a\" \u{3000}\r\n"
   var stream = Stream(',', 1)
   expect stream.add(text.bytes[..each(0..=text.size)], false) == 0
 }
@@ -213,9 +249,9 @@ test "names too many to cache, or to number in 16 bits, are told apart" {
     and named(pile).map(basket => basket.size) == [66_000, 4]
 }
 
-fn read_file(bytes: [u8], piece_bytes: Size) -> Pile? {
+fn read_file(bytes: [u8], piece_bytes: Size, separator: csv.Separator = ',') -> Pile? {
   io.save("in", bytes)
-  read_in_any_order(io.open("in"), bytes.size, ',', piece_bytes)
+  read_in_any_order(io.open("in"), bytes.size, separator, piece_bytes)
 }
 
 with Fs, Disk, FileInfo, FileControl = FakeDisk.new()
@@ -228,6 +264,35 @@ test "cores that share a file read each row once, or give up on a quoted LF" (
   match read_file(text, Int(piece_bytes % 32) + 1) {
     some(pile) => expect named(pile) == read_plainly(text)
     none => expect rows.any(row => row.has(:broken))
+  }
+}
+
+data Padded { before: List<Padding>, cell: Cell, after: List<Padding> }
+
+fn Padded.bare(self) -> Text { "\"{@cell.product}\"" }
+
+fn Padded.written(self, separator: csv.Separator) -> Text {
+  before = @before.map(one => one.text).filter(text => not text.has(separator))
+  after = @after
+    .filter(one => one is not :mark)
+    .map(one => one.text)
+    .filter(text => not text.has(separator))
+  before.join("") + @bare() + after.join("")
+}
+
+test "no padding outside a cell's quotes changes what's read, in order or from a file" (
+  rows: List<List<Padded>>,
+  piece_bytes: u8,
+) {
+  separator: csv.Separator = each(',', ' ', '\t')
+  between = "{Char(u8(separator))}"
+  bare = rows.map(row => row.map(cell => cell.bare()).join(between)).join("\n")
+  padded = rows.map(row => row.map(cell => cell.written(separator)).join(between)).join("\r\n")
+  expected = read_plainly(bare, separator)
+  expect named(parse(padded, Int(piece_bytes) + 1, separator: separator)) == expected
+  match read_file(padded, Int(piece_bytes) + 1, separator) {
+    some(pile) => expect named(pile) == expected
+    none => expect rows.any(row => row.any(padded_cell => padded_cell.cell is :broken))
   }
 }
 

@@ -1,10 +1,11 @@
 // Makes piles for the other tests, with the program's own reader.
+import csv
 import ./input { Stream }
 import ./model { Basket }
 import ./receipts { Pile, Product }
 
-pub fn parse(bytes: [u8], piece_bytes: Size = 1 << 16, cores: Size = 3) -> Pile {
-  var stream = Stream(',', cores, piece_bytes)
+pub fn parse(bytes: [u8], piece_bytes: Size = 1 << 16, cores: Size = 3, separator: csv.Separator = ',') -> Pile {
+  var stream = Stream(separator, cores, piece_bytes)
   _ = stream.add(bytes, true)
   stream.finish()
 }

@@ -27,6 +27,15 @@ expect_each_way 'exit 2'
 repeat 1000000 'tea,"a\nb,c\nd\ne"\n' > in
 expect_each_way 'Read 1,000,000 receipts with 2 products.'
 
+# Padding outside the quotes changes nothing, even if it's longer than all that's read at once.
+repeat 1000000 '"tea","jam, red"\r\n"milk"\n' | "$PROGRAM" -m 2 > unpadded
+repeat 1000000 '\357\273\277"tea" ,\302\240"jam, red"\t\r\n "milk" \n' > in
+expect_each_way 'Read 2,000,000 receipts with 3 products.'
+cmp named unpadded
+
+{ repeat 7000000 '\302\240 '; printf '"tea"'; repeat 7000000 '\302\240 '; printf '\ntea\n'; } > in
+expect_each_way 'Read 2 receipts with 1 product.'
+
 # One row is longer than all that's read from a pipe at once.
 repeat 5000000 'tea,jam,' > in
 expect_each_way 'Read 1 receipt with 2 products.'
@@ -41,3 +50,4 @@ expect_early_refusal() {
 
 expect_early_refusal 'tea\n12" pizza\n' '\n' 'line 2: an unquoted cell contains a quote'
 expect_early_refusal 'tea\n' '\r' "line 2: a CR isn't followed by an LF"
+expect_early_refusal ' "tea" \n"12" " pizza\n' '\n' "line 2: there's text after a cell's closing quote"
