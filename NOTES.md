@@ -1,9 +1,7 @@
 # Notes
 
 ## Open questions
-- **Should joined exports with quoted cells be accepted?** If each file begins with a byte-order mark
-  and a quote, `cat a.csv b.csv` is refused at b's first line, though each is read by itself. So is
-  `tea, "jam"`, for its space. The alternative is to allow marks and spaces before an opening quote.
+None.
 
 ## Rules that must always hold
 1. Every count is what I'd get by going through the receipts by hand. A product that's on a receipt
@@ -13,12 +11,17 @@
 3. If the work limit stops the search, the report says so, and all that it does print is still true.
 4. I'm never shown a rule that predicts no better than one of its shorter forms, or than chance.
    Every other rule from the sets that were found is shown.
-5. Input that can't be read is refused, and never counted in part.
+5. Input that can't be read is refused, and never counted in part. A stray quote is refused without
+   reading the rest.
+6. Padding outside a cell's quotes never changes a report, from a file or a pipe, however large.
 
 ## Other rules
 - Names are compared exactly, so `Tea` isn't `tea`. Spaces around a name, and byte-order marks before
-  it, are dropped. But a quote has to begin its cell, so a mark can only come before one at the
-  very start of the input.
+  it, are dropped. A space is any of Unicode's white space, except that the separator always
+  separates, and CR and LF keep their meanings.
+- Spaces and byte-order marks may come before a cell's opening quote, and spaces after its closing
+  one, so joined exports are accepted. Any other text there is refused, even a mark after the closing
+  quote. So each export but the last has to end its last line.
 - Empty cells are ignored. A row with no products isn't a receipt, and so doesn't affect any lift.
 - Bad quoting, a lone CR or bytes that aren't UTF-8 are refused, with the line of the first fault. A
   name with a quote in it has to be quoted, as in `"12"" pizza"`.

@@ -2,6 +2,7 @@
 import cores
 import csv
 import io
+import ./names
 import ./receipts { Pile }
 import ./tally { Tally }
 
@@ -63,8 +64,7 @@ pub fn Stream.add(edit self, bytes: [u8], is_last: Bool) -> Size {
   while used < bytes.size {
     least = @piece_bytes - (@position + used) % @piece_bytes
     size = end_of_row(bytes[used..], least) else if is_last { bytes.size - used } else { break }
-    piece = bytes[used..used + size]
-    pieces.push(if @position + used == 0 { without_mark(piece) } else { piece })
+    pieces.push(bytes[used..used + size])
     used += size
   }
 
@@ -83,10 +83,7 @@ pub fn Stream.add(edit self, bytes: [u8], is_last: Bool) -> Size {
     @lines = lines[round.size]
   }
 
-  if used == 0 {
-    @check_unfinished(if @position == 0 { without_mark(bytes) } else { bytes })
-  }
-
+  if used == 0 { @check_unfinished(bytes) }
   @position += used
   used
 }
@@ -117,10 +114,9 @@ fn end_of_row(bytes: [u8], least: Size) -> Size? {
 
 simd fn count_of(bytes: [u8], wanted: u8) -> Size { bytes.count(byte => byte == wanted) }
 
-fn without_mark(bytes: [u8]) -> [u8] { bytes.strip_prefix("\u{feff}") else bytes }
-
-// How far a cell has got. A quote after `closed` is the second of a pair, and so opens it again.
-type Quoting = at_start | unquoted | open | closed
+// How far a cell has got. Padding leaves it `at_start`. A quote after `closed` is the second of a
+// pair, and so opens it again, but once a space has followed, it has `ended`.
+type Quoting = at_start | unquoted | open | closed | ended
 
 // Returns the first thing that's wrong with the rows. The CSV library would need a copy of them,
 // and memory for every cell of a row.
@@ -130,16 +126,22 @@ fn first_fault(rows: [u8], lines_before: Size, separator: csv.Separator) -> BadI
   for at, byte in rows[..invalid else rows.size] {
     if byte == '"' {
       if quoting is :unquoted { return BadInput { line, reason: :bare_quote } }
+      if quoting is :ended { return BadInput { line, reason: :text_after_quote } }
       if quoting is :at_start { opened_on = line }
       quoting = if quoting is :open { :closed } else { :open }
     } else if quoting is not :open {
       if byte == '\r' and rows.get(at + 1) != '\n' { return BadInput { line, reason: :bare_cr } }
-      ends_cell = byte == u8(separator) or byte is '\r' | '\n'
-      if quoting is :closed and not ends_cell {
-        return BadInput { line, reason: :text_after_quote }
+      if byte == u8(separator) or byte is '\r' | '\n' {
+        quoting = :at_start
+      } else if quoting is not :unquoted and rows.decode_char(at) is some((char, _)) {
+        // A character is judged at its first byte, since no other decodes.
+        if quoting is :at_start {
+          if not names.is_padding(char) { quoting = :unquoted }
+        } else {
+          if not char.is_space() { return BadInput { line, reason: :text_after_quote } }
+          quoting = :ended
+        }
       }
-
-      quoting = if ends_cell { :at_start } else { :unquoted }
     }
 
     if byte == '\n' { line += 1 }
@@ -194,8 +196,7 @@ fn read_in_any_order(
         from = piece * piece_bytes
         {
           (start, end) = read_rows(file, size, from, min(from + piece_bytes, size), edit buffer)
-          rows = buffer[start..end]
-          tally.add(if piece == 0 { without_mark(rows) } else { rows })
+          tally.add(buffer[start..end])
         } catch _ {
           Shared.abandon()
         }

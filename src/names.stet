@@ -151,20 +151,21 @@ pub fn Names.number_of(edit self, cell: [u8]) -> Number {
 fn Names.read(edit self, cell: [u8]) -> Number {
   text = unquoted(cell.utf8() else fail BadCell {})
   unseen = u32(@numbers.size)
-
-  // Files that were joined together can have a byte-order mark at the start of any line.
-  (_, name) = unicode.split_prefix_where(text, char => char.is_space() or char == '\u{feff}')
-  @numbers.get_or_insert(unicode.trim(name), unseen)
+  @numbers.get_or_insert(unicode.trim(after_padding(text)), unseen)
 }
 
-fn unquoted(cell: Str) -> Text {
-  if not cell.starts_with("\"") {
-    if cell.has('"') or cell.has('\r') { fail BadCell {} }
-    return cell
-  }
+// Whether it's dropped before a name or an opening quote. Files that were joined together can have
+// a byte-order mark at the start of any line.
+pub fn is_padding(char: Char) -> Bool { char.is_space() or char == '\u{feff}' }
 
-  inside = cell.trim_prefix("\"").strip_suffix("\"") else fail BadCell {}
-  if inside.replace("\"\"", "").has('"') { fail BadCell {} }
+fn after_padding(text: Str) -> Str { unicode.split_prefix_where(text, is_padding).1 }
+
+fn unquoted(cell: Str) -> Text {
+  (before, rest) = cell.cut('"')
+  if before.has('\r') { fail BadCell {} }
+  (inside, some(after)) = (rest else return cell).cut_last('"') else fail BadCell {}
+  is_padded = after_padding(before).is_empty() and unicode.trim(after).is_empty()
+  if not is_padded or after.has('\r') or inside.replace("\"\"", "").has('"') { fail BadCell {} }
   inside.replace("\"\"", "\"")
 }
 

@@ -4,7 +4,12 @@ import ./input { Stream }
 import ./model { Basket }
 import ./receipts { Pile, Product }
 
-pub fn parse(bytes: [u8], piece_bytes: Size = 1 << 16, cores: Size = 3, separator: csv.Separator = ',') -> Pile {
+pub fn parse(
+  bytes: [u8],
+  piece_bytes: Size = 1 << 16,
+  cores: Size = 3,
+  separator: csv.Separator = ',',
+) -> Pile {
   var stream = Stream(separator, cores, piece_bytes)
   _ = stream.add(bytes, true)
   stream.finish()
