@@ -30,7 +30,7 @@ cell is a product.
 |-|-|
 | `-m`, `--min-count N` | The fewest receipts that a set has to be on. Required. |
 | `-s`, `--max-size N` | The most products in a set, or on both sides of a rule. 4 by default. |
-| `--max-work N` | The work limit, in millions of steps. The default of 100000 is usually under half a minute on four cores with AVX-512, but receipts of many thousands of products each can take a minute or more. |
+| `--max-work N` | The work limit, in millions of steps. The default of 100000 is usually under half a minute on four cores with AVX-512. 300 receipts of 20,000 products each reach it in 20 s. |
 | `--separator NAME` | `comma` (the default), `semicolon`, `tab` or `space`. |
 | `--sets` | Lists the frequent sets and their counts in place of the rules. |
 

@@ -1,4 +1,4 @@
-// Counts the pairs of several anchors in one set of bit rows.
+// Makes one set of bit rows for counting the pairs of several anchors.
 //
 // Anchors usually get rows of their own. But if receipts are so long that most have many of the
 // anchors, that would go through each receipt many times.
@@ -11,65 +11,45 @@ import ./part {
 import ./receipts { Product }
 import ./tile { block_bits }
 
-// Rows are made for this many receipts at a time.
-const stripe_receipts = 4096
-
 data Receipt { column: Column, list: [u8] }
 
-// For each of the anchors from `first` on, how many receipts it shares with each product before it.
-pub spec fn are_pair_counts(sums: [List<Size>], first: Int, receipts: [Kept]) -> Bool {
-  require 0 <= first, first + sums.size <= u32.max_value()
-
-  every at, counts in sums {
-    counts.size == first + at and every other, count in counts {
-      count == count_in(receipts, [u32(first + at), u32(other)])
-    }
-  }
-}
-
-pub fn count_pairs<width>(parts: [Part], first: Size, end: Size) -> List<List<Size>> {
+// Returns a row for each product before `end`, with a column for each receipt that has any of the
+// anchors `first..end`. Counting takes time for every pair however few the columns are, and more
+// cores make more parts, so all of the parts go in one set of rows.
+pub fn rows_for<width>(parts: [Part], first: Size, end: Size) -> BitRows {
   require staples <= first < end <= u32.max_value()
   spec is_valid = every part in parts { part.is_sound(width) }
-  claim result.size == end - first
-  claim if is_valid { are_pair_counts(result, first, kept_in(parts, parts.size)) }
-
-  var sums = List.filled_by(end - first, at => List.filled(first + at, Size(0)))
-  members = List.filled_by(end, row => u32(row))
-  for number, part in parts {
-    invariant if is_valid { are_pair_counts(sums, first, kept_in(parts, number)) }
-
-    receipts = with_any<width>(part, first, end)
-    spec (earlier, cut) = (kept_in(parts, number), as_kept(receipts, width))
-    for start in 0..receipts.size by stripe_receipts {
-      invariant if is_valid {
-        are_pair_counts(sums, first, earlier + cut[..min(start, cut.size)])
-      }
-
-      stop = min(start + stripe_receipts, receipts.size)
-      rows = rows_of<width>(receipts[start..stop], end)
-      counts = rows.count_pairs([], members, first)
-      prove as_kept(receipts[start..stop], width) == cut[start..stop]
-      proof if is_valid {
-        prove every later in first..end {
-          every other in 0..later {
-            counts.get(later, other) == count_in(cut[start..stop], [u32(later), u32(other)])
-          }
-        } by {
-          pair_in_rows(rows, cut[start..stop], u32(later), u32(other))
-        }
-      }
-
-      spec had = sums
-      counts.add_to(first, edit sums)
-      proof if is_valid {
-        one_more_stripe(had, sums, counts, first, earlier + cut[..start], cut[start..stop])
+  spec all = kept_in(parts, parts.size)
+  claim if is_valid {
+    every anchor in first..end {
+      every other in 0..anchor {
+        result.count([u32(anchor), u32(other)]) == count_in(all, [u32(anchor), u32(other)])
       }
     }
-
-    proof if is_valid { same_pairs(sums, first, earlier, cut, part.kept) }
   }
 
-  sums
+  var receipts = List<Receipt>()
+  for number, part in parts {
+    invariant if is_valid {
+      have_pairs_of(as_kept(receipts, width), kept_in(parts, number), first, end)
+    }
+
+    receipts.append(with_any<width>(part, first, end))
+  }
+
+  rows = rows_of<width>(receipts, end)
+  proof if is_valid {
+    prove every anchor in first..end {
+      every other in 0..anchor {
+        rows.count([u32(anchor), u32(other)]) == count_in(all, [u32(anchor), u32(other)])
+      }
+    } by {
+      pair_in_rows(rows, as_kept(receipts, width), u32(anchor), u32(other))
+      same_pair(as_kept(receipts, width), all, first, end, u32(anchor), u32(other))
+    }
+  }
+
+  rows
 }
 
 // Returns the receipts that have any of the products `first..end`, without their rarer ones.

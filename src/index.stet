@@ -180,22 +180,25 @@ pub fn Index.is_crowd(self, first: Product, last: Product) -> Bool {
   first >= staples and @listed[first..Int(last) + 1].sum() > 6 * @all_bits
 }
 
-// For each of the anchors `first..end`, returns how many receipts it shares with each product
-// before it.
-pub fn Index.count_crowd(self, first: Size, end: Size) -> List<List<Size>> {
-  claim result.size == end - first, end <= u32.max_value()
+// Returns rows that count each of the anchors `first..end` with any product before it. A product's
+// number is its row.
+pub fn Index.crowd_rows(self, first: Size, end: Size) -> BitRows {
+  claim end <= u32.max_value()
   claim if @is_sound() and end <= @layout.products {
-    every at, counts in result { are_pairs_of(u32(first + at), counts, @pile()) }
+    every anchor in first..end {
+      every other in 0..anchor {
+        pair = [u32(anchor), u32(other)]
+        result.count(pair) == by_hand.count(@pile(), pair)
+      }
+    }
   }
 
   proof if @is_sound() { kept_stand_for(self, @parts.size) }
-  sums = if @layout.is_wide {
-    crowd.count_pairs<4>(@parts, first, end)
+  if @layout.is_wide {
+    crowd.rows_for<4>(@parts, first, end)
   } else {
-    crowd.count_pairs<2>(@parts, first, end)
+    crowd.rows_for<2>(@parts, first, end)
   }
-
-  sums
 }
 
 // Bit rows for an anchor and some commoner products, with a column for each of the anchor's

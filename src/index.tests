@@ -98,10 +98,14 @@ test "a crowd's counts match a plain pass" {
   index = index_of(pile, 145, is_wide: each(false, true))
   (first, end) = each((64, 70), (100, 101), (139, 145))
   receipts = piles.numbered(pile)
-  counts = index.count_crowd(first, end)
-  expect counts.size == end - first
-  for at, found in counts {
-    chosen = receipts.filter(on => on.has(u32(first + at)))
-    expect found == List.filled_by(first + at, other => chosen.count(on => on.has(u32(other))))
+  rows = index.crowd_rows(first, end)
+  counts = rows.count_pairs([], List.filled_by(end, row => u32(row)), first)
+  for anchor in first..end {
+    chosen = receipts.filter(on => on.has(u32(anchor)))
+    expect counts.of(anchor)
+      == List.filled_by(anchor, other => chosen.count(on => on.has(u32(other))))
   }
+
+  // The receipts are too few to fill a block, however many parts they're in.
+  expect index.parts.size > 1 and rows.size == 1
 }

@@ -12,6 +12,7 @@ import ./part { Layout, staples }
 import ./plan { Band, Job }
 import ./receipts { Product, Receipts, Share, is_ranked, is_read, pile_of }
 import ./rules
+import ./tile
 import ./work { Budget, Steps }
 
 pub type MinCount = Int where it >= 1, "must be at least 1"
@@ -238,11 +239,32 @@ fn Search.families_of_crowd(self, job: Job) -> List<Family> {
   claim if @is_valid() { @goal().are_families_from(result, job.first()) }
 
   (first, end) = job.sets()
-  counts = @index.count_crowd(first, end)
-  List.filled_by(end - first, at => {
-    pairs = @frequent_pairs(u32(first + at), counts[at], none)
-    Family { levels: [pairs], is_whole: @limits.max_size == 2 }
-  })
+  rows = @index.crowd_rows(first, end)
+  members = List.filled_by(end, row => u32(row))
+  var families = List<Family>()
+
+  // The counts of all the anchors at once wouldn't stay in the cache until they're read.
+  for start in first..end by tile.side {
+    invariant families.size == min(start, end) - first
+    invariant if @is_valid() { @goal().are_families_from(families, first) }
+
+    stop = min(start + tile.side, end)
+    counts = rows.count_pairs([], members[..stop], start)
+    prove if @is_valid() {
+      every anchor in start..stop {
+        every other in 0..anchor {
+          counts.get(anchor, other) == by_hand.count(@index.pile(), [u32(anchor), u32(other)])
+        }
+      }
+    }
+
+    families.append(List.filled_by(stop - start, at => {
+      pairs = @frequent_pairs(u32(start + at), counts.of(start + at), none)
+      Family { levels: [pairs], is_whole: @limits.max_size == 2 }
+    }))
+  }
+
+  families
 }
 
 // Adds the families of the anchors before `end`.

@@ -21,7 +21,7 @@ partners = [f"p{number}" for number in range(900)]
 anchored = [["anchor", *partners[start : start + 20]] for start in range(0, 900, 20)]
 check(anchored + [[name] for name in partners] * 50 + [partners[:2]], min_count=1, max_size=3)
 
-# Receipts so long that anchors share their rows, among many short ones that fill several stripes.
+# Receipts so long that anchors share their rows, among many short ones that fill many blocks.
 names = [f"p{number}" for number in range(150)]
 crowded = [random.sample(names, 110) for _ in range(20)]
 check(crowded + [random.sample(names, 2) for _ in range(300)], 13 * 60, max_size=3, copies=60)

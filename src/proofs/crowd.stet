@@ -58,30 +58,7 @@ proof fn pair_in_rows(rows: BitRows, receipts: [Kept], a: Row, b: Row) {
   )
 }
 
-proof fn one_more_stripe(
-  had: [List<Size>],
-  sums: [List<Size>],
-  counts: bit_rows.PairCounts,
-  first: Int,
-  earlier: [Kept],
-  stripe: [Kept],
-) {
-  require 0 <= first,
-    first + had.size <= u32.max_value(),
-    sums.size == had.size,
-    are_pair_counts(had, first, earlier)
-  require every at, own in sums { counts.is_added(first + at, had[at], own, first + at) }
-  require every later in first..first + had.size {
-    every other in 0..later {
-      counts.get(later, other) == count_in(stripe, [u32(later), u32(other)])
-    }
-  }
-
-  claim are_pair_counts(sums, first, earlier + stripe)
-}
-
 proof fn same_pair(
-  earlier: [Kept],
   cut: [Kept],
   all: [Kept],
   first: Int,
@@ -90,25 +67,9 @@ proof fn same_pair(
   other: Product,
 ) {
   require have_pairs_of(cut, all, first, end), other < anchor, first <= anchor < end
-  claim count_in(earlier + cut, [anchor, other]) == count_in(earlier + all, [anchor, other])
+  claim count_in(cut, [anchor, other]) == count_in(all, [anchor, other])
 
   prove with_both(cut, anchor, other) == with_both(all, anchor, other)
-}
-
-proof fn same_pairs(sums: [List<Size>], first: Int, earlier: [Kept], cut: [Kept], all: [Kept]) {
-  require 0 <= first,
-    first + sums.size <= u32.max_value(),
-    are_pair_counts(sums, first, earlier + cut)
-  require have_pairs_of(cut, all, first, first + sums.size)
-  claim are_pair_counts(sums, first, earlier + all)
-
-  prove every at, counts in sums {
-    every other, count in counts {
-      count == count_in(earlier + all, [u32(first + at), u32(other)])
-    }
-  } by {
-    same_pair(earlier, cut, all, first, first + sums.size, u32(first + at), u32(other))
-  }
 }
 
 // The first `size` products of a receipt's list are those below `end`.
