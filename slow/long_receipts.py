@@ -25,13 +25,17 @@ def processor_time():
 
 
 def timed(path, cores):
-    """Returns the seconds that it took, and its processor time."""
+    """Returns the seconds that a run takes, and its processor time. Busy cores slow each other
+    down, so it makes enough runs side by side to keep four busy."""
     started, used = time.monotonic(), processor_time()
     env = {**os.environ, "STET_CORES": str(cores)}
-    done = subprocess.run([env["PROGRAM"], "-m", "40", path], capture_output=True, text=True, env=env)
-    seconds, used = time.monotonic() - started, processor_time() - used
+    command = [env["PROGRAM"], "-m", "40", path]
+    pipes = {"stdout": subprocess.PIPE, "stderr": subprocess.PIPE, "text": True}
+    runs = [subprocess.Popen(command, env=env, **pipes) for _ in range(4 // cores)]
+    results = [(run.communicate()[0], run.returncode) for run in runs]
+    seconds, used = time.monotonic() - started, (processor_time() - used) / len(runs)
     print(f"STET_CORES={cores}: {seconds:.0f} s, and {used:.0f} s of processor time")
-    assert (done.returncode, done.stdout) == (1, EXPECTED), done
+    assert set(results) == {(EXPECTED, 1)}, results
     return seconds, used
 
 
@@ -43,4 +47,4 @@ with tempfile.NamedTemporaryFile("w") as file:
 
     seconds, used = timed(file.name, cores=4)
     assert seconds < 30, "it took more than half a minute"
-    assert used < 1.4 * timed(file.name, cores=1)[1], "more cores added work"
+    assert used < 1.3 * timed(file.name, cores=1)[1], "more cores added work"
