@@ -174,6 +174,30 @@ test "numbers that are out of range are refused, and the largest are accepted" w
   })
 }
 
+test "a large size limit is searched in full" with scenarios {
+  stdout = """
+    Read 1 receipt with 9 products.
+    Found 511 sets of up to 9 products on at least 1 receipt.
+    Kept 0 rules.
+
+    """
+  with_tool(() => {
+    expect run_command("-m 1 -s 9", input: "a,b,c,d,e,f,g,h,i\n") == CommandResult { stdout }
+  })
+}
+
+test "a set that's just under a large minimum isn't reported" with scenarios {
+  stdout = """
+    Read 65,535 receipts with 1 product.
+    Found 0 sets of up to 4 products on at least 65,536 receipts.
+    Kept 0 rules.
+
+    """
+  with_tool(() => {
+    expect run_command("-m 65536", input: "a\n".repeat(65_535)) == CommandResult { stdout }
+  })
+}
+
 test "a reader that goes away ends the tool with 141" with scenarios {
   with_tool(() => {
     process = start_command("-m 1 in")
