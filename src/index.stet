@@ -32,6 +32,9 @@ pub type Index {
   all_bits: Size,
   listed: List<Size>,  // how many of those aren't staples
 
+  // For each product, the sum of its count and those of the products before it.
+  bits_up_to: List<Size>,
+
   // The receipts that each part was made from.
   piles: ProofOnly<List<List<Receipt>>>,
 }
@@ -90,6 +93,8 @@ pub fn Index.new(receipts: Receipts, take shares: List<Share>, layout: Layout) -
 
   for staple, sums in staple_pairs { bits_with[staple] = counts[staple] + sums.sum() }
   all_bits = counts.sum()
+  var bits_up_to = copy counts
+  for product in 1..counts.size { bits_up_to[product] += bits_up_to[product - 1] }
   proof if part.have_no_repeats(pile) { no_repeats_in_each(piles, piles.size) }
   Index {
     total: receipts.total,
@@ -100,6 +105,7 @@ pub fn Index.new(receipts: Receipts, take shares: List<Share>, layout: Layout) -
     bits_with,
     all_bits,
     listed,
+    bits_up_to,
     piles,
   }
 }
@@ -175,9 +181,10 @@ pub fn Index.most_bits(self, first: Product, last: Product) -> Int {
 }
 
 // Whether the anchors `first..=last` have so many receipts in common that they should share rows.
-// Timing shows that their own are quicker until their lists would be about six times the pile.
+// Timing shows that their own are quicker until their lists would be about six times the part of
+// the pile that shared rows are made from, which leaves out the rarer products.
 pub fn Index.is_crowd(self, first: Product, last: Product) -> Bool {
-  first >= staples and @listed[first..Int(last) + 1].sum() > 6 * @all_bits
+  first >= staples and @listed[first..Int(last) + 1].sum() > 6 * @bits_up_to[last]
 }
 
 // Returns rows that count each of the anchors `first..end` with any product before it. A product's

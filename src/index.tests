@@ -91,6 +91,14 @@ test "the partners' bits are those that a plain pass sets" (lists: List<List<u8>
   expect found == expected
 }
 
+test "anchors on the same long receipts are a crowd, however many rarer products follow" {
+  long = List.filled(2, List.filled_by(2000, i => "p{i}"))
+  expect index_of(piles.of(long), 2000).is_crowd(64, 127)
+
+  short = model.large_shop(receipts: 1000, products: 200, picks: 3)
+  expect not index_of(piles.of(short), 128).is_crowd(64, 127)
+}
+
 test "a crowd's counts match a plain pass" {
   baskets = model.large_shop(receipts: 150, products: 150, picks: 3)
     + model.large_shop(receipts: 12, products: 150, picks: 200)
