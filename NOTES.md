@@ -14,6 +14,7 @@ None.
 5. Input that can't be read is refused, and never counted in part. A stray quote is refused without
    reading the rest.
 6. Padding outside a cell's quotes never changes a report, from a file or a pipe, however large.
+7. The search uses just the minimum, size and work limit that I asked for.
 
 ## Other rules
 - Names are compared exactly, so `Tea` isn't `tea`. Spaces around a name, and byte-order marks before

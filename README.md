@@ -91,6 +91,8 @@ Proved, for any pile and any limits:
   pass, and its lift is right to the nearest hundredth.
 - **A repeated product counts once.** As cells join a receipt, only an empty one or a repeat is left
   out, and no receipt that's searched has a product twice.
+- **The search is given just the limits in the options.** That's the minimum, the size and the work
+  limit. Its budget begins with all of that work, and each size gets what the one before it left.
 - **A search is complete just if its budget refused no work,** and the summary begins with
   `INCOMPLETE` just if it isn't. The budget never pays for more than it has, and refuses only what
   it can't pay for.
@@ -106,8 +108,8 @@ Checked on every run, with a panic if it's false, so that the proofs above can r
 Only tested:
 - **Reading.** That's cutting the input into cells, giving each name its number, bringing every
   core's receipts together, and refusing bad input. It's compared with the CSV library.
-- **Passing things on.** That's giving the search the limits that were asked for, and giving all that
-  it found to the rules and the report.
+- **Passing things on.** That's reading the options from the command line, their defaults, and
+  giving all that the search found to the rules and the report.
 - **Reporting.** That's listing each set or kept rule once and in order, printing its names and
   numbers, naming the size from which sets may be missing, and the exit code. The rules' lines and
   order are compared with a plain version that uses no bit rows, on small generated piles. The sets,

@@ -69,6 +69,15 @@ fn print_report(
   )
 }
 
+// Every search has just the limits that were asked for.
+claim before search.find_sets(_, _, limits) {
+  any cli.read<Options>(_, _, _, _, _) returned options {
+    limits.min_count == options.min_count
+      and limits.max_size == options.max_size
+      and limits.max_work == options.max_work * 1_000_000
+  }
+}
+
 fn main() -> u8 {
   // What's searched and judged meets the conditions of the search's claims, and of the rules'.
   claim before search.find_sets(read, shares, _) { is_read(read, pile_of(shares)) }

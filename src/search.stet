@@ -54,6 +54,15 @@ spec fn was_refused() -> Bool {
     or any Search.extend(budget: left) returned _ { left.has_refused }
 }
 
+// The budget is as the last size left it.
+spec fn was_left(budget: Budget) -> Bool {
+  if Search.extend returned _ {
+    last Search.extend(budget: left) returned _ and left == budget
+  } else {
+    last Search.find_pairs(budget: left) returned _ and left == budget
+  }
+}
+
 pub fn find_sets(receipts: Receipts, take shares: List<Share>, limits: Limits) -> Found {
   spec pile = pile_of(old shares)
   spec is_valid = is_read(receipts, pile)
@@ -73,6 +82,10 @@ pub fn find_sets(receipts: Receipts, take shares: List<Share>, limits: Limits) -
   // It's complete just if its budget refused nothing.
   claim result.is_complete == not was_refused()
 
+  // That budget begins with all of the work limit, and each size gets what the one before it left.
+  claim before Search.find_pairs(budget: given) { given.left == limits.max_work }
+  claim before Search.extend(budget: given) { was_left(given) }
+
   // So the rules can be judged from them.
   claim if is_valid { rules.are_true(result.levels, pile) }
 
@@ -90,6 +103,12 @@ pub fn find_sets(receipts: Receipts, take shares: List<Share>, limits: Limits) -
   var families = List<Family>()
 
   while levels.size < limits.max_size and not budget.has_refused {
+    invariant if levels.size == 1 {
+      budget.left == limits.max_work and Search.extend never called
+    } else {
+      was_left(budget)
+    }
+
     next = if levels.size == 1 {
       search.find_pairs(levels[0], edit families, edit budget)
     } else {
