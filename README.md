@@ -24,13 +24,14 @@ The first rule says that sugar is on 4 **out of** the 4 receipts with eggs and f
 product from part of its left side.
 
 The input is a file or standard input, in UTF-8 CSV with no header. Each row is a receipt, and each
-cell is a product.
+cell is a product. Spaces around a cell, and byte-order marks before it, are dropped even if it's
+quoted. So exports can be joined, as in `cat monday.csv tuesday.csv | out/together -m 4`.
 
 | Option | Meaning |
 |-|-|
 | `-m`, `--min-count N` | The fewest receipts that a set has to be on. Required. |
 | `-s`, `--max-size N` | The most products in a set, or on both sides of a rule. 4 by default. |
-| `--max-work N` | The work limit, in millions of steps. The default of 100000 is usually under half a minute on four cores with AVX-512. 300 receipts of 20,000 products each reach it in 20 s. |
+| `--max-work N` | The work limit, in millions of steps. The default of 100000 is usually under half a minute on four cores with AVX-512. 300 receipts of 20,000 products each, from a range of 100,000, reach it in 16 s with `-m 40`. |
 | `--separator NAME` | `comma` (the default), `semicolon`, `tab` or `space`. |
 | `--sets` | Lists the frequent sets and their counts in place of the rules. |
 
@@ -67,10 +68,10 @@ only AVX2, the first takes 1.7 s, and from a pipe it takes 2.8 s.
 | 5,000,000, with flatter staples | 905 MB | 500 | 360,803 | 1,019,763 | 1.5 s | 262 MB |
 | 1,000,000 | 180 MB | 200 | 303,300 | 995,746 | 0.4 s | 86 MB |
 
-The input's text isn't kept, but the receipts have to fit in memory as numbers. A row is held
-whole, so a quote that's never closed holds the rest of the input before it's refused. Receipts and
-products are numbered in 32 bits, so more than four billion of either would stop the program with a
-panic.
+The input's text isn't kept, but the receipts have to fit in memory as numbers, beside the bit rows
+that each core is counting. A row of the input is held whole, so a quote that's never closed holds
+the rest of the input before it's refused. Receipts and products are numbered in 32 bits, so more
+than four billion of either would stop the program with a panic.
 
 ## What's proved, and what's tested
 
@@ -107,7 +108,8 @@ Checked on every run, with a panic if it's false, so that the proofs above can r
 
 Only tested:
 - **Reading.** That's cutting the input into cells, giving each name its number, bringing every
-  core's receipts together, and refusing bad input. It's compared with the CSV library.
+  core's receipts together, and refusing bad input. It's compared with the CSV library, which
+  is given the same text without the padding around its quotes.
 - **Passing things on.** That's reading the options from the command line, their defaults, and
   giving all that the search found to the rules and the report.
 - **Reporting.** That's listing each set or kept rule once and in order, printing its names and
@@ -120,3 +122,6 @@ Only tested:
   that's cut short stops at the same place on one to eight cores, from a file or a pipe, and with
   the receipts in any order, even if its anchors share rows (test/same_everywhere.py). The tests
   only use the vector instructions of the machine that they run on.
+- **Time.** Sixteen cores use under three times one core's processor time, on four small piles
+  (test/more_cores.py). The default limit's half minute on very long receipts is tested by hand
+  (slow/long_receipts.py).
