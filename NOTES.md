@@ -10,11 +10,13 @@ None.
    my minimum, and no other.
 3. If the work limit stops the search, the report says so, and all that it does print is still true.
 4. I'm never shown a rule that predicts no better than one of its shorter forms, or than chance.
-   Every other rule from the sets that were found is shown.
+   Every other rule from the sets that were found is shown, just if it reaches my bars against every
+   one of its shorter forms. The rules shown and those set aside add up to what I'd get with no bars.
 5. Input that can't be read is refused, and never counted in part. A stray quote is refused without
    reading the rest.
 6. Padding outside a cell's quotes never changes a report, from a file or a pipe, however large.
 7. The search uses just the minimum, size and work limit that I asked for.
+8. Every gain and z that's printed is what I'd get from the receipts by hand.
 
 ## Other rules
 - Names are compared exactly, so `Tea` isn't `tea`. Spaces around a name, and byte-order marks before
@@ -28,13 +30,21 @@ None.
   name with a quote in it has to be quoted, as in `"12"" pizza"`.
 - Chance is a shorter form: the rule with nothing on its left. So a rule is dropped if its product is
   no likelier with the others than on any receipt, and products that repel each other aren't reported.
-- "Better" means by any amount, compared exactly. There's no test of significance, so on a large pile
-  some rules owe their place to luck.
+- "Better" means by any amount, compared exactly. Without `--min-z` there's no test of significance,
+  so on a large pile some rules owe their place to luck.
+- A rule's gain is its lowest against any shorter form, and so is its z. Bars are compared exactly,
+  before rounding, so a z that would print as 2.65 can be under a bar of 2.65.
+- A bar may have zeros before it, and is printed with two decimals and no comma, as in `1000.00`.
+- Each bar that's given has a "Set aside" line, gain first, even if it counts none. A rule that misses
+  both is counted under gain alone. A rule that doesn't beat its shorter forms is never counted.
+- `--min-gain`, `--min-z` and `--sort` cost no work, and don't change the sets or the exit code.
 - A rule suggests one product.
-- Rules are listed by their printed lift, and then by how many receipts have the whole set. Sets are
-  listed by size, and then by count. The order of the receipts makes no difference.
+- Rules are listed by their printed lift, and then by how many receipts have the whole set. `--sort`
+  puts the printed gain or z before those. Sets are listed by size, and then by count. The order of the
+  receipts makes no difference.
 - Within a set or a rule's left side, the commonest product comes first, and ties go by name.
-- Lifts and shares are rounded half up, so a rule that barely beats chance can show a lift of 1.00.
+- Lifts, gains, z and shares are rounded half up, so a rule that barely beats chance can show a lift
+  or a gain of 1.00, and a z of 0.00.
 - A name is printed in quotes if it has a comma, a quote, a control character, or the word "and",
   "suggest" or "suggests". Control characters are escaped.
 - Work is counted in steps, so a search stops at the same place on any machine. It pays for each size
