@@ -9,9 +9,9 @@ import ./receipts { Product }
 import ./subsets { Subsets, follows }
 
 // A share of some receipts, kept as a fraction so that ties are exact.
-data Share { part: Size, whole: Size }
+pub data Share { part: Size, whole: Size }
 
-fn Share.beats(self, other: Share) -> Bool {
+pub fn Share.beats(self, other: Share) -> Bool {
   claim result == (@part * other.whole > other.part * @whole)
 
   i128(@part) * other.whole > i128(other.part) * @whole

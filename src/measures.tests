@@ -1,0 +1,47 @@
+import big
+
+fn share(part: Size, whole: Size) -> Share { Share { part, whole } }
+
+fn z_against(rule: Share, form: Share) -> Halves {
+  z_squared_against(rule, form, form.whole).isqrt()
+}
+
+test "a measure that's exactly a hundredth reaches it, and one that only rounds to it doesn't" {
+  expect gain_against(share(4, 4), share(4, 7)) == 2 * 175
+  expect z_against(share(4, 4), share(4, 16)) == 2 * 400
+
+  root_of_seven = z_against(share(2, 2), share(2, 7))
+  expect root_of_seven < 2 * 265 and to_hundredths(root_of_seven) == 265
+}
+
+test "half a hundredth is rounded up" {
+  expect to_hundredths(gain_against(share(9, 16), share(16, 32))) == 113
+  expect to_hundredths(z_against(share(9, 16), share(16, 36))) == 128  // from 1.275
+}
+
+test "a z that a float would round up to its bar is under it" {
+  // A perfect rule's z is the root of the number of receipts.
+  root = 65_535
+  expect z_against(share(1 << 31, 1 << 31), share(1 << 31, root * root)) == 200 * root
+  expect z_against(share(1 << 31, 1 << 31), share(1 << 31, root * root - 1)) == 200 * root - 1
+}
+
+fn product_of(factors: [Int]) -> big.Integer {
+  var product = big.Integer.from_int(1)
+  for factor in factors { product = product.mul_int(factor) }
+  product
+}
+
+// The four numbers cut a form's receipts by whether they have the premise, and the product.
+test "z is exact for up to four billion receipts" (a: u32, b: u32, c: u32, d: u32) {
+  (both, premise_only) = (Int(a / 4) + 1, Int(b / 4))
+  (product_only, neither) = (Int(c / 4), Int(d / 4) + 1)
+  rule = share(both, both + premise_only)
+  form = share(both + product_only, rule.whole + product_only + neither)
+  lead = both * neither - premise_only * product_only
+  above = product_of([200 * 200, lead, lead, form.whole])
+  margins = [rule.whole, product_only + neither, form.part, premise_only + neither]
+  z = z_against(rule, form)
+  expect product_of([z, z] + margins).compare(above) <= 0
+  expect product_of([z + 1, z + 1] + margins).compare(above) > 0
+}
