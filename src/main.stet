@@ -6,6 +6,7 @@ import io
 import ./by_hand { Receipt }
 import ./input
 import ./level { SetSize }
+import ./ranking { Ranking }
 import ./receipts { Pile, Receipts, is_read, pile_of }
 import ./report
 import ./rules
@@ -56,7 +57,7 @@ fn print_report(
   table = if lists_sets {
     report.set_table(pile, found.levels)
   } else {
-    report.rule_table(pile, found.levels, rules.find(found.levels, pile.total, read))
+    report.rule_table(pile, found.levels, Ranking(rules.find(found.levels, pile.total, read).runs))
   }
 
   io.write_stdout(report.summary(pile, found, limits) + table.heading)
@@ -81,7 +82,7 @@ claim before search.find_sets(_, _, limits) {
 fn main() -> u8 {
   // What's searched and judged meets the conditions of the search's claims, and of the rules'.
   claim before search.find_sets(read, shares, _) { is_read(read, pile_of(shares)) }
-  claim before rules.find(levels, total, read) {
+  claim before rules.find(levels, total, read, _) {
     rules.are_true(levels, read) and total == read.size
   }
 

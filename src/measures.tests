@@ -1,4 +1,8 @@
 import big
+import ./model { Basket }
+import ./piles
+import ./rules
+import ./search { Limits }
 
 fn share(part: Size, whole: Size) -> Share { Share { part, whole } }
 
@@ -44,4 +48,57 @@ test "z is exact for up to four billion receipts" (a: u32, b: u32, c: u32, d: u3
   z = z_against(rule, form)
   expect product_of([z, z] + margins).compare(above) <= 0
   expect product_of([z + 1, z + 1] + margins).compare(above) > 0
+}
+
+// Returns the most products in a rule that was checked.
+fn check_measures(baskets: [Basket], min_count: Int) -> Int {
+  pile = piles.of(baskets)
+  limits = Limits { min_count, max_size: 8, max_work: Int.max_value() }
+  levels = search.find_sets(pile.receipts, pile.shares, limits).levels
+  judged = rules.find(levels, pile.receipts.total, proof_only([]), keeps_tiers: true)
+  forms = Forms { levels, tiers: judged.tiers, receipts: pile.receipts.total }
+  var longest = 0
+  for run in judged.runs {
+    for entry in run.entries {
+      (index, position) = (run.first_set + entry.offset, entry.position)
+      var names =
+        levels[run.set_size - 1].set(index).map(product => copy pile.receipts.names[product])
+      product = names.remove(position)
+      against = model.against_shorter(baskets, names, product)
+      rule = Form { set_size: run.set_size, index, position }
+      (gain, z) = (forms.gain(rule), forms.z(rule))
+      expect against.has_gain(gain, 200) and not against.has_gain(gain + 1, 200)
+      expect against.has_z(z, 200) and not against.has_z(z + 1, 200)
+      longest = max(longest, run.set_size)
+    }
+  }
+
+  longest
+}
+
+test "gain and z are the lowest against any shorter form" (choices: List<u8>, least: u8) {
+  _ = check_measures(model.small_shop(choices.map(choice => choice % 64)), Int(least % 3) + 1)
+}
+
+test "a long rule's gain and z are the lowest too" {
+  expect check_measures(model.mixed_appetites(150, 7, each(1..=4)), 2) >= 6
+}
+
+test "z can be lowest against a form that has neither the best share nor the most receipts" {
+  // For a, b and c suggest x, that's a alone. The best share is that of a and b.
+  rows = [
+    ("abcx", 8),
+    ("abx", 1),
+    ("ab", 1),
+    ("ac", 9),
+    ("bc", 9),
+    ("ax", 90),
+    ("a", 10),
+    ("y", 200),
+  ]
+  baskets = rows.flat_map(((letters, times)) => {
+    List.filled(times, letters.char_list().map(letter => "{letter}"))
+  })
+
+  expect check_measures(baskets, 1) == 4
 }

@@ -53,6 +53,36 @@ pub fn useful_rules(baskets: [Basket], sets: SetCounts) -> List<(List<Text>, Tex
   rules
 }
 
+// A number as the fraction `above / below`.
+pub data Fraction { above: Int, below: Int }
+
+// A rule's gain against each of its shorter forms, and the square of its z.
+pub data Against { gains: List<Fraction>, z_squares: List<Fraction> }
+
+pub fn against_shorter(baskets: [Basket], premise: [Text], product: Text) -> Against {
+  (k, n) = (count_of(baskets, premise + [copy product]), count_of(baskets, premise))
+  var against = Against { gains: [], z_squares: [] }
+  for form in subsets(premise, premise.size - 1) {
+    (form_k, form_n) = (count_of(baskets, form + [copy product]), count_of(baskets, form))
+    against.gains.push(Fraction { above: k * form_n, below: n * form_k })
+    against.z_squares.push(Fraction {
+      above: (k * form_n - n * form_k).pow(2) * form_n,
+      below: n * (form_n - n) * form_k * (form_n - form_k),
+    })
+  }
+
+  against
+}
+
+// Whether the gain is at least `above / below` against every form.
+pub fn Against.has_gain(self, above: Int, below: Int) -> Bool {
+  @gains.all(gain => gain.above * below >= above * gain.below)
+}
+
+pub fn Against.has_z(self, above: Int, below: Int) -> Bool {
+  @z_squares.all(square => i128(square.above) * below * below >= i128(square.below) * above * above)
+}
+
 pub fn as_input(baskets: [Basket]) -> Text { baskets.map(basket => basket.join(",")).join("\n") }
 
 // Each byte is a basket, with a product for each of its bits. Empty ones are left out.
@@ -68,6 +98,17 @@ pub fn small_shop(choices: [u8]) -> List<Basket> {
   }
 
   baskets
+}
+
+// Each basket has its own appetite for all of the products, so even long rules are kept.
+pub fn mixed_appetites(receipts: Size, products: Size, seed: Int) -> List<Basket> {
+  var rng = random.new(seed)
+  List
+    .filled_by(receipts, _ => {
+      appetite = rng.float()
+      List.filled_by(products, number => "p{number}").filter(_ => rng.float() < appetite)
+    })
+    .filter(basket => not basket.is_empty())
 }
 
 // Every basket has the staples, and then `picks` random products, which may repeat.

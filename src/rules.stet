@@ -4,7 +4,7 @@ part proofs/rules
 import parallel
 import ./by_hand { Products, Receipt }
 import ./level { Level }
-import ./ranking { Entry, Ranking, Run, run_sets }
+import ./ranking { Entry, Run, run_sets }
 import ./receipts { Product }
 import ./subsets { Subsets, follows }
 
@@ -70,16 +70,28 @@ spec fn has_useful(runs: [Run], sets: Level, pile: [Receipt]) -> Bool {
   }
 }
 
+// Leads from a level's rules to their shorter forms. `best` has the best share for each product of
+// each set, except in the last level.
+pub data Tier { subsets: Subsets, best: List<Share> }
+
+// `tiers` has one for each level if they were asked for, and is empty otherwise.
+pub data Judged { runs: List<Run>, tiers: List<Tier> }
+
 // A rule's shorter forms suggest the same product from any part of its premise. The shortest has no
 // premise at all, and so predicts by chance. There are exponentially many, but each set remembers
 // the best share of any of its forms, so a rule only looks at those with one product fewer.
 //
 // The claim holds for any `pile` that the counts are true of.
-pub fn find(levels: [Level], receipts: Size, pile: ProofOnly<List<Receipt>>) -> Ranking {
+pub fn find(
+  levels: [Level],
+  receipts: Size,
+  pile: ProofOnly<List<Receipt>>,
+  keeps_tiers: Bool = false,
+) -> Judged {
   spec is_valid = are_true(levels, pile) and receipts == pile.size
   claim if is_valid { are_the_rules(result.runs, levels, pile) }
 
-  var runs = List<Run>(), subsets = Subsets.of_singles(levels[0])
+  var runs = List<Run>(), tiers = List<Tier>(), subsets = Subsets.of_singles(levels[0])
   var best = levels[0].counts.map(count => Share { part: count, whole: receipts })
   proof if is_valid { chance_is_best(best, levels[0], pile) }
   for size in 2..levels.size + 1 {
@@ -94,6 +106,7 @@ pub fn find(levels: [Level], receipts: Size, pile: ProofOnly<List<Receipt>>) -> 
         )
     }
 
+    if keeps_tiers { tiers.push(Tier { subsets, best }) }
     subsets = subsets.next(levels[size - 2], levels[size - 1])
     judge = Judge { levels: levels[..size], subsets, shorter: best, receipts, pile }
 
@@ -107,7 +120,8 @@ pub fn find(levels: [Level], receipts: Size, pile: ProofOnly<List<Receipt>>) -> 
     best = next
   }
 
-  Ranking(runs)
+  if keeps_tiers { tiers.push(Tier { subsets, best }) }
+  Judged { runs, tiers }
 }
 
 // Judges the last level's rules. `shorter` has the best share for each product of each set in the

@@ -1,5 +1,6 @@
 import ./model { Basket }
 import ./piles
+import ./ranking { Ranking }
 import ./search { Limits }
 
 // Returns each rule's sorted premise and its product, in the order that they were found.
@@ -8,7 +9,7 @@ fn named_rules(baskets: [Basket], min_count: Int = 1) -> List<(List<Text>, Text)
   limits = Limits { min_count, max_size: 8, max_work: Int.max_value() }
   levels = search.find_sets(pile.receipts, pile.shares, limits).levels
   var named = List<(List<Text>, Text)>()
-  ranking = find(levels, pile.receipts.total, proof_only([]))
+  ranking = Ranking(find(levels, pile.receipts.total, proof_only([])).runs)
   for rule in List.filled_by(ranking.pieces(), piece => ranking.piece(piece)).flatten() {
     var names =
       levels[rule.set_size - 1].set(rule.index).map(product => copy pile.receipts.names[product])
