@@ -1,9 +1,23 @@
-// Puts rules in the report's order: the highest lift first, and then the most receipts.
+// Puts rules in the report's order: the highest lift first, and then the most receipts. If they're
+// sorted by gain or z, that comes before both.
 //
 // They're never sorted as a whole. Each run of rules is sorted by itself, and a piece of the report
 // is made from a slice of every run, so the first pieces can be written before the others are
 // ready.
 import parallel
+
+pub type Column = lift | gain | z
+
+// Both are in hundredths, as they're printed.
+pub data Measures { gain: Int = 0, z: Int = 0 }
+
+inline fn Column.of(self, lift: Int, measures: Measures) -> Int {
+  match self {
+    :lift => lift
+    :gain => measures.gain
+    :z => measures.z
+  }
+}
 
 // The product at `position` in a set is suggested by the set's other products, which are the
 // premise.
@@ -14,6 +28,7 @@ pub data Rule {
   count: Size,
   premise_count: Size,
   lift: Int,  // in hundredths
+  measures: Measures = Measures {},
 }
 
 // A run has the rules of at most this many sets, which follow each other in a level.
@@ -26,6 +41,9 @@ pub type Run {
   pub readonly set_size: Size,
   pub readonly first_set: Size,
   pub readonly entries: List<Entry>,
+
+  // One for each entry, if they were measured. They're kept apart so as to cost nothing otherwise.
+  pub readonly measures: List<Measures> = [],
 }
 
 // Those with the most receipts have to come first.
@@ -40,44 +58,89 @@ pub fn Run.new(set_size: Size, first_set: Size, take entries: List<Entry>) -> Ru
   Run { set_size, first_set, entries: sorted }
 }
 
-// A place in the order. Rules that tie are in the order of their runs.
-type Place = (Int, Int, Int)
+pub data Measured { entry: Entry, measures: Measures }
 
-inline fn place_of(entry: Entry, run: Int) -> Place { (-entry.lift, -Int(entry.count), run) }
+// Returns a run with these of its rules, which have to be in the order that it had them.
+pub fn Run.with_only(self, take rules: List<Measured>, order: Column) -> Run {
+  var sorted = rules
+  sorted.sort_by_int(rule => -order.of(rule.entry.lift, rule.measures))
+  Run {
+    set_size: @set_size,
+    first_set: @first_set,
+    entries: sorted.map(rule => rule.entry),
+    measures: sorted.map(rule => rule.measures),
+  }
+}
+
+inline fn Run.measures_of(self, at: Size) -> Measures {
+  if @measures.is_empty() { Measures {} } else { @measures[at] }
+}
+
+inline fn Run.value(self, at: Size, column: Column) -> Int {
+  column.of(@entries[at].lift, @measures_of(at))
+}
+
+// A place in the order. Rules that tie are in the order of their runs.
+type Place = (Int, Int, Int, Int)
+
+inline fn Run.place(self, at: Size, number: Int, order: Column) -> Place {
+  (-@value(at, order), -@entries[at].lift, -Int(@entries[at].count), number)
+}
+
+// Returns how many of the run's rules come before a place.
+fn Run.count_before(self, place: Place, number: Int, order: Column) -> Size {
+  var low: Size = 0, high = @entries.size
+  while low < high {
+    middle = low + (high - low) / 2
+    if @place(middle, number, order) < place { low = middle + 1 } else { high = middle }
+  }
+
+  low
+}
 
 pub type Ranking {
   pub readonly size: Size,
   pub readonly runs: List<Run>,
+  order: Column,
   starts: List<Place>,  // where each piece begins
 }
 
-// A piece has about `spacing` squared rules. By default its lines stay in the cache until they're
-// written.
-pub fn Ranking.new(take runs: List<Run>, spacing: Size = 80) -> Ranking {
+// Each run has to be in this order. A piece has about `spacing` squared rules. By default its lines
+// stay in the cache until they're written.
+pub fn Ranking.new(take runs: List<Run>, order: Column = :lift, spacing: Size = 80) -> Ranking {
   require spacing > 0
   claim result.runs == runs
 
   var samples = List<Place>()
   for number, run in runs {
-    for at in 0..run.entries.size by spacing { samples.push(place_of(run.entries[at], number)) }
+    for at in 0..run.entries.size by spacing { samples.push(run.place(at, number, order)) }
   }
 
   parallel.sort_by(edit samples, place => place)
   var starts = List.filled_by(samples.size.ceil_div(spacing), piece => samples[piece * spacing])
   starts.dedup()
-  Ranking { size: runs.sum(run => run.entries.size), runs, starts }
+  Ranking { size: runs.sum(run => run.entries.size), runs, order, starts }
 }
 
-pub fn Ranking.highest_lift(self) -> Int? { -(try @starts.first()).0 }
+pub fn Ranking.highest(self, column: Column) -> Int? {
+  if column == @order { return -(try @starts.first()).0 }
+
+  var highest: Int? = none
+  for run in @runs {
+    for at in 0..run.entries.size { highest = max(highest else 0, run.value(at, column)) }
+  }
+
+  highest
+}
 
 pub fn Ranking.pieces(self) -> Size { @starts.size }
 
 pub fn Ranking.piece(self, piece: Size) -> List<Rule> {
   var rules = List<Rule>()
   for number, run in @runs {
-    from = run.entries.partition_point(entry => place_of(entry, number) < @starts[piece])
-    for entry in run.entries[from..] {
-      if @starts.get(piece + 1) is some(next) and place_of(entry, number) >= next { break }
+    for at in run.count_before(@starts[piece], number, @order)..run.entries.size {
+      if @starts.get(piece + 1) is some(next) and run.place(at, number, @order) >= next { break }
+      entry = run.entries[at]
       rules.push(Rule {
         set_size: run.set_size,
         index: run.first_set + entry.offset,
@@ -85,11 +148,16 @@ pub fn Ranking.piece(self, piece: Size) -> List<Rule> {
         count: entry.count,
         premise_count: entry.premise_count,
         lift: entry.lift,
+        measures: run.measures_of(at),
       })
     }
   }
 
   rules.sort_by_int(rule => -rule.count)
   rules.sort_by_int(rule => -rule.lift)
+  if @order != :lift {
+    rules.sort_by_int(rule => -@order.of(rule.lift, rule.measures))
+  }
+
   rules
 }

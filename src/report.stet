@@ -42,7 +42,7 @@ const piece_lines = 4096
 
 pub fn rule_table(receipts: Receipts, levels: [Level], take rules: Ranking) -> Table {
   var heading = "Kept {rules.size.with_noun("rule", "rules")}.\n"
-  lift_width = max("lift".size, "{rules.highest_lift() else 0}".size + 1)
+  lift_width = max("lift".size, "{rules.highest(:lift) else 0}".size + 1)
   width = max("together".size, "{receipts.total}".size)
   if rules.size > 0 {
     widths = [lift_width, width, width, "100.0%".size, width]
