@@ -5,12 +5,14 @@ import csv
 import io
 import ./by_hand { Receipt }
 import ./input
-import ./level { SetSize }
-import ./ranking { Ranking }
+import ./level { Level, SetSize }
+import ./measures { Forms }
+import ./ranking { Column, Ranking }
 import ./receipts { Pile, Receipts, is_read, pile_of }
 import ./report
-import ./rules
+import ./rules { Judged }
 import ./search { Found, Limits }
+import ./sifting { Bar, Bars, Sifted }
 
 // Finds products that are often bought together. Each line of FILE, or of standard input, is a
 // receipt. The exit code is 1 if the work limit left the report incomplete.
@@ -21,14 +23,28 @@ data Options {
   max_work: Millions = 100_000,   // the work limit, in millions of steps
   separator: Separator = :comma,  // what stands between a receipt's products
   sets: Bool,                     // list the frequent sets in place of the rules
+  min_gain: GainBar? = none,      // set aside the rules whose gain is under G, from 1 to 1000
+  min_z: Bar? = none,             // set aside the rules whose z is under Z, from 0 to 1000
+  sort: Column? = none,           // the column to list the rules by (default: lift)
 }
+  where not sets or (min_gain is none and min_z is none and sort is none),
+    "--sets can't be used with --min-gain, --min-z or --sort"
 
 Options is cli.Cli {
   file as "FILE",
   min_count as "-m --min-count",
   max_size as "-s --max-size",
-  separator as "--separator"
+  separator as "--separator",
+  min_gain as "--min-gain G",
+  min_z as "--min-z Z",
+  sort as "--sort"
 }
+
+fn Options.measures_rules(self) -> Bool {
+  @min_gain is not none or @min_z is not none or @sort is not none
+}
+
+type GainBar = Bar where it.hundredths >= 100, "must be at least 1"
 
 const million = 1_000_000
 
@@ -46,18 +62,33 @@ const exit_bad_input: u8 = 2
 const exit_output_lost: u8 = 3
 const exit_reader_gone: u8 = 141  // as if by SIGPIPE
 
+fn rule_table(
+  pile: Receipts,
+  levels: [Level],
+  options: Options,
+  read: ProofOnly<List<Receipt>>,
+) -> report.Table {
+  Judged { runs, tiers } = rules.find(levels, pile.total, read, options.measures_rules())
+  if not options.measures_rules() { return report.rule_table(pile, levels, Ranking(runs)) }
+
+  forms = Forms { levels, tiers, receipts: pile.total }
+  bars = Bars { gain: options.min_gain, z: options.min_z }
+  Sifted { shown, set_aside } = sifting.sift(runs, forms, bars, options.sort else :lift)
+  report.rule_table(pile, levels, shown, set_aside)
+}
+
 // One core writes a piece while the others word the next ones.
 fn print_report(
   pile: Receipts,
   found: Found,
   limits: Limits,
-  lists_sets: Bool,
+  options: Options,
   read: ProofOnly<List<Receipt>>,
 ) {
-  table = if lists_sets {
+  table = if options.sets {
     report.set_table(pile, found.levels)
   } else {
-    report.rule_table(pile, found.levels, Ranking(rules.find(found.levels, pile.total, read).runs))
+    rule_table(pile, found.levels, options, read)
   }
 
   io.write_stdout(report.summary(pile, found, limits) + table.heading)
@@ -106,7 +137,7 @@ fn main() -> u8 {
 
   spec read = pile_of(shares)
   found = search.find_sets(pile, shares, limits)
-  print_report(pile, found, limits, options.sets, proof_only(read)) catch e {
+  print_report(pile, found, limits, options, proof_only(read)) catch e {
     if e.reason is :closed { return exit_reader_gone }
     return io.report(exit_output_lost, "together: output was lost: {e}")
   }

@@ -247,3 +247,168 @@ test "the printed rules match the model" (choices: List<u8>, least: u8, most: u8
       .is_sorted()
   })
 }
+
+fn repeated(rows: [(Int, Str)]) -> Text {
+  rows.map(((times, row)) => "{row}\n".repeat(times)).join("")
+}
+
+test "a gain that's exactly at its bar is kept" with scenarios {
+  stdout = """
+    Read 12 receipts with 7 products.
+    Found 9 sets of up to 4 products on at least 4 receipts.
+    Kept 1 rule.
+    Set aside 6 rules with a gain under 1.75.
+
+    lift  gain     z  together    out of   share   overall  rule
+    2.40  1.75  2.65         4         4  100.0%         5  eggs and flour suggest sugar
+
+    """
+  with_tool(() => {
+    expect run_command("-m 4 --min-gain 1.75", input: bakery) == CommandResult { stdout }
+  })
+}
+
+test "sorting alone adds the columns, and sets nothing aside" with scenarios {
+  input = repeated([(3, "gin,tonic,limes"), (2, "tonic"), (1, "gin,tonic"), (1, "limes")])
+  stdout = """
+    Read 7 receipts with 3 products.
+    Found 7 sets of up to 4 products on at least 2 receipts.
+    Kept 5 rules.
+
+    lift  gain     z  together    out of   share   overall  rule
+    1.75  1.33  1.73         3         3  100.0%         4  tonic and limes suggest gin
+    1.17  1.17  1.25         4         6   66.7%         4  tonic suggests gin
+    1.17  1.17  1.25         4         4  100.0%         6  gin suggests tonic
+    1.31  1.31  1.10         3         4   75.0%         4  gin suggests limes
+    1.31  1.31  1.10         3         4   75.0%         4  limes suggests gin
+
+    """
+  with_tool(() => {
+    expect run_command("-m 2 --sort z", input: input) == CommandResult { stdout }
+  })
+}
+
+test "a z that's exactly at its bar is kept" with scenarios {
+  input = repeated([
+    (4, "tea,jam"),
+    (4, "gin,tonic"),
+    (1, "gin"),
+    (1, "tonic"),
+    (2, "ham,eggs"),
+    (1, "ham"),
+    (1, "eggs"),
+    (2, "milk"),
+  ])
+  stdout = """
+    Read 16 receipts with 7 products.
+    Found 10 sets of up to 4 products on at least 2 receipts.
+    Kept 2 rules.
+    Set aside 4 rules with a z under 4.00.
+
+    lift  gain     z  together    out of   share   overall  rule
+    4.00  4.00  4.00         4         4  100.0%         4  jam suggests tea
+    4.00  4.00  4.00         4         4  100.0%         4  tea suggests jam
+
+    """
+  with_tool(() => {
+    expect run_command("-m 2 --min-z 4", input: input) == CommandResult { stdout }
+  })
+}
+
+test "a z that only rounds up to its bar is set aside" with scenarios {
+  input = repeated([(2, "tea,jam"), (5, "milk")])
+  stdout = """
+    Read 7 receipts with 3 products.
+    Found 4 sets of up to 4 products on at least 2 receipts.
+    Kept 0 rules.
+    Set aside 0 rules with a gain under 1.00.
+    Set aside 2 rules with a z under 2.65.
+
+    """
+  with_tool(() => {
+    expect run_command("-m 2 --min-z 2.65 --min-gain 1", input: input) == CommandResult { stdout }
+  })
+}
+
+test "both bars are counted, and each column is as wide as its widest entry" with scenarios {
+  input = repeated([
+    (30, "tea,jam"),
+    (6, "nori,rice,wasabi"),
+    (2, "nori,rice"),
+    (8, "nori"),
+    (12, "rice"),
+    (2, "wasabi"),
+    (20, "milk,bread"),
+    (15, "milk"),
+    (15, "bread"),
+    (2, "figs,brie"),
+    (5, "figs"),
+    (6, "brie"),
+  ])
+  stdout = """
+    Read 123 receipts with 9 products.
+    Found 16 sets of up to 4 products on at least 2 receipts.
+    Kept 11 rules.
+    Set aside 2 rules with a gain under 2.00.
+    Set aside 2 rules with a z under 3.00.
+
+     lift  gain      z  together    out of   share   overall  rule
+     5.77  5.77   5.39         6        16   37.5%         8  nori suggests wasabi
+     5.77  5.77   5.39         6         8   75.0%        16  wasabi suggests nori
+     4.61  4.61   4.66         6        20   30.0%         8  rice suggests wasabi
+     4.61  4.61   4.66         6         8   75.0%        20  wasabi suggests rice
+     4.10  4.10  11.09        30        30  100.0%        30  jam suggests tea
+     4.10  4.10  11.09        30        30  100.0%        30  tea suggests jam
+     3.08  3.08   3.92         8        20   40.0%        16  rice suggests nori
+     3.08  3.08   3.92         8        16   50.0%        20  nori suggests rice
+     2.01  2.01   4.45        20        35   57.1%        35  bread suggests milk
+     2.01  2.01   4.45        20        35   57.1%        35  milk suggests bread
+    11.53  2.00   3.10         6         8   75.0%         8  rice and nori suggest wasabi
+
+    """
+  with_tool(() => {
+    expect run_command("-m 2 --min-gain 2 --min-z 3 --sort gain", input: input)
+      == CommandResult { stdout }
+  })
+}
+
+test "bars apply to an incomplete report" with scenarios {
+  stdout = """
+    INCOMPLETE: the work limit was reached. Sets and rules of 2 or more products may be missing.
+    Read 12 receipts with 7 products.
+    Found 5 sets of up to 4 products on at least 4 receipts.
+    Kept 0 rules.
+    Set aside 0 rules with a z under 0.00.
+
+    """
+  with_tool(() => {
+    result = run_command("-m 4 --max-work 0 --min-z 0", input: bakery)
+    expect result.exit_code == 1 and result.stdout == stdout
+  })
+}
+
+fn expect_refusal(options: Str, named: Str) {
+  result = run_command("-m 1 {options}", input: "tea,jam\nmilk\n")
+  expect result.exit_code == 2 and result.stdout == "" and result.stderr.contains(named)
+}
+
+test "a bad bar or column is refused by its option's name" with scenarios {
+  with_tool(() => {
+    for bar in ["1.255", "0.99", "0", "1000.01", "-1", "2x", ""] {
+      expect_refusal("--min-gain={bar}", "--min-gain")
+    }
+
+    for bar in ["0.001", "1000.01", "-0", ".5", ""] { expect_refusal("--min-z {bar}", "--min-z") }
+    expect_refusal("--sort share", "--sort")
+    expect run_command("in -m 1 --min-gain 1000 --min-z 1000.00").stdout
+      .ends_with("gain under 1000.00.\nSet aside 0 rules with a z under 1000.00.\n")
+  })
+}
+
+test "sets can't be sifted or sorted" with scenarios {
+  with_tool(() => {
+    for option in ["--sort lift", "--min-gain 1", "--min-z 0"] {
+      expect_refusal("--sets {option}", "--sets")
+    }
+  })
+}

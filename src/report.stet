@@ -2,9 +2,10 @@
 import parallel
 import unicode
 import ./level { Level }
-import ./ranking { Ranking, Rule }
+import ./ranking { Column, Ranking, Rule }
 import ./receipts { Product, Receipts }
 import ./search { Found, Limits }
+import ./sifting { SetAside }
 
 // This goes at the top, where it's seen even if the reader stops early.
 pub fn summary(receipts: Receipts, found: Found, limits: Limits) -> Text {
@@ -31,7 +32,10 @@ pub type Table {
   labels: Labels,
   count_width: Size,
   lift_width: Size = 0,
+  measure_widths: MeasureWidths? = none,
 }
+
+data MeasureWidths { gain: Size, z: Size }
 
 type Rows = rules(Ranking) | sets(List<SetRow>)
 
@@ -40,14 +44,28 @@ data SetRow { set_size: Size, index: Size }
 // A piece of this many sets stays in the cache until it's written.
 const piece_lines = 4096
 
-pub fn rule_table(receipts: Receipts, levels: [Level], take rules: Ranking) -> Table {
+// Rules that were sifted have a `set_aside`, and get columns for their gain and z.
+pub fn rule_table(
+  receipts: Receipts,
+  levels: [Level],
+  take rules: Ranking,
+  set_aside: SetAside? = none,
+) -> Table {
   var heading = "Kept {rules.size.with_noun("rule", "rules")}.\n"
-  lift_width = max("lift".size, "{rules.highest(:lift) else 0}".size + 1)
+  if set_aside is some(counts) { heading.add(set_aside_lines(counts)) }
+
+  lift_width = width_of(rules, :lift)
+  measure_widths =
+    set_aside.map(_ => MeasureWidths { gain: width_of(rules, :gain), z: width_of(rules, :z) })
   width = max("together".size, "{receipts.total}".size)
   if rules.size > 0 {
-    widths = [lift_width, width, width, "100.0%".size, width]
-    heading.push('\n')
-    for i, title in ["lift", "together", "out of", "share", "overall"] {
+    heading.add("\n{"lift".pad_start(lift_width)}  ")
+    if measure_widths is some(measures) {
+      heading.add("{"gain".pad_start(measures.gain)}  {"z".pad_start(measures.z)}  ")
+    }
+
+    widths = [width, width, "100.0%".size, width]
+    for i, title in ["together", "out of", "share", "overall"] {
       heading.add("{title.pad_start(widths[i])}  ")
     }
 
@@ -55,7 +73,35 @@ pub fn rule_table(receipts: Receipts, levels: [Level], take rules: Ranking) -> T
   }
 
   labels = Labels(receipts, levels[0])
-  Table { heading, levels, rows: :rules(rules), labels, count_width: width, lift_width }
+  Table {
+    heading,
+    levels,
+    rows: :rules(rules),
+    labels,
+    count_width: width,
+    lift_width,
+    measure_widths,
+  }
+}
+
+fn set_aside_lines(set_aside: SetAside) -> Text {
+  var lines = ""
+  if set_aside.bars.gain is some(bar) {
+    lines.add(
+      "Set aside {set_aside.under_gain.with_noun("rule", "rules")} with a gain under {bar}.\n"
+    )
+  }
+
+  if set_aside.bars.z is some(bar) {
+    lines.add("Set aside {set_aside.under_z.with_noun("rule", "rules")} with a z under {bar}.\n")
+  }
+
+  lines
+}
+
+// No column's title is wider than its narrowest number.
+fn width_of(rules: Ranking, column: Column) -> Size {
+  "{(rules.highest(column) else 0) / 100}.00".size
 }
 
 // Lists the smallest sets first, and those of one size from the commonest.
@@ -94,7 +140,9 @@ pub fn Table.piece(self, number: Size) -> List<u8> {
 
 simd fn Table.rule_lines(self, rules: [Rule]) -> List<u8> {
   (lift_width, count_width) = (@lift_width, @count_width)
-  columns = lift_width + 3 * count_width + "100.0%".size + 5 * gap
+  measure_widths = @measure_widths
+  measure_columns = measure_widths.map(widths => widths.gain + widths.z + 2 * gap) else 0
+  columns = lift_width + measure_columns + 3 * count_width + "100.0%".size + 5 * gap
   line_room = columns + " suggests ".size + room_for_names(@levels.size)
   overall = @levels[0].counts[..]
   var page = Page(rules.size * line_room)
@@ -104,7 +152,12 @@ simd fn Table.rule_lines(self, rules: [Rule]) -> List<u8> {
     set = @levels[rule.set_size - 1].set(rule.index)
     (together, out_of, product) = (rule.count, rule.premise_count, set[rule.position])
     page.make_room(line_room)
-    page.add_lift(rule.lift, lift_width)
+    page.add_hundredths(rule.lift, lift_width)
+    if measure_widths is some(widths) {
+      page.add_hundredths(rule.measures.gain, widths.gain)
+      page.add_hundredths(rule.measures.z, widths.z)
+    }
+
     page.add_count(together, count_width)
     page.add_count(out_of, count_width)
     page.add(share_columns[(2000 * together + out_of) / (2 * out_of)])
@@ -237,7 +290,7 @@ inline fn Page.add_count(edit self, count: Size, width: Size) {
   @add("  ")
 }
 
-inline fn Page.add_lift(edit self, hundredths: Size, width: Size) {
+inline fn Page.add_hundredths(edit self, hundredths: Size, width: Size) {
   @add_number(hundredths / 100, width - ".00".size)
   @add(['.', '0' + u8(hundredths % 100 / 10), '0' + u8(hundredths % 10), ' ', ' '])
 }

@@ -26,7 +26,7 @@ test "numbers are printed as the library prints them" (number: u32, extra: u8) {
   width = "{number}".size + Int(extra % 20)
   var page = page_with(3 * width + 20)
   page.add_count(number, width)
-  page.add_lift(number, width + 3)
+  page.add_hundredths(number, width + 3)
   decimal = "{number / 100}.{(number % 100).zero_pad(2)}"
   expect page.finish() == "{"{number}".pad_start(width)}  {decimal.pad_start(width + 3)}  ".bytes
 }
