@@ -7,7 +7,7 @@ import ./search { Limits }
 fn share(part: Size, whole: Size) -> Share { Share { part, whole } }
 
 fn z_against(rule: Share, form: Share) -> Halves {
-  z_squared_against(rule, form, form.whole).isqrt()
+  ZSquared(rule, form, form.whole).rounded_down().isqrt()
 }
 
 test "a measure that's exactly a hundredth reaches it, and one that only rounds to it doesn't" {
@@ -48,6 +48,9 @@ test "z is exact for up to four billion receipts" (a: u32, b: u32, c: u32, d: u3
   z = z_against(rule, form)
   expect product_of([z, z] + margins).compare(above) <= 0
   expect product_of([z + 1, z + 1] + margins).compare(above) > 0
+
+  square = ZSquared(rule, form, form.whole)
+  expect square.reaches(square.rounded_down()) and not square.reaches(square.rounded_down() + 1)
 }
 
 // Returns the most products in a rule that was checked.
@@ -65,7 +68,7 @@ fn check_measures(baskets: [Basket], min_count: Int) -> Int {
         levels[run.set_size - 1].set(index).map(product => copy pile.receipts.names[product])
       product = names.remove(position)
       against = model.against_shorter(baskets, names, product)
-      rule = Form { set_size: run.set_size, index, position }
+      rule = Form { set: SetId { size: run.set_size, index }, position }
       (gain, z) = (forms.gain(rule), forms.z(rule))
       expect against.has_gain(gain, 200) and not against.has_gain(gain + 1, 200)
       expect against.has_z(z, 200) and not against.has_z(z + 1, 200)

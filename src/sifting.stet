@@ -1,7 +1,7 @@
 // Sets aside the rules that miss a bar, and gives the others their gain and z.
 import parallel
-import ./measures { Form, Forms, Halves, to_hundredths }
-import ./ranking { Column, Measured, Measures, Ranking, Run }
+import ./measures { Form, Forms, Halves, SetId, to_hundredths }
+import ./ranking { Column, Entry, Measured, Measures, Ranking, Run }
 
 // The least that a gain or a z may be.
 pub data Bar { hundredths: Size }
@@ -47,31 +47,39 @@ pub fn sift(runs: [Run], forms: Forms, bars: Bars, order: Column) -> Sifted {
 data SiftedRun { shown: Run, under_gain: Size, under_z: Size }
 
 fn sift_run(run: Run, forms: Forms, bars: Bars, order: Column) -> SiftedRun {
-  var shown = List<Measured>(), under_gain: Size = 0, under_z: Size = 0
-  for entry in run.entries {
-    rule = Form {
-      set_size: run.set_size,
-      index: run.first_set + entry.offset,
-      position: entry.position,
-    }
-
-    gain = forms.gain(rule)
-    if is_under(gain, bars.gain) {
-      under_gain += 1
-      continue
-    }
-
-    z = forms.z(rule)
-    if is_under(z, bars.z) {
-      under_z += 1
-      continue
-    }
-
-    measures = Measures { gain: to_hundredths(gain), z: to_hundredths(z) }
-    shown.push(Measured { entry, measures })
+  // Rules whose sets are close share many of their forms, which then stay in the cache.
+  var by_set = List.filled_by(run.entries.size, at => at)
+  by_set.sort_by_int(at => run.entries[at].offset)
+  var verdicts = List.filled(run.entries.size, Verdict.under_gain)
+  for at in by_set {
+    verdicts[at] = judge(form_of(run, run.entries[at]), forms, bars)
   }
 
-  SiftedRun { shown: run.with_only(shown, order), under_gain, under_z }
+  var shown = List<Measured>()
+  for at, entry in run.entries {
+    if verdicts[at] is :shown(measures) { shown.push(Measured { entry, measures }) }
+  }
+
+  SiftedRun {
+    shown: run.with_only(shown, order),
+    under_gain: verdicts.count(verdict => verdict is :under_gain),
+    under_z: verdicts.count(verdict => verdict is :under_z),
+  }
+}
+
+fn form_of(run: Run, entry: Entry) -> Form {
+  set = SetId { size: run.set_size, index: run.first_set + entry.offset }
+  Form { set, position: entry.position }
+}
+
+type Verdict = under_gain | under_z | shown(Measures)
+
+fn judge(rule: Form, forms: Forms, bars: Bars) -> Verdict {
+  gain = forms.gain(rule)
+  if is_under(gain, bars.gain) { return :under_gain }
+  z = forms.z(rule)
+  if is_under(z, bars.z) { return :under_z }
+  :shown(Measures { gain: to_hundredths(gain), z: to_hundredths(z) })
 }
 
 fn is_under(measure: Halves, bar: Bar?) -> Bool {
