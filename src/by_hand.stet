@@ -48,6 +48,47 @@ pub spec fn is_useful(pile: [Receipt], premise: [Product], product: Product) -> 
   }
 }
 
+// A product is on `part` of the `whole` receipts that have a premise.
+pub spec data Odds { part: Int, whole: Int }
+
+pub spec fn odds(pile: [Receipt], premise: [Product], product: Product) -> Odds {
+  Odds { part: count(pile, premise + [product]), whole: count(pile, premise) }
+}
+
+pub spec fn gain_reaches(rule: Odds, form: Odds, halves: Int) -> Bool {
+  halves * rule.whole * form.part <= 200 * rule.part * form.whole
+}
+
+pub spec fn z_squared_reaches(rule: Odds, form: Odds, square: Int) -> Bool {
+  opaque
+
+  lead = rule.part * form.whole - rule.whole * form.part
+  square * rule.whole * (form.whole - rule.whole) * form.part * (form.whole - form.part)
+    <= 200 * 200 * lead * lead * form.whole
+}
+
+// The rule's gain is at least `halves / 200` against every shorter form.
+pub spec fn has_gain(pile: [Receipt], premise: [Product], product: Product, halves: Int) -> Bool {
+  every form: Products {
+    if is_shorter(form.all, premise) {
+      gain_reaches(odds(pile, premise, product), odds(pile, form.all, product), halves)
+    }
+  }
+}
+
+// The same for the z of a useful rule, which is above 0.
+pub spec fn has_z(pile: [Receipt], premise: [Product], product: Product, halves: Int) -> Bool {
+  halves <= 0 or every form: Products {
+    if is_shorter(form.all, premise) {
+      z_squared_reaches(
+        odds(pile, premise, product),
+        odds(pile, form.all, product),
+        halves * halves,
+      )
+    }
+  }
+}
+
 pub proof fn subset_is_as_common(pile: [Receipt], subset: [Product], set: [Product]) {
   require is_within(subset, set)
   claim count(pile, subset) >= count(pile, set)

@@ -71,7 +71,7 @@ fn rule_table(
   Judged { runs, tiers } = rules.find(levels, pile.total, read, options.measures_rules())
   if not options.measures_rules() { return report.rule_table(pile, levels, Ranking(runs)) }
 
-  forms = Forms { levels, tiers, receipts: pile.total }
+  forms = Forms { levels, tiers, receipts: pile.total, pile: read }
   bars = Bars { gain: options.min_gain, z: options.min_z }
   Sifted { shown, set_aside } = sifting.sift(runs, forms, bars, options.sort else :lift)
   report.rule_table(pile, levels, shown, set_aside)

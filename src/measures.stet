@@ -1,5 +1,9 @@
 // A rule's gain and z, which say how far it beats its shorter forms.
+part proofs/measures
+
+import ./by_hand { Odds, Products, Receipt }
 import ./level { Level }
+import ./receipts { Product }
 import ./rules { Share, Tier }
 
 // A measure in halves of a hundredth, rounded down. That's just enough to compare it with a bar
@@ -18,24 +22,77 @@ pub data SetId { size: Size, index: Size }
 pub data Form { set: SetId, position: Size }
 
 // Every form that the levels' sets give.
-pub data Forms { levels: [Level], tiers: [Tier], receipts: Size }
+pub data Forms { levels: [Level], tiers: [Tier], receipts: Size, pile: ProofOnly<List<Receipt>> }
+
+pub spec fn Forms.is_valid(self) -> Bool {
+  opaque
+
+  rules.are_true(@levels, @pile)
+    and @receipts == @pile.size
+    and rules.are_tiers(@tiers, @levels, @levels.size, @pile)
+}
+
+// It's one of the levels' rules, and beats all of its shorter forms.
+pub spec fn Forms.is_kept(self, rule: Form) -> Bool {
+  @has(rule) and rule.set.size >= 2 and by_hand.is_useful(@pile, @premise(rule), @product(rule))
+}
 
 // Returns a kept rule's lowest gain against any shorter form.
 pub fn Forms.gain(self, rule: Form) -> Halves {
-  share = @share(rule)
-  var lowest = gain_against(share, @chance(rule))
-  for left_out in 0..rule.set.size - 1 {
-    lowest = min(lowest, gain_against(share, @best(@shorter(rule, left_out))))
+  spec premise = @premise(rule)
+  spec product = @product(rule)
+  claim if @is_kept(rule) {
+    every halves: Int {
+      by_hand.has_gain(@pile, premise, product, halves) == (halves <= result)
+    }
   }
 
+  share = @share(rule)
+  chance = @chance(rule)
+  var lowest = gain_against(share, chance)
+  proof if @is_kept(rule) {
+    premise_is_a_set(self, rule)
+    gain_starts(share, chance, @pile, premise, product, lowest)
+  }
+
+  for left_out in 0..rule.set.size - 1 {
+    invariant if @is_kept(rule) { is_lowest_gain(lowest, @pile, premise, product, left_out) }
+
+    best = @best(@shorter(rule, left_out))
+    gain = gain_against(share, best)
+    proof if @is_kept(rule) {
+      gain_goes_on(share, best, @pile, premise, product, left_out, lowest, gain)
+    }
+
+    lowest = min(lowest, gain)
+  }
+
+  proof if @is_kept(rule) { gain_is_found(@pile, premise, product, lowest) }
   lowest
 }
 
 // Returns a kept rule's lowest z against any shorter form.
 pub fn Forms.z(self, rule: Form) -> Halves {
+  spec premise = @premise(rule)
+  spec product = @product(rule)
+  claim if @is_kept(rule) {
+    every halves: Int {
+      by_hand.has_z(@pile, premise, product, halves) == (halves <= result)
+    }
+  }
+
   share = @share(rule)
-  against_chance = ZSquared(share, @chance(rule), @receipts).rounded_down()
-  @lowest_z_squared(share, rule, rule.set.size - 1, against_chance).isqrt()
+  chance = @chance(rule)
+  against_chance = ZSquared(share, chance, chance.whole).rounded_down()
+  proof if @is_kept(rule) {
+    premise_is_a_set(self, rule)
+    z_starts(share, chance, @pile, premise, product, against_chance)
+  }
+
+  square = @lowest_z_squared(share, rule, rule.set.size - 1, against_chance)
+  z = square.isqrt()
+  proof if @is_kept(rule) { z_is_found(share, @pile, premise, product, square, z) }
+  z
 }
 
 // Lowers `so_far` by the forms that leave out some of the first `end` products of this one's
@@ -45,31 +102,77 @@ pub fn Forms.z(self, rule: Form) -> Halves {
 // receipts. But among some forms it's no lower than it would be against their best share with their
 // most receipts, and that rules out most of a long rule's exponentially many forms.
 fn Forms.lowest_z_squared(self, rule: Share, form: Form, end: Size, so_far: Size) -> Size {
+  spec premise = @premise(form)
+  spec product = @product(form)
+  spec is_valid = @has(form) and end < form.set.size and is_longer(rule, @pile, premise, product)
+  claim if is_valid {
+    is_lowered(result, so_far, rule, @pile, premise, product, end)
+  }
+
   var lowest = so_far, shortest = @without(form.set, form.position)
+  proof if is_valid {
+    premise_is_a_set(self, form)
+    nothing_is_left_out(so_far, rule, @pile, premise, product)
+  }
+
   for left_out in 0..end {
+    invariant if is_valid {
+      @has_set(shortest) and @products(shortest) == premise[left_out..]
+    }
+
+    invariant if is_valid {
+      is_lowered(lowest, so_far, rule, @pile, premise, product, left_out)
+    }
+
     shorter = @shorter(form, left_out)
     shortest = @without(shortest, 0)
-    if ZSquared(rule, @best(shorter), @count(shortest)).reaches(lowest) { continue }
+    prove if is_valid { @products(shortest) == premise[left_out + 1..] }
+    (best, most) = (@best(shorter), @count(shortest))
+    if ZSquared(rule, best, most).reaches(lowest) {
+      proof if is_valid {
+        ruled_out(lowest, so_far, rule, @pile, premise, product, left_out, best, most)
+      }
+
+      continue
+    }
 
     share = @share(shorter)
     square = ZSquared(rule, share, share.whole)
-    if not square.reaches(lowest) { lowest = square.rounded_down() }
-    lowest = @lowest_z_squared(rule, shorter, left_out, lowest)
+    own = if square.reaches(lowest) { lowest } else { square.rounded_down() }
+    spec before = lowest
+    lowest = @lowest_z_squared(rule, shorter, left_out, own)
+    proof if is_valid {
+      longer_still(rule, @pile, premise, product, left_out)
+      looked_at(before, so_far, rule, @pile, premise, product, left_out, share, own, lowest)
+    }
   }
 
   lowest
 }
 
 inline fn Forms.without(self, set: SetId, position: Size) -> SetId {
+  claim if @has_set(set) and position < set.size {
+    @has_set(result) and @products(result) == @products(set).without(position)
+  }
+
   SetId { size: set.size - 1, index: @tiers[set.size - 1].subsets.of(set.index)[position] }
 }
 
 inline fn Forms.count(self, set: SetId) -> Size {
+  claim if @has_set(set) { result == by_hand.count(@pile, @products(set)) }
+
   if set.size == 0 { @receipts } else { @levels[set.size - 1].counts[set.index] }
 }
 
 // `left_out` is a position in the premise.
 inline fn Forms.shorter(self, form: Form, left_out: Size) -> Form {
+  claim result.set.size == form.set.size - 1
+  claim if @has(form) and left_out < form.set.size - 1 {
+    @has(result)
+      and @premise(result) == @premise(form).without(left_out)
+      and @product(result) == @product(form)
+  }
+
   if left_out < form.position {
     Form { set: @without(form.set, left_out), position: form.position - 1 }
   } else {
@@ -78,29 +181,47 @@ inline fn Forms.shorter(self, form: Form, left_out: Size) -> Form {
 }
 
 inline fn Forms.share(self, form: Form) -> Share {
+  claim if @has(form) { is_share(result, @pile, @premise(form), @product(form)) }
+
+  proof if @has(form) {
+    rules.same_members(@pile, @premise(form) + [@product(form)], @products(form.set))
+  }
+
   Share { part: @count(form.set), whole: @count(@without(form.set, form.position)) }
 }
 
 // Returns the best share of a form or any of its own shorter forms.
 inline fn Forms.best(self, form: Form) -> Share {
+  claim if @has(form) and form.set.size < @levels.size {
+    rules.is_best(result, @pile, @premise(form), @product(form))
+  }
+
   @tiers[form.set.size - 1].best[form.set.index * form.set.size + form.position]
 }
 
 inline fn Forms.chance(self, form: Form) -> Share {
+  claim if @has(form) { is_share(result, @pile, [], @product(form)) }
+
   product = @levels[form.set.size - 1].set(form.set.index)[form.position]
   Share { part: @levels[0].counts[product], whole: @receipts }
 }
 
 fn gain_against(rule: Share, form: Share) -> Halves {
+  require rule.whole > 0, form.part > 0
+  claim is_gain(result, rule, form)
+
   Int(halves_in_one * i128(rule.part) * form.whole / (i128(rule.whole) * form.part))
 }
 
 // The square of a z in halves, which is `lead_squared * scale / spread`.
-type ZSquared { lead_squared: i128, scale: Int, spread: i128 }
+type ZSquared { lead_squared: i128, scale: Int, spread: i128 } where spread > 0
 
 // It's against a form that has this share of so many receipts.
 inline fn ZSquared.new(rule: Share, form: Share, receipts: Size) -> ZSquared {
   require 0 < form.part < form.whole, 0 < rule.whole < receipts
+  claim every square: Int {
+    result.is_at_least(square) == bound_reaches(rule, form, receipts, square)
+  }
 
   lead = Int(i128(rule.part) * form.whole - i128(rule.whole) * form.part)
   (rule_spread, form_spread) =
@@ -113,6 +234,8 @@ inline fn ZSquared.new(rule: Share, form: Share, receipts: Size) -> ZSquared {
 }
 
 fn ZSquared.rounded_down(self) -> Size {
+  claim @is_at_least(result) and not @is_at_least(result + 1)
+
   Int(
     @lead_squared.mul_div(@scale, @spread, :floor)
       else panic("a z's square is at most the receipts")
@@ -121,6 +244,8 @@ fn ZSquared.rounded_down(self) -> Size {
 
 // Dividing is slow, so it's only done if the products are too large.
 inline fn ZSquared.reaches(self, square: Size) -> Bool {
+  claim result == @is_at_least(square)
+
   if @lead_squared.checked_mul(@scale) is some(above)
       and @spread.checked_mul(square) is some(needed) {
     return above >= needed

@@ -59,7 +59,7 @@ fn check_measures(baskets: [Basket], min_count: Int) -> Int {
   limits = Limits { min_count, max_size: 8, max_work: Int.max_value() }
   levels = search.find_sets(pile.receipts, pile.shares, limits).levels
   judged = rules.find(levels, pile.receipts.total, proof_only([]), keeps_tiers: true)
-  forms = Forms { levels, tiers: judged.tiers, receipts: pile.receipts.total }
+  forms = Forms { levels, tiers: judged.tiers, receipts: pile.receipts.total, pile: proof_only([]) }
   var longest = 0
   for run in judged.runs {
     for entry in run.entries {

@@ -74,6 +74,17 @@ spec fn has_useful(runs: [Run], sets: Level, pile: [Receipt]) -> Bool {
 // each set, except in the last level.
 pub data Tier { subsets: Subsets, best: List<Share> }
 
+pub spec fn Tier.is_for(self, levels: [Level], at: Int, pile: [Receipt]) -> Bool {
+  sets = levels.get(at) else return false
+  @subsets.are_for(sets)
+    and (at == 0 or @subsets.smaller == levels[at - 1].sets())
+    and (at == levels.size - 1 or are_best(@best, sets, pile, 0, sets.counts.size))
+}
+
+pub spec fn are_tiers(tiers: [Tier], levels: [Level], end: Int, pile: [Receipt]) -> Bool {
+  tiers.size == end and every at, tier in tiers { tier.is_for(levels, at, pile) }
+}
+
 // `tiers` has one for each level if they were asked for, and is empty otherwise.
 pub data Judged { runs: List<Run>, tiers: List<Tier> }
 
@@ -90,6 +101,7 @@ pub fn find(
 ) -> Judged {
   spec is_valid = are_true(levels, pile) and receipts == pile.size
   claim if is_valid { are_the_rules(result.runs, levels, pile) }
+  claim if is_valid and keeps_tiers { are_tiers(result.tiers, levels, levels.size, pile) }
 
   var runs = List<Run>(), tiers = List<Tier>(), subsets = Subsets.of_singles(levels[0])
   var best = levels[0].counts.map(count => Share { part: count, whole: receipts })
@@ -105,6 +117,9 @@ pub fn find(
           if size <= levels.size { levels[size - 2].counts.size } else { 0 },
         )
     }
+
+    invariant if is_valid and size > 2 { subsets.smaller == levels[size - 3].sets() }
+    invariant if is_valid and keeps_tiers { are_tiers(tiers, levels, size - 2, pile) }
 
     if keeps_tiers { tiers.push(Tier { subsets, best }) }
     subsets = subsets.next(levels[size - 2], levels[size - 1])

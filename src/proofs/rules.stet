@@ -3,25 +3,30 @@ part of rules
 
 spec fn is_above(a: Share, b: Share) -> Bool { a.part * b.whole > b.part * a.whole }
 
-spec fn beats_form(share: Share, pile: [Receipt], form: [Product], product: Product) -> Bool {
+pub spec fn beats_form(share: Share, pile: [Receipt], form: [Product], product: Product) -> Bool {
   share.part * by_hand.count(pile, form) > by_hand.count(pile, form + [product]) * share.whole
 }
 
-spec fn beats_shorter(share: Share, pile: [Receipt], premise: [Product], product: Product) -> Bool {
+pub spec fn beats_shorter(
+  share: Share,
+  pile: [Receipt],
+  premise: [Product],
+  product: Product,
+) -> Bool {
   every form: Products {
     if by_hand.is_shorter(form.all, premise) { beats_form(share, pile, form.all, product) }
   }
 }
 
 // It beats the rule itself too.
-spec fn beats_all(share: Share, pile: [Receipt], premise: [Product], product: Product) -> Bool {
+pub spec fn beats_all(share: Share, pile: [Receipt], premise: [Product], product: Product) -> Bool {
   every form: Products {
     if by_hand.is_within(form.all, premise) { beats_form(share, pile, form.all, product) }
   }
 }
 
 // To beat this share is to beat the rule and all of its shorter forms.
-spec fn is_best(best: Share, pile: [Receipt], premise: [Product], product: Product) -> Bool {
+pub spec fn is_best(best: Share, pile: [Receipt], premise: [Product], product: Product) -> Bool {
   opaque
 
   best.whole > 0 and every other: Share {
@@ -31,7 +36,13 @@ spec fn is_best(best: Share, pile: [Receipt], premise: [Product], product: Produ
   }
 }
 
-spec fn has_best(best: [Share], at: Int, pile: [Receipt], set: [Product], position: Int) -> Bool {
+pub spec fn has_best(
+  best: [Share],
+  at: Int,
+  pile: [Receipt],
+  set: [Product],
+  position: Int,
+) -> Bool {
   require 0 <= position < set.size
 
   best.get(at * set.size + position) is some(share)
@@ -47,7 +58,7 @@ spec fn are_best(best: [Share], sets: Level, pile: [Receipt], first: Int, end: I
   }
 }
 
-proof fn same_members(pile: [Receipt], a: [Product], b: [Product]) {
+pub proof fn same_members(pile: [Receipt], a: [Product], b: [Product]) {
   require by_hand.is_within(a, b), by_hand.is_within(b, a)
   claim by_hand.count(pile, a) == by_hand.count(pile, b)
 }
