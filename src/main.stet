@@ -110,11 +110,22 @@ claim before search.find_sets(_, _, limits) {
   }
 }
 
+// Rules are sifted by just the bars that were asked for.
+claim before sifting.sift(_, _, bars, _) {
+  any cli.read<Options>(_, _, _, _, _) returned options {
+    bars.gain?.hundredths == options.min_gain?.hundredths and bars.z == options.min_z
+  }
+}
+
 fn main() -> u8 {
   // What's searched and judged meets the conditions of the search's claims, and of the rules'.
   claim before search.find_sets(read, shares, _) { is_read(read, pile_of(shares)) }
   claim before rules.find(levels, total, read, _) {
     rules.are_true(levels, read) and total == read.size
+  }
+
+  claim before sifting.sift(runs, forms, _, _) {
+    forms.is_valid() and rules.are_the_rules(runs, forms.levels, forms.pile)
   }
 
   options = cli.read<Options>("together") catch e { return cli.report(e) }

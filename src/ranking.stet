@@ -62,6 +62,13 @@ pub data Measured { entry: Entry, measures: Measures }
 
 // Returns a run with these of its rules, which have to be in the order that it had them.
 pub fn Run.with_only(self, take rules: List<Measured>, order: Column) -> Run {
+  claim result.set_size == @set_size, result.first_set == @first_set
+  claim is_permutation(result.entries, rules.map(rule => rule.entry))
+  claim result.measures.size == result.entries.size
+  claim every at, entry in result.entries {
+    rules.has(Measured { entry, measures: result.measures[at] })
+  }
+
   var sorted = rules
   sorted.sort_by_int(rule => -order.of(rule.entry.lift, rule.measures))
   Run {
@@ -109,7 +116,7 @@ pub type Ranking {
 // stay in the cache until they're written.
 pub fn Ranking.new(take runs: List<Run>, order: Column = :lift, spacing: Size = 80) -> Ranking {
   require spacing > 0
-  claim result.runs == runs
+  claim result.runs == runs, result.size == runs.sum(run => run.entries.size)
 
   var samples = List<Place>()
   for number, run in runs {
