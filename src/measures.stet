@@ -56,6 +56,7 @@ pub fn Forms.gain(self, rule: Form) -> Halves {
   }
 
   for left_out in 0..rule.set.size - 1 {
+    // Gain is lowest against the best share, so each step settles all forms without one product.
     invariant if @is_kept(rule) { is_lowest_gain(lowest, @pile, premise, product, left_out) }
 
     best = @best(@shorter(rule, left_out))
@@ -116,6 +117,7 @@ fn Forms.lowest_z_squared(self, rule: Share, form: Form, end: Size, so_far: Size
   }
 
   for left_out in 0..end {
+    // Each form that's been dealt with has all of `shortest`, and so is on no more receipts.
     invariant if is_valid {
       @has_set(shortest) and @products(shortest) == premise[left_out..]
     }

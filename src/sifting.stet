@@ -122,7 +122,6 @@ fn sift_run(run: Run, forms: Forms, bars: Bars, order: Column) -> SiftedRun {
   var by_set = List.filled_by(run.entries.size, at => at)
   by_set.sort_by_int(at => run.entries[at].offset)
   var verdicts = List.filled(run.entries.size, Verdict.under_gain)
-  prove every at in 0..run.entries.size { by_set.has(at) }
   for done, at in by_set {
     invariant if is_valid {
       every k in by_set[..done] {
@@ -178,12 +177,6 @@ fn judge(run: Run, entry: Entry, forms: Forms, bars: Bars) -> Verdict {
 
   set = SetId { size: run.set_size, index: run.first_set + entry.offset }
   rule = Form { set, position: entry.position }
-  prove if is_kept(run, entry, forms) {
-    forms.is_kept(rule)
-      and forms.premise(rule) == statement(run, entry, forms).premise
-      and forms.product(rule) == statement(run, entry, forms).product
-  }
-
   gain = forms.gain(rule)
   if is_under(gain, bars.gain) { return :under_gain }
   z = forms.z(rule)

@@ -51,9 +51,6 @@ proof fn counts_grow(pile: [Receipt], form: [Product], premise: [Product], produ
   claim own.part <= other.part <= other.whole
 
   by_hand.subset_is_as_common(pile, form, premise)
-  by_hand.subset_is_as_common(pile, form + [product], premise + [product])
-  by_hand.subset_is_as_common(pile, form, form + [product])
-  by_hand.subset_is_as_common(pile, premise, premise + [product])
 }
 
 proof fn none_beats_the_best(
@@ -78,9 +75,6 @@ proof fn none_beats_the_best(
 proof fn fractions_in_order(x: Int, y: Int, a: Int, b: Int, c: Int, d: Int) {
   require y >= 0, b > 0, d >= 0, x * b <= a * y, a * d <= c * b
   claim x * d <= c * y
-
-  mul_monotonic(x * b, a * y, d)
-  mul_monotonic(a * d, c * b, y)
 }
 
 spec fn is_gain(halves: Int, rule: Share, form: Share) -> Bool {
@@ -129,8 +123,6 @@ proof fn gain_starts(
 proof fn gain_falls(rule: Odds, form: Odds, low: Int, high: Int) {
   require rule.whole >= 0, form.part >= 0, low <= high
   claim if by_hand.gain_reaches(rule, form, high) { by_hand.gain_reaches(rule, form, low) }
-
-  mul_monotonic(low, high, rule.whole * form.part)
 }
 
 // Gain is no lower against a form whose share is no better.
@@ -138,17 +130,6 @@ proof fn gain_by_share(rule: Odds, better: Odds, worse: Odds, halves: Int) {
   require rule.part >= 0, better.part > 0, worse.part >= 0
   require worse.part * better.whole <= better.part * worse.whole
   claim if by_hand.gain_reaches(rule, better, halves) { by_hand.gain_reaches(rule, worse, halves) }
-
-  if by_hand.gain_reaches(rule, better, halves) {
-    fractions_in_order(
-      halves * rule.whole,
-      200 * rule.part,
-      better.whole,
-      better.part,
-      worse.whole,
-      worse.part,
-    )
-  }
 }
 
 proof fn gain_goes_on(
@@ -175,12 +156,10 @@ proof fn gain_goes_on(
     odds = by_hand.odds(pile, form.all, product)
     counts_grow(pile, form.all, premise, product)
     if form.all.has(premise[at]) {
-      prove not by_hand.is_within(premise[..at], form.all)
       gain_falls(odds_of(rule), odds, min(lowest, gain), lowest)
     } else {
       none_beats_the_best(best, pile, premise.without(at), product, form.all)
       gain_by_share(odds_of(rule), odds_of(best), odds, gain)
-      gain_falls(odds_of(rule), odds, min(lowest, gain), gain)
     }
   }
 
@@ -195,7 +174,6 @@ proof fn gain_goes_on(
   } by {
     prove not form.all.has(premise[at])
     counts_grow(pile, form.all, premise, product)
-    gain_by_share(odds_of(rule), by_hand.odds(pile, form.all, product), odds_of(best), gain + 1)
   }
 }
 
@@ -203,19 +181,6 @@ proof fn gain_is_found(pile: [Receipt], premise: [Product], product: Product, lo
   require is_lowest_gain(lowest, pile, premise, product, premise.size)
   claim every halves: Int {
     by_hand.has_gain(pile, premise, product, halves) == (halves <= lowest)
-  }
-
-  rule = by_hand.odds(pile, premise, product)
-  prove every halves: Int {
-    by_hand.has_gain(pile, premise, product, halves) == (halves <= lowest)
-  } by {
-    (low, high) = if halves <= lowest { (halves, lowest) } else { (lowest + 1, halves) }
-    prove every form: Products {
-      odds = by_hand.odds(pile, form.all, product)
-      not by_hand.gain_reaches(rule, odds, high) or by_hand.gain_reaches(rule, odds, low)
-    } by {
-      gain_falls(rule, by_hand.odds(pile, form.all, product), low, high)
-    }
   }
 }
 
@@ -245,12 +210,10 @@ proof fn bound_holds(rule: Share, best: Share, most: Int, form: Odds, square: In
   (k, n) = (rule.part, rule.whole)
   least = k * best.whole - n * best.part
   lead = k * form.whole - n * form.part
-  mul_monotonic(form.part * best.whole, best.part * form.whole, k)
-  mul_monotonic(form.part * best.whole, best.part * form.whole, n - k)
-  mul_monotonic(form.whole, most, n)
+
+  // These are two of the fractions. The third is the receipts over those without the premise.
   prove least * form.part <= lead * best.part
   prove least * (form.whole - form.part) <= lead * (best.whole - best.part)
-  prove lead > 0
   fractions_in_order(
     square * n * (most - n) * (best.whole - best.part),
     40_000 * most * least,
@@ -289,11 +252,6 @@ proof fn z_falls(rule: Odds, form: Odds, low: Int, high: Int) {
   }
 
   mul_nonnegative(rule.whole * (form.whole - rule.whole), form.part * (form.whole - form.part))
-  mul_monotonic(
-    low,
-    high,
-    rule.whole * (form.whole - rule.whole) * form.part * (form.whole - form.part),
-  )
 }
 
 // The share could be that of a kept rule whose premise has all of this one.
@@ -417,12 +375,7 @@ proof fn looked_at(
   prove not shorter.has(premise[at]) and by_hand.is_shorter(shorter, premise)
   own_bound(rule, share, before)
   own_bound(rule, share, own)
-  own_bound(rule, share, own + 1)
   counts_grow(pile, shorter, premise, product)
-  if own > before { z_falls(odds_of(rule), odds_of(share), before, own) }
-  prove own <= before
-  prove after <= own
-  prove own == before or not all_reach(own + 1, rule, pile, premise, product, premise.size)
   z_falls(odds_of(rule), odds_of(share), after, own)
   prove every form: Products {
     if by_hand.is_shorter(form.all, premise) and by_hand.is_within(premise[at + 1..], form.all) {
@@ -430,9 +383,7 @@ proof fn looked_at(
     }
   } by {
     if form.all.has(premise[at]) {
-      prove by_hand.is_within(premise[at..], form.all)
       counts_grow(pile, form.all, premise, product)
-      z_falls(odds_of(rule), by_hand.odds(pile, form.all, product), after, before)
     } else if by_hand.is_within(shorter, form.all) {
       rules.same_members(pile, form.all, shorter)
       rules.same_members(pile, form.all + [product], shorter + [product])
@@ -493,7 +444,6 @@ proof fn z_is_found(
         (square + 1, halves * halves)
       }
 
-      prove low <= high
       prove every form: Products {
         if by_hand.is_shorter(form.all, premise) {
           odds = by_hand.odds(pile, form.all, product)
