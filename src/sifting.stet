@@ -175,6 +175,11 @@ type Verdict = under_gain | under_z | shown(Measures)
 fn judge(run: Run, entry: Entry, forms: Forms, bars: Bars) -> Verdict {
   claim if is_kept(run, entry, forms) { is_verdict(result, statement(run, entry, forms), bars) }
 
+  // Rounding never makes a rule that's shown seem to miss a bar.
+  claim if result is :shown(measures) {
+    measures.gain >= (bars.gain?.hundredths else 0) and measures.z >= (bars.z?.hundredths else 0)
+  }
+
   set = SetId { size: run.set_size, index: run.first_set + entry.offset }
   rule = Form { set, position: entry.position }
   gain = forms.gain(rule)
