@@ -20,13 +20,13 @@ inline fn Column.of(self, lift: Int, measures: Measures) -> Int {
 }
 
 // The product at `position` in a set is suggested by the set's other products, which are the
-// premise.
+// premise. Its numbers are as narrow as an Entry's, since every piece is sorted.
 pub data Rule {
-  set_size: Size,
   index: Size,  // the set's place in its level
-  position: Size,
-  count: Size,
-  premise_count: Size,
+  set_size: u8,
+  position: u8,
+  count: u32,
+  premise_count: u32,
   lift: Int,  // in hundredths
   measures: Measures = Measures {},
 }
@@ -149,7 +149,7 @@ pub fn Ranking.piece(self, piece: Size) -> List<Rule> {
       if @starts.get(piece + 1) is some(next) and run.place(at, number, @order) >= next { break }
       entry = run.entries[at]
       rules.push(Rule {
-        set_size: run.set_size,
+        set_size: u8(run.set_size),
         index: run.first_set + entry.offset,
         position: entry.position,
         count: entry.count,
@@ -160,7 +160,7 @@ pub fn Ranking.piece(self, piece: Size) -> List<Rule> {
     }
   }
 
-  rules.sort_by_int(rule => -rule.count)
+  rules.sort_by_int(rule => -Int(rule.count))
   rules.sort_by_int(rule => -rule.lift)
   if @order != :lift {
     rules.sort_by_int(rule => -@order.of(rule.lift, rule.measures))

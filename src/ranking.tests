@@ -13,7 +13,7 @@ test "the pieces make up a plain stable sort" (choices: List<List<u8>>, spacing:
     runs.push(Run(2, number * run_sets, entries.sorted_by(entry => -Int(entry.count))))
   }
 
-  expected.sort_by(rule => (-rule.lift, -rule.count))
+  expected.sort_by(rule => (-rule.lift, -Int(rule.count)))
   ranking = Ranking(runs, spacing: spacing % 4 + 1)
   expect List.filled_by(ranking.pieces(), piece => ranking.piece(piece)).flatten() == expected
   expect ranking.size == expected.size and ranking.highest(:lift) == expected.first()?.lift

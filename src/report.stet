@@ -150,7 +150,7 @@ simd fn Table.rule_lines(self, rules: [Rule]) -> List<u8> {
     // The sets are all over memory, so each starts to load well before it's printed.
     if rules.get(at + 16) is some(later) { @levels[later.set_size - 1].prefetch(later.index) }
     set = @levels[rule.set_size - 1].set(rule.index)
-    (together, out_of, product) = (rule.count, rule.premise_count, set[rule.position])
+    (together, out_of, product) = (Size(rule.count), Size(rule.premise_count), set[rule.position])
     page.make_room(line_room)
     page.add_hundredths(rule.lift, lift_width)
     if measure_widths is some(widths) {
