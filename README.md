@@ -33,7 +33,10 @@ quoted. So exports can be joined, as in `cat monday.csv tuesday.csv | out/togeth
 | `-s`, `--max-size N` | The most products in a set, or on both sides of a rule. 4 by default. |
 | `--max-work N` | The work limit, in millions of steps. The default of 100000 is usually under half a minute on four cores with AVX-512. 300 receipts of 20,000 products each, from a range of 100,000, reach it in 16 s with `-m 40`. |
 | `--separator NAME` | `comma` (the default), `semicolon`, `tab` or `space`. |
-| `--sets` | Lists the frequent sets and their counts in place of the rules. |
+| `--sets` | Lists the frequent sets and their counts in place of the rules. It can't be used with the next three. |
+| `--min-gain G` | Sets aside each rule whose gain is under G, which is from 1 to 1000, with up to two decimals. |
+| `--min-z Z` | Sets aside each rule whose z is under Z, which is from 0 to 1000, with up to two decimals. |
+| `--sort NAME` | Lists the rules by `lift` (the default), `gain` or `z`, highest first. Ties stay in the usual order. |
 
 The exit code is 0 for a complete report, 2 for bad options or input, and 3 if output was lost. If
 the work limit is reached, it's 1, and the report begins with `INCOMPLETE` and the size from which
@@ -41,6 +44,43 @@ sets may be missing. The counts and rules that it does print are still exact.
 
 A search of more than about 150,000 frequent products needs a higher `--max-work`, however quick it
 is, since every pair of them is paid for.
+
+## Telling good rules from luck and trifles
+
+A rule is kept if it beats its shorter forms by any amount, so a large pile gives many that aren't
+worth acting on. With `--min-gain`, `--min-z` or `--sort`, each rule gets two more measures.
+
+    $ out/together --min-count 4 --min-gain 1.5 --min-z 2 examples/bakery.csv
+    Read 12 receipts with 7 products.
+    Found 9 sets of up to 4 products on at least 4 receipts.
+    Kept 1 rule.
+    Set aside 6 rules with a gain under 1.50.
+    Set aside 0 rules with a z under 2.00.
+
+    lift  gain     z  together    out of   share   overall  rule
+    2.40  1.75  2.65         4         4  100.0%         5  eggs and flour suggest sugar
+
+- The **gain** says whether the difference matters. It's the rule's share divided by a shorter
+  form's. Sugar is on all 4 receipts with eggs and flour, and on 4 of the 7 with eggs, so knowing
+  about the flour makes it 1.75 times as likely. A gain near 1 is a trifle, whatever the lift.
+- The **z** says how far the difference is beyond luck. If flour had nothing to do with it, about 2.3
+  of those 4 receipts would have sugar, give or take 0.65. The 4 that do are 2.65 such steps above
+  that. Luck often gives a z of 1 or 2, and seldom one of 5.
+
+If the product is on k of the n receipts with the rule's left side, and on K of a shorter form's N,
+the gain is (k / n) / (K / N), and z is (kN − nK) × √(N / (n × (N − n) × K × (N − K))). A rule's
+gain is its lowest against any shorter form, including chance and those that aren't shown. So is
+its z, and the two may come from different forms. Bars are compared exactly, before rounding, and a
+rule that's exactly at one is kept. A rule that misses both is counted under gain alone.
+
+For a large pile, start with `--min-z 5 --min-gain 2`. But z is rough on small counts: two rare
+products that meet on just a few receipts can get a high one by accident, so look at `together` too.
+And among many rules, a few can still pass by luck.
+
+These options cost no work, and don't change the sets that are found. With 4.4 million rules of up to
+4 products, those bars add well under a second. Showing them all with `--sort z` adds about a second,
+and doubles the memory. Long rules have far more forms, and 5 million of up to 19 products take 7 to
+14 s.
 
 ## How it works
 
@@ -57,6 +97,8 @@ is, since every pair of them is paid for.
    limit, and doesn't change where a search stops.
 5. The rules are judged, sorted and worded in pieces, while earlier pieces are written
    (src/rules.stet, src/ranking.stet and src/report.stet).
+6. If they're to be sifted, each is measured before it's sorted (src/sifting.stet). Its z is found by
+   a walk through its shorter forms, which skips those that can't lower it (src/measures.stet).
 
 These times are for generated receipts of about 12 products each, from a range of 20,000, on four
 2.1 GHz cores with AVX-512. The input is a cached file, and the report is written to a file. With
@@ -78,7 +120,8 @@ than four billion of either would stop the program with a panic.
 The proofs begin with the receipts that the reader has kept, as numbers, and end with the sets and
 rules that are handed to the report. They say what's true if a run finishes, and not that it won't
 panic. src/by_hand.stet has the plain pass that they compare with, the main claims are on
-`search.find_sets` and `rules.find`, and the lemmas are in src/proofs/ and src/bits.stet.
+`search.find_sets`, `rules.find` and `sifting.sift`, and the lemmas are in src/proofs/ and
+src/bits.stet.
 
 Proved, for any pile and any limits:
 - **Every count is exact.** Each set that's found is found once, reaches the minimum, is within the
@@ -90,6 +133,11 @@ Proved, for any pile and any limits:
 - **Just the right rules are kept.** A rule from those sets is kept if and only if it beats chance
   and every other shorter form, compared exactly. Its count and its premise's are those of a plain
   pass, and its lift is right to the nearest hundredth.
+- **Sifting leaves just the rules that reach the bars.** Those are the bars in the options, compared
+  exactly against every shorter form. The rules that are left and those set aside add up to the ones
+  that were kept, and the count under gain is of just those that miss that bar.
+- **Each gain and z is that of a plain pass.** It's the lowest against any shorter form, rounded half
+  up to a hundredth, even if the search is cut short.
 - **A repeated product counts once.** As cells join a receipt, only an empty one or a repeat is left
   out, and no receipt that's searched has a product twice.
 - **The search is given just the limits in the options.** That's the minimum, the size and the work
@@ -110,13 +158,15 @@ Only tested:
 - **Reading.** That's cutting the input into cells, giving each name its number, bringing every
   core's receipts together, and refusing bad input. It's compared with the CSV library, which
   is given the same text without the padding around its quotes.
-- **Passing things on.** That's reading the options from the command line, their defaults, and
-  giving all that the search found to the rules and the report.
+- **Passing things on.** That's reading the options from the command line, their defaults,
+  choosing whether to sift, and giving all that the search found to the rules and the report.
 - **Reporting.** That's listing each set or kept rule once and in order, printing its names and
   numbers, naming the size from which sets may be missing, and the exit code. The rules' lines and
   order are compared with a plain version that uses no bit rows, on small generated piles. The sets,
   rules and counts are also compared on up to a million receipts (test/plain_pass.py), and on both
-  sides of 65,536 frequent products (test/many_products.py).
+  sides of 65,536 frequent products (test/many_products.py). Whole sifted reports, with their
+  order, widths and counts, are compared with ones sifted by hand, on up to twenty million receipts
+  (test/sifting.py).
 - **The work limit's prices,** and that the search asks the budget before its work. Indexing the
   receipts, which counts the pairs of the 64 commonest products, is done without asking. A search
   that's cut short stops at the same place on one to eight cores, from a file or a pipe, and with
@@ -124,4 +174,5 @@ Only tested:
   only use the vector instructions of the machine that they run on.
 - **Time.** Sixteen cores use under three times one core's processor time, on four small piles
   (test/more_cores.py). The default limit's half minute on very long receipts is tested by hand
-  (slow/long_receipts.py).
+  (slow/long_receipts.py). Two million rules of up to 18 products are sifted in under 40 s of
+  processor time, and usually in 7 (test/sifting.py).

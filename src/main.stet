@@ -25,7 +25,7 @@ data Options {
   sets: Bool,                     // list the frequent sets in place of the rules
   min_gain: GainBar? = none,      // set aside the rules whose gain is under G, from 1 to 1000
   min_z: Bar? = none,             // set aside the rules whose z is under Z, from 0 to 1000
-  sort: Column? = none,           // the column to list the rules by (default: lift)
+  sort: Column? = none,           // the column to list the rules by, if not lift
 }
   where not sets or (min_gain is none and min_z is none and sort is none),
     "--sets can't be used with --min-gain, --min-z or --sort"
