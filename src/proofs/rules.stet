@@ -36,13 +36,7 @@ pub spec fn is_best(best: Share, pile: [Receipt], premise: [Product], product: P
   }
 }
 
-pub spec fn has_best(
-  best: [Share],
-  at: Int,
-  pile: [Receipt],
-  set: [Product],
-  position: Int,
-) -> Bool {
+spec fn has_best(best: [Share], at: Int, pile: [Receipt], set: [Product], position: Int) -> Bool {
   require 0 <= position < set.size
 
   best.get(at * set.size + position) is some(share)
