@@ -1,7 +1,11 @@
 # Notes
 
 ## Open questions
-None.
+- Should an incomplete CSV keep its `INCOMPLETE` line? The ticket for `--csv` leaves out the lines
+  above the table, but SPEC.md and rules 2 and 3 have the report say that it's incomplete. A saved
+  file has no exit code or standard error, and would pass for a whole one. So that one line stays,
+  above the headings, just if the work limit is reached. A program that expects the headings first
+  has to check the exit code.
 
 ## Rules that must always hold
 1. Every count is what I'd get by going through the receipts by hand. A product that's on a receipt
@@ -17,6 +21,9 @@ None.
 6. Padding outside a cell's quotes never changes a report, from a file or a pipe, however large.
 7. The search uses just the minimum, size and work limit that I asked for.
 8. Every gain and z that's printed is what I'd get from the receipts by hand.
+9. With `--csv`, each rule or set in the usual table has one row, in the same order and with the same
+   numbers.
+10. A CSV reader gets every cell back whole, whatever the products are called.
 
 ## Other rules
 - Names are compared exactly, so `Tea` isn't `tea`. Spaces around a name, and byte-order marks before
@@ -47,6 +54,8 @@ None.
   or a gain of 1.00, and a z of 0.00.
 - A name is printed in quotes if it has a comma, a quote, a control character, or the word "and",
   "suggest" or "suggests". Control characters are escaped.
+- With `--csv`, a name that a spreadsheet could take for a formula or a number, such as `=A1` or `007`,
+  is written like any other, with no mark before it.
 - Work is counted in steps, so a search stops at the same place on any machine. It pays for each size
   before the next, and within a size it begins with the sets of the commonest products.
 - The work's prices are fixed, and don't follow time closely. Every pair of frequent products is paid
