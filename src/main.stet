@@ -26,6 +26,7 @@ data Options {
   min_gain: GainBar? = none,      // set aside the rules whose gain is under G, from 1 to 1000
   min_z: Bar? = none,             // set aside the rules whose z is under Z, from 0 to 1000
   sort: Column? = none,           // the column to list the rules by, if not lift
+  csv: Bool = false,              // write the table as CSV, for a spreadsheet
 }
   where not sets or (min_gain is none and min_z is none and sort is none),
     "--sets can't be used with --min-gain, --min-z or --sort"
@@ -42,6 +43,10 @@ Options is cli.Cli {
 
 fn Options.measures_rules(self) -> Bool {
   @min_gain is not none or @min_z is not none or @sort is not none
+}
+
+fn Options.format(self) -> report.Format {
+  if @csv { :csv } else { :aligned }
 }
 
 type GainBar = Bar where it.hundredths >= 100, "must be at least 1"
@@ -69,12 +74,14 @@ fn rule_table(
   read: ProofOnly<List<Receipt>>,
 ) -> report.Table {
   Judged { runs, tiers } = rules.find(levels, pile.total, read, options.measures_rules())
-  if not options.measures_rules() { return report.rule_table(pile, levels, Ranking(runs)) }
+  if not options.measures_rules() {
+    return report.rule_table(pile, levels, Ranking(runs), options.format())
+  }
 
   forms = Forms { levels, tiers, receipts: pile.total, pile: read }
   bars = Bars { gain: options.min_gain, z: options.min_z }
   Sifted { shown, set_aside } = sifting.sift(runs, forms, bars, options.sort else :lift)
-  report.rule_table(pile, levels, shown, set_aside)
+  report.rule_table(pile, levels, shown, options.format(), set_aside)
 }
 
 // One core writes a piece while the others word the next ones.
@@ -86,12 +93,12 @@ fn print_report(
   read: ProofOnly<List<Receipt>>,
 ) {
   table = if options.sets {
-    report.set_table(pile, found.levels)
+    report.set_table(pile, found.levels, options.format())
   } else {
     rule_table(pile, found.levels, options, read)
   }
 
-  io.write_stdout(report.summary(pile, found, limits) + table.heading)
+  io.write_stdout(report.summary(pile, found, limits, options.format()) + table.heading)
   _ = cores.fold(
     List.filled_by(table.pieces(), number => Size(number)),
     :in_order,

@@ -7,17 +7,25 @@ import ./receipts { Product, Receipts }
 import ./search { Found, Limits }
 import ./sifting { SetAside }
 
-// This goes at the top, where it's seen even if the reader stops early.
-pub fn summary(receipts: Receipts, found: Found, limits: Limits) -> Text {
+pub type Format = aligned | csv
+
+// This goes at the top, where it's seen even if the reader stops early. CSV has no totals, but it
+// keeps the warning, or a saved file that lacks some sets would pass for a whole one.
+pub fn summary(receipts: Receipts, found: Found, limits: Limits, format: Format) -> Text {
   claim result.starts_with("INCOMPLETE") == not found.is_complete
+  claim if format is :csv and found.is_complete { result.is_empty() }
 
   sets = found.levels.sum(sets => sets.size()).with_noun("set", "sets")
   pile = receipts.total.with_noun("receipt", "receipts")
   products = receipts.names.size.with_noun("product", "products")
   max_size = limits.max_size.with_noun("product", "products")
   min_count = limits.min_count.with_noun("receipt", "receipts")
-  totals =
-    "Read {pile} with {products}.\nFound {sets} of up to {max_size} on at least {min_count}.\n"
+  totals = match format {
+    :aligned =>
+      "Read {pile} with {products}.\nFound {sets} of up to {max_size} on at least {min_count}.\n"
+    :csv => ""
+  }
+
   if found.is_complete { return totals }
 
   missing = "Sets and rules of {found.levels.size} or more products may be missing."
@@ -29,6 +37,7 @@ pub type Table {
   pub readonly heading: Text,
   levels: [Level],
   rows: Rows,
+  format: Format,
   labels: Labels,
   count_width: Size,
   lift_width: Size = 0,
@@ -49,16 +58,19 @@ pub fn rule_table(
   receipts: Receipts,
   levels: [Level],
   take rules: Ranking,
+  format: Format,
   set_aside: SetAside? = none,
 ) -> Table {
-  var heading = "Kept {rules.size.with_noun("rule", "rules")}.\n"
-  if set_aside is some(counts) { heading.add(set_aside_lines(counts)) }
+  var heading = match format {
+    :aligned => rule_counts(rules.size, set_aside)
+    :csv => csv_rule_heading(set_aside is not none)
+  }
 
   lift_width = width_of(rules, :lift)
   measure_widths =
     set_aside.map(_ => MeasureWidths { gain: width_of(rules, :gain), z: width_of(rules, :z) })
   width = max("together".size, "{receipts.total}".size)
-  if rules.size > 0 {
+  if format is :aligned and rules.size > 0 {
     heading.add("\n{"lift".pad_start(lift_width)}  ")
     if measure_widths is some(measures) {
       heading.add("{"gain".pad_start(measures.gain)}  {"z".pad_start(measures.z)}  ")
@@ -72,16 +84,26 @@ pub fn rule_table(
     heading.add("rule\n")
   }
 
-  labels = Labels(receipts, levels[0])
+  labels = Labels(receipts, levels[0], format)
   Table {
     heading,
     levels,
     rows: :rules(rules),
+    format,
     labels,
     count_width: width,
     lift_width,
     measure_widths,
   }
+}
+
+fn csv_rule_heading(has_measures: Bool) -> Text {
+  measures = if has_measures { "gain,z," } else { "" }
+  "lift,{measures}together,out of,share,overall,bought,suggests\n"
+}
+
+fn rule_counts(kept: Size, set_aside: SetAside?) -> Text {
+  "Kept {kept.with_noun("rule", "rules")}.\n" + (set_aside.map(set_aside_lines) else "")
 }
 
 fn set_aside_lines(set_aside: SetAside) -> Text {
@@ -105,7 +127,7 @@ fn width_of(rules: Ranking, column: Column) -> Size {
 }
 
 // Lists the smallest sets first, and those of one size from the commonest.
-pub fn set_table(receipts: Receipts, levels: [Level]) -> Table {
+pub fn set_table(receipts: Receipts, levels: [Level], format: Format) -> Table {
   var rows = List<SetRow>()
   for sets in levels {
     first = rows.size
@@ -114,12 +136,17 @@ pub fn set_table(receipts: Receipts, levels: [Level]) -> Table {
   }
 
   width = max("receipts".size, "{receipts.total}".size)
-  heading = if rows.is_empty() { "" } else { "\n{"receipts".pad_start(width)}  set\n" }
+  heading = match format {
+    :aligned => if rows.is_empty() { "" } else { "\n{"receipts".pad_start(width)}  set\n" }
+    :csv => "receipts,set\n"
+  }
+
   Table {
     heading,
     levels,
     rows: :sets(rows),
-    labels: Labels(receipts, levels[0]),
+    format,
+    labels: Labels(receipts, levels[0], format),
     count_width: width,
   }
 }
@@ -138,6 +165,7 @@ pub fn Table.piece(self, number: Size) -> List<u8> {
   }
 }
 
+// A row of CSV fits in the room for an aligned line, since its quotes take less than the verb.
 simd fn Table.rule_lines(self, rules: [Rule]) -> List<u8> {
   (lift_width, count_width) = (@lift_width, @count_width)
   measure_widths = @measure_widths
@@ -151,20 +179,41 @@ simd fn Table.rule_lines(self, rules: [Rule]) -> List<u8> {
     if rules.get(at + 16) is some(later) { @levels[later.set_size - 1].prefetch(later.index) }
     set = @levels[rule.set_size - 1].set(rule.index)
     (together, out_of, product) = (Size(rule.count), Size(rule.premise_count), set[rule.position])
+    share = (2000 * together + out_of) / (2 * out_of)
     page.make_room(line_room)
-    page.add_hundredths(rule.lift, lift_width)
-    if measure_widths is some(widths) {
-      page.add_hundredths(rule.measures.gain, widths.gain)
-      page.add_hundredths(rule.measures.z, widths.z)
+    match @format {
+      :aligned => {
+        page.add_hundredths(rule.lift, lift_width)
+        if measure_widths is some(widths) {
+          page.add_hundredths(rule.measures.gain, widths.gain)
+          page.add_hundredths(rule.measures.z, widths.z)
+        }
+
+        page.add_count(together, count_width)
+        page.add_count(out_of, count_width)
+        page.add(share_columns[share])
+        page.add_count(overall[product], count_width)
+        page.add_names(set, rule.position, @labels)
+        if set.size == 2 { page.add(" suggests ") } else { page.add(" suggest ") }
+        page.add_label(product, @labels)
+      }
+      :csv => {
+        page.add_csv_hundredths(rule.lift)
+        if measure_widths is not none {
+          page.add_csv_hundredths(rule.measures.gain)
+          page.add_csv_hundredths(rule.measures.z)
+        }
+
+        page.add_csv_count(together)
+        page.add_csv_count(out_of)
+        page.add_csv_share(share)
+        page.add_csv_count(overall[product])
+        page.add_csv_names(set, rule.position, @labels)
+        page.add(",")
+        page.add_csv_names([product], none, @labels)
+      }
     }
 
-    page.add_count(together, count_width)
-    page.add_count(out_of, count_width)
-    page.add(share_columns[(2000 * together + out_of) / (2 * out_of)])
-    page.add_count(overall[product], count_width)
-    page.add_names(set, rule.position, @labels)
-    if set.size == 2 { page.add(" suggests ") } else { page.add(" suggest ") }
-    page.add_label(product, @labels)
     page.add("\n")
   }
 
@@ -178,8 +227,17 @@ fn Table.set_lines(self, rows: [SetRow]) -> List<u8> {
     if rows.get(at + 16) is some(later) { @levels[later.set_size - 1].prefetch(later.index) }
     sets = @levels[row.set_size - 1]
     page.make_room(line_room)
-    page.add_count(sets.counts[row.index], @count_width)
-    page.add_names(sets.set(row.index), none, @labels)
+    match @format {
+      :aligned => {
+        page.add_count(sets.counts[row.index], @count_width)
+        page.add_names(sets.set(row.index), none, @labels)
+      }
+      :csv => {
+        page.add_csv_count(sets.counts[row.index])
+        page.add_csv_names(sets.set(row.index), none, @labels)
+      }
+    }
+
     page.add("\n")
   }
 
@@ -201,10 +259,25 @@ const cell_bytes = 32
 
 // The printed names of the frequent products, which are the first ones. A cell has a label and, in
 // its last byte, the label's size. That's 0 if the label is too long for it.
-type Labels { cells: List<[u8; cell_bytes]>, texts: List<Text> }
+type Labels {
+  cells: List<[u8; cell_bytes]>,
+  texts: List<Text>,
+  needs_csv_quotes: List<Bool> = [],  // one for each label, if they're for CSV
+}
 
-fn Labels.new(receipts: Receipts, singles: Level) -> Labels {
-  Labels.of(parallel.map(receipts.names[..singles.size()], name => label(name)))
+fn Labels.new(receipts: Receipts, singles: Level, format: Format) -> Labels {
+  texts = parallel.map(receipts.names[..singles.size()], name => label(name))
+  match format {
+    :aligned => Labels.of(texts)
+    :csv => Labels.for_csv(texts)
+  }
+}
+
+// Quotes are doubled once, here, so that a row only has to copy its labels.
+fn Labels.for_csv(texts: [Text]) -> Labels {
+  var labels = Labels.of(parallel.map(texts, text => text.replace(`"`, `""`)))
+  labels.needs_csv_quotes = texts.map(text => text.has(',') or text.has('"'))
+  labels
 }
 
 fn Labels.of(take texts: List<Text>) -> Labels {
@@ -313,6 +386,46 @@ inline fn Page.add_names(edit self, set: [Product], left_out: Int?, labels: Labe
     @add_label(set[place + Int(place >= (left_out else count))], labels)
     if place > 1 { @add(", ") } else if place == 1 { @add(" and ") }
   }
+}
+
+// Writes a number with no padding.
+inline fn Page.add_digits(edit self, number: Size) {
+  if number >= 100_000_000 {
+    @add("{number}")
+  } else {
+    padded = eight_digits(number)
+    spaces = (padded ^ eight_spaces).trailing_zeros() / 8
+    @bytes.store_le64(@size, padded >> (8 * spaces))
+    @size += 8 - spaces
+  }
+}
+
+inline fn Page.add_csv_count(edit self, count: Size) {
+  @add_digits(count)
+  @add(",")
+}
+
+inline fn Page.add_csv_hundredths(edit self, hundredths: Size) {
+  @add_digits(hundredths / 100)
+  @add(['.', '0' + u8(hundredths % 100 / 10), '0' + u8(hundredths % 10), ','])
+}
+
+inline fn Page.add_csv_share(edit self, tenths: Size) {
+  @add_digits(tenths / 10)
+  @add(['.', '0' + u8(tenths % 10), '%', ','])
+}
+
+// Writes the names as one cell, from labels that were made for CSV.
+inline fn Page.add_csv_names(edit self, set: [Product], left_out: Int?, labels: Labels) {
+  // A list of three or more has a comma of its own.
+  var is_quoted = set.size - Int(left_out is not none) >= 3
+  for place, product in set {
+    if place != left_out and labels.needs_csv_quotes[product] { is_quoted = true }
+  }
+
+  if is_quoted { @add(`"`) }
+  @add_names(set, left_out, labels)
+  if is_quoted { @add(`"`) }
 }
 
 // Quotes a name that could be read as two products, or could break a line or control a terminal.
