@@ -1,3 +1,5 @@
+import csv
+
 test "a name is quoted only if it could mislead" {
   expect label("crème brûlée") == "crème brûlée" and label("sandwich") == "sandwich"
   expect label("salt and pepper") == `"salt and pepper"`
@@ -47,3 +49,38 @@ test "a label on either side of a cell's size is copied whole" {
 }
 
 expect share_columns[0] == "  0.0%  ".bytes and share_columns[571] == " 57.1%  ".bytes
+
+test "numbers in CSV have no padding, at any length" (number: u32, shift: u8) {
+  short = Size(number >> (shift % 32))
+  var page = page_with(50)
+  page.add_csv_count(short)
+  page.add_csv_hundredths(short)
+  page.add_csv_share(short)
+  expect page.finish()
+    == "{short},{short / 100}.{(short % 100).zero_pad(2)},{short / 10}.{short % 10}%,".bytes
+}
+
+test "a number on either side of a power of ten has all of its digits" {
+  number = Int(10).pow(each(0..=12)) - each(0, 1)
+  var page = page_with(20)
+  page.add_digits(number)
+  expect page.finish() == "{number}".bytes
+}
+
+test "a CSV reader gets a list of names back whole, and it's quoted only if it has to be" (
+  a: Text,
+  b: Text,
+  c: Text,
+) {
+  texts = [a + each("x", `"`, ",", " and x", "\r\n"), "{b}y", "{c}z"].map(name => label(name))
+  set = [u32(2), 1, 0][each(0, 1)..]
+  left_out: Int? = each(none, 0, 1)
+  var aligned = page_with(room_for_names(3)), page = page_with(room_for_names(3))
+  aligned.add_names(set, left_out, Labels.of(texts))
+  page.add_csv_names(set, left_out, Labels.for_csv(texts))
+
+  names = aligned.finish().utf8_lossy()
+  cell = page.finish().utf8_lossy()
+  expect csv.rows(cell, ',') == [[copy names]]
+  expect (cell == names) == not (names.has(',') or names.has('"'))
+}
