@@ -37,6 +37,7 @@ quoted. So exports can be joined, as in `cat monday.csv tuesday.csv | out/togeth
 | `--min-gain G` | Sets aside each rule whose gain is under G, which is from 1 to 1000, with up to two decimals. |
 | `--min-z Z` | Sets aside each rule whose z is under Z, which is from 0 to 1000, with up to two decimals. |
 | `--sort NAME` | Lists the rules by `lift` (the default), `gain` or `z`, highest first. Ties stay in the usual order. |
+| `--csv` | Writes the table as CSV, for a spreadsheet. |
 
 The exit code is 0 for a complete report, 2 for bad options or input, and 3 if output was lost. If
 the work limit is reached, it's 1, and the report begins with `INCOMPLETE` and the size from which
@@ -81,6 +82,33 @@ These options cost no work, and don't change the sets that are found. With 4.4 m
 4 products, those bars add well under a second. Showing them all with `--sort z` adds about a second,
 and doubles the memory. Long rules have far more forms, and 5 million of up to 19 products take 7 to
 14 s.
+
+## Taking the table into a spreadsheet
+
+`--csv` writes the headings and a row for each rule, without the lines above the table.
+
+    $ out/together --min-count 4 --csv examples/bakery.csv
+    lift,together,out of,share,overall,bought,suggests
+    2.40,4,4,100.0%,5,eggs and flour,sugar
+    1.71,4,4,100.0%,7,eggs and sugar,flour
+    1.71,4,4,100.0%,7,flour and sugar,eggs
+    1.37,4,7,57.1%,5,eggs,sugar
+    1.37,4,5,80.0%,7,sugar,eggs
+    1.37,4,7,57.1%,5,flour,sugar
+    1.37,4,5,80.0%,7,sugar,flour
+
+With `--min-gain`, `--min-z` or `--sort`, `gain` and `z` follow `lift`. With `--sets`, the headings
+are `receipts,set`. The headings are written even if there are no rows.
+
+Each cell reads as it does in the table, including any quotes and escapes in a name. A cell that has
+a comma or a double quote is put in double quotes, and its own are doubled. Cells are separated by
+commas, whatever `--separator` says, and rows end with a line feed.
+
+- **If the work limit is reached, the `INCOMPLETE` line still comes first,** above the headings, so
+  that a saved file can't pass for a whole one. The exit code is then 1.
+- The text is UTF-8 with no byte-order mark, so choose that encoding when you import it.
+- Names aren't altered, so a spreadsheet may run one such as `=A1` as a formula. If you don't trust
+  the receipts, import the names' columns as text.
 
 ## How it works
 
@@ -167,6 +195,9 @@ Only tested:
   sides of 65,536 frequent products (test/many_products.py). Whole sifted reports, with their
   order, widths and counts, are compared with ones sifted by hand, on up to twenty million receipts
   (test/sifting.py).
+- **CSV.** That's its rows, their order and numbers, and its quoting. It's read back by Python's CSV
+  reader and compared with the usual table, with odd names and incomplete searches. Over two million
+  rows take under twice the table's processor time, and usually the same (test/spreadsheet.py).
 - **The work limit's prices,** and that the search asks the budget before its work. Indexing the
   receipts, which counts the pairs of the 64 commonest products, is done without asking. A search
   that's cut short stops at the same place on one to eight cores, from a file or a pipe, and with
