@@ -81,6 +81,13 @@ test "a CSV reader gets a list of names back whole, and it's quoted only if it h
 
   names = aligned.finish().utf8_lossy()
   cell = page.finish().utf8_lossy()
-  expect csv.rows(cell, ',') == [[copy names]]
+  expect csv.rows("1,{cell}\n", ',') == [["1", copy names]]  // A number always comes first.
   expect (cell == names) == not (names.has(',') or names.has('"'))
+}
+
+test "a byte-order mark in a label reaches a CSV reader, since no row begins with a name" {
+  var page = page_with(10 + room_for_names(1))
+  page.add_csv_count(1)
+  page.add_csv_names([0], none, Labels.for_csv([label("\u{feff}x")]))
+  expect csv.rows(page.finish().utf8_lossy(), ',') == [["1", "\u{feff}x"]]
 }
