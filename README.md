@@ -145,34 +145,36 @@ than four billion of either would stop the program with a panic.
 
 ## What's proved, and what's tested
 
-The proofs begin with the receipts that the reader has kept, as numbers, and end with the sets and
-rules that are handed to the report. They say what's true if a run finishes, and not that it won't
-panic. src/by_hand.stet has the plain pass that they compare with, the main claims are on
-`search.find_sets`, `rules.find` and `sifting.sift`, and the lemmas are in src/proofs/ and
-src/bits.stet.
+The proofs cover the middle of a run: from the receipts that the reader has kept, with each name
+turned into a number, to the sets and rules that are handed to the report. Reading the input and
+printing the report are only tested. The proofs say what's true if a run finishes, and not that it
+will be quick or won't panic.
 
 Proved, for any pile and any limits:
 - **Every count is exact.** Each set that's found is found once, reaches the minimum, is within the
-  size limit, and has the count that a plain pass gives. That holds even if the search is cut short.
-- **No frequent set is missed.** A search that calls itself complete has them all. One that doesn't
-  has all but those of its last size and larger. So nothing is lost by the sieve of partners, by
-  giving up on a tile, by dropping columns, by sharing rows or by counting ahead, whether a product
-  takes two bytes or four, and the kernel's 16-bit sums never wrap.
+  size limit, and has the count that a plain pass over the receipts gives. That holds even if the
+  search is cut short.
+- **No frequent set is missed.** A search that calls itself complete has them all. One that's cut
+  short has all that are smaller than the size at which it stopped.
 - **Just the right rules are kept.** A rule from those sets is kept if and only if it beats chance
-  and every other shorter form, compared exactly. Its count and its premise's are those of a plain
+  and every other shorter form, compared exactly. Its `together` and `out of` are those of a plain
   pass, and its lift is right to the nearest hundredth.
-- **Sifting leaves just the rules that reach the bars.** Those are the bars in the options, compared
-  exactly against every shorter form. The rules that are left and those set aside add up to the ones
-  that were kept, and the count under gain is of just those that miss that bar.
+- **Just the rules that reach your bars are left.** `--min-gain` and `--min-z` are compared exactly,
+  against every shorter form. The others are counted as set aside: under gain if they miss that bar,
+  and otherwise under z.
 - **Each gain and z is that of a plain pass.** It's the lowest against any shorter form, rounded half
   up to a hundredth, even if the search is cut short.
-- **A repeated product counts once.** As cells join a receipt, only an empty one or a repeat is left
-  out, and no receipt that's searched has a product twice.
-- **The search is given just the limits in the options.** That's the minimum, the size and the work
-  limit. Its budget begins with all of that work, and each size gets what the one before it left.
-- **A search is complete just if its budget refused no work,** and the summary begins with
-  `INCOMPLETE` just if it isn't. The budget never pays for more than it has, and refuses only what
-  it can't pay for.
+- **A repeated product counts once.** No receipt that's searched has a product twice. Telling which
+  cells name the same product, such as `tea` and `"tea"`, is only tested.
+- **The search is given just your limits.** That's the minimum, the size and the work limit. It
+  begins with all of that work to spend, and each size of set gets what the one before it left.
+- **A search is incomplete just if it was refused work,** and work is refused only if too little of
+  the limit is left to pay for it. The report's opening text begins with `INCOMPLETE` in just that
+  case. Printing that text is only tested, and so are the prices, which decide how far a search gets.
+
+src/by_hand.stet has the plain pass that the proofs compare with. The main claims are on
+`search.find_sets`, `rules.find` and `sifting.sift`, and the lemmas are in src/proofs/ and
+src/bits.stet.
 
 Checked on every run, with a panic if it's false, so that the proofs above can rely on it:
 - The products are ranked by their counts, and no two of a core's names become one product.
@@ -189,21 +191,22 @@ Only tested:
 - **Passing things on.** That's reading the options from the command line, their defaults,
   choosing whether to sift, and giving all that the search found to the rules and the report.
 - **Reporting.** That's listing each set or kept rule once and in order, printing its names and
-  numbers, naming the size from which sets may be missing, and the exit code. The rules' lines and
-  order are compared with a plain version that uses no bit rows, on small generated piles. The sets,
-  rules and counts are also compared on up to a million receipts (test/plain_pass.py), and on both
-  sides of 65,536 frequent products (test/many_products.py). Whole sifted reports, with their
-  order, widths and counts, are compared with ones sifted by hand, on up to twenty million receipts
-  (test/sifting.py).
+  numbers, working out its `share` and `overall`, naming the size from which sets may be missing,
+  and the exit code. The rules' lines and order are compared with a plain version that uses no bit
+  rows, on small generated piles. The sets, rules and counts are also compared on up to a million
+  receipts (test/plain_pass.py), and on both sides of 65,536 frequent products
+  (test/many_products.py). Whole sifted reports, with their order, widths and counts, are compared
+  with ones sifted by hand, on up to twenty million receipts (test/sifting.py).
 - **CSV.** That's its rows, their order and numbers, and its quoting. It's read back by Python's CSV
   reader and compared with the usual table, with odd names and incomplete searches. Over two million
   rows take under twice the table's processor time, and usually the same (test/spreadsheet.py).
-- **The work limit's prices,** and that the search asks the budget before its work. Indexing the
-  receipts, which counts the pairs of the 64 commonest products, is done without asking. A search
-  that's cut short stops at the same place on one to eight cores, from a file or a pipe, and with
-  the receipts in any order, even if its anchors share rows (test/same_everywhere.py). The tests
-  only use the vector instructions of the machine that they run on.
+- **The work limit's prices,** and that the search pays for its work. Indexing the receipts,
+  which counts the pairs of the 64 commonest products, isn't paid for. A search that's cut short
+  stops at the same place on one to eight cores, from a file or a pipe, and with the receipts in any
+  order, even if its anchors share rows (test/same_everywhere.py). The tests only use the vector
+  instructions of the machine that they run on.
 - **Time.** Sixteen cores use under three times one core's processor time, on four small piles
   (test/more_cores.py). The default limit's half minute on very long receipts is tested by hand
-  (slow/long_receipts.py). Two million rules of up to 18 products are sifted in under 40 s of
-  processor time, and usually in 7 (test/sifting.py).
+  (slow/long_receipts.py). On one pile, two million rules of up to 18 products are sifted in under
+  40 s of processor time, and usually in 7 (test/sifting.py). But the work limit doesn't cover
+  sifting, and on some piles long rules take minutes (REVIEWS.md).
