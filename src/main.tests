@@ -155,6 +155,19 @@ test "input that can't be read is refused, and nothing is printed" with scenario
   })
 }
 
+test "a quote that doesn't close on its own line is refused at that line" with scenarios {
+  (input, line) = each(
+    ("tea,\"large\n" + "tea,jam\n".repeat(1000) + "pizza 12\",cola\n", 1),
+    ("tea,jam\ntea,\"large\n" + "tea,jam\n".repeat(5) + "pizza 12\",cola\n", 2),
+    ("tea,jam\r\nmilk\r\njam,\"tea\r\n\"\r\n", 3),
+    ("\"tea\n\"", 1),
+  )
+  stderr = "together: line {line}: a quote isn't closed\n"
+  with_tool(() => {
+    expect run_command("-m 2", input: input) == CommandResult { exit_code: 2, stderr }
+  })
+}
+
 test "numbers that are out of range are refused, and the largest are accepted" with scenarios {
   with_tool(() => {
     for options in [
