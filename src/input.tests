@@ -184,6 +184,39 @@ test "a stream is read or refused just as it is plainly" (
   expect named(stream.finish()) == read_plainly(text, separator)
 }
 
+// The numbers of the lines that are refused by themselves, and what all of the others hold.
+fn read_lines_alone(text: Str) -> (List<Int>, List<Basket>) {
+  var refused = List<Int>(), baskets = List<Basket>()
+  for at, line in lines_of(text) {
+    baskets.append(named(parse(line)) catch _ {
+      refused.push(at + 1)
+      continue
+    })
+  }
+
+  (refused, baskets.sorted())
+}
+
+fn lines_of(text: Str) -> List<Text> {
+  lines = text.split('\n').list()
+  List.filled_by(lines.size, at => "{lines[at]}{if at < lines.size - 1 { "\n" } else { "" }}")
+}
+
+test "no line changes how another is read, in order or from a file" (
+  lines: List<List<Scrap>>,
+  piece_bytes: u8,
+) {
+  text = lines.first_items(8).map(scraps => joined(scraps.first_items(4))).join("\n")
+  (refused, baskets) = read_lines_alone(text)
+  pile = parse(text, Int(piece_bytes) + 1) catch bad {
+    expect bad.line == refused.first() and read_file(text, Int(piece_bytes) + 1) is none
+    return
+  }
+
+  expect refused.is_empty() and named(pile) == baskets
+  expect read_file(text, Int(piece_bytes) + 1).map(shared => named(shared)) == baskets
+}
+
 // Returns the fault that's there whatever follows the text.
 fn sure_fault(text: Str) -> BadInput? {
   _ = read_plainly(text) catch bad {
