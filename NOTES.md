@@ -24,6 +24,8 @@
 9. With `--csv`, each rule or set in the usual table has one row, in the same order and with the same
    numbers.
 10. A CSV reader gets every cell back whole, whatever the products are called.
+11. No receipt ever takes anything from a second line. A quote has to close on the line where it
+    opens, or the input is refused at that line.
 
 ## Other rules
 - Names are compared exactly, so `Tea` isn't `tea`. Spaces around a name, and byte-order marks before

@@ -23,9 +23,13 @@ The first rule says that sugar is on 4 **out of** the 4 receipts with eggs and f
 **lift**. A rule is kept only if its share beats chance, and beats every rule that suggests the same
 product from part of its left side.
 
-The input is a file or standard input, in UTF-8 CSV with no header. Each row is a receipt, and each
+The input is a file or standard input, in UTF-8 CSV with no header. Each line is a receipt, and each
 cell is a product. Spaces around a cell, and byte-order marks before it, are dropped even if it's
 quoted. So exports can be joined, as in `cat monday.csv tuesday.csv | out/together -m 4`.
+
+**A quote has to close on the line where it opens,** so a name can't have a line break, though CSV
+allows one. Otherwise the input is refused with that line's number. Other control characters in
+quotes are accepted, even a lone CR.
 
 | Option | Meaning |
 |-|-|
@@ -139,9 +143,8 @@ only AVX2, the first takes 1.7 s, and from a pipe it takes 2.8 s.
 | 1,000,000 | 180 MB | 200 | 303,300 | 995,746 | 0.4 s | 86 MB |
 
 The input's text isn't kept, but the receipts have to fit in memory as numbers, beside the bit rows
-that each core is counting. A row of the input is held whole, so a quote that's never closed holds
-the rest of the input before it's refused. Receipts and products are numbered in 32 bits, so more
-than four billion of either would stop the program with a panic.
+that each core is counting. A line of the input is held whole. Receipts and products are numbered in
+32 bits, so more than four billion of either would stop the program with a panic.
 
 ## What's proved, and what's tested
 
@@ -187,7 +190,7 @@ Checked on every run, with a panic if it's false, so that the proofs above can r
 Only tested:
 - **Reading.** That's cutting the input into cells, giving each name its number, bringing every
   core's receipts together, and refusing bad input. It's compared with the CSV library, which
-  is given the same text without the padding around its quotes.
+  is given each line by itself, without the padding around its quotes.
 - **Passing things on.** That's reading the options from the command line, their defaults,
   choosing whether to sift, and giving all that the search found to the rules and the report.
 - **Reporting.** That's listing each set or kept rule once and in order, printing its names and

@@ -16,9 +16,9 @@ pub type Scanner { separator: csv.Separator, is_in_quotes: Bool = false }
 pub fn Scanner.new(separator: csv.Separator) -> Scanner { Scanner { separator } }
 
 // Writes where each cell ends in the window that begins at `start`, counted from there, and returns
-// how many do. A cell ends at a separator, an LF or the CR before one, unless an odd number of
-// quotes came before it. So CR LF has an empty cell in the middle. Each window has to follow the
-// last, or begin a new text.
+// how many do. A cell ends at every LF. It also ends at a separator or the CR before an LF, unless
+// an odd number of quotes came before it. So CR LF has an empty cell in the middle. Each window has
+// to follow the last, or begin a new text.
 pub fn Scanner.scan(edit self, text: [u8], start: Size, edit ends: [u16]) -> Size {
   if start == 0 { @is_in_quotes = false }
   rest = text[start..]
@@ -40,7 +40,7 @@ simd fn Scanner.scan_blocks(edit self, text: [u8], edit ends: [u16]) -> Size {
   while at + 65 <= text.size {
     var block = [u8(0); 64]
     for k in 0..64 { block[k] = text[at + k] }
-    var found = masks.bitmask_x64(k => (block[k] == separator) | (block[k] == '\n'))
+    var found = masks.bitmask_x64(k => block[k] == separator)
     odd = masks.bitmask_x64(k => (block[k] == '"') | (block[k] == '\r'))
     if (odd != 0) | is_in_quotes {
       found |= masks.bitmask_x64(k => (block[k] == '\r') & (text[at + k + 1] == '\n'))
@@ -49,6 +49,7 @@ simd fn Scanner.scan_blocks(edit self, text: [u8], edit ends: [u16]) -> Size {
       is_in_quotes = quoted >> 63 == 1
     }
 
+    found |= masks.bitmask_x64(k => block[k] == '\n')
     var written = count
     count += found.count_ones()
     edit sure = ends[written..written + sure_ends]

@@ -1,4 +1,4 @@
-// Reads the input on all cores, a piece at a time. Each row of CSV is a receipt.
+// Reads the input on all cores, a piece at a time. Each line is a row of CSV, and a receipt.
 import cores
 import csv
 import io
@@ -37,7 +37,7 @@ fn read_in_order(take reader: io.Reader, separator: csv.Separator) -> Pile {
   }
 }
 
-// Input that arrives in order, and so can be cut where its rows really end.
+// Input that arrives in order, and so can be refused with the line of its first fault.
 pub type Stream {
   separator: csv.Separator,
   cores: Size,
@@ -88,28 +88,21 @@ pub fn Stream.add(edit self, bytes: [u8], is_last: Bool) -> Size {
   used
 }
 
-// A stray quote or CR can hide the end of every later row. So before more is asked for, what's here
+// A row may never end, as when lines end with a lone CR. So before more is asked for, what's here
 // is refused if nothing that follows could make it right.
 fn Stream.check_unfinished(self, rows: [u8]) {
   settled = rows.strip_suffix("\r") else rows.trim_partial_char()
-  if first_fault(settled, @lines, @separator) is some(bad) and bad.reason is not :unclosed_quote {
-    fail bad
-  }
+  bad = first_fault(settled, @lines, @separator) else return
+  could_close = bad.reason is :unclosed_quote and bad.line > @lines + count_of(settled, '\n')
+  if not could_close { fail bad }
 }
 
 pub fn Stream.finish(take self) -> Pile { receipts.merge(take @tallies) }
 
-// Returns the position after the first LF, from `least` on, that isn't in quotes.
+// Returns the position after the first LF from `least` on.
 fn end_of_row(bytes: [u8], least: Size) -> Size? {
   if least >= bytes.size { return none }
-
-  var quotes = count_of(bytes[..least], '"')
-  for at in least..bytes.size {
-    if bytes[at] == '"' { quotes += 1 }
-    if bytes[at] == '\n' and quotes % 2 == 0 { return at + 1 }
-  }
-
-  none
+  least + (try bytes[least..].find('\n')) + 1
 }
 
 simd fn count_of(bytes: [u8], wanted: u8) -> Size { bytes.count(byte => byte == wanted) }
@@ -122,14 +115,15 @@ type Quoting = at_start | unquoted | open | closed | ended
 // and memory for every cell of a row.
 fn first_fault(rows: [u8], lines_before: Size, separator: csv.Separator) -> BadInput? {
   invalid = rows.find_invalid_utf8()
-  var quoting = Quoting.at_start, line = lines_before + 1, opened_on = line
+  var quoting = Quoting.at_start, line = lines_before + 1
   for at, byte in rows[..invalid else rows.size] {
     if byte == '"' {
       if quoting is :unquoted { return BadInput { line, reason: :bare_quote } }
       if quoting is :ended { return BadInput { line, reason: :text_after_quote } }
-      if quoting is :at_start { opened_on = line }
       quoting = if quoting is :open { :closed } else { :open }
-    } else if quoting is not :open {
+    } else if quoting is :open {
+      if byte == '\n' { return BadInput { line, reason: :unclosed_quote } }
+    } else {
       if byte == '\r' and rows.get(at + 1) != '\n' { return BadInput { line, reason: :bare_cr } }
       if byte == u8(separator) or byte is '\r' | '\n' {
         quoting = :at_start
@@ -148,7 +142,7 @@ fn first_fault(rows: [u8], lines_before: Size, separator: csv.Separator) -> BadI
   }
 
   if invalid is not none { return BadInput { line, reason: :invalid_utf8 } }
-  if quoting is :open { return BadInput { line: opened_on, reason: :unclosed_quote } }
+  if quoting is :open { return BadInput { line, reason: :unclosed_quote } }
   none
 }
 
@@ -177,9 +171,8 @@ data CutShort {}
 // A row with no end in sight is left to a Stream, which checks it as it grows.
 data LongRow {}
 
-// Each core reads pieces of the file for itself, on the guess that the LFs at which it cuts aren't
-// in quotes. The first wrong guess leaves a piece with an open quote, which is refused like any
-// other bad input. Then this returns none, and the file has to be read in order.
+// Each core reads pieces of the file for itself. If one can't, this returns none, and the file has
+// to be read in order.
 fn read_in_any_order(
   file: io.File,
   size: Size,

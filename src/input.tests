@@ -26,7 +26,8 @@ test "names are kept as they're written, apart from spaces and byte-order marks"
 
 test "bad input is refused with its line, wherever the chunks are cut" {
   size = each(1, 5, 100)
-  expect parse("a\n\"b\nc\"\nd\"\ne\"", size) fails BadInput { line: 4, reason: :bare_quote }
+  expect parse("a\n\"b\rc\"\n\nd\"\ne\"", size) fails BadInput { line: 4, reason: :bare_quote }
+  expect parse("a\n\"b\nc\"\nd\"\ne\"", size) fails BadInput { line: 2, reason: :unclosed_quote }
   expect parse("a\n\nb,\"c\nd\n", size) fails BadInput { line: 3, reason: :unclosed_quote }
   expect parse(['a', '\n', 'b', '\n', 0xff], size) fails BadInput { line: 3, reason: :invalid_utf8 }
   expect parse("a\r\nb\r", size) fails BadInput { line: 2, reason: :bare_cr }
@@ -74,7 +75,7 @@ table Cell | written: Str | product: Str {
   padded   | " tea "      | "tea"
   quoted   | "\"tea\""    | "tea"
   jam      | "jam"        | "jam"
-  broken   | "\"a,\nb\""  | "a,\nb"
+  with_cr  | "\"a,\rb\""  | "a,\rb"
   empty    | ""           | ""
 }
 
@@ -82,7 +83,7 @@ test "reading in chunks matches a plain pass" (rows: List<List<Cell>>, chunk_siz
   text = rows.map(row => row.map(cell => cell.written).join(",")).join("\n")
   var expected = List<List<Text>>()
   for row in rows {
-    names = ["a,\nb", "jam", "tea"].filter(name => row.any(cell => cell.product == name))
+    names = ["a,\rb", "jam", "tea"].filter(name => row.any(cell => cell.product == name))
     if not names.is_empty() { expected.push(names.map(name => "{name}")) }
   }
 
@@ -131,10 +132,13 @@ fn pads(char: Char, separator: csv.Separator) -> Bool {
   char.is_space() and char != Char(u8(separator)) and char is not '\r' | '\n'
 }
 
-// The plain version, which gives every cell to the CSV library.
+// The plain version, which gives each line to the CSV library.
 fn read_plainly(text: Str, separator: csv.Separator = ',') -> List<Basket> {
-  rows = csv.rows(without_padding(text, separator), separator) catch e {
-    fail BadInput { line: e.line, reason: e.kind }
+  var rows = List<List<Text>>()
+  for at, line in lines_of(text) {
+    rows.append(csv.rows(without_padding(line, separator), separator) catch e {
+      fail BadInput { line: at + 1, reason: e.kind }
+    })
   }
 
   baskets = rows.map(row => {
@@ -151,7 +155,8 @@ table Scrap | text: Str {
   crlf      | "\r\n"
   cr        | "\r"
   quote     | "\""
-  quoted    | ",\"é,\"\"\r\n\","
+  quoted    | ",\"é,\"\"\r\","
+  broken    | ",\"é,\"\"\r\n\","
   word      | "\"a\""
   space     | " "
   tab       | "\t"
@@ -220,7 +225,7 @@ test "no line changes how another is read, in order or from a file" (
 // Returns the fault that's there whatever follows the text.
 fn sure_fault(text: Str) -> BadInput? {
   _ = read_plainly(text) catch bad {
-    if bad.reason is not :unclosed_quote { return bad }
+    if bad.reason is not :unclosed_quote or bad.line <= text.count("\n") { return bad }
   }
 
   none
@@ -268,8 +273,9 @@ test "a stream isn't refused for stopping inside a character, a quote, its paddi
 
 test "quotes and CR LF are followed across the edge of a block or a window" {
   edge = each(64, 8192)
-  text = "{"x".repeat(edge - each(0..12))},\"a,\n\"\"b\"\r\n{"c,".repeat(40)}d"
+  text = "{"x".repeat(edge - each(0..12))},\"a,\r\"\"b\"\r\n{"c,".repeat(40)}d"
   expect named(parse(text)) == read_plainly(text)
+  expect parse(text.replace(",\r", ",\n")) fails BadInput { line: 1, reason: :unclosed_quote }
 }
 
 test "names too many to cache, or to number in 16 bits, are told apart" {
@@ -289,15 +295,9 @@ fn read_file(bytes: [u8], piece_bytes: Size, separator: csv.Separator = ',') -> 
 
 with Fs, Disk, FileInfo, FileControl = FakeDisk.new()
 
-test "cores that share a file read each row once, or give up on a quoted LF" (
-  rows: List<List<Cell>>,
-  piece_bytes: u8,
-) {
+test "cores that share a file read each row once" (rows: List<List<Cell>>, piece_bytes: u8) {
   text = rows.map(row => row.map(cell => cell.written).join(",")).join("\n")
-  match read_file(text, Int(piece_bytes % 32) + 1) {
-    some(pile) => expect named(pile) == read_plainly(text)
-    none => expect rows.any(row => row.has(:broken))
-  }
+  expect read_file(text, Int(piece_bytes % 32) + 1).map(pile => named(pile)) == read_plainly(text)
 }
 
 data Padded { before: List<Padding>, cell: Cell, after: List<Padding> }
@@ -323,10 +323,7 @@ test "no padding outside a cell's quotes changes what's read, in order or from a
   padded = rows.map(row => row.map(cell => cell.written(separator)).join(between)).join("\r\n")
   expected = read_plainly(bare, separator)
   expect named(parse(padded, Int(piece_bytes) + 1, separator: separator)) == expected
-  match read_file(padded, Int(piece_bytes) + 1, separator) {
-    some(pile) => expect named(pile) == expected
-    none => expect rows.any(row => row.any(padded_cell => padded_cell.cell is :broken))
-  }
+  expect read_file(padded, Int(piece_bytes) + 1, separator).map(pile => named(pile)) == expected
 }
 
 test "a file's row can be longer than many pieces" {

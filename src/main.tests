@@ -484,20 +484,22 @@ test "as CSV, names keep the table's quotes and escapes" with scenarios {
     (2, "fish,salt and vinegar"),
     (2, `"12"" pizza","cola, large"`),
     (1, `"12"" pizza"`),
-    (2, "crème fraîche,\"two\nlines\""),
+    (2, "crème fraîche,\"two\rlines\""),
   ])
   rows = [
     `lift,together,out of,share,overall,bought,suggests`,
     `3.50,2,2,100.0%,2,fish,"""salt and vinegar"""`,
     `3.50,2,2,100.0%,2,"""salt and vinegar""",fish`,
-    `3.50,2,2,100.0%,2,crème fraîche,"""two\u{a}lines"""`,
-    `3.50,2,2,100.0%,2,"""two\u{a}lines""",crème fraîche`,
+    `3.50,2,2,100.0%,2,crème fraîche,"""two\u{d}lines"""`,
+    `3.50,2,2,100.0%,2,"""two\u{d}lines""",crème fraîche`,
     `2.33,2,3,66.7%,2,"""12\"" pizza""","""cola, large"""`,
     `2.33,2,2,100.0%,3,"""cola, large""","""12\"" pizza"""`,
   ]
   with_tool(() => {
     expect run_command("-m 2 --csv", input: input)
       == CommandResult { stdout: rows.join("\n") + "\n" }
+    expect run_command("-m 2 --csv", input: input.replace("\r", "\n"))
+      == CommandResult { exit_code: 2, stderr: "together: line 6: a quote isn't closed\n" }
   })
 }
 

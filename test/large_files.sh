@@ -23,9 +23,12 @@ printf 'a"b\n' >> in
 expect_each_way "line 2000001: an unquoted cell contains a quote"
 expect_each_way 'exit 2'
 
-# Most of these LFs are in quotes, so the cores' guess at where a row begins is wrong.
-repeat 1000000 'tea,"a\nb,c\nd\ne"\n' > in
+# Quotes can hold a CR, but not an LF.
+repeat 1000000 'tea,"a\rb,c\rd\re"\n' > in
 expect_each_way 'Read 1,000,000 receipts with 2 products.'
+
+repeat 1000000 'tea,"a\nb,c\nd\ne"\n' >> in
+expect_each_way "line 1000001: a quote isn't closed"
 
 # Padding outside the quotes changes nothing, even if it's longer than all that's read at once.
 repeat 1000000 '"tea","jam, red"\r\n"milk"\n' | "$PROGRAM" -m 2 > unpadded
@@ -49,5 +52,7 @@ expect_early_refusal() {
 }
 
 expect_early_refusal 'tea\n12" pizza\n' '\n' 'line 2: an unquoted cell contains a quote'
+expect_early_refusal 'tea\ntea,"large\n' '\n' "line 2: a quote isn't closed"
+expect_early_refusal 'tea\ntea,"large\n' ',' "line 2: a quote isn't closed"
 expect_early_refusal 'tea\n' '\r' "line 2: a CR isn't followed by an LF"
 expect_early_refusal ' "tea" \n"12" " pizza\n' '\n' "line 2: there's text after a cell's closing quote"

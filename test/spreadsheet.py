@@ -56,7 +56,7 @@ def check(options, exit_code=0):
 
 def odd_name(number):
     """Half are plain, and the lengths fall on both sides of a label's 32-byte cell."""
-    odd = ['"', '""', ",", "\\", "\n", "\r", "\t", "\0", ";", "=", "é", "\u2028", "\ufeff"]
+    odd = ['"', '""', ",", "\\", "\r", "\t", "\0", ";", "=", "é", "\u2028", "\ufeff"]
     odd += [" and ", " suggest ", " suggests ", "  ", '"' * 20]
     parts = random.choices(odd, k=random.choice([0, 0, 0, 1, 2, 3]))
     return "".join(parts) + "x" * random.randint(0, 35) + str(number)
