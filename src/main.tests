@@ -68,6 +68,68 @@ test "exports that each begin with a byte-order mark and a quote can be joined" 
   })
 }
 
+test "the end of a file ends its last row" with scenarios {
+  stdout = """
+    Read 4 receipts with 3 products.
+    Found 5 sets of up to 4 products on at least 1 receipt.
+
+    receipts  set
+           4  tea
+           2  jam
+           2  milk
+           2  tea and jam
+           2  tea and milk
+
+    """
+  with_tool(() => {
+    scenarios.write_file("monday.csv", "tea,jam\ntea,milk")
+    scenarios.write_file("tuesday.csv", "tea,jam\ntea,milk\n")
+    expect run_command("-m 1 --sets monday.csv tuesday.csv") == CommandResult { stdout }
+  })
+}
+
+test "a file that's named twice counts twice, beside an empty one and standard input"
+    with scenarios {
+  stdout = """
+    Read 6 receipts with 4 products.
+    Found 4 sets of up to 4 products on at least 2 receipts.
+    Kept 2 rules.
+
+    lift  together    out of   share   overall  rule
+    2.00         2         3   66.7%         2  gin suggests tonic
+    2.00         2         2  100.0%         3  tonic suggests gin
+
+    """
+  with_tool(() => {
+    scenarios.write_file("monday.csv", "\u{feff}\"gin\",\"tonic\"\r\n\"milk\"")
+    scenarios.write_file("closed.csv", "")
+    expect run_command("-m 2 monday.csv closed.csv - monday.csv", input: "gin\nmilk,tea")
+      == CommandResult { stdout }
+  })
+}
+
+test "standard input can't be named twice" with scenarios {
+  with_tool(() => expect_refusal(each("- -", "- in -"), "standard input can only be named once"))
+}
+
+test "of several files, the first fault is named with its file and its own line" with scenarios {
+  (files, fault) = each(
+    ("in bare.csv", `"bare.csv": line 2: an unquoted cell contains a quote`),
+    ("open.csv close.csv gone.csv", `"open.csv": line 2: a quote isn't closed`),
+    ("in gone.csv bare.csv", `"gone.csv": no such file or folder`),
+    ("in - bare.csv", "standard input: line 3: a CR isn't followed by an LF"),
+    ("close.csv -", `"close.csv": line 1: an unquoted cell contains a quote`),
+    ("bare.csv", "line 2: an unquoted cell contains a quote"),
+  )
+  with_tool(() => {
+    scenarios.write_file("bare.csv", "tea,jam\n12\" pizza,cola\n")
+    scenarios.write_file("open.csv", "tea,jam\ntea,\"large")
+    scenarios.write_file("close.csv", "pizza 12\",cola\n")
+    expect run_command("-m 1 {files}", input: "tea\njam\ntea\r")
+      == CommandResult { exit_code: 2, stderr: "together: {fault}\n" }
+  })
+}
+
 test "spaces around a cell's quotes are dropped" with scenarios {
   input = "tea, \"jam, red\" ,\"12\"\" pizza\"\t\n"
     + " \u{feff}\u{a0}\"tea\"\u{a0},\"jam, red\", \"\" \n"
