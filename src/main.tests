@@ -117,7 +117,7 @@ test "of several files, the first fault is named with its file and its own line"
     ("in bare.csv", `"bare.csv": line 2: an unquoted cell contains a quote`),
     ("open.csv close.csv gone.csv", `"open.csv": line 2: a quote isn't closed`),
     ("in gone.csv bare.csv", `"gone.csv": no such file or folder`),
-    ("in - bare.csv", "standard input: line 3: a CR isn't followed by an LF"),
+    ("in - bare.csv", `"standard input": line 3: a CR isn't followed by an LF`),
     ("close.csv -", `"close.csv": line 1: an unquoted cell contains a quote`),
     ("bare.csv", "line 2: an unquoted cell contains a quote"),
   )
@@ -127,6 +127,44 @@ test "of several files, the first fault is named with its file and its own line"
     scenarios.write_file("close.csv", "pizza 12\",cola\n")
     expect run_command("-m 1 {files}", input: "tea\njam\ntea\r")
       == CommandResult { exit_code: 2, stderr: "together: {fault}\n" }
+  })
+}
+
+table Line | text: Str {
+  pair     | "tea,jam"
+  single   | "milk"
+  quoted   | "\u{feff}\"tea\",\"milk\""
+  blank    | ""
+  with_cr  | "jam\r"
+  opening  | "tea,\"large"
+  long     | "gin"
+}
+
+// A long line makes its file large enough to be shared among the cores.
+fn Line.written(self) -> Text { "{@text}{" ".repeat(if self is :long { 5000 } else { 0 })}" }
+
+// Each file's last line has no LF, unless a blank one follows it.
+test "several files give the report of one that has all their receipts, or the first one's refusal" (
+  files: List<List<Line>>,
+  piped: u8,
+) with scenarios {
+  texts = files.first_items(4)
+      .map(lines => lines.first_items(3).map(line => line.written()).join("\n"))
+    + ["tea", "jam"]
+  names = List.filled_by(texts.size, at => if at == piped % 8 { "-" } else { "day{at}" })
+  with_tool(() => {
+    for at, text in texts { scenarios.write_file("day{at}", text) }
+    together = run_command("-m 1 --sets {names.join(" ")}", input: texts.get(piped % 8) else "")
+    for at, name in names {
+      alone = run_command("-m 1 --sets day{at}")
+      if alone.exit_code == 0 { continue }
+      source = if name == "-" { `"standard input"` } else { "\"{name}\"" }
+      expect together
+        == CommandResult { ..alone, stderr: alone.stderr.replace("line", "{source}: line") }
+      return
+    }
+
+    expect together == run_command("-m 1 --sets", input: texts.join("\n"))
   })
 }
 
