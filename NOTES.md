@@ -24,16 +24,19 @@
 9. With `--csv`, each rule or set in the usual table has one row, in the same order and with the same
    numbers.
 10. A CSV reader gets every cell back whole, whatever the products are called.
-11. No receipt ever takes anything from a second line. A quote has to close on the line where it
-    opens, or the input is refused at that line.
+11. No receipt ever takes anything from a second line or a second file. A quote has to close on the
+    line where it opens, or the input is refused at that line.
+12. Several files give just the report of one file that has all of their receipts.
 
 ## Other rules
 - Names are compared exactly, so `Tea` isn't `tea`. Spaces around a name, and byte-order marks before
   it, are dropped. A space is any of Unicode's white space, except that the separator always
   separates, and CR and LF keep their meanings.
 - Spaces and byte-order marks may come before a cell's opening quote, and spaces after its closing
-  one, so joined exports are accepted. Any other text there is refused, even a mark after the closing
-  quote. So each export but the last has to end its last line.
+  one. Any other text there is refused, even a mark after the closing quote.
+- A second `-` is refused before any file is read. Among several files, a message calls it
+  "standard input".
+- A file that becomes shorter while it's being read is refused.
 - Empty cells are ignored. A row with no products isn't a receipt, and so doesn't affect any lift.
 - Bad quoting, a lone CR or bytes that aren't UTF-8 are refused, with the line of the first fault. A
   name with a quote in it has to be quoted, as in `"12"" pizza"`.

@@ -23,9 +23,22 @@ The first rule says that sugar is on 4 **out of** the 4 receipts with eggs and f
 **lift**. A rule is kept only if its share beats chance, and beats every rule that suggests the same
 product from part of its left side.
 
-The input is a file or standard input, in UTF-8 CSV with no header. Each line is a receipt, and each
-cell is a product. Spaces around a cell, and byte-order marks before it, are dropped even if it's
-quoted. So exports can be joined, as in `cat monday.csv tuesday.csv | out/together -m 4`.
+The input is UTF-8 CSV with no header. Each line is a receipt, and each cell is a product. Spaces
+around a cell, and byte-order marks before it, are dropped even if it's quoted.
+
+Name as many files as you like, and they make one pile, about as quickly as one file would.
+
+    $ out/together -m 4 monday.csv tuesday.csv
+
+- The end of a file ends its last row, and a file that's named twice counts twice.
+- Standard input is read if you name no file, or where you name `-`, which you can do once.
+- If any file is missing or bad, the run is refused, for the first fault in the order given. With
+  several files, the message names that file, and counts lines from its start.
+
+**Don't join exports first,** as with `cat`. If one has no final line break, its last receipt merges
+with the next one's first: `tea,milk` and `tea,jam` become one receipt, with a product `milktea`. The
+program can't tell, and gives no warning. So if your files are already joined, go back to the
+originals, unless you know that each ended its last line.
 
 **A quote has to close on the line where it opens,** so a name can't have a line break, though CSV
 allows one. Otherwise the input is refused with that line's number. Other control characters in
@@ -190,7 +203,9 @@ Checked on every run, with a panic if it's false, so that the proofs above can r
 Only tested:
 - **Reading.** That's cutting the input into cells, giving each name its number, bringing every
   core's receipts together, and refusing bad input. It's compared with the CSV library, which
-  is given each line by itself, without the padding around its quotes.
+  is given each line by itself, without the padding around its quotes. Several files are compared
+  with one that has all of their receipts, and 365 of them take under twice its processor time, and
+  usually about the same (test/many_files.py).
 - **Passing things on.** That's reading the options from the command line, their defaults,
   choosing whether to sift, and giving all that the search found to the rules and the report.
 - **Reporting.** That's listing each set or kept rule once and in order, printing its names and

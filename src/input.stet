@@ -8,33 +8,79 @@ import ./tally { Tally }
 
 pub data BadInput { line: Int, reason: csv.ErrorKind }
 
+pub data BadFile { name: Text, fault: BadInput }
+
 // A piece of a file is small enough to stay in the cache between being read and being parsed.
 const file_piece_bytes = 256 << 10
 const stream_piece_bytes = 4 << 20
 
-// Reads standard input if there's no path.
-pub fn read(path: Path?, separator: csv.Separator) -> Pile {
+// The cores are started once for this many files, so that small files keep them all busy.
+const most_open_files = 64
+
+// Reads the files into one pile, or fails with the first fault in their order. A path that's none
+// is standard input. Every file adds to the same tallies, so a core only has to learn a name once.
+pub fn read(paths: [Path?], separator: csv.Separator) -> Pile {
   claim if succeeds { result.is_read() }
 
-  opened = if path is some(named) { io.open(named) } else { io.open_stdin() }
-  file = take opened else return read_in_order(io.stdin(), separator)
-  stat = file.stat()
-  if stat.kind is :file and stat.size > file_piece_bytes {
-    if read_in_any_order(file, Size(stat.size), separator) is some(pile) { return pile }
+  var tallies = List<Tally>(), waiting = List<SizedFile>()
+  for path in paths {
+    // An earlier file's fault comes first, and closing those files may let this one open.
+    source = open(path) catch _ {
+      read_in_any_order(waiting.take(), separator, edit tallies)
+      open(path)
+    }
+
+    match take source {
+      :sized(file) => {
+        waiting.push(file)
+        if waiting.size == most_open_files {
+          read_in_any_order(waiting.take(), separator, edit tallies)
+        }
+      }
+      :unsized(reader) => {
+        read_in_any_order(waiting.take(), separator, edit tallies)
+        read_in_order(reader, separator, edit tallies)
+      }
+    }
   }
 
-  read_in_order(file.into_reader(), separator)
+  read_in_any_order(waiting, separator, edit tallies)
+  receipts.merge(tallies)
 }
 
-fn read_in_order(take reader: io.Reader, separator: csv.Separator) -> Pile {
+type SizedFile { file: io.File, size: Size }
+
+type Source = sized(SizedFile) | unsized(io.Reader)
+
+// A file that the kernel makes up says that it's empty or has one page, whatever it holds.
+const page_bytes = 4096
+
+fn open(path: Path?) -> Source {
+  opened = if path is some(named) { io.open(named) } else { io.open_stdin() }
+  file = take opened else return :unsized(io.stdin())
+  stat = file.stat()
+  if stat.kind is :file and stat.size > page_bytes {
+    :sized(SizedFile { file, size: Size(stat.size) })
+  } else {
+    :unsized(file.into_reader())
+  }
+}
+
+fn read_in_order(take reader: io.Reader, separator: csv.Separator, edit tallies: List<Tally>) {
   var stream = Stream(separator, cores.count()), wanted = stream_piece_bytes * cores.count()
+  stream.tallies = tallies.take()
   loop {
     is_last = reader.fill(wanted + 4096) < wanted + 4096
-    used = stream.add(reader.buffered(), is_last)
-    if is_last { return stream.finish() }
+    used = stream.add(reader.buffered(), is_last) catch fault {
+      fail BadFile { name: reader.name, fault }
+    }
+
+    if is_last { break }
     if used == 0 { wanted *= 2 }
     reader.skip(used)
   }
+
+  tallies = stream.finish()
 }
 
 // Input that arrives in order, and so can be refused with the line of its first fault.
@@ -83,21 +129,21 @@ pub fn Stream.add(edit self, bytes: [u8], is_last: Bool) -> Size {
     @lines = lines[round.size]
   }
 
-  if used == 0 { @check_unfinished(bytes) }
+  if used == 0 { check_unfinished(bytes, @lines, @separator) }
   @position += used
   used
 }
 
 // A row may never end, as when lines end with a lone CR. So before more is asked for, what's here
 // is refused if nothing that follows could make it right.
-fn Stream.check_unfinished(self, rows: [u8]) {
+fn check_unfinished(rows: [u8], lines_before: Size, separator: csv.Separator) {
   settled = rows.strip_suffix("\r") else rows.trim_partial_char()
-  bad = first_fault(settled, @lines, @separator) else return
-  could_close = bad.reason is :unclosed_quote and bad.line > @lines + count_of(settled, '\n')
+  bad = first_fault(settled, lines_before, separator) else return
+  could_close = bad.reason is :unclosed_quote and bad.line > lines_before + count_of(settled, '\n')
   if not could_close { fail bad }
 }
 
-pub fn Stream.finish(take self) -> Pile { receipts.merge(take @tallies) }
+pub fn Stream.finish(take self) -> List<Tally> { take @tallies }
 
 // Returns the position after the first LF from `least` on.
 fn end_of_row(bytes: [u8], least: Size) -> Size? {
@@ -146,52 +192,54 @@ fn first_fault(rows: [u8], lines_before: Size, separator: csv.Separator) -> BadI
   none
 }
 
-// What the cores share as they read a file.
-type Progress { taken: Size = 0, is_abandoned: Bool = false, tallies: List<Tally> = [] }
+// What the cores share as they read some files. Pieces are taken in order, and one that's taken is
+// always finished, so no file before `first_failed` has a fault.
+type Progress { tallies: List<Tally>, taken: Size = 0, first_failed: Size? = none }
 
-locked port Shared = Progress { take_piece, abandon, hand_in, collect }
+locked port Shared = Progress { take_tally, take_piece, fail_file, hand_in, collect }
+
+fn Progress.take_tally(edit self) -> Tally? { @tallies.pop() }
 
 fn Progress.take_piece(edit self) -> Size? {
-  if @is_abandoned { return none }
+  if @first_failed is not none { return none }
   @taken += 1
   @taken - 1
 }
 
-fn Progress.abandon(edit self) { @is_abandoned = true }
+fn Progress.fail_file(edit self, file: Size) { @first_failed = min(@first_failed else file, file) }
 
 fn Progress.hand_in(edit self, take tally: Tally) { @tallies.push(tally) }
 
-fn Progress.collect(edit self) -> List<Tally>? {
-  if @is_abandoned { none } else { @tallies.take() }
-}
+fn Progress.collect(edit self) -> (List<Tally>, Size?) { (@tallies.take(), @first_failed) }
 
-// The file has become shorter since its size was taken.
-data CutShort {}
+// Some bytes of one of the files.
+data Piece { file: Size, from: Size, to: Size }
 
-// A row with no end in sight is left to a Stream, which checks it as it grows.
-data LongRow {}
-
-// Each core reads pieces of the file for itself. If one can't, this returns none, and the file has
-// to be read in order.
+// Each core reads pieces of the files for itself.
 fn read_in_any_order(
-  file: io.File,
-  size: Size,
+  take files: List<SizedFile>,
   separator: csv.Separator,
+  edit tallies: List<Tally>,
   piece_bytes: Size = file_piece_bytes,
-) -> Pile? {
+) {
   require piece_bytes > 0
 
-  pieces = size.ceil_div(piece_bytes)
-  tallies = with Shared = Progress {} {
-    cores.each(min(min(cores.count(), 256), pieces), _ => {
-      var tally = Tally(separator), buffer = List<u8>()
-      while Shared.take_piece() is some(piece) and piece < pieces {
-        from = piece * piece_bytes
+  var pieces = List<Piece>()
+  for file, sized in files {
+    for from in 0..sized.size by piece_bytes {
+      pieces.push(Piece { file, from, to: min(from + piece_bytes, sized.size) })
+    }
+  }
+
+  (filled, first_failed) = with Shared = Progress { tallies: tallies.take() } {
+    cores.each(min(min(cores.count(), 256), pieces.size), _ => {
+      var tally = Shared.take_tally() else Tally(separator), buffer = List<u8>()
+      while Shared.take_piece() is some(number) and pieces.get(number) is some(piece) {
         {
-          (start, end) = read_rows(file, size, from, min(from + piece_bytes, size), edit buffer)
+          (start, end) = files[piece.file].read_rows(piece.from, piece.to, separator, edit buffer)
           tally.add(buffer[start..end])
         } catch _ {
-          Shared.abandon()
+          Shared.fail_file(piece.file)
         }
       }
 
@@ -201,30 +249,44 @@ fn read_in_any_order(
     Shared.collect()
   }
 
-  receipts.merge(try take tallies)
+  if first_failed is some(failed) { refuse(files[failed].file, separator) }
+  tallies = filled
 }
+
+// A core doesn't know which line it's on, so a file that failed is read again to find its fault.
+fn refuse(file: io.File, separator: csv.Separator) {
+  var unused = List<Tally>()
+  read_in_order(file.reader(), separator, edit unused)
+  fail file.error(:changed)
+}
+
+// A row that's as long as this many pieces is checked as it grows.
+const long_row_pieces = 64
 
 // Reads the lines that begin after an LF in `from..to`, or at the start of the file if `from` is 0,
 // and returns where they are in the buffer.
-fn read_rows(
-  file: io.File,
-  size: Size,
+fn SizedFile.read_rows(
+  self,
   from: Size,
   to: Size,
+  separator: csv.Separator,
   edit buffer: List<u8>,
 ) -> (Size, Size) {
-  var filled: Size = 0, wanted = min(to + 2048, size) - from
+  var filled: Size = 0, wanted = min(to + 2048, @size) - from
   loop {
     buffer.grow_to(wanted, 0)
-    if file.read_at(from + filled, edit buffer[filled..wanted]) < wanted - filled {
-      fail CutShort {}
+    if @file.read_at(from + filled, edit buffer[filled..wanted]) < wanted - filled {
+      fail @file.error(:changed)
     }
 
     filled = wanted
     start = if from == 0 { 0 } else { (buffer[..to - from].find('\n') else return (0, 0)) + 1 }
     if buffer[to - from..filled].find('\n') is some(at) { return (start, to - from + at + 1) }
-    if from + filled == size { return (start, filled) }
-    if filled > stream_piece_bytes { fail LongRow {} }
-    wanted = min(2 * filled, size - from)
+    if from + filled == @size { return (start, filled) }
+    if filled > long_row_pieces * (to - from) {
+      check_unfinished(buffer[start..filled], 0, separator)
+    }
+
+    wanted = min(2 * filled, @size - from)
   }
 }

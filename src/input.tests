@@ -186,7 +186,7 @@ test "a stream is read or refused just as it is plainly" (
     return
   }
 
-  expect named(stream.finish()) == read_plainly(text, separator)
+  expect named(receipts.merge(stream.finish())) == read_plainly(text, separator)
 }
 
 // The numbers of the lines that are refused by themselves, and what all of the others hold.
@@ -214,12 +214,13 @@ test "no line changes how another is read, in order or from a file" (
   text = lines.first_items(8).map(scraps => joined(scraps.first_items(4))).join("\n")
   (refused, baskets) = read_lines_alone(text)
   pile = parse(text, Int(piece_bytes) + 1) catch bad {
-    expect bad.line == refused.first() and read_file(text, Int(piece_bytes) + 1) is none
+    expect bad.line == refused.first()
+    expect read_files([text], Int(piece_bytes) + 1) fails BadFile { name: "./day0", fault: bad }
     return
   }
 
   expect refused.is_empty() and named(pile) == baskets
-  expect read_file(text, Int(piece_bytes) + 1).map(shared => named(shared)) == baskets
+  expect named(read_files([text], Int(piece_bytes) + 1)) == baskets
 }
 
 // Returns the fault that's there whatever follows the text.
@@ -288,16 +289,22 @@ test "names too many to cache, or to number in 16 bits, are told apart" {
     and named(pile).map(basket => basket.size) == [66_000, 4]
 }
 
-fn read_file(bytes: [u8], piece_bytes: Size, separator: csv.Separator = ',') -> Pile? {
-  io.save("in", bytes)
-  read_in_any_order(io.open("in"), bytes.size, separator, piece_bytes)
+fn read_files(texts: [Text], piece_bytes: Size, separator: csv.Separator = ',') -> Pile {
+  var files = List<SizedFile>(), tallies = List<Tally>()
+  for at, text in texts {
+    io.save("day{at}", text)
+    files.push(SizedFile { file: io.open("day{at}"), size: text.size })
+  }
+
+  read_in_any_order(files, separator, edit tallies, piece_bytes)
+  receipts.merge(tallies)
 }
 
 with Fs, Disk, FileInfo, FileControl = FakeDisk.new()
 
 test "cores that share a file read each row once" (rows: List<List<Cell>>, piece_bytes: u8) {
   text = rows.map(row => row.map(cell => cell.written).join(",")).join("\n")
-  expect read_file(text, Int(piece_bytes % 32) + 1).map(pile => named(pile)) == read_plainly(text)
+  expect named(read_files([text], Int(piece_bytes % 32) + 1)) == read_plainly(text)
 }
 
 data Padded { before: List<Padding>, cell: Cell, after: List<Padding> }
@@ -323,25 +330,53 @@ test "no padding outside a cell's quotes changes what's read, in order or from a
   padded = rows.map(row => row.map(cell => cell.written(separator)).join(between)).join("\r\n")
   expected = read_plainly(bare, separator)
   expect named(parse(padded, Int(piece_bytes) + 1, separator: separator)) == expected
-  expect read_file(padded, Int(piece_bytes) + 1, separator).map(pile => named(pile)) == expected
+  expect named(read_files([padded], Int(piece_bytes) + 1, separator)) == expected
 }
 
 test "a file's row can be longer than many pieces" {
   text = "a\n{"bc,".repeat(3000)}d\ne"
-  expect read_file(text, 100).map(pile => named(pile)) == [["a"], ["bc", "d"], ["e"]]
+  expect named(read_files([text], 100)) == [["a"], ["bc", "d"], ["e"]]
 }
 
-test "cores give up on a file that's bad, or has become shorter" {
-  expect read_file("a\nb\nc\"\nd\n", 2) is none
+test "cores that share several files read each by itself, and name the first fault" (
+  files: List<List<Scrap>>,
+  piece_bytes: u8,
+) {
+  texts = files.first_items(4).map(scraps => joined(scraps.first_items(5)))
+  var baskets = List<Basket>()
+  for at, text in texts {
+    baskets.append(read_plainly(text) catch fault {
+      expect read_files(texts, Int(piece_bytes % 8) + 1) fails BadFile { name: "./day{at}", fault }
+      return
+    })
+  }
+
+  expect named(read_files(texts, Int(piece_bytes % 8) + 1)) == baskets.sorted()
+}
+
+test "cores refuse a file that's bad, or has become shorter" {
+  fault = BadInput { line: 3, reason: :bare_quote }
+  expect read_files(["a\nb\nc\"\nd\n"], 2) fails BadFile { name: "./day0", fault }
+
   io.save("in", "a\nb\n")
-  expect read_in_any_order(io.open("in"), 6, ',', 2) is none
+  var tallies = List<Tally>()
+  expect read_in_any_order(
+    [SizedFile { file: io.open("in"), size: 6 }],
+    ',',
+    edit tallies,
+    2,
+  ) fails io.Error { reason: :changed, .. }
 }
 
-test "cores give up on a row with no end in sight" {
-  set_time_limit(120s)
-  size = 2 * stream_piece_bytes
-  io.save("in", "x".repeat(size))
+test "cores give up on a bad row with no end in sight" {
+  size = 100_000
+  io.save("in", "x\r".repeat(size / 2))
   var buffer = List<u8>()
-  expect read_rows(io.open("in"), size, 0, file_piece_bytes, edit buffer) fails LongRow {}
-  expect buffer.size < size
+  expect SizedFile { file: io.open("in"), size }.read_rows(
+    0,
+    100,
+    ',',
+    edit buffer,
+  ) fails BadInput { reason: :bare_cr, .. }
+  expect buffer.size < size / 10
 }

@@ -14,10 +14,10 @@ import ./rules { Judged }
 import ./search { Found, Limits }
 import ./sifting { Bar, Bars, Sifted }
 
-// Finds products that are often bought together. Each line of FILE, or of standard input, is a
+// Finds products that are often bought together. Each line of each FILE, or of standard input, is a
 // receipt. The exit code is 1 if the work limit left the report incomplete.
 data Options {
-  file: cli.FileOrDash?,
+  files: List<cli.FileOrDash>,
   min_count: search.MinCount,     // the fewest receipts that a set has to be on
   max_size: SetSize = 4,          // the most products in a set or a rule
   max_work: Millions = 100_000,   // the work limit, in millions of steps
@@ -29,10 +29,11 @@ data Options {
   csv: Bool = false,              // write the table as CSV, for a spreadsheet
 }
   where not sets or (min_gain is none and min_z is none and sort is none),
-    "--sets can't be used with --min-gain, --min-z or --sort"
+    "--sets can't be used with --min-gain, --min-z or --sort",
+    files.count(file => file.path() is none) <= 1, "standard input can only be named once"
 
 Options is cli.Cli {
-  file as "FILE",
+  files as "FILE",
   min_count as "-m --min-count",
   max_size as "-s --max-size",
   separator as "--separator",
@@ -41,12 +42,22 @@ Options is cli.Cli {
   sort as "--sort"
 }
 
+// A path that's none is standard input.
+fn Options.paths(self) -> List<Path?> {
+  if @files.is_empty() { [none] } else { @files.map(file => file.path()) }
+}
+
 fn Options.measures_rules(self) -> Bool {
   @min_gain is not none or @min_z is not none or @sort is not none
 }
 
 fn Options.format(self) -> report.Format {
   if @csv { :csv } else { :aligned }
+}
+
+fn Options.describe(self, bad: input.BadFile) -> LogLine {
+  fault: LogLine = "line {bad.fault.line}: {bad.fault.reason.message()}"
+  if @files.size > 1 { "{quoted_line(bad.name)}: {fault}" } else { fault }
 }
 
 type GainBar = Bar where it.hundredths >= 100, "must be at least 1"
@@ -137,13 +148,12 @@ fn main() -> u8 {
 
   options = cli.read<Options>("together") catch e { return cli.report(e) }
   Pile { receipts: pile, shares } = input.read(
-    options.file?.path(),
+    options.paths(),
     options.separator.character,
   ) catch e {
     return match e {
       io.Error(error) => io.report(exit_bad_input, "together: {error}")
-      input.BadInput(bad) =>
-        io.report(exit_bad_input, "together: line {bad.line}: {bad.reason.message()}")
+      input.BadFile(bad) => io.report(exit_bad_input, "together: {options.describe(bad)}")
     }
   }
 

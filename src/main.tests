@@ -288,7 +288,7 @@ test "numbers that are out of range are refused, and the largest are accepted" w
 }
 
 test "the limits are 4 products and 100000 million steps unless others are asked for" {
-  options = Options { file: none, min_count: 1, sets: false }
+  options = Options { files: [], min_count: 1, sets: false }
   expect options.max_size == 4 and options.max_work == 100_000
 }
 

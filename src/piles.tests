@@ -12,7 +12,7 @@ pub fn parse(
 ) -> Pile {
   var stream = Stream(separator, cores, piece_bytes)
   _ = stream.add(bytes, true)
-  stream.finish()
+  receipts.merge(stream.finish())
 }
 
 pub fn of(baskets: [Basket]) -> Pile { parse(model.as_input(baskets)) }
