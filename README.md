@@ -61,7 +61,8 @@ the work limit is reached, it's 1, and the report begins with `INCOMPLETE` and t
 sets may be missing. The counts and rules that it does print are still exact.
 
 A search of more than about 150,000 frequent products needs a higher `--max-work`, however quick it
-is, since every pair of them is paid for.
+is, since every pair of them is paid for. Two million products that are sold in pairs need
+`--max-work 100000000`, and take under 3 s.
 
 ## Telling good rules from luck and trifles
 
@@ -224,7 +225,8 @@ Only tested:
   order, even if its anchors share rows (test/same_everywhere.py). The tests only use the vector
   instructions of the machine that they run on.
 - **Time.** Sixteen cores use under three times one core's processor time, on four small piles
-  (test/more_cores.py). The default limit's half minute on very long receipts is tested by hand
+  (test/more_cores.py). Catalogues of four shapes, with up to two million products, take under
+  twenty times as long as an eighth of them (test/wide_catalogue.py). The default limit's half minute on very long receipts is tested by hand
   (slow/long_receipts.py). On one pile, two million rules of up to 18 products are sifted in under
   40 s of processor time, and usually in 7 (test/sifting.py). But the work limit doesn't cover
   sifting, and on some piles long rules take minutes (REVIEWS.md).

@@ -29,11 +29,11 @@ pub type Index {
 
   // For each product, how many products its receipts have, up to and including it.
   bits_with: List<Size>,
-  all_bits: Size,
   listed: List<Size>,  // how many of those aren't staples
 
   // For each product, the sum of its count and those of the products before it.
   bits_up_to: List<Size>,
+  pub readonly all_bits: Size,
 
   // The receipts that each part was made from.
   piles: ProofOnly<List<List<Receipt>>>,
@@ -535,6 +535,13 @@ simd fn sieve<width>(
     bucket_covers(all, size, u32(product), anchor)
   }
 
+  // In a wide catalogue, the full buckets can hold far more products than are listed. Each took
+  // `min_count` of those to fill, so they usually needn't be counted.
+  per_bucket = Int(anchor) / size
+  if per_bucket > min_count and per_bucket * buckets.count(tally => tally >= min_count) > listed {
+    return listed_in_full_buckets<width>(lists, buckets, anchor, min_count)
+  }
+
   full_buckets(buckets, anchor, min_count)
 }
 
@@ -564,6 +571,38 @@ inline fn full_buckets(buckets: [u32], anchor: Product, min_count: Int) -> List<
   }
 
   kept.sorted()
+}
+
+// Returns just those of them that are in the lists.
+inline fn listed_in_full_buckets<width>(
+  lists: [[u8]],
+  buckets: [u32],
+  anchor: Product,
+  min_count: Int,
+) -> List<Product> {
+  require buckets.size.is_power_of_two()
+  claim is_increasing(result), every product in result { staples <= product < anchor }
+  claim has_all_full(result, all_listed(lists, width, lists.size), buckets, anchor, min_count)
+
+  var kept = List<Product>()
+  for number, list in lists {
+    invariant has_all_full(kept, all_listed(lists, width, number), buckets, anchor, min_count)
+
+    for at in 0..list.size / width {
+      spec seen = all_listed(lists, width, number) + products_in(list, width, at)
+
+      invariant has_all_full(kept, seen, buckets, anchor, min_count)
+
+      product = product_at<width>(list, at)
+      if staples <= product < anchor and buckets[Int(product) & (buckets.size - 1)] >= min_count {
+        kept.push(product)
+      }
+    }
+  }
+
+  kept.sort()
+  kept.dedup()
+  kept
 }
 
 // The next list is somewhere else in memory, so it's loaded meanwhile.
@@ -614,7 +653,7 @@ simd fn set_others<width>(lists: [[u8]], products: [Product], edit rows: BitRows
   claim rows.size == old rows.size
     and has_set(rows, old rows, products, all_listed(lists, width, lists.size))
 
-  partners = Partners(products)
+  partners = Partners(products, lists.sum(list => list.size) / width)
   var column: Size = 0, padded = [u8(0); 256]
   for number, list in lists {
     spec earlier = all_listed(lists, width, number)
@@ -647,30 +686,46 @@ simd fn set_others<width>(lists: [[u8]], products: [Product], edit rows: BitRows
   }
 }
 
-// The products that have rows between the staples' and the anchor's. `row_of` is 0 for any other.
+// The products that have rows between the staples' and the anchor's. `row_of` is 0 for any other,
+// and may stop short of the rarest.
 type Partners {
   anchor: Product,
+  products: [Product],
   row_of: List<Row>,
   last_few: [Product; few_partners],
   last_before: Product,
 }
 
-inline fn Partners.new(products: [Product]) -> Partners {
+// Clearing this many places in `row_of` takes about as long as searching for one product's row.
+const places_per_search = 64
+
+// The table is only as long as is worth it for so many listed products, however wide the catalogue.
+inline fn Partners.new(products: [Product], listed: Size) -> Partners {
   require products.size > staples + 1
   proved require is_increasing(products)
   claim result.are(products)
 
-  var row_of = List.filled(Int(products[products.size - 2]) + 1, u32(0))
+  places = min(Int(products[products.size - 2]) + 1, places_per_search * listed)
+  var row_of = List.filled(places, u32(0))
   for row in staples..products.size - 1 {
     invariant has_rows(row_of, products, row)
 
-    row_of[products[row]] = u32(row)
+    if products[row] < places { row_of[products[row]] = u32(row) }
   }
 
   var last_few = [u32(0); few_partners]
   for k in 0..few_partners { last_few[k] = products[products.size - 2 - k] }
   last_before = products[products.size - 2 - few_partners]
-  Partners { anchor: products[products.size - 1], row_of, last_few, last_before }
+  Partners { anchor: products[products.size - 1], products, row_of, last_few, last_before }
+}
+
+// Returns 0 if the product isn't a partner.
+inline fn Partners.row(self, product: Product) -> Row {
+  claim if @are(@products) { is_row_of(result, @products, product) }
+
+  if product < @row_of.size { return @row_of[product] }
+  row = @products.partition_point(other => other < product)
+  if staples <= row < @products.size - 1 and @products[row] == product { u32(row) } else { 0 }
 }
 
 // Sets the bits for the first `size` of the run's 64 products, and moves on a column at each
@@ -716,7 +771,7 @@ inline fn Partners.set_run<width>(
     }
 
     spec had = rows
-    row = @row_of[product_at<width>(run, bit)]
+    row = @row(product_at<width>(run, bit))
     if row != 0 {
       rows.set(row, column + (ends & (found ^ (found - 1))).count_ones())
     }
@@ -729,6 +784,7 @@ inline fn Partners.set_run<width>(
       progress.products,
       progress.seen + products_in(run, width, bit),
       listed_at(run, width, bit),
+      row,
     )
     found = masks.clear_first_set_bit(found)
     spec next = bit + 1

@@ -66,15 +66,31 @@ test "the sieve keeps every product that reaches the minimum" (listed: List<u8>,
 
 expect sieved([70, 99, 70, 80, 80, 70], 100, 3) == [70]
 
+test "the sieve keeps products in proportion to its lists, however rare the anchor" (
+  listed: List<u8>,
+  least: u8,
+) {
+  others = listed.map(byte => u16(staples + 4093 * Int(byte % 16)))
+  min_count = Int(least % 4) + 1
+  kept = sieved(others, 65_535, min_count)
+  expect kept.size <= 4 * others.size and kept == Set.of(kept).keys().sorted()
+  for product in others {
+    if others.count(other => other == product) >= min_count { expect kept.has(product) }
+  }
+}
+
 // Each byte is a product, or if it's a multiple of 4 the anchor, which ends a receipt.
 test "the partners' bits are those that a plain pass sets" (lists: List<List<u8>>, chosen: u16) {
-  anchor = u32(staples + 16)
+  apart = each(1, 4000)  // The rarest are then past the end of the table of rows.
+  anchor = u32(staples + 16 * apart)
   partners = List
-    .filled_by(16, i => u32(staples + i))
-    .filter(product => product == 70 or (chosen >> (Int(product) - staples)) & 1 == 1)
+    .filled_by(16, i => i)
+    .filter(i => i == 6 or (chosen >> i) & 1 == 1)
+    .map(i => u32(staples + i * apart))
   products = List.filled_by(staples, staple => u32(staple)) + partners + [anchor]
   listed = lists.first_items(3).map(bytes => {
-    once = bytes.map(byte => if byte % 4 == 0 { anchor } else { u32(staples + byte / 16) })
+    once =
+      bytes.map(byte => if byte % 4 == 0 { anchor } else { u32(staples + Int(byte) / 16 * apart) })
     List.filled(bytes.size % 9, once + [anchor]).flatten()
   })
 

@@ -304,14 +304,13 @@ fn Search.add_families(
     @is_valid() and anchors.are_from(@index) and goal.are_families(families)
   }
 
-  all_bits = singles.counts.sum()
   while families.size < end {
     first = families.size
     if first == staples and families.all(family => family.is_whole) { @index.drop_staple_rows() }
     anchors.reach(@index, u32(first))
     families.append(parallel.filled_by(min(end, anchors.end) - first, at => {
       // The anchors share one more budget for looking ahead, which bounds the work that's wasted.
-      allowance = @limits.max_work.mul_div(singles.counts[first + at], all_bits, :half_up)
+      allowance = @limits.max_work.mul_div(singles.counts[first + at], @index.all_bits, :half_up)
         else panic("a share is at most the whole")
       @family_of(anchors, u32(first + at), Budget(allowance))
     }))

@@ -53,8 +53,8 @@ random.seed(7)
 check(families, 60_000, "-m 3")
 check(chains, 240_000, "-m 10 --sets")
 check(strangers, 300_000, "-m 2 --sort z")
-assert check(pairs, 250_000, "-m 2") == [
-    "Read 500,000 receipts with 500,000 products.",
-    "Found 750,000 sets of up to 4 products on at least 2 receipts.",
-    "Kept 500,000 rules.",
+assert check(pairs, 1_000_000, "-m 2") == [
+    "Read 2,000,000 receipts with 2,000,000 products.",
+    "Found 3,000,000 sets of up to 4 products on at least 2 receipts.",
+    "Kept 2,000,000 rules.",
 ]

@@ -142,10 +142,18 @@ spec data Progress { products: List<Product>, before: BitRows, seen: List<Produc
 spec fn has_rows(row_of: [Row], products: [Product], end: Int) -> Bool {
   require end <= products.size
 
-  (every row in staples..end { row_of.get(products[row]) is some(own) and own == row })
+  (every row in staples..end {
+    products[row] >= row_of.size or row_of.get(products[row]) == u32.of(row)
+  })
     and every product, row in row_of {
       row == 0 or (staples <= row < end and products[row] == product)
     }
+}
+
+// It's the product's own row if that's a partner, and otherwise 0.
+spec fn is_row_of(own: Row, products: [Product], product: Product) -> Bool {
+  (own == 0 or staples <= own < products.size - 1)
+    and every row in staples..products.size - 1 { (products[row] == product) == (row == own) }
 }
 
 spec fn Partners.may_have(self, product: Product) -> Bool {
@@ -153,7 +161,8 @@ spec fn Partners.may_have(self, product: Product) -> Bool {
 }
 
 spec fn Partners.are(self, products: [Product]) -> Bool {
-  is_increasing(products)
+  @products == products
+    and is_increasing(products)
     and products.last() == @anchor
     and has_rows(@row_of, products, products.size - 1)
     and every row in staples..products.size - 1 { @may_have(products[row]) }
@@ -167,11 +176,10 @@ proof fn one_set(
   products: [Product],
   seen: [Product],
   product: Product,
+  own: Row,
 ) {
   require partners.are(products), has_set(had, before, products, seen), rows.size == had.size
-
-  spec own = partners.row_of.get(product) else 0
-
+  require is_row_of(own, products, product)
   require every row: Row {
     every column in 0..rows.size * tile.block_bits {
       rows.has(row, column)

@@ -38,3 +38,21 @@ spec fn has_kept(
           and (own < bucket or (own == bucket and product < end)))
     }
 }
+
+// It has just the listed products below the anchor, apart from staples, whose buckets are full.
+spec fn has_all_full(
+  kept: [Product],
+  listed: [Product],
+  buckets: [u32],
+  anchor: Product,
+  min_count: Int,
+) -> Bool {
+  require buckets.size > 0
+
+  every product: Product {
+    kept.has(product)
+      == (listed.has(product)
+        and staples <= product < anchor
+        and buckets[Int(product) % buckets.size] >= min_count)
+  }
+}
