@@ -1,6 +1,8 @@
 #!/usr/bin/env python3
 """Five million rules of up to 19 products are sifted in 14 s on four cores, or 56 s on one."""
 import os
+import random
+import re
 import resource
 import subprocess
 from itertools import combinations
@@ -24,6 +26,27 @@ def sift(name, receipts, options):
     assert run.returncode == 0 and seconds < 56, timing
     return summary.splitlines()[2:]
 
+
+def lacking(count, weights):
+    lost = set()
+    while len(lost) < count:
+        lost.update(random.choices(PARTS, weights))
+    return [part for part in PARTS if part not in lost]
+
+
+def check(name, receipts, options):
+    lines = sift(name, receipts, options)
+    rules = sum(int(re.search(r"[\d,]+", line)[0].replace(",", "")) for line in lines)
+    assert rules > 4_900_000, ("the pile is too dull", lines)
+
+
+# A form's z falls with its share and with its receipts. In these piles, what raises one lowers the
+# other, so no form stands for the rest. They differ in how alike the forms of one size are.
+random.seed(8)
+uneven = [1.2**number for number in range(19)]
+check("uneven", [PARTS] * 100_000 + [lacking(3, uneven) for _ in range(30_000)], "--sort z")
+check("even", [PARTS] * 2000 + [lacking(4, None) for _ in range(2000)], "--min-z 5 --sort gain")
+check("in a shop", [PARTS] * 3000 + [*combinations(PARTS, 17)] + [["tea"]] * 10**6, "--sort lift")
 
 kit = [PARTS] * 3000 + list(combinations(PARTS, 16))
 assert sift("each way to lack three", kit, "--min-z 5") == [
