@@ -98,8 +98,8 @@ And among many rules, a few can still pass by luck.
 
 These options cost no work, and don't change the sets that are found. With 4.4 million rules of up to
 4 products, those bars add well under a second. Showing them all with `--sort z` adds about a second,
-and doubles the memory. Long rules have far more forms, and 5 million of up to 19 products take 7 to
-14 s.
+and doubles the memory. Long rules have far more forms, and 5 million of up to 19 products take 3 to
+14 s, with any bars or order. Each product beyond that can triple the time.
 
 ## Taking the table into a spreadsheet
 
@@ -144,7 +144,9 @@ commas, whatever `--separator` says, and rows end with a line feed.
 5. The rules are judged, sorted and worded in pieces, while earlier pieces are written
    (src/rules.stet, src/ranking.stet and src/report.stet).
 6. If they're to be sifted, each is measured before it's sorted (src/sifting.stet). Its z is found by
-   a walk through its shorter forms, which skips those that can't lower it (src/measures.stet).
+   a walk through its shorter forms, which skips those that can't lower it (src/measures.stet). If
+   that skips too few, the counts of all of the set's subsets are laid out in one list, and vectors
+   screen every form (src/census.stet and src/screen.stet).
 
 These times are for generated receipts of about 12 products each, from a range of 20,000, on four
 2.1 GHz cores with AVX-512. The input is a cached file, and the report is written to a file. With
@@ -228,5 +230,6 @@ Only tested:
   (test/more_cores.py). Catalogues of four shapes, with up to two million products, take under
   twenty times as long as an eighth of them (test/wide_catalogue.py). The default limit's half minute on very long receipts is tested by hand
   (slow/long_receipts.py). On one pile, two million rules of up to 18 products are sifted in under
-  40 s of processor time, and usually in 7 (test/sifting.py). But the work limit doesn't cover
-  sifting, and on some piles long rules take minutes (REVIEWS.md).
+  40 s of processor time, and usually in 7 (test/sifting.py). On four kits where few forms can be
+  skipped, five million of up to 19 take under 56 s of it, and usually 20 (test/long_rules.py). The
+  work limit doesn't cover sifting.

@@ -1,6 +1,8 @@
 // A rule's gain and z, which say how far it beats its shorter forms.
-part proofs/measures
+part census, screen, proofs/census, proofs/measures, proofs/screen
 
+import masks
+import cpu/simd512
 import ./by_hand { Odds, Products, Receipt }
 import ./level { Level }
 import ./receipts { Product }
@@ -72,15 +74,37 @@ pub fn Forms.gain(self, rule: Form) -> Halves {
   lowest
 }
 
-// Returns a kept rule's lowest z against any shorter form.
-pub fn Forms.z(self, rule: Form) -> Halves {
-  spec premise = @premise(rule)
-  spec product = @product(rule)
-  claim if @is_kept(rule) {
-    every halves: Int {
-      by_hand.has_z(@pile, premise, product, halves) == (halves <= result)
+// Returns a kept rule's lowest z against any shorter form. It's quickest if each set's rules are
+// asked for together, with the same census.
+pub fn Forms.z(self, rule: Form, edit census: Census) -> Halves {
+  spec is_valid = @is_kept(rule) and (old census).is_from(self)
+  claim if is_valid {
+    census.is_from(self) and every halves: Int {
+      by_hand.has_z(@pile, @premise(rule), @product(rule), halves) == (halves <= result)
     }
   }
+
+  if census.set != rule.set {
+    if @z_by_walk(rule, steps_worth_walking(rule.set, census)) is some(z) { return z }
+    census.refill(self, rule.set)
+  }
+
+  @z_by_census(rule, census)
+}
+
+// A walk usually ends in a few steps, but on some piles it meets nearly every form, and each takes
+// some fifty times as long as in a census. Timing shows that it's best given up after this many.
+// A set that follows one whose walk was given up will probably be no better.
+fn steps_worth_walking(set: SetId, census: Census) -> Size {
+  follows_census = census.set is some(last) and last.index + 1 == set.index
+  64 + (1 << set.size) / if follows_census { 256 } else { 16 }
+}
+
+// Returns none if it would take more steps than that.
+fn Forms.z_by_walk(self, rule: Form, most_steps: Size) -> Halves? {
+  spec premise = @premise(rule)
+  spec product = @product(rule)
+  claim if @is_kept(rule) and result is some(z) { is_z(z, @pile, premise, product) }
 
   share = @share(rule)
   chance = @chance(rule)
@@ -90,9 +114,13 @@ pub fn Forms.z(self, rule: Form) -> Halves {
     z_starts(share, chance, @pile, premise, product, against_chance)
   }
 
-  square = @lowest_z_squared(share, rule, rule.set.size - 1, against_chance)
+  var steps = most_steps
+  square = try @lowest_z_squared(share, rule, rule.set.size - 1, against_chance, edit steps)
   z = square.isqrt()
-  proof if @is_kept(rule) { z_is_found(share, @pile, premise, product, square, z) }
+  proof if @is_kept(rule) {
+    z_is_found(share, @pile, premise, product, square, square + 1, z)
+  }
+
   z
 }
 
@@ -101,14 +129,23 @@ pub fn Forms.z(self, rule: Form) -> Halves {
 //
 // Unlike gain, z needn't be lowest against the best share, since it also falls as a form has more
 // receipts. But among some forms it's no lower than it would be against their best share with their
-// most receipts, and that rules out most of a long rule's exponentially many forms.
-fn Forms.lowest_z_squared(self, rule: Share, form: Form, end: Size, so_far: Size) -> Size {
+// most receipts, and that usually rules out most of a long rule's exponentially many forms.
+fn Forms.lowest_z_squared(
+  self,
+  rule: Share,
+  form: Form,
+  end: Size,
+  so_far: Size,
+  edit steps: Size,
+) -> Size? {
   spec premise = @premise(form)
   spec product = @product(form)
   spec is_valid = @has(form) and end < form.set.size and is_longer(rule, @pile, premise, product)
-  claim if is_valid {
-    is_lowered(result, so_far, rule, @pile, premise, product, end)
+  claim if is_valid and result is some(square) {
+    is_lowered(square, so_far, rule, @pile, premise, product, end)
   }
+
+  steps = try Size.of(steps - end)
 
   var lowest = so_far, shortest = @without(form.set, form.position)
   proof if is_valid {
@@ -142,7 +179,7 @@ fn Forms.lowest_z_squared(self, rule: Share, form: Form, end: Size, so_far: Size
     square = ZSquared(rule, share, share.whole)
     own = if square.reaches(lowest) { lowest } else { square.rounded_down() }
     spec before = lowest
-    lowest = @lowest_z_squared(rule, shorter, left_out, own)
+    lowest = try @lowest_z_squared(rule, shorter, left_out, own, edit steps)
     proof if is_valid {
       longer_still(rule, @pile, premise, product, left_out)
       looked_at(before, so_far, rule, @pile, premise, product, left_out, share, own, lowest)

@@ -53,6 +53,22 @@ test "z is exact for up to four billion receipts" (a: u32, b: u32, c: u32, d: u3
   expect square.reaches(square.rounded_down()) and not square.reaches(square.rounded_down() + 1)
 }
 
+// The same four numbers, each of any width.
+test "the screen clears a form that's well above a z, and never one that's under it" (
+  numbers: [u32; 4],
+  shifts: [u8; 4],
+) {
+  [a, b, c, d] = List.filled_by(4, i => Int(numbers[i] / 4) >> Int(shifts[i] % 30)) else return
+  (rule, form) = (share(a + 1, a + 1 + b), share(a + 1 + c, a + b + c + d + 2))
+  if not rule.beats(form) { return }
+
+  (z, inverse) = (z_against(rule, form), inverse_of(u32(form.whole)))
+  expect not Screen(rule, z + 1).clears(u32(form.part), inverse)
+  if form.whole < 10_000 and z > 100 {
+    expect Screen(rule, z * 99 / 100).clears(u32(form.part), inverse)
+  }
+}
+
 // Returns the most products in a rule that was checked.
 fn check_measures(baskets: [Basket], min_count: Int) -> Int {
   pile = piles.of(baskets)
@@ -60,7 +76,7 @@ fn check_measures(baskets: [Basket], min_count: Int) -> Int {
   levels = search.find_sets(pile.receipts, pile.shares, limits).levels
   judged = rules.find(levels, pile.receipts.total, proof_only([]), keeps_tiers: true)
   forms = Forms { levels, tiers: judged.tiers, receipts: pile.receipts.total, pile: proof_only([]) }
-  var longest = 0
+  var longest = 0, census = Census()
   for run in judged.runs {
     for entry in run.entries {
       (index, position) = (run.first_set + entry.offset, entry.position)
@@ -69,9 +85,13 @@ fn check_measures(baskets: [Basket], min_count: Int) -> Int {
       product = names.remove(position)
       against = model.against_shorter(baskets, names, product)
       rule = Form { set: SetId { size: run.set_size, index }, position }
-      (gain, z) = (forms.gain(rule), forms.z(rule))
+      (gain, z) = (forms.gain(rule), forms.z(rule, edit census))
       expect against.has_gain(gain, 200) and not against.has_gain(gain + 1, 200)
       expect against.has_z(z, 200) and not against.has_z(z + 1, 200)
+
+      // Either way finds it alone, whichever would have been chosen.
+      census.refill(forms, rule.set)
+      expect forms.z_by_census(rule, census) == z and forms.z_by_walk(rule, 1 << 8) == z
       longest = max(longest, run.set_size)
     }
   }

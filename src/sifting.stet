@@ -3,7 +3,7 @@ part proofs/sifting
 
 import parallel
 import ./by_hand
-import ./measures { Form, Forms, Halves, SetId, to_hundredths }
+import ./measures { Census, Form, Forms, Halves, SetId, to_hundredths }
 import ./ranking { Column, Entry, Measured, Measures, Ranking, Run }
 import ./receipts { Product }
 import ./rules
@@ -121,15 +121,16 @@ fn sift_run(run: Run, forms: Forms, bars: Bars, order: Column) -> SiftedRun {
   // Rules whose sets are close share many of their forms, which then stay in the cache.
   var by_set = List.filled_by(run.entries.size, at => at)
   by_set.sort_by_int(at => run.entries[at].offset)
-  var verdicts = List.filled(run.entries.size, Verdict.under_gain)
+  var verdicts = List.filled(run.entries.size, Verdict.under_gain), census = Census()
   for done, at in by_set {
+    invariant if is_valid { census.is_from(forms) }
     invariant if is_valid {
       every k in by_set[..done] {
         is_verdict(verdicts[k], statement(run, run.entries[k], forms), bars)
       }
     }
 
-    verdicts[at] = judge(run, run.entries[at], forms, bars)
+    verdicts[at] = judge(run, run.entries[at], forms, bars, edit census)
   }
 
   prove if is_valid {
@@ -172,8 +173,10 @@ fn sift_run(run: Run, forms: Forms, bars: Bars, order: Column) -> SiftedRun {
 
 type Verdict = under_gain | under_z | shown(Measures)
 
-fn judge(run: Run, entry: Entry, forms: Forms, bars: Bars) -> Verdict {
-  claim if is_kept(run, entry, forms) { is_verdict(result, statement(run, entry, forms), bars) }
+fn judge(run: Run, entry: Entry, forms: Forms, bars: Bars, edit census: Census) -> Verdict {
+  claim if is_kept(run, entry, forms) and (old census).is_from(forms) {
+    is_verdict(result, statement(run, entry, forms), bars) and census.is_from(forms)
+  }
 
   // Rounding never makes a rule that's shown seem to miss a bar.
   claim if result is :shown(measures) {
@@ -184,7 +187,7 @@ fn judge(run: Run, entry: Entry, forms: Forms, bars: Bars) -> Verdict {
   rule = Form { set, position: entry.position }
   gain = forms.gain(rule)
   if is_under(gain, bars.gain) { return :under_gain }
-  z = forms.z(rule)
+  z = forms.z(rule, edit census)
   if is_under(z, bars.z) { return :under_z }
   :shown(Measures { gain: to_hundredths(gain), z: to_hundredths(z) })
 }

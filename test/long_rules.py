@@ -10,8 +10,8 @@ from itertools import combinations
 PARTS = [f"p{number}" for number in range(19)]
 
 
-def sift(name, receipts, options):
-    """Returns the report's lines about its rules."""
+def timed(receipts, options):
+    """Returns the report's lines about its rules, and the processor time."""
     with open("in", "w") as file:
         file.writelines(",".join(receipt) + "\n" for receipt in receipts)
     command = [os.environ["PROGRAM"], "in", "-m", "100", "-s", "19", *options.split()]
@@ -21,10 +21,24 @@ def sift(name, receipts, options):
         while run.stdout.read(1 << 20):
             pass
     seconds = sum(resource.getrusage(resource.RUSAGE_CHILDREN)[:2]) - before
+    assert run.returncode == 0, options
+    return summary.splitlines()[2:], seconds
+
+
+def easy_seconds():
+    """Times as many rules whose forms are nearly all ruled out, which is usually 9 s."""
+    appetites = (random.random() for _ in range(50_000))
+    return timed(([part for part in PARTS if random.random() < a] for a in appetites), "--sort z")[1]
+
+
+def sift(name, receipts, options):
+    lines, seconds = timed(receipts, options)
     timing = f"{name}: {seconds:.1f} s of processor time"
     print(timing)
-    assert run.returncode == 0 and seconds < 56, timing
-    return summary.splitlines()[2:]
+
+    # A slow or busy machine gets that much longer.
+    assert seconds < 56 or seconds < 56 * easy_seconds() / 9, timing
+    return lines
 
 
 def lacking(count, weights):

@@ -417,31 +417,37 @@ proof fn z_starts(
   prove by_hand.is_shorter([], premise)
 }
 
+spec fn is_z(z: Int, pile: [Receipt], premise: [Product], product: Product) -> Bool {
+  every halves: Int {
+    by_hand.has_z(pile, premise, product, halves) == (halves <= z)
+  }
+}
+
 proof fn z_is_found(
   rule: Share,
   pile: [Receipt],
   premise: [Product],
   product: Product,
-  square: Int,
+  reached: Int,
+  missed: Int,
   root: Int,
 ) {
   require is_share(rule, pile, premise, product),
     root >= 0,
-    root * root <= square < (root + 1) * (root + 1)
-  require all_reach(square, rule, pile, premise, product, premise.size)
-  require not all_reach(square + 1, rule, pile, premise, product, premise.size)
-  claim every halves: Int {
-    by_hand.has_z(pile, premise, product, halves) == (halves <= root)
-  }
+    root * root <= reached,
+    missed <= (root + 1) * (root + 1)
+  require all_reach(reached, rule, pile, premise, product, premise.size)
+  require not all_reach(missed, rule, pile, premise, product, premise.size)
+  claim is_z(root, pile, premise, product)
 
   prove every halves: Int {
     by_hand.has_z(pile, premise, product, halves) == (halves <= root)
   } by {
     if halves > 0 {
       (low, high) = if halves <= root {
-        (halves * halves, square)
+        (halves * halves, reached)
       } else {
-        (square + 1, halves * halves)
+        (missed, halves * halves)
       }
 
       prove every form: Products {
