@@ -25,6 +25,9 @@ def kept(options):
     return int(re.search(r"Kept ([\d,]+)", report)[1].replace(",", ""))
 
 
-random.seed(9)
-save_random(20_000)
-assert kept(SUGGESTED) == 0, (SUGGESTED, kept(SUGGESTED))
+# Luck goes furthest where two products meet by chance nearly as often as the minimum asks. So the
+# narrower the range, the higher the minimum that it needs.
+for products in (20_000, 10_000, 4000, 2300):
+    random.seed(9)
+    save_random(products)
+    assert kept(SUGGESTED) == 0, (products, SUGGESTED, kept(SUGGESTED))
