@@ -92,9 +92,20 @@ gain is its lowest against any shorter form, including chance and those that are
 its z, and the two may come from different forms. Bars are compared exactly, before rounding, and a
 rule that's exactly at one is kept. A rule that misses both is counted under gain alone.
 
-For a large pile, start with `--min-z 5 --min-gain 2`. But z is rough on small counts: two rare
-products that meet on just a few receipts can get a high one by accident, so look at `together` too.
-And among many rules, a few can still pass by luck.
+For a large pile, start with `--min-count 50 --min-z 5 --min-gain 2`. **The bars need that minimum.**
+z is rough on small counts, so two rare products that meet on just a few receipts can get a high one
+by accident, and a large pile has millions of such pairs. On a million receipts of 12 products drawn
+at random, every rule is luck, and those bars keep this many:
+
+| Range of products | `-m 4` | `-m 5` | `-m 10` | `-m 20` | `-m 50` |
+|-:|-:|-:|-:|-:|-:|
+| 20,000 | 151,696 | 9,816 | 0 | 0 | 0 |
+| 10,000 | 7,280 | 7,280 | 140 | 0 | 0 |
+| 4,000 | 316 | 52 | 52 | 52 | 0 |
+
+So 20 is often enough, but with less you may get a hundred thousand rules that mean nothing. A
+larger pile can need more: ten million receipts from a range of 7,500 kept 26 with `-m 50`, and none
+with `-m 100`.
 
 These options cost no work, and don't change the sets that are found. With 4.4 million rules of up to
 4 products, those bars add well under a second. Showing them all with `--sort z` adds about a second,
@@ -221,6 +232,7 @@ Only tested:
 - **CSV.** That's its rows, their order and numbers, and its quoting. It's read back by Python's CSV
   reader and compared with the usual table, with odd names and incomplete searches. Over two million
   rows take under twice the table's processor time, and usually the same (test/spreadsheet.py).
+- **The suggested options.** They keep no rule of four random piles (test/advice.py).
 - **The work limit's prices,** and that the search pays for its work. Indexing the receipts,
   which counts the pairs of the 64 commonest products, isn't paid for. A search that's cut short
   stops at the same place on one to eight cores, from a file or a pipe, and with the receipts in any
