@@ -1,11 +1,7 @@
 # Notes
 
 ## Open questions
-- Should an incomplete CSV keep its `INCOMPLETE` line? The ticket for `--csv` leaves out the lines
-  above the table, but SPEC.md and rules 2 and 3 have the report say that it's incomplete. A saved
-  file has no exit code or standard error, and would pass for a whole one. So that one line stays,
-  above the headings, just if the work limit is reached. A program that expects the headings first
-  has to check the exit code.
+None.
 
 ## Rules that must always hold
 1. Every count is what I'd get by going through the receipts by hand. A product that's on a receipt
@@ -27,6 +23,8 @@
 11. No receipt ever takes anything from a second line or a second file. A quote has to close on the
     line where it opens, or the input is refused at that line.
 12. Several files give just the report of one file that has all of their receipts.
+13. An incomplete CSV keeps its `INCOMPLETE` line, above the headings, so that a saved file can't pass
+    for a whole one. A complete one begins with the headings.
 
 ## Other rules
 - Names are compared exactly, so `Tea` isn't `tea`. Spaces around a name, and byte-order marks before
