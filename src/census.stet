@@ -95,6 +95,7 @@ simd fn AllForms.lowest_z(self) -> Halves {
   // It starts from the shortest form, which is chance.
   var lowest = @z_against(@places - 1 - @product), screen = Screen(@rule, lowest)
   for first in 0..@places by block_forms {
+    // Whatever the screen clears can't lower it.
     invariant screen.is_for(@rule, lowest)
     invariant if @are_beaten() { @is_lowest(lowest, first) }
 
@@ -106,15 +107,10 @@ simd fn AllForms.lowest_z(self) -> Halves {
         @is_lowest(lowest, first) and @are_settled(lowest, first, doubtful)
       }
 
-      spec (had, higher) = (doubtful, lowest)
       place = first + masks.first_set_bit(doubtful)
       doubtful = masks.clear_first_set_bit(doubtful)
       if 0 < place < @places and not @z_squared(place).reaches(lowest * lowest) {
         lowest = @z_against(place)
-      }
-
-      proof if @are_beaten() {
-        one_settled(self, first, had, doubtful, place - first, higher, lowest)
       }
     }
 

@@ -125,7 +125,8 @@ fn Forms.z_by_walk(self, rule: Form, most_steps: Size) -> Halves? {
 }
 
 // Lowers `so_far` by the forms that leave out some of the first `end` products of this one's
-// premise. Products are left out from the last to the first, so no form is met twice.
+// premise. Products are left out from the last to the first, so no form is met twice. Each
+// takes one of the `steps`, and it returns none if they run out.
 //
 // Unlike gain, z needn't be lowest against the best share, since it also falls as a form has more
 // receipts. But among some forms it's no lower than it would be against their best share with their
@@ -146,7 +147,6 @@ fn Forms.lowest_z_squared(
   }
 
   steps = try Size.of(steps - end)
-
   var lowest = so_far, shortest = @without(form.set, form.position)
   proof if is_valid {
     premise_is_a_set(self, form)

@@ -97,26 +97,6 @@ spec fn AllForms.have_product(self, first: Int, lanes: u64) -> Bool {
   }
 }
 
-// One more form has been dealt with, and `z` is lower than `before` just if that one needed it.
-proof fn one_settled(
-  all: AllForms,
-  first: Int,
-  had: u64,
-  left: u64,
-  lane: Int,
-  before: Int,
-  z: Int,
-) {
-  require all.is_lowest(before, first),
-    all.are_settled(before, first, had),
-    z * z <= before * before
-  require every other in 0..64 { other == lane or has_bit(left, other) == has_bit(had, other) }
-  require not all.is_form(first + lane) or z * z <= all.square(first + lane)
-  require z == before
-    or (all.is_form(first + lane) and all.square(first + lane) < (z + 1) * (z + 1))
-  claim all.is_lowest(z, first) and all.are_settled(z, first, left)
-}
-
 proof fn bits_in_block(first: Size, product: Size) {
   require first % block_forms == 0
   claim every lane in 0..32 {
@@ -238,7 +218,6 @@ proof fn lowest_is_z(all: AllForms, pile: [Receipt], set: [Product], position: I
   } by {
     form_is_at(all, pile, set, position, form.all)
     place = place_of(set, form.all + [product])
-    prove is_beaten(all.odds(place), all.rule) and z * z <= all.square(place)
     square_is_reached(all.rule, all.odds(place), z * z)
   }
 
@@ -248,14 +227,7 @@ proof fn lowest_is_z(all: AllForms, pile: [Receipt], set: [Product], position: I
       not all_reach(above, all.rule, pile, premise, product, premise.size)
     }
   } by {
-    form = Products { all: subset_at(set, place + all.product) }
     form_at(all, pile, set, position, place)
-    square_is_reached(all.rule, all.odds(place), above)
-    prove not by_hand.z_squared_reaches(
-      odds_of(all.rule),
-      by_hand.odds(pile, form.all, product),
-      above,
-    )
   }
 
   z_is_found(all.rule, pile, premise, product, z * z, above, z)

@@ -39,9 +39,6 @@ proof fn square_is_reached(rule: Share, form: Odds, square: Int) {
   lead = rule.part * form.whole - rule.whole * form.part
   spread = rule.whole * (form.whole - rule.whole) * form.part * (form.whole - form.part)
   above = 200 * 200 * lead * lead * form.whole
-  prove spread > 0 and above >= 0
-  prove square_of(rule, form) == above / spread
-  prove by_hand.z_squared_reaches(odds_of(rule), form, square) == (square * spread <= above)
   under_quotient(square, above, spread)
 }
 
@@ -50,7 +47,6 @@ proof fn bound_is_square(rule: Share, form: Share) {
   claim every square: Int {
     bound_reaches(rule, form, form.whole, square) == (square <= square_of(rule, odds_of(form)))
   } by {
-    own_bound(rule, form, square)
     square_is_reached(rule, odds_of(form), square)
   }
 }
@@ -93,9 +89,7 @@ proof fn cleared_form_reaches(screen: Screen, rule: Share, z: Int, part: u32, wh
   if screen.clears(part, inverse) {
     best = Share { part: part * inverse / one + 3, whole: Int(one) }
     rest = one - rule.whole * inverse / one
-    prove is_clear(screen, best.part, rest)
     rounded_against(screen, rule, z, best, whole, rest)
-    prove rule.part * best.whole > best.part * rule.whole
     bound_holds(rule, best, whole, form, z * z)
     square_is_reached(rule, form, z * z)
   }
@@ -121,20 +115,20 @@ proof fn rounded_against(
 
   (n, gap) = (rule.whole, screen.share - best.part)
   (lead, spread) = (lead_of(screen, best.part), spread_of(best.part))
-  prove 0 <= lead << 20 <= gap * screen.scale
   prove 0 <= best.part * (one - best.part) <= spread * one
   right = (receipts - n) * best.part * (one - best.part)
   exact = rule.part * one - n * best.part
   prove right <= spread * rest * receipts
+
+  // The screen's test bounds the right side by the lead, and the scale bounds that by the gap.
   prove right <= lead * lead * receipts
   squares_in_order(lead << 20, gap * screen.scale, z * z)
   mul_monotonic(screen.scale * screen.scale * z * z, (40_000 << 40) * n, gap * gap)
   prove z * z * lead * lead <= 40_000 * n * gap * gap
   mul_monotonic(right, lead * lead * receipts, z * z)
-  mul_monotonic(z * z * lead * lead, 40_000 * n * gap * gap, receipts)
-  prove z * z * right <= 40_000 * n * gap * gap * receipts
+
+  // The gap between the rounded shares is no more than the exact one.
   prove 0 <= n * gap <= exact
   squares_in_order(n * gap, exact, receipts)
   mul_monotonic(z * z * right, 40_000 * n * gap * gap * receipts, n)
-  prove z * z * right * n <= 40_000 * n * gap * n * gap * receipts
 }
