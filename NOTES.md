@@ -36,8 +36,8 @@ None.
   "standard input".
 - A file that becomes shorter while it's being read is refused.
 - Empty cells are ignored. A row with no products isn't a receipt, and so doesn't affect any lift.
-- Bad quoting, a lone CR or bytes that aren't UTF-8 are refused, with the line of the first fault. A
-  name with a quote in it has to be quoted, as in `"12"" pizza"`.
+- Bad quoting, a lone CR outside quotes or bytes that aren't UTF-8 are refused, with the line of the
+  first fault. A name with a quote in it has to be quoted, as in `"12"" pizza"`.
 - Chance is a shorter form: the rule with nothing on its left. So a rule is dropped if its product is
   no likelier with the others than on any receipt, and products that repel each other aren't reported.
 - "Better" means by any amount, compared exactly. Without `--min-z` there's no test of significance,

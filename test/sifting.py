@@ -103,6 +103,12 @@ check(shop(20_000, 4000), 3, 4, unsifted + bars, too_little_work=(400,))
 # Long rules, most of whose forms are ruled out without being looked at.
 check(mixed_appetites(2000, 9), 5, 9, unsifted + [("1.02", "1.00", "z")], too_little_work=(10,))
 
+# A kit whose parts go missing unevenly, so that few forms are ruled out and the rest are screened.
+parts = [f"p{number}" for number in range(10)]
+lost = (random.choices(parts, [1.2**number for number in range(10)], k=3) for _ in range(200))
+kit = [parts] * 200 + [[part for part in parts if part not in some] for some in lost]
+check(kit, 5, 10, unsifted + [("1.01", "2.00", "z")], copies=100)
+
 # Twenty million receipts, so that z's arithmetic outgrows 128 bits.
 pile = [["a", "b"]] * 7 + [["a", "b", "c"]] * 2 + [["a"], ["b"], ["c"]] + [["d"]] * 8
 check(pile, 1, 3, unsifted + [("1.10", "1000.00", "z")], copies=1_000_000)
