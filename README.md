@@ -61,8 +61,8 @@ the work limit is reached, it's 1, and the report begins with `INCOMPLETE` and t
 sets may be missing. The counts and rules that it does print are still exact.
 
 A search of more than about 150,000 frequent products needs a higher `--max-work`, however quick it
-is, since every pair of them is paid for. Two million products that are sold in pairs need
-`--max-work 100000000`, and take under 3 s.
+is, since every pair of them is paid for. With `--max-work 100000000`, two million products that are
+sold in pairs take about 3 s.
 
 ## Telling good rules from luck and trifles
 
@@ -240,8 +240,8 @@ Only tested:
   instructions of the machine that they run on.
 - **Time.** Sixteen cores use under three times one core's processor time, on four small piles
   (test/more_cores.py). Catalogues of four shapes, with up to two million products, take under
-  twenty times as long as an eighth of them (test/wide_catalogue.py). The default limit's half minute on very long receipts is tested by hand
-  (slow/long_receipts.py). On one pile, two million rules of up to 18 products are sifted in under
-  40 s of processor time, and usually in 7 (test/sifting.py). On four kits where few forms can be
-  skipped, five million of up to 19 take under 56 s of it, and usually 20 (test/long_rules.py). The
-  work limit doesn't cover sifting.
+  twenty times as long as an eighth of them (test/wide_catalogue.py). The default limit's half
+  minute on very long receipts is tested by hand (slow/long_receipts.py). On one pile, two million
+  rules of up to 18 products are sifted in under 40 s of processor time, and usually in 7
+  (test/sifting.py). On four kits where few forms can be skipped, five million of up to 19 take
+  under 56 s of it, and usually 20 (test/long_rules.py). The work limit doesn't cover sifting.
