@@ -109,7 +109,8 @@ test "a file that's named twice counts twice, beside an empty one and standard i
 }
 
 test "standard input can't be named twice" with scenarios {
-  with_tool(() => expect_refusal(each("- -", "- in -"), "standard input can only be named once"))
+  files = each("- -", "- in -", "gone.csv - -")  // It's refused before any file is opened.
+  with_tool(() => expect_refusal(files, "standard input can only be named once"))
 }
 
 test "of several files, the first fault is named with its file and its own line" with scenarios {
@@ -666,5 +667,120 @@ test "CSV that the work limit cut short still says so" with scenarios {
       stdout: warning + table,
       stderr: "together: the report is incomplete; raise --max-work or --min-count\n",
     }
+  })
+}
+
+test "a space can separate quoted names, and a capital makes another product" with scenarios {
+  input = "tea  \"jam, red\" \nTea tea tea\n \n\"iced tea\" tea \"jam, red\"\n"
+  stdout = """
+    Read 3 receipts with 4 products.
+    Found 8 sets of up to 2 products on at least 1 receipt.
+
+    receipts  set
+           3  tea
+           2  "jam, red"
+           1  Tea
+           1  iced tea
+           2  tea and "jam, red"
+           1  tea and Tea
+           1  tea and iced tea
+           1  "jam, red" and iced tea
+
+    """
+  with_tool(() => {
+    expect run_command("-m 1 -s 2 --sets --separator space", input: input)
+      == CommandResult { stdout }
+  })
+}
+
+test "a longer rule is shown even if its shorter forms are no better than chance" with scenarios {
+  stdout = """
+    Read 4 receipts with 3 products.
+    Found 7 sets of up to 4 products on at least 1 receipt.
+    Kept 3 rules.
+
+    lift  together    out of   share   overall  rule
+    2.00         1         1  100.0%         2  gin and ice suggest limes
+    2.00         1         1  100.0%         2  gin and limes suggest ice
+    2.00         1         1  100.0%         2  ice and limes suggest gin
+
+    """
+  with_tool(() => {
+    expect run_command("-m 1", input: "gin,ice,limes\ngin\nice\nlimes\n")
+      == CommandResult { stdout }
+  })
+}
+
+test "a rule that only ties with a shorter form, or with chance, isn't shown" with scenarios {
+  stdout = """
+    Read 4 receipts with 4 products.
+    Found 8 sets of up to 4 products on at least 1 receipt.
+    Kept 2 rules.
+
+    lift  together    out of   share   overall  rule
+    2.00         2         2  100.0%         2  eggs suggests ham
+    2.00         2         2  100.0%         2  ham suggests eggs
+
+    """
+  with_tool(() => {
+    expect run_command("-m 1", input: "ham,bread,eggs\nham,eggs\nbread\nsoap\n")
+      == CommandResult { stdout }
+  })
+}
+
+test "a bar may have zeros before it, and sifted rules quote odd names" with scenarios {
+  input = repeated([(2, `salt and vinegar,a\b`), (2, "\"a\tb\",we suggest"), (1, "\"a\tb\"")])
+  stdout = """
+    Read 5 receipts with 4 products.
+    Found 6 sets of up to 4 products on at least 2 receipts.
+    Kept 4 rules.
+    Set aside 0 rules with a gain under 1.50.
+
+    lift  gain     z  together    out of   share   overall  rule
+    2.50  2.50  2.24         2         2  100.0%         2  a\\b suggests "salt and vinegar"
+    2.50  2.50  2.24         2         2  100.0%         2  "salt and vinegar" suggests a\\b
+    1.67  1.67  1.49         2         3   66.7%         2  "a\\u\{9}b" suggests "we suggest"
+    1.67  1.67  1.49         2         2  100.0%         3  "we suggest" suggests "a\\u\{9}b"
+
+    """
+  with_tool(() => {
+    expect run_command("-m 2 --min-gain 001.5", input: input) == CommandResult { stdout }
+  })
+}
+
+test "as CSV, a name that looks like a formula or a number is unaltered" with scenarios {
+  stdout = """
+    lift,gain,z,together,out of,share,overall,bought,suggests
+    1.33,1.33,1.15,2,3,66.7%,2,007,=A1
+    1.33,1.33,1.15,2,2,100.0%,3,=A1,007
+
+    """
+  with_tool(() => {
+    expect run_command("-m 2 --sort gain --csv", input: "=A1,007\n=A1,007\n007\nmilk\n")
+      == CommandResult { stdout }
+  })
+}
+
+test "with no work, CSV still lists the single products that reach the minimum" with scenarios {
+  stdout = """
+    INCOMPLETE: the work limit was reached. Sets and rules of 2 or more products may be missing.
+    receipts,set
+    3,tea
+    2,jam
+
+    """
+  stderr = "together: the report is incomplete; raise --max-work or --min-count\n"
+  with_tool(() => {
+    expect run_command("-m 2 --max-work 0 --sets --csv", input: "tea,jam\ntea,jam\ntea,milk\n")
+      == CommandResult { exit_code: 1, stdout, stderr }
+  })
+}
+
+test "a fault in standard input comes before a later file that's missing" with scenarios {
+  stderr = "together: \"standard input\": line 2: a CR isn't followed by an LF\n"
+  with_tool(() => {
+    scenarios.write_file("monday.csv", "tea,jam\nmilk\nbread\n")
+    expect run_command("-m 1 monday.csv - gone.csv", input: "tea\njam\rmilk\n")
+      == CommandResult { exit_code: 2, stderr }
   })
 }
