@@ -1,12 +1,16 @@
 #!/usr/bin/env python3
 """Times the default work limit on very long receipts. It needs four idle cores, and takes a minute
 or two, so run it by hand: stet build && PROGRAM=tmp/main slow/long_receipts.py"""
-import os
 import random
-import resource
-import subprocess
+import sys
 import tempfile
 import time
+from pathlib import Path
+
+sys.path.insert(0, str(Path(__file__).resolve().parent.parent / "test"))
+
+from piles import as_input, at_random, save
+from program import start, timed
 
 EXPECTED = """\
 INCOMPLETE: the work limit was reached. Sets and rules of 2 or more products may be missing.
@@ -20,31 +24,25 @@ lift  together    out of   share   overall  rule
 """
 
 
-def processor_time():
-    return sum(resource.getrusage(resource.RUSAGE_CHILDREN)[:2])
+def side_by_side(path, cores, runs):
+    for process in [start(f"-m 40 {path}", cores) for _ in range(runs)]:
+        stdout, stderr = process.communicate()
+        assert (stdout.decode(), process.returncode) == (EXPECTED, 1), (stdout, stderr)
 
 
-def timed(path, cores):
+def time_on(path, cores):
     """Returns the seconds that a run takes, and its processor time. Busy cores slow each other
     down, so it makes enough runs side by side to keep four busy."""
-    started, used = time.monotonic(), processor_time()
-    env = {**os.environ, "STET_CORES": str(cores)}
-    command = [env["PROGRAM"], "-m", "40", path]
-    pipes = {"stdout": subprocess.PIPE, "stderr": subprocess.PIPE, "text": True}
-    runs = [subprocess.Popen(command, env=env, **pipes) for _ in range(4 // cores)]
-    results = [(run.communicate()[0], run.returncode) for run in runs]
-    seconds, used = time.monotonic() - started, (processor_time() - used) / len(runs)
+    started, runs = time.monotonic(), 4 // cores
+    _, used = timed(lambda: side_by_side(path, cores, runs))
+    seconds, used = time.monotonic() - started, used / runs
     print(f"STET_CORES={cores}: {seconds:.0f} s, and {used:.0f} s of processor time")
-    assert set(results) == {(EXPECTED, 1)}, results
     return seconds, used
 
 
 random.seed(1)
-with tempfile.NamedTemporaryFile("w") as file:
-    for _ in range(300):
-        print(",".join(f"p{number}" for number in random.sample(range(100_000), 20_000)), file=file)
-    file.flush()
-
-    seconds, used = timed(file.name, cores=4)
+with tempfile.NamedTemporaryFile() as file:
+    save(file.name, as_input(at_random(300, 20_000, [f"p{number}" for number in range(100_000)])))
+    seconds, used = time_on(file.name, cores=4)
     assert seconds < 30, "it took more than half a minute"
-    assert used < 1.3 * timed(file.name, cores=1)[1], "more cores added work"
+    assert used < 1.3 * time_on(file.name, cores=1)[1], "more cores added work"

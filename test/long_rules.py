@@ -1,38 +1,34 @@
 #!/usr/bin/env python3
 """Five million rules of up to 19 products are sifted in 14 s on four cores, or 56 s on one."""
-import os
 import random
 import re
-import resource
-import subprocess
 from itertools import combinations
+
+from piles import as_input, mixed_appetites, save
+from program import start, timed
 
 PARTS = [f"p{number}" for number in range(19)]
 
 
-def timed(receipts, options):
-    """Returns the report's lines about its rules, and the processor time."""
-    with open("in", "w") as file:
-        file.writelines(",".join(receipt) + "\n" for receipt in receipts)
-    command = [os.environ["PROGRAM"], "in", "-m", "100", "-s", "19", *options.split()]
-    before = sum(resource.getrusage(resource.RUSAGE_CHILDREN)[:2])
-    with subprocess.Popen(command, stdout=subprocess.PIPE) as run:
-        summary = run.stdout.read(1000).decode().partition("\n\n")[0]
-        while run.stdout.read(1 << 20):
+def rule_totals(options):
+    """Returns the report's lines about its rules. The table is too large to keep."""
+    with start(f"in -m 100 -s 19 {options}") as process:
+        summary = process.stdout.read(1000).decode().partition("\n\n")[0]
+        while process.stdout.read(1 << 20):
             pass
-    seconds = sum(resource.getrusage(resource.RUSAGE_CHILDREN)[:2]) - before
-    assert run.returncode == 0, options
-    return summary.splitlines()[2:], seconds
+        assert process.wait() == 0, (options, process.stderr.read())
+    return summary.splitlines()[2:]
 
 
 def easy_seconds():
     """Times as many rules whose forms are nearly all ruled out, which is usually 9 s."""
-    appetites = (random.random() for _ in range(50_000))
-    return timed(([part for part in PARTS if random.random() < a] for a in appetites), "--sort z")[1]
+    save("in", as_input(mixed_appetites(50_000, 19)))
+    return timed(lambda: rule_totals("--sort z"))[1]
 
 
 def sift(name, receipts, options):
-    lines, seconds = timed(receipts, options)
+    save("in", as_input(receipts))
+    lines, seconds = timed(lambda: rule_totals(options))
     timing = f"{name}: {seconds:.1f} s of processor time"
     print(timing)
 

@@ -2,7 +2,8 @@
 """Compares the built program, $PROGRAM, with a plain pass over some large piles."""
 import random
 
-from plain import check, shop
+from piles import shop
+from plain import check
 
 random.seed(1)
 

@@ -2,47 +2,39 @@
 """A report is the same on any number of cores and in any order, even if it's cut short."""
 import os
 import random
-import subprocess
 
-from plain import plain_sets, printed_sets, shop
+from piles import as_input, save, shop
+from plain import plain_sets, printed_sets
+from program import report
 
 
-def report(path, options, cores, is_piped=False):
-    command = [os.environ["PROGRAM"], *options.split()]
+def redirected(path, options, cores, is_complete):
     with open(path, "rb") as file:
-        source = {"input": file.read()} if is_piped else {"stdin": file}
-        env = {**os.environ, "STET_CORES": str(cores)}
-        done = subprocess.run(command, capture_output=True, env=env, **source)
-    assert done.returncode == int(done.stdout.startswith(b"INCOMPLETE")), (options, done.stderr)
-    return done.stdout.decode()
-
-
-def save(path, receipts):
-    with open(path, "w") as file:
-        file.writelines(",".join(receipt) + "\n" for receipt in receipts)
+        return report(options, cores, is_complete, stdin=file)
 
 
 def check(receipts, copies, min_count, max_size, stops):
     """`stops` has work limits, each with the size that it stops in, or None if it's enough."""
-    save("given", receipts * copies)
+    save("given", as_input(receipts) * copies)
     mixed = [random.sample(receipt, len(receipt)) for receipt in receipts] * copies
     random.shuffle(mixed)
-    save("mixed", mixed)
+    piped = as_input(mixed)
+    save("mixed", piped)
     assert os.path.getsize("given") > 4 << 20, "a pipe would be read on one core"
 
     sets = plain_sets(receipts, min_count, max_size, copies)
     for work, size in stops.items():
+        is_complete = size is None
         for listing in ("", "--sets"):
             options = f"-m {min_count} -s {max_size} --max-work {work} {listing}"
-            expected = report("given", options, cores=1)
-            assert report("given", options, cores=3) == expected, options
-            assert report("mixed", options, cores=8) == expected, options
-            assert report("mixed", options, cores=2, is_piped=True) == expected, options
+            expected = redirected("given", options, 1, is_complete)
+            assert redirected("given", options, 3, is_complete) == expected, options
+            assert redirected("mixed", options, 8, is_complete) == expected, options
+            assert report(options, 2, is_complete, piped=piped) == expected, options
 
-        summary, _, table = expected.partition("\n\n")
-        found = printed_sets(table.splitlines()[1:])
-        if size is None:
-            assert not summary.startswith("INCOMPLETE") and found == sets, options
+        summary, found = expected.partition("\n\n")[0], printed_sets(expected)
+        if is_complete:
+            assert found == sets, options
             continue
 
         # It stopped partway through that size, and has all of the smaller ones.

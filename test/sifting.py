@@ -1,26 +1,14 @@
 #!/usr/bin/env python3
 """Compares sifted reports with the plain report, sifted by hand, and times millions of rules."""
-import os
 import random
 import re
-import resource
-import subprocess
 from fractions import Fraction
 from itertools import combinations
 from math import floor, isqrt
 
-from plain import names_in, plain_sets, shop
-
-
-def save(receipts, copies=1):
-    with open("in", "w") as file:
-        file.write("".join(",".join(receipt) + "\n" for receipt in receipts) * copies)
-
-
-def report(options, cores=4):
-    env = {**os.environ, "STET_CORES": str(cores)}
-    done = subprocess.run([env["PROGRAM"], "in", *options.split()], capture_output=True, env=env)
-    return done.returncode, done.stdout.decode().splitlines()
+from piles import as_input, mixed_appetites, save, shop
+from plain import names_in, plain_sets
+from program import report, timed
 
 
 def measures(line, counts):
@@ -70,12 +58,12 @@ def sifted(plain, measured, min_gain, min_z, order):
 
 
 def check(receipts, min_count, max_size, siftings, copies=1, too_little_work=()):
-    save(receipts, copies)
+    save("in", as_input(receipts) * copies)
     counts = {(): len(receipts) * copies, **plain_sets(receipts, min_count, max_size, copies)}
     for work in (100_000, *too_little_work):
-        limits = f"-m {min_count} -s {max_size} --max-work {work}"
-        code, plain = report(limits)
-        assert code == int(work in too_little_work), limits
+        limits = f"in -m {min_count} -s {max_size} --max-work {work}"
+        is_complete = work not in too_little_work
+        plain = report(limits, 4, is_complete).splitlines()
         measured = [measures(line, counts) for line in plain[plain.index("") + 2 :]]
         for min_gain, min_z, order in siftings:
             options = f"{limits} --sort {order}"
@@ -83,14 +71,8 @@ def check(receipts, min_count, max_size, siftings, copies=1, too_little_work=())
             options += f" --min-z {min_z}" if min_z else ""
             expected = sifted(plain, measured, min_gain, min_z, order)
             assert "" in expected, ("no rule is shown", options)
-            assert report(options, random.choice([1, 3, 8])) == (code, expected), options
-
-
-def mixed_appetites(receipts, products):
-    """Big baskets hold more of everything, so even very long rules beat their shorter forms."""
-    appetites = (random.random() for _ in range(receipts))
-    baskets = ([f"p{i}" for i in range(products) if random.random() < a] for a in appetites)
-    return [basket for basket in baskets if basket]
+            cores = random.choice([1, 3, 8])
+            assert report(options, cores, is_complete).splitlines() == expected, options
 
 
 random.seed(4)
@@ -114,10 +96,8 @@ pile = [["a", "b"]] * 7 + [["a", "b", "c"]] * 2 + [["a"], ["b"], ["c"]] + [["d"]
 check(pile, 1, 3, unsifted + [("1.10", "1000.00", "z")], copies=1_000_000)
 
 # Millions of rules, with billions of shorter forms in all.
-save(mixed_appetites(20_000, 18))
-before = sum(resource.getrusage(resource.RUSAGE_CHILDREN)[:2])
-code, lines = report("-m 1 -s 18 --min-z 40")
-seconds = sum(resource.getrusage(resource.RUSAGE_CHILDREN)[:2]) - before
+save("in", as_input(mixed_appetites(20_000, 18)))
+lines, seconds = timed(lambda: report("in -m 1 -s 18 --min-z 40", cores=4).splitlines())
 print(lines[3], f"{seconds:.1f} s of processor time")
-assert code == 0 and re.match(r"Set aside 2,\d{3},\d{3} rules", lines[3]), lines[:4]
+assert re.match(r"Set aside 2,\d{3},\d{3} rules", lines[3]), lines[:4]
 assert seconds < 40, "sifting took too long"

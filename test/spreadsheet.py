@@ -2,29 +2,20 @@
 """Compares --csv with the usual table, split by hand, and times millions of rows."""
 import csv
 import io
-import os
 import random
 import re
-import resource
-import subprocess
 
-from plain import shop
+from piles import at_random, save, shop
+from program import run, timed
 
 # A name with a verb in it is quoted, so the first verb outside quotes is the rule's.
 RULE = re.compile(r'((?:"(?:[^"\\]|\\.)*"|[^"])+?) suggests? (.+)')
 
 
-def save(receipts, copies=1):
+def quoted_input(receipts):
     text = io.StringIO()
     csv.writer(text, quoting=csv.QUOTE_ALL).writerows(receipts)
-    with open("in", "wb") as file:
-        file.write(text.getvalue().encode() * copies)
-
-
-def report(options, cores=4, stdout=subprocess.PIPE):
-    env = {**os.environ, "STET_CORES": str(cores)}
-    command = [env["PROGRAM"], "in", *options.split()]
-    return subprocess.run(command, stdout=stdout, stderr=subprocess.PIPE, env=env)
+    return text.getvalue()
 
 
 def split_by_hand(table):
@@ -42,14 +33,15 @@ def written(cell):
 
 
 def check(options, exit_code=0):
-    usual, done = report(options), report(f"{options} --csv", random.choice([1, 3, 8]))
-    assert usual.returncode == done.returncode == exit_code, options
+    usual = run(f"in {options}", cores=4)
+    done = run(f"in {options} --csv", cores=random.choice([1, 3, 8]))
+    assert usual.exit_code == done.exit_code == exit_code, options
     assert usual.stderr == done.stderr, options
 
-    summary, table = usual.stdout.decode().split("\n\n")
+    summary, table = usual.stdout.split("\n\n")
     warning = [summary.split("\n")[:1]] if exit_code == 1 else []
     rows = warning + split_by_hand(table)
-    text = done.stdout.decode()
+    text = done.stdout
     assert list(csv.reader(io.StringIO(text, newline=""), strict=True)) == rows, options
     assert text == "".join(",".join(map(written, row)) + "\n" for row in rows), options
 
@@ -62,32 +54,30 @@ def odd_name(number):
     return "".join(parts) + "x" * random.randint(0, 35) + str(number)
 
 
-def processor_seconds(options):
-    before = sum(resource.getrusage(resource.RUSAGE_CHILDREN)[:2])
+def write_out(options):
     with open("out", "wb") as file:
-        assert report(options, stdout=file).returncode == 0, options
-    return sum(resource.getrusage(resource.RUSAGE_CHILDREN)[:2]) - before
+        assert run(f"in {options}", cores=4, stdout=file).exit_code == 0, options
 
 
 random.seed(5)
 
 # Enough rows for many pieces, and names of every kind.
 names = {f"product {number}": odd_name(number) for number in range(4000)}
-save([names[name] for name in receipt] for receipt in shop(20_000, 4000))
+save("in", quoted_input([names[name] for name in receipt] for receipt in shop(20_000, 4000)))
 for options in ["", "--sets", "--sort z", "--min-gain 1.5 --min-z 2"]:
     check(f"-m 3 {options}")
     check(f"-m 3 --max-work 400 {options}", exit_code=1)
 
 # Counts of up to seven digits, and a lift of over a million.
-save([["a", "b"]] * 1_000_000 + [["a"], ["c", "d"]], copies=2)
+save("in", quoted_input([["a", "b"]] * 1_000_000 + [["a"], ["c", "d"]]) * 2)
 for options in ["", "--sets", "--sort gain"]:
     check(f"-m 1 {options}")
 
 # Millions of rows take about as long as the table.
-save(random.sample(list(names.values()), 12) for _ in range(3000))
+save("in", quoted_input(at_random(3000, 12, list(names.values()))))
 for options in ["-m 1", "-m 1 --sets"]:
-    usual = min(processor_seconds(options) for _ in range(3))
-    as_csv = min(processor_seconds(f"{options} --csv") for _ in range(3))
+    _, usual = timed(lambda: write_out(options), tries=3)
+    _, as_csv = timed(lambda: write_out(f"{options} --csv"), tries=3)
     with open("out", "rb") as file:
         rows = sum(1 for _ in file) - 1
     print(f"{options}: {rows:,} rows in {as_csv:.2f} s of processor time, against {usual:.2f} s")

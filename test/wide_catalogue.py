@@ -1,28 +1,21 @@
 #!/usr/bin/env python3
 """A wider catalogue takes time for its own receipts, and not for each pair of its products."""
-import os
 import random
-import resource
-import subprocess
+
+from piles import as_input, save
+from program import report, timed
 
 
-def timed(rows, options):
-    """Returns the report's totals, and the least processor time in three runs."""
-    with open("in", "w") as file:
-        file.writelines(",".join(row) + "\n" for row in rows)
-    command = [os.environ["PROGRAM"], "in", "--max-work", "100000000", *options.split()]
-    times = []
-    for _ in range(3):
-        before = sum(resource.getrusage(resource.RUSAGE_CHILDREN)[:2])
-        done = subprocess.run(command, capture_output=True, text=True, check=True)
-        times.append(sum(resource.getrusage(resource.RUSAGE_CHILDREN)[:2]) - before)
-    return done.stdout.partition("\n\n")[0].splitlines(), min(times)
+def totals_and_seconds(receipts, options):
+    save("in", as_input(receipts))
+    text, seconds = timed(lambda: report(f"in --max-work 100000000 {options}"), tries=3)
+    return text.partition("\n\n")[0].splitlines(), seconds
 
 
 def check(shape, size, options):
     """Returns the totals for a pile of that size, which is timed against an eighth of it."""
-    _, small = timed(shape(size // 8), options)
-    totals, large = timed(shape(size), options)
+    _, small = totals_and_seconds(shape(size // 8), options)
+    totals, large = totals_and_seconds(shape(size), options)
     times = f"{shape.__name__} {options}: {large:.2f} s, and {small:.2f} s for an eighth"
     print(times)
     assert large < 20 * small, times
