@@ -1,9 +1,10 @@
 // Words the results. A report can have millions of lines, so it's made a piece at a time.
 import parallel
-import unicode
+import ./labels { Labels, label }
 import ./level { Level }
+import ./page { Page, gap, room_for_names }
 import ./ranking { Column, Ranking, Rule }
-import ./receipts { Product, Receipts }
+import ./receipts { Receipts }
 import ./search { Found, Limits }
 import ./sifting { SetAside }
 
@@ -84,7 +85,7 @@ pub fn rule_table(
     heading.add("rule\n")
   }
 
-  labels = Labels(receipts, levels[0], format)
+  labels = labels_for(receipts, levels[0], format)
   Table {
     heading,
     levels,
@@ -146,7 +147,7 @@ pub fn set_table(receipts: Receipts, levels: [Level], format: Format) -> Table {
     levels,
     rows: :sets(rows),
     format,
-    labels: Labels(receipts, levels[0], format),
+    labels: labels_for(receipts, levels[0], format),
     count_width: width,
   }
 }
@@ -191,7 +192,7 @@ simd fn Table.rule_lines(self, rules: [Rule]) -> List<u8> {
 
         page.add_count(together, count_width)
         page.add_count(out_of, count_width)
-        page.add(share_columns[share])
+        page.add_share(share)
         page.add_count(overall[product], count_width)
         page.add_names(set, rule.position, @labels)
         if set.size == 2 { page.add(" suggests ") } else { page.add(" suggest ") }
@@ -244,205 +245,10 @@ fn Table.set_lines(self, rows: [SetRow]) -> List<u8> {
   page.finish()
 }
 
-// The column for each share, in tenths of a percent.
-const share_columns: List<[u8; 8]> = List.filled_by(1001, tenths => {
-  var column = [u8(0); 8]
-  column.copy_from("{tenths / 10}.{tenths % 10}%  ".pad_start(8))
-  column
-})
-
-// The spaces between columns.
-const gap = 2
-
-// A short label is copied with its whole cell, and what follows it is written over the excess.
-const cell_bytes = 32
-
-// The printed names of the frequent products, which are the first ones. A cell has a label and, in
-// its last byte, the label's size. That's 0 if the label is too long for it.
-type Labels {
-  cells: List<[u8; cell_bytes]>,
-  texts: List<Text>,
-  needs_csv_quotes: List<Bool> = [],  // one for each label, if they're for CSV
-}
-
-fn Labels.new(receipts: Receipts, singles: Level, format: Format) -> Labels {
+fn labels_for(receipts: Receipts, singles: Level, format: Format) -> Labels {
   texts = parallel.map(receipts.names[..singles.size()], name => label(name))
   match format {
     :aligned => Labels.of(texts)
     :csv => Labels.for_csv(texts)
   }
-}
-
-// Quotes are doubled once, here, so that a row only has to copy its labels.
-fn Labels.for_csv(texts: [Text]) -> Labels {
-  var labels = Labels.of(parallel.map(texts, text => text.replace(`"`, `""`)))
-  labels.needs_csv_quotes = texts.map(text => text.has(',') or text.has('"'))
-  labels
-}
-
-fn Labels.of(take texts: List<Text>) -> Labels {
-  cells = texts.map(text => {
-    var cell = [u8(0); cell_bytes]
-    if text.size < cell_bytes {
-      cell[..text.size].copy_from(text)
-      cell[cell_bytes - 1] = u8(text.size)
-    }
-
-    cell
-  })
-
-  Labels { cells, texts }
-}
-
-// Returns enough bytes for so many labels, and the word or LF after each. A long one makes its own.
-fn room_for_names(count: Size) -> Size { count * (cell_bytes + " and ".size) }
-
-// Text that's written into room made beforehand.
-type Page { bytes: List<u8>, size: Size = 0 }
-
-// Room is made this much ahead, so it's still in the cache when it's used.
-const spare_room = 4096
-
-fn Page.new(likely_room: Size) -> Page {
-  var bytes = List<u8>()
-  bytes.reserve_exact(likely_room + spare_room)
-  Page { bytes }
-}
-
-inline fn Page.make_room(edit self, room: Size) {
-  if @bytes.size - @size < room { @bytes.grow_to(@size + room + spare_room, 0) }
-}
-
-fn Page.finish(take self) -> List<u8> {
-  var bytes = take @bytes
-  bytes.truncate(@size)
-  bytes
-}
-
-inline fn Page.add(edit self, text: [u8]) {
-  @bytes[@size..@size + text.size].copy_from(text)
-  @size += text.size
-}
-
-const eight_spaces: u64 = 0x2020_2020_2020_2020
-
-// Writes a number at the right of a column, which has to be wide enough.
-inline fn Page.add_number(edit self, number: Size, width: Size) {
-  if number >= 100_000_000 {
-    @add("{number}".pad_start(width))
-  } else if width > 8 {
-    @bytes[@size..@size + width - 8].fill(' ')
-    @bytes.store_le64(@size + width - 8, eight_digits(number))
-    @size += width
-  } else {
-    @bytes.store_le64(@size, eight_digits(number) >> (8 * (8 - width)))
-    @size += width
-  }
-}
-
-// The digits of each number below 10,000, one in each byte, with the first in the lowest.
-const four_digits: List<u32> = List.filled_by(10_000, number => {
-  u32(
-    number / 1000 + ((number / 100 % 10) << 8) + ((number / 10 % 10) << 16) + ((number % 10) << 24)
-  )
-})
-
-// Returns the number's text, with spaces before it.
-inline fn eight_digits(number: Size) -> u64 {
-  require number < 100_000_000
-
-  digits = u64(four_digits[number / 10_000]) | (u64(four_digits[number % 10_000]) << 32)
-
-  // A digit's byte has one more bit than a space's.
-  blank_bits = (digits | (1 << 56)).trailing_zeros() / 8 * 8
-  digits | eight_spaces | ((eight_spaces >> 1) <<% blank_bits)
-}
-
-inline fn Page.add_count(edit self, count: Size, width: Size) {
-  @add_number(count, width)
-  @add("  ")
-}
-
-inline fn Page.add_hundredths(edit self, hundredths: Size, width: Size) {
-  @add_number(hundredths / 100, width - ".00".size)
-  @add(['.', '0' + u8(hundredths % 100 / 10), '0' + u8(hundredths % 10), ' ', ' '])
-}
-
-inline fn Page.add_label(edit self, product: Product, labels: Labels) {
-  cell = labels.cells[product]
-  if cell[cell_bytes - 1] == 0 {
-    @bytes.grow_by(labels.texts[product].size, 0)
-    @add(labels.texts[product])
-  } else {
-    @bytes[@size..@size + cell_bytes].copy_from(cell)
-    @size += cell[cell_bytes - 1]
-  }
-}
-
-// Writes "a, b and c", with the commonest product first.
-inline fn Page.add_names(edit self, set: [Product], left_out: Int?, labels: Labels) {
-  count = set.size - Int(left_out is not none)
-  for place in reverse 0..count {
-    @add_label(set[place + Int(place >= (left_out else count))], labels)
-    if place > 1 { @add(", ") } else if place == 1 { @add(" and ") }
-  }
-}
-
-// Writes a number with no padding.
-inline fn Page.add_digits(edit self, number: Size) {
-  if number >= 100_000_000 {
-    @add("{number}")
-  } else {
-    padded = eight_digits(number)
-    spaces = (padded ^ eight_spaces).trailing_zeros() / 8
-    @bytes.store_le64(@size, padded >> (8 * spaces))
-    @size += 8 - spaces
-  }
-}
-
-inline fn Page.add_csv_count(edit self, count: Size) {
-  @add_digits(count)
-  @add(",")
-}
-
-inline fn Page.add_csv_hundredths(edit self, hundredths: Size) {
-  @add_digits(hundredths / 100)
-  @add(['.', '0' + u8(hundredths % 100 / 10), '0' + u8(hundredths % 10), ','])
-}
-
-inline fn Page.add_csv_share(edit self, tenths: Size) {
-  @add_digits(tenths / 10)
-  @add(['.', '0' + u8(tenths % 10), '%', ','])
-}
-
-// Writes the names as one cell, from labels that were made for CSV.
-inline fn Page.add_csv_names(edit self, set: [Product], left_out: Int?, labels: Labels) {
-  // A list of three or more has a comma of its own.
-  var is_quoted = set.size - Int(left_out is not none) >= 3
-  for place, product in set {
-    if place != left_out and labels.needs_csv_quotes[product] { is_quoted = true }
-  }
-
-  if is_quoted { @add(`"`) }
-  @add_names(set, left_out, labels)
-  if is_quoted { @add(`"`) }
-}
-
-// Quotes a name that could be read as two products, or could break a line or control a terminal.
-fn label(name: Str) -> Text {
-  has_joining_word = unicode.words(name).any(word => word is "and" | "suggest" | "suggests")
-  has_odd_char = name.char_list().any(char => char is ',' | '"' or char.is_unsafe_to_print())
-  if not has_joining_word and not has_odd_char { return name }
-
-  var quoted = "\""
-  for char in name.chars {
-    if char is '"' | '\\' { quoted.push('\\') }
-    if char.is_unsafe_to_print() {
-      quoted.add("\\u\{{Int(char).hex(1)}}")
-    } else {
-      quoted.push_char(char)
-    }
-  }
-
-  quoted + "\""
 }

@@ -1,28 +1,8 @@
 import csv
-
-test "a name is quoted only if it could mislead" {
-  expect label("crème brûlée") == "crème brûlée" and label("sandwich") == "sandwich"
-  expect label("salt and pepper") == `"salt and pepper"`
-  expect label("salt\u{a0}and\u{a0}pepper") == "\"salt\u{a0}and\u{a0}pepper\""
-  expect label("nuts, salted") == `"nuts, salted"`
-  expect label(`12" a\b`) == `"12\" a\\b"`
-  expect label("a\nb\u{1b}") == `"a\u{a}b\u{1b}"`
-}
-
-test "labels are safe to print, and different names stay different" (a: Text, b: Text) {
-  expect not label(a).char_list().any(char => char.is_unsafe_to_print())
-  expect (label(a) == label(b)) == (a == b)
-}
+import ./labels { label }
 
 // It has no spare room, which could hide a write past what was asked for.
 fn page_with(room: Size) -> Page { Page { bytes: List.filled(room, u8(0)) } }
-
-test "a list of names reads as English" {
-  labels = Labels.of(["a", "b", "c"])
-  var page = page_with(room_for_names(3))
-  page.add_names([2, 1, 0], none, labels)
-  expect page.finish() == "a, b and c".bytes
-}
 
 test "numbers are printed as the library prints them" (number: u32, extra: u8) {
   width = "{number}".size + Int(extra % 20)
@@ -31,21 +11,6 @@ test "numbers are printed as the library prints them" (number: u32, extra: u8) {
   page.add_hundredths(number, width + 3)
   decimal = "{number / 100}.{(number % 100).zero_pad(2)}"
   expect page.finish() == "{"{number}".pad_start(width)}  {decimal.pad_start(width + 3)}  ".bytes
-}
-
-test "a label of any length is copied whole" (a: Text, times: u8) {
-  long = "0123456789".repeat(Int(times % 10)) + a
-  labels = Labels.of([long, "b", a])
-  var page = page_with(room_for_names(3))
-  page.add_names([2, 1, 0], 1, labels)
-  expect page.finish() == "{long} and {a}".bytes
-}
-
-test "a label on either side of a cell's size is copied whole" {
-  name = "x".repeat(each(30..=33))
-  var page = page_with(room_for_names(3))
-  page.add_names([0, 0, 0], none, Labels.of([name]))
-  expect page.finish() == "{name}, {name} and {name}".bytes
 }
 
 expect share_columns[0] == "  0.0%  ".bytes and share_columns[571] == " 57.1%  ".bytes
@@ -65,6 +30,28 @@ test "a number on either side of a power of ten has all of its digits" {
   var page = page_with(20)
   page.add_digits(number)
   expect page.finish() == "{number}".bytes
+}
+
+test "a list of names reads as English" {
+  labels = Labels.of(["a", "b", "c"])
+  var page = page_with(room_for_names(3))
+  page.add_names([2, 1, 0], none, labels)
+  expect page.finish() == "a, b and c".bytes
+}
+
+test "a label of any length is copied whole" (a: Text, times: u8) {
+  long = "0123456789".repeat(Int(times % 10)) + a
+  labels = Labels.of([long, "b", a])
+  var page = page_with(room_for_names(3))
+  page.add_names([2, 1, 0], 1, labels)
+  expect page.finish() == "{long} and {a}".bytes
+}
+
+test "a label on either side of a cell's size is copied whole" {
+  name = "x".repeat(each(30..=33))
+  var page = page_with(room_for_names(3))
+  page.add_names([0, 0, 0], none, Labels.of([name]))
+  expect page.finish() == "{name}, {name} and {name}".bytes
 }
 
 test "a CSV reader gets a list of names back whole, and it's quoted only if it has to be" (
