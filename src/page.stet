@@ -29,6 +29,27 @@ pub inline fn Page.add(edit self, text: [u8]) {
   @size += text.size
 }
 
+// How a number is written. A percentage is given in tenths.
+pub type Notation = count | hundredths | percent
+
+// Writes a number at the right of its column, and the gap after that.
+pub inline fn Page.add_aligned(edit self, number: Size, notation: Notation, width: Size) {
+  match notation {
+    :count => @add_count(number, width)
+    :hundredths => @add_hundredths(number, width)
+    :percent => @add(share_columns[number])
+  }
+}
+
+// Writes a number and the comma after it.
+pub inline fn Page.add_csv(edit self, number: Size, notation: Notation) {
+  match notation {
+    :count => @add_csv_count(number)
+    :hundredths => @add_csv_hundredths(number)
+    :percent => @add_csv_share(number)
+  }
+}
+
 const eight_spaces: u64 = 0x2020_2020_2020_2020
 
 // Writes a number at the right of a column, which has to be wide enough.
@@ -66,12 +87,12 @@ inline fn eight_digits(number: Size) -> u64 {
 // The spaces between columns.
 pub const gap = 2
 
-pub inline fn Page.add_count(edit self, count: Size, width: Size) {
+inline fn Page.add_count(edit self, count: Size, width: Size) {
   @add_number(count, width)
   @add("  ")
 }
 
-pub inline fn Page.add_hundredths(edit self, hundredths: Size, width: Size) {
+inline fn Page.add_hundredths(edit self, hundredths: Size, width: Size) {
   @add_number(hundredths / 100, width - ".00".size)
   @add(['.', '0' + u8(hundredths % 100 / 10), '0' + u8(hundredths % 10), ' ', ' '])
 }
@@ -82,8 +103,6 @@ const share_columns: List<[u8; 8]> = List.filled_by(1001, tenths => {
   column.copy_from("{tenths / 10}.{tenths % 10}%  ".pad_start(8))
   column
 })
-
-pub inline fn Page.add_share(edit self, tenths: Size) { @add(share_columns[tenths]) }
 
 // Returns enough bytes for so many labels, and the word or LF after each. A long one makes its own.
 pub fn room_for_names(count: Size) -> Size { count * (cell_bytes + " and ".size) }
@@ -120,17 +139,17 @@ inline fn Page.add_digits(edit self, number: Size) {
   }
 }
 
-pub inline fn Page.add_csv_count(edit self, count: Size) {
+inline fn Page.add_csv_count(edit self, count: Size) {
   @add_digits(count)
   @add(",")
 }
 
-pub inline fn Page.add_csv_hundredths(edit self, hundredths: Size) {
+inline fn Page.add_csv_hundredths(edit self, hundredths: Size) {
   @add_digits(hundredths / 100)
   @add(['.', '0' + u8(hundredths % 100 / 10), '0' + u8(hundredths % 10), ','])
 }
 
-pub inline fn Page.add_csv_share(edit self, tenths: Size) {
+inline fn Page.add_csv_share(edit self, tenths: Size) {
   @add_digits(tenths / 10)
   @add(['.', '0' + u8(tenths % 10), '%', ','])
 }

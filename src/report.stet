@@ -2,7 +2,7 @@
 import parallel
 import ./labels { Labels, label }
 import ./level { Level }
-import ./page { Page, gap, room_for_names }
+import ./page { Notation, Page, gap, room_for_names }
 import ./ranking { Column, Ranking, Rule }
 import ./receipts { Receipts }
 import ./search { Found, Limits }
@@ -40,19 +40,109 @@ pub type Table {
   rows: Rows,
   format: Format,
   labels: Labels,
-  count_width: Size,
-  lift_width: Size = 0,
-  measure_widths: MeasureWidths? = none,
 }
+
+type Rows = rules(Ranking, RuleColumns) | sets(List<SetRow>, count_width: Size)
+
+pub fn Table.pieces(self) -> Size {
+  match @rows {
+    :rules(rules, _) => rules.pieces()
+    :sets(sets, _) => sets.size.ceil_div(piece_lines)
+  }
+}
+
+pub fn Table.piece(self, number: Size) -> List<u8> {
+  match @rows {
+    :rules(rules, columns) => @rule_lines(rules.piece(number), columns)
+    :sets(sets, count_width) => @set_lines(sets.chunk_up_to(number, piece_lines), count_width)
+  }
+}
+
+fn labels_for(receipts: Receipts, singles: Level, format: Format) -> Labels {
+  texts = parallel.map(receipts.names[..singles.size()], name => label(name))
+  match format {
+    :aligned => Labels.of(texts)
+    :csv => Labels.for_csv(texts)
+  }
+}
+
+// A column of counts has room for its title, and for a count of every receipt.
+fn width_of_counts(title: Str, receipts: Receipts) -> Size {
+  max(title.size, "{receipts.total}".size)
+}
+
+// A number in a rule's row.
+table Figure | title: Str | notation: Notation {
+  lift       | "lift"     | :hundredths
+  gain       | "gain"     | :hundredths
+  z          | "z"        | :hundredths
+  together   | "together" | :count
+  out_of     | "out of"   | :count
+  share      | "share"    | :percent
+  overall    | "overall"  | :count
+}
+
+// `overall` is how many receipts the suggested product is on.
+inline fn Figure.of(self, rule: Rule, overall: Size) -> Size {
+  (together, out_of) = (Size(rule.count), Size(rule.premise_count))
+  match self {
+    :lift => rule.lift
+    :gain => rule.measures.gain
+    :z => rule.measures.z
+    :together => together
+    :out_of => out_of
+    :share => (2000 * together + out_of) / (2 * out_of)
+    :overall => overall
+  }
+}
+
+// The columns that come before a rule's names. Only sifted rules have those for gain and z.
+type RuleColumns { lift_width: Size, measure_widths: MeasureWidths?, count_width: Size }
 
 data MeasureWidths { gain: Size, z: Size }
 
-type Rows = rules(Ranking) | sets(List<SetRow>)
+fn RuleColumns.new(rules: Ranking, receipts: Receipts, has_measures: Bool) -> RuleColumns {
+  RuleColumns {
+    lift_width: width_of(rules, :lift),
+    measure_widths: if has_measures {
+      MeasureWidths { gain: width_of(rules, :gain), z: width_of(rules, :z) }
+    } else {
+      none
+    },
+    count_width: width_of_counts(Figure.together.title, receipts),
+  }
+}
 
-data SetRow { set_size: Size, index: Size }
+// Visits each column's figure and its aligned width, from left to right. The headings, the rows and
+// their room all come from here. It isn't a loop, since that would make every row look up what its
+// figures are.
+inline fn RuleColumns.each(self, visit: fn(Figure, Size)) {
+  visit(:lift, @lift_width)
+  if @measure_widths is some(widths) {
+    visit(:gain, widths.gain)
+    visit(:z, widths.z)
+  }
 
-// A piece of this many sets stays in the cache until it's written.
-const piece_lines = 4096
+  visit(:together, @count_width)
+  visit(:out_of, @count_width)
+  visit(:share, "100.0%".size)
+  visit(:overall, @count_width)
+}
+
+fn RuleColumns.titles(self, format: Format) -> Text {
+  var titles = ""
+  @each((figure, width) => titles.add(match format {
+    :aligned => "{figure.title.pad_start(width)}  "
+    :csv => "{figure.title},"
+  }))
+
+  titles
+}
+
+// No column's title is wider than its narrowest number.
+fn width_of(rules: Ranking, column: Column) -> Size {
+  "{(rules.highest(column) else 0) / 100}.00".size
+}
 
 // Rules that were sifted have a `set_aside`, and get columns for their gain and z.
 pub fn rule_table(
@@ -62,45 +152,16 @@ pub fn rule_table(
   format: Format,
   set_aside: SetAside? = none,
 ) -> Table {
-  var heading = match format {
+  columns = RuleColumns(rules, receipts, has_measures: set_aside is not none)
+  titles = columns.titles(format)
+  heading = match format {
     :aligned => rule_counts(rules.size, set_aside)
-    :csv => csv_rule_heading(set_aside is not none)
-  }
-
-  lift_width = width_of(rules, :lift)
-  measure_widths =
-    set_aside.map(_ => MeasureWidths { gain: width_of(rules, :gain), z: width_of(rules, :z) })
-  width = max("together".size, "{receipts.total}".size)
-  if format is :aligned and rules.size > 0 {
-    heading.add("\n{"lift".pad_start(lift_width)}  ")
-    if measure_widths is some(measures) {
-      heading.add("{"gain".pad_start(measures.gain)}  {"z".pad_start(measures.z)}  ")
-    }
-
-    widths = [width, width, "100.0%".size, width]
-    for i, title in ["together", "out of", "share", "overall"] {
-      heading.add("{title.pad_start(widths[i])}  ")
-    }
-
-    heading.add("rule\n")
+      + if rules.size == 0 { "" } else { "\n{titles}rule\n" }
+    :csv => "{titles}bought,suggests\n"
   }
 
   labels = labels_for(receipts, levels[0], format)
-  Table {
-    heading,
-    levels,
-    rows: :rules(rules),
-    format,
-    labels,
-    count_width: width,
-    lift_width,
-    measure_widths,
-  }
-}
-
-fn csv_rule_heading(has_measures: Bool) -> Text {
-  measures = if has_measures { "gain,z," } else { "" }
-  "lift,{measures}together,out of,share,overall,bought,suggests\n"
+  Table { heading, levels, rows: :rules(rules, columns), format, labels }
 }
 
 fn rule_counts(kept: Size, set_aside: SetAside?) -> Text {
@@ -122,93 +183,31 @@ fn set_aside_lines(set_aside: SetAside) -> Text {
   lines
 }
 
-// No column's title is wider than its narrowest number.
-fn width_of(rules: Ranking, column: Column) -> Size {
-  "{(rules.highest(column) else 0) / 100}.00".size
-}
-
-// Lists the smallest sets first, and those of one size from the commonest.
-pub fn set_table(receipts: Receipts, levels: [Level], format: Format) -> Table {
-  var rows = List<SetRow>()
-  for sets in levels {
-    first = rows.size
-    for index in 0..sets.size() { rows.push(SetRow { set_size: sets.set_size, index }) }
-    parallel.sort_by_int(edit rows[first..], row => -sets.counts[row.index])
-  }
-
-  width = max("receipts".size, "{receipts.total}".size)
-  heading = match format {
-    :aligned => if rows.is_empty() { "" } else { "\n{"receipts".pad_start(width)}  set\n" }
-    :csv => "receipts,set\n"
-  }
-
-  Table {
-    heading,
-    levels,
-    rows: :sets(rows),
-    format,
-    labels: labels_for(receipts, levels[0], format),
-    count_width: width,
-  }
-}
-
-pub fn Table.pieces(self) -> Size {
-  match @rows {
-    :rules(rules) => rules.pieces()
-    :sets(sets) => sets.size.ceil_div(piece_lines)
-  }
-}
-
-pub fn Table.piece(self, number: Size) -> List<u8> {
-  match @rows {
-    :rules(rules) => @rule_lines(rules.piece(number))
-    :sets(sets) => @set_lines(sets.chunk_up_to(number, piece_lines))
-  }
-}
-
 // A row of CSV fits in the room for an aligned line, since its quotes take less than the verb.
-simd fn Table.rule_lines(self, rules: [Rule]) -> List<u8> {
-  (lift_width, count_width) = (@lift_width, @count_width)
-  measure_widths = @measure_widths
-  measure_columns = measure_widths.map(widths => widths.gain + widths.z + 2 * gap) else 0
-  columns = lift_width + measure_columns + 3 * count_width + "100.0%".size + 5 * gap
-  line_room = columns + " suggests ".size + room_for_names(@levels.size)
-  overall = @levels[0].counts[..]
+simd fn Table.rule_lines(self, rules: [Rule], columns: RuleColumns) -> List<u8> {
+  var line_room = " suggests ".size + room_for_names(@levels.size)
+  columns.each((_, width) => line_room += width + gap)
+  counts = @levels[0].counts[..]
   var page = Page(rules.size * line_room)
   for at, rule in rules {
     // The sets are all over memory, so each starts to load well before it's printed.
     if rules.get(at + 16) is some(later) { @levels[later.set_size - 1].prefetch(later.index) }
     set = @levels[rule.set_size - 1].set(rule.index)
-    (together, out_of, product) = (Size(rule.count), Size(rule.premise_count), set[rule.position])
-    share = (2000 * together + out_of) / (2 * out_of)
+    product = set[rule.position]
+    overall = counts[product]
     page.make_room(line_room)
     match @format {
       :aligned => {
-        page.add_hundredths(rule.lift, lift_width)
-        if measure_widths is some(widths) {
-          page.add_hundredths(rule.measures.gain, widths.gain)
-          page.add_hundredths(rule.measures.z, widths.z)
-        }
+        columns.each((figure, width) => {
+          page.add_aligned(figure.of(rule, overall), figure.notation, width)
+        })
 
-        page.add_count(together, count_width)
-        page.add_count(out_of, count_width)
-        page.add_share(share)
-        page.add_count(overall[product], count_width)
         page.add_names(set, rule.position, @labels)
         if set.size == 2 { page.add(" suggests ") } else { page.add(" suggest ") }
         page.add_label(product, @labels)
       }
       :csv => {
-        page.add_csv_hundredths(rule.lift)
-        if measure_widths is not none {
-          page.add_csv_hundredths(rule.measures.gain)
-          page.add_csv_hundredths(rule.measures.z)
-        }
-
-        page.add_csv_count(together)
-        page.add_csv_count(out_of)
-        page.add_csv_share(share)
-        page.add_csv_count(overall[product])
+        columns.each((figure, _) => page.add_csv(figure.of(rule, overall), figure.notation))
         page.add_csv_names(set, rule.position, @labels)
         page.add(",")
         page.add_csv_names([product], none, @labels)
@@ -221,8 +220,32 @@ simd fn Table.rule_lines(self, rules: [Rule]) -> List<u8> {
   page.finish()
 }
 
-fn Table.set_lines(self, rows: [SetRow]) -> List<u8> {
-  line_room = @count_width + gap + room_for_names(@levels.size)
+data SetRow { set_size: Size, index: Size }
+
+// A piece of this many sets stays in the cache until it's written.
+const piece_lines = 4096
+
+// Lists the smallest sets first, and those of one size from the commonest.
+pub fn set_table(receipts: Receipts, levels: [Level], format: Format) -> Table {
+  var rows = List<SetRow>()
+  for sets in levels {
+    first = rows.size
+    for index in 0..sets.size() { rows.push(SetRow { set_size: sets.set_size, index }) }
+    parallel.sort_by_int(edit rows[first..], row => -sets.counts[row.index])
+  }
+
+  width = width_of_counts("receipts", receipts)
+  heading = match format {
+    :aligned => if rows.is_empty() { "" } else { "\n{"receipts".pad_start(width)}  set\n" }
+    :csv => "receipts,set\n"
+  }
+
+  labels = labels_for(receipts, levels[0], format)
+  Table { heading, levels, rows: :sets(rows, width), format, labels }
+}
+
+fn Table.set_lines(self, rows: [SetRow], count_width: Size) -> List<u8> {
+  line_room = count_width + gap + room_for_names(@levels.size)
   var page = Page(rows.size * line_room)
   for at, row in rows {
     if rows.get(at + 16) is some(later) { @levels[later.set_size - 1].prefetch(later.index) }
@@ -230,11 +253,11 @@ fn Table.set_lines(self, rows: [SetRow]) -> List<u8> {
     page.make_room(line_room)
     match @format {
       :aligned => {
-        page.add_count(sets.counts[row.index], @count_width)
+        page.add_aligned(sets.counts[row.index], :count, count_width)
         page.add_names(sets.set(row.index), none, @labels)
       }
       :csv => {
-        page.add_csv_count(sets.counts[row.index])
+        page.add_csv(sets.counts[row.index], :count)
         page.add_csv_names(sets.set(row.index), none, @labels)
       }
     }
@@ -243,12 +266,4 @@ fn Table.set_lines(self, rows: [SetRow]) -> List<u8> {
   }
 
   page.finish()
-}
-
-fn labels_for(receipts: Receipts, singles: Level, format: Format) -> Labels {
-  texts = parallel.map(receipts.names[..singles.size()], name => label(name))
-  match format {
-    :aligned => Labels.of(texts)
-    :csv => Labels.for_csv(texts)
-  }
 }
