@@ -539,6 +539,15 @@ pub spec fn products_in(list: [u8], width: Int, end: Int) -> List<Product> {
   }
 }
 
+// The products of the first `end` lists, one list after another.
+pub spec fn all_listed(lists: [[u8]], width: Int, end: Int) -> List<Product> {
+  require 0 <= end <= lists.size, width > 0
+
+  if end == 0 { return [] }
+  all_listed(lists, width, end - 1)
+    + products_in(lists[end - 1], width, lists[end - 1].size / width)
+}
+
 pub inline fn product_at<width>(list: [u8], place: Size) -> Product {
   claim result == listed_at(list, width, place)
 

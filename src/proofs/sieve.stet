@@ -1,5 +1,5 @@
 // Why a bucket that falls short holds no frequent partner.
-part of index
+part of sieve
 
 spec fn has_tallied(buckets: [u32], products: [Product]) -> Bool {
   every bucket, tally in buckets {
