@@ -2,7 +2,11 @@
 //
 // Such a set can only be on a receipt that has its anchor. That's usually a small part of the pile,
 // so the rows leave out the other receipts, whose bits would add nothing to any count.
-part proofs/index, proofs/projection
+//
+// The index holds the pile in parts, and estimates what an anchor's rows will cost. To make them,
+// it takes the anchor's receipts from a range that anchors.stet has copied out. Then sieve.stet
+// chooses which products get a row, and partners.stet sets their bits.
+part anchors, proofs/index, proofs/projection
 
 import ./bit_rows { BitRows, Column, PairCounts, Row }
 import ./by_hand { Products, Receipt }
@@ -249,63 +253,6 @@ pub fn Projection.row_of(self, product: Product) -> Row {
   row = @products.partition_point(other => other < product)
   if @products[row] != product { panic("each product that's asked for has a row") }
   u32(row)
-}
-
-// The receipts of the anchors `first..end`. A staple's are always at hand, so it has no extracts.
-pub type Anchors { first: Size = 0, pub readonly end: Size = staples, extracts: List<Extract> = [] }
-
-pub spec fn Anchors.are_from(self, index: Index) -> Bool {
-  @extracts.size <= index.parts.size and every anchor: Product {
-    if @first <= anchor < @end and anchor >= staples { index.are_extracts(@extracts, anchor) }
-  }
-}
-
-pub fn Anchors.new() -> Anchors {
-  claim every index: Index { result.are_from(index) }
-
-  Anchors {}
-}
-
-// Makes sure that they include this anchor. It costs least if they're asked for in order.
-pub fn Anchors.reach(edit self, index: Index, anchor: Product) {
-  claim if index.is_sound() and (old self).are_from(index) { @are_from(index) }
-
-  if anchor < staples or @first <= anchor < @end { return }
-
-  end = index.end_of_range(anchor)
-  (@first, @end) = (anchor, end)
-  @extracts.grow_to(index.parts.size, Extract())
-  @extracts.parallel_each((at, edit extract) => {
-    invariant if index.is_sound() {
-      every i in 0..at {
-        every other: Product {
-          if anchor <= other < end {
-            i < index.parts.size
-              and @extracts[i].holds(other, index.parts[i].kept, index.layout.width())
-          }
-        }
-      }
-    }
-
-    if index.layout.is_wide {
-      extract.refill<4>(index.parts[at], anchor, end)
-    } else {
-      extract.refill<2>(index.parts[at], anchor, end)
-    }
-  })
-}
-
-// A range takes about as much memory as the parts, which are read once for each. With less, reading
-// them would take most of the time.
-fn Index.end_of_range(self, first: Product) -> Size {
-  width = if @layout.is_wide { 4 } else { 2 }
-  var room = @parts.sum(part => 8 * part.columns.size + part.lists.size) * 3 / 4
-  for anchor in Int(first)..@counts.size {
-    if room < 0 { return anchor }
-    room -= 8 * @counts[anchor] + width * (@listed[anchor] + part.run_products * @parts.size)
-  }
-
-  @counts.size
 }
 
 // Gives a row to every product that may share `min_count` receipts with the anchor.
