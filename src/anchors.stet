@@ -52,7 +52,8 @@ fn Index.end_of_range(self, first: Product) -> Size {
   var room = @parts.sum(part => 8 * part.columns.size + part.lists.size) * 3 / 4
   for anchor in Int(first)..@counts.size {
     if room < 0 { return anchor }
-    room -= 8 * @counts[anchor] + width * (@listed[anchor] + part.run_products * @parts.size)
+    room -= 8 * @counts[anchor]
+      + width * (@demands[anchor].listed + part.run_products * @parts.size)
   }
 
   @counts.size

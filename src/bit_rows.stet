@@ -730,14 +730,14 @@ pub fn PairCounts.of(self, later: Size) -> [Size] {
   @counts[start..start + later]
 }
 
-// Adds the counts to `sums`, which has a list for each member from `first` on.
-pub fn PairCounts.add_to(self, first: Size, edit sums: [List<Size>]) {
-  claim every at, own in sums { @is_added(first + at, (old sums)[at], own, first + at) }
+// Adds the counts to `sums`, which has a list for each member from the very first.
+pub fn PairCounts.add_to(self, edit sums: [List<Size>]) {
+  claim every at, own in sums { @is_added(at, (old sums)[at], own, at) }
 
   for at in 0..sums.size {
     edit own = sums[at]
-    for other, count in @of(first + at) {
-      invariant @is_added(first + at, (old sums)[at], own, other)
+    for other, count in @of(at) {
+      invariant @is_added(at, (old sums)[at], own, other)
 
       own[other] += count
     }

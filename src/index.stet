@@ -28,17 +28,18 @@ pub type Index {
   // For each staple, how many receipts it shares with each one before it.
   pub readonly staple_pairs: List<List<Size>>,
 
-  // For each product, how many products its receipts have, up to and including it.
-  bits_with: List<Size>,
-  listed: List<Size>,  // how many of those aren't staples
+  demands: List<Demand>,  // for each product, as an anchor
 
   // For each product, the sum of its count and those of the products before it.
-  bits_up_to: List<Size>,
-  pub readonly all_bits: Size,
+  running_counts: List<Size>,
 
   // The receipts that each part was made from.
   piles: ProofOnly<List<List<Receipt>>>,
 }
+
+// How many products an anchor's receipts have, up to and including it. Each is a bit in its rows,
+// and those that aren't staples are `listed`.
+data Demand { bits: Size = 0, listed: Size = 0 }
 
 pub spec fn Index.pile(self) -> List<Receipt> { joined(@piles, @piles.size) }
 
@@ -68,22 +69,7 @@ pub fn Index.new(receipts: Receipts, take shares: List<Share>, layout: Layout) -
   claim if part.have_no_repeats(pile) { result.is_sound() }
 
   (made, piles) = make_parts(shares, layout)
-  counts = copy receipts.counts[..layout.products]
-  var bits_with: List<Size> = List.filled(layout.products, 0)
-  var listed = copy bits_with
-  var staple_pairs =
-    List.filled_by(min(staples, layout.products), staple => List.filled(staple, Size(0)))
-  for at, (one, pairs) in made {
-    for product, load in one.loads {
-      bits_with[product] += Int(load.staples) + load.listed
-      listed[product] += load.listed
-    }
-
-    spec had = staple_pairs
-    pairs.add_to(0, edit staple_pairs)
-    proof one_more_part(had, staple_pairs, pairs, joined(piles, at), piles[at])
-  }
-
+  staple_pairs = sum_staple_pairs(made, layout, piles)
   spec all = made
   var parts = List<Part>()
   for at, pair in take made {
@@ -92,10 +78,10 @@ pub fn Index.new(receipts: Receipts, take shares: List<Share>, layout: Layout) -
     parts.push(take pair.0)
   }
 
-  for staple, sums in staple_pairs { bits_with[staple] = counts[staple] + sums.sum() }
-  all_bits = counts.sum()
-  var bits_up_to = copy counts
-  for product in 1..counts.size { bits_up_to[product] += bits_up_to[product - 1] }
+  counts = copy receipts.counts[..layout.products]
+  demands = demands_of(parts, counts, staple_pairs)
+  var running_counts = copy counts
+  for product in 1..counts.size { running_counts[product] += running_counts[product - 1] }
   proof if part.have_no_repeats(pile) { no_repeats_in_each(piles, piles.size) }
   Index {
     total: receipts.total,
@@ -103,12 +89,43 @@ pub fn Index.new(receipts: Receipts, take shares: List<Share>, layout: Layout) -
     parts,
     layout,
     staple_pairs,
-    bits_with,
-    all_bits,
-    listed,
-    bits_up_to,
+    demands,
+    running_counts,
     piles,
   }
+}
+
+fn sum_staple_pairs(
+  made: [(Part, PairCounts)],
+  layout: Layout,
+  piles: ProofOnly<List<List<Receipt>>>,
+) -> List<List<Size>> {
+  proved require made.size == piles.size, every at, one in made { is_made(one, piles[at], layout) }
+  claim result.size == min(staples, layout.products)
+  claim are_staple_pairs(result, joined(piles, piles.size))
+
+  var sums = List.filled_by(min(staples, layout.products), staple => List.filled(staple, Size(0)))
+  for at, (_, pairs) in made {
+    spec had = sums
+    pairs.add_to(edit sums)
+    proof one_more_part(had, sums, pairs, joined(piles, at), piles[at])
+  }
+
+  sums
+}
+
+fn demands_of(parts: [Part], counts: [Size], staple_pairs: [List<Size>]) -> List<Demand> {
+  var demands = List.filled(counts.size, Demand {})
+  for one in parts {
+    for product, load in one.loads {
+      demands[product].bits += Int(load.staples) + load.listed
+      demands[product].listed += load.listed
+    }
+  }
+
+  // A staple isn't listed, so its bits come from its own count and those of its pairs.
+  for staple, pairs in staple_pairs { demands[staple].bits = counts[staple] + pairs.sum() }
+  demands
 }
 
 // Returns a part for each batch, with the counts of its staples' pairs.
@@ -171,6 +188,9 @@ pub fn Index.drop_staple_rows(edit self) {
   for at in 0..@parts.size { @parts[at].drop_staple_rows() }
 }
 
+// How many times the frequent products were bought, in all.
+pub fn Index.purchases(self) -> Size { @running_counts.last() else 0 }
+
 // Returns at least the number of receipts that have any of the products `first..=last`.
 pub fn Index.most_receipts(self, first: Product, last: Product) -> Int {
   min(@counts[first..Int(last) + 1].sum(), @total)
@@ -178,14 +198,15 @@ pub fn Index.most_receipts(self, first: Product, last: Product) -> Int {
 
 // Returns at least the number of times that those receipts have a product up to `last`.
 pub fn Index.most_bits(self, first: Product, last: Product) -> Int {
-  min(@bits_with[first..Int(last) + 1].sum(), @all_bits)
+  min(@demands[first..Int(last) + 1].sum(demand => demand.bits), @purchases())
 }
 
 // Whether the anchors `first..=last` have so many receipts in common that they should share rows.
 // Timing shows that their own are quicker until their lists would be about six times the part of
 // the pile that shared rows are made from, which leaves out the rarer products.
 pub fn Index.is_crowd(self, first: Product, last: Product) -> Bool {
-  first >= staples and @listed[first..Int(last) + 1].sum() > 6 * @bits_up_to[last]
+  first >= staples
+    and @demands[first..Int(last) + 1].sum(demand => demand.listed) > 6 * @running_counts[last]
 }
 
 // Returns rows that count each of the anchors `first..end` with any product before it. A product's

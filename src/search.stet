@@ -310,7 +310,7 @@ fn Search.add_families(
     anchors.reach(@index, u32(first))
     families.append(parallel.filled_by(min(end, anchors.end) - first, at => {
       // The anchors share one more budget for looking ahead, which bounds the work that's wasted.
-      allowance = @limits.max_work.mul_div(singles.counts[first + at], @index.all_bits, :half_up)
+      allowance = @limits.max_work.mul_div(singles.counts[first + at], @index.purchases(), :half_up)
         else panic("a share is at most the whole")
       @family_of(anchors, u32(first + at), Budget(allowance))
     }))
