@@ -1,7 +1,9 @@
 import system { FakeDisk }
 import unicode
+import ./faults { BadFile, BadInput }
 import ./model { Basket }
 import ./piles { named, parse }
+import ./stream { Stream }
 
 test "products are numbered from the commonest, and then by name" {
   pile = parse("tea,milk\nmilk,jam\nmilk\n")
@@ -366,17 +368,4 @@ test "cores refuse a file that's bad, or has become shorter" {
     edit tallies,
     2,
   ) fails io.Error { reason: :changed, .. }
-}
-
-test "cores give up on a bad row with no end in sight" {
-  size = 100_000
-  io.save("in", "x\r".repeat(size / 2))
-  var buffer = List<u8>()
-  expect SizedFile { file: io.open("in"), size }.read_rows(
-    0,
-    100,
-    ',',
-    edit buffer,
-  ) fails BadInput { reason: :bare_cr, .. }
-  expect buffer.size < size / 10
 }

@@ -4,6 +4,7 @@ import cores
 import csv
 import io
 import ./by_hand { Receipt }
+import ./faults { BadFile }
 import ./input
 import ./level { Level, SetSize }
 import ./measures { Forms }
@@ -55,7 +56,7 @@ fn Options.format(self) -> report.Format {
   if @csv { :csv } else { :aligned }
 }
 
-fn Options.describe(self, bad: input.BadFile) -> LogLine {
+fn Options.describe(self, bad: BadFile) -> LogLine {
   fault: LogLine = "line {bad.fault.line}: {bad.fault.reason.message()}"
   if @files.size > 1 { "{quoted_line(bad.name)}: {fault}" } else { fault }
 }
@@ -153,7 +154,7 @@ fn main() -> u8 {
   ) catch e {
     return match e {
       io.Error(error) => io.report(exit_bad_input, "together: {error}")
-      input.BadFile(bad) => io.report(exit_bad_input, "together: {options.describe(bad)}")
+      BadFile(bad) => io.report(exit_bad_input, "together: {options.describe(bad)}")
     }
   }
 

@@ -1,8 +1,8 @@
 // Makes piles for the other tests, with the program's own reader.
 import csv
-import ./input { Stream }
 import ./model { Basket }
 import ./receipts { Pile, Product }
+import ./stream { Stream }
 
 pub fn parse(
   bytes: [u8],
