@@ -18,30 +18,38 @@ const most_open_files = 64
 pub fn read(paths: [Path?], separator: csv.Separator) -> Pile {
   claim if succeeds { result.is_read() }
 
-  var tallies = List<Tally>(), waiting = List<SizedFile>()
-  for path in paths {
-    // An earlier file's fault comes first, and closing those files may let this one open.
-    source = open(path) catch _ {
-      read_in_any_order(waiting.take(), separator, edit tallies)
-      open(path)
+  var tallies = List<Tally>(), done: Size = 0
+  while done < paths.size {
+    Opened { files, reader } = open_some(paths[done..])
+    done += files.size + Int(reader is not none)
+    read_in_any_order(files, separator, edit tallies)
+    if take reader is some(unsized) { read_in_order(unsized, separator, edit tallies) }
+  }
+
+  receipts.merge(tallies)
+}
+
+// Some files that can be read together, and perhaps the input after them, whose size isn't known.
+data Opened { files: List<SizedFile>, reader: io.Reader? = none }
+
+// Opens at least the first path, and goes on while they're files of a known size.
+fn open_some(paths: [Path?]) -> Opened {
+  var files = List<SizedFile>()
+  for path in paths.first_items(most_open_files) {
+    // A path that fails is left for the next call, since an earlier file's fault comes first, and
+    // closing those files may let this one open.
+    source = open(path) catch e {
+      if files.is_empty() { fail e }
+      break
     }
 
     match take source {
-      :sized(file) => {
-        waiting.push(file)
-        if waiting.size == most_open_files {
-          read_in_any_order(waiting.take(), separator, edit tallies)
-        }
-      }
-      :unsized(reader) => {
-        read_in_any_order(waiting.take(), separator, edit tallies)
-        read_in_order(reader, separator, edit tallies)
-      }
+      :sized(file) => files.push(file)
+      :unsized(reader) => return Opened { files, reader }
     }
   }
 
-  read_in_any_order(waiting, separator, edit tallies)
-  receipts.merge(tallies)
+  Opened { files }
 }
 
 type Source = sized(SizedFile) | unsized(io.Reader)

@@ -178,17 +178,20 @@ test "a stream is read or refused just as it is plainly" (
 ) {
   text = joined(scraps)
   separator: csv.Separator = each(',', ' ', '\t')
-  var stream = Stream(separator, 2, Int(piece_bytes) + 1), used: Size = 0
+  var stream = Stream(separator, 2, Int(piece_bytes) + 1), tallies = List<Tally>(), used: Size = 0
   {
-    for end in 0..text.size by Int(step) + 1 { used += stream.add(text.bytes[used..end], false) }
-    _ = stream.add(text.bytes[used..], true)
+    for end in 0..text.size by Int(step) + 1 {
+      used += stream.add(text.bytes[used..end], false, edit tallies)
+    }
+
+    _ = stream.add(text.bytes[used..], true, edit tallies)
   } catch bad {
     expect read_plainly(text, separator) fails BadInput { .. }
     _ = read_plainly(text, separator) catch plain { expect bad == plain }
     return
   }
 
-  expect named(receipts.merge(stream.finish())) == read_plainly(text, separator)
+  expect named(receipts.merge(tallies)) == read_plainly(text, separator)
 }
 
 // The numbers of the lines that are refused by themselves, and what all of the others hold.
@@ -254,9 +257,9 @@ test "a stream only asks for more if what it has could still be right" (
   piece_bytes: u8,
 ) {
   text = joined(scraps) + "a"  // A CR at the very end could still get its LF.
-  var stream = Stream(',', 2, Int(piece_bytes) + 1), used: Size = 0
+  var stream = Stream(',', 2, Int(piece_bytes) + 1), tallies = List<Tally>(), used: Size = 0
   loop {
-    more = stream.add(text.bytes[used..], false) catch bad {
+    more = stream.add(text.bytes[used..], false, edit tallies) catch bad {
       expect sure_fault(text) == bad
       return
     }
@@ -270,8 +273,8 @@ test "a stream only asks for more if what it has could still be right" (
 
 test "a stream isn't refused for stopping inside a character, a quote, its padding or a CR LF" {
   text = "\u{feff}\"é\"\"\",€,\u{3000}\u{feff}\"a\" \u{3000}\r\n"
-  var stream = Stream(',', 1)
-  expect stream.add(text.bytes[..each(0..=text.size)], false) == 0
+  var stream = Stream(',', 1), tallies = List<Tally>()
+  expect stream.add(text.bytes[..each(0..=text.size)], false, edit tallies) == 0
 }
 
 test "quotes and CR LF are followed across the edge of a block or a window" {

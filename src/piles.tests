@@ -3,6 +3,7 @@ import csv
 import ./model { Basket }
 import ./receipts { Pile, Product }
 import ./stream { Stream }
+import ./tally { Tally }
 
 pub fn parse(
   bytes: [u8],
@@ -10,9 +11,9 @@ pub fn parse(
   cores: Size = 3,
   separator: csv.Separator = ',',
 ) -> Pile {
-  var stream = Stream(separator, cores, piece_bytes)
-  _ = stream.add(bytes, true)
-  receipts.merge(stream.finish())
+  var stream = Stream(separator, cores, piece_bytes), tallies = List<Tally>()
+  _ = stream.add(bytes, true, edit tallies)
+  receipts.merge(tallies)
 }
 
 pub fn of(baskets: [Basket]) -> Pile { parse(model.as_input(baskets)) }

@@ -79,6 +79,9 @@ fn refuse(file: io.File, separator: csv.Separator) {
   fail file.error(:changed)
 }
 
+// A piece's last row usually ends within this many bytes after it, so one read is usually enough.
+const likely_overrun = 2048
+
 // A row that's as long as this many pieces is checked as it grows.
 const long_row_pieces = 64
 
@@ -91,7 +94,7 @@ fn SizedFile.read_rows(
   separator: csv.Separator,
   edit buffer: List<u8>,
 ) -> (Size, Size) {
-  var filled: Size = 0, wanted = min(to + 2048, @size) - from
+  var filled: Size = 0, wanted = min(to + likely_overrun, @size) - from
   loop {
     buffer.grow_to(wanted, 0)
     if @file.read_at(from + filled, edit buffer[filled..wanted]) < wanted - filled {

@@ -8,21 +8,23 @@ import ./tally { Tally }
 
 const stream_piece_bytes = 4 << 20
 
+// A piece goes on to the end of its last row. So this much more is read than the pieces' own bytes,
+// or the last of them would seldom be whole, and its core would have nothing to do.
+const last_row_bytes = 4096
+
+// Adds the input to the tallies, or fails with its first fault.
 pub fn read_in_order(take reader: io.Reader, separator: csv.Separator, edit tallies: List<Tally>) {
   var stream = Stream(separator, cores.count()), wanted = stream_piece_bytes * cores.count()
-  stream.tallies = tallies.take()
   loop {
-    is_last = reader.fill(wanted + 4096) < wanted + 4096
-    used = stream.add(reader.buffered(), is_last) catch fault {
+    is_last = reader.fill(wanted + last_row_bytes) < wanted + last_row_bytes
+    used = stream.add(reader.buffered(), is_last, edit tallies) catch fault {
       fail BadFile { name: reader.name, fault }
     }
 
     if is_last { break }
-    if used == 0 { wanted *= 2 }
+    if used == 0 { wanted *= 2 }  // One row is longer than all that was read.
     reader.skip(used)
   }
-
-  tallies = stream.finish()
 }
 
 // Input that arrives in order, and so can be refused with the line of its first fault.
@@ -30,9 +32,8 @@ pub type Stream {
   separator: csv.Separator,
   cores: Size,
   piece_bytes: Size,
-  tallies: List<Tally> = [],
-  position: Size = 0,
-  lines: Size = 0,
+  position: Size = 0,  // how many bytes it has used
+  lines: Size = 0,     // how many LFs those had
 } where cores > 0, piece_bytes > 0
 
 pub fn Stream.new(
@@ -47,9 +48,12 @@ pub fn Stream.new(
 
 // Reads the whole pieces at the start of `bytes`, or all of it if it's the last, and returns how
 // many bytes that was. The next call has to begin with the others.
-pub fn Stream.add(edit self, bytes: [u8], is_last: Bool) -> Size {
+pub fn Stream.add(edit self, bytes: [u8], is_last: Bool, edit tallies: List<Tally>) -> Size {
   var pieces = List<[u8]>(), used: Size = 0
   while used < bytes.size {
+    // Pieces are cut near multiples of `piece_bytes` in the whole input, so one that runs over
+    // makes the next one shorter. If those excesses added up, a read might not hold a piece for
+    // each core.
     least = @piece_bytes - (@position + used) % @piece_bytes
     size = end_of_row(bytes[used..], least) else if is_last { bytes.size - used } else { break }
     pieces.push(bytes[used..used + size])
@@ -57,11 +61,11 @@ pub fn Stream.add(edit self, bytes: [u8], is_last: Bool) -> Size {
   }
 
   for round in pieces.chunks(@cores) {
-    while @tallies.size < round.size { @tallies.push(Tally(@separator)) }
+    while tallies.size < round.size { tallies.push(Tally(@separator)) }
     var lines: List<Size> = [@lines]
     for i, piece in round { lines.push(lines[i] + count_of(piece, '\n')) }
     separator = @separator
-    @tallies[..round.size].parallel_each((i, edit tally) => {
+    tallies[..round.size].parallel_each((i, edit tally) => {
       tally.add(round[i]) catch _ {
         fail first_fault(round[i], lines[i], separator)
           else panic("a tally only refuses what isn't CSV")
@@ -75,8 +79,6 @@ pub fn Stream.add(edit self, bytes: [u8], is_last: Bool) -> Size {
   @position += used
   used
 }
-
-pub fn Stream.finish(take self) -> List<Tally> { take @tallies }
 
 // Returns the position after the first LF from `least` on.
 fn end_of_row(bytes: [u8], least: Size) -> Size? {
