@@ -48,9 +48,9 @@ test "pair counts match a plain pass" (
   )
 }
 
-test "no column is lost at the edge of a block or a stripe" {
-  stripe_columns = tile.most_blocks * block_bits
-  size = each(511, 512, 513, stripe_columns, stripe_columns + 1)
+test "no column is lost at the edge of a block, or of the most that a tile counts at once" {
+  most_columns = tile.most_blocks * block_bits
+  size = each(511, 512, 513, most_columns, most_columns + 1)
   var rng = random.new(7)
   var columns = List.filled_by(size, _ => u16(rng.below(1 << 16)))
   columns[size - 1] = 0xffff

@@ -11,7 +11,8 @@ import ./part {
 import ./receipts { Product }
 import ./tile { block_bits }
 
-data Receipt { column: Column, list: [u8] }
+// A receipt's staples, and its other products as far as the last anchor.
+data CutReceipt { column: Column, list: [u8] }
 
 // Returns a row for each product before `end`, with a column for each receipt that has any of the
 // anchors `first..end`. Counting takes time for every pair however few the columns are, and more
@@ -28,7 +29,7 @@ pub fn rows_for<width>(parts: [Part], first: Size, end: Size) -> BitRows {
     }
   }
 
-  var receipts = List<Receipt>()
+  var receipts = List<CutReceipt>()
   for number, part in parts {
     invariant if is_valid {
       have_pairs_of(as_kept(receipts, width), kept_in(parts, number), first, end)
@@ -53,11 +54,11 @@ pub fn rows_for<width>(parts: [Part], first: Size, end: Size) -> BitRows {
 }
 
 // Returns the receipts that have any of the products `first..end`, without their rarer ones.
-fn with_any<width>(part: Part, first: Size, end: Size) -> List<Receipt> {
+fn with_any<width>(part: Part, first: Size, end: Size) -> List<CutReceipt> {
   proved require staples <= first
   claim if part.is_sound(width) { have_pairs_of(as_kept(result, width), part.kept, first, end) }
 
-  var receipts = List<Receipt>()
+  var receipts = List<CutReceipt>()
   bounds = part.list_bounds()
   for at, column in part.columns {
     invariant if part.is_sound(width) {
@@ -82,7 +83,7 @@ fn with_any<width>(part: Part, first: Size, end: Size) -> List<Receipt> {
         products_in(list, width, list.size / width) == part.kept[at].list[..stop - bounds[at]]
       }
 
-      receipts.push(Receipt { column, list })
+      receipts.push(CutReceipt { column, list })
       prove if part.is_sound(width) {
         as_kept(receipts, width)
           == had + [Kept { column, list: part.kept[at].list[..stop - bounds[at]] }]
@@ -93,7 +94,7 @@ fn with_any<width>(part: Part, first: Size, end: Size) -> List<Receipt> {
   receipts
 }
 
-fn rows_of<width>(receipts: [Receipt], products: Size) -> BitRows {
+fn rows_of<width>(receipts: [CutReceipt], products: Size) -> BitRows {
   spec kept = as_kept(receipts, width)
   claim result.size * block_bits >= receipts.size
   claim has_bits_of(result, kept, kept.size, [])

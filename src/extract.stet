@@ -15,7 +15,7 @@ import ./receipts { Product }
 
 pub type Extract {
   first: Product = 0,
-  ends: List<Place> = [],  // for each anchor
+  ends: List<Cursor> = [],  // for each anchor
 
   // For each anchor, its receipts' columns and then their lists. A list is copied up to the anchor,
   // which so marks its end. It's copied in whole runs, so a spare one follows each anchor's.
@@ -23,7 +23,8 @@ pub type Extract {
   spare_bytes: Size = 0,
 }
 
-data Place { column: Size, list: Size }
+// Where an anchor's next column and its next list go in the bytes.
+data Cursor { column: Size, list: Size }
 
 pub fn Extract.new() -> Extract { Extract {} }
 
@@ -73,12 +74,12 @@ pub fn Extract.refill<width>(edit self, part: Part, first: Product, end: Size) {
   var size: Size = 0
   for at, load in loads {
     invariant size == column_start(loads, width, at) and @ends.size == at
-    invariant every i, place in @ends {
-      place.column == column_start(loads, width, i) and place.list == list_start(loads, width, i)
+    invariant every i, cursor in @ends {
+      cursor.column == column_start(loads, width, i) and cursor.list == list_start(loads, width, i)
     }
 
     list = size + 8 * Int(load.receipts)
-    @ends.push(Place { column: size, list })
+    @ends.push(Cursor { column: size, list })
     size = list + width * Int(load.listed) + @spare_bytes
   }
 
@@ -126,16 +127,16 @@ pub fn Extract.refill<width>(edit self, part: Part, first: Product, end: Size) {
 }
 
 // An anchor that had more than its load would have written over the next one's receipts.
-inline fn check_ends<width>(loads: [Load], ends: [Place]) {
+inline fn check_ends<width>(loads: [Load], ends: [Cursor]) {
   claim every i in 0..loads.size {
-    ends.get(i) is some(place) and is_full(place, loads, width, i)
+    ends.get(i) is some(cursor) and is_full(cursor, loads, width, i)
   }
 
   var size: Size = 0
   for at, load in loads {
     column = size + 8 * Int(load.receipts)
     list = column + width * Int(load.listed)
-    if ends[at] != (Place { column, list }) { panic("a product's load is what its receipts have") }
+    if ends[at] != (Cursor { column, list }) { panic("a product's load is what its receipts have") }
     size = list + width * run_products
   }
 }
@@ -243,19 +244,19 @@ simd fn deliver<width>(
   part: Part,
   hits: [Hit],
   first: Product,
-  edit places: [Place],
+  edit cursors: [Cursor],
   edit bytes: [u8],
   delivery: ProofOnly<Delivery>,
 ) {
   proved require are_hits(hits, hits.size, part.firsts, delivery.found)
-  proved require are_delivered(part, width, first, delivery.loads, delivery.done, places, bytes)
+  proved require are_delivered(part, width, first, delivery.loads, delivery.done, cursors, bytes)
   claim are_delivered(
     part,
     width,
     first,
     delivery.loads,
     delivery.done + delivery.found,
-    places,
+    cursors,
     bytes,
   )
 
@@ -263,9 +264,9 @@ simd fn deliver<width>(
   for at, hit in hits {
     spec done = delivery.done + delivery.found[..at]
 
-    invariant are_delivered(part, width, first, delivery.loads, done, places, bytes)
+    invariant are_delivered(part, width, first, delivery.loads, done, cursors, bytes)
 
-    spec (had_places, had_bytes) = (places, bytes)
+    spec (had_cursors, had_bytes) = (cursors, bytes)
     slot = Int(product_at<width>(from, hit.end)) - first
     list = (width * Int(hit.start), width * (Int(hit.end) + 1))
     copy_receipt<width>(
@@ -273,11 +274,11 @@ simd fn deliver<width>(
       from,
       list.0,
       list.1,
-      edit places[slot],
+      edit cursors[slot],
       edit bytes,
     )
     proof one_delivered(
-      part, width, first, delivery.loads, done, hit.end, had_places, had_bytes, places, bytes,
+      part, width, first, delivery.loads, done, hit.end, had_cursors, had_bytes, cursors, bytes,
     )
   }
 }
@@ -288,26 +289,26 @@ inline fn copy_receipt<width>(
   from: [u8],
   start: Size,
   end: Size,
-  edit place: Place,
+  edit cursor: Cursor,
   edit bytes: [u8],
 ) {
   proved require start < end
   claim end <= from.size
-    and is_copied(column, from[start..end], width, old place, old bytes, place, bytes)
+    and is_copied(column, from[start..end], width, old cursor, old bytes, cursor, bytes)
 
   run = width * run_products
-  bytes.store_le64(place.column, column)
-  place.column += 8
-  var at = start, to = place.list
-  place.list += end - at
+  bytes.store_le64(cursor.column, column)
+  cursor.column += 8
+  var at = start, to = cursor.list
+  cursor.list += end - at
 
   // There are too many anchors for the processor to follow, so each loads its own next lines.
-  bytes.prefetch(place.column + 64)
-  bytes.prefetch(place.list + run + 64)
+  bytes.prefetch(cursor.column + 64)
+  bytes.prefetch(cursor.list + run + 64)
   spec stored = bytes
   loop {
     invariant every k in 0..bytes.size {
-      bytes.get(k) == if old place.list <= k < to { from.get(k - to + at) } else { stored.get(k) }
+      bytes.get(k) == if old cursor.list <= k < to { from.get(k - to + at) } else { stored.get(k) }
     }
 
     bytes[to..to + run].copy_from(from[at..at + run])

@@ -14,7 +14,7 @@ import ./crowd
 import ./extract { Extract, cuts, joined_lists }
 import ./part { Kept, Layout, Part, all_listed, count_in, is_increasing, kept_in, staples }
 import ./partners { is_on }
-import ./receipts { Product, Receipts, Share, pile_of }
+import ./receipts { Product, Receipts, Portion, pile_of }
 import ./sieve
 import ./tally { Batch }
 import ./tile
@@ -61,14 +61,14 @@ pub spec fn are_pairs_of(anchor: Product, counts: [Size], pile: [Receipt]) -> Bo
     and every other, count in counts { count == by_hand.count(pile, [anchor, u32(other)]) }
 }
 
-type Making { batch: Batch, share: Size, made: (Part, PairCounts)? = none }
+type Making { batch: Batch, portion: Size, made: (Part, PairCounts)? = none }
 
-pub fn Index.new(receipts: Receipts, take shares: List<Share>, layout: Layout) -> Index {
-  spec pile = pile_of(old shares)
+pub fn Index.new(receipts: Receipts, take portions: List<Portion>, layout: Layout) -> Index {
+  spec pile = pile_of(old portions)
   claim result.pile() == pile and result.layout == layout
   claim if part.have_no_repeats(pile) { result.is_sound() }
 
-  (made, piles) = make_parts(shares, layout)
+  (made, piles) = make_parts(portions, layout)
   staple_pairs = sum_staple_pairs(made, layout, piles)
   spec all = made
   var parts = List<Part>()
@@ -130,26 +130,26 @@ fn demands_of(parts: [Part], counts: [Size], staple_pairs: [List<Size>]) -> List
 
 // Returns a part for each batch, with the counts of its staples' pairs.
 fn make_parts(
-  take shares: List<Share>,
+  take portions: List<Portion>,
   layout: Layout,
 ) -> (List<(Part, PairCounts)>, ProofOnly<List<List<Receipt>>>) {
-  claim joined(result.1, result.1.size) == pile_of(old shares) and result.0.size == result.1.size
+  claim joined(result.1, result.1.size) == pile_of(old portions) and result.0.size == result.1.size
   claim every at, made in result.0 { is_made(made, result.1[at], layout) }
 
-  spec all = shares
+  spec all = portions
   var makings = List<Making>(), numberings = List<List<Product>>()
-  for at, share in take shares {
-    invariant numberings.size == at and every making in makings { making.share < at }
+  for at, portion in take portions {
+    invariant numberings.size == at and every making in makings { making.portion < at }
     invariant to_make(makings, numberings) == pile_of(all[..at])
 
-    spec (batches, had, had_numberings) = (share.batches, makings, numberings)
-    numberings.push(take share.products)
-    for done, batch in take share.batches {
+    spec (batches, had, had_numberings) = (portion.batches, makings, numberings)
+    numberings.push(take portion.products)
+    for done, batch in take portion.batches {
       invariant to_make(makings, numberings)
         == pile_of(all[..at])
           + batches[..done].flat_map(one => part.receipts_of(one, numberings[at]))
 
-      makings.push(Making { batch, share: at })
+      makings.push(Making { batch, portion: at })
     }
   }
 
@@ -163,7 +163,7 @@ fn make_parts(
     }
 
     making.made =
-      part.make(replace(edit making.batch, Batch.new()), numberings[making.share], layout)
+      part.make(replace(edit making.batch, Batch.new()), numberings[making.portion], layout)
   })
 
   var parts = List<(Part, PairCounts)>()

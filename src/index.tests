@@ -3,7 +3,7 @@ import ./piles
 import ./receipts { Pile }
 
 fn index_of(pile: Pile, products: Size, is_wide: Bool = false) -> Index {
-  Index(pile.receipts, pile.shares, Layout { products, is_wide, has_staple_rows: true })
+  Index(pile.receipts, pile.portions, Layout { products, is_wide, has_staple_rows: true })
 }
 
 test "the estimates cover a plain pass" (choices: List<u8>, a: u8, b: u8) {

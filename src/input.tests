@@ -26,7 +26,7 @@ test "names are kept as they're written, apart from spaces and byte-order marks"
   expect pile.receipts.names == ["12\" pizza", "Tea", "nuts, salted", "tea"]
 }
 
-test "bad input is refused with its line, wherever the chunks are cut" {
+test "bad input is refused with its line, wherever the pieces are cut" {
   size = each(1, 5, 100)
   expect parse("a\n\"b\rc\"\n\nd\"\ne\"", size) fails BadInput { line: 4, reason: :bare_quote }
   expect parse("a\n\"b\nc\"\nd\"\ne\"", size) fails BadInput { line: 2, reason: :unclosed_quote }
@@ -40,7 +40,7 @@ test "of two faults, the first is named" {
   expect parse(concat(["a\rb\nc\n", [u8(0xff)]]), size) fails BadInput { line: 1, reason: :bare_cr }
 }
 
-test "a byte-order mark is read the same way wherever the chunks are cut" {
+test "a byte-order mark is read the same way wherever the pieces are cut" {
   size = each(1, 100)
   expect named(parse("\u{feff}\"a\"\n\u{feff}a", size)) == [["a"], ["a"]]
   expect named(parse("ab\n\u{feff}\"a\"\n", size)) == [["a"], ["ab"]]
@@ -81,7 +81,7 @@ table Cell | written: Str | product: Str {
   empty    | ""           | ""
 }
 
-test "reading in chunks matches a plain pass" (rows: List<List<Cell>>, chunk_size: u8) {
+test "reading in pieces matches a plain pass" (rows: List<List<Cell>>, piece_bytes: u8) {
   text = rows.map(row => row.map(cell => cell.written).join(",")).join("\n")
   var expected = List<List<Text>>()
   for row in rows {
@@ -89,15 +89,15 @@ test "reading in chunks matches a plain pass" (rows: List<List<Cell>>, chunk_siz
     if not names.is_empty() { expected.push(names.map(name => "{name}")) }
   }
 
-  pile = parse(text, Int(chunk_size) + 1)
+  pile = parse(text, Int(piece_bytes) + 1)
   expect named(pile) == expected.sorted()
   for product, name in pile.receipts.names {
     expect pile.receipts.counts[product] == expected.count(names => names.has(name))
   }
 }
 
-test "any bytes are read or refused, with no panic" (input: List<u8>, chunk_size: u8) {
-  _ = parse(input, Int(chunk_size) + 1) catch bad {
+test "any bytes are read or refused, with no panic" (input: List<u8>, piece_bytes: u8) {
+  _ = parse(input, Int(piece_bytes) + 1) catch bad {
     expect 1 <= bad.line <= input.count(byte => byte == '\n') + 1
   }
 }

@@ -8,7 +8,7 @@ import ./faults { BadFile }
 import ./input
 import ./level { Level, SetSize }
 import ./measures { Forms }
-import ./ranking { Column, Ranking }
+import ./ranking { Score, Ranking }
 import ./receipts { Pile, Receipts, is_read, pile_of }
 import ./report
 import ./rules { Judged }
@@ -26,7 +26,7 @@ data Options {
   sets: Bool,                     // list the frequent sets in place of the rules
   min_gain: GainBar? = none,      // set aside the rules whose gain is under G, from 1 to 1000
   min_z: Bar? = none,             // set aside the rules whose z is under Z, from 0 to 1000
-  sort: Column? = none,           // the column to list the rules by, if not lift
+  sort: Score? = none,            // the column to list the rules by, if not lift
   csv: Bool = false,              // write the table as CSV, for a spreadsheet
 }
   where not sets or (min_gain is none and min_z is none and sort is none),
@@ -138,7 +138,7 @@ claim before sifting.sift(_, _, bars, _) {
 
 fn main() -> u8 {
   // What's searched and judged meets the conditions of the search's claims, and of the rules'.
-  claim before search.find_sets(read, shares, _) { is_read(read, pile_of(shares)) }
+  claim before search.find_sets(read, portions, _) { is_read(read, pile_of(portions)) }
   claim before rules.find(levels, total, read, _) {
     rules.are_true(levels, read) and total == read.size
   }
@@ -148,7 +148,7 @@ fn main() -> u8 {
   }
 
   options = cli.read<Options>("together") catch e { return cli.report(e) }
-  Pile { receipts: pile, shares } = input.read(
+  Pile { receipts: pile, portions } = input.read(
     options.paths(),
     options.separator.character,
   ) catch e {
@@ -164,8 +164,8 @@ fn main() -> u8 {
     max_work: options.max_work * million,
   }
 
-  spec read = pile_of(shares)
-  found = search.find_sets(pile, shares, limits)
+  spec read = pile_of(portions)
+  found = search.find_sets(pile, portions, limits)
   print_report(pile, found, limits, options, proof_only(read)) catch e {
     if e.reason is :closed { return exit_reader_gone }
     return io.report(exit_output_lost, "together: output was lost: {e}")

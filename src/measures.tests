@@ -73,7 +73,7 @@ test "the screen clears a form that's well above a z, and never one that's under
 fn check_measures(baskets: [Basket], min_count: Int) -> Int {
   pile = piles.of(baskets)
   limits = Limits { min_count, max_size: 8, max_work: Int.max_value() }
-  levels = search.find_sets(pile.receipts, pile.shares, limits).levels
+  levels = search.find_sets(pile.receipts, pile.portions, limits).levels
   judged = rules.find(levels, pile.receipts.total, proof_only([]), keeps_tiers: true)
   forms = Forms { levels, tiers: judged.tiers, receipts: pile.receipts.total, pile: proof_only([]) }
   var longest = 0, census = Census()

@@ -21,11 +21,11 @@ pub fn of(baskets: [Basket]) -> Pile { parse(model.as_input(baskets)) }
 // Returns each receipt's products, in increasing order.
 pub fn numbered(pile: Pile) -> List<List<Product>> {
   var all = List<List<Product>>()
-  for share in pile.shares {
-    for batch in share.batches {
+  for portion in pile.portions {
+    for batch in portion.batches {
       batch.each_entry((_, number, receipts_begun) => {
         if receipts_begun == 1 { all.push([]) }
-        all[all.size - 1].push(share.products[number])
+        all[all.size - 1].push(portion.products[number])
       })
     }
   }

@@ -6,12 +6,13 @@
 // ready.
 import parallel
 
-pub type Column = lift | gain | z
+// What rules can be sorted by.
+pub type Score = lift | gain | z
 
 // Both are in hundredths, as they're printed.
 pub data Measures { gain: Int = 0, z: Int = 0 }
 
-inline fn Column.of(self, lift: Int, measures: Measures) -> Int {
+inline fn Score.of(self, lift: Int, measures: Measures) -> Int {
   match self {
     :lift => lift
     :gain => measures.gain
@@ -61,7 +62,7 @@ pub fn Run.new(set_size: Size, first_set: Size, take entries: List<Entry>) -> Ru
 pub data Measured { entry: Entry, measures: Measures }
 
 // Returns a run with these of its rules, which have to be in the order that it had them.
-pub fn Run.with_only(self, take rules: List<Measured>, order: Column) -> Run {
+pub fn Run.with_only(self, take rules: List<Measured>, order: Score) -> Run {
   claim result.set_size == @set_size, result.first_set == @first_set
   claim is_permutation(result.entries, rules.map(rule => rule.entry))
   claim result.measures.size == result.entries.size
@@ -83,19 +84,19 @@ inline fn Run.measures_of(self, at: Size) -> Measures {
   if @measures.is_empty() { Measures {} } else { @measures[at] }
 }
 
-inline fn Run.value(self, at: Size, column: Column) -> Int {
-  column.of(@entries[at].lift, @measures_of(at))
+inline fn Run.value(self, at: Size, score: Score) -> Int {
+  score.of(@entries[at].lift, @measures_of(at))
 }
 
 // A place in the order. Rules that tie are in the order of their runs.
 type Place = (Int, Int, Int, Int)
 
-inline fn Run.place(self, at: Size, number: Int, order: Column) -> Place {
+inline fn Run.place(self, at: Size, number: Int, order: Score) -> Place {
   (-@value(at, order), -@entries[at].lift, -Int(@entries[at].count), number)
 }
 
 // Returns how many of the run's rules come before a place.
-fn Run.count_before(self, place: Place, number: Int, order: Column) -> Size {
+fn Run.count_before(self, place: Place, number: Int, order: Score) -> Size {
   var low: Size = 0, high = @entries.size
   while low < high {
     middle = low + (high - low) / 2
@@ -108,13 +109,13 @@ fn Run.count_before(self, place: Place, number: Int, order: Column) -> Size {
 pub type Ranking {
   pub readonly size: Size,
   pub readonly runs: List<Run>,
-  order: Column,
+  order: Score,
   starts: List<Place>,  // where each piece begins
 }
 
 // Each run has to be in this order. A piece has about `spacing` squared rules. By default its lines
 // stay in the cache until they're written.
-pub fn Ranking.new(take runs: List<Run>, order: Column = :lift, spacing: Size = 80) -> Ranking {
+pub fn Ranking.new(take runs: List<Run>, order: Score = :lift, spacing: Size = 80) -> Ranking {
   require spacing > 0
   claim result.runs == runs, result.size == runs.sum(run => run.entries.size)
 
@@ -129,12 +130,12 @@ pub fn Ranking.new(take runs: List<Run>, order: Column = :lift, spacing: Size = 
   Ranking { size: runs.sum(run => run.entries.size), runs, order, starts }
 }
 
-pub fn Ranking.highest(self, column: Column) -> Int? {
-  if column == @order { return -(try @starts.first()).0 }
+pub fn Ranking.highest(self, score: Score) -> Int? {
+  if score == @order { return -(try @starts.first()).0 }
 
   var highest: Int? = none
   for run in @runs {
-    for at in 0..run.entries.size { highest = max(highest else 0, run.value(at, column)) }
+    for at in 0..run.entries.size { highest = max(highest else 0, run.value(at, score)) }
   }
 
   highest

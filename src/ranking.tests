@@ -25,7 +25,7 @@ fn all_rules(ranking: Ranking) -> List<Rule> {
 
 fn measures_from(byte: Int) -> Measures { Measures { gain: 100 + byte / 9 % 3, z: byte / 27 % 3 } }
 
-test "rules that tie in a column stay in the order by lift" (choices: List<List<u8>>, spacing: u8) {
+test "rules that tie in a score stay in the order by lift" (choices: List<List<u8>>, spacing: u8) {
   var runs = List<Run>()
   for number, bytes in choices {
     entries = List.filled_by(bytes.size, offset => {
@@ -39,7 +39,7 @@ test "rules that tie in a column stay in the order by lift" (choices: List<List<
 
   by_lift = all_rules(Ranking(runs))
     .map(rule => Rule { ..rule, measures: measures_from(rule.premise_count) })
-  for order in Column.all {
+  for order in Score.all {
     measured = runs.map(run => {
       rules =
         run.entries.map(entry => Measured { entry, measures: measures_from(entry.premise_count) })

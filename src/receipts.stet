@@ -16,13 +16,15 @@ pub type Receipts {
 
 // What's on the receipts that one core read. The batches have that core's own numbers, and
 // `products` gives the product for each.
-pub data Share { products: List<Product>, batches: List<Batch> }
+pub data Portion { products: List<Product>, batches: List<Batch> }
 
-pub data Pile { receipts: Receipts, shares: List<Share> }
+pub data Pile { receipts: Receipts, portions: List<Portion> }
 
 // All of the receipts that were read.
-pub spec fn pile_of(shares: [Share]) -> List<Receipt> {
-  shares.flat_map(share => share.batches.flat_map(batch => part.receipts_of(batch, share.products)))
+pub spec fn pile_of(portions: [Portion]) -> List<Receipt> {
+  portions.flat_map(
+    portion => portion.batches.flat_map(batch => part.receipts_of(batch, portion.products))
+  )
 }
 
 // No receipt has a product twice, the totals are those of a plain pass, and the commonest is first.
@@ -42,7 +44,7 @@ pub spec fn is_ranked(counts: [Size]) -> Bool {
   }
 }
 
-pub spec fn Pile.is_read(self) -> Bool { is_read(@receipts, pile_of(@shares)) }
+pub spec fn Pile.is_read(self) -> Bool { is_read(@receipts, pile_of(@portions)) }
 
 spec fn are_counted(batches: [Batch]) -> Bool {
   every batch in batches { batch.is_counted() }
@@ -52,15 +54,15 @@ pub fn merge(take tallies: List<Tally>) -> Pile {
   claim result.is_read()
 
   // Until they're ranked, the products are numbered in the order that they're met here.
-  var met = Map<Str, Product>(), shares = List<Share>()
+  var met = Map<Str, Product>(), portions = List<Portion>()
   for edit tally in tallies {
-    invariant every share in shares { are_counted(share.batches) }
+    invariant every portion in portions { are_counted(portion.batches) }
 
-    shares.push(Share { products: [], batches: tally.take_batches() })
+    portions.push(Portion { products: [], batches: tally.take_batches() })
   }
 
-  for at in 0..shares.size {
-    invariant every share in shares { are_counted(share.batches) }
+  for at in 0..portions.size {
+    invariant every portion in portions { are_counted(portion.batches) }
 
     var products = List<Product>()
     for name, _ in tallies[at].names.numbers {
@@ -68,10 +70,10 @@ pub fn merge(take tallies: List<Tally>) -> Pile {
       products.push(met.get_or_insert(name, unseen))
     }
 
-    shares[at].products = products
+    portions[at].products = products
   }
 
-  counts = totals(shares, met.size).1
+  counts = totals(portions, met.size).1
 
   // The empty name is on no receipt, so it's ranked last, and then left out.
   names = met.keys()
@@ -79,14 +81,14 @@ pub fn merge(take tallies: List<Tally>) -> Pile {
   parallel.sort_by(edit ranking, product => (-counts[product], names[product]))
   var ranks = List.filled(ranking.size, u32(0))
   for rank, product in ranking { ranks[product] = u32(rank) }
-  for at in 0..shares.size {
-    invariant every share in shares { are_counted(share.batches) }
+  for at in 0..portions.size {
+    invariant every portion in portions { are_counted(portion.batches) }
 
-    shares[at].products = shares[at].products.map(product => ranks[product])
+    portions[at].products = portions[at].products.map(product => ranks[product])
   }
 
   // Counting again is quick, and so nothing has to be proved about the ranking.
-  (total, all_counts) = totals(shares, ranks.size)
+  (total, all_counts) = totals(portions, ranks.size)
   var ranked = all_counts
   if (ranked.pop() else 0) != 0 or not ranked.is_sorted_by(count => -count) {
     panic("the products are ranked by their counts")
@@ -95,27 +97,27 @@ pub fn merge(take tallies: List<Tally>) -> Pile {
   ranking.pop()
   Pile {
     receipts: Receipts { total, names: ranking.map(product => "{names[product]}"), counts: ranked },
-    shares,
+    portions,
   }
 }
 
 // Returns how many receipts there are, and how many each product is on.
-fn totals(shares: [Share], products: Size) -> (Size, List<Size>) {
-  proved require every share in shares { are_counted(share.batches) }
-  claim are_totals(result.0, result.1, pile_of(shares))
+fn totals(portions: [Portion], products: Size) -> (Size, List<Size>) {
+  proved require every portion in portions { are_counted(portion.batches) }
+  claim are_totals(result.0, result.1, pile_of(portions))
 
   var total: Size = 0, counts: List<Size> = List.filled(products, 0)
-  for at, share in shares {
-    invariant are_totals(total, counts, pile_of(shares[..at]))
+  for at, portion in portions {
+    invariant are_totals(total, counts, pile_of(portions[..at]))
 
-    check_no_repeat(share.products, products)
-    for done, batch in share.batches {
-      spec earlier = pile_of(shares[..at])
-        + share.batches[..done].flat_map(one => part.receipts_of(one, share.products))
+    check_no_repeat(portion.products, products)
+    for done, batch in portion.batches {
+      spec earlier = pile_of(portions[..at])
+        + portion.batches[..done].flat_map(one => part.receipts_of(one, portion.products))
 
       invariant are_totals(total, counts, earlier)
 
-      add_counts(batch, share.products, edit counts, proof_only(earlier))
+      add_counts(batch, portion.products, edit counts, proof_only(earlier))
       total += batch.receipts
     }
   }

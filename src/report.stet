@@ -3,7 +3,7 @@ import parallel
 import ./labels { Labels, label }
 import ./level { Level }
 import ./page { Notation, Page, gap, room_for_names }
-import ./ranking { Column, Ranking, Rule }
+import ./ranking { Score, Ranking, Rule }
 import ./receipts { Receipts }
 import ./search { Found, Limits }
 import ./sifting { SetAside }
@@ -140,8 +140,8 @@ fn RuleColumns.titles(self, format: Format) -> Text {
 }
 
 // No column's title is wider than its narrowest number.
-fn width_of(rules: Ranking, column: Column) -> Size {
-  "{(rules.highest(column) else 0) / 100}.00".size
+fn width_of(rules: Ranking, score: Score) -> Size {
+  "{(rules.highest(score) else 0) / 100}.00".size
 }
 
 // Rules that were sifted have a `set_aside`, and get columns for their gain and z.

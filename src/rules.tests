@@ -7,7 +7,7 @@ import ./search { Limits }
 fn named_rules(baskets: [Basket], min_count: Int = 1) -> List<(List<Text>, Text)> {
   pile = piles.of(baskets)
   limits = Limits { min_count, max_size: 8, max_work: Int.max_value() }
-  levels = search.find_sets(pile.receipts, pile.shares, limits).levels
+  levels = search.find_sets(pile.receipts, pile.portions, limits).levels
   var named = List<(List<Text>, Text)>()
   ranking = Ranking(find(levels, pile.receipts.total, proof_only([])).runs)
   for rule in List.filled_by(ranking.pieces(), piece => ranking.piece(piece)).flatten() {

@@ -37,6 +37,8 @@ inline fn Screen.clears(self, part: u32, inverse: u64) -> Bool {
     is_clear(self, part * inverse / one + 3, one - @receipts * inverse / one)
   }
 
+  // The inverse and the shift both round down, which leaves the form's share at most 3 too low, as
+  // `by_inverse` proves. It's added back, since a share that's too low could clear the wrong form.
   share = min(((u64(part) *% inverse) >> fraction_bits) + 3, u64(@share))
   lead = min(times(u64(@share) -% share, u64(@scale)) >> scale_bits, one)
   spread = (times(share, one -% share) >> fraction_bits) + 1

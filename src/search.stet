@@ -10,7 +10,7 @@ import ./index { Anchors, Index, Projection }
 import ./level { Level, SetSize, parent_of }
 import ./part { Layout, staples }
 import ./plan { Band, Job }
-import ./receipts { Product, Receipts, Share, is_ranked, is_read, pile_of }
+import ./receipts { Product, Receipts, Portion, is_ranked, is_read, pile_of }
 import ./rules
 import ./tile
 import ./work { Budget, Steps }
@@ -63,8 +63,8 @@ spec fn was_left(budget: Budget) -> Bool {
   }
 }
 
-pub fn find_sets(receipts: Receipts, take shares: List<Share>, limits: Limits) -> Found {
-  spec pile = pile_of(old shares)
+pub fn find_sets(receipts: Receipts, take portions: List<Portion>, limits: Limits) -> Found {
+  spec pile = pile_of(old portions)
   spec is_valid = is_read(receipts, pile)
 
   // Every count is that of a plain pass, whether or not the search is cut short.
@@ -99,7 +99,7 @@ pub fn find_sets(receipts: Receipts, take shares: List<Share>, limits: Limits) -
   }
 
   layout = Layout { products, is_wide: products > 1 << 16, has_staple_rows: limits.max_size > 2 }
-  var search = Search { index: Index(receipts, shares, layout), limits }
+  var search = Search { index: Index(receipts, portions, layout), limits }
   var families = List<Family>()
 
   while levels.size < limits.max_size and not budget.has_refused {

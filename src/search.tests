@@ -4,7 +4,7 @@ import ./receipts { Pile }
 
 const unlimited = Int.max_value()
 
-fn search(pile: Pile, limits: Limits) -> Found { find_sets(pile.receipts, pile.shares, limits) }
+fn search(pile: Pile, limits: Limits) -> Found { find_sets(pile.receipts, pile.portions, limits) }
 
 fn Found.named(self, pile: Pile) -> SetCounts {
   var counts = SetCounts()
@@ -45,7 +45,7 @@ test "larger sets are found across several bands of one group" {
   expect found.levels.map(sets => sets.size()) == [71, 2415 + 67, 54_740 + 2211]
 }
 
-test "larger sets are counted across several stripes of receipts" {
+test "larger sets are counted on more receipts than a tile counts at once" {
   baskets = model.large_shop(receipts: 66_000, products: 3, picks: 1, staples: ["a", "b", "c"])
   pile = piles.of(baskets)
   found = search(pile, Limits { min_count: 1, max_size: 9, max_work: unlimited }).named(pile)
@@ -118,7 +118,7 @@ test "sets that weren't counted ahead of their turn come out the same" {
   expected = search(pile, limits).levels
 
   layout = Layout { products: 90, is_wide: false, has_staple_rows: true }
-  index = Index(pile.receipts, pile.shares, layout)
+  index = Index(pile.receipts, pile.portions, layout)
   unhurried = Search { index, limits }
   allowance = Budget(each(0, 100_000))
   var families = List<Family>(), anchors = Anchors()
@@ -139,7 +139,7 @@ test "sets on long receipts, whose anchors share rows, match the model" {
   pile = piles.of(baskets)
   products = pile.receipts.counts.count(count => count >= 5)
   layout = Layout { products, is_wide: false, has_staple_rows: false }
-  expect Index(pile.receipts, pile.shares, layout).is_crowd(64, 127)
+  expect Index(pile.receipts, pile.portions, layout).is_crowd(64, 127)
   expect_model_sets(baskets, Limits { min_count: 5, max_size: 2, max_work: unlimited })
 }
 
@@ -170,7 +170,7 @@ test "a search whose anchors share rows is honest when it's cut short, and stops
   singles = everything.map(name => List.filled(1, copy name))
   pile = piles.of(List.filled(9, everything) + short + singles)
   layout = Layout { products: 128, is_wide: false, has_staple_rows: true }
-  expect Index(pile.receipts, pile.shares, layout).is_crowd(64, 127)
+  expect Index(pile.receipts, pile.portions, layout).is_crowd(64, 127)
 
   var all = model.frequent_sets(short + singles, 1, 3)
   for _, edit count in all { count += 9 }

@@ -4,7 +4,7 @@ part proofs/sifting
 import parallel
 import ./by_hand
 import ./measures { Census, Form, Forms, Halves, SetId, to_hundredths }
-import ./ranking { Column, Entry, Measured, Measures, Ranking, Run }
+import ./ranking { Score, Entry, Measured, Measures, Ranking, Run }
 import ./receipts { Product }
 import ./rules
 
@@ -83,7 +83,7 @@ spec fn count_under_gain(run: Run, forms: Forms, bars: Bars) -> Int {
 }
 
 // The runs have the rules that beat their shorter forms.
-pub fn sift(runs: [Run], forms: Forms, bars: Bars, order: Column) -> Sifted {
+pub fn sift(runs: [Run], forms: Forms, bars: Bars, order: Score) -> Sifted {
   spec is_valid = forms.is_valid() and rules.are_the_rules(runs, forms.levels, forms.pile)
   claim result.shown.runs.size == runs.size, result.set_aside.bars == bars
   claim if is_valid {
@@ -112,7 +112,7 @@ pub fn sift(runs: [Run], forms: Forms, bars: Bars, order: Column) -> Sifted {
 
 data SiftedRun { shown: Run, under_gain: Size, under_z: Size }
 
-fn sift_run(run: Run, forms: Forms, bars: Bars, order: Column) -> SiftedRun {
+fn sift_run(run: Run, forms: Forms, bars: Bars, order: Score) -> SiftedRun {
   spec is_valid = are_kept(run, forms)
   claim if is_valid { is_sifted(result.shown, run, forms, bars) }
   claim if is_valid { result.under_gain == count_under_gain(run, forms, bars) }

@@ -46,7 +46,7 @@ test "each rule is shown or counted, as in the model" (choices: List<u8>, gain: 
 
   pile = piles.of(baskets)
   limits = Limits { min_count: 1, max_size: 5, max_work: Int.max_value() }
-  levels = search.find_sets(pile.receipts, pile.shares, limits).levels
+  levels = search.find_sets(pile.receipts, pile.portions, limits).levels
   judged = rules.find(levels, pile.receipts.total, proof_only([]), keeps_tiers: true)
   forms = Forms { levels, tiers: judged.tiers, receipts: pile.receipts.total, pile: proof_only([]) }
   bars = Bars { gain: Bar { hundredths: min_gain }, z: Bar { hundredths: min_z } }

@@ -13,23 +13,23 @@ const file_piece_bytes = 256 << 10
 
 // What the cores share as they read some files. Pieces are taken in order, and one that's taken is
 // always finished, so no file before `first_failed` has a fault.
-type Progress { tallies: List<Tally>, taken: Size = 0, first_failed: Size? = none }
+type Handout { tallies: List<Tally>, taken: Size = 0, first_failed: Size? = none }
 
-locked port Shared = Progress { take_tally, take_piece, fail_file, hand_in, collect }
+locked port Shared = Handout { take_tally, take_piece, fail_file, hand_in, collect }
 
-fn Progress.take_tally(edit self) -> Tally? { @tallies.pop() }
+fn Handout.take_tally(edit self) -> Tally? { @tallies.pop() }
 
-fn Progress.take_piece(edit self) -> Size? {
+fn Handout.take_piece(edit self) -> Size? {
   if @first_failed is not none { return none }
   @taken += 1
   @taken - 1
 }
 
-fn Progress.fail_file(edit self, file: Size) { @first_failed = min(@first_failed else file, file) }
+fn Handout.fail_file(edit self, file: Size) { @first_failed = min(@first_failed else file, file) }
 
-fn Progress.hand_in(edit self, take tally: Tally) { @tallies.push(tally) }
+fn Handout.hand_in(edit self, take tally: Tally) { @tallies.push(tally) }
 
-fn Progress.collect(edit self) -> (List<Tally>, Size?) { (@tallies.take(), @first_failed) }
+fn Handout.collect(edit self) -> (List<Tally>, Size?) { (@tallies.take(), @first_failed) }
 
 // Some bytes of one of the files.
 data Piece { file: Size, from: Size, to: Size }
@@ -50,7 +50,7 @@ pub fn read_in_any_order(
     }
   }
 
-  (filled, first_failed) = with Shared = Progress { tallies: tallies.take() } {
+  (filled, first_failed) = with Shared = Handout { tallies: tallies.take() } {
     cores.each(min(min(cores.count(), 256), pieces.size), _ => {
       var tally = Shared.take_tally() else Tally(separator), buffer = List<u8>()
       while Shared.take_piece() is some(number) and pieces.get(number) is some(piece) {

@@ -5,7 +5,7 @@ import ./search { Limits }
 // Compares every subset with the set that a plain removal leaves.
 fn expect_plain_subsets(baskets: [model.Basket], limits: Limits) {
   pile = piles.of(baskets)
-  levels = search.find_sets(pile.receipts, pile.shares, limits).levels
+  levels = search.find_sets(pile.receipts, pile.portions, limits).levels
   var subsets = Subsets.of_singles(levels[0])
   for at in 1..levels.size {
     subsets = subsets.next(levels[at - 1], levels[at])

@@ -1,4 +1,4 @@
-// One core's share of the reading. It turns rows of CSV into numbers, and counts each product.
+// One core's portion of the reading. It turns rows of CSV into numbers, and counts each product.
 part proofs/tally
 
 import csv

@@ -8,11 +8,11 @@ test "a pile that's kept in many batches has the same receipts and sets" (seed: 
   var tally = Tally(',', batch_entries: 1)
   for some_baskets in baskets.chunks(Int(seed % 20) + 1) { tally.add(model.as_input(some_baskets)) }
   pile = receipts.merge([tally])
-  expect pile.shares[0].batches.size > 1
+  expect pile.portions[0].batches.size > 1
 
   whole = piles.of(baskets)
   expect pile.receipts == whole.receipts and piles.named(pile) == piles.named(whole)
   limits = Limits { min_count: 2, max_size: 3, max_work: Int.max_value() }
-  expect search.find_sets(pile.receipts, pile.shares, limits)
-    == search.find_sets(whole.receipts, whole.shares, limits)
+  expect search.find_sets(pile.receipts, pile.portions, limits)
+    == search.find_sets(whole.receipts, whole.portions, limits)
 }

@@ -10,7 +10,7 @@ random.seed(1)
 # Thousands of frequent products, so that each size takes several waves of jobs.
 check(shop(40_000, 8000), min_count=4, max_size=4, too_little_work=(100, 600, 900))
 
-# A million receipts, in many chunks and stripes.
+# A million receipts, in several pieces, and more than a tile counts at once.
 check(shop(50_001, 2000), min_count=200, max_size=4, copies=20)
 
 # A few products that are on most receipts, and so make long sets.

@@ -1,7 +1,7 @@
 // Why the receipts and the products that a crowd leaves out add nothing to its pairs.
 part of crowd
 
-spec fn as_kept(receipts: [Receipt], width: Int) -> List<Kept> {
+spec fn as_kept(receipts: [CutReceipt], width: Int) -> List<Kept> {
   require width > 0
   claim result.size == receipts.size
 

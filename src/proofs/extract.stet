@@ -202,18 +202,18 @@ spec fn list_start(loads: [Load], width: Int, at: Int) -> Int {
   column_start(loads, width, at) + 8 * loads[at].receipts
 }
 
-spec fn fits(place: Place, loads: [Load], width: Int, at: Int) -> Bool {
+spec fn fits(cursor: Cursor, loads: [Load], width: Int, at: Int) -> Bool {
   require 0 <= at < loads.size, width > 0
 
-  place.column <= list_start(loads, width, at)
-    and place.list + width * run_products <= column_start(loads, width, at + 1)
+  cursor.column <= list_start(loads, width, at)
+    and cursor.list + width * run_products <= column_start(loads, width, at + 1)
 }
 
-spec fn is_full(place: Place, loads: [Load], width: Int, at: Int) -> Bool {
+spec fn is_full(cursor: Cursor, loads: [Load], width: Int, at: Int) -> Bool {
   require 0 <= at < loads.size, width > 0
 
-  place.column == list_start(loads, width, at)
-    and place.list + width * run_products == column_start(loads, width, at + 1)
+  cursor.column == list_start(loads, width, at)
+    and cursor.list + width * run_products == column_start(loads, width, at + 1)
 }
 
 // The places that have been delivered, and those that are next.
@@ -221,7 +221,7 @@ spec data Delivery { loads: List<Load>, done: List<Int>, found: List<Int> }
 
 spec fn has_copies(
   bytes: [u8],
-  place: Place,
+  cursor: Cursor,
   loads: [Load],
   width: Int,
   at: Int,
@@ -230,8 +230,8 @@ spec fn has_copies(
   require 0 <= at < loads.size, width > 0
 
   are_copies(
-    bytes.slice(column_start(loads, width, at), place.column) else [],
-    bytes.slice(list_start(loads, width, at), place.list) else [],
+    bytes.slice(column_start(loads, width, at), cursor.column) else [],
+    bytes.slice(list_start(loads, width, at), cursor.list) else [],
     receipts,
     width,
   )
@@ -244,40 +244,41 @@ spec fn are_delivered(
   first: Int,
   loads: [Load],
   done: [Int],
-  places: [Place],
+  cursors: [Cursor],
   bytes: [u8],
 ) -> Bool {
   require width > 0
 
-  places.size == loads.size
-    and (every at, place in places {
-      column_start(loads, width, at) <= place.column and list_start(loads, width, at) <= place.list
+  cursors.size == loads.size
+    and (every at, cursor in cursors {
+      column_start(loads, width, at) <= cursor.column
+        and list_start(loads, width, at) <= cursor.list
     })
-    and ((any at in 0..places.size { not fits(places[at], loads, width, at) })
-      or (column_start(loads, width, loads.size) <= bytes.size and every at, place in places {
-        has_copies(bytes, place, loads, width, at, cuts_at(part, width, first + at, done))
+    and ((any at in 0..cursors.size { not fits(cursors[at], loads, width, at) })
+      or (column_start(loads, width, loads.size) <= bytes.size and every at, cursor in cursors {
+        has_copies(bytes, cursor, loads, width, at, cuts_at(part, width, first + at, done))
       }))
 }
 
-// The column and the list were added at a place, and only the spare room after that was touched.
+// The column and the list were added at a cursor, and only the spare room after that was touched.
 spec fn is_copied(
   column: u64,
   list: [u8],
   width: Int,
-  had: Place,
+  had: Cursor,
   had_bytes: [u8],
-  place: Place,
+  cursor: Cursor,
   bytes: [u8],
 ) -> Bool {
-  place.column == had.column + 8
-    and place.list == had.list + list.size
+  cursor.column == had.column + 8
+    and cursor.list == had.list + list.size
     and bytes.size == had_bytes.size
-    and place.column <= bytes.size
-    and bytes.slice(had.list, place.list) == list
-    and (place.column > had.list or bytes.load_le64(had.column) == column)
+    and cursor.column <= bytes.size
+    and bytes.slice(had.list, cursor.list) == list
+    and (cursor.column > had.list or bytes.load_le64(had.column) == column)
     and every k in 0..bytes.size {
-      had.column <= k < place.column
-        or had.list <= k < place.list + width * run_products
+      had.column <= k < cursor.column
+        or had.list <= k < cursor.list + width * run_products
         or bytes[k] == had_bytes[k]
     }
 }
@@ -307,39 +308,39 @@ proof fn one_delivered(
   loads: [Load],
   done: [Int],
   end: Int,
-  had_places: [Place],
+  had_cursors: [Cursor],
   had_bytes: [u8],
-  places: [Place],
+  cursors: [Cursor],
   bytes: [u8],
 ) {
   require width == 2 or width == 4,
-    are_delivered(part, width, first, loads, done, had_places, had_bytes)
+    are_delivered(part, width, first, loads, done, had_cursors, had_bytes)
 
   spec slot = listed_at(part.lists, width, end) - first
   spec start = start_before(part.firsts, end + 1)
 
-  require 0 <= slot < had_places.size,
-    places.size == had_places.size,
-    every at, place in places { at == slot or place == had_places[at] }
+  require 0 <= slot < had_cursors.size,
+    cursors.size == had_cursors.size,
+    every at, cursor in cursors { at == slot or cursor == had_cursors[at] }
   require end >= 0, width * (end + 1) <= part.lists.size
 
   spec list = part.lists[width * start..width * (end + 1)]
   spec cut = cut_at(part, width, end)
 
-  require is_copied(cut.column, list, width, had_places[slot], had_bytes, places[slot], bytes)
+  require is_copied(cut.column, list, width, had_cursors[slot], had_bytes, cursors[slot], bytes)
 
-  claim are_delivered(part, width, first, loads, done + [end], places, bytes)
+  claim are_delivered(part, width, first, loads, done + [end], cursors, bytes)
 
-  if every at, place in places { fits(place, loads, width, at) } {
-    (had, now) = (had_places[slot], places[slot])
+  if every at, cursor in cursors { fits(cursor, loads, width, at) } {
+    (had, now) = (had_cursors[slot], cursors[slot])
     prove fits(now, loads, width, slot)
-    prove every at, place in had_places {
-      bytes.slice(column_start(loads, width, at), place.column)
-          == had_bytes.slice(column_start(loads, width, at), place.column)
-        and bytes.slice(list_start(loads, width, at), place.list)
-          == had_bytes.slice(list_start(loads, width, at), place.list)
+    prove every at, cursor in had_cursors {
+      bytes.slice(column_start(loads, width, at), cursor.column)
+          == had_bytes.slice(column_start(loads, width, at), cursor.column)
+        and bytes.slice(list_start(loads, width, at), cursor.list)
+          == had_bytes.slice(list_start(loads, width, at), cursor.list)
     } by {
-      prove fits(places[at], loads, width, at)
+      prove fits(cursors[at], loads, width, at)
     }
 
     prove products_in(list, width, cut.list.size) == cut.list
@@ -371,7 +372,7 @@ proof fn delivered_are_copies(
   require width > 0,
     are_delivered(part, width, extract.first, loads, done, extract.ends, extract.bytes)
   require 0 <= anchor - extract.first < loads.size, extract.spare_bytes == width * run_products
-  require every at, place in extract.ends { is_full(place, loads, width, at) }
+  require every at, cursor in extract.ends { is_full(cursor, loads, width, at) }
   claim are_copies(
     extract.pieces(anchor).0,
     extract.pieces(anchor).1,

@@ -8,7 +8,7 @@ spec fn joined(piles: [List<Receipt>], end: Int) -> List<Receipt> {
 }
 
 spec fn Making.receipts(self, numberings: [List<Product>]) -> List<Receipt> {
-  part.receipts_of(@batch, numberings.get(@share) else [])
+  part.receipts_of(@batch, numberings.get(@portion) else [])
 }
 
 spec fn to_make(makings: [Making], numberings: [List<Product>]) -> List<Receipt> {
