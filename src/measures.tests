@@ -1,8 +1,6 @@
 import big
 import ./model { Basket }
 import ./piles
-import ./rules
-import ./search { Limits }
 
 fn share(part: Size, whole: Size) -> Share { Share { part, whole } }
 
@@ -71,18 +69,14 @@ test "the screen clears a form that's well above a z, and never one that's under
 
 // Returns the most products in a rule that was checked.
 fn check_measures(baskets: [Basket], min_count: Int) -> Int {
-  pile = piles.of(baskets)
-  limits = Limits { min_count, max_size: 8, max_work: Int.max_value() }
-  levels = search.find_sets(pile.receipts, pile.portions, limits).levels
-  judged = rules.find(levels, pile.receipts.total, proof_only([]), keeps_tiers: true)
-  forms = Forms { levels, tiers: judged.tiers, receipts: pile.receipts.total, pile: proof_only([]) }
+  searched = piles.searched(baskets, min_count, max_size: 8)
+  judged = searched.judged(keeps_tiers: true)
+  forms = searched.forms(judged)
   var longest = 0, census = Census()
   for run in judged.runs {
     for entry in run.entries {
       (index, position) = (run.first_set + entry.offset, entry.position)
-      var names =
-        levels[run.set_size - 1].set(index).map(product => copy pile.receipts.names[product])
-      product = names.remove(position)
+      (names, product) = searched.rule_names(run.set_size, index, position)
       against = model.against_shorter(baskets, names, product)
       rule = Form { set: SetId { size: run.set_size, index }, position }
       (gain, z) = (forms.gain(rule), forms.z(rule, edit census))

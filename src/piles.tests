@@ -1,7 +1,11 @@
-// Makes piles for the other tests, with the program's own reader.
+// Makes piles for the other tests, and searches them, with the program's own reader and search.
 import csv
+import ./level { Level }
+import ./measures { Forms }
 import ./model { Basket }
-import ./receipts { Pile, Product }
+import ./receipts { Pile, Product, Receipts }
+import ./rules { Judged }
+import ./search { Found, Limits }
 import ./stream { Stream }
 import ./tally { Tally }
 
@@ -39,4 +43,40 @@ pub fn named(pile: Pile) -> List<Basket> {
   numbered(pile)
     .map(products => products.map(product => copy pile.receipts.names[product]).sorted())
     .sorted()
+}
+
+pub const unlimited = Int.max_value()
+
+pub fn search_in(pile: Pile, limits: Limits) -> Found {
+  search.find_sets(pile.receipts, pile.portions, limits)
+}
+
+// What the later stages begin with.
+pub data Searched { receipts: Receipts, levels: List<Level> }
+
+pub fn searched(
+  baskets: [Basket],
+  min_count: Int,
+  max_size: Int,
+  max_work: Int = unlimited,
+) -> Searched {
+  pile = of(baskets)
+  found = search_in(pile, Limits { min_count, max_size, max_work })
+  Searched { receipts: pile.receipts, levels: found.levels }
+}
+
+pub fn Searched.judged(self, keeps_tiers: Bool = false) -> Judged {
+  rules.find(@levels, @receipts.total, proof_only([]), keeps_tiers)
+}
+
+// The rules have to have been judged with their tiers kept.
+pub fn Searched.forms(self, judged: Judged) -> Forms {
+  Forms { levels: @levels, tiers: judged.tiers, receipts: @receipts.total, pile: proof_only([]) }
+}
+
+// Returns the names of a rule's premise, and that of its product.
+pub fn Searched.rule_names(self, set_size: Size, index: Size, position: Size) -> (Basket, Text) {
+  var names = @levels[set_size - 1].set(index).map(product => copy @receipts.names[product])
+  product = names.remove(position)
+  (names, product)
 }

@@ -1,19 +1,13 @@
 import ./model { Basket }
 import ./piles
-import ./ranking { Ranking }
-import ./search { Limits }
+import ./ranking { Ranking, all_rules }
 
 // Returns each rule's sorted premise and its product, in the order that they were found.
 fn named_rules(baskets: [Basket], min_count: Int = 1) -> List<(List<Text>, Text)> {
-  pile = piles.of(baskets)
-  limits = Limits { min_count, max_size: 8, max_work: Int.max_value() }
-  levels = search.find_sets(pile.receipts, pile.portions, limits).levels
+  searched = piles.searched(baskets, min_count, max_size: 8)
   var named = List<(List<Text>, Text)>()
-  ranking = Ranking(find(levels, pile.receipts.total, proof_only([])).runs)
-  for rule in List.filled_by(ranking.pieces(), piece => ranking.piece(piece)).flatten() {
-    var names =
-      levels[rule.set_size - 1].set(rule.index).map(product => copy pile.receipts.names[product])
-    product = names.remove(rule.position)
+  for rule in all_rules(Ranking(searched.judged().runs)) {
+    (names, product) = searched.rule_names(rule.set_size, rule.index, rule.position)
     expect rule.premise_count == model.count_of(baskets, names)
     named.push((names.sorted(), product))
   }

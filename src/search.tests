@@ -1,10 +1,6 @@
 import ./model { Basket, SetCounts }
-import ./piles
+import ./piles { search_in, unlimited }
 import ./receipts { Pile }
-
-const unlimited = Int.max_value()
-
-fn search(pile: Pile, limits: Limits) -> Found { find_sets(pile.receipts, pile.portions, limits) }
 
 fn Found.named(self, pile: Pile) -> SetCounts {
   var counts = SetCounts()
@@ -21,7 +17,7 @@ fn Found.named(self, pile: Pile) -> SetCounts {
 
 fn expect_model_sets(baskets: [Basket], limits: Limits) {
   pile = piles.of(baskets)
-  found = search(pile, limits)
+  found = search_in(pile, limits)
   expect found.is_complete
   expect found.named(pile) == model.frequent_sets(baskets, limits.min_count, limits.max_size)
 }
@@ -41,14 +37,14 @@ test "larger sets are found across several bands of one group" {
   everything = List.filled_by(70, i => "p{i}")
   baskets: List<Basket> = [everything + ["anchor"], everything[3..] + ["anchor"], everything]
   pile = piles.of(baskets + [everything])
-  found = search(pile, Limits { min_count: 2, max_size: 3, max_work: unlimited })
+  found = search_in(pile, Limits { min_count: 2, max_size: 3, max_work: unlimited })
   expect found.levels.map(sets => sets.size()) == [71, 2415 + 67, 54_740 + 2211]
 }
 
 test "larger sets are counted on more receipts than a tile counts at once" {
   baskets = model.large_shop(receipts: 66_000, products: 3, picks: 1, staples: ["a", "b", "c"])
   pile = piles.of(baskets)
-  found = search(pile, Limits { min_count: 1, max_size: 9, max_work: unlimited }).named(pile)
+  found = search_in(pile, Limits { min_count: 1, max_size: 9, max_work: unlimited }).named(pile)
   expect found.size == 7 + 3 * 8
   for set, count in found { expect count == model.count_of(baskets, set) }
 }
@@ -67,7 +63,7 @@ test "a search that may be cut short is honest" (choices: List<u8>, least: u8, w
   pile = piles.of(baskets)
   limits = Limits { min_count: least % 3 + 1, max_size: 5, max_work: Int(work) * 100 }
   all = model.frequent_sets(baskets, limits.min_count, 5)
-  expect_honest(search(pile, limits), pile, all)
+  expect_honest(search_in(pile, limits), pile, all)
 }
 
 test "more work finds more, until the search is complete" {
@@ -76,7 +72,7 @@ test "more work finds more, until the search is complete" {
   all = model.frequent_sets(baskets, 2, 5)
   var sizes = List<Int>(), is_complete = false
   for max_work in 0..1_000_000 by 5000 {
-    found = search(pile, Limits { min_count: 2, max_size: 5, max_work })
+    found = search_in(pile, Limits { min_count: 2, max_size: 5, max_work })
     expect_honest(found, pile, all)
     expect found.is_complete or not is_complete
     is_complete = found.is_complete
@@ -92,17 +88,17 @@ test "a limit that stops among the pairs leaves those of the commonest products"
   pile = piles.of(baskets)
   all = model.frequent_sets(baskets, 2, 2)
   max_work = each(0, 50_000, 150_000, 500_000, 2_000_000)
-  found = search(pile, Limits { min_count: 2, max_size: 2, max_work })
+  found = search_in(pile, Limits { min_count: 2, max_size: 2, max_work })
   expect not found.is_complete
   expect_honest(found, pile, all)
 
-  whole = search(pile, Limits { min_count: 2, max_size: 2, max_work: unlimited })
+  whole = search_in(pile, Limits { min_count: 2, max_size: 2, max_work: unlimited })
   for i in 0..found.levels[1].size() { expect found.levels[1].set(i) == whole.levels[1].set(i) }
 }
 
 test "with nothing to pair, even no work is enough" {
   limits = Limits { min_count: 2, max_size: 4, max_work: 0 }
-  expect search(piles.of([["a", "b"], ["a"]]), limits).is_complete
+  expect search_in(piles.of([["a", "b"], ["a"]]), limits).is_complete
 }
 
 test "sets of products that aren't staples match the model" (seed: u8, least: u8) {
@@ -115,7 +111,7 @@ test "sets of products that aren't staples match the model" (seed: u8, least: u8
 test "sets that weren't counted ahead of their turn come out the same" {
   pile = piles.of(model.large_shop(receipts: 150, products: 90, picks: 5))
   limits = Limits { min_count: 1, max_size: 4, max_work: unlimited }
-  expected = search(pile, limits).levels
+  expected = search_in(pile, limits).levels
 
   layout = Layout { products: 90, is_wide: false, has_staple_rows: true }
   index = Index(pile.receipts, pile.portions, layout)
@@ -156,9 +152,9 @@ test "a search stops at the same place on any cores, and in any order" (
   baskets = model.large_shop(receipts: 60, products: 80, picks: 4, seed: seed)
   limits = Limits { min_count: seed % 2 + 1, max_size: 4, max_work: Int(work) * 300 }
   pile = piles.of(baskets)
-  found = search(pile, limits)
+  found = search_in(pile, limits)
   expect_honest(found, pile, model.frequent_sets(baskets, limits.min_count, 4))
-  expect search(reshuffled(baskets, cores % 5 + 1), limits) == found
+  expect search_in(reshuffled(baskets, cores % 5 + 1), limits) == found
 }
 
 test "a search whose anchors share rows is honest when it's cut short, and stops at one place" {
@@ -176,9 +172,9 @@ test "a search whose anchors share rows is honest when it's cut short, and stops
   for _, edit count in all { count += 9 }
   (max_work, sizes) = each((6_000_000, 2), (9_000_000, 3), (12_000_000, 3), (unlimited, 3))
   limits = Limits { min_count: 10, max_size: 3, max_work }
-  found = search(pile, limits)
+  found = search_in(pile, limits)
   expect found.is_complete == (max_work == unlimited) and found.levels.size == sizes
   expect found.levels[1].set(found.levels[1].size() - 1)[0] >= 64
   expect_honest(found, pile, all)
-  expect search(reshuffled(List.filled(9, everything) + short + singles, 2), limits) == found
+  expect search_in(reshuffled(List.filled(9, everything) + short + singles, 2), limits) == found
 }

@@ -1,7 +1,5 @@
 import ./model
 import ./piles
-import ./rules
-import ./search { Limits }
 
 test "a bar is digits, and then perhaps a point and one or two more" {
   for (text, hundredths) in [
@@ -44,13 +42,10 @@ test "each rule is shown or counted, as in the model" (choices: List<u8>, gain: 
   with_gain = useful.filter(rule => rule.has_gain(min_gain, 100))
   with_both = with_gain.count(rule => rule.has_z(min_z, 100))
 
-  pile = piles.of(baskets)
-  limits = Limits { min_count: 1, max_size: 5, max_work: Int.max_value() }
-  levels = search.find_sets(pile.receipts, pile.portions, limits).levels
-  judged = rules.find(levels, pile.receipts.total, proof_only([]), keeps_tiers: true)
-  forms = Forms { levels, tiers: judged.tiers, receipts: pile.receipts.total, pile: proof_only([]) }
+  searched = piles.searched(baskets, min_count: 1, max_size: 5)
+  judged = searched.judged(keeps_tiers: true)
   bars = Bars { gain: Bar { hundredths: min_gain }, z: Bar { hundredths: min_z } }
-  sifted = sift(judged.runs, forms, bars, :z)
+  sifted = sift(judged.runs, searched.forms(judged), bars, :z)
   expect sifted.shown.size == with_both
   expect sifted.set_aside.under_gain == useful.size - with_gain.size
   expect sifted.set_aside.under_z == with_gain.size - with_both

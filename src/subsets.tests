@@ -1,11 +1,8 @@
 import ./model
 import ./piles
-import ./search { Limits }
 
 // Compares every subset with the set that a plain removal leaves.
-fn expect_plain_subsets(baskets: [model.Basket], limits: Limits) {
-  pile = piles.of(baskets)
-  levels = search.find_sets(pile.receipts, pile.portions, limits).levels
+fn expect_plain_subsets(levels: [Level]) {
   var subsets = Subsets.of_singles(levels[0])
   for at in 1..levels.size {
     subsets = subsets.next(levels[at - 1], levels[at])
@@ -23,11 +20,12 @@ test "subsets are found, even in a level that was cut short" (
   least: u8,
   work: u16,
 ) {
-  limits = Limits { min_count: least % 3 + 1, max_size: 6, max_work: Int(work) * 200 }
-  expect_plain_subsets(model.small_shop(choices), limits)
+  baskets = model.small_shop(choices)
+  searched = piles.searched(baskets, least % 3 + 1, max_size: 6, max_work: Int(work) * 200)
+  expect_plain_subsets(searched.levels)
 }
 
 test "subsets are found across several runs of parents" {
-  limits = Limits { min_count: 1, max_size: 4, max_work: Int.max_value() }
-  expect_plain_subsets(model.large_shop(receipts: 200, products: 100, picks: 6), limits)
+  baskets = model.large_shop(receipts: 200, products: 100, picks: 6)
+  expect_plain_subsets(piles.searched(baskets, min_count: 1, max_size: 4).levels)
 }

@@ -12,7 +12,6 @@ test "a pile that's kept in many batches has the same receipts and sets" (seed: 
 
   whole = piles.of(baskets)
   expect pile.receipts == whole.receipts and piles.named(pile) == piles.named(whole)
-  limits = Limits { min_count: 2, max_size: 3, max_work: Int.max_value() }
-  expect search.find_sets(pile.receipts, pile.portions, limits)
-    == search.find_sets(whole.receipts, whole.portions, limits)
+  limits = Limits { min_count: 2, max_size: 3, max_work: piles.unlimited }
+  expect piles.search_in(pile, limits) == piles.search_in(whole, limits)
 }
