@@ -2,14 +2,38 @@
 import server/scenarios { CommandResult, run_command, start_command }
 import ./model { Basket }
 
+with scenarios
+
 const bakery: [u8] = embed "../examples/bakery.csv"
+
+const incomplete = "together: the report is incomplete; raise --max-work or --min-count\n"
 
 fn with_tool(scene: fn()) {
   scenarios.run(main, autostart: false, files: [("in", "tea,jam\ntea\n")], scene)
 }
 
-test "flour and eggs suggest sugar" with scenarios {
-  expected = """
+fn repeated(rows: [(Int, Str)]) -> Text {
+  rows.map(((times, row)) => "{row}\n".repeat(times)).join("")
+}
+
+fn expect_report(options: Str, input: [u8], take stdout: Text) {
+  with_tool(() => {
+    expect run_command(options, input: input) == CommandResult { stdout }
+  })
+}
+
+fn refused(message: Str) -> CommandResult {
+  CommandResult { exit_code: 2, stderr: "together: {message}\n" }
+}
+
+// The options are bad, and the message has to contain `named`. It's called inside `with_tool`.
+fn expect_refusal(options: Str, named: Str) {
+  result = run_command("-m 1 {options}", input: "tea,jam\nmilk\n")
+  expect result.exit_code == 2 and result.stdout == "" and result.stderr.contains(named)
+}
+
+test "flour and eggs suggest sugar" {
+  stdout = """
     Read 12 receipts with 7 products.
     Found 9 sets of up to 4 products on at least 4 receipts.
     Kept 7 rules.
@@ -24,12 +48,10 @@ test "flour and eggs suggest sugar" with scenarios {
     1.37         4         5   80.0%         7  sugar suggests flour
 
     """
-  with_tool(() => {
-    expect run_command("-m 4", input: bakery) == CommandResult { stdout: expected }
-  })
+  expect_report("-m 4", bakery, stdout)
 }
 
-test "receipts come from a file or from standard input" with scenarios {
+test "receipts come from a file or from standard input" {
   stdout = """
     Read 2 receipts with 2 products.
     Found 3 sets of up to 4 products on at least 1 receipt.
@@ -50,7 +72,7 @@ test "receipts come from a file or from standard input" with scenarios {
   })
 }
 
-test "exports that each begin with a byte-order mark and a quote can be joined" with scenarios {
+test "exports that each begin with a byte-order mark and a quote can be joined" {
   first = "\u{feff}\"tea\",\"jam, red\"\r\n\"milk\"\r\n"
   second = "\u{feff}\"tea\",\"jam, red\"\r\n\"bread\",\"milk\"\r\n"
   stdout = """
@@ -63,12 +85,10 @@ test "exports that each begin with a byte-order mark and a quote can be joined" 
     2.00         2         2  100.0%         2  tea suggests "jam, red"
 
     """
-  with_tool(() => {
-    expect run_command("-m 2", input: first + second) == CommandResult { stdout }
-  })
+  expect_report("-m 2", first + second, stdout)
 }
 
-test "the end of a file ends its last row" with scenarios {
+test "the end of a file ends its last row" {
   stdout = """
     Read 4 receipts with 3 products.
     Found 5 sets of up to 4 products on at least 1 receipt.
@@ -88,8 +108,7 @@ test "the end of a file ends its last row" with scenarios {
   })
 }
 
-test "a file that's named twice counts twice, beside an empty one and standard input"
-    with scenarios {
+test "a file that's named twice counts twice, beside an empty one and standard input" {
   stdout = """
     Read 6 receipts with 4 products.
     Found 4 sets of up to 4 products on at least 2 receipts.
@@ -108,12 +127,12 @@ test "a file that's named twice counts twice, beside an empty one and standard i
   })
 }
 
-test "standard input can't be named twice" with scenarios {
+test "standard input can't be named twice" {
   files = each("- -", "- in -", "gone.csv - -")  // It's refused before any file is opened.
   with_tool(() => expect_refusal(files, "standard input can only be named once"))
 }
 
-test "of several files, the first fault is named with its file and its own line" with scenarios {
+test "of several files, the first fault is named with its file and its own line" {
   (files, fault) = each(
     ("in bare.csv", `"bare.csv": line 2: an unquoted cell contains a quote`),
     ("open.csv close.csv gone.csv", `"open.csv": line 2: a quote isn't closed`),
@@ -126,8 +145,7 @@ test "of several files, the first fault is named with its file and its own line"
     scenarios.write_file("bare.csv", "tea,jam\n12\" pizza,cola\n")
     scenarios.write_file("open.csv", "tea,jam\ntea,\"large")
     scenarios.write_file("close.csv", "pizza 12\",cola\n")
-    expect run_command("-m 1 {files}", input: "tea\njam\ntea\r")
-      == CommandResult { exit_code: 2, stderr: "together: {fault}\n" }
+    expect run_command("-m 1 {files}", input: "tea\njam\ntea\r") == refused(fault)
   })
 }
 
@@ -148,7 +166,7 @@ fn Line.written(self) -> Text { "{@text}{" ".repeat(if self is :long { 5000 } el
 test "several files give the report of one that has all their receipts, or the first one's refusal" (
   files: List<List<Line>>,
   piped: u8,
-) with scenarios {
+) {
   texts = files.first_items(4)
       .map(lines => lines.first_items(3).map(line => line.written()).join("\n"))
     + ["tea", "jam"]
@@ -169,7 +187,7 @@ test "several files give the report of one that has all their receipts, or the f
   })
 }
 
-test "spaces around a cell's quotes are dropped" with scenarios {
+test "spaces around a cell's quotes are dropped" {
   input = "tea, \"jam, red\" ,\"12\"\" pizza\"\t\n"
     + " \u{feff}\u{a0}\"tea\"\u{a0},\"jam, red\", \"\" \n"
     + " \"12\"\" pizza\" , tea,\"tea\" "
@@ -185,12 +203,10 @@ test "spaces around a cell's quotes are dropped" with scenarios {
            2  tea and "jam, red"
 
     """
-  with_tool(() => {
-    expect run_command("-m 2 --sets", input: input) == CommandResult { stdout }
-  })
+  expect_report("-m 2 --sets", input, stdout)
 }
 
-test "a separator beside a quote still separates, even if it's a space" with scenarios {
+test "a separator beside a quote still separates, even if it's a space" {
   input = " \"tea\" \t \"jam, red\" \n\"tea\"\t\t\"milk\" \r\n \"\" \n"
   stdout = """
     Read 2 receipts with 3 products.
@@ -204,72 +220,60 @@ test "a separator beside a quote still separates, even if it's a space" with sce
            1  tea and milk
 
     """
-  with_tool(() => {
-    expect run_command("-m 1 --sets --separator tab", input: input) == CommandResult { stdout }
-  })
+  expect_report("-m 1 --sets --separator tab", input, stdout)
 }
 
-test "any other text beside a quote is refused, and so is a mark after one" with scenarios {
+test "any other text beside a quote is refused, and so is a mark after one" {
   with_tool(() => {
     expect run_command("-m 1", input: "tea, \"jam\"\n\u{feff}\"milk\"\ntea, 12\" pizza\n")
-      == CommandResult {
-        exit_code: 2,
-        stderr: "together: line 3: an unquoted cell contains a quote\n",
-      }
+      == refused("line 3: an unquoted cell contains a quote")
 
     unended = "\u{feff}\"tea\" ,\"jam\"\n\"tea\",\"milk\""
-    expect run_command("-m 1", input: unended + "\u{feff}\"tea\",\"jam\"\n") == CommandResult {
-      exit_code: 2,
-      stderr: "together: line 2: there's text after a cell's closing quote\n",
-    }
+    expect run_command("-m 1", input: unended + "\u{feff}\"tea\",\"jam\"\n")
+      == refused("line 2: there's text after a cell's closing quote")
   })
 }
 
-test "an empty pile has an empty report" with scenarios {
+test "an empty pile has an empty report" {
   stdout = """
     Read 0 receipts with 0 products.
     Found 0 sets of up to 4 products on at least 1 receipt.
     Kept 0 rules.
 
     """
-  with_tool(() => {
-    expect run_command("-m 1", input: "") == CommandResult { stdout }
-  })
+  expect_report("-m 1", "", stdout)
 }
 
-test "a report that the work limit cut short says so, and so does the exit code" with scenarios {
+test "a report that the work limit cut short says so, and so does the exit code" {
   with_tool(() => {
     result = run_command("-m 1 --max-work 1 {each("", "--sets")}", input: "a,b,c,d,e,f,g,h\n")
     expect result.exit_code == 1
     expect result.stdout.lines()[0]
       == "INCOMPLETE: the work limit was reached. Sets and rules of 3 or more products may be missing."
-    expect result.stderr == "together: the report is incomplete; raise --max-work or --min-count\n"
+    expect result.stderr == incomplete
   })
 }
 
-test "input that can't be read is refused, and nothing is printed" with scenarios {
+test "input that can't be read is refused, and nothing is printed" {
   with_tool(() => {
-    expect run_command("-m 1 x")
-      == CommandResult { exit_code: 2, stderr: "together: \"x\": no such file or folder\n" }
-    expect run_command("-m 1", input: "tea\n\"jam\n")
-      == CommandResult { exit_code: 2, stderr: "together: line 2: a quote isn't closed\n" }
+    expect run_command("-m 1 x") == refused("\"x\": no such file or folder")
+    expect run_command("-m 1", input: "tea\n\"jam\n") == refused("line 2: a quote isn't closed")
   })
 }
 
-test "a quote that doesn't close on its own line is refused at that line" with scenarios {
+test "a quote that doesn't close on its own line is refused at that line" {
   (input, line) = each(
     ("tea,\"large\n" + "tea,jam\n".repeat(1000) + "pizza 12\",cola\n", 1),
     ("tea,jam\ntea,\"large\n" + "tea,jam\n".repeat(5) + "pizza 12\",cola\n", 2),
     ("tea,jam\r\nmilk\r\njam,\"tea\r\n\"\r\n", 3),
     ("\"tea\n\"", 1),
   )
-  stderr = "together: line {line}: a quote isn't closed\n"
   with_tool(() => {
-    expect run_command("-m 2", input: input) == CommandResult { exit_code: 2, stderr }
+    expect run_command("-m 2", input: input) == refused("line {line}: a quote isn't closed")
   })
 }
 
-test "numbers that are out of range are refused, and the largest are accepted" with scenarios {
+test "numbers that are out of range are refused, and the largest are accepted" {
   with_tool(() => {
     for options in [
       "",
@@ -293,31 +297,27 @@ test "the limits are 4 products and 100000 million steps unless others are asked
   expect options.max_size == 4 and options.max_work == 100_000
 }
 
-test "a large size limit is searched in full" with scenarios {
+test "a large size limit is searched in full" {
   stdout = """
     Read 1 receipt with 9 products.
     Found 511 sets of up to 9 products on at least 1 receipt.
     Kept 0 rules.
 
     """
-  with_tool(() => {
-    expect run_command("-m 1 -s 9", input: "a,b,c,d,e,f,g,h,i\n") == CommandResult { stdout }
-  })
+  expect_report("-m 1 -s 9", "a,b,c,d,e,f,g,h,i\n", stdout)
 }
 
-test "a set that's just under a large minimum isn't reported" with scenarios {
+test "a set that's just under a large minimum isn't reported" {
   stdout = """
     Read 65,535 receipts with 1 product.
     Found 0 sets of up to 4 products on at least 65,536 receipts.
     Kept 0 rules.
 
     """
-  with_tool(() => {
-    expect run_command("-m 65536", input: "a\n".repeat(65_535)) == CommandResult { stdout }
-  })
+  expect_report("-m 65536", "a\n".repeat(65_535), stdout)
 }
 
-test "a reader that goes away ends the tool with 141" with scenarios {
+test "a reader that goes away ends the tool with 141" {
   with_tool(() => {
     process = start_command("-m 1 in")
     process.close_output()
@@ -343,7 +343,7 @@ fn expected_line(baskets: [Basket], premise: [Text], product: Text) -> Text {
   "{numbers} {listed(baskets, premise)} {verb} {product}"
 }
 
-test "the printed rules match the model" (choices: List<u8>, least: u8, most: u8) with scenarios {
+test "the printed rules match the model" (choices: List<u8>, least: u8, most: u8) {
   baskets = model.small_shop(choices.map(choice => choice % 32))
   (min_count, max_size) = (Int(least % 3) + 1, Int(most % 4) + 2)
   sets = model.frequent_sets(baskets, min_count, max_size)
@@ -362,11 +362,7 @@ test "the printed rules match the model" (choices: List<u8>, least: u8, most: u8
   })
 }
 
-fn repeated(rows: [(Int, Str)]) -> Text {
-  rows.map(((times, row)) => "{row}\n".repeat(times)).join("")
-}
-
-test "a gain that's exactly at its bar is kept" with scenarios {
+test "a gain that's exactly at its bar is kept" {
   stdout = """
     Read 12 receipts with 7 products.
     Found 9 sets of up to 4 products on at least 4 receipts.
@@ -377,12 +373,10 @@ test "a gain that's exactly at its bar is kept" with scenarios {
     2.40  1.75  2.65         4         4  100.0%         5  eggs and flour suggest sugar
 
     """
-  with_tool(() => {
-    expect run_command("-m 4 --min-gain 1.75", input: bakery) == CommandResult { stdout }
-  })
+  expect_report("-m 4 --min-gain 1.75", bakery, stdout)
 }
 
-test "sorting alone adds the columns, and sets nothing aside" with scenarios {
+test "sorting alone adds the columns, and sets nothing aside" {
   input = repeated([(3, "gin,tonic,limes"), (2, "tonic"), (1, "gin,tonic"), (1, "limes")])
   stdout = """
     Read 7 receipts with 3 products.
@@ -397,12 +391,10 @@ test "sorting alone adds the columns, and sets nothing aside" with scenarios {
     1.31  1.31  1.10         3         4   75.0%         4  limes suggests gin
 
     """
-  with_tool(() => {
-    expect run_command("-m 2 --sort z", input: input) == CommandResult { stdout }
-  })
+  expect_report("-m 2 --sort z", input, stdout)
 }
 
-test "a z that's exactly at its bar is kept" with scenarios {
+test "a z that's exactly at its bar is kept" {
   input = repeated([
     (4, "tea,jam"),
     (4, "gin,tonic"),
@@ -424,12 +416,10 @@ test "a z that's exactly at its bar is kept" with scenarios {
     4.00  4.00  4.00         4         4  100.0%         4  tea suggests jam
 
     """
-  with_tool(() => {
-    expect run_command("-m 2 --min-z 4", input: input) == CommandResult { stdout }
-  })
+  expect_report("-m 2 --min-z 4", input, stdout)
 }
 
-test "a z that only rounds up to its bar is set aside" with scenarios {
+test "a z that only rounds up to its bar is set aside" {
   input = repeated([(2, "tea,jam"), (5, "milk")])
   stdout = """
     Read 7 receipts with 3 products.
@@ -439,12 +429,10 @@ test "a z that only rounds up to its bar is set aside" with scenarios {
     Set aside 2 rules with a z under 2.65.
 
     """
-  with_tool(() => {
-    expect run_command("-m 2 --min-z 2.65 --min-gain 1", input: input) == CommandResult { stdout }
-  })
+  expect_report("-m 2 --min-z 2.65 --min-gain 1", input, stdout)
 }
 
-test "both bars are counted, and each column is as wide as its widest entry" with scenarios {
+test "both bars are counted, and each column is as wide as its widest entry" {
   input = repeated([
     (30, "tea,jam"),
     (6, "nori,rice,wasabi"),
@@ -480,13 +468,10 @@ test "both bars are counted, and each column is as wide as its widest entry" wit
     11.53  2.00   3.10         6         8   75.0%         8  rice and nori suggest wasabi
 
     """
-  with_tool(() => {
-    expect run_command("-m 2 --min-gain 2 --min-z 3 --sort gain", input: input)
-      == CommandResult { stdout }
-  })
+  expect_report("-m 2 --min-gain 2 --min-z 3 --sort gain", input, stdout)
 }
 
-test "bars apply to an incomplete report" with scenarios {
+test "bars apply to an incomplete report" {
   stdout = """
     INCOMPLETE: the work limit was reached. Sets and rules of 2 or more products may be missing.
     Read 12 receipts with 7 products.
@@ -501,12 +486,7 @@ test "bars apply to an incomplete report" with scenarios {
   })
 }
 
-fn expect_refusal(options: Str, named: Str) {
-  result = run_command("-m 1 {options}", input: "tea,jam\nmilk\n")
-  expect result.exit_code == 2 and result.stdout == "" and result.stderr.contains(named)
-}
-
-test "a bad bar or column is refused by its option's name" with scenarios {
+test "a bad bar or column is refused by its option's name" {
   with_tool(() => {
     for bar in ["1.255", "0.99", "0", "1000.01", "-1", "2x", ""] {
       expect_refusal("--min-gain={bar}", "--min-gain")
@@ -519,7 +499,7 @@ test "a bad bar or column is refused by its option's name" with scenarios {
   })
 }
 
-test "sets can't be sifted or sorted" with scenarios {
+test "sets can't be sifted or sorted" {
   with_tool(() => {
     for option in ["--sort lift", "--min-gain 1", "--min-z 0"] {
       expect_refusal("--sets {option}", "--sets")
@@ -527,7 +507,7 @@ test "sets can't be sifted or sorted" with scenarios {
   })
 }
 
-test "as CSV, a rule's two sides have a column each" with scenarios {
+test "as CSV, a rule's two sides have a column each" {
   stdout = """
     lift,together,out of,share,overall,bought,suggests
     2.40,4,4,100.0%,5,eggs and flour,sugar
@@ -545,7 +525,7 @@ test "as CSV, a rule's two sides have a column each" with scenarios {
   })
 }
 
-test "as CSV, gain and z follow lift, and what's set aside isn't counted" with scenarios {
+test "as CSV, gain and z follow lift, and what's set aside isn't counted" {
   stdout = """
     lift,gain,z,together,out of,share,overall,bought,suggests
     2.40,1.75,2.65,4,4,100.0%,5,eggs and flour,sugar
@@ -555,13 +535,10 @@ test "as CSV, gain and z follow lift, and what's set aside isn't counted" with s
     1.37,1.37,1.29,4,5,80.0%,7,sugar,flour
 
     """
-  with_tool(() => {
-    expect run_command("-m 4 --min-gain 1.3 --sort z --csv", input: bakery)
-      == CommandResult { stdout }
-  })
+  expect_report("-m 4 --min-gain 1.3 --sort z --csv", bakery, stdout)
 }
 
-test "as CSV, a set of three is quoted for its comma" with scenarios {
+test "as CSV, a set of three is quoted for its comma" {
   stdout = """
     receipts,set
     7,eggs
@@ -575,12 +552,10 @@ test "as CSV, a set of three is quoted for its comma" with scenarios {
     4,"eggs, flour and sugar"
 
     """
-  with_tool(() => {
-    expect run_command("-m 4 --sets --csv", input: bakery) == CommandResult { stdout }
-  })
+  expect_report("-m 4 --sets --csv", bakery, stdout)
 }
 
-test "as CSV, names keep the table's quotes and escapes" with scenarios {
+test "as CSV, names keep the table's quotes and escapes" {
   input = repeated([
     (2, "fish,salt and vinegar"),
     (2, `"12"" pizza","cola, large"`),
@@ -600,11 +575,11 @@ test "as CSV, names keep the table's quotes and escapes" with scenarios {
     expect run_command("-m 2 --csv", input: input)
       == CommandResult { stdout: rows.join("\n") + "\n" }
     expect run_command("-m 2 --csv", input: input.replace("\r", "\n"))
-      == CommandResult { exit_code: 2, stderr: "together: line 6: a quote isn't closed\n" }
+      == refused("line 6: a quote isn't closed")
   })
 }
 
-test "CSV has commas, whatever separates the input" with scenarios {
+test "CSV has commas, whatever separates the input" {
   input = "tea;jam;scones;cream\ntea;jam;scones;cream\ntea;jam;scones\ntea\njam\nscones\nsoap\n"
   stdout = """
     lift,together,out of,share,overall,bought,suggests
@@ -628,12 +603,10 @@ test "CSV has commas, whatever separates the input" with scenarios {
     1.31,3,4,75.0%,4,tea,scones
 
     """
-  with_tool(() => {
-    expect run_command("-m 2 --separator semicolon --csv", input: input) == CommandResult { stdout }
-  })
+  expect_report("-m 2 --separator semicolon --csv", input, stdout)
 }
 
-test "CSV with no rows still has its headings" with scenarios {
+test "CSV with no rows still has its headings" {
   with_tool(() => {
     expect run_command("-m 4 --min-z 5 --csv", input: bakery)
       == CommandResult { stdout: "lift,gain,z,together,out of,share,overall,bought,suggests\n" }
@@ -643,18 +616,16 @@ test "CSV with no rows still has its headings" with scenarios {
   })
 }
 
-test "a refusal writes no CSV, not even the headings" with scenarios {
+test "a refusal writes no CSV, not even the headings" {
   with_tool(() => {
-    expect run_command("-m 1 --csv", input: "tea,jam\n12\" pizza,cola\n") == CommandResult {
-      exit_code: 2,
-      stderr: "together: line 2: an unquoted cell contains a quote\n",
-    }
+    expect run_command("-m 1 --csv", input: "tea,jam\n12\" pizza,cola\n")
+      == refused("line 2: an unquoted cell contains a quote")
 
     expect_refusal("--csv --sets --sort z", "--sets")
   })
 }
 
-test "CSV that the work limit cut short still says so" with scenarios {
+test "CSV that the work limit cut short still says so" {
   warning =
     "INCOMPLETE: the work limit was reached. Sets and rules of 2 or more products may be missing.\n"
   (options, table) = each(
@@ -662,15 +633,12 @@ test "CSV that the work limit cut short still says so" with scenarios {
     ("", "lift,together,out of,share,overall,bought,suggests\n"),
   )
   with_tool(() => {
-    expect run_command("in -m 1 --max-work 0 --csv {options}") == CommandResult {
-      exit_code: 1,
-      stdout: warning + table,
-      stderr: "together: the report is incomplete; raise --max-work or --min-count\n",
-    }
+    expect run_command("in -m 1 --max-work 0 --csv {options}")
+      == CommandResult { exit_code: 1, stdout: warning + table, stderr: incomplete }
   })
 }
 
-test "a space can separate quoted names, and a capital makes another product" with scenarios {
+test "a space can separate quoted names, and a capital makes another product" {
   input = "tea  \"jam, red\" \nTea tea tea\n \n\"iced tea\" tea \"jam, red\"\n"
   stdout = """
     Read 3 receipts with 4 products.
@@ -687,13 +655,10 @@ test "a space can separate quoted names, and a capital makes another product" wi
            1  "jam, red" and iced tea
 
     """
-  with_tool(() => {
-    expect run_command("-m 1 -s 2 --sets --separator space", input: input)
-      == CommandResult { stdout }
-  })
+  expect_report("-m 1 -s 2 --sets --separator space", input, stdout)
 }
 
-test "a longer rule is shown even if its shorter forms are no better than chance" with scenarios {
+test "a longer rule is shown even if its shorter forms are no better than chance" {
   stdout = """
     Read 4 receipts with 3 products.
     Found 7 sets of up to 4 products on at least 1 receipt.
@@ -705,13 +670,10 @@ test "a longer rule is shown even if its shorter forms are no better than chance
     2.00         1         1  100.0%         2  ice and limes suggest gin
 
     """
-  with_tool(() => {
-    expect run_command("-m 1", input: "gin,ice,limes\ngin\nice\nlimes\n")
-      == CommandResult { stdout }
-  })
+  expect_report("-m 1", "gin,ice,limes\ngin\nice\nlimes\n", stdout)
 }
 
-test "a rule that only ties with a shorter form, or with chance, isn't shown" with scenarios {
+test "a rule that only ties with a shorter form, or with chance, isn't shown" {
   stdout = """
     Read 4 receipts with 4 products.
     Found 8 sets of up to 4 products on at least 1 receipt.
@@ -722,13 +684,10 @@ test "a rule that only ties with a shorter form, or with chance, isn't shown" wi
     2.00         2         2  100.0%         2  ham suggests eggs
 
     """
-  with_tool(() => {
-    expect run_command("-m 1", input: "ham,bread,eggs\nham,eggs\nbread\nsoap\n")
-      == CommandResult { stdout }
-  })
+  expect_report("-m 1", "ham,bread,eggs\nham,eggs\nbread\nsoap\n", stdout)
 }
 
-test "a bar may have zeros before it, and sifted rules quote odd names" with scenarios {
+test "a bar may have zeros before it, and sifted rules quote odd names" {
   input = repeated([(2, `salt and vinegar,a\b`), (2, "\"a\tb\",we suggest"), (1, "\"a\tb\"")])
   stdout = """
     Read 5 receipts with 4 products.
@@ -743,25 +702,20 @@ test "a bar may have zeros before it, and sifted rules quote odd names" with sce
     1.67  1.67  1.49         2         2  100.0%         3  "we suggest" suggests "a\\u\{9}b"
 
     """
-  with_tool(() => {
-    expect run_command("-m 2 --min-gain 001.5", input: input) == CommandResult { stdout }
-  })
+  expect_report("-m 2 --min-gain 001.5", input, stdout)
 }
 
-test "as CSV, a name that looks like a formula or a number is unaltered" with scenarios {
+test "as CSV, a name that looks like a formula or a number is unaltered" {
   stdout = """
     lift,gain,z,together,out of,share,overall,bought,suggests
     1.33,1.33,1.15,2,3,66.7%,2,007,=A1
     1.33,1.33,1.15,2,2,100.0%,3,=A1,007
 
     """
-  with_tool(() => {
-    expect run_command("-m 2 --sort gain --csv", input: "=A1,007\n=A1,007\n007\nmilk\n")
-      == CommandResult { stdout }
-  })
+  expect_report("-m 2 --sort gain --csv", "=A1,007\n=A1,007\n007\nmilk\n", stdout)
 }
 
-test "with no work, CSV still lists the single products that reach the minimum" with scenarios {
+test "with no work, CSV still lists the single products that reach the minimum" {
   stdout = """
     INCOMPLETE: the work limit was reached. Sets and rules of 2 or more products may be missing.
     receipts,set
@@ -769,18 +723,16 @@ test "with no work, CSV still lists the single products that reach the minimum" 
     2,jam
 
     """
-  stderr = "together: the report is incomplete; raise --max-work or --min-count\n"
   with_tool(() => {
     expect run_command("-m 2 --max-work 0 --sets --csv", input: "tea,jam\ntea,jam\ntea,milk\n")
-      == CommandResult { exit_code: 1, stdout, stderr }
+      == CommandResult { exit_code: 1, stdout, stderr: incomplete }
   })
 }
 
-test "a fault in standard input comes before a later file that's missing" with scenarios {
-  stderr = "together: \"standard input\": line 2: a CR isn't followed by an LF\n"
+test "a fault in standard input comes before a later file that's missing" {
   with_tool(() => {
     scenarios.write_file("monday.csv", "tea,jam\nmilk\nbread\n")
     expect run_command("-m 1 monday.csv - gone.csv", input: "tea\njam\rmilk\n")
-      == CommandResult { exit_code: 2, stderr }
+      == refused(`"standard input": line 2: a CR isn't followed by an LF`)
   })
 }
