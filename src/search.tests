@@ -22,6 +22,22 @@ fn expect_model_sets(baskets: [Basket], limits: Limits) {
   expect found.named(pile) == model.frequent_sets(baskets, limits.min_count, limits.max_size)
 }
 
+// Whatever the limit, what's found is true, and only the last size can have sets missing.
+fn expect_honest(found: Found, pile: Pile, all: SetCounts) {
+  named = found.named(pile)
+  for set, count in named { expect all.get(set) == count }
+  for set, _ in all {
+    if found.is_complete or set.size < found.levels.size { expect named.has(set) }
+  }
+}
+
+// The same baskets, backward, in other pieces and on other cores.
+fn reshuffled(baskets: [Basket], cores: Size) -> Pile {
+  piles.parse(model.as_input(baskets.reversed().map(basket => basket.reversed())), 100, cores)
+}
+
+// Complete searches.
+
 test "a small shop's sets match the model" (choices: List<u8>, least: u8, most: u8) {
   limits = Limits { min_count: least % 4 + 1, max_size: most % 9 + 1, max_work: unlimited }
   expect_model_sets(model.small_shop(choices), limits)
@@ -47,58 +63,6 @@ test "larger sets are counted on more receipts than a tile counts at once" {
   found = search_in(pile, Limits { min_count: 1, max_size: 9, max_work: unlimited }).named(pile)
   expect found.size == 7 + 3 * 8
   for set, count in found { expect count == model.count_of(baskets, set) }
-}
-
-// Whatever the limit, what's found is true, and only the last size can have sets missing.
-fn expect_honest(found: Found, pile: Pile, all: SetCounts) {
-  named = found.named(pile)
-  for set, count in named { expect all.get(set) == count }
-  for set, _ in all {
-    if found.is_complete or set.size < found.levels.size { expect named.has(set) }
-  }
-}
-
-test "a search that may be cut short is honest" (choices: List<u8>, least: u8, work: u16) {
-  baskets = model.small_shop(choices)
-  pile = piles.of(baskets)
-  limits = Limits { min_count: least % 3 + 1, max_size: 5, max_work: Int(work) * 100 }
-  all = model.frequent_sets(baskets, limits.min_count, 5)
-  expect_honest(search_in(pile, limits), pile, all)
-}
-
-test "more work finds more, until the search is complete" {
-  baskets = model.small_shop([0b11111, 0b11111, 0b00111, 0b01011])
-  pile = piles.of(baskets)
-  all = model.frequent_sets(baskets, 2, 5)
-  var sizes = List<Int>(), is_complete = false
-  for max_work in 0..1_000_000 by 5000 {
-    found = search_in(pile, Limits { min_count: 2, max_size: 5, max_work })
-    expect_honest(found, pile, all)
-    expect found.is_complete or not is_complete
-    is_complete = found.is_complete
-    sizes.push(found.named(pile).size)
-  }
-
-  sizes.dedup()
-  expect is_complete and sizes == List.filled_by(27, i => 5 + i)
-}
-
-test "a limit that stops among the pairs leaves those of the commonest products" {
-  baskets = model.large_shop(receipts: 600, products: 150, picks: 3)
-  pile = piles.of(baskets)
-  all = model.frequent_sets(baskets, 2, 2)
-  max_work = each(0, 50_000, 150_000, 500_000, 2_000_000)
-  found = search_in(pile, Limits { min_count: 2, max_size: 2, max_work })
-  expect not found.is_complete
-  expect_honest(found, pile, all)
-
-  whole = search_in(pile, Limits { min_count: 2, max_size: 2, max_work: unlimited })
-  for i in 0..found.levels[1].size() { expect found.levels[1].set(i) == whole.levels[1].set(i) }
-}
-
-test "with nothing to pair, even no work is enough" {
-  limits = Limits { min_count: 2, max_size: 4, max_work: 0 }
-  expect search_in(piles.of([["a", "b"], ["a"]]), limits).is_complete
 }
 
 test "sets of products that aren't staples match the model" (seed: u8, least: u8) {
@@ -139,9 +103,49 @@ test "sets on long receipts, whose anchors share rows, match the model" {
   expect_model_sets(baskets, Limits { min_count: 5, max_size: 2, max_work: unlimited })
 }
 
-// The same baskets, backward, in other pieces and on other cores.
-fn reshuffled(baskets: [Basket], cores: Size) -> Pile {
-  piles.parse(model.as_input(baskets.reversed().map(basket => basket.reversed())), 100, cores)
+// The work limit.
+
+test "with nothing to pair, even no work is enough" {
+  limits = Limits { min_count: 2, max_size: 4, max_work: 0 }
+  expect search_in(piles.of([["a", "b"], ["a"]]), limits).is_complete
+}
+
+test "a search that may be cut short is honest" (choices: List<u8>, least: u8, work: u16) {
+  baskets = model.small_shop(choices)
+  pile = piles.of(baskets)
+  limits = Limits { min_count: least % 3 + 1, max_size: 5, max_work: Int(work) * 100 }
+  all = model.frequent_sets(baskets, limits.min_count, 5)
+  expect_honest(search_in(pile, limits), pile, all)
+}
+
+test "more work finds more, until the search is complete" {
+  baskets = model.small_shop([0b11111, 0b11111, 0b00111, 0b01011])
+  pile = piles.of(baskets)
+  all = model.frequent_sets(baskets, 2, 5)
+  var sizes = List<Int>(), is_complete = false
+  for max_work in 0..1_000_000 by 5000 {
+    found = search_in(pile, Limits { min_count: 2, max_size: 5, max_work })
+    expect_honest(found, pile, all)
+    expect found.is_complete or not is_complete
+    is_complete = found.is_complete
+    sizes.push(found.named(pile).size)
+  }
+
+  sizes.dedup()
+  expect is_complete and sizes == List.filled_by(27, i => 5 + i)
+}
+
+test "a limit that stops among the pairs leaves those of the commonest products" {
+  baskets = model.large_shop(receipts: 600, products: 150, picks: 3)
+  pile = piles.of(baskets)
+  all = model.frequent_sets(baskets, 2, 2)
+  max_work = each(0, 50_000, 150_000, 500_000, 2_000_000)
+  found = search_in(pile, Limits { min_count: 2, max_size: 2, max_work })
+  expect not found.is_complete
+  expect_honest(found, pile, all)
+
+  whole = search_in(pile, Limits { min_count: 2, max_size: 2, max_work: unlimited })
+  for i in 0..found.levels[1].size() { expect found.levels[1].set(i) == whole.levels[1].set(i) }
 }
 
 test "a search stops at the same place on any cores, and in any order" (
